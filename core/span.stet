@@ -1,0 +1,25 @@
+// Where nodes and comments stand in the source.
+
+// Lines and columns may count from 0 or from 1, and columns in any unit, as long as the nodes and
+// the comments agree.
+pub data Position { line: Size, column: Size }
+Position is Ordered
+
+// The end is the first position that's left out.
+pub data Span { start: Position, end: Position }
+
+// A tree doesn't show keywords or punctuation, so it takes the two flags to know what shares a line
+// with the comment. Other comments don't count as code. The span leaves out the line break that
+// ends a line comment.
+pub data Comment {
+  text: Text,
+  span: Span,
+  has_code_before: Bool,  // on the comment's first line
+  has_code_after: Bool,   // on its last line
+}
+
+// Whether the comment is the end of a line of code, as in "x = 1 // why".
+pub fn Comment.ends_line(self) -> Bool { @has_code_before and not @has_code_after }
+
+// Whether the comment shares no line with code.
+pub fn Comment.stands_alone(self) -> Bool { not @has_code_before and not @has_code_after }
