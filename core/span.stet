@@ -5,6 +5,10 @@
 pub data Position { line: Size, column: Size }
 Position is Ordered
 
+Position is Shown {
+  fn text(self) -> Text { "{@line}:{@column}" }
+}
+
 // The end is the first position that's left out.
 pub data Span { start: Position, end: Position }
 

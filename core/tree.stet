@@ -1,0 +1,41 @@
+// The shape of a caller's tree. Inside the package a node goes by its number, which is 0 for the
+// file, and one more than its index in the caller's list for any other.
+
+import ./problem { Problem }
+
+pub const file = 0
+
+// The file is its own parent.
+pub data Link { parent: Size, is_container: Bool, first_child: Size? = none }
+
+// A parent always has a lower number than its children, so the links can't form a cycle.
+pub type Tree<Id: Key + Copy + Owned> {
+  pub readonly ids: List<Id>,
+  pub readonly links: List<Link>,
+  numbers: Map<Id, Size>,
+}
+
+pub fn Tree.new(file_id: Id) -> Tree<Id> {
+  Tree {
+    ids: [file_id],
+    links: [Link { parent: file, is_container: true }],
+    numbers: Map.of_pairs([(file_id, file)]),
+  }
+}
+
+// Adds a node as the last child of its parent.
+pub fn Tree.add(edit self, id: Id, parent_id: Id, is_container: Bool) fails Problem {
+  node = @ids.size
+  if @numbers.has(id) { fail :repeated_id(list_index(node)) }
+  parent = @number(parent_id) else fail :unknown_parent(list_index(node))
+
+  @ids.push(id)
+  @numbers[id] = node
+  @links.push(Link { parent, is_container })
+  if @links[parent].first_child is none { @links[parent].first_child = node }
+}
+
+pub fn Tree.number(self, id: Id) -> Size? { @numbers.get(id) }
+
+// Returns where a node was in the caller's list, for use in a Problem.
+pub fn list_index(node: Size) -> Int { node - 1 }
