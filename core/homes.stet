@@ -1,0 +1,57 @@
+// What a printer asks for: the comments of each node.
+
+import ./span { Comment }
+
+// Where a comment is printed, in printing order. Only a container has an opening and an inside.
+pub type Side =
+  | leading   // before the node
+  | opening   // trailing the opening bracket of a container that has children
+  | inside    // between the brackets of a container that has none
+  | trailing  // after the node
+
+// An orphan is a comment whose code was deleted. It's near its owner, but may not be about it.
+pub data Placed<Id: Key + Copy + Owned> {
+  comment: Comment,
+  owner: Id,
+  side: Side,
+  is_orphan: Bool = false,
+}
+
+// Whether to print the comment at the start of a line. An orphan that ended a line gets one of its
+// own, so that it doesn't seem to be about the code that now comes before it.
+pub fn Placed.starts_line(self) -> Bool {
+  not @comment.has_code_before or (@is_orphan and @comment.ends_line())
+}
+
+// `all` has every comment once, in source order.
+pub type Homes<Id: Key + Copy + Owned> {
+  pub readonly all: List<Placed<Id>>,
+  groups: Map<(Id, Side), List<Placed<Id>>>,
+}
+
+// Takes the comments in source order.
+internal fn Homes.new(take all: List<Placed<Id>>) -> Homes<Id> {
+  keep_printing_order(edit all)
+  groups = all.group_by(placed => (placed.owner, placed.side))
+  Homes { all, groups }
+}
+
+// When two nodes are merged, the second one's leading comment would be printed before the first
+// one's trailing comment. So a comment moves on to the furthest side that its owner has used.
+fn keep_printing_order<Id: Key + Copy + Owned>(edit all: List<Placed<Id>>) {
+  var furthest = Map<Id, Side>()
+  for edit placed in all {
+    if furthest.get(placed.owner) is some(side) and Int(side) > Int(placed.side) {
+      placed.side = side
+    }
+
+    furthest[placed.owner] = placed.side
+  }
+}
+
+// Returns the comments on one side of a node, in their original order.
+pub fn Homes.at(self, owner: Id, side: Side) -> [Placed<Id>] {
+  from self
+
+  @groups.get((owner, side)) else []
+}

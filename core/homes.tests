@@ -1,0 +1,36 @@
+import ./span { Position, Span }
+
+fn placed(text: Str, owner: Int, side: Side) -> Placed<Int> {
+  at = Position { line: 1, column: 1 }
+  span = Span { start: at, end: at }
+  comment = Comment { text, span, has_code_before: true, has_code_after: false }
+  Placed { comment, owner, side }
+}
+
+fn texts(found: [Placed<Int>]) -> List<Text> { found.map(each => each.comment.text) }
+
+test "comments are found by owner and side, in order" {
+  homes = Homes<Int>.new([
+    placed("a", 1, :leading),
+    placed("b", 2, :leading),
+    placed("c", 1, :leading),
+    placed("d", 1, :trailing),
+  ])
+
+  expect texts(homes.at(1, :leading)) == ["a", "c"]
+  expect texts(homes.at(1, :trailing)) == ["d"]
+  expect homes.at(2, :trailing).is_empty() and homes.at(3, :leading).is_empty()
+}
+
+test "a later comment isn't printed before an earlier one of the same owner" {
+  homes =
+    Homes<Int>.new([placed("a", 1, :trailing), placed("b", 2, :leading), placed("c", 1, :leading)])
+
+  expect texts(homes.at(1, :trailing)) == ["a", "c"]
+  expect texts(homes.at(2, :leading)) == ["b"]
+}
+
+test "a comment that ended a line starts one once it's an orphan" {
+  kept = placed("a", 1, :trailing)
+  expect not kept.starts_line() and Placed { ..kept, is_orphan: true }.starts_line()
+}
