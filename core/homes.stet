@@ -29,8 +29,8 @@ pub type Homes<Id: Key + Copy + Owned> {
   groups: Map<(Id, Side), List<Placed<Id>>>,
 }
 
-// Takes the comments in source order.
-internal fn Homes.new(take all: List<Placed<Id>>) -> Homes<Id> {
+// Takes the comments in source order. It isn't a method, so that the package's users don't see it.
+pub fn gather<Id: Key + Copy + Owned>(take all: List<Placed<Id>>) -> Homes<Id> {
   keep_printing_order(edit all)
   groups = all.group_by(placed => (placed.owner, placed.side))
   Homes { all, groups }

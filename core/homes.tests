@@ -10,7 +10,7 @@ fn placed(text: Str, owner: Int, side: Side) -> Placed<Int> {
 fn texts(found: [Placed<Int>]) -> List<Text> { found.map(each => each.comment.text) }
 
 test "comments are found by owner and side, in order" {
-  homes = Homes<Int>.new([
+  homes = gather<Int>([
     placed("a", 1, :leading),
     placed("b", 2, :leading),
     placed("c", 1, :leading),
@@ -24,7 +24,7 @@ test "comments are found by owner and side, in order" {
 
 test "a later comment isn't printed before an earlier one of the same owner" {
   homes =
-    Homes<Int>.new([placed("a", 1, :trailing), placed("b", 2, :leading), placed("c", 1, :leading)])
+    gather<Int>([placed("a", 1, :trailing), placed("b", 2, :leading), placed("c", 1, :leading)])
 
   expect texts(homes.at(1, :trailing)) == ["a", "c"]
   expect texts(homes.at(2, :leading)) == ["b"]

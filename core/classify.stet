@@ -1,0 +1,95 @@
+// Chooses each comment's owner, from its neighbors and the lines between them.
+
+import ./homes { Side }
+import ./outline { Gap, Outline }
+import ./problem { Problem }
+import ./span { Comment, Position }
+import ./tree { Link, file }
+
+pub data Home { node: Size, side: Side }
+
+// Returns a home for each comment. They have to be in source order.
+pub fn classify(comments: [Comment], links: [Link], outline: Outline) -> List<Home> fails Problem {
+  gaps = comments.map(comment => outline.gap_around(comment.span))
+  var homes = List<Home>()
+  for same_gap in gaps.chunks_by(gap => gap.index) {
+    gap = same_gap[0]
+    run = comments[homes.size..homes.size + same_gap.size]
+    split = split_point(run, gap, outline)
+    for at, comment in run {
+      homes.push(home_of(comment, gap, at < split, links, outline))
+    }
+  }
+
+  homes
+}
+
+fn home_of(comment: Comment, gap: Gap, looks_back: Bool, links: [Link], outline: Outline) -> Home {
+  is_container = links[gap.around].is_container
+  if gap.previous is none and gap.next is none {
+    return Home { node: gap.around, side: if is_container { :inside } else { :trailing } }
+  }
+
+  if comment.ends_line() {
+    if gap.previous is some(node) and outline.span(node).end.line == comment.span.start.line {
+      return Home { node, side: :trailing }
+    }
+
+    // No child ends on this line, so the code is a bracket or a keyword of the node around it.
+    is_opening = is_container and gap.next is not none
+    return Home { node: gap.around, side: if is_opening { :opening } else { :trailing } }
+  }
+
+  // Only a file's header and footer look toward a side that has no neighbor.
+  if looks_back {
+    if gap.previous is some(node) { return Home { node, side: :trailing } }
+    Home { node: file, side: :leading }
+  } else {
+    if gap.next is some(node) { return Home { node, side: :leading } }
+    Home { node: file, side: :trailing }
+  }
+}
+
+// Returns how many of a gap's comments go with what's before them. The rest go with what's after.
+fn split_point(run: [Comment], gap: Gap, outline: Outline) -> Int {
+  if gap.around != file {
+    if gap.previous is none { return 0 }
+    if gap.next is none { return run.size }
+  }
+
+  // spaces[i] comes just before run[i], so a split there leaves i comments behind it.
+  spaces = spaces_around(run, gap, outline)
+  if gap.previous is none {
+    return spaces.find_last_where(space => space.skips_line()) else 0
+  }
+
+  if spaces.find_where(space => space.skips_line()) is some(at) { return at }
+  if gap.next is none { return run.size }
+  if spaces.find_where(space => space.lines > 0) is some(at) { return at }
+
+  // All of it is on one line. In "a /* x */, /* y */ b", the comma makes the widest space.
+  spaces.find_min_by(space => -space.columns) else panic("a run has a space at each end")
+}
+
+// The distance between two neighbors in a gap. `columns` only means something when `lines` is 0.
+data Space { lines: Int = 0, columns: Int = 0 }
+
+// A line that's skipped is blank, or holds only something like "else", which parts them as well.
+fn Space.skips_line(self) -> Bool { @lines > 1 }
+
+fn space_between(end: Position, start: Position) -> Space {
+  Space { lines: start.line - end.line, columns: start.column - end.column }
+}
+
+// Returns the space before each comment, and the one after the last. There's none beside a bracket.
+fn spaces_around(run: [Comment], gap: Gap, outline: Outline) -> List<Space> {
+  var spaces = List<Space>(), last_end = gap.previous.map(node => outline.span(node).end)
+  for comment in run {
+    spaces.push(last_end.map(end => space_between(end, comment.span.start)) else Space {})
+    last_end = comment.span.end
+  }
+
+  end = run[run.size - 1].span.end
+  spaces.push(gap.next.map(node => space_between(end, outline.span(node).start)) else Space {})
+  spaces
+}

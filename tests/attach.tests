@@ -1,0 +1,84 @@
+import comments { Position, attach }
+import ./sketch { describe, parse }
+
+fn homes(sketch: Str) -> Text { describe(parse(sketch).attached().homes) }
+
+test "a comment on its own line leads the next node, or else trails the last" {
+  expect homes("a\n#x\n#y\nb") == "x leading b; y leading b"
+  expect homes("f[\n#x\na\n#y\n]") == "x leading a; y trailing a"
+  expect homes("f[\n#x\n\na\n\n#y\n]") == "x leading a; y trailing a"
+  expect homes("#x\nsum<f[a] b>\n#y") == "x leading sum; y trailing sum"
+}
+
+test "a blank line parts the comments of two neighbors" {
+  expect homes("a\n#x\n\n#y\nb") == "x trailing a; y leading b"
+  expect homes("a\n#x\n#y\n\nb") == "x trailing a; y trailing a"
+  expect homes("a\n\n#x\n\nb") == "x leading b"
+  expect homes("a\n#x\n\n#y\n\n#z\nb") == "x trailing a; y leading b; z leading b"
+}
+
+test "the lines of a long comment aren't blank lines" {
+  expect homes("a\n/x\n\n\n/\nb") == "x leading b"
+}
+
+test "a comment that ends a line stays with the code before it" {
+  expect homes("a, #x\n#y\nb") == "x trailing a; y leading b"
+  expect homes("a b /x/ #y\nc") == "x trailing b; y trailing b"
+  expect homes("f[\na\n] #x\nb") == "x trailing f"
+  expect homes("sum<a #x\nb> #y") == "x trailing a; y trailing sum"
+  expect homes("a      /x//y\n/b") == "x trailing a; y leading b"
+}
+
+test "a comment after a node's own bracket or keyword stays with that node" {
+  expect homes("f[ #x\n#y\na]") == "x opening f; y leading a"
+  expect homes("f( #x\na)") == "x trailing f"
+  expect homes("f[a\n, #x\nb\n, #y\n]") == "x opening f; y trailing f"
+  expect homes(", #x\n#y\n\na") == "x opening file; y opening file"
+}
+
+test "a comment in the middle of a line goes with the nearer neighbor" {
+  expect homes("f[a /x/, b]") == "x trailing a"
+  expect homes("f[a, /x/ b]") == "x leading b"
+  expect homes("f[a /x/ b]") == "x leading b"
+  expect homes("f[a /x/, /y/ /z/ b]") == "x trailing a; y leading b; z leading b"
+  expect homes("f[/x/ a /y/]") == "x leading a; y trailing a"
+  expect homes("f[a   /x/,\n/y/   b]") == "x trailing a; y leading b"
+}
+
+test "a comment stands inside an empty container" {
+  expect homes("a f[/x/] g[ #y\n#z\n]") == "x inside f; y inside g; z inside g"
+  expect homes("#x\n\n#y") == "x inside file; y inside file"
+  expect homes("f(/x/)") == "x trailing f"
+  expect homes("f[missing<> /x/]") == "x inside f"
+}
+
+test "a header or a footer that's set apart belongs to the file" {
+  expect homes("#x\n\n#y\n\n#z\na") == "x leading file; y leading file; z leading a"
+  expect homes("a\n#x\n\n#y\n#z") == "x trailing a; y trailing file; z trailing file"
+}
+
+test "there may be no comments, and no nodes" { expect homes(each("", "a f[b]")) == "" }
+
+test "siblings and comments may be listed in any order" {
+  var sketch = parse("#x\na #y\n#z\nb")
+  sketch.nodes.reverse()
+  sketch.comments.reverse()
+  expect describe(sketch.attached().homes) == "x leading a; y trailing a; z leading b"
+}
+
+test "comments that have no one order are refused" {
+  sketch = parse("a #x")
+  var comment = copy sketch.comments[0]
+  start = Position { line: 1, column: 3 }
+  expect attach<Text>("file", sketch.nodes, [comment, comment]) fails :comments_overlap(_)
+
+  comment.span.end = each(start, Position { line: 0, column: 9 })
+  expect attach<Text>("file", sketch.nodes, [comment]) fails :empty_comment(_)
+}
+
+test "a refusal says which nodes are at fault" {
+  var sketch = parse("a b")
+  sketch.nodes[1].span = sketch.nodes[0].span
+  message = describe(sketch.attached().homes) catch e { "{e}" }
+  expect message == "nodes[0] and nodes[1] overlap, but neither descends from the other"
+}

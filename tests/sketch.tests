@@ -1,0 +1,70 @@
+// A tiny language in which tests draw their trees. A node's id is its name.
+//
+//   a          a leaf
+//   f[a b]     a container, whose own code is "f[" and "]"
+//   f(a b)     the same, but not a container
+//   f<a b>     a node with no code of its own, so the "f<" and ">" aren't in the source
+//   ,          code that belongs to the node around it
+//   #x  /x/    a line comment and a block comment
+import comments { Attachment, Comment, Homes, Node, Source, attach }
+import scan
+
+pub data Sketch { nodes: List<Node<Text>>, comments: List<Comment> }
+
+data Draft { id: Text, parent: Text, start: Int, end: Int, is_container: Bool }
+
+const name_bytes = ascii_set_where(c => c is 'a'..='z' | '0'..='9')
+
+pub fn parse(sketch: Str) -> Sketch {
+  var input = scan.new(sketch), text = "", ranges = List<(Int, Int)>()
+  var drafts = List<Draft>(), open = List<Int>()
+  while input.peek_byte() is some(byte) {
+    start = text.size
+    if name_bytes.has(byte) {
+      id = input.eat_while(name_bytes)
+      parent = open.last().map(at => drafts[at].id) else "file"
+      bracket = ["[", "(", "<"].first_where(each => input.eat(each)) else ""
+      if bracket != "" { open.push(drafts.size) }
+      if bracket != "<" { text.add("{id}{bracket}") }
+      drafts.push(Draft { id, parent, start, end: text.size, is_container: bracket == "[" })
+    } else if byte is '#' | '/' {
+      text.add(eat_comment(edit input))
+      ranges.push((start, text.size))
+    } else {
+      _ = input.next()
+      if byte != '>' { text.push_char(Char(byte)) }
+      if byte is ']' | ')' | '>' {
+        drafts[open.pop() else panic("nothing is open")].end = text.size
+      }
+    }
+  }
+
+  source = Source(text)
+  nodes = drafts.map(draft => Node<Text> {
+    id: draft.id,
+    parent: draft.parent,
+    span: source.span(draft.start, draft.end),
+    is_container: draft.is_container,
+  })
+
+  Sketch { nodes, comments: source.comments(ranges) }
+}
+
+fn eat_comment(edit input: scan.Scanner) -> Text {
+  if not input.eat("/") { return input.eat_until('\n') }
+  body = input.eat_until('/')
+  _ = input.eat("/")
+  "/{body}/"
+}
+
+pub fn Sketch.attached(self) -> Attachment<Text> { attach<Text>("file", @nodes, @comments) }
+
+// Lists the homes as in "x leading a; y trailing b", with a "?" after each orphan.
+pub fn describe(homes: Homes<Text>) -> Text {
+  homes.all
+    .map(placed => {
+      name = placed.comment.text.trim_chars(ascii_set("#/\n"))
+      "{name} {placed.side.name} {placed.owner}{if placed.is_orphan { "?" } else { "" }}"
+    })
+    .join("; ")
+}
