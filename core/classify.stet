@@ -15,24 +15,22 @@ pub fn classify(comments: [Comment], links: [Link], outline: Outline) -> List<Ho
   for same_gap in gaps.chunks_by(gap => gap.index) {
     gap = same_gap[0]
     run = comments[homes.size..homes.size + same_gap.size]
-    split = split_point(run, gap, outline)
-    for at, comment in run {
-      homes.push(home_of(comment, gap, at < split, links, outline))
-    }
+    split = split_point(run, gap)
+    for at, comment in run { homes.push(home_of(comment, gap, at < split, links)) }
   }
 
   homes
 }
 
-fn home_of(comment: Comment, gap: Gap, looks_back: Bool, links: [Link], outline: Outline) -> Home {
+fn home_of(comment: Comment, gap: Gap, looks_back: Bool, links: [Link]) -> Home {
   is_container = links[gap.around].is_container
   if gap.previous is none and gap.next is none {
     return Home { node: gap.around, side: if is_container { :inside } else { :trailing } }
   }
 
   if comment.ends_line() {
-    if gap.previous is some(node) and outline.span(node).end.line == comment.span.start.line {
-      return Home { node, side: :trailing }
+    if gap.previous is some(edge) and edge.position.line == comment.span.start.line {
+      return Home { node: edge.subject, side: :trailing }
     }
 
     // No child ends on this line, so the code is a bracket or a keyword of the node around it.
@@ -42,23 +40,23 @@ fn home_of(comment: Comment, gap: Gap, looks_back: Bool, links: [Link], outline:
 
   // Only a file's header and footer look toward a side that has no neighbor.
   if looks_back {
-    if gap.previous is some(node) { return Home { node, side: :trailing } }
+    if gap.previous is some(edge) { return Home { node: edge.node, side: :trailing } }
     Home { node: file, side: :leading }
   } else {
-    if gap.next is some(node) { return Home { node, side: :leading } }
+    if gap.next is some(edge) { return Home { node: edge.subject, side: :leading } }
     Home { node: file, side: :trailing }
   }
 }
 
 // Returns how many of a gap's comments go with what's before them. The rest go with what's after.
-fn split_point(run: [Comment], gap: Gap, outline: Outline) -> Int {
+fn split_point(run: [Comment], gap: Gap) -> Int {
   if gap.around != file {
     if gap.previous is none { return 0 }
     if gap.next is none { return run.size }
   }
 
   // spaces[i] comes just before run[i], so a split there leaves i comments behind it.
-  spaces = spaces_around(run, gap, outline)
+  spaces = spaces_around(run, gap)
   if gap.previous is none {
     return spaces.find_last_where(space => space.skips_line()) else 0
   }
@@ -82,14 +80,14 @@ fn space_between(end: Position, start: Position) -> Space {
 }
 
 // Returns the space before each comment, and the one after the last. There's none beside a bracket.
-fn spaces_around(run: [Comment], gap: Gap, outline: Outline) -> List<Space> {
-  var spaces = List<Space>(), last_end = gap.previous.map(node => outline.span(node).end)
+fn spaces_around(run: [Comment], gap: Gap) -> List<Space> {
+  var spaces = List<Space>(), last_end = gap.previous?.position
   for comment in run {
     spaces.push(last_end.map(end => space_between(end, comment.span.start)) else Space {})
     last_end = comment.span.end
   }
 
   end = run[run.size - 1].span.end
-  spaces.push(gap.next.map(node => space_between(end, outline.span(node).start)) else Space {})
+  spaces.push(gap.next.map(edge => space_between(end, edge.position)) else Space {})
   spaces
 }

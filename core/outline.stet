@@ -5,11 +5,13 @@ import ./problem { Problem }
 import ./span { Position, Span }
 import ./tree { Link, file, list_index }
 
-pub data Edge { position: Position, node: Size, is_start: Bool }
+// `subject` is the node that a comment right beside the edge would be about. That's the edge's own
+// node, unless the code there is better seen as a descendant's.
+pub data Edge { position: Position, node: Size, is_start: Bool, subject: Size }
 
-// The place of a comment: the innermost node around it, and that node's children on either side.
-// `index` counts the edges that come before it.
-pub data Gap { index: Size, around: Size, previous: Size?, next: Size? }
+// The place of a comment: the innermost node around it, and the edges of that node's children on
+// either side. `index` counts the edges that come before it.
+pub data Gap { index: Size, around: Size, previous: Edge?, next: Edge? }
 
 // The file has no edges, since it takes in everything. Nor has a node of no width, such as one that
 // a parser makes up for a missing token, since it has no code that a comment could be about.
@@ -28,21 +30,22 @@ pub fn Outline.new(links: [Link], take spans: List<Span>) -> Outline fails Probl
   })
 
   outline.refuse_overlaps()
+  find_subjects(edit outline.edges, links, outline.spans)
   outline
 }
 
 fn Outline.add_edges(edit self, node: Size) fails Problem {
-  span = @span(node)
+  span = @spans[list_index(node)]
   if span.end < span.start { fail :backward_span(list_index(node)) }
 
   parent = @parents[node]
-  if parent != file and (span.start < @span(parent).start or @span(parent).end < span.end) {
+  if parent != file and not @spans[list_index(parent)].covers(span) {
     fail :outside_parent(list_index(node))
   }
 
   if span.start < span.end {
-    @edges.push(Edge { position: span.start, node, is_start: true })
-    @edges.push(Edge { position: span.end, node, is_start: false })
+    @edges.push(Edge { position: span.start, node, is_start: true, subject: node })
+    @edges.push(Edge { position: span.end, node, is_start: false, subject: node })
   }
 }
 
@@ -62,10 +65,30 @@ fn Outline.innermost_after(self, edge: Edge) -> Size {
   if edge.is_start { edge.node } else { @parents[edge.node] }
 }
 
-pub fn Outline.span(self, node: Size) -> Span {
-  require node != file
+// In Python, a function and its body both end where the last statement does, but a comment at the
+// end of that line is about the statement. So a node leaves its end to a last child that starts on
+// a later line, and a container without brackets leaves both of its edges to its children.
+fn find_subjects(edit edges: List<Edge>, links: [Link], spans: [Span]) {
+  var starts_with_child = List.filled(links.size, false), is_bare = List.filled(links.size, false)
+  for at in 1..edges.size {
+    before = edges[at - 1]
+    edge = edges[at]
+    if before.position != edge.position { continue }
+    if before.is_start { starts_with_child[before.node] = true }
+    if edge.is_start { continue }
 
-  @spans[list_index(node)]
+    // Both are ends, so `before` is the end of this node's last child.
+    is_bare[edge.node] = links[edge.node].is_container and starts_with_child[edge.node]
+    starts_later =
+      spans[list_index(before.node)].start.line > spans[list_index(edge.node)].start.line
+    if is_bare[edge.node] or starts_later or before.subject != before.node {
+      edges[at].subject = before.subject
+    }
+  }
+
+  for at in reverse 0..edges.size {
+    if edges[at].is_start and is_bare[edges[at].node] { edges[at].subject = edges[at + 1].subject }
+  }
 }
 
 // Finds the gap that holds a comment.
@@ -74,7 +97,7 @@ pub fn Outline.gap_around(self, comment: Span) -> Gap fails Problem {
   var gap = Gap { index, around: file, previous: none, next: none }
   if @edges.get(index - 1) is some(before) {
     gap.around = @innermost_after(before)
-    if not before.is_start { gap.previous = before.node }
+    if not before.is_start { gap.previous = before }
   }
 
   if @edges.get(index) is some(after) {
@@ -82,7 +105,7 @@ pub fn Outline.gap_around(self, comment: Span) -> Gap fails Problem {
       fail :comment_crosses_node(comment.start, list_index(after.node))
     }
 
-    if after.is_start { gap.next = after.node }
+    if after.is_start { gap.next = after }
   }
 
   gap

@@ -5,13 +5,13 @@ fn columns(start: Size, end: Size) -> Span {
 // Each node is its parent's number, and the columns where it starts and ends.
 fn outline_of(nodes: [(Size, Size, Size)]) -> Outline {
   var links: List<Link> = [Link { parent: file, is_container: true }]
-  for (parent, _, _) in nodes { links.push(Link { parent, is_container: true }) }
+  for (parent, _, _) in nodes { links.push(Link { parent, is_container: false }) }
   Outline(links, nodes.map(((_, start, end)) => columns(start, end)))
 }
 
 fn Outline.neighbors(self, start: Size, end: Size) -> (Size, Size?, Size?) {
   gap = @gap_around(columns(start, end))
-  (gap.around, gap.previous, gap.next)
+  (gap.around, gap.previous?.node, gap.next?.node)
 }
 
 test "a gap knows the node around it and the children beside it, in whatever order they came" {

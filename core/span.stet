@@ -12,6 +12,8 @@ Position is Shown {
 // The end is the first position that's left out.
 pub data Span { start: Position, end: Position }
 
+pub fn Span.covers(self, other: Span) -> Bool { @start <= other.start and other.end <= @end }
+
 // A tree doesn't show keywords or punctuation, so it takes the two flags to know what shares a line
 // with the comment. Other comments don't count as code. The span leaves out the line break that
 // ends a line comment.

@@ -25,8 +25,20 @@ test "a comment that ends a line stays with the code before it" {
   expect homes("a, #x\n#y\nb") == "x trailing a; y leading b"
   expect homes("a b /x/ #y\nc") == "x trailing b; y trailing b"
   expect homes("f[\na\n] #x\nb") == "x trailing f"
-  expect homes("sum<a #x\nb> #y") == "x trailing a; y trailing sum"
+  expect homes("sum<a #x\nb> #y") == "x trailing a; y trailing b"
   expect homes("a      /x//y\n/b") == "x trailing a; y leading b"
+}
+
+test "of the nodes that end a line together, the whole statement gets its comment" {
+  expect homes("set<a sum<b c>> #x") == "x trailing set"
+  expect homes("set<a f[\nb\n]> #x") == "x trailing set"
+  expect homes("set<a sum<b\nc>> #x") == "x trailing c"
+}
+
+test "a body without brackets leaves comments to its statements" {
+  expect homes("def<f\n#x\nbody\{a\nb}> #y\n#z") == "x leading a; y trailing b; z trailing def"
+  expect homes("#x\nouter\{inner\{a}} #y") == "x leading a; y trailing a"
+  expect homes("#x\ncall\{f , a ,} #y") == "x leading call; y trailing call"
 }
 
 test "a comment after a node's own bracket or keyword stays with that node" {

@@ -4,6 +4,7 @@
 //   f[a b]     a container, whose own code is "f[" and "]"
 //   f(a b)     the same, but not a container
 //   f<a b>     a node with no code of its own, so the "f<" and ">" aren't in the source
+//   f{a b}     the same, but a container, like a body in Python
 //   ,          code that belongs to the node around it
 //   #x  /x/    a line comment and a block comment
 import comments { Attachment, Comment, Homes, Node, Source, attach }
@@ -23,17 +24,18 @@ pub fn parse(sketch: Str) -> Sketch {
     if name_bytes.has(byte) {
       id = input.eat_while(name_bytes)
       parent = open.last().map(at => drafts[at].id) else "file"
-      bracket = ["[", "(", "<"].first_where(each => input.eat(each)) else ""
+      bracket = ["[", "(", "<", "\{"].first_where(each => input.eat(each)) else ""
       if bracket != "" { open.push(drafts.size) }
-      if bracket != "<" { text.add("{id}{bracket}") }
-      drafts.push(Draft { id, parent, start, end: text.size, is_container: bracket == "[" })
+      if bracket is "" | "[" | "(" { text.add("{id}{bracket}") }
+      is_container = bracket is "[" | "\{"
+      drafts.push(Draft { id, parent, start, end: text.size, is_container })
     } else if byte is '#' | '/' {
       text.add(eat_comment(edit input))
       ranges.push((start, text.size))
     } else {
       _ = input.next()
-      if byte != '>' { text.push_char(Char(byte)) }
-      if byte is ']' | ')' | '>' {
+      if byte is not '>' | '}' { text.push_char(Char(byte)) }
+      if byte is ']' | ')' | '>' | '}' {
         drafts[open.pop() else panic("nothing is open")].end = text.size
       }
     }
