@@ -1,12 +1,10 @@
 // Chooses each comment's owner, from its neighbors and the lines between them.
 
-import ./homes { Side }
+import ./homes { Home }
 import ./outline { Gap, Outline }
 import ./problem { Problem }
 import ./span { Comment, Position }
 import ./tree { Link, file }
-
-pub data Home { node: Size, side: Side }
 
 // Returns a home for each comment. They have to be in source order.
 pub fn classify(comments: [Comment], links: [Link], outline: Outline) -> List<Home> fails Problem {

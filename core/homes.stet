@@ -5,9 +5,12 @@ import ./span { Comment }
 // Where a comment is printed, in printing order. Only a container has an opening and an inside.
 pub type Side =
   | leading   // before the node
-  | opening   // trailing the opening bracket of a container that has children
+  | opening   // just after the opening bracket of a container that has children
   | inside    // between the brackets of a container that has none
   | trailing  // after the node
+
+// A comment's place, as the package works it out, with the owner as a number.
+pub data Home { node: Size, side: Side, is_orphan: Bool = false }
 
 // An orphan is a comment whose code was deleted. It's near its owner, but may not be about it.
 pub data Placed<Id: Key + Copy + Owned> {

@@ -2,7 +2,8 @@
 
 import ./span { Position }
 
-// A node is named by its index in the list that the caller gave, and a comment by its start.
+// A node is named by its index in the list that the caller gave, as is a pair of a mapping. A
+// comment is named by its start.
 pub type Problem =
   | repeated_id(Int)
   | unknown_parent(Int)
@@ -12,6 +13,8 @@ pub type Problem =
   | empty_comment(Position)
   | comments_overlap(Position)
   | comment_crosses_node(Position, Int)
+  | unknown_old_node(Int)
+  | unknown_new_node(Int)
 
 Problem is Shown {
   fn text(self) -> Text {
@@ -25,6 +28,8 @@ Problem is Shown {
       :empty_comment(at) => "the comment at {at} doesn't end after it starts"
       :comments_overlap(at) => "the comment at {at} starts inside another"
       :comment_crosses_node(at, node) => "the comment at {at} crosses an edge of nodes[{node}]"
+      :unknown_old_node(pair) => "mapping[{pair}] starts from a node that isn't in the old tree"
+      :unknown_new_node(pair) => "mapping[{pair}] leads to a node that isn't in the new tree"
     }
   }
 }

@@ -6,7 +6,7 @@ import ./problem { Problem }
 pub const file = 0
 
 // The file is its own parent.
-pub data Link { parent: Size, is_container: Bool, first_child: Size? = none }
+pub data Link { parent: Size, is_container: Bool, has_children: Bool = false }
 
 // A parent always has a lower number than its children, so the links can't form a cycle.
 pub type Tree<Id: Key + Copy + Owned> {
@@ -32,7 +32,7 @@ pub fn Tree.add(edit self, id: Id, parent_id: Id, is_container: Bool) fails Prob
   @ids.push(id)
   @numbers[id] = node
   @links.push(Link { parent, is_container })
-  if @links[parent].first_child is none { @links[parent].first_child = node }
+  @links[parent].has_children = true
 }
 
 pub fn Tree.number(self, id: Id) -> Size? { @numbers.get(id) }

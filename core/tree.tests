@@ -4,7 +4,7 @@ test "nodes are numbered in the order that they're added" {
   tree.add("b", "list", false)
   tree.add("a", "list", false)
   expect tree.number("a") == 3 and tree.number("z") is none
-  expect tree.links[1] == Link { parent: file, is_container: true, first_child: 2 }
+  expect tree.links[1] == Link { parent: file, is_container: true, has_children: true }
 }
 
 test "an id can't be used twice, and a parent has to come first" {

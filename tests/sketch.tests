@@ -7,7 +7,7 @@
 //   f{a b}     the same, but a container, like a body in Python
 //   ,          code that belongs to the node around it
 //   #x  /x/    a line comment and a block comment
-import comments { Attachment, Comment, Homes, Node, Source, attach }
+import comments { Attachment, Comment, Homes, NewNode, Node, Source, attach }
 import scan
 
 pub data Sketch { nodes: List<Node<Text>>, comments: List<Comment> }
@@ -60,6 +60,14 @@ fn eat_comment(edit input: scan.Scanner) -> Text {
 }
 
 pub fn Sketch.attached(self) -> Attachment<Text> { attach<Text>("file", @nodes, @comments) }
+
+pub fn Sketch.new_nodes(self) -> List<NewNode<Text>> {
+  @nodes.map(node => NewNode<Text> {
+    id: node.id,
+    parent: node.parent,
+    is_container: node.is_container,
+  })
+}
 
 // Lists the homes as in "x leading a; y trailing b", with a "?" after each orphan.
 pub fn describe(homes: Homes<Text>) -> Text {

@@ -1,0 +1,62 @@
+import comments { NewNode }
+import ./sketch { describe, parse }
+
+// Rewrites one sketch as another. A node maps to the one of the same name, unless it's in `moves`.
+fn homes(before: Str, after: Str, moves: [(Str, Str)] = []) -> Text {
+  old_tree = parse(before)
+  new_nodes = parse(after).new_nodes()
+  var mapping: List<(Text, Text)> = moves.map(((from, to)) => ("{from}", "{to}"))
+  for node in old_tree.nodes {
+    if new_nodes.any(each => each.id == node.id) { mapping.push((node.id, node.id)) }
+  }
+
+  describe(old_tree.attached().rehome("file", new_nodes, mapping))
+}
+
+test "comments move with their nodes" {
+  expect homes("#x\na #y\n#z\nb", "f[b] a") == "x leading a; y trailing a; z leading b"
+}
+
+test "a replacement takes over the comments" {
+  expect homes("#x\na #y", "b", [("a", "b")]) == "x leading b; y trailing b"
+}
+
+test "only the copy that's listed first gets the comments" {
+  expect homes("#x\na #y", "b c", [("a", "c"), ("a", "b"), ("a", "c")])
+    == "x leading c; y trailing c"
+}
+
+test "merged nodes' comments keep their original order" {
+  expect homes("#x\na\n#y\nb", "c", [("b", "c"), ("a", "c")]) == "x leading c; y leading c"
+  expect homes("a #x\n#y\nb", "c", [("b", "c"), ("a", "c")]) == "x trailing c; y trailing c"
+}
+
+test "a container may be filled, emptied or replaced by a leaf" {
+  expect homes("f[/x/]", "f[a]") == "x opening f"
+  expect homes("f[ #x\na]", "f[] a") == "x inside f"
+  expect homes("f[ #x\na] g[/y/]", "f g") == "x trailing f; y trailing g"
+}
+
+test "the file's comments stay with the file, unless it's mapped to a node" {
+  expect homes("#x\n\na b\n\n#y", "b a") == "x leading file; y trailing file"
+  expect homes("#x\n\na", "f[a]", [("file", "f")]) == "x leading f"
+}
+
+test "the comments of deleted nodes are left in what remains" {
+  expect homes("f[g[\n#x\na #y\n]]", "f[]") == "x inside f?; y inside f?"
+  expect homes("f[\n#x\na]", "f[b]") == "x opening f?"
+  expect homes("sum<a /x/ b>", "three", [("sum", "three")]) == "x trailing three?"
+  expect homes("#x\na #y", "") == "x inside file?; y inside file?"
+}
+
+test "the new tree may have another type of id" {
+  node = NewNode<Int> { id: 7, parent: 0, is_container: false }
+  moved = parse("a #x").attached().rehome(0, [node], [("a", 7)])
+  expect moved.at(7, :trailing).map(placed => placed.comment.text) == ["#x"]
+}
+
+test "a mapping may only name nodes of the two trees" {
+  expect homes("a", "b", [("a", "b"), ("b", "b")]) fails :unknown_old_node(1)
+  expect homes("a", "b", [("a", "b"), ("a", "a")]) fails :unknown_new_node(1)
+  expect homes("a", "b b") fails :repeated_id(1)
+}
