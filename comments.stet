@@ -67,11 +67,11 @@ pub fn Attachment.rehome<Id: Key + Copy + Owned, NewId: Key + Copy + Owned>(
 ) -> Homes<NewId> fails Problem {
   var tree = Tree<NewId>.new(file)
   for node in nodes { tree.add(node.id, node.parent, node.is_container) }
-  rewrite = Rewrite(@tree.links, tree.links, first_images(@tree, tree, mapping))
+  rewrite = Rewrite(@outline, @tree.links, tree.links, first_images(@tree, tree, mapping))
 
   gather(@homes.all.map(placed => {
     node = @tree.number(placed.owner) else panic("every owner is in the tree")
-    place(placed.comment, rewrite.new_home(Home { node, side: placed.side }), tree)
+    place(placed.comment, rewrite.new_home(placed.comment, Home { node, side: placed.side }), tree)
   }))
 }
 

@@ -91,9 +91,25 @@ fn find_subjects(edit edges: List<Edge>, links: [Link], spans: [Span]) {
   }
 }
 
+// Whether the code at an edge is its own node's, and not just that of a child which shares the
+// edge.
+pub fn Outline.has_own_code(self, index: Size) -> Bool {
+  edge = @edges[index]
+  if edge.is_start {
+    @edges[index + 1].position != edge.position
+  } else {
+    edge.subject == edge.node
+  }
+}
+
+// Counts the edges before a comment that starts here.
+pub fn Outline.edges_before(self, start: Position) -> Size {
+  @edges.partition_point(edge => edge.position <= start)
+}
+
 // Finds the gap that holds a comment.
 pub fn Outline.gap_around(self, comment: Span) -> Gap fails Problem {
-  index = @edges.partition_point(edge => edge.position <= comment.start)
+  index = @edges_before(comment.start)
   var gap = Gap { index, around: file, previous: none, next: none }
   if @edges.get(index - 1) is some(before) {
     gap.around = @innermost_after(before)

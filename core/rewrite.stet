@@ -1,32 +1,69 @@
 // Finds a comment's home in a tree that's been rewritten.
 
 import ./homes { Home, Side }
+import ./outline { Edge, Outline }
+import ./span { Comment }
 import ./tree { Link, file }
 
-// Both lists have an item for each old node. Its image is the new node that it became, if it wasn't
-// deleted, and its heir is the nearest node that has an image, among itself and its ancestors.
-pub type Rewrite { new_links: List<Link>, images: List<Size?>, heirs: List<Size> }
+pub type Rewrite {
+  outline: read Outline,
+  new_links: [Link],
+
+  // For each old node, the new node that it became, or none if it was deleted.
+  images: List<Size?>,
+
+  // For each old node, the nearest node that wasn't deleted, among itself and its ancestors.
+  heirs: List<Size>,
+
+  // For each gap of the outline, the last edge before it whose code wasn't deleted.
+  code_before: List<Edge?>,
+}
 
 pub fn Rewrite.new(
+  outline: Outline,
   old_links: [Link],
-  take new_links: List<Link>,
+  new_links: [Link],
   take images: List<Size?>,
 ) -> Rewrite {
   require images.size == old_links.size, images.size > 0
 
   if images[file] is none { images[file] = file }
+  heirs = find_heirs(old_links, images)
+  code_before = find_code_before(outline, images)
+  Rewrite { outline, new_links, images, heirs, code_before }
+}
+
+fn find_heirs(old_links: [Link], images: [Size?]) -> List<Size> {
   var heirs = List<Size>()
   for node, link in old_links {
     heirs.push(if images[node] is none { heirs[link.parent] } else { node })
   }
 
-  Rewrite { new_links, images, heirs }
+  heirs
 }
 
-pub fn Rewrite.new_home(self, old_home: Home) -> Home {
+fn find_code_before(outline: Outline, images: [Size?]) -> List<Edge?> {
+  var code_before: List<Edge?> = [none]
+  for index, edge in outline.edges {
+    is_code = images[edge.node] is not none and outline.has_own_code(index)
+    code_before.push(if is_code { edge } else { code_before[index] })
+  }
+
+  code_before
+}
+
+pub fn Rewrite.new_home(self, comment: Comment, old_home: Home) -> Home {
   if @images[old_home.node] is some(image) { return @settle(image, old_home.side) }
+  if comment.ends_line() and @rest_of_line(comment) is some(home) { return home }
 
   Home { ..@settle(@image(@heirs[old_home.node]), :inside), is_orphan: true }
+}
+
+// Returns a home with the nearest code that's left before the comment on its line, if there is any.
+fn Rewrite.rest_of_line(self, comment: Comment) -> Home? {
+  edge = try @code_before[@outline.edges_before(comment.span.start)]
+  if edge.position.line != comment.span.start.line { return none }
+  @settle(@image(edge.node), if edge.is_start { :opening } else { :trailing })
 }
 
 fn Rewrite.image(self, node: Size) -> Size { @images[node] else panic("this node wasn't deleted") }

@@ -49,6 +49,19 @@ test "the comments of deleted nodes are left in what remains" {
   expect homes("#x\na #y", "") == "x inside file?; y inside file?"
 }
 
+test "a comment that ends a line stays with whatever is left of that line" {
+  expect homes("a b c #x\nd", "d b a") == "x trailing b"
+  expect homes("wrap(a, b) #x\nc", "c a") == "x trailing a"
+  expect homes("f[a, #x\nb]", "f[b]") == "x opening f"
+  expect homes("if(a body[ #x\nb])", "if(a b)") == "x trailing a"
+  expect homes("sum<a b> c #x", "sum<a b>") == "x trailing sum"
+}
+
+test "a node that only shares an edge with deleted code isn't left on that line" {
+  expect homes("body\{a #x\nb}", "body[] b") == "x inside body?"
+  expect homes("def<f\nbody\{a\nb}> #x", "def<body[]> a") == "x inside body?"
+}
+
 test "the new tree may have another type of id" {
   node = NewNode<Int> { id: 7, parent: 0, is_container: false }
   moved = parse("a #x").attached().rehome(0, [node], [("a", 7)])
