@@ -3,7 +3,7 @@
 import ./homes { Home, Side }
 import ./outline { Edge, Outline }
 import ./span { Comment }
-import ./tree { Link, file }
+import ./tree { Ancestry, Link, file }
 
 pub type Rewrite {
   outline: read Outline,
@@ -17,6 +17,10 @@ pub type Rewrite {
 
   // For each gap of the outline, the last edge before it whose code wasn't deleted.
   code_before: List<Edge?>,
+
+  // For each old node, the starts of the children that are still below it, in source order. The
+  // children of a deleted node count as its heir's.
+  stayed: List<List<Edge>>,
 }
 
 pub fn Rewrite.new(
@@ -30,7 +34,9 @@ pub fn Rewrite.new(
   if images[file] is none { images[file] = file }
   heirs = find_heirs(old_links, images)
   code_before = find_code_before(outline, images)
-  Rewrite { outline, new_links, images, heirs, code_before }
+  var rewrite = Rewrite { outline, new_links, images, heirs, code_before, stayed: [] }
+  rewrite.stayed = rewrite.find_stayed(old_links)
+  rewrite
 }
 
 fn find_heirs(old_links: [Link], images: [Size?]) -> List<Size> {
@@ -52,11 +58,25 @@ fn find_code_before(outline: Outline, images: [Size?]) -> List<Edge?> {
   code_before
 }
 
+fn Rewrite.find_stayed(self, old_links: [Link]) -> List<List<Edge>> {
+  ancestry = Ancestry(@new_links)
+  var stayed = List.filled(old_links.size, List<Edge>())
+  for edge in @outline.edges {
+    heir = @heirs[old_links[edge.node].parent]
+    if edge.is_start
+        and @images[edge.node] is some(image)
+        and ancestry.is_below(image, @image(heir)) {
+      stayed[heir].push(edge)
+    }
+  }
+
+  stayed
+}
+
 pub fn Rewrite.new_home(self, comment: Comment, old_home: Home) -> Home {
   if @images[old_home.node] is some(image) { return @settle(image, old_home.side) }
   if comment.ends_line() and @rest_of_line(comment) is some(home) { return home }
-
-  Home { ..@settle(@image(@heirs[old_home.node]), :inside), is_orphan: true }
+  Home { ..@left_behind(comment, @heirs[old_home.node]), is_orphan: true }
 }
 
 // Returns a home with the nearest code that's left before the comment on its line, if there is any.
@@ -64,6 +84,16 @@ fn Rewrite.rest_of_line(self, comment: Comment) -> Home? {
   edge = try @code_before[@outline.edges_before(comment.span.start)]
   if edge.position.line != comment.span.start.line { return none }
   @settle(@image(edge.node), if edge.is_start { :opening } else { :trailing })
+}
+
+// Returns a home where the deleted code stood. A neighbor that was moved out of the heir is passed
+// over, since it would take the comment to a place that it has nothing to do with.
+fn Rewrite.left_behind(self, comment: Comment, heir: Size) -> Home {
+  neighbors = @stayed[heir]
+  before = neighbors.partition_point(edge => edge.position <= comment.span.start)
+  if neighbors.get(before) is some(next) { return @settle(@image(next.node), :leading) }
+  if neighbors.last() is some(previous) { return @settle(@image(previous.node), :trailing) }
+  @settle(@image(heir), :inside)
 }
 
 fn Rewrite.image(self, node: Size) -> Size { @images[node] else panic("this node wasn't deleted") }

@@ -39,3 +39,26 @@ pub fn Tree.number(self, id: Id) -> Size? { @numbers.get(id) }
 
 // Returns where a node was in the caller's list, for use in a Problem.
 pub fn list_index(node: Size) -> Int { node - 1 }
+
+// Says in constant time whether one node is below another. In a walk of the tree from the top, a
+// node's descendants are the ones that come straight after it.
+pub type Ancestry { places: List<Size>, sizes: List<Size> }
+
+pub fn Ancestry.new(links: [Link]) -> Ancestry {
+  var sizes = List<Size>.filled(links.size, 1)
+  for node in reverse 1..links.size { sizes[links[node].parent] += sizes[node] }
+
+  var places = List<Size>.filled(links.size, 0), next_free = List<Size>.filled(links.size, 1)
+  for node in 1..links.size {
+    parent = links[node].parent
+    places[node] = next_free[parent]
+    next_free[parent] += sizes[node]
+    next_free[node] = places[node] + 1
+  }
+
+  Ancestry { places, sizes }
+}
+
+pub fn Ancestry.is_below(self, node: Size, ancestor: Size) -> Bool {
+  @places[ancestor] < @places[node] < @places[ancestor] + @sizes[ancestor]
+}

@@ -49,6 +49,22 @@ test "the comments of deleted nodes are left in what remains" {
   expect homes("#x\na #y", "") == "x inside file?; y inside file?"
 }
 
+test "an orphan leads the next node that's left, or else trails the last" {
+  expect homes("a\n#x\nb #y\nc\n#z\nd", "a d") == "x leading d?; y leading d?; z leading d"
+  expect homes("f[a #x\n#y\nb #z\n] c", "f[a] c") == "x trailing a; y trailing a?; z trailing a?"
+  expect homes("f[a /x/, b]", "f[b]") == "x leading b?"
+}
+
+test "when a node is unwrapped, its comments stay around its children" {
+  expect homes("#x\nif[ #y\na\nb\n] #z", "a b") == "x leading a?; y leading a?; z trailing b?"
+}
+
+test "an orphan doesn't follow a neighbor that was moved away" {
+  expect homes("f[\n#x\na b c] g[]", "f[c] g[b]") == "x leading c?"
+  expect homes("f[\n#x\na b] g[]", "f[] g[b]") == "x inside f?"
+  expect homes("f[\n#x\na b]", "f[try[b]]") == "x leading b?"
+}
+
 test "a comment that ends a line stays with whatever is left of that line" {
   expect homes("a b c #x\nd", "d b a") == "x trailing b"
   expect homes("wrap(a, b) #x\nc", "c a") == "x trailing a"
