@@ -1,6 +1,6 @@
 // Chooses each comment's owner, from its neighbors and the lines between them.
 
-import ./homes { Home }
+import ./homes { Home, side_within }
 import ./outline { Gap, Outline }
 import ./problem { Problem }
 import ./span { Comment, Position }
@@ -21,10 +21,8 @@ pub fn classify(comments: [Comment], links: [Link], outline: Outline) -> List<Ho
 }
 
 fn home_of(comment: Comment, gap: Gap, looks_back: Bool, links: [Link]) -> Home {
-  is_container = links[gap.around].is_container
-  if gap.previous is none and gap.next is none {
-    return Home { node: gap.around, side: if is_container { :inside } else { :trailing } }
-  }
+  within = Home { node: gap.around, side: side_within(links[gap.around]) }
+  if gap.previous is none and gap.next is none { return within }
 
   if comment.ends_line() {
     if gap.previous is some(edge) and edge.position.line == comment.span.start.line {
@@ -32,8 +30,7 @@ fn home_of(comment: Comment, gap: Gap, looks_back: Bool, links: [Link]) -> Home 
     }
 
     // No child ends on this line, so the code is a bracket or a keyword of the node around it.
-    is_opening = is_container and gap.next is not none
-    return Home { node: gap.around, side: if is_opening { :opening } else { :trailing } }
+    return if gap.next is none { Home { node: gap.around, side: :trailing } } else { within }
   }
 
   // Only a file's header and footer look toward a side that has no neighbor.

@@ -1,6 +1,7 @@
 // What a printer asks for: the comments of each node.
 
 import ./span { Comment }
+import ./tree { Link }
 
 // Where a comment is printed, in printing order. Only a container has an opening and an inside.
 pub type Side =
@@ -8,6 +9,11 @@ pub type Side =
   | opening   // just after the opening bracket of a container that has children
   | inside    // between the brackets of a container that has none
   | trailing  // after the node
+
+// Returns the side for a comment that's within a node, and doesn't go with any of its children.
+pub fn side_within(link: Link) -> Side {
+  if not link.is_container { :trailing } else if link.has_children { :opening } else { :inside }
+}
 
 // A comment's place, as the package works it out, with the owner as a number.
 pub data Home { node: Size, side: Side, is_orphan: Bool = false }

@@ -1,6 +1,6 @@
 // Finds a comment's home in a tree that's been rewritten.
 
-import ./homes { Home, Side }
+import ./homes { Home, Side, side_within }
 import ./outline { Edge, Outline }
 import ./span { Comment }
 import ./tree { Ancestry, Link, file }
@@ -101,9 +101,8 @@ fn Rewrite.image(self, node: Size) -> Size { @images[node] else panic("this node
 // Keeps the side if the new node has it. A container may have been filled, emptied or replaced by
 // something else.
 fn Rewrite.settle(self, node: Size, side: Side) -> Home {
-  if side is :leading | :trailing { return Home { node, side } }
-
-  link = @new_links[node]
-  if not link.is_container { return Home { node, side: :trailing } }
-  Home { node, side: if link.has_children { :opening } else { :inside } }
+  Home {
+    node,
+    side: if side is :leading | :trailing { side } else { side_within(@new_links[node]) },
+  }
 }

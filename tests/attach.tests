@@ -61,7 +61,11 @@ test "a comment stands inside an empty container" {
   expect homes("a f[/x/] g[ #y\n#z\n]") == "x inside f; y inside g; z inside g"
   expect homes("#x\n\n#y") == "x inside file; y inside file"
   expect homes("f(/x/)") == "x trailing f"
-  expect homes("f[missing<> /x/]") == "x inside f"
+}
+
+test "a child of no width gets no comments, but its container isn't empty" {
+  expect homes("f[missing<> /x/]") == "x opening f"
+  expect homes("a missing<> #x") == "x trailing a"
 }
 
 test "a header or a footer that's set apart belongs to the file" {

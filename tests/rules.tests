@@ -1,0 +1,115 @@
+// The rules of NOTES.md, tried on random trees and rewrites.
+import comments { Comment, Homes, NewNode, Node, Position, Side, Span, attach }
+import random
+import ./draw { draw_rewrite, draw_sketch }
+import ./sketch { parse }
+
+// Returns the comments as a printer would get them, owner by owner. Like a printer, it only looks
+// inside containers.
+fn printed(homes: Homes<Text>, nodes: [NewNode<Text>]) -> List<List<Comment>> {
+  file = NewNode<Text> { id: "file", parent: "", is_container: true }
+  (nodes + [file]).map(node => {
+    var sides: List<Side> = [:leading]
+    if node.is_container {
+      sides.push(if nodes.any(each => each.parent == node.id) { :opening } else { :inside })
+    }
+
+    sides.push(:trailing)
+    sides.flat_map(side => homes.at(node.id, side).map(placed => placed.comment))
+  })
+}
+
+fn expect_printed_once_in_order(homes: Homes<Text>, nodes: [NewNode<Text>], given: [Comment]) {
+  by_owner = printed(homes, nodes)
+  expect by_owner.flat_map(each => each).sorted_by(comment => comment.span.start) == given
+  for owned in by_owner { expect owned.map(comment => comment.span.start).is_sorted() }
+}
+
+// Whether the node starts before the comment, and reaches the comment's line.
+fn is_on_line_before(node: Node<Text>, comment: Comment) -> Bool {
+  node.span.start <= comment.span.start and node.span.end.line >= comment.span.start.line
+}
+
+test "every comment is printed once, and each owner's are in order" (seed: u32) {
+  var rng = random.new(seed)
+  for _ in 0..10 {
+    sketch = parse(draw_sketch(edit rng))
+    attached = sketch.attached()
+    expect_printed_once_in_order(attached.homes, sketch.new_nodes(), sketch.comments)
+
+    rewrite = draw_rewrite(sketch, edit rng)
+    homes = attached.rehome("file", rewrite.nodes, rewrite.mapping)
+    expect_printed_once_in_order(homes, rewrite.nodes, sketch.comments)
+  }
+}
+
+test "a comment that ends a line stays with code from that line, while any is left" (seed: u32) {
+  var rng = random.new(seed)
+  for _ in 0..10 {
+    sketch = parse(draw_sketch(edit rng))
+    attached = sketch.attached()
+    rewrite = draw_rewrite(sketch, edit rng)
+    homes = attached.rehome("file", rewrite.nodes, rewrite.mapping)
+    for at, comment in sketch.comments {
+      if not comment.ends_line() { continue }
+      on_line = sketch.nodes.filter(node => is_on_line_before(node, comment))
+      leaves = on_line.filter(node => {
+        node.span.start < node.span.end <= comment.span.start
+          and not sketch.nodes.any(each => each.parent == node.id)
+      })
+
+      before = attached.homes.all[at]
+      expect before.side != :leading and not before.starts_line()
+      if before.owner == "file" {
+        expect on_line.all(node => node.span.start == node.span.end)  // Its code is a stray comma.
+        continue
+      }
+
+      expect on_line.any(node => node.id == before.owner)
+      after = homes.all[at]
+      if after.is_orphan {
+        expect after.starts_line() and leaves.all(leaf => rewrite.image(leaf.id) is none)
+      } else {
+        expect after.side != :leading
+        expect on_line.any(node => rewrite.image(node.id) == after.owner)
+      }
+    }
+  }
+}
+
+test "a rewrite that changes nothing moves no comment" (seed: u32) {
+  var rng = random.new(seed)
+  for _ in 0..10 {
+    sketch = parse(draw_sketch(edit rng))
+    attached = sketch.attached()
+    mapping = sketch.nodes.map(node => (node.id, node.id))
+    expect attached.rehome("file", sketch.new_nodes(), mapping).all == attached.homes.all
+  }
+}
+
+type Small = Int where 0 <= it <= 3
+data LooseSpan { start: (Small, Small), end: (Small, Small) }
+type LooseNodes = List<(Small, LooseSpan, Bool)> where it.size <= 3
+type LooseComments = List<(LooseSpan, Bool, Bool)> where it.size <= 3
+
+fn LooseSpan.span(self) -> Span {
+  Span {
+    start: Position { line: @start.0, column: @start.1 },
+    end: Position { line: @end.0, column: @end.1 },
+  }
+}
+
+test "any spans at all are refused, or lose no comment" (loose: LooseNodes, notes: LooseComments) {
+  var nodes = List<Node<Int>>()
+  for (parent, span, is_container) in loose {
+    nodes.push(Node<Int> { id: nodes.size + 1, parent, span: span.span(), is_container })
+  }
+
+  given = notes.map(((span, has_code_before, has_code_after)) => {
+    Comment { text: "", span: span.span(), has_code_before, has_code_after }
+  })
+
+  attached = attach<Int>(0, nodes, given) catch _ { return }
+  expect attached.homes.all.size == given.size
+  expect attached.rehome<Int>(0, [], []).all.size == given.size
+}
