@@ -1,0 +1,173 @@
+// A slow, plain version of README.md's rules. It shares no code with the package, and finds
+// everything by searching the list of nodes.
+import comments { Comment, Node, Placed, Position, Side }
+import random
+import ./draw { Rewrite, draw_rewrite, draw_sketch }
+import ./sketch { Sketch, parse }
+
+type Old = Node<Text>
+
+fn Sketch.children(self, id: Str) -> List<Old> {
+  @nodes.filter(node => node.parent == id and node.span.start != node.span.end)
+}
+
+fn Sketch.parent(self, id: Str) -> Text {
+  @nodes.first_where(node => node.id == id)?.parent else panic("the file has no parent")
+}
+
+fn Sketch.starts_with_child(self, node: Old) -> Bool {
+  @children(node.id).any(child => child.span.start == node.span.start)
+}
+
+fn Sketch.is_body(self, node: Old) -> Bool {
+  node.is_container
+    and @starts_with_child(node)
+    and @children(node.id).any(child => child.span.end == node.span.end)
+}
+
+fn Sketch.first_statement(self, node: Old) -> Text {
+  if @is_body(node) { @first_statement(@children(node.id)[0]) } else { node.id }
+}
+
+fn Sketch.last_statement(self, node: Old) -> Text {
+  child = @children(node.id).first_where(each => each.span.end == node.span.end) else return node.id
+  inner = @last_statement(child)
+  is_whole = inner == child.id and child.span.start.line == node.span.start.line
+  if is_whole and not @is_body(node) { node.id } else { inner }
+}
+
+fn within(is_container: Bool, has_children: Bool) -> Side {
+  if is_container {
+    if has_children { :opening } else { :inside }
+  } else {
+    :trailing
+  }
+}
+
+// Returns where a run of comments is parted, given the ends and starts that face each other in it.
+fn parting(spaces: [(Position, Position)], is_footer: Bool) -> Position? {
+  blank = spaces.first_where(((end, start)) => start.line > end.line + 1)
+  if is_footer or blank is not none { return blank?.0 }
+  if spaces.first_where(((end, start)) => start.line > end.line) is some(found) { return found.0 }
+  widest = spaces.map(((end, start)) => start.column - end.column).max()
+  spaces.first_where(((end, start)) => start.column - end.column == widest)?.0
+}
+
+fn Sketch.home(self, comment: Comment) -> (Text, Side) {
+  around = @nodes.last_where(node => {
+    node.span.start <= comment.span.start and comment.span.end <= node.span.end
+  })
+
+  id: Text = around?.id else "file"
+  inner = within(around?.is_container else true, @nodes.any(node => node.parent == id))
+  children = @children(id)
+  previous = children.last_where(node => node.span.end <= comment.span.start)
+  next = children.first_where(node => node.span.start >= comment.span.end)
+  if children.is_empty() { return (id, inner) }
+  if comment.has_code_before and not comment.has_code_after {
+    if previous is some(node) and node.span.end.line == comment.span.start.line {
+      return (@last_statement(node), :trailing)
+    }
+
+    return (id, if next is none { :trailing } else { inner })
+  }
+
+  var spans = @comments.map(each => each.span).filter(span => {
+    span.start >= (previous?.span.end else span.start)
+      and span.end <= (next?.span.start else span.end)
+  })
+
+  if previous is some(node) { spans.insert(0, node.span) }
+  if next is some(node) { spans.push(node.span) }
+  var spaces = List<(Position, Position)>()
+  for at in 1..spans.size { spaces.push((spans[at - 1].end, spans[at].start)) }
+
+  last = previous else {
+    is_header = id == "file"
+      and spaces.any(((end, start)) => end > comment.span.start and start.line > end.line + 1)
+    return if is_header { (id, :leading) } else { (@first_statement(children[0]), :leading) }
+  }
+
+  if next is none and id != "file" { return (last.id, :trailing) }
+  is_behind = parting(spaces, next is none) is some(at) and at <= comment.span.start
+  if not is_behind { return (last.id, :trailing) }
+  if next is some(node) { (@first_statement(node), :leading) } else { (id, :trailing) }
+}
+
+fn in_printing_order(homes: [Placed<Text>]) -> List<Placed<Text>> {
+  List.filled_by(homes.size, at => {
+    sides = homes[..at + 1].filter(each => each.owner == homes[at].owner).map(each => each.side)
+    Placed<Text> { ..homes[at], side: sides.max_by(side => Int(side)) else panic("it has its own") }
+  })
+}
+
+fn Rewrite.within(self, id: Str) -> Side {
+  is_container = @nodes.first_where(node => node.id == id)?.is_container else true
+  within(is_container, @nodes.any(node => node.parent == id))
+}
+
+fn Rewrite.is_below(self, id: Str, ancestor: Str) -> Bool {
+  node = @nodes.first_where(each => each.id == id) else return false
+  node.parent == ancestor or @is_below(node.parent, ancestor)
+}
+
+// Returns the node's image, or else that of its nearest ancestor that has one, with its old id.
+fn Sketch.heir(self, id: Str, rewrite: Rewrite) -> (Text, Text) {
+  if rewrite.image(id) is some(image) { (id, image) } else { @heir(@parent(id), rewrite) }
+}
+
+fn Sketch.rehome(self, placed: Placed<Text>, rewrite: Rewrite) -> Placed<Text> {
+  comment = placed.comment
+  if rewrite.image(placed.owner) is some(owner) {
+    side = if placed.side is :opening | :inside { rewrite.within(owner) } else { placed.side }
+    return Placed<Text> { comment, owner, side }
+  }
+
+  (heir, heir_image) = @heir(placed.owner, rewrite)
+  var on_line = List<((Position, Bool), Text, Side)>(), before: Text? = none, after: Text? = none
+  for node in @nodes {
+    image = rewrite.image(node.id) else continue
+    if node.span.start == node.span.end { continue }
+    if not @starts_with_child(node) {
+      on_line.push(((node.span.start, true), image, rewrite.within(image)))
+    }
+
+    if @last_statement(node) == node.id { on_line.push(((node.span.end, false), image, :trailing)) }
+    if @heir(node.parent, rewrite).0 == heir and rewrite.is_below(image, heir_image) {
+      if node.span.start <= comment.span.start { before = image } else { after = after else image }
+    }
+  }
+
+  on_line.retain(
+    (((at, _), _, _)) => at.line == comment.span.start.line and at <= comment.span.start
+  )
+  is_line_end = comment.has_code_before and not comment.has_code_after
+  if is_line_end and on_line.max_by(each => each.0) is some((_, owner, side)) {
+    return Placed<Text> { comment, owner, side }
+  }
+
+  if after is some(owner) {
+    return Placed<Text> { comment, owner, side: :leading, is_orphan: true }
+  }
+
+  side = if before is none { rewrite.within(heir_image) } else { :trailing }
+  Placed<Text> { comment, owner: before else heir_image, side, is_orphan: true }
+}
+
+test "the package agrees with the plain version" (seed: u32) {
+  var rng = random.new(seed)
+  for _ in 0..10 {
+    sketch = parse(draw_sketch(edit rng))
+    expected = in_printing_order(sketch.comments.map(comment => {
+      (owner, side) = sketch.home(comment)
+      Placed<Text> { comment, owner, side }
+    }))
+
+    attached = sketch.attached()
+    expect attached.homes.all == expected
+
+    rewrite = draw_rewrite(sketch, edit rng)
+    expect attached.rehome("file", rewrite.nodes, rewrite.mapping).all
+      == in_printing_order(expected.map(placed => sketch.rehome(placed, rewrite)))
+  }
+}
