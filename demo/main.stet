@@ -1,0 +1,103 @@
+// A formatter that sorts a packing list and drops its old items, without losing a comment.
+import comments { Homes, NewNode, Node, Placed, Source, attach }
+import ./syntax { Item, parse }
+
+const packing_list = """
+  # Packing list
+
+  tools [ # heaviest bag
+    # Borrowed from Ann.
+    saw, old_axe, # both sharp
+    drill # charge it first
+  ]
+  # Buy these on the way.
+  food [
+    old_bread # gone stale
+  ]
+  """
+
+const file = 0
+
+fn main() { Console.print(tidy(packing_list).trim_end()) }
+
+fn tidy(text: Str) -> Text {
+  // 1. Describe the parsed tree, and attach the comments to it.
+  parsed = parse(text)
+  source = Source(text)
+  var nodes = List<Node<Int>>()
+  walk(parsed.items, file, (item, parent) => {
+    span = source.span(item.start, item.end)
+    nodes.push(Node { id: item.id, parent, span, is_container: item.items is not none })
+  })
+
+  attached = attach(file, nodes, source.comments(parsed.comment_ranges))
+
+  // 2. Rewrite the tree, and say what became of each node. Here, those that are left keep their
+  //    ids.
+  items = rewritten(parsed.items)
+  var new_nodes = List<NewNode<Int>>()
+  walk(items, file, (item, parent) => {
+    new_nodes.push(NewNode { id: item.id, parent, is_container: item.items is not none })
+  })
+
+  homes = attached.rehome(file, new_nodes, new_nodes.map(node => (node.id, node.id)))
+
+  // 3. Print all four sides of the file and of each container, and two of any other node.
+  var printer = Printer { homes }
+  printer.comments(homes.at(file, :leading))
+  if not printer.output.is_empty() { printer.output.add("\n") }
+  printer.contents(file, items)
+  printer.comments(homes.at(file, :trailing))
+  printer.output.trim_start() + "\n"
+}
+
+fn walk<E>(items: [Item], parent: Int, visit: fn(Item, Int) fails E) fails E {
+  for item in items {
+    visit(item, parent)
+    if item.items is some(inner) { walk(inner, item.id, visit) }
+  }
+}
+
+fn rewritten(items: [Item]) -> List<Item> {
+  kept = items.filter(item => not item.name.starts_with("old_")).sorted_by(item => item.name[..])
+  kept.map(item => Item { ..item, items: item.items.map(inner => rewritten(inner)) })
+}
+
+type Printer {
+  homes: read Homes<Int>,
+  output: Text = "",
+  depth: Int = 0,
+  is_in_comment: Bool = false,
+}
+
+fn Printer.contents(edit self, container: Int, items: [Item]) {
+  @comments(@homes.at(container, :opening))
+  @comments(@homes.at(container, :inside))
+  for item in items {
+    @comments(@homes.at(item.id, :leading))
+    @line(item.name)
+    if item.items is some(inner) {
+      @output.add(" [")
+      @depth += 1
+      @contents(item.id, inner)
+      @depth -= 1
+      @line("]")
+    }
+
+    @comments(@homes.at(item.id, :trailing))
+  }
+}
+
+// A "#" comment runs to the end of its line, so one that follows it needs a new line.
+fn Printer.comments(edit self, list: [Placed<Int>]) {
+  for placed in list {
+    text = placed.comment.text
+    if placed.starts_line() or @is_in_comment { @line(text) } else { @output.add(" {text}") }
+    @is_in_comment = true
+  }
+}
+
+fn Printer.line(edit self, text: Str) {
+  @output.add("\n{"  ".repeat(@depth)}{text}")
+  @is_in_comment = false
+}

@@ -1,0 +1,18 @@
+const tidied = """
+  # Packing list
+
+  # Buy these on the way.
+  food [
+    # gone stale
+  ]
+  tools [ # heaviest bag
+    drill # charge it first
+    # Borrowed from Ann.
+    saw # both sharp
+  ]
+
+  """
+
+test "the packing list keeps every comment" { expect tidy(packing_list) == tidied }
+
+test "tidying it again changes nothing" { expect tidy(tidied) == tidied }

@@ -1,0 +1,52 @@
+// Runs large trees of awkward shapes through the package. Work that grew with the square of their
+// size would take hours, and recursion would run out of stack.
+import comments { Comment, NewNode, Node, Position, Source, Span, attach }
+
+const count = 300_000
+
+fn main() {
+  check("a line each", statements("a # x\n"))
+  check("one line", statements("a # x "))
+  check("one gap", ([], Source("# x\n".repeat(count)).comments(ranges(4, 0))))
+  check("nested", nested())
+}
+
+type Input = (List<Node<Int>>, List<Comment>)
+
+fn ranges(step: Int, offset: Int) -> List<(Int, Int)> {
+  List.filled_by(count, at => (at * step + offset, at * step + offset + 3))
+}
+
+fn statements(statement: Str) -> Input {
+  text = statement.repeat(count)
+  source = Source(text)
+  var nodes = List<Node<Int>>()
+  for at in 0..count {
+    span = source.span(at * 6, at * 6 + 1)
+    nodes.push(Node { id: at + 1, parent: 0, span, is_container: false })
+  }
+
+  (nodes, source.comments(ranges(6, 2)))
+}
+
+// Each node starts a line that ends with a comment, and holds all the later ones.
+fn nested() -> Input {
+  end = Position { line: count + 1, column: 2 }
+  nodes = List.filled_by(count, at => {
+    span = Span { start: Position { line: at + 1, column: 1 }, end }
+    Node { id: at + 1, parent: at, span, is_container: true }
+  })
+
+  (nodes, Source("[ # x\n".repeat(count)).comments(ranges(6, 2)))
+}
+
+// Keeps every thousandth node, and deletes the rest.
+fn check(name: Str, input: Input) {
+  (nodes, given) = input
+  started = Clock.monotonic()
+  kept = nodes.filter(node => node.id % 1000 == 0)
+  new_nodes = kept.map(node => NewNode { id: node.id, parent: 0, is_container: true })
+  homes = attach(0, nodes, given).rehome(0, new_nodes, kept.map(node => (node.id, node.id)))
+  Console.print("{name}: {Clock.monotonic() - started}")
+  if homes.all.map(placed => placed.comment) != given { panic("{name}: the comments changed") }
+}
