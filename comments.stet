@@ -43,15 +43,43 @@ pub fn attach<Id: Key + Copy + Owned>(
   nodes: [Node<Id>],
   comments: [Comment],
 ) -> Attachment<Id> fails Problem {
-  var tree = Tree<Id>.new(file)
-  for node in nodes { tree.add(node.id, node.parent, node.is_container) }
+  // Every comment comes out once, in source order, at a place that gets printed.
+  claim if succeeds {
+    is_permutation(result.homes.all.map(placed => placed.comment), comments)
+  }
+
+  claim if succeeds {
+    is_in_source_order(result.homes.all.map(placed => placed.comment))
+  }
+
+  claim if succeeds {
+    every placed in result.homes.all {
+      has_side(file, nodes.map(without_span), placed.owner, placed.side)
+    }
+  }
+
+  // A comment that ends a line never goes to the code that follows it.
+  claim if succeeds {
+    every placed in result.homes.all {
+      if placed.comment.ends_line() {
+        placed.side != :leading
+          and (placed.owner == file or any node in nodes {
+            node.id == placed.owner and node.span.start <= placed.comment.span.start
+          })
+      }
+    }
+  }
+
+  tree = tree_of(file, nodes.map(without_span))
   outline = Outline(tree.links, nodes.map(node => node.span))
 
   sorted = in_source_order(comments)
-  var all = List<Placed<Id>>()
-  for at, home in classify(sorted, tree.links, outline) { all.push(place(sorted[at], home, tree)) }
+  chosen = classify(sorted, tree.links, outline)
+  all = List.filled_by(sorted.size, at => place(sorted[at], chosen[at], tree))
 
-  Attachment { homes: gather(all), tree, outline }
+  gathered = gather(all)
+  prove gathered.all.map(placed => placed.comment) == sorted
+  Attachment { homes: gathered, tree, outline }
 }
 
 // Gives each comment to a node of a rewritten tree, in which a node is again listed after its
@@ -65,8 +93,27 @@ pub fn Attachment.rehome<Id: Key + Copy + Owned, NewId: Key + Copy + Owned>(
   nodes: [NewNode<NewId>],
   mapping: [(Id, NewId)],
 ) -> Homes<NewId> fails Problem {
-  var tree = Tree<NewId>.new(file)
-  for node in nodes { tree.add(node.id, node.parent, node.is_container) }
+  // Whatever was copied or deleted, every comment comes out once, at a place that gets printed.
+  claim if succeeds {
+    result.all.map(placed => placed.comment) == @homes.all.map(placed => placed.comment)
+  }
+
+  claim if succeeds {
+    every placed in result.all { has_side(file, nodes, placed.owner, placed.side) }
+  }
+
+  // A comment goes where its node went, and doesn't jump from behind the node to before it.
+  claim if succeeds {
+    every at, placed in @homes.all {
+      if mapping.find_where(pair => pair.0 == placed.owner) is some(first) {
+        result.all[at].owner == mapping[first].1
+          and not result.all[at].is_orphan
+          and (result.all[at].side != :leading or placed.side == :leading)
+      }
+    }
+  }
+
+  tree = tree_of(file, nodes)
   rewrite = Rewrite(@outline, @tree.links, tree.links, first_images(@tree, tree, mapping))
 
   gather(@homes.all.map(placed => {
@@ -75,14 +122,37 @@ pub fn Attachment.rehome<Id: Key + Copy + Owned, NewId: Key + Copy + Owned>(
   }))
 }
 
+fn without_span<Id: Key + Copy + Owned>(node: Node<Id>) -> NewNode<Id> {
+  NewNode { id: node.id, parent: node.parent, is_container: node.is_container }
+}
+
+fn tree_of<Id: Key + Copy + Owned>(file: Id, nodes: [NewNode<Id>]) -> Tree<Id> fails Problem {
+  claim if succeeds { describes(result, file, nodes) }
+
+  var tree = Tree<Id>.new(file)
+  for at, node in nodes {
+    invariant describes(tree, file, nodes[..at])
+
+    tree.add(node.id, node.parent, node.is_container)
+  }
+
+  tree
+}
+
 // Returns, for each old node, the new node that it's first mapped to.
 fn first_images<Id: Key + Copy + Owned, NewId: Key + Copy + Owned>(
   old_tree: Tree<Id>,
   new_tree: Tree<NewId>,
   mapping: [(Id, NewId)],
 ) -> List<Size?> fails Problem {
+  claim if succeeds {
+    are_first_images(result, old_tree.ids, new_tree.ids, mapping)
+  }
+
   var images = List<Size?>.filled(old_tree.ids.size, none)
   for at, (old_id, new_id) in mapping {
+    invariant are_first_images(images, old_tree.ids, new_tree.ids, mapping[..at])
+
     node = old_tree.number(old_id) else fail :unknown_old_node(at)
     image = new_tree.number(new_id) else fail :unknown_new_node(at)
     if images[node] is none { images[node] = image }
@@ -97,6 +167,10 @@ fn place<Id: Key + Copy + Owned>(comment: Comment, home: Home, tree: Tree<Id>) -
 
 // Comments that are empty or overlap have no one order.
 fn in_source_order(comments: [Comment]) -> List<Comment> fails Problem {
+  claim if succeeds {
+    is_permutation(result, comments) and is_in_source_order(result)
+  }
+
   sorted = comments.sorted_by(comment => comment.span.start)
   for at, comment in sorted {
     start = comment.span.start
@@ -105,4 +179,56 @@ fn in_source_order(comments: [Comment]) -> List<Comment> fails Problem {
   }
 
   sorted
+}
+
+// The claims above are written in terms of these definitions.
+
+pub spec fn is_in_source_order(comments: [Comment]) -> Bool {
+  every at in 1..comments.size { comments[at - 1].span.start < comments[at].span.start }
+}
+
+// Whether a printer that walks this tree would come to that side of that owner.
+pub spec fn has_side<Id: Key + Copy + Owned>(
+  file: Id,
+  nodes: [NewNode<Id>],
+  owner: Id,
+  side: Side,
+) -> Bool {
+  if side is :leading | :trailing {
+    return owner == file or any node in nodes { node.id == owner }
+  }
+
+  (owner == file or any node in nodes { node.id == owner and node.is_container })
+    and (side == :opening) == any node in nodes { node.parent == owner }
+}
+
+// The tree has just these nodes, and knows which of them have children.
+spec fn describes<Id: Key + Copy + Owned>(tree: Tree<Id>, file: Id, nodes: [NewNode<Id>]) -> Bool {
+  tree.ids.size == nodes.size + 1
+    and tree.links.size == tree.ids.size
+    and tree.ids[0] == file
+    and (every at, node in nodes {
+      tree.ids[at + 1] == node.id
+        and tree.links[at + 1].is_container == node.is_container
+        and tree.ids.has(node.parent)
+    })
+    and every at, id in tree.ids {
+      tree.links[at].has_children == any node in nodes { node.parent == id }
+    }
+}
+
+// Each old node's image is the new node of its first pair, or none if it has no pair.
+spec fn are_first_images<Id: Key + Copy + Owned, NewId: Key + Copy + Owned>(
+  images: [Size?],
+  old_ids: [Id],
+  new_ids: [NewId],
+  mapping: [(Id, NewId)],
+) -> Bool {
+  images.size == old_ids.size and every node, id in old_ids {
+    if mapping.find_where(pair => pair.0 == id) is some(at) {
+      images[node] is some(image) and image < new_ids.size and new_ids[image] == mapping[at].1
+    } else {
+      images[node] is none
+    }
+  }
 }

@@ -8,16 +8,28 @@ import ./tree { Link, file }
 
 // Returns a home for each comment. They have to be in source order.
 pub fn classify(comments: [Comment], links: [Link], outline: Outline) -> List<Home> fails Problem {
-  gaps = comments.map(comment => outline.gap_around(comment.span))
-  var homes = List<Home>()
-  for same_gap in gaps.chunks_by(gap => gap.index) {
-    gap = same_gap[0]
-    run = comments[homes.size..homes.size + same_gap.size]
-    split = split_point(run, gap)
-    for at, comment in run { homes.push(home_of(comment, gap, at < split, links)) }
+  claim if succeeds { result.size == comments.size }
+  claim if succeeds {
+    every home in result { home.fits(links) }
   }
 
-  homes
+  claim if succeeds {
+    every at, home in result {
+      if comments[at].ends_line() {
+        home.side != :leading and outline.starts_by(home.node, comments[at].span.start)
+      }
+    }
+  }
+
+  gaps = comments.map(comment => outline.gap_around(comment.span))
+  var looks_back = List<Bool>()
+  for same_gap in gaps.chunks_by(gap => gap.index) {
+    run = comments[looks_back.size..looks_back.size + same_gap.size]
+    split = split_point(run, same_gap[0])
+    for at in 0..run.size { looks_back.push(at < split) }
+  }
+
+  List.filled_by(comments.size, at => home_of(comments[at], gaps[at], looks_back[at], links))
 }
 
 fn home_of(comment: Comment, gap: Gap, looks_back: Bool, links: [Link]) -> Home {

@@ -18,6 +18,14 @@ pub fn side_within(link: Link) -> Side {
 // A comment's place, as the package works it out, with the owner as a number.
 pub data Home { node: Size, side: Side, is_orphan: Bool = false }
 
+// Whether the node has this side. Any node has a leading and a trailing one.
+pub spec fn Home.fits(self, links: [Link]) -> Bool {
+  @side is :leading | :trailing
+    or (@node < links.size
+      and links[@node].is_container
+      and links[@node].has_children == (@side == :opening))
+}
+
 // An orphan is a comment whose code was deleted. It's near its owner, but may not be about it.
 pub data Placed<Id: Key + Copy + Owned> {
   comment: Comment,
@@ -37,9 +45,36 @@ pub type Homes<Id: Key + Copy + Owned> {
   pub readonly all: List<Placed<Id>>,
   groups: Map<(Id, Side), List<Placed<Id>>>,
 }
+  claim is_in_printing_order(@all)
+  claim every owner: Id {
+    every side: Side {
+      (@groups.get((owner, side)) else [])
+        == @all.filter(each => (each.owner, each.side) == (owner, side))
+    }
+  }
+
+// No comment is on an earlier side of its owner than one that's before it in the list.
+pub spec fn is_in_printing_order<Id: Key + Copy + Owned>(all: [Placed<Id>]) -> Bool {
+  every later in 0..all.size {
+    every earlier in 0..later {
+      if all[earlier].owner == all[later].owner { Int(all[earlier].side) <= Int(all[later].side) }
+    }
+  }
+}
+
+// Nothing has changed but sides, and those have only moved on to one that the owner already had.
+spec fn only_moved_on<Id: Key + Copy + Owned>(before: [Placed<Id>], after: [Placed<Id>]) -> Bool {
+  after.size == before.size and every at, placed in after {
+    placed == Placed { ..before[at], side: placed.side }
+      and Int(placed.side) >= Int(before[at].side)
+      and any other in before { other.owner == placed.owner and other.side == placed.side }
+  }
+}
 
 // Takes the comments in source order. It isn't a method, so that the package's users don't see it.
 pub fn gather<Id: Key + Copy + Owned>(take all: List<Placed<Id>>) -> Homes<Id> {
+  claim only_moved_on(old all, result.all)
+
   keep_printing_order(edit all)
   groups = all.group_by(placed => (placed.owner, placed.side))
   Homes { all, groups }
@@ -48,8 +83,19 @@ pub fn gather<Id: Key + Copy + Owned>(take all: List<Placed<Id>>) -> Homes<Id> {
 // When two nodes are merged, the second one's leading comment would be printed before the first
 // one's trailing comment. So a comment moves on to the furthest side that its owner has used.
 fn keep_printing_order<Id: Key + Copy + Owned>(edit all: List<Placed<Id>>) {
+  claim is_in_printing_order(all) and only_moved_on(old all, all)
+
   var furthest = Map<Id, Side>()
-  for edit placed in all {
+  for at, edit placed in all {
+    invariant only_moved_on(old all, all) and is_in_printing_order(all[..at])
+    invariant every owner, side in furthest {
+      any other in old all { other.owner == owner and other.side == side }
+    }
+
+    invariant every done in all[..at] {
+      furthest.get(done.owner) is some(side) and Int(done.side) <= Int(side)
+    }
+
     if furthest.get(placed.owner) is some(side) and Int(side) > Int(placed.side) {
       placed.side = side
     }
@@ -61,6 +107,7 @@ fn keep_printing_order<Id: Key + Copy + Owned>(edit all: List<Placed<Id>>) {
 // Returns the comments on one side of a node, in their original order.
 pub fn Homes.at(self, owner: Id, side: Side) -> [Placed<Id>] {
   from self
+  claim result == @all.filter(placed => placed.owner == owner and placed.side == side)
 
   @groups.get((owner, side)) else []
 }

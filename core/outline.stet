@@ -15,67 +15,109 @@ pub data Gap { index: Size, around: Size, previous: Edge?, next: Edge? }
 
 // The file has no edges, since it takes in everything. Nor has a node of no width, such as one that
 // a parser makes up for a missing token, since it has no code that a comment could be about.
-pub type Outline { pub readonly edges: List<Edge>, parents: List<Size>, spans: List<Span> }
+pub type Outline {
+  pub readonly edges: List<Edge>,
+  parents: List<Size>,
+  pub readonly spans: List<Span>,
+}
+  claim parents_start_first(@parents, @spans, @parents.size)
+  claim every edge in @edges { follows_its_starts(edge, @spans) }
+
+// None of the nodes numbered below `end` starts before its parent.
+spec fn parents_start_first(parents: [Size], spans: [Span], end: Int) -> Bool {
+  parents.size == spans.size + 1 and end <= parents.size and every node in 1..end {
+    parents[node] == file
+      or (parents[node] <= spans.size and spans[parents[node] - 1].start <= spans[node - 1].start)
+  }
+}
+
+// The edge isn't before its node's start, nor, if it's an end, before its subject's.
+spec fn follows_its_starts(edge: Edge, spans: [Span]) -> Bool {
+  1 <= edge.node <= spans.size
+    and spans[edge.node - 1].start <= edge.position
+    and (edge.is_start
+      or (1 <= edge.subject <= spans.size and spans[edge.subject - 1].start <= edge.position))
+}
+
+// Whether the node is the file, or starts no later than the position.
+pub spec fn Outline.starts_by(self, node: Size, position: Position) -> Bool {
+  node == file or (node <= @spans.size and @spans[node - 1].start <= position)
+}
 
 // `spans` has an item for each node but the file.
 pub fn Outline.new(links: [Link], take spans: List<Span>) -> Outline fails Problem {
   require links.size == spans.size + 1
+  claim if succeeds { result.spans == old spans }
 
-  var outline = Outline { edges: [], parents: links.map(link => link.parent), spans }
-  for node in 1..links.size { outline.add_edges(node) }
+  parents = links.map(link => link.parent)
+  var edges = edges_of(parents, spans)
 
   // Where edges meet, ends come first, from the inside out, and then starts, from the outside in.
-  outline.edges.sort_by(edge => {
-    (edge.position, if edge.is_start { edge.node } else { -edge.node })
-  })
-
-  outline.refuse_overlaps()
-  find_subjects(edit outline.edges, links, outline.spans)
-  outline
+  edges.sort_by(edge => (edge.position, if edge.is_start { edge.node } else { -edge.node }))
+  refuse_overlaps(edges, parents)
+  find_subjects(edit edges, links, spans)
+  Outline { edges, parents, spans }
 }
 
-fn Outline.add_edges(edit self, node: Size) fails Problem {
-  span = @spans[list_index(node)]
-  if span.end < span.start { fail :backward_span(list_index(node)) }
-
-  parent = @parents[node]
-  if parent != file and not @spans[list_index(parent)].covers(span) {
-    fail :outside_parent(list_index(node))
+fn edges_of(parents: [Size], spans: [Span]) -> List<Edge> fails Problem {
+  require parents.size == spans.size + 1
+  claim if succeeds { parents_start_first(parents, spans, parents.size) }
+  claim if succeeds {
+    every edge in result { follows_its_starts(edge, spans) }
   }
 
-  if span.start < span.end {
-    @edges.push(Edge { position: span.start, node, is_start: true, subject: node })
-    @edges.push(Edge { position: span.end, node, is_start: false, subject: node })
+  var edges = List<Edge>()
+  for node in 1..parents.size {
+    invariant parents_start_first(parents, spans, node)
+    invariant every edge in edges { follows_its_starts(edge, spans) }
+
+    span = spans[list_index(node)]
+    if span.end < span.start { fail :backward_span(list_index(node)) }
+
+    parent = parents[node]
+    if parent != file and not spans[list_index(parent)].covers(span) {
+      fail :outside_parent(list_index(node))
+    }
+
+    if span.start < span.end {
+      edges.push(Edge { position: span.start, node, is_start: true, subject: node })
+      edges.push(Edge { position: span.end, node, is_start: false, subject: node })
+    }
   }
+
+  edges
 }
 
 // If two nodes overlapped, a comment that's in both would have no one place in the tree.
-fn Outline.refuse_overlaps(self) fails Problem {
+fn refuse_overlaps(edges: [Edge], parents: [Size]) fails Problem {
   var innermost: Size = file
-  for edge in @edges {
-    if edge.is_start and @parents[edge.node] != innermost {
+  for edge in edges {
+    if edge.is_start and parents[edge.node] != innermost {
       fail :nodes_overlap(list_index(innermost), list_index(edge.node))
     }
 
-    innermost = @innermost_after(edge)
+    innermost = innermost_after(edge, parents)
   }
 }
 
-fn Outline.innermost_after(self, edge: Edge) -> Size {
-  if edge.is_start { edge.node } else { @parents[edge.node] }
+fn innermost_after(edge: Edge, parents: [Size]) -> Size {
+  if edge.is_start { edge.node } else { parents[edge.node] }
 }
 
 // In Python, a function and its body both end where the last statement does, but a comment at the
 // end of that line is about the statement. So a node leaves its end to a last child that starts on
 // a later line, and a container without brackets leaves both of its edges to its children.
 fn find_subjects(edit edges: List<Edge>, links: [Link], spans: [Span]) {
+  proved require every edge in edges { follows_its_starts(edge, spans) }
+  claim every edge in edges { follows_its_starts(edge, spans) }
+
   var starts_with_child = List.filled(links.size, false), is_bare = List.filled(links.size, false)
   for at in 1..edges.size {
     before = edges[at - 1]
     edge = edges[at]
     if before.position != edge.position { continue }
     if before.is_start { starts_with_child[before.node] = true }
-    if edge.is_start { continue }
+    if before.is_start or edge.is_start { continue }
 
     // Both are ends, so `before` is the end of this node's last child.
     is_bare[edge.node] = links[edge.node].is_container and starts_with_child[edge.node]
@@ -109,10 +151,13 @@ pub fn Outline.edges_before(self, start: Position) -> Size {
 
 // Finds the gap that holds a comment.
 pub fn Outline.gap_around(self, comment: Span) -> Gap fails Problem {
+  claim if succeeds { @starts_by(result.around, comment.start) }
+  claim if succeeds and result.previous is some(edge) { @starts_by(edge.subject, comment.start) }
+
   index = @edges_before(comment.start)
   var gap = Gap { index, around: file, previous: none, next: none }
   if @edges.get(index - 1) is some(before) {
-    gap.around = @innermost_after(before)
+    gap.around = innermost_after(before, @parents)
     if not before.is_start { gap.previous = before }
   }
 

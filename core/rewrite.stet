@@ -7,10 +7,10 @@ import ./tree { Ancestry, Link, file }
 
 pub type Rewrite {
   outline: read Outline,
-  new_links: [Link],
+  pub readonly new_links: [Link],
 
   // For each old node, the new node that it became, or none if it was deleted.
-  images: List<Size?>,
+  pub readonly images: List<Size?>,
 
   // For each old node, the nearest node that wasn't deleted, among itself and its ancestors.
   heirs: List<Size>,
@@ -30,6 +30,8 @@ pub fn Rewrite.new(
   take images: List<Size?>,
 ) -> Rewrite {
   require images.size == old_links.size, images.size > 0
+  claim result.new_links == new_links and result.images.size == old_links.size
+  claim every node, image in old images { image is none or result.images[node] == image }
 
   if images[file] is none { images[file] = file }
   heirs = find_heirs(old_links, images)
@@ -74,6 +76,10 @@ fn Rewrite.find_stayed(self, old_links: [Link]) -> List<List<Edge>> {
 }
 
 pub fn Rewrite.new_home(self, comment: Comment, old_home: Home) -> Home {
+  claim result.fits(@new_links)
+  claim if result.side == :leading { old_home.side == :leading or result.is_orphan }
+  claim if @images[old_home.node] is some(image) { result.node == image and not result.is_orphan }
+
   if @images[old_home.node] is some(image) { return @settle(image, old_home.side) }
   if comment.ends_line() and @rest_of_line(comment) is some(home) { return home }
   Home { ..@left_behind(comment, @heirs[old_home.node]), is_orphan: true }

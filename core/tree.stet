@@ -14,6 +14,9 @@ pub type Tree<Id: Key + Copy + Owned> {
   pub readonly links: List<Link>,
   numbers: Map<Id, Size>,
 }
+  claim @ids.size == @links.size and @ids.size > 0
+  claim every node, id in @ids { @numbers.get(id) == node }
+  claim every id, node in @numbers { node < @ids.size and @ids[node] == id }
 
 pub fn Tree.new(file_id: Id) -> Tree<Id> {
   Tree {
@@ -35,7 +38,14 @@ pub fn Tree.add(edit self, id: Id, parent_id: Id, is_container: Bool) fails Prob
   @links[parent].has_children = true
 }
 
-pub fn Tree.number(self, id: Id) -> Size? { @numbers.get(id) }
+pub fn Tree.number(self, id: Id) -> Size? {
+  claim if result is some(node) { node < @ids.size and @ids[node] == id }
+  claim every node, each in @ids {
+    if each == id { result == node }
+  }
+
+  @numbers.get(id)
+}
 
 // Returns where a node was in the caller's list, for use in a Problem.
 pub fn list_index(node: Size) -> Int { node - 1 }

@@ -60,6 +60,8 @@ fn walk<E>(items: [Item], parent: Int, visit: fn(Item, Int) fails E) fails E {
 
 fn rewritten(items: [Item]) -> List<Item> {
   kept = items.filter(item => not item.name.starts_with("old_")).sorted_by(item => item.name[..])
+
+  // allow(may-not-terminate): each call goes one level down a tree whose depth the parser limits.
   kept.map(item => Item { ..item, items: item.items.map(inner => rewritten(inner)) })
 }
 
