@@ -151,8 +151,6 @@ fn first_images<Id: Key + Copy + Owned, NewId: Key + Copy + Owned>(
 
   var images = List<Size?>.filled(old_tree.ids.size, none)
   for at, (old_id, new_id) in mapping {
-    invariant are_first_images(images, old_tree.ids, new_tree.ids, mapping[..at])
-
     node = old_tree.number(old_id) else fail :unknown_old_node(at)
     image = new_tree.number(new_id) else fail :unknown_new_node(at)
     if images[node] is none { images[node] = image }

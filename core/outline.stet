@@ -20,12 +20,12 @@ pub type Outline {
   parents: List<Size>,
   pub readonly spans: List<Span>,
 }
-  claim parents_start_first(@parents, @spans, @parents.size)
+  claim parents_start_first(@parents, @spans)
   claim every edge in @edges { follows_its_starts(edge, @spans) }
 
-// None of the nodes numbered below `end` starts before its parent.
-spec fn parents_start_first(parents: [Size], spans: [Span], end: Int) -> Bool {
-  parents.size == spans.size + 1 and end <= parents.size and every node in 1..end {
+// No node starts before its parent.
+spec fn parents_start_first(parents: [Size], spans: [Span]) -> Bool {
+  parents.size == spans.size + 1 and every node in 1..parents.size {
     parents[node] == file
       or (parents[node] <= spans.size and spans[parents[node] - 1].start <= spans[node - 1].start)
   }
@@ -61,16 +61,13 @@ pub fn Outline.new(links: [Link], take spans: List<Span>) -> Outline fails Probl
 
 fn edges_of(parents: [Size], spans: [Span]) -> List<Edge> fails Problem {
   require parents.size == spans.size + 1
-  claim if succeeds { parents_start_first(parents, spans, parents.size) }
+  claim if succeeds { parents_start_first(parents, spans) }
   claim if succeeds {
     every edge in result { follows_its_starts(edge, spans) }
   }
 
   var edges = List<Edge>()
   for node in 1..parents.size {
-    invariant parents_start_first(parents, spans, node)
-    invariant every edge in edges { follows_its_starts(edge, spans) }
-
     span = spans[list_index(node)]
     if span.end < span.start { fail :backward_span(list_index(node)) }
 
