@@ -19,3 +19,22 @@
 5. No comment is given to a place that won't be printed: a node that isn't in the tree, or the
    inside of a node that has no room for one.
 6. A tree, a comment or a mapping that makes no sense is refused, and never guessed at.
+
+## Other rules
+- A line between two neighbors that holds no node's edge and no comment counts as blank, even if it
+  has a keyword such as `else`.
+- A comment in the middle of a line that's as near to both neighbors leads the next one.
+- A container that starts and ends with its children, like a body in Python, leaves the comment
+  above it to its first child, and the one that ends its last line to its last child.
+- A node leaves the comment that ends its last line to a last child that ends with it, if that child
+  starts on a later line.
+- A comment that ends a line after a node's own bracket or keyword goes to its opening, if it's a
+  container and a child follows. Otherwise it trails the node.
+- `rehome` only knows of code on a line where a node starts or ends. If all that's left is a comma or
+  a keyword from the middle of a node, the comment is an orphan.
+- A node of no width gets no comments from `attach`, though it keeps its container from being empty.
+- When a container is filled or emptied, its comments move between `inside` and `opening`. If it's
+  replaced by a node that isn't a container, they trail that node.
+- The old file becomes the new one, unless the mapping has a pair for it.
+- `Source` ends lines at LF or CR LF, counts columns in bytes, and leaves a line break at the end of
+  a comment's range out of the comment.
