@@ -1,16 +1,8 @@
 import comments { NewNode }
 import ./sketch { describe, parse }
 
-// Rewrites one sketch as another. A node maps to the one of the same name, unless it's in `moves`.
 fn homes(before: Str, after: Str, moves: [(Str, Str)] = []) -> Text {
-  old_tree = parse(before)
-  new_nodes = parse(after).new_nodes()
-  var mapping: List<(Text, Text)> = moves.map(((from, to)) => ("{from}", "{to}"))
-  for node in old_tree.nodes {
-    if new_nodes.any(each => each.id == node.id) { mapping.push((node.id, node.id)) }
-  }
-
-  describe(old_tree.attached().rehome("file", new_nodes, mapping))
+  describe(parse(before).rewritten_as(parse(after), moves))
 }
 
 test "comments move with their nodes" {

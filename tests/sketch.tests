@@ -69,6 +69,16 @@ pub fn Sketch.new_nodes(self) -> List<NewNode<Text>> {
   })
 }
 
+// Rewrites one sketch as another. A node maps to those in `moves`, and then to the one of its name.
+pub fn Sketch.rewritten_as(self, after: Sketch, moves: [(Str, Str)]) -> Homes<Text> {
+  var mapping: List<(Text, Text)> = moves.map(((from, to)) => ("{from}", "{to}"))
+  for node in @nodes {
+    if after.nodes.any(each => each.id == node.id) { mapping.push((node.id, node.id)) }
+  }
+
+  @attached().rehome("file", after.new_nodes(), mapping)
+}
+
 // Lists the homes as in "x leading a; y trailing b", with a "?" after each orphan.
 pub fn describe(homes: Homes<Text>) -> Text {
   homes.all

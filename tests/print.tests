@@ -1,0 +1,50 @@
+// A printer that asks for comments as README.md says. It puts a "," between two children, which
+// stands for any keyword or punctuation.
+import comments { Homes, NewNode, Placed, Side }
+
+pub type Piece = start(Text) | end(Text) | keyword | comment(Placed<Text>)
+
+pub fn print(homes: Homes<Text>, nodes: [NewNode<Text>]) -> List<Piece> {
+  print_node(homes, nodes, NewNode<Text> { id: "file", parent: "", is_container: true })
+}
+
+fn print_node(homes: Homes<Text>, nodes: [NewNode<Text>], node: NewNode<Text>) -> List<Piece> {
+  children = nodes.filter(each => each.parent == node.id)
+  var pieces = side(homes, node.id, :leading)
+  pieces.push(:start(node.id))
+  if node.is_container {
+    pieces += side(homes, node.id, if children.is_empty() { :inside } else { :opening })
+  }
+
+  for at, child in children {
+    if at > 0 { pieces.push(:keyword) }
+    pieces += print_node(homes, nodes, child)
+  }
+
+  pieces.push(:end(node.id))
+  pieces + side(homes, node.id, :trailing)
+}
+
+fn side(homes: Homes<Text>, id: Text, which: Side) -> List<Piece> {
+  homes.at(id, which).map(placed => Piece.comment(placed))
+}
+
+// Shows the pieces as in "f( a #x , b )". A comment that starts a line has a "^" before it, and an
+// orphan has a "?" after it.
+pub fn show(pieces: [Piece]) -> Text {
+  var text = ""
+  for piece in pieces {
+    match piece {
+      :start("file") | :end("file") => {}
+      :start(id) => text.add(" {id}(")
+      :end(_) => if text.ends_with("(") { _ = text.pop() } else { text.add(" )") }
+      :keyword => text.add(" ,")
+      :comment(placed) => {
+        text.add(if placed.starts_line() { " ^" } else { " " })
+        text.add("{placed.comment.text}{if placed.is_orphan { "?" } else { "" }}")
+      }
+    }
+  }
+
+  text.trim()
+}
