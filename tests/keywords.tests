@@ -1,7 +1,10 @@
 // Comments that end a line after a node's own keyword, bracket or punctuation. In a sketch, a ","
 // stands for a keyword such as "else:".
-import ./print { print, show }
-import ./sketch { parse }
+import comments { Comment, Node }
+import random
+import ./draw { draw_sketch }
+import ./print { Piece, print, show }
+import ./sketch { Sketch, parse }
 
 fn printed(source: Str) -> Text {
   sketch = parse(source)
@@ -60,4 +63,82 @@ test "it goes to the copy that's listed first" {
   expect rewritten(if_else, copies, moves)
     == "if( old , yes( a ) , no( b , c ) ) , "
       + "if2( old2 #traditional , yes2( a2 ) , #modular no2( b2 , c2 ) )"
+}
+
+fn has_width(node: Node<Text>) -> Bool { node.span.start < node.span.end }
+
+// Returns the innermost node that holds the comment.
+fn Sketch.around(self, comment: Comment) -> Text {
+  @nodes.last_where(node => node.span.covers(comment.span))?.id else "file"
+}
+
+fn place_of(pieces: [Piece], wanted: Piece) -> Int {
+  pieces.find(wanted) else panic("{wanted} isn't printed")
+}
+
+test "a comment that ends a line never passes a child of the node that it's in" (seed: u32) {
+  var rng = random.new(seed)
+  for _ in 0..10 {
+    sketch = parse(draw_sketch(edit rng))
+    homes = sketch.attached().homes
+    pieces = print(homes, sketch.new_nodes())
+    for placed in homes.all {
+      if not placed.comment.ends_line() { continue }
+      around = sketch.around(placed.comment)
+      at = place_of(pieces, :comment(placed))
+      for child in sketch.nodes {
+        if child.parent != around or not has_width(child) { continue }
+        if child.span.start > placed.comment.span.start {
+          expect at < place_of(pieces, :start(child.id))
+        } else {
+          // It may trail the child's last statement, so only the ends of nodes may follow it.
+          expect at > place_of(pieces, :start(child.id))
+          end = max(at, place_of(pieces, :end(child.id)))
+          expect pieces[at..end].all(piece => piece is :end(_) | :comment(_))
+        }
+      }
+    }
+  }
+}
+
+test "a comment stays at its keyword, whatever else is deleted" (seed: u32) {
+  var rng = random.new(seed)
+  for _ in 0..10 {
+    sketch = parse(draw_sketch(edit rng))
+    var kept = Set<Text>.of(["file"])
+    for node in sketch.nodes {
+      if kept.has(node.parent) and rng.chance(0.8) { kept.add(node.id) }
+    }
+
+    nodes = sketch.new_nodes().filter(node => kept.has(node.id))
+    homes = sketch.attached().rehome("file", nodes, nodes.map(node => (node.id, node.id)))
+    pieces = print(homes, nodes)
+    for placed in homes.all {
+      start = placed.comment.span.start
+      around = sketch.around(placed.comment)
+      children = sketch.nodes.filter(node => node.parent == around and has_width(node))
+      is_after_keyword = placed.comment.ends_line()
+        and not children.any(child => child.span.end <= start and child.span.end.line == start.line)
+      next = children.first_where(child => child.span.start > start)
+      beside = (next else children.last()) else continue
+      if not is_after_keyword or not kept.has(beside.id) { continue }
+
+      // Only other comments stand between it and the code on either side.
+      at = place_of(pieces, :comment(placed))
+      code_before = pieces[..at].last_where(piece => piece is not :comment(_))
+      code_after = pieces[at..].first_where(piece => piece is not :comment(_))
+      expect not placed.starts_line()
+      if next is none {
+        expect code_after == Piece.end(around) or (around == "file" and code_after is none)
+      } else {
+        expect code_before == Piece.keyword or code_before == Piece.start(around)
+        expect at < place_of(pieces, :start(beside.id))
+        for child in children {
+          if child.span.end <= start and kept.has(child.id) {
+            expect at > place_of(pieces, :end(child.id))
+          }
+        }
+      }
+    }
+  }
 }
