@@ -1,6 +1,11 @@
 # Notes
 
 ## Open questions about the spec
+- **What if a rewrite deletes or moves the child beside a keyword that has a comment?** A keyword
+  between two children is taken to have gone with the second, so its comment is an orphan. One
+  before the first child or after the last is taken to be there as long as its node is.
+- **How does `rehome` know that children were reordered?** By the order of its list of nodes. It
+  needs that only to keep two `between` comments of one node in order.
 - **Where does the comment in `{ // why` go, when the block isn't empty?** It ends a line, so it
   can't lead the first statement. It isn't in an empty node, and trailing the block would put it
   after the `}`. It trails the block's opening, and that kind of trailing comment has a side of its
@@ -19,6 +24,8 @@
 5. No comment is given to a place that won't be printed: a node that isn't in the tree, or the
    inside of a node that has no room for one.
 6. A tree, a comment or a mapping that makes no sense is refused, and never guessed at.
+7. Printed without a rewrite, a comment that ends a line never passes a child of the node that it's
+   in, forward or backward.
 
 ## Other rules
 - A line between two neighbors that holds no node's edge and no comment counts as blank, even if it
@@ -28,13 +35,15 @@
   above it to its first child, and the one that ends its last line to its last child.
 - A node leaves the comment that ends its last line to a last child that ends with it, if that child
   starts on a later line.
-- A comment that ends a line after a node's own bracket or keyword goes to its opening, if it's a
-  container and a child follows. Otherwise it trails the node.
-- `rehome` only knows of code on a line where a node starts or ends. If all that's left is a comma or
-  a keyword from the middle of a node, the comment is an orphan.
+- When a comment's node is deleted, `rehome` only knows of code on its line where a node starts or
+  ends. If all that's left is a comma or a keyword from the middle of a node, it's an orphan.
+- If a rewrite would make a comment trail a node, and a later one stays at a keyword of that node,
+  the earlier one goes to the node's opening, so that both stay in order.
 - A node of no width gets no comments from `attach`, though it keeps its container from being empty.
 - When a container is filled or emptied, its comments move between `inside` and `opening`. If it's
-  replaced by a node that isn't a container, they trail that node.
+  replaced by a node that isn't a container, those comments trail that node.
+- When a node loses all its children, the comments within it stand inside it, or trail it if it
+  isn't a container.
 - The old file becomes the new one, unless the mapping has a pair for it.
 - `Source` ends lines at LF or CR LF, counts columns in bytes, and leaves a line break at the end of
   a comment's range out of the comment.

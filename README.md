@@ -35,22 +35,32 @@ whole small formatter to start from, with a parser, a rewrite and a printer.
 | `attach(file, nodes, comments)` | Gives each comment an owner and a side. A formatter that doesn't rewrite prints from the result's `homes`. |
 | `attached.rehome(file, nodes, mapping)` | Returns the homes in a new tree. The mapping has an `(old, new)` pair for each node that was kept, moved or replaced. After several passes, map from the parsed tree to the last one. |
 | `homes.at(id, side)`, `homes.all` | The comments on one side of a node, or all of them, in source order. |
+| `homes.before_child(id)` | The comments that follow the keyword or punctuation before this child. Its parent owns them, on the side `:between`. |
 | `placed.starts_line()` | Whether to begin a line with this comment. Ending the line after a `//` comment is up to your printer. |
 | `Source(text)` | Makes spans and comments from byte offsets. If you have lines and columns, build each `Span` and `Comment` yourself. |
 
 Ids are your own, of any type that can be a Map's key. `file` is the id of the whole file, which is
-the parent of the top-level nodes and has no span. List each node after its parent. Input that
-doesn't form a tree, such as siblings that overlap, fails with a `Problem` that says where.
+the parent of the top-level nodes and has no span. List each node after its parent, and for `rehome`,
+list siblings in the order that you print them. Input that doesn't form a tree, such as siblings
+that overlap, fails with a `Problem` that says where.
 
-Print `:leading` before every node and `:trailing` after it. For the file, and for each node that
-you mark `is_container`, also print `:opening` and `:inside` just after its opening bracket.
-`:inside` is for an empty container, and `:opening` for one with children, as in `{ // why`.
+Print every node, and the file, in this order. A comment that you don't ask for is lost.
+
+| Ask for | Of | Print it | As in |
+|-|-|-|-|
+| `at(id, :leading)` | any node | before the node | |
+| `at(id, :opening)` | any node with children | after its opening bracket or keyword | `{ // why`, `try: # why` |
+| `at(id, :inside)` | an empty node that you mark `is_container`, or an empty file | between its brackets | `{ /* none */ }` |
+| `before_child(child)` | each of its children, even the first | after any keyword or comma before that child, and then print the child | `else: # why` |
+| `at(id, :closing)` | any node with children | after the last child and any keyword or comma, before the closing bracket | `, # more to come` |
+| `at(id, :trailing)` | any node | after the node | `a # why` |
 
 ## Where a comment goes
 
 1. In a node with no children, it stands inside that node, or trails it if it isn't a container.
-2. If it ends a line of code, it trails the whole statement that ends before it on that line. After
-   a bracket or a keyword, it stays with the node that this belongs to.
+2. If it ends a line of code, it trails the whole statement that ends before it on that line. If no
+   child ends there, it follows a node's own keyword, bracket or punctuation, and stays within that
+   node, between the same children, whether or not the node is a container.
 3. Otherwise it leads the next node, or trails the last if there's no next. But the comments that
    come straight after a node and before a blank line trail that node, and one in the middle of a
    line goes with the nearer neighbor.
@@ -60,6 +70,12 @@ After a rewrite, it goes with its node, or with the copy that the mapping lists 
 was deleted, a comment that ended a line stays with the nearest node that's left of that line. Any
 other is marked `is_orphan`, and stays where the node stood: before the next neighbor that's still
 there, or else after the last, or else within the nearest ancestor.
+
+A tree doesn't show keywords, so **a keyword between two children goes with the second.** Its
+comment stays while that child, or its replacement, is still a child of the same node, whatever
+happens within it. The comment is an orphan if the child is deleted, moved to another parent, or
+moved ahead of a sibling that has an earlier such comment. A comment before the first child or
+after the last stays at that end of its node, whichever children are there now.
 
 ## What's proved
 

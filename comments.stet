@@ -23,7 +23,8 @@ pub type Placed<Id: Key + Copy + Owned> = homes.Placed<Id>
 pub type Homes<Id: Key + Copy + Owned> = homes.Homes<Id>
 
 // A node of the tree that was parsed. A container is one that your printer can put comments inside,
-// such as a block or an argument list. Any other node only gets leading and trailing comments.
+// even when it's empty, such as a block or an argument list. Any other node only has one inside it
+// if it has children, and the comment ends a line after the node's own keyword or punctuation.
 pub data Node<Id: Key + Copy + Owned> { id: Id, parent: Id, span: Span, is_container: Bool }
 
 // A node of the tree that a rewrite made, which has no source yet.
@@ -53,9 +54,7 @@ pub fn attach<Id: Key + Copy + Owned>(
   }
 
   claim if succeeds {
-    every placed in result.homes.all {
-      has_side(file, nodes.map(without_span), placed.owner, placed.side)
-    }
+    every placed in result.homes.all { is_printed(file, nodes.map(without_span), placed) }
   }
 
   // A comment that ends a line never goes to the code that follows it.
@@ -83,7 +82,8 @@ pub fn attach<Id: Key + Copy + Owned>(
 }
 
 // Gives each comment to a node of a rewritten tree, in which a node is again listed after its
-// parent. The mapping has an (old, new) pair for every node that was kept, moved or replaced.
+// parent, and siblings in the order that they're printed. The mapping has an (old, new) pair for
+// every node that was kept, moved or replaced.
 // - A node that has no pair was deleted.
 // - One that has several was copied, and the first pair says where its comments go.
 // - The old file becomes the new one, unless it has a pair.
@@ -99,13 +99,15 @@ pub fn Attachment.rehome<Id: Key + Copy + Owned, NewId: Key + Copy + Owned>(
   }
 
   claim if succeeds {
-    every placed in result.all { has_side(file, nodes, placed.owner, placed.side) }
+    every placed in result.all { is_printed(file, nodes, placed) }
   }
 
-  // A comment goes where its node went, and doesn't jump from behind the node to before it.
+  // A comment goes where its node went, and doesn't jump from behind the node to before it. Only
+  // one that stood between two children may be an orphan instead, if the second one has left.
   claim if succeeds {
     every at, placed in @homes.all {
-      if mapping.find_where(pair => pair.0 == placed.owner) is some(first) {
+      if mapping.find_where(pair => pair.0 == placed.owner) is some(first)
+          and not (placed.side == :between and result.all[at].is_orphan) {
         result.all[at].owner == mapping[first].1
           and not result.all[at].is_orphan
           and (result.all[at].side != :leading or placed.side == :leading)
@@ -116,10 +118,8 @@ pub fn Attachment.rehome<Id: Key + Copy + Owned, NewId: Key + Copy + Owned>(
   tree = tree_of(file, nodes)
   rewrite = Rewrite(@outline, @tree.links, tree.links, first_images(@tree, tree, mapping))
 
-  gather(@homes.all.map(placed => {
-    node = @tree.number(placed.owner) else panic("every owner is in the tree")
-    place(placed.comment, rewrite.new_home(placed.comment, Home { node, side: placed.side }), tree)
-  }))
+  chosen = rewrite.new_homes(@homes.all.map(placed => (placed.comment, home_of(placed, @tree))))
+  gather(List.filled_by(chosen.size, at => place(@homes.all[at].comment, chosen[at], tree)))
 }
 
 fn without_span<Id: Key + Copy + Owned>(node: Node<Id>) -> NewNode<Id> {
@@ -160,7 +160,19 @@ fn first_images<Id: Key + Copy + Owned, NewId: Key + Copy + Owned>(
 }
 
 fn place<Id: Key + Copy + Owned>(comment: Comment, home: Home, tree: Tree<Id>) -> Placed<Id> {
-  Placed<Id> { comment, owner: tree.ids[home.node], side: home.side, is_orphan: home.is_orphan }
+  Placed<Id> {
+    comment,
+    owner: tree.ids[home.node],
+    side: home.side,
+    next_child: home.next_child.map(child => tree.ids[child]),
+    is_orphan: home.is_orphan,
+  }
+}
+
+fn home_of<Id: Key + Copy + Owned>(placed: Placed<Id>, tree: Tree<Id>) -> Home {
+  node = tree.number(placed.owner) else panic("every owner is in the tree")
+  next_child = placed.next_child.map(id => tree.number(id) else panic("every child is in the tree"))
+  Home { node, side: placed.side, next_child }
 }
 
 // Comments that are empty or overlap have no one order.
@@ -185,19 +197,27 @@ pub spec fn is_in_source_order(comments: [Comment]) -> Bool {
   every at in 1..comments.size { comments[at - 1].span.start < comments[at].span.start }
 }
 
-// Whether a printer that walks this tree would come to that side of that owner.
-pub spec fn has_side<Id: Key + Copy + Owned>(
+// Whether a printer that walks this tree would come to the comment's place.
+pub spec fn is_printed<Id: Key + Copy + Owned>(
   file: Id,
   nodes: [NewNode<Id>],
-  owner: Id,
-  side: Side,
+  placed: Placed<Id>,
 ) -> Bool {
-  if side is :leading | :trailing {
-    return owner == file or any node in nodes { node.id == owner }
+  owner = placed.owner
+  if placed.next_child is some(child) {
+    return placed.side == :between
+      and any node in nodes { node.id == child and node.parent == owner }
   }
 
-  (owner == file or any node in nodes { node.id == owner and node.is_container })
-    and (side == :opening) == any node in nodes { node.parent == owner }
+  is_in_tree = owner == file or any node in nodes { node.id == owner }
+  is_container = owner == file or any node in nodes { node.id == owner and node.is_container }
+  has_children = any node in nodes { node.parent == owner }
+  match placed.side {
+    :leading | :trailing => is_in_tree
+    :opening | :closing => is_in_tree and has_children
+    :inside => is_container and not has_children
+    :between => false
+  }
 }
 
 // The tree has just these nodes, and knows which of them have children.

@@ -33,16 +33,20 @@ pub fn classify(comments: [Comment], links: [Link], outline: Outline) -> List<Ho
 }
 
 fn home_of(comment: Comment, gap: Gap, looks_back: Bool, links: [Link]) -> Home {
-  within = Home { node: gap.around, side: side_within(links[gap.around]) }
-  if gap.previous is none and gap.next is none { return within }
-
-  if comment.ends_line() {
+  around = links[gap.around]
+  if comment.ends_line() and around.has_children {
     if gap.previous is some(edge) and edge.position.line == comment.span.start.line {
       return Home { node: edge.subject, side: :trailing }
     }
 
     // No child ends on this line, so the code is a bracket or a keyword of the node around it.
-    return if gap.next is none { Home { node: gap.around, side: :trailing } } else { within }
+    if gap.previous is none { return Home { node: gap.around, side: :opening } }
+    next = gap.next else return Home { node: gap.around, side: :closing }
+    return Home { node: gap.around, side: :between, next_child: next.node }
+  }
+
+  if gap.previous is none and gap.next is none {
+    return Home { node: gap.around, side: side_within(around) }
   }
 
   // Only a file's header and footer look toward a side that has no neighbor.

@@ -1,13 +1,16 @@
 // What a printer asks for: the comments of each node.
 
 import ./span { Comment }
-import ./tree { Link }
+import ./tree { Link, file }
 
-// Where a comment is printed, in printing order. Only a container has an opening and an inside.
+// Where a comment is printed, in printing order. Only a container has an inside, and only a node
+// with children has the other three sides that are within it.
 pub type Side =
   | leading   // before the node
-  | opening   // just after the opening bracket of a container that has children
+  | opening   // after the node's opening bracket or keyword, before its first child
   | inside    // between the brackets of a container that has none
+  | between   // after the keyword or punctuation that comes before one of the node's children
+  | closing   // after its last child and any keyword or comma, before its closing bracket
   | trailing  // after the node
 
 // Returns the side for a comment that's within a node, and doesn't go with any of its children.
@@ -15,15 +18,21 @@ pub fn side_within(link: Link) -> Side {
   if not link.is_container { :trailing } else if link.has_children { :opening } else { :inside }
 }
 
-// A comment's place, as the package works it out, with the owner as a number.
-pub data Home { node: Size, side: Side, is_orphan: Bool = false }
+// A comment's place, as the package works it out, with the nodes as numbers.
+pub data Home { node: Size, side: Side, next_child: Size? = none, is_orphan: Bool = false }
 
 // Whether the node has this side. Any node has a leading and a trailing one.
 pub spec fn Home.fits(self, links: [Link]) -> Bool {
-  @side is :leading | :trailing
-    or (@node < links.size
-      and links[@node].is_container
-      and links[@node].has_children == (@side == :opening))
+  if @next_child is some(child) {
+    return @side == :between and file < child < links.size and links[child].parent == @node
+  }
+
+  match @side {
+    :leading | :trailing => true
+    :opening | :closing => @node < links.size and links[@node].has_children
+    :inside => @node < links.size and links[@node].is_container and not links[@node].has_children
+    :between => false
+  }
 }
 
 // An orphan is a comment whose code was deleted. It's near its owner, but may not be about it.
@@ -31,6 +40,7 @@ pub data Placed<Id: Key + Copy + Owned> {
   comment: Comment,
   owner: Id,
   side: Side,
+  next_child: Id? = none,  // the owner's child that it comes before, if the side is `between`
   is_orphan: Bool = false,
 }
 
@@ -44,6 +54,7 @@ pub fn Placed.starts_line(self) -> Bool {
 pub type Homes<Id: Key + Copy + Owned> {
   pub readonly all: List<Placed<Id>>,
   groups: Map<(Id, Side), List<Placed<Id>>>,
+  by_next_child: Map<Id?, List<Placed<Id>>>,
 }
   claim is_in_printing_order(@all)
   claim every owner: Id {
@@ -51,6 +62,9 @@ pub type Homes<Id: Key + Copy + Owned> {
       (@groups.get((owner, side)) else [])
         == @all.filter(each => (each.owner, each.side) == (owner, side))
     }
+  }
+  claim every child: Id {
+    (@by_next_child.get(child) else []) == @all.filter(each => each.next_child == child)
   }
 
 // No comment is on an earlier side of its owner than one that's before it in the list.
@@ -65,9 +79,20 @@ pub spec fn is_in_printing_order<Id: Key + Copy + Owned>(all: [Placed<Id>]) -> B
 // Nothing has changed but sides, and those have only moved on to one that the owner already had.
 spec fn only_moved_on<Id: Key + Copy + Owned>(before: [Placed<Id>], after: [Placed<Id>]) -> Bool {
   after.size == before.size and every at, placed in after {
-    placed == Placed { ..before[at], side: placed.side }
+    placed == Placed { ..before[at], side: placed.side, next_child: placed.next_child }
       and Int(placed.side) >= Int(before[at].side)
-      and any other in before { other.owner == placed.owner and other.side == placed.side }
+      and has_place(before, placed.owner, placed.side, placed.next_child)
+  }
+}
+
+spec fn has_place<Id: Key + Copy + Owned>(
+  all: [Placed<Id>],
+  owner: Id,
+  side: Side,
+  next_child: Id?,
+) -> Bool {
+  any other in all {
+    other.owner == owner and other.side == side and other.next_child == next_child
   }
 }
 
@@ -77,7 +102,8 @@ pub fn gather<Id: Key + Copy + Owned>(take all: List<Placed<Id>>) -> Homes<Id> {
 
   keep_printing_order(edit all)
   groups = all.group_by(placed => (placed.owner, placed.side))
-  Homes { all, groups }
+  between = all.filter(placed => placed.next_child is not none)
+  Homes { all, groups, by_next_child: between.group_by(placed => placed.next_child) }
 }
 
 // When two nodes are merged, the second one's leading comment would be printed before the first
@@ -85,22 +111,21 @@ pub fn gather<Id: Key + Copy + Owned>(take all: List<Placed<Id>>) -> Homes<Id> {
 fn keep_printing_order<Id: Key + Copy + Owned>(edit all: List<Placed<Id>>) {
   claim is_in_printing_order(all) and only_moved_on(old all, all)
 
-  var furthest = Map<Id, Side>()
+  var furthest = Map<Id, (Side, Id?)>()
   for at, edit placed in all {
     invariant only_moved_on(old all, all) and is_in_printing_order(all[..at])
-    invariant every owner, side in furthest {
-      any other in old all { other.owner == owner and other.side == side }
-    }
+    invariant every owner, place in furthest { has_place(old all, owner, place.0, place.1) }
 
     invariant every done in all[..at] {
-      furthest.get(done.owner) is some(side) and Int(done.side) <= Int(side)
+      furthest.get(done.owner) is some((side, _)) and Int(done.side) <= Int(side)
     }
 
-    if furthest.get(placed.owner) is some(side) and Int(side) > Int(placed.side) {
+    if furthest.get(placed.owner) is some((side, next_child)) and Int(side) > Int(placed.side) {
       placed.side = side
+      placed.next_child = next_child
     }
 
-    furthest[placed.owner] = placed.side
+    furthest[placed.owner] = (placed.side, placed.next_child)
   }
 }
 
@@ -110,4 +135,13 @@ pub fn Homes.at(self, owner: Id, side: Side) -> [Placed<Id>] {
   claim result == @all.filter(placed => placed.owner == owner and placed.side == side)
 
   @groups.get((owner, side)) else []
+}
+
+// Returns the `between` comments of the child's parent that come just before this child, as in
+// "else: # why". Print them after the keyword or punctuation, and before the child's leading ones.
+pub fn Homes.before_child(self, child: Id) -> [Placed<Id>] {
+  from self
+  claim result == @all.filter(placed => placed.next_child == child)
+
+  @by_next_child.get(child) else []
 }

@@ -7,6 +7,7 @@ import ./tree { Ancestry, Link, file }
 
 pub type Rewrite {
   outline: read Outline,
+  old_links: [Link],
   pub readonly new_links: [Link],
 
   // For each old node, the new node that it became, or none if it was deleted.
@@ -36,8 +37,8 @@ pub fn Rewrite.new(
   if images[file] is none { images[file] = file }
   heirs = find_heirs(old_links, images)
   code_before = find_code_before(outline, images)
-  var rewrite = Rewrite { outline, new_links, images, heirs, code_before, stayed: [] }
-  rewrite.stayed = rewrite.find_stayed(old_links)
+  var rewrite = Rewrite { outline, old_links, new_links, images, heirs, code_before, stayed: [] }
+  rewrite.stayed = rewrite.find_stayed()
   rewrite
 }
 
@@ -60,11 +61,11 @@ fn find_code_before(outline: Outline, images: [Size?]) -> List<Edge?> {
   code_before
 }
 
-fn Rewrite.find_stayed(self, old_links: [Link]) -> List<List<Edge>> {
+fn Rewrite.find_stayed(self) -> List<List<Edge>> {
   ancestry = Ancestry(@new_links)
-  var stayed = List.filled(old_links.size, List<Edge>())
+  var stayed = List.filled(@old_links.size, List<Edge>())
   for edge in @outline.edges {
-    heir = @heirs[old_links[edge.node].parent]
+    heir = @heirs[@old_links[edge.node].parent]
     if edge.is_start
         and @images[edge.node] is some(image)
         and ancestry.is_below(image, @image(heir)) {
@@ -75,12 +76,76 @@ fn Rewrite.find_stayed(self, old_links: [Link]) -> List<List<Edge>> {
   stayed
 }
 
-pub fn Rewrite.new_home(self, comment: Comment, old_home: Home) -> Home {
+// Returns a home for each comment. They have to be in source order.
+pub fn Rewrite.new_homes(self, old_homes: [(read Comment, Home)]) -> List<Home> {
+  at_keywords = @keep_at_keywords(old_homes)
+
+  // For each new node, the last comment that's still at one of its keywords.
+  var last_kept = List<Size>.filled(@new_links.size, 0)
+  for at, kept in at_keywords {
+    if kept is some(home) { last_kept[home.node] = at }
+  }
+
+  List.filled_by(old_homes.size, at => {
+    home = at_keywords[at] else @new_home(old_homes[at].0, old_homes[at].1)
+
+    // An owner's comments stay in order, so one that trailed the node would drag those after it.
+    if home.side == :trailing and at < last_kept[home.node] {
+      Home { ..home, side: :opening }
+    } else {
+      home
+    }
+  })
+}
+
+// Returns the new home of each comment that follows a keyword, if the keyword is still there.
+fn Rewrite.keep_at_keywords(self, old_homes: [(read Comment, Home)]) -> List<Home?> {
+  var kept = List<Home?>(), furthest_child = List<Size>.filled(@new_links.size, 0)
+  for (_, old_home) in old_homes {
+    var home = @at_keyword(old_home)
+
+    // A child that was moved ahead of an earlier comment's can't take its own comment along.
+    if home is some(Home { node, next_child: some(child), .. }) {
+      if child < furthest_child[node] { home = none } else { furthest_child[node] = child }
+    }
+
+    kept.push(home)
+  }
+
+  kept
+}
+
+// A keyword between two children is taken to be there while the child after it is. One before the
+// first child or after the last is there while the node has any children.
+fn Rewrite.at_keyword(self, old_home: Home) -> Home? {
+  node = try @images[old_home.node]
+  if old_home.next_child is some(old_child) {
+    child = try @images[old_child]
+    if child == file or @new_links[child].parent != node { return none }
+    return Home { node, side: :between, next_child: child }
+  }
+
+  // A container's opening isn't only for keywords, and `settle` sees to it.
+  is_at_keyword = old_home.side == :closing
+    or (old_home.side == :opening and not @old_links[old_home.node].is_container)
+  if is_at_keyword and @new_links[node].has_children {
+    Home { node, side: old_home.side }
+  } else {
+    none
+  }
+}
+
+fn Rewrite.new_home(self, comment: Comment, old_home: Home) -> Home {
   claim result.fits(@new_links)
   claim if result.side == :leading { old_home.side == :leading or result.is_orphan }
-  claim if @images[old_home.node] is some(image) { result.node == image and not result.is_orphan }
+  claim if old_home.side != :between and @images[old_home.node] is some(image) {
+    result.node == image and not result.is_orphan
+  }
 
-  if @images[old_home.node] is some(image) { return @settle(image, old_home.side) }
+  if old_home.side != :between and @images[old_home.node] is some(image) {
+    return @settle(image, old_home.side)
+  }
+
   if comment.ends_line() and @rest_of_line(comment) is some(home) { return home }
   Home { ..@left_behind(comment, @heirs[old_home.node]), is_orphan: true }
 }

@@ -9,6 +9,9 @@ const packing_list = """
     # Borrowed from Ann.
     saw, old_axe, # both sharp
     drill # charge it first
+    , # the rest are Bob's
+    wrench
+    , # more to come
   ]
   # Buy these on the way.
   food [
@@ -42,7 +45,7 @@ fn tidy(text: Str) -> Text {
 
   homes = attached.rehome(file, new_nodes, new_nodes.map(node => (node.id, node.id)))
 
-  // 3. Print all four sides of the file and of each container, and two of any other node.
+  // 3. Print the comments before and after each node, and those within the file and each list.
   var printer = Printer { homes }
   printer.comments(homes.at(file, :leading))
   if not printer.output.is_empty() { printer.output.add("\n") }
@@ -72,10 +75,13 @@ type Printer {
   is_in_comment: Bool = false,
 }
 
+// Here only lists have children. Any other node that had some, such as an "if", would be printed
+// the same way, with its keywords where the commas are.
 fn Printer.contents(edit self, container: Int, items: [Item]) {
   @comments(@homes.at(container, :opening))
   @comments(@homes.at(container, :inside))
   for item in items {
+    @after_comma(@homes.before_child(item.id))
     @comments(@homes.at(item.id, :leading))
     @line(item.name)
     if item.items is some(inner) {
@@ -88,6 +94,14 @@ fn Printer.contents(edit self, container: Int, items: [Item]) {
 
     @comments(@homes.at(item.id, :trailing))
   }
+
+  @after_comma(@homes.at(container, :closing))
+}
+
+// A comma is optional, so it's only printed where a comment follows it.
+fn Printer.after_comma(edit self, list: [Placed<Int>]) {
+  if not list.is_empty() { @line(",") }
+  @comments(list)
 }
 
 // A "#" comment runs to the end of its line, so one that follows it needs a new line.

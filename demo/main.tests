@@ -9,6 +9,9 @@ const tidied = """
     drill # charge it first
     # Borrowed from Ann.
     saw # both sharp
+    , # the rest are Bob's
+    wrench
+    , # more to come
   ]
 
   """

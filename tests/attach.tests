@@ -43,8 +43,10 @@ test "a body without brackets leaves comments to its statements" {
 
 test "a comment after a node's own bracket or keyword stays with that node" {
   expect homes("f[ #x\n#y\na]") == "x opening f; y leading a"
-  expect homes("f( #x\na)") == "x trailing f"
-  expect homes("f[a\n, #x\nb\n, #y\n]") == "x opening f; y trailing f"
+  expect homes("f( #x\na)") == "x opening f"
+  expect homes("f( #x\n)") == "x trailing f"
+  expect homes("f[a\n, #x\nb\n, #y\n]") == "x between f before b; y closing f"
+  expect homes("a\n, #x\nb\n, #y") == "x between file before b; y closing file"
   expect homes(", #x\n#y\n\na") == "x opening file; y opening file"
 }
 

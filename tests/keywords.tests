@@ -65,6 +65,30 @@ test "it goes to the copy that's listed first" {
       + "if2( old2 #traditional , yes2( a2 ) , #modular no2( b2 , c2 ) )"
 }
 
+test "comments on their own lines don't push it off the keyword's" {
+  expect printed("if<,a\n#x\n, #why\n#y\nb>") == "if( a , #why ^#x ^#y b )"
+  expect printed("if<,a\n, #why\n#y\n\nb>") == "if( a ^#y , #why b )"
+}
+
+test "it stays before the same child when others are added or deleted" {
+  expect rewritten("if<,a\n, #why\nb>", "if<a new b>") == "if( a , new , #why b )"
+  expect rewritten("if<,a\nb\n, #why\nc>", "if<a c>") == "if( a , #why c )"
+  expect rewritten("f( #x\na\n, #y\n)", "f(new other)") == "f( #x new , other #y )"
+}
+
+test "between two children, it's an orphan if the second is deleted or moved" {
+  source = "try<,a\n, #x\nb\n, #y\nc>"
+  expect rewritten(source, "try<a c>") == "try( a , #y ^#x? c )"
+  expect rewritten(source, "try<a b> c") == "try( a , #x b ^#y? ) , c"
+  expect rewritten(source, "try<a c b>") == "try( a , ^#y? c , #x b )"
+  expect rewritten(source, "try") == "try ^#x? ^#y?"
+}
+
+test "a comment whose own node is deleted doesn't drag it out of the statement" {
+  expect rewritten(if_else, "if<yes\{a} no\{b c}>")
+    == "if( #traditional yes( a ) , #modular no( b , c ) )"
+}
+
 fn has_width(node: Node<Text>) -> Bool { node.span.start < node.span.end }
 
 // Returns the innermost node that holds the comment.

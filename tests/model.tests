@@ -53,6 +53,29 @@ fn parting(spaces: [(Position, Position)], is_footer: Bool) -> Position? {
   spaces.first_where(((end, start)) => start.column - end.column == widest)?.0
 }
 
+// Returns the home of a comment that ends a line after the own code of a node with children.
+fn Sketch.keyword_home(self, comment: Comment) -> Placed<Text>? {
+  start = comment.span.start
+  owner: Text = @nodes.last_where(node => node.span.covers(comment.span))?.id else "file"
+  earlier = @children(owner).filter(node => node.span.end <= start)
+  if comment.has_code_after
+      or not comment.has_code_before
+      or not @nodes.any(node => node.parent == owner)
+      or earlier.any(node => node.span.end.line == start.line) {
+    return none
+  }
+
+  if earlier.is_empty() { return Placed<Text> { comment, owner, side: :opening } }
+  next_child: Text? = @children(owner).first_where(node => node.span.start > start)?.id
+  Placed<Text> {
+    comment,
+    owner,
+    side: if next_child is none { :closing } else { :between },
+    next_child,
+  }
+}
+
+// Returns the home of any other comment.
 fn Sketch.home(self, comment: Comment) -> (Text, Side) {
   around = @nodes.last_where(node => {
     node.span.start <= comment.span.start and comment.span.end <= node.span.end
@@ -65,11 +88,7 @@ fn Sketch.home(self, comment: Comment) -> (Text, Side) {
   next = children.first_where(node => node.span.start >= comment.span.end)
   if children.is_empty() { return (id, inner) }
   if comment.has_code_before and not comment.has_code_after {
-    if previous is some(node) and node.span.end.line == comment.span.start.line {
-      return (@last_statement(node), :trailing)
-    }
-
-    return (id, if next is none { :trailing } else { inner })
+    return (@last_statement(previous else panic("a child ends on this line")), :trailing)
   }
 
   var spans = @comments.map(each => each.span).filter(span => {
@@ -96,8 +115,9 @@ fn Sketch.home(self, comment: Comment) -> (Text, Side) {
 
 fn in_printing_order(homes: [Placed<Text>]) -> List<Placed<Text>> {
   List.filled_by(homes.size, at => {
-    sides = homes[..at + 1].filter(each => each.owner == homes[at].owner).map(each => each.side)
-    Placed<Text> { ..homes[at], side: sides.max_by(side => Int(side)) else panic("it has its own") }
+    so_far = homes[..at + 1].filter(each => each.owner == homes[at].owner)
+    last = so_far.sorted_by(each => Int(each.side))[so_far.size - 1]
+    Placed<Text> { ..homes[at], side: last.side, next_child: last.next_child }
   })
 }
 
@@ -118,8 +138,8 @@ fn Sketch.heir(self, id: Str, rewrite: Rewrite) -> (Text, Text) {
 
 fn Sketch.rehome(self, placed: Placed<Text>, rewrite: Rewrite) -> Placed<Text> {
   comment = placed.comment
-  if rewrite.image(placed.owner) is some(owner) {
-    side = if placed.side is :opening | :inside { rewrite.within(owner) } else { placed.side }
+  if placed.side != :between and rewrite.image(placed.owner) is some(owner) {
+    side = if placed.side is :leading | :trailing { placed.side } else { rewrite.within(owner) }
     return Placed<Text> { comment, owner, side }
   }
 
@@ -154,11 +174,50 @@ fn Sketch.rehome(self, placed: Placed<Text>, rewrite: Rewrite) -> Placed<Text> {
   Placed<Text> { comment, owner: before else heir_image, side, is_orphan: true }
 }
 
+// Returns the new home of a comment whose keyword is still there, given the earlier such comments.
+fn Sketch.stays(
+  self,
+  placed: Placed<Text>,
+  rewrite: Rewrite,
+  earlier: [Placed<Text>],
+) -> Placed<Text>? {
+  owner = try rewrite.image(placed.owner)
+  children = rewrite.nodes.filter(node => node.parent == owner).map(node => node.id)
+  if placed.next_child is some(old_child) {
+    child = try rewrite.image(old_child)
+    later = children[(try children.find(child)) + 1..]
+    if earlier.any(each => each.next_child is some(id) and later.has(id)) { return none }
+    return Placed<Text> { ..placed, owner, next_child: child }
+  }
+
+  was_container = @nodes.first_where(node => node.id == placed.owner)?.is_container else true
+  is_at_keyword = placed.side == :closing or (placed.side == :opening and not was_container)
+  if is_at_keyword and not children.is_empty() { Placed<Text> { ..placed, owner } } else { none }
+}
+
+fn Sketch.rehome_all(self, homes: [Placed<Text>], rewrite: Rewrite) -> List<Placed<Text>> {
+  var stayed = List<Placed<Text>>()
+  for placed in homes {
+    if @stays(placed, rewrite, stayed) is some(home) { stayed.push(home) }
+  }
+
+  in_printing_order(homes.map(placed => {
+    if stayed.first_where(each => each.comment == placed.comment) is some(home) { return home }
+    home = @rehome(placed, rewrite)
+    is_in_the_way = home.side == :trailing
+      and stayed.any(
+        each => each.owner == home.owner and each.comment.span.start > home.comment.span.start
+      )
+    if is_in_the_way { Placed<Text> { ..home, side: :opening } } else { home }
+  }))
+}
+
 test "the package agrees with the plain version" (seed: u32) {
   var rng = random.new(seed)
   for _ in 0..10 {
     sketch = parse(draw_sketch(edit rng))
     expected = in_printing_order(sketch.comments.map(comment => {
+      if sketch.keyword_home(comment) is some(placed) { return placed }
       (owner, side) = sketch.home(comment)
       Placed<Text> { comment, owner, side }
     }))
@@ -168,6 +227,6 @@ test "the package agrees with the plain version" (seed: u32) {
 
     rewrite = draw_rewrite(sketch, edit rng)
     expect attached.rehome("file", rewrite.nodes, rewrite.mapping).all
-      == in_printing_order(expected.map(placed => sketch.rehome(placed, rewrite)))
+      == sketch.rehome_all(expected, rewrite)
   }
 }

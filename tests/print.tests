@@ -12,13 +12,12 @@ fn print_node(homes: Homes<Text>, nodes: [NewNode<Text>], node: NewNode<Text>) -
   children = nodes.filter(each => each.parent == node.id)
   var pieces = side(homes, node.id, :leading)
   pieces.push(:start(node.id))
-  if node.is_container {
-    pieces += side(homes, node.id, if children.is_empty() { :inside } else { :opening })
-  }
-
+  if node.is_container and children.is_empty() { pieces += side(homes, node.id, :inside) }
   for at, child in children {
-    if at > 0 { pieces.push(:keyword) }
+    if at == 0 { pieces += side(homes, node.id, :opening) } else { pieces.push(:keyword) }
+    pieces += homes.before_child(child.id).map(placed => Piece.comment(placed))
     pieces += print_node(homes, nodes, child)
+    if at == children.size - 1 { pieces += side(homes, node.id, :closing) }
   }
 
   pieces.push(:end(node.id))

@@ -1,22 +1,15 @@
 // The rules of NOTES.md, tried on random trees and rewrites.
-import comments { Comment, Homes, NewNode, Node, Position, Side, Span, attach }
+import comments { Comment, Homes, NewNode, Node, Position, Span, attach }
 import random
 import ./draw { draw_rewrite, draw_sketch }
+import ./print { print }
 import ./sketch { parse }
 
-// Returns the comments as a printer would get them, owner by owner. Like a printer, it only looks
-// inside containers.
+// Returns the comments as a printer would get them, owner by owner.
 fn printed(homes: Homes<Text>, nodes: [NewNode<Text>]) -> List<List<Comment>> {
-  file = NewNode<Text> { id: "file", parent: "", is_container: true }
-  (nodes + [file]).map(node => {
-    var sides: List<Side> = [:leading]
-    if node.is_container {
-      sides.push(if nodes.any(each => each.parent == node.id) { :opening } else { :inside })
-    }
-
-    sides.push(:trailing)
-    sides.flat_map(side => homes.at(node.id, side).map(placed => placed.comment))
-  })
+  all = print(homes, nodes)
+    .filter_map(piece => if piece is :comment(placed) { placed } else { none })
+  all.group_by(placed => placed.owner).values().map(owned => owned.map(placed => placed.comment))
 }
 
 fn expect_printed_once_in_order(homes: Homes<Text>, nodes: [NewNode<Text>], given: [Comment]) {

@@ -84,7 +84,8 @@ pub fn describe(homes: Homes<Text>) -> Text {
   homes.all
     .map(placed => {
       name = placed.comment.text.trim_chars(ascii_set("#/\n"))
-      "{name} {placed.side.name} {placed.owner}{if placed.is_orphan { "?" } else { "" }}"
+      child = placed.next_child.map(id => " before {id}") else ""
+      "{name} {placed.side.name} {placed.owner}{child}{if placed.is_orphan { "?" } else { "" }}"
     })
     .join("; ")
 }
