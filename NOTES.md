@@ -40,6 +40,7 @@
 - If a rewrite would make a comment trail a node, and a later one stays at a keyword of that node,
   the earlier one goes to the node's opening, so that both stay in order.
 - A node of no width gets no comments from `attach`, though it keeps its container from being empty.
+  A comment after a keyword stays on the same side of one, unless that node is before it on its line.
 - When a container is filled or emptied, its comments move between `inside` and `opening`. If it's
   replaced by a node that isn't a container, those comments trail that node.
 - When a node loses all its children, the comments within it stand inside it, or trail it if it

@@ -29,10 +29,13 @@ pub fn classify(comments: [Comment], links: [Link], outline: Outline) -> List<Ho
     for at in 0..run.size { looks_back.push(at < split) }
   }
 
-  List.filled_by(comments.size, at => home_of(comments[at], gaps[at], looks_back[at], links))
+  List.filled_by(
+    comments.size,
+    at => home_of(comments[at], gaps[at], looks_back[at], links, outline),
+  )
 }
 
-fn home_of(comment: Comment, gap: Gap, looks_back: Bool, links: [Link]) -> Home {
+fn home_of(comment: Comment, gap: Gap, looks_back: Bool, links: [Link], outline: Outline) -> Home {
   around = links[gap.around]
   if comment.ends_line() and around.has_children {
     if gap.previous is some(edge) and edge.position.line == comment.span.start.line {
@@ -40,9 +43,17 @@ fn home_of(comment: Comment, gap: Gap, looks_back: Bool, links: [Link]) -> Home 
     }
 
     // No child ends on this line, so the code is a bracket or a keyword of the node around it.
-    if gap.previous is none { return Home { node: gap.around, side: :opening } }
-    next = gap.next else return Home { node: gap.around, side: :closing }
-    return Home { node: gap.around, side: :between, next_child: next.node }
+    start = comment.span.start
+    if not outline.has_child_above(gap, start.line) {
+      return Home { node: gap.around, side: :opening }
+    }
+
+    next_child = outline.child_after(gap, start)
+    return Home {
+      node: gap.around,
+      side: if next_child is none { :closing } else { :between },
+      next_child,
+    }
   }
 
   if gap.previous is none and gap.next is none {

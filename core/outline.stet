@@ -19,6 +19,9 @@ pub type Outline {
   pub readonly edges: List<Edge>,
   parents: List<Size>,
   pub readonly spans: List<Span>,
+
+  // The nodes of no width, as their parent, position and number, in that order.
+  points: List<(Size, Position, Size)>,
 }
   claim parents_start_first(@parents, @spans)
   claim every edge in @edges { follows_its_starts(edge, @spans) }
@@ -56,7 +59,18 @@ pub fn Outline.new(links: [Link], take spans: List<Span>) -> Outline fails Probl
   edges.sort_by(edge => (edge.position, if edge.is_start { edge.node } else { -edge.node }))
   refuse_overlaps(edges, parents)
   find_subjects(edit edges, links, spans)
-  Outline { edges, parents, spans }
+  Outline { edges, points: points_of(parents, spans), parents, spans }
+}
+
+fn points_of(parents: [Size], spans: [Span]) -> List<(Size, Position, Size)> {
+  var points = List<(Size, Position, Size)>()
+  for node in 1..parents.size {
+    span = spans[list_index(node)]
+    if span.start == span.end { points.push((parents[node], span.start, node)) }
+  }
+
+  points.sort()
+  points
 }
 
 fn edges_of(parents: [Size], spans: [Span]) -> List<Edge> fails Problem {
@@ -144,6 +158,27 @@ pub fn Outline.has_own_code(self, index: Size) -> Bool {
 // Counts the edges before a comment that starts here.
 pub fn Outline.edges_before(self, start: Position) -> Size {
   @edges.partition_point(edge => edge.position <= start)
+}
+
+// These two count children of no width, such as an empty body, since a keyword may lead up to one.
+// This one says whether any child of the gap's node ends above the line, given that none with
+// width ends on it.
+pub fn Outline.has_child_above(self, gap: Gap, line: Size) -> Bool {
+  first = @points.get(@points.partition_point(point => point.0 < gap.around))
+  gap.previous is not none
+    or (first is some((parent, position, _)) and parent == gap.around and position.line < line)
+}
+
+// Returns the first child of the gap's node that starts after a position in the gap.
+pub fn Outline.child_after(self, gap: Gap, start: Position) -> Size? {
+  next = @points.get(@points.partition_point(point => (point.0, point.1) <= (gap.around, start)))
+  if next is some((parent, position, node))
+      and parent == gap.around
+      and position <= (gap.next?.position else position) {
+    return node
+  }
+
+  gap.next?.node
 }
 
 // Finds the gap that holds a comment.

@@ -70,6 +70,12 @@ test "comments on their own lines don't push it off the keyword's" {
   expect printed("if<,a\n, #why\n#y\n\nb>") == "if( a ^#y , #why b )"
 }
 
+test "a body of no width parts two keywords like any other" {
+  expect printed("try<, #x\nempty\{}\n, #y\nb>") == "try( #x empty , #y b )"
+  expect printed("try<,a\n, #x\nempty\{}\n, #y\nb>") == "try( a , #x empty , #y b )"
+  expect rewritten("if(a\n, #x\nmissing<>)", "if(a b)", [("missing", "b")]) == "if( a , #x b )"
+}
+
 test "it stays before the same child when others are added or deleted" {
   expect rewritten("if<,a\n, #why\nb>", "if<a new b>") == "if( a , new , #why b )"
   expect rewritten("if<,a\nb\n, #why\nc>", "if<a c>") == "if( a , #why c )"
@@ -111,7 +117,12 @@ test "a comment that ends a line never passes a child of the node that it's in" 
       around = sketch.around(placed.comment)
       at = place_of(pieces, :comment(placed))
       for child in sketch.nodes {
-        if child.parent != around or not has_width(child) { continue }
+        if child.parent != around { continue }
+
+        // A child of no width isn't code, so it can't part a comment from the code on its line, or
+        // from an earlier comment that trails the same owner.
+        is_on_line = child.span.start.line == placed.comment.span.start.line
+        if not has_width(child) and (is_on_line or placed.side == :trailing) { continue }
         if child.span.start > placed.comment.span.start {
           expect at < place_of(pieces, :start(child.id))
         } else {
@@ -143,9 +154,10 @@ test "a comment stays at its keyword, whatever else is deleted" (seed: u32) {
       children = sketch.nodes.filter(node => node.parent == around and has_width(node))
       is_after_keyword = placed.comment.ends_line()
         and not children.any(child => child.span.end <= start and child.span.end.line == start.line)
-      next = children.first_where(child => child.span.start > start)
+      next = sketch.nodes.first_where(node => node.parent == around and node.span.start > start)
       beside = (next else children.last()) else continue
       if not is_after_keyword or not kept.has(beside.id) { continue }
+      if not has_width(beside) and placed.side == :trailing { continue }  // As in the test above.
 
       // Only other comments stand between it and the code on either side.
       at = place_of(pieces, :comment(placed))

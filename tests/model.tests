@@ -65,8 +65,12 @@ fn Sketch.keyword_home(self, comment: Comment) -> Placed<Text>? {
     return none
   }
 
-  if earlier.is_empty() { return Placed<Text> { comment, owner, side: :opening } }
-  next_child: Text? = @children(owner).first_where(node => node.span.start > start)?.id
+  children = @nodes.filter(node => node.parent == owner)
+  if children[0].span.end.line >= start.line {
+    return Placed<Text> { comment, owner, side: :opening }
+  }
+
+  next_child: Text? = children.first_where(node => node.span.start > start)?.id
   Placed<Text> {
     comment,
     owner,
