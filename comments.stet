@@ -116,7 +116,8 @@ pub fn Attachment.rehome<Id: Key + Copy + Owned, NewId: Key + Copy + Owned>(
   }
 
   tree = tree_of(file, nodes)
-  rewrite = Rewrite(@outline, @tree.links, tree.links, first_images(@tree, tree, mapping))
+  (images, pairs) = first_images(@tree, tree, mapping)
+  rewrite = Rewrite(@outline, @tree.links, tree.links, images, pairs)
 
   chosen = rewrite.new_homes(@homes.all.map(placed => (placed.comment, home_of(placed, @tree))))
   gather(List.filled_by(chosen.size, at => place(@homes.all[at].comment, chosen[at], tree)))
@@ -139,24 +140,26 @@ fn tree_of<Id: Key + Copy + Owned>(file: Id, nodes: [NewNode<Id>]) -> Tree<Id> f
   tree
 }
 
-// Returns, for each old node, the new node that it's first mapped to.
+// Returns, for each old node, the new node that it's first mapped to, and then the whole mapping
+// as numbers.
 fn first_images<Id: Key + Copy + Owned, NewId: Key + Copy + Owned>(
   old_tree: Tree<Id>,
   new_tree: Tree<NewId>,
   mapping: [(Id, NewId)],
-) -> List<Size?> fails Problem {
+) -> (List<Size?>, List<(Size, Size)>) fails Problem {
   claim if succeeds {
-    are_first_images(result, old_tree.ids, new_tree.ids, mapping)
+    are_first_images(result.0, old_tree.ids, new_tree.ids, mapping)
   }
 
-  var images = List<Size?>.filled(old_tree.ids.size, none)
+  var images = List<Size?>.filled(old_tree.ids.size, none), pairs = List<(Size, Size)>()
   for at, (old_id, new_id) in mapping {
     node = old_tree.number(old_id) else fail :unknown_old_node(at)
     image = new_tree.number(new_id) else fail :unknown_new_node(at)
     if images[node] is none { images[node] = image }
+    pairs.push((node, image))
   }
 
-  images
+  (images, pairs)
 }
 
 fn place<Id: Key + Copy + Owned>(comment: Comment, home: Home, tree: Tree<Id>) -> Placed<Id> {

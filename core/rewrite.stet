@@ -13,6 +13,9 @@ pub type Rewrite {
   // For each old node, the new node that it became, or none if it was deleted.
   pub readonly images: List<Size?>,
 
+  // For each old node, the first of its copies that's a child of its parent's image, if any is.
+  in_place: List<Size?>,
+
   // For each old node, the nearest node that wasn't deleted, among itself and its ancestors.
   heirs: List<Size>,
 
@@ -29,17 +32,44 @@ pub fn Rewrite.new(
   old_links: [Link],
   new_links: [Link],
   take images: List<Size?>,
+  pairs: [(Size, Size)],
 ) -> Rewrite {
   require images.size == old_links.size, images.size > 0
   claim result.new_links == new_links and result.images.size == old_links.size
   claim every node, image in old images { image is none or result.images[node] == image }
 
   if images[file] is none { images[file] = file }
+  in_place = find_in_place(old_links, new_links, images, pairs)
   heirs = find_heirs(old_links, images)
   code_before = find_code_before(outline, images)
-  var rewrite = Rewrite { outline, old_links, new_links, images, heirs, code_before, stayed: [] }
+  var rewrite = Rewrite {
+    outline,
+    old_links,
+    new_links,
+    images,
+    in_place,
+    heirs,
+    code_before,
+    stayed: [],
+  }
+
   rewrite.stayed = rewrite.find_stayed()
   rewrite
+}
+
+fn find_in_place(
+  old_links: [Link],
+  new_links: [Link],
+  images: [Size?],
+  pairs: [(Size, Size)],
+) -> List<Size?> {
+  var in_place = List<Size?>.filled(old_links.size, none)
+  for (node, image) in pairs {
+    is_in_place = image != file and images[old_links[node].parent] == new_links[image].parent
+    if is_in_place and in_place[node] is none { in_place[node] = image }
+  }
+
+  in_place
 }
 
 fn find_heirs(old_links: [Link], images: [Size?]) -> List<Size> {
@@ -120,9 +150,7 @@ fn Rewrite.keep_at_keywords(self, old_homes: [(read Comment, Home)]) -> List<Hom
 fn Rewrite.at_keyword(self, old_home: Home) -> Home? {
   node = try @images[old_home.node]
   if old_home.next_child is some(old_child) {
-    child = try @images[old_child]
-    if child == file or @new_links[child].parent != node { return none }
-    return Home { node, side: :between, next_child: child }
+    return Home { node, side: :between, next_child: try @in_place[old_child] }
   }
 
   // A container's opening isn't only for keywords, and `settle` sees to it.

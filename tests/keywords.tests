@@ -65,6 +65,10 @@ test "it goes to the copy that's listed first" {
       + "if2( old2 #traditional , yes2( a2 ) , #modular no2( b2 , c2 ) )"
 }
 
+test "it doesn't follow a copy of the child to another parent" {
+  expect rewritten("if<,a\n, #why\nb>", "if<a b> c", [("b", "c")]) == "if( a , #why b ) , c"
+}
+
 test "comments on their own lines don't push it off the keyword's" {
   expect printed("if<,a\n#x\n, #why\n#y\nb>") == "if( a , #why ^#x ^#y b )"
   expect printed("if<,a\n, #why\n#y\n\nb>") == "if( a ^#y , #why b )"

@@ -188,7 +188,8 @@ fn Sketch.stays(
   owner = try rewrite.image(placed.owner)
   children = rewrite.nodes.filter(node => node.parent == owner).map(node => node.id)
   if placed.next_child is some(old_child) {
-    child = try rewrite.image(old_child)
+    (_, child) =
+      try rewrite.mapping.first_where(pair => pair.0 == old_child and children.has(pair.1))
     later = children[(try children.find(child)) + 1..]
     if earlier.any(each => each.next_child is some(id) and later.has(id)) { return none }
     return Placed<Text> { ..placed, owner, next_child: child }
