@@ -36,6 +36,9 @@ pub type Attachment<Id: Key + Copy + Owned> {
   tree: Tree<Id>,
   outline: Outline,
 }
+  claim every placed in @homes.all {
+    if placed.next_child is some(child) { is_child(@tree, child, placed.owner) }
+  }
 
 // Gives each comment to a node, or to the file, which is the container that holds the top-level
 // nodes. A node has to be listed after its parent. Siblings and comments may be in any order.
@@ -223,6 +226,12 @@ pub spec fn is_printed<Id: Key + Copy + Owned>(
   }
 }
 
+spec fn is_child<Id: Key + Copy + Owned>(tree: Tree<Id>, child: Id, parent: Id) -> Bool {
+  any node, link in tree.links {
+    tree.ids[node] == child and link.parent < tree.ids.size and tree.ids[link.parent] == parent
+  }
+}
+
 // The tree has just these nodes, and knows which of them have children.
 spec fn describes<Id: Key + Copy + Owned>(tree: Tree<Id>, file: Id, nodes: [NewNode<Id>]) -> Bool {
   tree.ids.size == nodes.size + 1
@@ -231,7 +240,8 @@ spec fn describes<Id: Key + Copy + Owned>(tree: Tree<Id>, file: Id, nodes: [NewN
     and (every at, node in nodes {
       tree.ids[at + 1] == node.id
         and tree.links[at + 1].is_container == node.is_container
-        and tree.ids.has(node.parent)
+        and tree.links[at + 1].parent < tree.ids.size
+        and tree.ids[tree.links[at + 1].parent] == node.parent
     })
     and every at, id in tree.ids {
       tree.links[at].has_children == any node in nodes { node.parent == id }

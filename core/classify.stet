@@ -8,6 +8,7 @@ import ./tree { Link, file }
 
 // Returns a home for each comment. They have to be in source order.
 pub fn classify(comments: [Comment], links: [Link], outline: Outline) -> List<Home> fails Problem {
+  proved require outline.parents == links.map(link => link.parent)
   claim if succeeds { result.size == comments.size }
   claim if succeeds {
     every home in result { home.fits(links) }
@@ -37,7 +38,9 @@ pub fn classify(comments: [Comment], links: [Link], outline: Outline) -> List<Ho
 
 fn home_of(comment: Comment, gap: Gap, looks_back: Bool, links: [Link], outline: Outline) -> Home {
   around = links[gap.around]
-  if comment.ends_line() and around.has_children {
+  within = Home { node: gap.around, side: side_within(around) }
+  if comment.ends_line() {
+    if not around.has_children { return within }
     if gap.previous is some(edge) and edge.position.line == comment.span.start.line {
       return Home { node: edge.subject, side: :trailing }
     }
@@ -56,9 +59,7 @@ fn home_of(comment: Comment, gap: Gap, looks_back: Bool, links: [Link], outline:
     }
   }
 
-  if gap.previous is none and gap.next is none {
-    return Home { node: gap.around, side: side_within(around) }
-  }
+  if gap.previous is none and gap.next is none { return within }
 
   // Only a file's header and footer look toward a side that has no neighbor.
   if looks_back {

@@ -35,6 +35,10 @@ pub spec fn Home.fits(self, links: [Link]) -> Bool {
   }
 }
 
+pub spec fn Home.is_beside_own_child(self, links: [Link]) -> Bool {
+  if @next_child is some(child) { child < links.size and links[child].parent == @node }
+}
+
 // An orphan is a comment whose code was deleted. It's near its owner, but may not be about it.
 pub data Placed<Id: Key + Copy + Owned> {
   comment: Comment,
@@ -54,7 +58,7 @@ pub fn Placed.starts_line(self) -> Bool {
 pub type Homes<Id: Key + Copy + Owned> {
   pub readonly all: List<Placed<Id>>,
   groups: Map<(Id, Side), List<Placed<Id>>>,
-  by_next_child: Map<Id?, List<Placed<Id>>>,
+  by_next_child: Map<Id, List<Placed<Id>>>,
 }
   claim is_in_printing_order(@all)
   claim every owner: Id {
@@ -102,8 +106,16 @@ pub fn gather<Id: Key + Copy + Owned>(take all: List<Placed<Id>>) -> Homes<Id> {
 
   keep_printing_order(edit all)
   groups = all.group_by(placed => (placed.owner, placed.side))
-  between = all.filter(placed => placed.next_child is not none)
-  Homes { all, groups, by_next_child: between.group_by(placed => placed.next_child) }
+  var by_next_child = Map<Id, List<Placed<Id>>>()
+  for at, placed in all {
+    invariant every child: Id {
+      (by_next_child.get(child) else []) == all[..at].filter(each => each.next_child == child)
+    }
+
+    if placed.next_child is some(child) { by_next_child.get_or_insert(child, []).push(placed) }
+  }
+
+  Homes { all, groups, by_next_child }
 }
 
 // When two nodes are merged, the second one's leading comment would be printed before the first

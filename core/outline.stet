@@ -17,7 +17,7 @@ pub data Gap { index: Size, around: Size, previous: Edge?, next: Edge? }
 // a parser makes up for a missing token, since it has no code that a comment could be about.
 pub type Outline {
   pub readonly edges: List<Edge>,
-  parents: List<Size>,
+  pub readonly parents: List<Size>,
   pub readonly spans: List<Span>,
 
   // The nodes of no width, as their parent, position and number, in that order.
@@ -25,6 +25,20 @@ pub type Outline {
 }
   claim parents_start_first(@parents, @spans)
   claim every edge in @edges { follows_its_starts(edge, @spans) }
+  claim starts_within_parents(@edges, @parents)
+  claim every point in @points {
+    file < point.2 < @parents.size and @parents[point.2] == point.0
+  }
+
+// Where a node starts, the innermost one that's open is its parent.
+spec fn starts_within_parents(edges: [Edge], parents: [Size]) -> Bool {
+  every at, edge in edges {
+    edge.node < parents.size
+      and if edge.is_start {
+        parents[edge.node] == if at == 0 { file } else { innermost_after(edges[at - 1], parents) }
+      }
+  }
+}
 
 // No node starts before its parent.
 spec fn parents_start_first(parents: [Size], spans: [Span]) -> Bool {
@@ -50,7 +64,9 @@ pub spec fn Outline.starts_by(self, node: Size, position: Position) -> Bool {
 // `spans` has an item for each node but the file.
 pub fn Outline.new(links: [Link], take spans: List<Span>) -> Outline fails Problem {
   require links.size == spans.size + 1
-  claim if succeeds { result.spans == old spans }
+  claim if succeeds {
+    result.spans == old spans and result.parents == links.map(link => link.parent)
+  }
 
   parents = links.map(link => link.parent)
   var edges = edges_of(parents, spans)
@@ -101,8 +117,14 @@ fn edges_of(parents: [Size], spans: [Span]) -> List<Edge> fails Problem {
 
 // If two nodes overlapped, a comment that's in both would have no one place in the tree.
 fn refuse_overlaps(edges: [Edge], parents: [Size]) fails Problem {
+  proved require every edge in edges { edge.node < parents.size }
+  claim if succeeds { starts_within_parents(edges, parents) }
+
   var innermost: Size = file
-  for edge in edges {
+  for at, edge in edges {
+    invariant starts_within_parents(edges[..at], parents)
+    invariant innermost == if at == 0 { file } else { innermost_after(edges[at - 1], parents) }
+
     if edge.is_start and parents[edge.node] != innermost {
       fail :nodes_overlap(list_index(innermost), list_index(edge.node))
     }
@@ -121,6 +143,9 @@ fn innermost_after(edge: Edge, parents: [Size]) -> Size {
 fn find_subjects(edit edges: List<Edge>, links: [Link], spans: [Span]) {
   proved require every edge in edges { follows_its_starts(edge, spans) }
   claim every edge in edges { follows_its_starts(edge, spans) }
+  claim edges.size == (old edges).size and every at, edge in edges {
+    edge.node == (old edges)[at].node and edge.is_start == (old edges)[at].is_start
+  }
 
   var starts_with_child = List.filled(links.size, false), is_bare = List.filled(links.size, false)
   for at in 1..edges.size {
@@ -185,6 +210,9 @@ pub fn Outline.child_after(self, gap: Gap, start: Position) -> Size? {
 pub fn Outline.gap_around(self, comment: Span) -> Gap fails Problem {
   claim if succeeds { @starts_by(result.around, comment.start) }
   claim if succeeds and result.previous is some(edge) { @starts_by(edge.subject, comment.start) }
+  claim if succeeds and result.next is some(edge) {
+    file < edge.node < @parents.size and @parents[edge.node] == result.around
+  }
 
   index = @edges_before(comment.start)
   var gap = Gap { index, around: file, previous: none, next: none }

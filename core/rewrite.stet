@@ -7,7 +7,7 @@ import ./tree { Ancestry, Link, file }
 
 pub type Rewrite {
   outline: read Outline,
-  old_links: [Link],
+  pub readonly old_links: [Link],
   pub readonly new_links: [Link],
 
   // For each old node, the new node that it became, or none if it was deleted.
@@ -26,6 +26,22 @@ pub type Rewrite {
   // children of a deleted node count as its heir's.
   stayed: List<List<Edge>>,
 }
+  claim are_in_place(@in_place, @old_links, @new_links, @images)
+
+spec fn are_in_place(
+  in_place: [Size?],
+  old_links: [Link],
+  new_links: [Link],
+  images: [Size?],
+) -> Bool {
+  in_place.size == old_links.size and every node, image in in_place {
+    if image is some(child) {
+      file < child < new_links.size
+        and old_links[node].parent < images.size
+        and images[old_links[node].parent] == new_links[child].parent
+    }
+  }
+}
 
 pub fn Rewrite.new(
   outline: Outline,
@@ -35,7 +51,9 @@ pub fn Rewrite.new(
   pairs: [(Size, Size)],
 ) -> Rewrite {
   require images.size == old_links.size, images.size > 0
-  claim result.new_links == new_links and result.images.size == old_links.size
+  claim result.old_links == old_links
+    and result.new_links == new_links
+    and result.images.size == old_links.size
   claim every node, image in old images { image is none or result.images[node] == image }
 
   if images[file] is none { images[file] = file }
@@ -106,13 +124,39 @@ fn Rewrite.find_stayed(self) -> List<List<Edge>> {
   stayed
 }
 
+// What holds of every comment's new home.
+pub spec fn Rewrite.may_move(self, old_home: Home, home: Home) -> Bool {
+  home.fits(@new_links)
+    and (home.side != :leading or old_home.side == :leading or home.is_orphan)
+    and if old_home.node < @images.size and @images[old_home.node] is some(image) {
+      if home.is_orphan { old_home.side == :between } else { home.node == image }
+    }
+}
+
+spec fn Rewrite.may_keep(self, old_homes: [(read Comment, Home)], kept: [Home?]) -> Bool {
+  kept.size <= old_homes.size and every at, each in kept {
+    if each is some(home) {
+      @may_move(old_homes[at].1, home)
+        and home.node < @new_links.size
+        and @new_links[home.node].has_children
+    }
+  }
+}
+
 // Returns a home for each comment. They have to be in source order.
 pub fn Rewrite.new_homes(self, old_homes: [(read Comment, Home)]) -> List<Home> {
+  proved require every old_home in old_homes { old_home.1.is_beside_own_child(@old_links) }
+  claim result.size == old_homes.size
+    and every at, home in result { @may_move(old_homes[at].1, home) }
+
   at_keywords = @keep_at_keywords(old_homes)
 
   // For each new node, the last comment that's still at one of its keywords.
   var last_kept = List<Size>.filled(@new_links.size, 0)
   for at, kept in at_keywords {
+    invariant last_kept.size == @new_links.size
+      and every node, last in last_kept { last == 0 or @new_links[node].has_children }
+
     if kept is some(home) { last_kept[home.node] = at }
   }
 
@@ -130,8 +174,13 @@ pub fn Rewrite.new_homes(self, old_homes: [(read Comment, Home)]) -> List<Home> 
 
 // Returns the new home of each comment that follows a keyword, if the keyword is still there.
 fn Rewrite.keep_at_keywords(self, old_homes: [(read Comment, Home)]) -> List<Home?> {
+  proved require every old_home in old_homes { old_home.1.is_beside_own_child(@old_links) }
+  claim result.size == old_homes.size and @may_keep(old_homes, result)
+
   var kept = List<Home?>(), furthest_child = List<Size>.filled(@new_links.size, 0)
-  for (_, old_home) in old_homes {
+  for at, (_, old_home) in old_homes {
+    invariant kept.size == at and @may_keep(old_homes, kept)
+
     var home = @at_keyword(old_home)
 
     // A child that was moved ahead of an earlier comment's can't take its own comment along.
@@ -149,6 +198,7 @@ fn Rewrite.keep_at_keywords(self, old_homes: [(read Comment, Home)]) -> List<Hom
 // first child or after the last is there while the node has any children.
 fn Rewrite.at_keyword(self, old_home: Home) -> Home? {
   node = try @images[old_home.node]
+  if not @new_links[node].has_children { return none }
   if old_home.next_child is some(old_child) {
     return Home { node, side: :between, next_child: try @in_place[old_child] }
   }
@@ -156,25 +206,18 @@ fn Rewrite.at_keyword(self, old_home: Home) -> Home? {
   // A container's opening isn't only for keywords, and `settle` sees to it.
   is_at_keyword = old_home.side == :closing
     or (old_home.side == :opening and not @old_links[old_home.node].is_container)
-  if is_at_keyword and @new_links[node].has_children {
-    Home { node, side: old_home.side }
-  } else {
-    none
-  }
+  if is_at_keyword { Home { node, side: old_home.side } } else { none }
 }
 
 fn Rewrite.new_home(self, comment: Comment, old_home: Home) -> Home {
-  claim result.fits(@new_links)
-  claim if result.side == :leading { old_home.side == :leading or result.is_orphan }
-  claim if old_home.side != :between and @images[old_home.node] is some(image) {
-    result.node == image and not result.is_orphan
+  claim @may_move(old_home, result)
+
+  // One that stood between two children only gets here if its keyword is gone.
+  if old_home.side != :between {
+    if @images[old_home.node] is some(image) { return @settle(image, old_home.side) }
+    if comment.ends_line() and @rest_of_line(comment) is some(home) { return home }
   }
 
-  if old_home.side != :between and @images[old_home.node] is some(image) {
-    return @settle(image, old_home.side)
-  }
-
-  if comment.ends_line() and @rest_of_line(comment) is some(home) { return home }
   Home { ..@left_behind(comment, @heirs[old_home.node]), is_orphan: true }
 }
 
