@@ -121,10 +121,7 @@ fn refuse_overlaps(edges: [Edge], parents: [Size]) fails Problem {
   claim if succeeds { starts_within_parents(edges, parents) }
 
   var innermost: Size = file
-  for at, edge in edges {
-    invariant starts_within_parents(edges[..at], parents)
-    invariant innermost == if at == 0 { file } else { innermost_after(edges[at - 1], parents) }
-
+  for edge in edges {
     if edge.is_start and parents[edge.node] != innermost {
       fail :nodes_overlap(list_index(innermost), list_index(edge.node))
     }

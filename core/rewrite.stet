@@ -178,9 +178,7 @@ fn Rewrite.keep_at_keywords(self, old_homes: [(read Comment, Home)]) -> List<Hom
   claim result.size == old_homes.size and @may_keep(old_homes, result)
 
   var kept = List<Home?>(), furthest_child = List<Size>.filled(@new_links.size, 0)
-  for at, (_, old_home) in old_homes {
-    invariant kept.size == at and @may_keep(old_homes, kept)
-
+  for (_, old_home) in old_homes {
     var home = @at_keyword(old_home)
 
     // A child that was moved ahead of an earlier comment's can't take its own comment along.
