@@ -7,6 +7,7 @@ const count = 300_000
 fn main() {
   check("a line each", statements("a # x\n"))
   check("one line", statements("a # x "))
+  check("after commas", after_commas())
   check("one gap", ([], Source("# x\n".repeat(count)).comments(ranges(4, 0))))
   check("nested", nested())
 }
@@ -27,6 +28,19 @@ fn statements(statement: Str) -> Input {
   }
 
   (nodes, source.comments(ranges(6, 2)))
+}
+
+// Every other node has no width, and a comment follows the comma on the line below each.
+fn after_commas() -> Input {
+  text = "a\n, # x\n".repeat(count)
+  source = Source(text)
+  var nodes = List<Node<Int>>()
+  for at in 0..count {
+    span = source.span(at * 8, at * 8 + at % 2)
+    nodes.push(Node { id: at + 1, parent: 0, span, is_container: false })
+  }
+
+  (nodes, source.comments(ranges(8, 4)))
 }
 
 // Each node starts a line that ends with a comment, and holds all the later ones.
