@@ -20,12 +20,13 @@
 1. Every comment comes out exactly once, unchanged, even when its node is copied or deleted.
 2. A comment that ends a line stays with the code before it on that line, while any of it is left.
 3. Comments that share an owner keep their original order.
-4. When a node is moved or replaced, its comments go with it.
+4. When a node is moved or replaced, its comments go with it. One that's between two children may
+   be left as an orphan within it.
 5. No comment is given to a place that won't be printed: a node that isn't in the tree, or the
    inside of a node that has no room for one.
 6. A tree, a comment or a mapping that makes no sense is refused, and never guessed at.
 7. Printed without a rewrite, a comment that ends a line never passes a child of the node that it's
-   in, forward or backward.
+   in, forward or backward. A child of no width is no code, and has its own rule below.
 
 ## Other rules
 - A line between two neighbors that holds no node's edge and no comment counts as blank, even if it
@@ -40,7 +41,9 @@
 - If a rewrite would make a comment trail a node, and a later one stays at a keyword of that node,
   the earlier one goes to the node's opening, so that both stay in order.
 - A node of no width gets no comments from `attach`, though it keeps its container from being empty.
-  A comment after a keyword stays on the same side of one, unless that node is before it on its line.
+  A comment after a keyword stays on the same side of one, unless that node is before it on its
+  line, or an earlier comment trails the same owner.
+- A comment after the last keyword or comma of the file trails the file if a footer comes before it.
 - When a container is filled or emptied, its comments move between `inside` and `opening`. If it's
   replaced by a node that isn't a container, those comments trail that node.
 - When a node loses all its children, the comments within it stand inside it, or trail it if it

@@ -49,7 +49,7 @@ Print every node, and the file, in this order. A comment that you don't ask for 
 | Ask for | Of | Print it | As in |
 |-|-|-|-|
 | `at(id, :leading)` | any node | before the node | |
-| `at(id, :opening)` | any node with children | after its opening bracket or keyword | `{ // why`, `try: # why` |
+| `at(id, :opening)` | any node with children | after any opening bracket or keyword, before the first child | `{ // why`, `try: # why` |
 | `at(id, :inside)` | an empty node that you mark `is_container`, or an empty file | between its brackets | `{ /* none */ }` |
 | `before_child(child)` | each of its children, even the first | after any keyword or comma before that child, and then print the child | `else: # why` |
 | `at(id, :closing)` | any node with children | after the last child and any keyword or comma, before the closing bracket | `, # more to come` |
@@ -57,10 +57,12 @@ Print every node, and the file, in this order. A comment that you don't ask for 
 
 ## Where a comment goes
 
-1. In a node with no children, it stands inside that node, or trails it if it isn't a container.
+1. In a node with no children, it stands inside that node, or trails it if it isn't a container,
+   even if it followed a keyword.
 2. If it ends a line of code, it trails the whole statement that ends before it on that line. If no
    child ends there, it follows a node's own keyword, bracket or punctuation, and stays within that
-   node, between the same children, whether or not the node is a container.
+   node, between the same children, whether or not the node is a container. If two keywords have
+   no child between them, their comments share that one place.
 3. Otherwise it leads the next node, or trails the last if there's no next. But the comments that
    come straight after a node and before a blank line trail that node, and one in the middle of a
    line goes with the nearer neighbor.
@@ -82,17 +84,22 @@ after the last stays at that end of its node, whichever children are there now.
 For any input that's accepted, with Int ids:
 
 - Every comment comes out exactly once, unchanged, whatever was copied or deleted. Its owner is in
-  the tree and has that side, and `at` finds it there and nowhere else.
-- Comments that share an owner keep their original order, even across its sides.
-- If a comment's node is in the mapping, the comment goes to the new node of its first pair.
+  the tree and has that side, and `at` finds it there and nowhere else. One that's `:between` comes
+  before one of its owner's children, and `before_child` finds it there and nowhere else.
+- Comments that share an owner keep their original order, even across its sides. That two
+  `:between` comments come before children that are in that order is only tested.
+- If a comment's node is in the mapping, the comment goes to the new node of its first pair, unless
+  it was `:between` and is now an orphan. When that happens is only tested.
 - `attach` never makes a comment that ends a line a leading one, or gives it to a node that starts
-  after it. Nor does `rehome` make it a leading one, if its node is in the mapping.
+  after it. Nor does `rehome` make it a leading one, if its node is in the mapping and it isn't an
+  orphan.
 
 ## What's only tested
 
-That a comment which ends a line gets code from that very line, the rest of "Where a comment goes",
-which input is accepted, other types of id, and `Source`. Random trees and rewrites are checked
-against the rules, and against a slow, plain version. Most indexes are checked at run time.
+That a comment which ends a line gets code from that very line and is never printed past a child of
+the node that it's in, the rest of "Where a comment goes", which input is accepted, other types of
+id, and `Source`. Random trees and rewrites are printed, and checked against the rules and against a
+slow, plain version. Most indexes are checked at run time.
 
 Time grows as n log n, and nothing recurses. 300,000 nodes with as many comments, flat or nested,
 are attached and rehomed in under half a second.
