@@ -42,7 +42,8 @@
   the earlier one goes to the node's opening, so that both stay in order.
 - A node of no width gets no comments from `attach`, though it keeps its container from being empty.
   A comment after a keyword stays on the same side of one, unless that node is before it on its
-  line, or an earlier comment trails the same owner.
+  line, or an earlier comment trails the same owner. Siblings of no width that are at the same place
+  are taken to be in the order that they're listed.
 - A comment after the last keyword or comma of the file trails the file if a footer comes before it.
 - When a container is filled or emptied, its comments move between `inside` and `opening`. If it's
   replaced by a node that isn't a container, those comments trail that node.

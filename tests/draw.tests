@@ -1,10 +1,45 @@
 // Random sources and random rewrites of them.
-import comments { NewNode }
+import comments { Attachment, NewNode, Node, attach }
 import random { Rng }
-import ./sketch { Sketch }
+import ./sketch { Sketch, parse }
+
+// Returns a random sketch, in source order, and what `attach` makes of it when its nodes and
+// comments are listed in a random order.
+pub fn draw_attached(edit rng: Rng) -> (Sketch, Attachment<Text>) {
+  drawn = parse(draw_sketch(edit rng))
+  nodes = shuffled(drawn.nodes, node => (node.id, node.parent), edit rng)
+  var given = copy drawn.comments
+  rng.shuffle(edit given)
+  sketch = Sketch { nodes: in_source_order(nodes, "file"), comments: drawn.comments }
+  (sketch, attach<Text>("file", nodes, given))
+}
+
+// Returns the nodes in any order in which each comes after its parent.
+fn shuffled<T: Copy>(nodes: [T], link: fn(T) -> (Text, Text), edit rng: Rng) -> List<T> {
+  var listed = List<T>(), ready = nodes.filter(node => link(node).1 == "file")
+  while not ready.is_empty() {
+    next = ready.swap_remove(rng.below(ready.size))
+    ready += nodes.filter(node => link(node).1 == link(next).0)
+    listed.push(next)
+  }
+
+  listed
+}
+
+// Siblings of no width that are at the same place stay in the order that they were listed.
+fn in_source_order(nodes: [Node<Text>], parent: Str) -> List<Node<Text>> {
+  var walked = List<Node<Text>>()
+  children = nodes.filter(node => node.parent == parent)
+  for child in children.sorted_by(node => (node.span.start, node.span.end)) {
+    walked.push(child)
+    walked += in_source_order(nodes, child.id)
+  }
+
+  walked
+}
 
 // Returns a sketch of up to 40 pieces. It includes nodes of no width, and ones that share edges.
-pub fn draw_sketch(edit rng: Rng) -> Text {
+fn draw_sketch(edit rng: Rng) -> Text {
   var text = "", closers = List<Str>()
   for n in 0..rng.between(0, 40) {
     match rng.below(16) {
@@ -29,7 +64,7 @@ pub fn draw_sketch(edit rng: Rng) -> Text {
 
 pub data Rewrite { nodes: List<NewNode<Text>> = [], mapping: List<(Text, Text)> = [] }
 
-// Deletes, keeps, moves, merges and copies nodes, and adds some that are new.
+// Deletes, keeps, moves, merges, copies and reorders nodes, and adds some that are new.
 pub fn draw_rewrite(sketch: Sketch, edit rng: Rng) -> Rewrite {
   var rewrite = Rewrite {}, place_of_children = Map<Text, Text>.of_pairs([("file", "file")])
   delete_rate = rng.float()
@@ -53,6 +88,10 @@ pub fn draw_rewrite(sketch: Sketch, edit rng: Rng) -> Rewrite {
 
   if rng.chance(0.05) and rng.choice(rewrite.nodes) is some(node) {
     rewrite.mapping.push(("file", node.id))
+  }
+
+  if rng.chance(0.5) {
+    rewrite.nodes = shuffled(rewrite.nodes, node => (node.id, node.parent), edit rng)
   }
 
   rng.shuffle(edit rewrite.mapping)

@@ -2,7 +2,7 @@
 // stands for a keyword such as "else:".
 import comments { Comment, Node }
 import random
-import ./draw { draw_sketch }
+import ./draw { draw_attached }
 import ./print { Piece, print, show }
 import ./sketch { Sketch, parse }
 
@@ -80,6 +80,18 @@ test "a body of no width parts two keywords like any other" {
   expect rewritten("if(a\n, #x\nmissing<>)", "if(a b)", [("missing", "b")]) == "if( a , #x b )"
 }
 
+test "it comes before the same child, in whatever order the siblings are listed" {
+  var sketch = parse("try<,a\n, #x\nempty\{}\n, #y\nb\n, #z\nc>")
+  in_source_order = sketch.new_nodes()
+  sketch.nodes[1..].reverse()
+  expect show(print(sketch.attached().homes, in_source_order))
+    == "try( a , #x empty , #y b , #z c )"
+}
+
+test "a last child of no width doesn't take the comment from a body's last statement" {
+  expect printed("body\{f()missing<>} #x") == "body( f #x , missing )"
+}
+
 test "it stays before the same child when others are added or deleted" {
   expect rewritten("if<,a\n, #why\nb>", "if<a new b>") == "if( a , new , #why b )"
   expect rewritten("if<,a\nb\n, #why\nc>", "if<a c>") == "if( a , #why c )"
@@ -113,8 +125,8 @@ fn place_of(pieces: [Piece], wanted: Piece) -> Int {
 test "a comment that ends a line never passes a child of the node that it's in" (seed: u32) {
   var rng = random.new(seed)
   for _ in 0..10 {
-    sketch = parse(draw_sketch(edit rng))
-    homes = sketch.attached().homes
+    (sketch, attached) = draw_attached(edit rng)
+    homes = attached.homes
     pieces = print(homes, sketch.new_nodes())
     for placed in homes.all {
       if not placed.comment.ends_line() { continue }
@@ -130,10 +142,12 @@ test "a comment that ends a line never passes a child of the node that it's in" 
         if child.span.start > placed.comment.span.start {
           expect at < place_of(pieces, :start(child.id))
         } else {
-          // It may trail the child's last statement, so only the ends of nodes may follow it.
+          // It may trail the child's last statement, so no node with code may start after it.
           expect at > place_of(pieces, :start(child.id))
           end = max(at, place_of(pieces, :end(child.id)))
-          expect pieces[at..end].all(piece => piece is :end(_) | :comment(_))
+          expect not sketch.nodes.any(
+            node => has_width(node) and pieces[at..end].has(:start(node.id))
+          )
         }
       }
     }
@@ -143,14 +157,14 @@ test "a comment that ends a line never passes a child of the node that it's in" 
 test "a comment stays at its keyword, whatever else is deleted" (seed: u32) {
   var rng = random.new(seed)
   for _ in 0..10 {
-    sketch = parse(draw_sketch(edit rng))
+    (sketch, attached) = draw_attached(edit rng)
     var kept = Set<Text>.of(["file"])
     for node in sketch.nodes {
       if kept.has(node.parent) and rng.chance(0.8) { kept.add(node.id) }
     }
 
     nodes = sketch.new_nodes().filter(node => kept.has(node.id))
-    homes = sketch.attached().rehome("file", nodes, nodes.map(node => (node.id, node.id)))
+    homes = attached.rehome("file", nodes, nodes.map(node => (node.id, node.id)))
     pieces = print(homes, nodes)
     for placed in homes.all {
       start = placed.comment.span.start

@@ -2,8 +2,8 @@
 // everything by searching the list of nodes.
 import comments { Comment, Node, Placed, Position, Side }
 import random
-import ./draw { Rewrite, draw_rewrite, draw_sketch }
-import ./sketch { Sketch, parse }
+import ./draw { Rewrite, draw_attached, draw_rewrite }
+import ./sketch { Sketch }
 
 type Old = Node<Text>
 
@@ -220,14 +220,13 @@ fn Sketch.rehome_all(self, homes: [Placed<Text>], rewrite: Rewrite) -> List<Plac
 test "the package agrees with the plain version" (seed: u32) {
   var rng = random.new(seed)
   for _ in 0..10 {
-    sketch = parse(draw_sketch(edit rng))
+    (sketch, attached) = draw_attached(edit rng)
     expected = in_printing_order(sketch.comments.map(comment => {
       if sketch.keyword_home(comment) is some(placed) { return placed }
       (owner, side) = sketch.home(comment)
       Placed<Text> { comment, owner, side }
     }))
 
-    attached = sketch.attached()
     expect attached.homes.all == expected
 
     rewrite = draw_rewrite(sketch, edit rng)

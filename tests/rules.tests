@@ -1,9 +1,8 @@
 // The rules of NOTES.md, tried on random trees and rewrites.
 import comments { Comment, Homes, NewNode, Node, Position, Span, attach }
 import random
-import ./draw { draw_rewrite, draw_sketch }
+import ./draw { draw_attached, draw_rewrite }
 import ./print { print }
-import ./sketch { parse }
 
 // Returns the comments as a printer would get them, owner by owner.
 fn printed(homes: Homes<Text>, nodes: [NewNode<Text>]) -> List<List<Comment>> {
@@ -26,8 +25,7 @@ fn is_on_line_before(node: Node<Text>, comment: Comment) -> Bool {
 test "every comment is printed once, and each owner's are in order" (seed: u32) {
   var rng = random.new(seed)
   for _ in 0..10 {
-    sketch = parse(draw_sketch(edit rng))
-    attached = sketch.attached()
+    (sketch, attached) = draw_attached(edit rng)
     expect_printed_once_in_order(attached.homes, sketch.new_nodes(), sketch.comments)
 
     rewrite = draw_rewrite(sketch, edit rng)
@@ -39,8 +37,7 @@ test "every comment is printed once, and each owner's are in order" (seed: u32) 
 test "a comment that ends a line stays with code from that line, while any is left" (seed: u32) {
   var rng = random.new(seed)
   for _ in 0..10 {
-    sketch = parse(draw_sketch(edit rng))
-    attached = sketch.attached()
+    (sketch, attached) = draw_attached(edit rng)
     rewrite = draw_rewrite(sketch, edit rng)
     homes = attached.rehome("file", rewrite.nodes, rewrite.mapping)
     for at, comment in sketch.comments {
@@ -73,8 +70,7 @@ test "a comment that ends a line stays with code from that line, while any is le
 test "a rewrite that changes nothing moves no comment" (seed: u32) {
   var rng = random.new(seed)
   for _ in 0..10 {
-    sketch = parse(draw_sketch(edit rng))
-    attached = sketch.attached()
+    (sketch, attached) = draw_attached(edit rng)
     mapping = sketch.nodes.map(node => (node.id, node.id))
     expect attached.rehome("file", sketch.new_nodes(), mapping).all == attached.homes.all
   }
