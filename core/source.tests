@@ -1,3 +1,5 @@
+import random { Rng }
+
 fn span_of(start: (Size, Size), end: (Size, Size)) -> Span {
   Span {
     start: Position { line: start.0, column: start.1 },
@@ -49,4 +51,75 @@ test "a byte order mark isn't code" { expect code_around("\u{feff}<a>") == [(fal
 test "a line comment's line break is left out" {
   [comment] = Source("x #a\r\ny").comments([(2, 6)]) else panic("one range gives one comment")
   expect comment.text == "#a" and comment.span == span_of((1, 3), (1, 5)) and comment.ends_line()
+}
+
+// A drawn text is a list of these, so a plain version can tell what each one is without parsing.
+data Character { text: Text, offset: Size, position: Position, is_code: Bool }
+data Drawn { text: Text = "", characters: List<Character> = [], comments: List<(Int, Int)> = [] }
+
+// A lone CR and U+2028 don't end a line.
+const spaces: List<Text> = [" ", "\t", "\u{a0}", "\u{3000}", "\r", "\u{2028}", "\n", "\n"]
+const letters: List<Text> = ["x", "é", "語", "🙂"]
+
+fn Drawn.add(edit self, text: Str, is_code: Bool = false) {
+  position = match @characters.last() {
+    none => Position { line: 1, column: 1 }
+    some(last) if last.text == "\n" => Position { line: last.position.line + 1, column: 1 }
+    some(last) => Position { ..last.position, column: last.position.column + last.text.size }
+  }
+
+  @characters.push(Character { text, offset: @text.size, position, is_code })
+  @text.add(text)
+}
+
+fn draw_text(edit rng: Rng) -> Drawn {
+  var drawn = Drawn {}
+  for _ in 0..rng.between(0, 20) {
+    first = drawn.characters.size
+    match rng.below(6) {
+      0 => drawn.add(letters[rng.below(letters.size)], is_code: true)
+      1..=2 => drawn.add(spaces[rng.below(spaces.size)])
+      3 => for each in ["\r", "\n"] { drawn.add(each) }
+      else => {
+        drawn.add("#")
+        for _ in 0..rng.below(3) { drawn.add(spaces[rng.below(spaces.size)]) }
+        drawn.add(letters[rng.below(letters.size)])
+        drawn.comments.push((first, drawn.characters.size))
+      }
+    }
+  }
+
+  drawn.add("")  // This stands for the end of the text.
+  drawn
+}
+
+fn has_code_on(characters: [Character], line: Size) -> Bool {
+  characters.any(each => each.is_code and each.position.line == line)
+}
+
+test "Source agrees with a plain version, whatever the line ends and characters" (seed: u32) {
+  var rng = random.new(seed)
+  for _ in 0..10 {
+    Drawn { text, characters, comments } = draw_text(edit rng)
+    var ranges = List<(Int, Int)>(), expected = List<Comment>()
+    for (first, after) in comments {
+      start = characters[first]
+      end = characters[after]
+      expected.push(Comment {
+        text: text[start.offset..end.offset],
+        span: Span { start: start.position, end: end.position },
+        has_code_before: has_code_on(characters[..first], start.position.line),
+        has_code_after: has_code_on(characters[after..], end.position.line),
+      })
+
+      // A lexer may take in the CR, the LF or both.
+      line_break = ["\r\n", "\n"].first_where(each => text[end.offset..].starts_with(each)) else ""
+      ranges.push((start.offset, end.offset + rng.below(line_break.size + 1)))
+    }
+
+    rng.shuffle(edit ranges)
+    source = Source(text)
+    expect source.comments(ranges) == expected
+    for each in characters { expect source.span(0, each.offset).end == each.position }
+  }
 }

@@ -75,6 +75,16 @@ test "a header or a footer that's set apart belongs to the file" {
   expect homes("a\n#x\n\n#y\n#z") == "x trailing a; y trailing file; z trailing file"
 }
 
+test "CR LF ends a line as LF does" {
+  expect homes("a #w\r\n#x\r\n\r\n#y\r\nb\r\n, #z\r\nc")
+    == "w trailing a; x trailing a; y leading b; z between file before c"
+}
+
+test "what isn't ASCII is code, unless it's a space" {
+  expect homes("a\n→ #é\nb") == "é between file before b"
+  expect homes("a\n\u{3000}#é\nb") == "é leading b"
+}
+
 test "there may be no comments, and no nodes" { expect homes(each("", "a f[b]")) == "" }
 
 test "siblings and comments may be listed in any order" {

@@ -39,9 +39,13 @@ fn in_source_order(nodes: [Node<Text>], parent: Str) -> List<Node<Text>> {
 }
 
 // Returns a sketch of up to 40 pieces. It includes nodes of no width, and ones that share edges.
+// Its lines end with LF, CR LF or both, and its code, spaces and comments aren't all ASCII.
 fn draw_sketch(edit rng: Rng) -> Text {
   var text = "", closers = List<Str>()
+  cr_rate = [0.0, 0.5, 1.0][rng.below(3)]
   for n in 0..rng.between(0, 40) {
+    line_end = if rng.chance(cr_rate) { "\r\n" } else { "\n" }
+    note = "c{n}{["", "", "é", "語🙂"][rng.below(4)]}"
     match rng.below(16) {
       0..=2 => text.add("n{n}{if rng.chance(0.5) { " " } else { "" }}")
       3..=5 => {
@@ -50,11 +54,11 @@ fn draw_sketch(edit rng: Rng) -> Text {
         closers.push(["]", ")", ">", "}"][kind])
       }
       6..=8 => if closers.pop() is some(closer) { text.add(closer) }
-      9 => text.add([",", ", ", "   "][rng.below(3)])
-      10..=11 => text.add("\n")
-      12..=13 => text.add("#c{n}\n")
-      14 => text.add("/c{n}/")
-      else => text.add(if rng.chance(0.5) { "/c{n}\n/" } else { " /c{n}/ " })
+      9 => text.add([",", ", ", "   ", "→", "\u{3000}"][rng.below(5)])
+      10..=11 => text.add(line_end)
+      12..=13 => text.add("#{note}{line_end}")
+      14 => text.add("/{note}/")
+      else => text.add(if rng.chance(0.5) { "/{note}{line_end}/" } else { " /{note}/ " })
     }
   }
 

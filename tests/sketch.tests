@@ -5,7 +5,7 @@
 //   f(a b)     the same, but not a container
 //   f<a b>     a node with no code of its own, so the "f<" and ">" aren't in the source
 //   f{a b}     the same, but a container, like a body in Python
-//   ,          code that belongs to the node around it
+//   , or →     code that belongs to the node around it
 //   #x  /x/    a line comment and a block comment
 import comments { Attachment, Comment, Homes, NewNode, Node, Source, attach }
 import scan
@@ -33,8 +33,8 @@ pub fn parse(sketch: Str) -> Sketch {
       text.add(eat_comment(edit input))
       ranges.push((start, text.size))
     } else {
-      _ = input.next()
-      if byte is not '>' | '}' { text.push_char(Char(byte)) }
+      char = input.next() else panic("a byte is left")
+      if byte is not '>' | '}' { text.push_char(char) }
       if byte is ']' | ')' | '>' | '}' {
         drafts[open.pop() else panic("nothing is open")].end = text.size
       }
