@@ -35,7 +35,12 @@ pub type Attachment<Id: Key + Copy + Owned> {
   pub readonly homes: Homes<Id>,
   tree: Tree<Id>,
   outline: Outline,
+
+  // What `attach` was given, for the claims of `rehome` to refer to.
+  pub readonly file: ProofOnly<Id>,
+  pub readonly nodes: ProofOnly<List<Node<Id>>>,
 }
+  claim describes(@tree, @file, @nodes.map(without_span))
   claim every placed in @homes.all {
     if placed.next_child is some(child) { is_child(@tree, child, placed.owner) }
   }
@@ -47,6 +52,8 @@ pub fn attach<Id: Key + Copy + Owned>(
   nodes: [Node<Id>],
   comments: [Comment],
 ) -> Attachment<Id> fails Problem {
+  claim if succeeds { result.file == file and result.nodes == nodes }
+
   // Every comment comes out once, in source order, at a place that gets printed.
   claim if succeeds {
     is_permutation(result.homes.all.map(placed => placed.comment), comments)
@@ -81,7 +88,7 @@ pub fn attach<Id: Key + Copy + Owned>(
 
   gathered = gather(all)
   prove gathered.all.map(placed => placed.comment) == sorted
-  Attachment { homes: gathered, tree, outline }
+  Attachment { homes: gathered, tree, outline, file: proof_only(file), nodes: proof_only(nodes) }
 }
 
 // Gives each comment to a node of a rewritten tree, in which a node is again listed after its
@@ -96,6 +103,12 @@ pub fn Attachment.rehome<Id: Key + Copy + Owned, NewId: Key + Copy + Owned>(
   nodes: [NewNode<NewId>],
   mapping: [(Id, NewId)],
 ) -> Homes<NewId> fails Problem {
+  // It's refused only if the nodes aren't a tree, or a pair names a node that isn't in its tree.
+  claim succeeds
+    == (is_tree(file, nodes) and every pair in mapping {
+      has_id(@file, @nodes.map(without_span), pair.0) and has_id(file, nodes, pair.1)
+    })
+
   // Whatever was copied or deleted, every comment comes out once, at a place that gets printed.
   claim if succeeds {
     result.all.map(placed => placed.comment) == @homes.all.map(placed => placed.comment)
@@ -131,11 +144,12 @@ fn without_span<Id: Key + Copy + Owned>(node: Node<Id>) -> NewNode<Id> {
 }
 
 fn tree_of<Id: Key + Copy + Owned>(file: Id, nodes: [NewNode<Id>]) -> Tree<Id> fails Problem {
+  claim succeeds == is_tree(file, nodes)
   claim if succeeds { describes(result, file, nodes) }
 
   var tree = Tree<Id>.new(file)
   for at, node in nodes {
-    invariant describes(tree, file, nodes[..at])
+    invariant describes(tree, file, nodes[..at]) and is_tree(file, nodes[..at])
 
     tree.add(node.id, node.parent, node.is_container)
   }
@@ -150,6 +164,7 @@ fn first_images<Id: Key + Copy + Owned, NewId: Key + Copy + Owned>(
   new_tree: Tree<NewId>,
   mapping: [(Id, NewId)],
 ) -> (List<Size?>, List<(Size, Size)>) fails Problem {
+  claim succeeds == every pair in mapping { old_tree.ids.has(pair.0) and new_tree.ids.has(pair.1) }
   claim if succeeds {
     are_first_images(result.0, old_tree.ids, new_tree.ids, mapping)
   }
@@ -199,6 +214,17 @@ fn in_source_order(comments: [Comment]) -> List<Comment> fails Problem {
 
 // The claims above are written in terms of these definitions.
 
+pub spec fn has_id<Id: Key + Copy + Owned>(file: Id, nodes: [NewNode<Id>], id: Id) -> Bool {
+  id == file or any node in nodes { node.id == id }
+}
+
+// Each node has an id of its own, and comes after its parent.
+pub spec fn is_tree<Id: Key + Copy + Owned>(file: Id, nodes: [NewNode<Id>]) -> Bool {
+  every at, node in nodes {
+    not has_id(file, nodes[..at], node.id) and has_id(file, nodes[..at], node.parent)
+  }
+}
+
 pub spec fn is_in_source_order(comments: [Comment]) -> Bool {
   every at in 1..comments.size { comments[at - 1].span.start < comments[at].span.start }
 }
@@ -215,7 +241,7 @@ pub spec fn is_printed<Id: Key + Copy + Owned>(
       and any node in nodes { node.id == child and node.parent == owner }
   }
 
-  is_in_tree = owner == file or any node in nodes { node.id == owner }
+  is_in_tree = has_id(file, nodes, owner)
   is_container = owner == file or any node in nodes { node.id == owner and node.is_container }
   has_children = any node in nodes { node.parent == owner }
   match placed.side {

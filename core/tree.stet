@@ -15,8 +15,15 @@ pub type Tree<Id: Key + Copy + Owned> {
   numbers: Map<Id, Size>,
 }
   claim @ids.size == @links.size and @ids.size > 0
+  claim parents_come_first(@links)
   claim every node, id in @ids { @numbers.get(id) == node }
   claim every id, node in @numbers { node < @ids.size and @ids[node] == id }
+
+pub spec fn parents_come_first(links: [Link]) -> Bool {
+  links.size > 0
+    and links[file].parent == file
+    and every node in 1..links.size { links[node].parent < node }
+}
 
 pub fn Tree.new(file_id: Id) -> Tree<Id> {
   Tree {
