@@ -52,6 +52,15 @@ pub fn attach<Id: Key + Copy + Owned>(
   nodes: [Node<Id>],
   comments: [Comment],
 ) -> Attachment<Id> fails Problem {
+  // Input is accepted if it makes sense, and only then.
+  claim succeeds
+    == (is_tree(file, nodes.map(without_span))
+      and have_tree_spans(nodes)
+      and are_separate(comments)
+      and not any comment in comments {
+        any node in nodes { node.span.cuts(comment.span) }
+      })
+
   claim if succeeds { result.file == file and result.nodes == nodes }
 
   // Every comment comes out once, in source order, at a place that gets printed.
@@ -198,6 +207,7 @@ fn home_of<Id: Key + Copy + Owned>(placed: Placed<Id>, tree: Tree<Id>) -> Home {
 
 // Comments that are empty or overlap have no one order.
 fn in_source_order(comments: [Comment]) -> List<Comment> fails Problem {
+  claim succeeds == are_separate(comments)
   claim if succeeds {
     is_permutation(result, comments) and is_in_source_order(result)
   }
@@ -222,6 +232,29 @@ pub spec fn has_id<Id: Key + Copy + Owned>(file: Id, nodes: [NewNode<Id>], id: I
 pub spec fn is_tree<Id: Key + Copy + Owned>(file: Id, nodes: [NewNode<Id>]) -> Bool {
   every at, node in nodes {
     not has_id(file, nodes[..at], node.id) and has_id(file, nodes[..at], node.parent)
+  }
+}
+
+// Each node is within its parent, and no two siblings with width overlap.
+pub spec fn have_tree_spans<Id: Key + Copy + Owned>(nodes: [Node<Id>]) -> Bool {
+  every node in nodes {
+    node.span.start <= node.span.end and every other in nodes {
+      (if other.id == node.parent { other.span.covers(node.span) })
+        and if other.id != node.id
+            and other.parent == node.parent
+            and node.span.has_width()
+            and other.span.has_width() {
+              node.span.is_apart_from(other.span)
+            }
+    }
+  }
+}
+
+// No comment is empty, and no two overlap.
+pub spec fn are_separate(comments: [Comment]) -> Bool {
+  every later, comment in comments {
+    comment.span.has_width()
+      and every earlier in 0..later { comments[earlier].span.is_apart_from(comment.span) }
   }
 }
 

@@ -9,6 +9,10 @@ import ./tree { Link, file }
 // Returns a home for each comment. They have to be in source order.
 pub fn classify(comments: [Comment], links: [Link], outline: Outline) -> List<Home> fails Problem {
   proved require outline.parents == links.map(link => link.parent)
+  claim fails == any comment in comments {
+    any span in outline.spans { span.cuts(comment.span) }
+  }
+
   claim if succeeds { result.size == comments.size }
   claim if succeeds {
     every home in result { home.fits(links) }

@@ -1,9 +1,11 @@
 // A tree laid flat, as the starts and ends of its nodes in source order. Every comment stands in
 // the gap between two of these edges, which say what's around it without any walk of the tree.
 
+part proofs/outline
+
 import ./problem { Problem }
 import ./span { Position, Span }
-import ./tree { Link, file, list_index }
+import ./tree { Link, file, list_index, parents_come_first }
 
 // `subject` is the node that a comment right beside the edge would be about. That's the edge's own
 // node, unless the code there is better seen as a descendant's.
@@ -23,28 +25,34 @@ pub type Outline {
   // The nodes of no width, as their parent, position and number, in that order.
   points: List<(Size, Position, Size)>,
 }
-  claim parents_start_first(@parents, @spans)
+  claim is_nested(@parents, @spans)
+  claim are_edges(@edges, @spans) and is_in_edge_order(@edges)
+  claim is_walk(@edges, @parents)
   claim every edge in @edges { follows_its_starts(edge, @spans) }
-  claim starts_within_parents(@edges, @parents)
   claim every point in @points {
     file < point.2 < @parents.size and @parents[point.2] == point.0
   }
 
-// Where a node starts, the innermost one that's open is its parent.
-spec fn starts_within_parents(edges: [Edge], parents: [Size]) -> Bool {
-  every at, edge in edges {
-    edge.node < parents.size
-      and if edge.is_start {
-        parents[edge.node] == if at == 0 { file } else { innermost_after(edges[at - 1], parents) }
-      }
+// No node ends before it starts, or reaches outside its parent.
+pub spec fn is_nested(parents: [Size], spans: [Span]) -> Bool {
+  parents.size == spans.size + 1 and every node in 1..parents.size {
+    parents[node] < node
+      and spans[node - 1].start <= spans[node - 1].end
+      and (parents[node] == file or spans[parents[node] - 1].covers(spans[node - 1]))
   }
 }
 
-// No node starts before its parent.
-spec fn parents_start_first(parents: [Size], spans: [Span]) -> Bool {
-  parents.size == spans.size + 1 and every node in 1..parents.size {
-    parents[node] == file
-      or (parents[node] <= spans.size and spans[parents[node] - 1].start <= spans[node - 1].start)
+// No two siblings with width overlap.
+pub spec fn are_apart(parents: [Size], spans: [Span]) -> Bool {
+  parents.size == spans.size + 1 and every a in 1..parents.size {
+    every b in 1..parents.size {
+      if a != b
+          and parents[a] == parents[b]
+          and spans[a - 1].has_width()
+          and spans[b - 1].has_width() {
+        spans[a - 1].is_apart_from(spans[b - 1])
+      }
+    }
   }
 }
 
@@ -64,16 +72,18 @@ pub spec fn Outline.starts_by(self, node: Size, position: Position) -> Bool {
 // `spans` has an item for each node but the file.
 pub fn Outline.new(links: [Link], take spans: List<Span>) -> Outline fails Problem {
   require links.size == spans.size + 1
+  proved require parents_come_first(links)
+  claim succeeds
+    == (is_nested(links.map(link => link.parent), old spans)
+      and are_apart(links.map(link => link.parent), old spans))
   claim if succeeds {
     result.spans == old spans and result.parents == links.map(link => link.parent)
   }
 
   parents = links.map(link => link.parent)
   var edges = edges_of(parents, spans)
-
-  // Where edges meet, ends come first, from the inside out, and then starts, from the outside in.
-  edges.sort_by(edge => (edge.position, if edge.is_start { edge.node } else { -edge.node }))
-  refuse_overlaps(edges, parents)
+  sort_edges(edit edges, proof_only(spans))
+  refuse_overlaps(edges, parents, proof_only(spans))
   find_subjects(edit edges, links, spans)
   Outline { edges, points: points_of(parents, spans), parents, spans }
 }
@@ -91,13 +101,18 @@ fn points_of(parents: [Size], spans: [Span]) -> List<(Size, Position, Size)> {
 
 fn edges_of(parents: [Size], spans: [Span]) -> List<Edge> fails Problem {
   require parents.size == spans.size + 1
-  claim if succeeds { parents_start_first(parents, spans) }
+  proved require every node in 1..parents.size { parents[node] < node }
+  claim succeeds == is_nested(parents, spans)
+  claim if succeeds { are_edges(result, spans) and are_distinct(result) }
   claim if succeeds {
-    every edge in result { follows_its_starts(edge, spans) }
+    every edge in result { edge.subject == edge.node }
   }
 
   var edges = List<Edge>()
   for node in 1..parents.size {
+    invariant is_nested(parents[..node], spans[..node - 1])
+    invariant are_edges(edges, spans[..node - 1]) and are_distinct(edges)
+
     span = spans[list_index(node)]
     if span.end < span.start { fail :backward_span(list_index(node)) }
 
@@ -115,13 +130,28 @@ fn edges_of(parents: [Size], spans: [Span]) -> List<Edge> fails Problem {
   edges
 }
 
+// Where edges meet, ends come first, from the inside out, and then starts, from the outside in.
+fn sort_edges(edit edges: List<Edge>, spans: ProofOnly<List<Span>>) {
+  proved require are_edges(edges, spans) and are_distinct(edges)
+  claim is_permutation(edges, old edges) and are_edges(edges, spans) and is_in_edge_order(edges)
+
+  edges.sort_by(edge => (edge.position, if edge.is_start { edge.node } else { -edge.node }))
+}
+
 // If two nodes overlapped, a comment that's in both would have no one place in the tree.
-fn refuse_overlaps(edges: [Edge], parents: [Size]) fails Problem {
-  proved require every edge in edges { edge.node < parents.size }
-  claim if succeeds { starts_within_parents(edges, parents) }
+fn refuse_overlaps(edges: [Edge], parents: [Size], spans: ProofOnly<List<Span>>) fails Problem {
+  proved require is_nested(parents, spans) and are_edges(edges, spans) and is_in_edge_order(edges)
+  claim succeeds == are_apart(parents, spans)
+  claim if succeeds { is_walk(edges, parents) }
 
   var innermost: Size = file
-  for edge in edges {
+  for at, edge in edges {
+    invariant innermost == innermost_at(edges, at, parents)
+    invariant is_walk(edges[..at], parents)
+    invariant is_open_path(edges, at, parents, spans)
+    invariant are_apart_so_far(edges, at, parents, spans)
+
+    proof next_edge(edges, at, parents, spans)
     if edge.is_start and parents[edge.node] != innermost {
       fail :nodes_overlap(list_index(innermost), list_index(edge.node))
     }
@@ -140,9 +170,8 @@ fn innermost_after(edge: Edge, parents: [Size]) -> Size {
 fn find_subjects(edit edges: List<Edge>, links: [Link], spans: [Span]) {
   proved require every edge in edges { follows_its_starts(edge, spans) }
   claim every edge in edges { follows_its_starts(edge, spans) }
-  claim edges.size == (old edges).size and every at, edge in edges {
-    edge.node == (old edges)[at].node and edge.is_start == (old edges)[at].is_start
-  }
+  claim edges.size == (old edges).size
+    and every at, edge in edges { edge == Edge { ..(old edges)[at], subject: edge.subject } }
 
   var starts_with_child = List.filled(links.size, false), is_bare = List.filled(links.size, false)
   for at in 1..edges.size {
@@ -205,6 +234,7 @@ pub fn Outline.child_after(self, gap: Gap, start: Position) -> Size? {
 
 // Finds the gap that holds a comment.
 pub fn Outline.gap_around(self, comment: Span) -> Gap fails Problem {
+  claim fails == any span in @spans { span.cuts(comment) }
   claim if succeeds { @starts_by(result.around, comment.start) }
   claim if succeeds and result.previous is some(edge) { @starts_by(edge.subject, comment.start) }
   claim if succeeds and result.next is some(edge) {

@@ -14,6 +14,17 @@ pub data Span { start: Position, end: Position }
 
 pub fn Span.covers(self, other: Span) -> Bool { @start <= other.start and other.end <= @end }
 
+pub spec fn Span.has_width(self) -> Bool { @start < @end }
+
+pub spec fn Span.is_apart_from(self, other: Span) -> Bool {
+  @end <= other.start or other.end <= @start
+}
+
+// Whether it starts or ends in the middle of the other. One of no width never does.
+pub spec fn Span.cuts(self, other: Span) -> Bool {
+  @has_width() and (other.start < @start < other.end or other.start < @end < other.end)
+}
+
 // A tree doesn't show keywords or punctuation, so it takes the two flags to know what shares a line
 // with the comment. Other comments don't count as code. The span leaves out the line break that
 // ends a line comment.

@@ -1,0 +1,165 @@
+// Why a walk along the sorted edges always knows which node it's in.
+
+part of outline
+
+// These are just the starts and ends of the nodes that have width.
+spec fn are_edges(edges: [Edge], spans: [Span]) -> Bool {
+  (every edge in edges { is_edge(edge, spans) }) and every node in 1..spans.size + 1 {
+    if spans[node - 1].has_width() {
+      (any edge in edges { edge.node == node and edge.is_start })
+        and any edge in edges { edge.node == node and not edge.is_start }
+    }
+  }
+}
+
+spec fn is_edge(edge: Edge, spans: [Span]) -> Bool {
+  1 <= edge.node <= spans.size
+    and spans[edge.node - 1].has_width()
+    and edge.position
+      == if edge.is_start { spans[edge.node - 1].start } else { spans[edge.node - 1].end }
+}
+
+spec fn are_distinct(edges: [Edge]) -> Bool {
+  every later in 0..edges.size {
+    every earlier in 0..later { edges[earlier].rank() != edges[later].rank() }
+  }
+}
+
+spec fn Edge.rank(self) -> Int {
+  if @is_start { @node } else { -@node }
+}
+
+spec fn is_in_edge_order(edges: [Edge]) -> Bool {
+  every later in 0..edges.size {
+    every earlier in 0..later {
+      edges[earlier].position < edges[later].position
+        or (edges[earlier].position == edges[later].position
+          and edges[earlier].rank() < edges[later].rank())
+    }
+  }
+}
+
+// Whether a walk that's done `count` edges has come to an edge with this position and rank.
+spec fn has_passed(edges: [Edge], count: Int, position: Position, rank: Int) -> Bool {
+  0 < count <= edges.size
+    and (position < edges[count - 1].position
+      or (position == edges[count - 1].position and rank <= edges[count - 1].rank()))
+}
+
+spec fn has_started(edges: [Edge], count: Int, node: Int, spans: [Span]) -> Bool {
+  1 <= node <= spans.size
+    and spans[node - 1].has_width()
+    and has_passed(edges, count, spans[node - 1].start, node)
+}
+
+spec fn is_open(edges: [Edge], count: Int, node: Int, spans: [Span]) -> Bool {
+  has_started(edges, count, node, spans)
+    and not has_passed(edges, count, spans[node - 1].end, -node)
+}
+
+// The node that a walk is in after `count` edges.
+spec fn innermost_at(edges: [Edge], count: Int, parents: [Size]) -> Int {
+  if count <= 0 or count > edges.size { return file }
+  edge = edges[count - 1]
+  if edge.is_start {
+    edge.node
+  } else if edge.node < parents.size {
+    parents[edge.node]
+  } else {
+    file
+  }
+}
+
+// Each edge starts a child of the innermost node or ends that node.
+spec fn is_walk(edges: [Edge], parents: [Size]) -> Bool {
+  every at, edge in edges {
+    edge.node < parents.size
+      and innermost_at(edges, at, parents)
+        == (if edge.is_start { parents[edge.node] } else { edge.node })
+  }
+}
+
+// The open nodes are the innermost one and its ancestors.
+spec fn is_open_path(edges: [Edge], count: Int, parents: [Size], spans: [Span]) -> Bool {
+  innermost = innermost_at(edges, count, parents)
+  (innermost == file or is_open(edges, count, innermost, spans)) and every a in 1..parents.size {
+    if is_open(edges, count, a, spans) {
+      a <= innermost and every b in a + 1..parents.size {
+        if is_open(edges, count, b, spans) { a <= parents[b] }
+      }
+    }
+  }
+}
+
+spec fn are_apart_so_far(edges: [Edge], count: Int, parents: [Size], spans: [Span]) -> Bool {
+  every a in 1..parents.size {
+    every b in 1..parents.size {
+      if a != b
+          and parents[a] == parents[b]
+          and has_started(edges, count, a, spans)
+          and has_started(edges, count, b, spans) {
+        spans[a - 1].is_apart_from(spans[b - 1])
+      }
+    }
+  }
+}
+
+// An edge starts or ends its own node, and no other.
+proof fn changes_one_node(edges: [Edge], at: Int, spans: [Span]) {
+  require are_edges(edges, spans), is_in_edge_order(edges), 0 <= at < edges.size
+  claim every node in 1..spans.size + 1 {
+    if node != edges[at].node {
+      has_started(edges, at + 1, node, spans) == has_started(edges, at, node, spans)
+        and is_open(edges, at + 1, node, spans) == is_open(edges, at, node, spans)
+    }
+  }
+
+  claim has_started(edges, at, edges[at].node, spans) == not edges[at].is_start
+  claim is_open(edges, at, edges[at].node, spans) == not edges[at].is_start
+  claim is_open(edges, at + 1, edges[at].node, spans) == edges[at].is_start
+}
+
+// An open node that isn't the innermost has an open child.
+proof fn has_open_child(
+  edges: [Edge],
+  count: Int,
+  outer: Int,
+  inner: Int,
+  parents: [Size],
+  spans: [Span],
+) {
+  require is_nested(parents, spans), is_open_path(edges, count, parents, spans)
+  require outer == file or is_open(edges, count, outer, spans)
+  require outer < inner, is_open(edges, count, inner, spans)
+  claim any child in 1..parents.size {
+    parents[child] == outer and is_open(edges, count, child, spans)
+  }
+
+  decreases inner
+
+  if parents[inner] != outer {
+    has_open_child(edges, count, outer, parents[inner], parents, spans)
+  }
+}
+
+// An edge is out of turn only where siblings overlap, and otherwise the walk goes on.
+proof fn next_edge(edges: [Edge], at: Int, parents: [Size], spans: [Span]) {
+  require is_nested(parents, spans),
+    are_edges(edges, spans),
+    is_in_edge_order(edges),
+    0 <= at < edges.size
+  require is_open_path(edges, at, parents, spans), are_apart_so_far(edges, at, parents, spans)
+
+  spec edge = edges[at]
+  spec innermost = innermost_at(edges, at, parents)
+  spec expected = if edge.is_start { parents[edge.node] } else { edge.node }
+  claim if expected != innermost { edge.is_start and not are_apart(parents, spans) }
+  claim if expected == innermost { is_open_path(edges, at + 1, parents, spans) }
+  claim if expected == innermost { are_apart_so_far(edges, at + 1, parents, spans) }
+
+  changes_one_node(edges, at, spans)
+  prove expected == file or is_open(edges, at, expected, spans)
+  if expected != innermost {
+    has_open_child(edges, at, expected, innermost, parents, spans)
+  }
+}
