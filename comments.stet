@@ -76,16 +76,18 @@ pub fn attach<Id: Key + Copy + Owned>(
     every placed in result.homes.all { is_printed(file, nodes.map(without_span), placed) }
   }
 
-  // A comment that ends a line never goes to the code that follows it.
+  // A comment that ends a line stays with the code before it on that line.
   claim if succeeds {
     every placed in result.homes.all {
       if placed.comment.ends_line() {
-        placed.side != :leading
-          and (placed.owner == file or any node in nodes {
-            node.id == placed.owner and node.span.start <= placed.comment.span.start
-          })
+        not placed.starts_line()
+          and (trails_nearest_node(nodes, placed) or follows_own_code(file, nodes, placed))
       }
     }
+  }
+
+  claim if succeeds {
+    every placed in result.homes.all { not placed.is_orphan }
   }
 
   tree = tree_of(file, nodes.map(without_span))
@@ -283,6 +285,37 @@ pub spec fn is_printed<Id: Key + Copy + Owned>(
     :inside => is_container and not has_children
     :between => false
   }
+}
+
+// The comment trails a node that ends before it on its line, and no other node is nearer.
+pub spec fn trails_nearest_node<Id: Key + Copy + Owned>(
+  nodes: [Node<Id>],
+  placed: Placed<Id>,
+) -> Bool {
+  start = placed.comment.span.start
+  placed.side == :trailing and any node in nodes {
+    node.id == placed.owner
+      and node.span.has_width()
+      and node.span.end <= start
+      and node.span.end.line == start.line
+      and every other in nodes { not other.span.comes_between(node.span.end, start) }
+  }
+}
+
+// The owner is the innermost node around the comment, and none of its children ends on the
+// comment's line before it. So the code there is the owner's own keyword, bracket or punctuation.
+pub spec fn follows_own_code<Id: Key + Copy + Owned>(
+  file: Id,
+  nodes: [Node<Id>],
+  placed: Placed<Id>,
+) -> Bool {
+  span = placed.comment.span
+  placed.side != :leading
+    and (placed.owner == file
+      or any node in nodes { node.id == placed.owner and node.span.covers(span) })
+    and every child in nodes {
+      if child.parent == placed.owner and child.span.has_width() { child.span.is_off_line_of(span) }
+    }
 }
 
 spec fn is_child<Id: Key + Copy + Owned>(tree: Tree<Id>, child: Id, parent: Id) -> Bool {

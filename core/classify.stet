@@ -4,25 +4,24 @@ import ./homes { Home, side_within }
 import ./outline { Gap, Outline }
 import ./problem { Problem }
 import ./span { Comment, Position }
-import ./tree { Link, file }
+import ./tree { Link, file, parents_have_children }
 
 // Returns a home for each comment. They have to be in source order.
 pub fn classify(comments: [Comment], links: [Link], outline: Outline) -> List<Home> fails Problem {
-  proved require outline.parents == links.map(link => link.parent)
+  proved require outline.parents == links.map(link => link.parent) and parents_have_children(links)
+  proved require every comment in comments { comment.span.has_width() }
   claim fails == any comment in comments {
     any span in outline.spans { span.cuts(comment.span) }
   }
 
   claim if succeeds { result.size == comments.size }
   claim if succeeds {
-    every home in result { home.fits(links) }
+    every home in result { home.fits(links) and not home.is_orphan }
   }
 
   claim if succeeds {
     every at, home in result {
-      if comments[at].ends_line() {
-        home.side != :leading and outline.starts_by(home.node, comments[at].span.start)
-      }
+      if comments[at].ends_line() { is_with_its_line(home, comments[at], outline) }
     }
   }
 
@@ -40,7 +39,30 @@ pub fn classify(comments: [Comment], links: [Link], outline: Outline) -> List<Ho
   )
 }
 
+// The comment trails the nearest node before it on its line. Or else it's in its owner, and no
+// child of that node is around it or ends on its line.
+pub spec fn is_with_its_line(home: Home, comment: Comment, outline: Outline) -> Bool {
+  start = comment.span.start
+  if home.node > outline.spans.size or home.side == :leading { return false }
+  if home.node != file and not outline.spans[home.node - 1].covers(comment.span) {
+    span = outline.spans[home.node - 1]
+    return home.side == :trailing
+      and span.has_width()
+      and span.end.line == start.line
+      and outline.is_clear(span.end, start)
+  }
+
+  every child in 1..outline.parents.size {
+    if outline.is_child(child, home.node) { outline.spans[child - 1].is_off_line_of(comment.span) }
+  }
+}
+
 fn home_of(comment: Comment, gap: Gap, looks_back: Bool, links: [Link], outline: Outline) -> Home {
+  proved require outline.parents == links.map(link => link.parent) and parents_have_children(links)
+  proved require comment.span.has_width() and outline.is_gap_of(gap, comment.span)
+  claim result.fits(links) and not result.is_orphan
+  claim if comment.ends_line() { is_with_its_line(result, comment, outline) }
+
   around = links[gap.around]
   within = Home { node: gap.around, side: side_within(around) }
   if comment.ends_line() {

@@ -28,7 +28,8 @@ pub type Outline {
   claim is_nested(@parents, @spans)
   claim are_edges(@edges, @spans) and is_in_edge_order(@edges)
   claim is_walk(@edges, @parents)
-  claim every edge in @edges { follows_its_starts(edge, @spans) }
+  claim every count in 0..=@edges.size { is_open_path(@edges, count, @parents, @spans) }
+  claim every edge in @edges { is_subjects_edge(edge, @spans) }
   claim every point in @points {
     file < point.2 < @parents.size and @parents[point.2] == point.0
   }
@@ -56,17 +57,45 @@ pub spec fn are_apart(parents: [Size], spans: [Span]) -> Bool {
   }
 }
 
-// The edge isn't before its node's start, nor, if it's an end, before its subject's.
-spec fn follows_its_starts(edge: Edge, spans: [Span]) -> Bool {
-  1 <= edge.node <= spans.size
-    and spans[edge.node - 1].start <= edge.position
-    and (edge.is_start
-      or (1 <= edge.subject <= spans.size and spans[edge.subject - 1].start <= edge.position))
+// The edge's subject starts or ends there too.
+pub spec fn is_subjects_edge(edge: Edge, spans: [Span]) -> Bool {
+  is_edge(Edge { ..edge, node: edge.subject }, spans)
 }
 
-// Whether the node is the file, or starts no later than the position.
-pub spec fn Outline.starts_by(self, node: Size, position: Position) -> Bool {
-  node == file or (node <= @spans.size and @spans[node - 1].start <= position)
+// Whether the node is one with width, and a child of the other.
+pub spec fn Outline.is_child(self, node: Int, parent: Int) -> Bool {
+  1 <= node <= @spans.size and @spans[node - 1].has_width() and @parents[node] == parent
+}
+
+// Whether no node with width starts or ends between an end and a later position.
+pub spec fn Outline.is_clear(self, end: Position, position: Position) -> Bool {
+  end <= position and every span in @spans { not span.comes_between(end, position) }
+}
+
+// The gap's node holds the comment. Each of its children with width is on one side of the comment,
+// and no nearer than the gap's edge on that side.
+pub spec fn Outline.is_gap_of(self, gap: Gap, comment: Span) -> Bool {
+  (gap.around == file or (gap.around <= @spans.size and @spans[gap.around - 1].covers(comment)))
+    and (if gap.previous is some(edge) {
+      not edge.is_start
+        and is_edge(edge, @spans)
+        and is_subjects_edge(edge, @spans)
+        and @is_child(edge.node, gap.around)
+        and @is_clear(edge.position, comment.start)
+    })
+    and (if gap.next is some(edge) {
+      edge.is_start
+        and is_edge(edge, @spans)
+        and is_subjects_edge(edge, @spans)
+        and @is_child(edge.node, gap.around)
+        and comment.end <= edge.position
+    })
+    and every child in 1..@parents.size {
+      if @is_child(child, gap.around) {
+        (gap.previous is some(before) and @spans[child - 1].end <= before.position)
+          or (gap.next is some(after) and after.position <= @spans[child - 1].start)
+      }
+    }
 }
 
 // `spans` has an item for each node but the file.
@@ -143,12 +172,15 @@ fn refuse_overlaps(edges: [Edge], parents: [Size], spans: ProofOnly<List<Span>>)
   proved require is_nested(parents, spans) and are_edges(edges, spans) and is_in_edge_order(edges)
   claim succeeds == are_apart(parents, spans)
   claim if succeeds { is_walk(edges, parents) }
+  claim if succeeds {
+    every count in 0..=edges.size { is_open_path(edges, count, parents, spans) }
+  }
 
   var innermost: Size = file
   for at, edge in edges {
     invariant innermost == innermost_at(edges, at, parents)
     invariant is_walk(edges[..at], parents)
-    invariant is_open_path(edges, at, parents, spans)
+    invariant every count in 0..=at { is_open_path(edges, count, parents, spans) }
     invariant are_apart_so_far(edges, at, parents, spans)
 
     proof next_edge(edges, at, parents, spans)
@@ -168,13 +200,18 @@ fn innermost_after(edge: Edge, parents: [Size]) -> Size {
 // end of that line is about the statement. So a node leaves its end to a last child that starts on
 // a later line, and a container without brackets leaves both of its edges to its children.
 fn find_subjects(edit edges: List<Edge>, links: [Link], spans: [Span]) {
-  proved require every edge in edges { follows_its_starts(edge, spans) }
-  claim every edge in edges { follows_its_starts(edge, spans) }
-  claim edges.size == (old edges).size
-    and every at, edge in edges { edge == Edge { ..(old edges)[at], subject: edge.subject } }
+  proved require are_edges(edges, spans) and is_in_edge_order(edges)
+  proved require every edge in edges { edge.subject == edge.node }
+  claim every edge in edges { is_subjects_edge(edge, spans) }
+  claim only_subjects_differ(old edges, edges)
 
   var starts_with_child = List.filled(links.size, false), is_bare = List.filled(links.size, false)
   for at in 1..edges.size {
+    invariant only_subjects_differ(old edges, edges)
+    invariant every edge in edges { is_subjects_edge(edge, spans) }
+    invariant share_their_starts(old edges, starts_with_child)
+      and share_their_starts(old edges, is_bare)
+
     before = edges[at - 1]
     edge = edges[at]
     if before.position != edge.position { continue }
@@ -191,6 +228,9 @@ fn find_subjects(edit edges: List<Edge>, links: [Link], spans: [Span]) {
   }
 
   for at in reverse 0..edges.size {
+    invariant only_subjects_differ(old edges, edges)
+    invariant every edge in edges { is_subjects_edge(edge, spans) }
+
     if edges[at].is_start and is_bare[edges[at].node] { edges[at].subject = edges[at + 1].subject }
   }
 }
@@ -208,6 +248,9 @@ pub fn Outline.has_own_code(self, index: Size) -> Bool {
 
 // Counts the edges before a comment that starts here.
 pub fn Outline.edges_before(self, start: Position) -> Size {
+  claim result <= @edges.size
+    and every at, edge in @edges { (at < result) == (edge.position <= start) }
+
   @edges.partition_point(edge => edge.position <= start)
 }
 
@@ -235,11 +278,7 @@ pub fn Outline.child_after(self, gap: Gap, start: Position) -> Size? {
 // Finds the gap that holds a comment.
 pub fn Outline.gap_around(self, comment: Span) -> Gap fails Problem {
   claim fails == any span in @spans { span.cuts(comment) }
-  claim if succeeds { @starts_by(result.around, comment.start) }
-  claim if succeeds and result.previous is some(edge) { @starts_by(edge.subject, comment.start) }
-  claim if succeeds and result.next is some(edge) {
-    file < edge.node < @parents.size and @parents[edge.node] == result.around
-  }
+  claim if succeeds and comment.has_width() { @is_gap_of(result, comment) }
 
   index = @edges_before(comment.start)
   var gap = Gap { index, around: file, previous: none, next: none }

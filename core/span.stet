@@ -20,6 +20,16 @@ pub spec fn Span.is_apart_from(self, other: Span) -> Bool {
   @end <= other.start or other.end <= @start
 }
 
+// Whether it starts or ends on the way from another span's end to a later position.
+pub spec fn Span.comes_between(self, end: Position, position: Position) -> Bool {
+  @has_width() and (end <= @start <= position or end < @end <= position)
+}
+
+// Whether it ends on an earlier line than the other starts on, or else comes after the other.
+pub spec fn Span.is_off_line_of(self, other: Span) -> Bool {
+  @end.line < other.start.line or other.end <= @start
+}
+
 // Whether it starts or ends in the middle of the other. One of no width never does.
 pub spec fn Span.cuts(self, other: Span) -> Bool {
   @has_width() and (other.start < @start < other.end or other.start < @end < other.end)

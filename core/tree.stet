@@ -15,7 +15,7 @@ pub type Tree<Id: Key + Copy + Owned> {
   numbers: Map<Id, Size>,
 }
   claim @ids.size == @links.size and @ids.size > 0
-  claim parents_come_first(@links)
+  claim parents_come_first(@links) and parents_have_children(@links)
   claim every node, id in @ids { @numbers.get(id) == node }
   claim every id, node in @numbers { node < @ids.size and @ids[node] == id }
 
@@ -23,6 +23,12 @@ pub spec fn parents_come_first(links: [Link]) -> Bool {
   links.size > 0
     and links[file].parent == file
     and every node in 1..links.size { links[node].parent < node }
+}
+
+pub spec fn parents_have_children(links: [Link]) -> Bool {
+  every node in 1..links.size {
+    links[node].parent < links.size and links[links[node].parent].has_children
+  }
 }
 
 pub fn Tree.new(file_id: Id) -> Tree<Id> {

@@ -12,7 +12,7 @@ spec fn are_edges(edges: [Edge], spans: [Span]) -> Bool {
   }
 }
 
-spec fn is_edge(edge: Edge, spans: [Span]) -> Bool {
+pub spec fn is_edge(edge: Edge, spans: [Span]) -> Bool {
   1 <= edge.node <= spans.size
     and spans[edge.node - 1].has_width()
     and edge.position
@@ -161,5 +161,19 @@ proof fn next_edge(edges: [Edge], at: Int, parents: [Size], spans: [Span]) {
   prove expected == file or is_open(edges, at, expected, spans)
   if expected != innermost {
     has_open_child(edges, at, expected, innermost, parents, spans)
+  }
+}
+
+spec fn only_subjects_differ(before: [Edge], after: [Edge]) -> Bool {
+  after.size == before.size
+    and every at, edge in after { edge == Edge { ..before[at], subject: edge.subject } }
+}
+
+// Where a marked node starts, so does the node of the next edge.
+spec fn share_their_starts(edges: [Edge], is_marked: [Bool]) -> Bool {
+  every at, edge in edges {
+    if edge.is_start and edge.node < is_marked.size and is_marked[edge.node] {
+      at + 1 < edges.size and edges[at + 1].position == edge.position
+    }
   }
 }
