@@ -76,6 +76,9 @@ pub fn attach<Id: Key + Copy + Owned>(
     every placed in result.homes.all { is_printed(file, nodes.map(without_span), placed) }
   }
 
+  // Homes keeps an owner's sides in order. Those between its children are in order too.
+  claim if succeeds { follows_source_order(nodes, result.homes.all) }
+
   // A comment that ends a line stays with the code before it on that line.
   claim if succeeds {
     every placed in result.homes.all {
@@ -128,6 +131,9 @@ pub fn Attachment.rehome<Id: Key + Copy + Owned, NewId: Key + Copy + Owned>(
   claim if succeeds {
     every placed in result.all { is_printed(file, nodes, placed) }
   }
+
+  // Homes keeps an owner's sides in order. Those between its children are in order too.
+  claim if succeeds { follows_list_order(nodes, result.all) }
 
   // A comment goes where its node went, and doesn't jump from behind the node to before it. Only
   // one that stood between two children may be an orphan instead, if the second one has left.
@@ -261,7 +267,9 @@ pub spec fn are_separate(comments: [Comment]) -> Bool {
 }
 
 pub spec fn is_in_source_order(comments: [Comment]) -> Bool {
-  every at in 1..comments.size { comments[at - 1].span.start < comments[at].span.start }
+  every later in 0..comments.size {
+    every earlier in 0..later { comments[earlier].span.start < comments[later].span.start }
+  }
 }
 
 // Whether a printer that walks this tree would come to the comment's place.
@@ -284,6 +292,47 @@ pub spec fn is_printed<Id: Key + Copy + Owned>(
     :opening | :closing => is_in_tree and has_children
     :inside => is_container and not has_children
     :between => false
+  }
+}
+
+// Of two comments between one node's children, the earlier is before the same child as the later,
+// or before one that starts sooner.
+pub spec fn follows_source_order<Id: Key + Copy + Owned>(
+  nodes: [Node<Id>],
+  all: [Placed<Id>],
+) -> Bool {
+  every later in 0..all.size {
+    every earlier in 0..later {
+      every first in nodes {
+        every second in nodes {
+          if all[earlier].owner == all[later].owner
+              and all[earlier].next_child == first.id
+              and all[later].next_child == second.id {
+            first.id == second.id or first.span.start < second.span.start
+          }
+        }
+      }
+    }
+  }
+}
+
+// The same, for a new tree, in which it's the list that gives the order of siblings.
+pub spec fn follows_list_order<Id: Key + Copy + Owned>(
+  nodes: [NewNode<Id>],
+  all: [Placed<Id>],
+) -> Bool {
+  every later in 0..all.size {
+    every earlier in 0..later {
+      every first in 0..nodes.size {
+        every second in 0..nodes.size {
+          if all[earlier].owner == all[later].owner
+              and all[earlier].next_child == nodes[first].id
+              and all[later].next_child == nodes[second].id {
+            first <= second
+          }
+        }
+      }
+    }
   }
 }
 

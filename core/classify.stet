@@ -25,6 +25,14 @@ pub fn classify(comments: [Comment], links: [Link], outline: Outline) -> List<Ho
     }
   }
 
+  claim if succeeds {
+    every at, home in result {
+      if home.next_child is some(child) {
+        outline.is_next_child(child, home.node, comments[at].span.start)
+      }
+    }
+  }
+
   gaps = comments.map(comment => outline.gap_around(comment.span))
   var looks_back = List<Bool>()
   for same_gap in gaps.chunks_by(gap => gap.index) {
@@ -62,6 +70,9 @@ fn home_of(comment: Comment, gap: Gap, looks_back: Bool, links: [Link], outline:
   proved require comment.span.has_width() and outline.is_gap_of(gap, comment.span)
   claim result.fits(links) and not result.is_orphan
   claim if comment.ends_line() { is_with_its_line(result, comment, outline) }
+  claim if result.next_child is some(child) {
+    outline.is_next_child(child, result.node, comment.span.start)
+  }
 
   around = links[gap.around]
   within = Home { node: gap.around, side: side_within(around) }

@@ -80,23 +80,33 @@ pub spec fn is_in_printing_order<Id: Key + Copy + Owned>(all: [Placed<Id>]) -> B
   }
 }
 
-// Nothing has changed but sides, and those have only moved on to one that the owner already had.
-spec fn only_moved_on<Id: Key + Copy + Owned>(before: [Placed<Id>], after: [Placed<Id>]) -> Bool {
+// Nothing has changed but places. A comment keeps its own, unless an earlier one of its owner is on
+// a later side, and then it joins the last of those that are furthest on.
+pub spec fn only_moved_on<Id: Key + Copy + Owned>(
+  before: [Placed<Id>],
+  after: [Placed<Id>],
+) -> Bool {
   after.size == before.size and every at, placed in after {
     placed == Placed { ..before[at], side: placed.side, next_child: placed.next_child }
-      and Int(placed.side) >= Int(before[at].side)
-      and has_place(before, placed.owner, placed.side, placed.next_child)
+      and any source in 0..at + 1 {
+        is_furthest(before, at + 1, source, placed.owner)
+          and placed.side == before[source].side
+          and placed.next_child == before[source].next_child
+      }
   }
 }
 
-spec fn has_place<Id: Key + Copy + Owned>(
+// Of the first `count` comments, it's the owner's last one on the furthest side that it has used.
+spec fn is_furthest<Id: Key + Copy + Owned>(
   all: [Placed<Id>],
+  count: Int,
+  source: Int,
   owner: Id,
-  side: Side,
-  next_child: Id?,
 ) -> Bool {
-  any other in all {
-    other.owner == owner and other.side == side and other.next_child == next_child
+  0 <= source < count <= all.size and all[source].owner == owner and every other in 0..count {
+    if all[other].owner == owner {
+      (Int(all[other].side), other) <= (Int(all[source].side), source)
+    }
   }
 }
 
@@ -125,11 +135,13 @@ fn keep_printing_order<Id: Key + Copy + Owned>(edit all: List<Placed<Id>>) {
 
   var furthest = Map<Id, (Side, Id?)>()
   for at, edit placed in all {
-    invariant only_moved_on(old all, all) and is_in_printing_order(all[..at])
-    invariant every owner, place in furthest { has_place(old all, owner, place.0, place.1) }
-
-    invariant every done in all[..at] {
-      furthest.get(done.owner) is some((side, _)) and Int(done.side) <= Int(side)
+    invariant only_moved_on((old all)[..at], all[..at]) and all[at..] == (old all)[at..]
+    invariant every done in (old all)[..at] { furthest.has(done.owner) }
+    invariant every owner, place in furthest {
+      any source in 0..at {
+        is_furthest(old all, at, source, owner)
+          and place == ((old all)[source].side, (old all)[source].next_child)
+      }
     }
 
     if furthest.get(placed.owner) is some((side, next_child)) and Int(side) > Int(placed.side) {

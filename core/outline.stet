@@ -25,14 +25,12 @@ pub type Outline {
   // The nodes of no width, as their parent, position and number, in that order.
   points: List<(Size, Position, Size)>,
 }
-  claim is_nested(@parents, @spans)
+  claim is_nested(@parents, @spans) and are_apart(@parents, @spans)
   claim are_edges(@edges, @spans) and is_in_edge_order(@edges)
   claim is_walk(@edges, @parents)
   claim every count in 0..=@edges.size { is_open_path(@edges, count, @parents, @spans) }
   claim every edge in @edges { is_subjects_edge(edge, @spans) }
-  claim every point in @points {
-    file < point.2 < @parents.size and @parents[point.2] == point.0
-  }
+  claim are_points(@points, @parents, @spans) and is_in_point_order(@points)
 
 // No node ends before it starts, or reaches outside its parent.
 pub spec fn is_nested(parents: [Size], spans: [Span]) -> Bool {
@@ -65,6 +63,17 @@ pub spec fn is_subjects_edge(edge: Edge, spans: [Span]) -> Bool {
 // Whether the node is one with width, and a child of the other.
 pub spec fn Outline.is_child(self, node: Int, parent: Int) -> Bool {
   1 <= node <= @spans.size and @spans[node - 1].has_width() and @parents[node] == parent
+}
+
+// Of the parent's children that start after the position, with width or not, it's the first.
+pub spec fn Outline.is_next_child(self, child: Int, parent: Int, position: Position) -> Bool {
+  if not (1 <= child <= @spans.size and @parents[child] == parent) { return false }
+  span = @spans[child - 1]
+  position < span.start and every other in 1..@parents.size {
+    if @parents[other] == parent and position < @spans[other - 1].start {
+      (span.start, span.end, child) <= (@spans[other - 1].start, @spans[other - 1].end, other)
+    }
+  }
 }
 
 // Whether no node with width starts or ends between an end and a later position.
@@ -118,8 +127,13 @@ pub fn Outline.new(links: [Link], take spans: List<Span>) -> Outline fails Probl
 }
 
 fn points_of(parents: [Size], spans: [Span]) -> List<(Size, Position, Size)> {
+  proved require parents.size == spans.size + 1
+  claim are_points(result, parents, spans) and is_in_point_order(result)
+
   var points = List<(Size, Position, Size)>()
   for node in 1..parents.size {
+    invariant are_points(points, parents[..node], spans[..node - 1])
+
     span = spans[list_index(node)]
     if span.start == span.end { points.push((parents[node], span.start, node)) }
   }
@@ -265,6 +279,11 @@ pub fn Outline.has_child_above(self, gap: Gap, line: Size) -> Bool {
 
 // Returns the first child of the gap's node that starts after a position in the gap.
 pub fn Outline.child_after(self, gap: Gap, start: Position) -> Size? {
+  proved require @is_gap_of(gap, Span { start, end: start })
+    and (if gap.next is some(edge) { start < edge.position })
+  claim if result is some(child) { @is_next_child(child, gap.around, start) }
+  claim if result is none { gap.next is none }
+
   next = @points.get(@points.partition_point(point => (point.0, point.1) <= (gap.around, start)))
   if next is some((parent, position, node))
       and parent == gap.around

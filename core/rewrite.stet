@@ -133,6 +133,24 @@ pub spec fn Rewrite.may_move(self, old_home: Home, home: Home) -> Bool {
     }
 }
 
+// Whether a later comment comes before an earlier child of the same node.
+pub spec fn are_crossed(earlier: Home, later: Home) -> Bool {
+  earlier.node == later.node
+    and earlier.next_child is some(first)
+    and later.next_child is some(second)
+    and second < first
+}
+
+spec fn are_uncrossed(kept: [Home?]) -> Bool {
+  every later in 0..kept.size {
+    every earlier in 0..later {
+      not (kept[earlier] is some(first)
+        and kept[later] is some(second)
+        and are_crossed(first, second))
+    }
+  }
+}
+
 spec fn Rewrite.may_keep(self, old_homes: [(read Comment, Home)], kept: [Home?]) -> Bool {
   kept.size <= old_homes.size and every at, each in kept {
     if each is some(home) {
@@ -148,6 +166,9 @@ pub fn Rewrite.new_homes(self, old_homes: [(read Comment, Home)]) -> List<Home> 
   proved require every old_home in old_homes { old_home.1.is_beside_own_child(@old_links) }
   claim result.size == old_homes.size
     and every at, home in result { @may_move(old_homes[at].1, home) }
+  claim every later in 0..result.size {
+    every earlier in 0..later { not are_crossed(result[earlier], result[later]) }
+  }
 
   at_keywords = @keep_at_keywords(old_homes)
 
@@ -176,9 +197,15 @@ pub fn Rewrite.new_homes(self, old_homes: [(read Comment, Home)]) -> List<Home> 
 fn Rewrite.keep_at_keywords(self, old_homes: [(read Comment, Home)]) -> List<Home?> {
   proved require every old_home in old_homes { old_home.1.is_beside_own_child(@old_links) }
   claim result.size == old_homes.size and @may_keep(old_homes, result)
+  claim are_uncrossed(result)
 
   var kept = List<Home?>(), furthest_child = List<Size>.filled(@new_links.size, 0)
-  for (_, old_home) in old_homes {
+  for at, (_, old_home) in old_homes {
+    invariant kept.size == at and @may_keep(old_homes, kept) and are_uncrossed(kept)
+    invariant furthest_child.size == @new_links.size and every each in kept {
+      if each is some(Home { node, next_child: some(child), .. }) { child <= furthest_child[node] }
+    }
+
     var home = @at_keyword(old_home)
 
     // A child that was moved ahead of an earlier comment's can't take its own comment along.
@@ -208,7 +235,7 @@ fn Rewrite.at_keyword(self, old_home: Home) -> Home? {
 }
 
 fn Rewrite.new_home(self, comment: Comment, old_home: Home) -> Home {
-  claim @may_move(old_home, result)
+  claim @may_move(old_home, result) and result.next_child is none
 
   // One that stood between two children only gets here if its keyword is gone.
   if old_home.side != :between {

@@ -177,3 +177,24 @@ spec fn share_their_starts(edges: [Edge], is_marked: [Bool]) -> Bool {
     }
   }
 }
+
+// These are just the nodes of no width.
+spec fn are_points(points: [(Size, Position, Size)], parents: [Size], spans: [Span]) -> Bool {
+  parents.size == spans.size + 1
+    and (every point in points {
+      1 <= point.2 <= spans.size
+        and parents[point.2] == point.0
+        and spans[point.2 - 1] == Span { start: point.1, end: point.1 }
+    })
+    and every node in 1..parents.size {
+      if spans[node - 1].start == spans[node - 1].end {
+        any point in points { point.2 == node }
+      }
+    }
+}
+
+spec fn is_in_point_order(points: [(Size, Position, Size)]) -> Bool {
+  every later in 0..points.size {
+    every earlier in 0..later { points[earlier] <= points[later] }
+  }
+}
