@@ -5,8 +5,8 @@ pub module
 
 part terms, proofs/comments
 
-import ./core/classify { classify }
-import ./core/homes { Home, gather }
+import ./core/classify { classify, is_with_its_line }
+import ./core/homes { Home, gather, side_after }
 import ./core/outline { Outline }
 import ./core/problem
 import ./core/rewrite { Rewrite }
@@ -42,10 +42,8 @@ pub type Attachment<Id: Key + Copy + Owned> {
   pub readonly file: ProofOnly<Id>,
   pub readonly nodes: ProofOnly<List<Node<Id>>>,
 }
-  claim describes(@tree, @file, @nodes.map(without_span))
-  claim every placed in @homes.all {
-    if placed.next_child is some(child) { is_child(@tree, child, placed.owner) }
-  }
+  claim describes(@tree, @file, @nodes.map(without_span)) and outlines(@outline, @tree, @nodes)
+  claim every placed in @homes.all { is_printed(@file, @nodes.map(without_span), placed) }
 
 // Gives each comment to a node, or to the file, which is the container that holds the top-level
 // nodes. A node has to be listed after its parent. Siblings and comments may be in any order.
@@ -102,6 +100,15 @@ pub fn attach<Id: Key + Copy + Owned>(
   chosen = classify(sorted, tree.links, outline)
   all = List.filled_by(sorted.size, at => place(sorted[at], chosen[at], tree))
 
+  prove are_numbered(all, chosen, tree) and all.map(placed => placed.comment) == sorted
+  prove every at, placed in all {
+    if placed.comment.ends_line() {
+      trails_nearest_node(nodes, placed) or follows_own_code(file, nodes, placed)
+    }
+  } by {
+    line_by_ids(placed, chosen[at], tree, outline, file, nodes)
+  }
+
   gathered = gather(all)
   prove gathered.all.map(placed => placed.comment) == sorted
   Attachment { homes: gathered, tree, outline, file: proof_only(file), nodes: proof_only(nodes) }
@@ -150,12 +157,45 @@ pub fn Attachment.rehome<Id: Key + Copy + Owned, NewId: Key + Copy + Owned>(
     }
   }
 
+  // It's on the same side too, if the node still has that side, so a leading comment still leads.
+  // Only the order of the new owner's comments can move it from there.
+  claim if succeeds {
+    every at in 0..@homes.all.size { @keeps_side(at, file, nodes, mapping, result.all) }
+  }
+
   tree = tree_of(file, nodes)
   (images, pairs) = first_images(@tree, tree, mapping)
   rewrite = Rewrite(@outline, @tree.links, tree.links, images, pairs)
 
-  chosen = rewrite.new_homes(@homes.all.map(placed => (placed.comment, home_of(placed, @tree))))
-  gather(List.filled_by(chosen.size, at => place(@homes.all[at].comment, chosen[at], tree)))
+  old_homes: List<(read Comment, Home)> =
+    @homes.all.map(placed => (placed.comment, home_of(placed, @tree)))
+  prove are_numbered(@homes.all, old_homes.map(each => each.1), @tree)
+  proof printed_places_fit(
+    @homes.all,
+    old_homes.map(each => each.1),
+    @tree,
+    @file,
+    @nodes.map(without_span),
+  )
+  chosen = rewrite.new_homes(old_homes)
+  all = List.filled_by(chosen.size, at => place(@homes.all[at].comment, chosen[at], tree))
+  prove are_numbered(all, chosen, tree)
+  prove follows_list_order(nodes, all)
+  prove every node, id in @tree.ids {
+    @image(file, mapping, id) == rewrite.images[node].map(image => tree.ids[image])
+  }
+
+  prove every node, id in @tree.ids {
+    is_container(@file, @nodes.map(without_span), id) == @tree.links[node].is_container
+  }
+
+  prove every node, id in tree.ids {
+    is_container(file, nodes, id) == tree.links[node].is_container
+      and has_children(nodes, id) == tree.links[node].has_children
+  }
+
+  prove every at in 0..all.size { @keeps_side(at, file, nodes, mapping, all) }
+  gather(all)
 }
 
 fn without_span<Id: Key + Copy + Owned>(node: Node<Id>) -> NewNode<Id> {
@@ -210,9 +250,11 @@ fn place<Id: Key + Copy + Owned>(comment: Comment, home: Home, tree: Tree<Id>) -
 }
 
 fn home_of<Id: Key + Copy + Owned>(placed: Placed<Id>, tree: Tree<Id>) -> Home {
+  claim is_numbered(placed, result, tree)
+
   node = tree.number(placed.owner) else panic("every owner is in the tree")
   next_child = placed.next_child.map(id => tree.number(id) else panic("every child is in the tree"))
-  Home { node, side: placed.side, next_child }
+  Home { node, side: placed.side, next_child, is_orphan: placed.is_orphan }
 }
 
 // Comments that are empty or overlap have no one order.

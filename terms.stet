@@ -6,6 +6,14 @@ pub spec fn has_id<Id: Key + Copy + Owned>(file: Id, nodes: [NewNode<Id>], id: I
   id == file or any node in nodes { node.id == id }
 }
 
+pub spec fn is_container<Id: Key + Copy + Owned>(file: Id, nodes: [NewNode<Id>], id: Id) -> Bool {
+  id == file or any node in nodes { node.id == id and node.is_container }
+}
+
+pub spec fn has_children<Id: Key + Copy + Owned>(nodes: [NewNode<Id>], id: Id) -> Bool {
+  any node in nodes { node.parent == id }
+}
+
 // Each node has an id of its own, and comes after its parent.
 pub spec fn is_tree<Id: Key + Copy + Owned>(file: Id, nodes: [NewNode<Id>]) -> Bool {
   every at, node in nodes {
@@ -55,12 +63,10 @@ pub spec fn is_printed<Id: Key + Copy + Owned>(
   }
 
   is_in_tree = has_id(file, nodes, owner)
-  is_container = owner == file or any node in nodes { node.id == owner and node.is_container }
-  has_children = any node in nodes { node.parent == owner }
   match placed.side {
     :leading | :trailing => is_in_tree
-    :opening | :closing => is_in_tree and has_children
-    :inside => is_container and not has_children
+    :opening | :closing => is_in_tree and has_children(nodes, owner)
+    :inside => is_container(file, nodes, owner) and not has_children(nodes, owner)
     :between => false
   }
 }
@@ -135,4 +141,65 @@ pub spec fn follows_own_code<Id: Key + Copy + Owned>(
     and every child in nodes {
       if child.parent == placed.owner and child.span.has_width() { child.span.is_off_line_of(span) }
     }
+}
+
+// The new node that an old one's comments go to, or none if it was deleted.
+pub spec fn Attachment.image<Id: Key + Copy + Owned, NewId: Key + Copy + Owned>(
+  self,
+  file: NewId,
+  mapping: [(Id, NewId)],
+  id: Id,
+) -> NewId? {
+  if mapping.find_where(pair => pair.0 == id) is some(first) { return mapping[first].1 }
+  if id == @file { file } else { none }
+}
+
+// The comment is further on than this side, with an earlier comment of its owner.
+pub spec fn is_pushed_on<Id: Key + Copy + Owned>(all: [Placed<Id>], at: Int, side: Side) -> Bool {
+  0 <= at < all.size and Int(side) < Int(all[at].side) and any earlier in 0..at {
+    all[earlier].owner == all[at].owner and all[earlier].side == all[at].side
+  }
+}
+
+// A later comment stood among the children of a node that became this one.
+pub spec fn Attachment.has_keyword_comment_after<Id: Key + Copy + Owned, NewId: Key + Copy + Owned>(
+  self,
+  at: Int,
+  file: NewId,
+  mapping: [(Id, NewId)],
+  image: NewId,
+) -> Bool {
+  any later, placed in @homes.all {
+    at < later
+      and placed.side is :opening | :between | :closing
+      and @image(file, mapping, placed.owner) == image
+  }
+}
+
+pub spec fn Attachment.keeps_side<Id: Key + Copy + Owned, NewId: Key + Copy + Owned>(
+  self,
+  at: Int,
+  file: NewId,
+  nodes: [NewNode<NewId>],
+  mapping: [(Id, NewId)],
+  all: [Placed<NewId>],
+) -> Bool {
+  before = @homes.all.get(at) else return false
+  after = all.get(at) else return false
+  if before.side == :between { return true }
+  image = @image(file, mapping, before.owner) else return true
+  side = side_after(
+    before.side,
+    is_container(@file, @nodes.map(without_span), before.owner),
+    is_container(file, nodes, image),
+    has_children(nodes, image),
+  )
+
+  after.owner == image
+    and not after.is_orphan
+    and (after.side == side
+      or is_pushed_on(all, at, side)
+      or (side == :trailing
+        and after.side != :leading
+        and @has_keyword_comment_after(at, file, mapping, image)))
 }

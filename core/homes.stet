@@ -18,6 +18,22 @@ pub fn side_within(link: Link) -> Side {
   if not link.is_container { :trailing } else if link.has_children { :opening } else { :inside }
 }
 
+// The side that a comment takes on the node that its own became. It isn't for `between`.
+pub spec fn side_after(
+  side: Side,
+  was_container: Bool,
+  is_container: Bool,
+  has_children: Bool,
+) -> Side {
+  if side is :leading | :trailing { return side }
+  if not has_children {
+    return if is_container { :inside } else { :trailing }
+  }
+
+  if side == :closing { return :closing }
+  if is_container or (side == :opening and not was_container) { :opening } else { :trailing }
+}
+
 // A comment's place, as the package works it out, with the nodes as numbers.
 pub data Home { node: Size, side: Side, next_child: Size? = none, is_orphan: Bool = false }
 
@@ -28,15 +44,11 @@ pub spec fn Home.fits(self, links: [Link]) -> Bool {
   }
 
   match @side {
-    :leading | :trailing => true
+    :leading | :trailing => @node < links.size
     :opening | :closing => @node < links.size and links[@node].has_children
     :inside => @node < links.size and links[@node].is_container and not links[@node].has_children
     :between => false
   }
-}
-
-pub spec fn Home.is_beside_own_child(self, links: [Link]) -> Bool {
-  if @next_child is some(child) { child < links.size and links[child].parent == @node }
 }
 
 // An orphan is a comment whose code was deleted. It's near its owner, but may not be about it.

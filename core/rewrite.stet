@@ -1,6 +1,6 @@
 // Finds a comment's home in a tree that's been rewritten.
 
-import ./homes { Home, Side, side_within }
+import ./homes { Home, Side, side_after, side_within }
 import ./outline { Edge, Outline }
 import ./span { Comment }
 import ./tree { Ancestry, Link, file }
@@ -26,6 +26,8 @@ pub type Rewrite {
   // children of a deleted node count as its heir's.
   stayed: List<List<Edge>>,
 }
+  claim @images.size == @old_links.size
+    and every image in @images { (image else file) < @new_links.size }
   claim are_in_place(@in_place, @old_links, @new_links, @images)
 
 spec fn are_in_place(
@@ -51,10 +53,13 @@ pub fn Rewrite.new(
   pairs: [(Size, Size)],
 ) -> Rewrite {
   require images.size == old_links.size, images.size > 0
+  proved require every image in images { (image else file) < new_links.size }
   claim result.old_links == old_links
     and result.new_links == new_links
     and result.images.size == old_links.size
-  claim every node, image in old images { image is none or result.images[node] == image }
+  claim every node, image in old images {
+    result.images[node] == if node == file { image else file } else { image }
+  }
 
   if images[file] is none { images[file] = file }
   in_place = find_in_place(old_links, new_links, images, pairs)
@@ -133,6 +138,37 @@ pub spec fn Rewrite.may_move(self, old_home: Home, home: Home) -> Bool {
     }
 }
 
+pub spec fn Rewrite.side_on(self, image: Size, old_home: Home) -> Side {
+  if old_home.node >= @old_links.size or image >= @new_links.size { return old_home.side }
+  link = @new_links[image]
+  side_after(
+    old_home.side,
+    @old_links[old_home.node].is_container,
+    link.is_container,
+    link.has_children,
+  )
+}
+
+// A comment keeps its side, unless trailing the node would drag a keyword's comment out of it.
+pub spec fn Rewrite.keeps_side(
+  self,
+  old_homes: [(read Comment, Home)],
+  at: Int,
+  home: Home,
+) -> Bool {
+  (_, old_home) = old_homes.get(at) else return false
+  image = (@images.get(old_home.node) else none) else return true
+  side = @side_on(image, old_home)
+  old_home.side == :between
+    or home.side == side
+    or (side == :trailing and home.side == :opening and any later, (_, other) in old_homes {
+      at < later
+        and other.side is :opening | :between | :closing
+        and other.node < @images.size
+        and @images[other.node] == image
+    })
+}
+
 // Whether a later comment comes before an earlier child of the same node.
 pub spec fn are_crossed(earlier: Home, later: Home) -> Bool {
   earlier.node == later.node
@@ -151,32 +187,46 @@ spec fn are_uncrossed(kept: [Home?]) -> Bool {
   }
 }
 
-spec fn Rewrite.may_keep(self, old_homes: [(read Comment, Home)], kept: [Home?]) -> Bool {
-  kept.size <= old_homes.size and every at, each in kept {
-    if each is some(home) {
-      @may_move(old_homes[at].1, home)
-        and home.node < @new_links.size
-        and @new_links[home.node].has_children
-    }
-  }
+// Only a comment at a keyword is kept, on the side that it had. Any other goes where `settle` says.
+spec fn Rewrite.may_keep(self, old_home: Home, kept: Home?) -> Bool {
+  image = (@images.get(old_home.node) else none) else return kept is none
+  side = @side_on(image, old_home)
+  home = kept
+    else return old_home.side == :between
+      or side
+        == if old_home.side is :leading | :trailing {
+          old_home.side
+        } else {
+          side_within(@new_links[image])
+        }
+
+  @may_move(old_home, home)
+    and not home.is_orphan
+    and @new_links[image].has_children
+    and home.side is :opening | :between | :closing
+    and home.side == old_home.side
+    and (home.side == :between or home.side == side)
 }
 
 // Returns a home for each comment. They have to be in source order.
 pub fn Rewrite.new_homes(self, old_homes: [(read Comment, Home)]) -> List<Home> {
-  proved require every old_home in old_homes { old_home.1.is_beside_own_child(@old_links) }
+  proved require every old_home in old_homes { old_home.1.fits(@old_links) }
   claim result.size == old_homes.size
     and every at, home in result { @may_move(old_homes[at].1, home) }
   claim every later in 0..result.size {
     every earlier in 0..later { not are_crossed(result[earlier], result[later]) }
   }
 
+  claim every at, home in result { @keeps_side(old_homes, at, home) }
+
   at_keywords = @keep_at_keywords(old_homes)
 
   // For each new node, the last comment that's still at one of its keywords.
   var last_kept = List<Size>.filled(@new_links.size, 0)
   for at, kept in at_keywords {
-    invariant last_kept.size == @new_links.size
-      and every node, last in last_kept { last == 0 or @new_links[node].has_children }
+    invariant last_kept.size == @new_links.size and every node, last in last_kept {
+      last == 0 or (last < at and at_keywords[last]?.node == node)
+    }
 
     if kept is some(home) { last_kept[home.node] = at }
   }
@@ -195,13 +245,15 @@ pub fn Rewrite.new_homes(self, old_homes: [(read Comment, Home)]) -> List<Home> 
 
 // Returns the new home of each comment that follows a keyword, if the keyword is still there.
 fn Rewrite.keep_at_keywords(self, old_homes: [(read Comment, Home)]) -> List<Home?> {
-  proved require every old_home in old_homes { old_home.1.is_beside_own_child(@old_links) }
-  claim result.size == old_homes.size and @may_keep(old_homes, result)
+  proved require every old_home in old_homes { old_home.1.fits(@old_links) }
+  claim result.size == old_homes.size
+    and every at, each in result { @may_keep(old_homes[at].1, each) }
   claim are_uncrossed(result)
 
   var kept = List<Home?>(), furthest_child = List<Size>.filled(@new_links.size, 0)
   for at, (_, old_home) in old_homes {
-    invariant kept.size == at and @may_keep(old_homes, kept) and are_uncrossed(kept)
+    invariant kept.size == at and are_uncrossed(kept)
+    invariant every done, each in kept { @may_keep(old_homes[done].1, each) }
     invariant furthest_child.size == @new_links.size and every each in kept {
       if each is some(Home { node, next_child: some(child), .. }) { child <= furthest_child[node] }
     }
@@ -236,6 +288,14 @@ fn Rewrite.at_keyword(self, old_home: Home) -> Home? {
 
 fn Rewrite.new_home(self, comment: Comment, old_home: Home) -> Home {
   claim @may_move(old_home, result) and result.next_child is none
+  claim if old_home.side != :between and @images[old_home.node] is some(image) {
+    result.side
+      == if old_home.side is :leading | :trailing {
+        old_home.side
+      } else {
+        side_within(@new_links[image])
+      }
+  }
 
   // One that stood between two children only gets here if its keyword is gone.
   if old_home.side != :between {

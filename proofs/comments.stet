@@ -2,17 +2,12 @@
 
 part of comments
 
-spec fn is_child<Id: Key + Copy + Owned>(tree: Tree<Id>, child: Id, parent: Id) -> Bool {
-  any node, link in tree.links {
-    tree.ids[node] == child and link.parent < tree.ids.size and tree.ids[link.parent] == parent
-  }
-}
-
 // The tree has just these nodes, and knows which of them have children.
 spec fn describes<Id: Key + Copy + Owned>(tree: Tree<Id>, file: Id, nodes: [NewNode<Id>]) -> Bool {
   tree.ids.size == nodes.size + 1
     and tree.links.size == tree.ids.size
     and tree.ids[0] == file
+    and tree.links[0].is_container
     and (every at, node in nodes {
       tree.ids[at + 1] == node.id
         and tree.links[at + 1].is_container == node.is_container
@@ -37,5 +32,74 @@ spec fn are_first_images<Id: Key + Copy + Owned, NewId: Key + Copy + Owned>(
     } else {
       images[node] is none
     }
+  }
+}
+
+spec fn is_numbered<Id: Key + Copy + Owned>(
+  placed: Placed<Id>,
+  home: Home,
+  tree: Tree<Id>,
+) -> Bool {
+  home.node < tree.ids.size
+    and tree.ids[home.node] == placed.owner
+    and home.side == placed.side
+    and home.is_orphan == placed.is_orphan
+    and if home.next_child is some(child) {
+      child < tree.ids.size and placed.next_child == tree.ids[child]
+    } else {
+      placed.next_child is none
+    }
+}
+
+spec fn are_numbered<Id: Key + Copy + Owned>(
+  all: [Placed<Id>],
+  numbered: [Home],
+  tree: Tree<Id>,
+) -> Bool {
+  all.size == numbered.size and every at, placed in all { is_numbered(placed, numbered[at], tree) }
+}
+
+proof fn printed_places_fit<Id: Key + Copy + Owned>(
+  all: [Placed<Id>],
+  numbered: [Home],
+  tree: Tree<Id>,
+  file: Id,
+  nodes: [NewNode<Id>],
+) {
+  require describes(tree, file, nodes), are_numbered(all, numbered, tree)
+  claim every at, placed in all {
+    is_printed(file, nodes, placed) == numbered[at].fits(tree.links)
+  }
+}
+
+spec fn outlines<Id: Key + Copy + Owned>(
+  outline: Outline,
+  tree: Tree<Id>,
+  nodes: [Node<Id>],
+) -> Bool {
+  outline.spans == nodes.map(node => node.span)
+    and outline.parents == tree.links.map(link => link.parent)
+}
+
+proof fn line_by_ids<Id: Key + Copy + Owned>(
+  placed: Placed<Id>,
+  home: Home,
+  tree: Tree<Id>,
+  outline: Outline,
+  file: Id,
+  nodes: [Node<Id>],
+) {
+  require describes(tree, file, nodes.map(without_span)), outlines(outline, tree, nodes)
+  require is_numbered(placed, home, tree), is_with_its_line(home, placed.comment, outline)
+  claim trails_nearest_node(nodes, placed) or follows_own_code(file, nodes, placed)
+
+  if home.node > 0 {
+    prove nodes[home.node - 1].id == placed.owner
+      and nodes[home.node - 1].span == outline.spans[home.node - 1]
+  }
+
+  prove every at, child in nodes {
+    child.span == outline.spans[at]
+      and (child.parent == placed.owner) == (outline.parents[at + 1] == home.node)
   }
 }
