@@ -9,7 +9,7 @@ import ./core/classify { classify, is_with_its_line }
 import ./core/homes { Home, gather, side_after }
 import ./core/outline { Outline }
 import ./core/problem
-import ./core/rewrite { Rewrite }
+import ./core/rewrite { Rewrite, are_first_in_place, is_child_of }
 import ./core/source
 import ./core/span
 import ./core/tree { Tree }
@@ -163,6 +163,12 @@ pub fn Attachment.rehome<Id: Key + Copy + Owned, NewId: Key + Copy + Owned>(
     every at in 0..@homes.all.size { @keeps_side(at, file, nodes, mapping, result.all) }
   }
 
+  // One between two children stays before the second, and is an orphan only if that child has left
+  // or is now ahead of an earlier comment's.
+  claim if succeeds {
+    every at in 0..@homes.all.size { @stays_between(at, file, nodes, mapping, result.all) }
+  }
+
   tree = tree_of(file, nodes)
   (images, pairs) = first_images(@tree, tree, mapping)
   rewrite = Rewrite(@outline, @tree.links, tree.links, images, pairs)
@@ -195,6 +201,14 @@ pub fn Attachment.rehome<Id: Key + Copy + Owned, NewId: Key + Copy + Owned>(
   }
 
   prove every at in 0..all.size { @keeps_side(at, file, nodes, mapping, all) }
+  prove every at, placed in @homes.all {
+    @child_in_place(file, nodes, mapping, placed)
+      == rewrite.child_in_place(old_homes[at].1).map(child => child - 1)
+  } by {
+    in_place_by_ids(self, placed, old_homes[at].1, rewrite, tree, pairs, file, nodes, mapping)
+  }
+
+  prove every at in 0..all.size { @stays_between(at, file, nodes, mapping, all) }
   gather(all)
 }
 
@@ -227,6 +241,8 @@ fn first_images<Id: Key + Copy + Owned, NewId: Key + Copy + Owned>(
   claim if succeeds {
     are_first_images(result.0, old_tree.ids, new_tree.ids, mapping)
   }
+
+  claim if succeeds { are_pairs(result.1, old_tree.ids, new_tree.ids, mapping) }
 
   var images = List<Size?>.filled(old_tree.ids.size, none), pairs = List<(Size, Size)>()
   for at, (old_id, new_id) in mapping {

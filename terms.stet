@@ -14,6 +14,10 @@ pub spec fn has_children<Id: Key + Copy + Owned>(nodes: [NewNode<Id>], id: Id) -
   any node in nodes { node.parent == id }
 }
 
+pub spec fn has_child<Id: Key + Copy + Owned>(nodes: [NewNode<Id>], id: Id, child: Id) -> Bool {
+  any node in nodes { node.id == child and node.parent == id }
+}
+
 // Each node has an id of its own, and comes after its parent.
 pub spec fn is_tree<Id: Key + Copy + Owned>(file: Id, nodes: [NewNode<Id>]) -> Bool {
   every at, node in nodes {
@@ -58,8 +62,7 @@ pub spec fn is_printed<Id: Key + Copy + Owned>(
 ) -> Bool {
   owner = placed.owner
   if placed.next_child is some(child) {
-    return placed.side == :between
-      and any node in nodes { node.id == child and node.parent == owner }
+    return placed.side == :between and has_child(nodes, owner, child)
   }
 
   is_in_tree = has_id(file, nodes, owner)
@@ -202,4 +205,45 @@ pub spec fn Attachment.keeps_side<Id: Key + Copy + Owned, NewId: Key + Copy + Ow
       or (side == :trailing
         and after.side != :leading
         and @has_keyword_comment_after(at, file, mapping, image)))
+}
+
+// For a comment between two children: where in `nodes` the second child is now, if it's still a
+// child of the owner. If it has several such copies, it's the one that the mapping lists first.
+pub spec fn Attachment.child_in_place<Id: Key + Copy + Owned, NewId: Key + Copy + Owned>(
+  self,
+  file: NewId,
+  nodes: [NewNode<NewId>],
+  mapping: [(Id, NewId)],
+  placed: Placed<Id>,
+) -> Int? {
+  child = try placed.next_child
+  image = try @image(file, mapping, placed.owner)
+  first = try mapping.find_where(pair => pair.0 == child and has_child(nodes, image, pair.1))
+  nodes.find_where(node => node.id == mapping[first].1)
+}
+
+pub spec fn Attachment.stays_between<Id: Key + Copy + Owned, NewId: Key + Copy + Owned>(
+  self,
+  at: Int,
+  file: NewId,
+  nodes: [NewNode<NewId>],
+  mapping: [(Id, NewId)],
+  all: [Placed<NewId>],
+) -> Bool {
+  before = @homes.all.get(at) else return false
+  after = all.get(at) else return false
+  if before.side != :between { return true }
+  image = @image(file, mapping, before.owner) else return true
+  child = @child_in_place(file, nodes, mapping, before) else return after.is_orphan
+  is_moved_ahead = any earlier in 0..at {
+    not all[earlier].is_orphan
+      and @child_in_place(file, nodes, mapping, @homes.all[earlier]) is some(other)
+      and child < other
+      and nodes[other].parent == image
+  }
+
+  if is_moved_ahead { return after.is_orphan }
+  not after.is_orphan
+    and after.owner == image
+    and (after.next_child == nodes[child].id or is_pushed_on(all, at, :between))
 }

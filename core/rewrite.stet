@@ -3,7 +3,7 @@
 import ./homes { Home, Side, side_after, side_within }
 import ./outline { Edge, Outline }
 import ./span { Comment }
-import ./tree { Ancestry, Link, file }
+import ./tree { Ancestry, Link, file, parents_have_children }
 
 pub type Rewrite {
   outline: read Outline,
@@ -14,7 +14,7 @@ pub type Rewrite {
   pub readonly images: List<Size?>,
 
   // For each old node, the first of its copies that's a child of its parent's image, if any is.
-  in_place: List<Size?>,
+  pub readonly in_place: List<Size?>,
 
   // For each old node, the nearest node that wasn't deleted, among itself and its ancestors.
   heirs: List<Size>,
@@ -28,6 +28,7 @@ pub type Rewrite {
 }
   claim @images.size == @old_links.size
     and every image in @images { (image else file) < @new_links.size }
+  claim parents_have_children(@new_links)
   claim are_in_place(@in_place, @old_links, @new_links, @images)
 
 spec fn are_in_place(
@@ -45,6 +46,26 @@ spec fn are_in_place(
   }
 }
 
+// Each node's entry comes from the first of its pairs that leads to a child of its parent's image.
+pub spec fn are_first_in_place(
+  in_place: [Size?],
+  old_links: [Link],
+  new_links: [Link],
+  images: [Size?],
+  pairs: [(Size, Size)],
+) -> Bool {
+  in_place.size == old_links.size and every node, link in old_links {
+    first = pairs.find_where(
+      pair => pair.0 == node and is_child_of(pair.1, images.get(link.parent) else none, new_links)
+    )
+    in_place[node] == first.map(at => pairs[at].1)
+  }
+}
+
+pub spec fn is_child_of(node: Int, parent: Size?, links: [Link]) -> Bool {
+  file < node < links.size and parent == links[node].parent
+}
+
 pub fn Rewrite.new(
   outline: Outline,
   old_links: [Link],
@@ -54,12 +75,15 @@ pub fn Rewrite.new(
 ) -> Rewrite {
   require images.size == old_links.size, images.size > 0
   proved require every image in images { (image else file) < new_links.size }
+  proved require parents_have_children(new_links)
   claim result.old_links == old_links
     and result.new_links == new_links
     and result.images.size == old_links.size
   claim every node, image in old images {
     result.images[node] == if node == file { image else file } else { image }
   }
+
+  claim are_first_in_place(result.in_place, old_links, new_links, result.images, pairs)
 
   if images[file] is none { images[file] = file }
   in_place = find_in_place(old_links, new_links, images, pairs)
@@ -86,8 +110,12 @@ fn find_in_place(
   images: [Size?],
   pairs: [(Size, Size)],
 ) -> List<Size?> {
+  claim are_first_in_place(result, old_links, new_links, images, pairs)
+
   var in_place = List<Size?>.filled(old_links.size, none)
-  for (node, image) in pairs {
+  for at, (node, image) in pairs {
+    invariant are_first_in_place(in_place, old_links, new_links, images, pairs[..at])
+
     is_in_place = image != file and images[old_links[node].parent] == new_links[image].parent
     if is_in_place and in_place[node] is none { in_place[node] = image }
   }
@@ -169,6 +197,56 @@ pub spec fn Rewrite.keeps_side(
     })
 }
 
+// The new child that a comment between two children would come before, if that child stayed.
+pub spec fn Rewrite.child_in_place(self, old_home: Home) -> Size? {
+  @in_place.get(try old_home.next_child) else none
+}
+
+// A comment between two children stays before the second, unless that child has left, or is now
+// ahead of one that an earlier comment stayed before.
+pub spec fn Rewrite.stays_between(
+  self,
+  old_homes: [(read Comment, Home)],
+  homes: [Home],
+  at: Int,
+) -> Bool {
+  (_, old_home) = old_homes.get(at) else return false
+  home = homes.get(at) else return false
+  if old_home.side != :between or (@images.get(old_home.node) else none) is none { return true }
+  child = @child_in_place(old_home) else return home.is_orphan
+  is_ahead = any earlier in 0..at {
+    not homes[earlier].is_orphan
+      and @child_in_place(old_homes[earlier].1) is some(other)
+      and are_swapped(other, child, @new_links)
+  }
+
+  if is_ahead {
+    home.is_orphan
+  } else {
+    not home.is_orphan and home.side == :between and home.next_child == child
+  }
+}
+
+// Whether they're siblings, and the second is listed before the first.
+pub spec fn are_swapped(first: Size, second: Size, links: [Link]) -> Bool {
+  second < first < links.size and links[first].parent == links[second].parent
+}
+
+spec fn Rewrite.is_kept_between(
+  self,
+  old_homes: [(read Comment, Home)],
+  kept: [Home?],
+  at: Int,
+) -> Bool {
+  (_, old_home) = old_homes.get(at) else return false
+  each = kept.get(at) else return false
+  if old_home.side != :between { return true }
+  child = @child_in_place(old_home) else return each is none
+  (each is none) == any earlier in 0..at {
+    kept[earlier]?.next_child is some(other) and are_swapped(other, child, @new_links)
+  }
+}
+
 // Whether a later comment comes before an earlier child of the same node.
 pub spec fn are_crossed(earlier: Home, later: Home) -> Bool {
   earlier.node == later.node
@@ -205,6 +283,7 @@ spec fn Rewrite.may_keep(self, old_home: Home, kept: Home?) -> Bool {
     and @new_links[image].has_children
     and home.side is :opening | :between | :closing
     and home.side == old_home.side
+    and home.next_child == @child_in_place(old_home)
     and (home.side == :between or home.side == side)
 }
 
@@ -218,6 +297,7 @@ pub fn Rewrite.new_homes(self, old_homes: [(read Comment, Home)]) -> List<Home> 
   }
 
   claim every at, home in result { @keeps_side(old_homes, at, home) }
+  claim every at in 0..result.size { @stays_between(old_homes, result, at) }
 
   at_keywords = @keep_at_keywords(old_homes)
 
@@ -249,11 +329,17 @@ fn Rewrite.keep_at_keywords(self, old_homes: [(read Comment, Home)]) -> List<Hom
   claim result.size == old_homes.size
     and every at, each in result { @may_keep(old_homes[at].1, each) }
   claim are_uncrossed(result)
+  claim every at in 0..result.size { @is_kept_between(old_homes, result, at) }
 
   var kept = List<Home?>(), furthest_child = List<Size>.filled(@new_links.size, 0)
   for at, (_, old_home) in old_homes {
     invariant kept.size == at and are_uncrossed(kept)
     invariant every done, each in kept { @may_keep(old_homes[done].1, each) }
+    invariant every done in 0..at { @is_kept_between(old_homes, kept, done) }
+    invariant every node, child in furthest_child {
+      child == 0 or any each in kept { each?.node == node and each?.next_child == child }
+    }
+
     invariant furthest_child.size == @new_links.size and every each in kept {
       if each is some(Home { node, next_child: some(child), .. }) { child <= furthest_child[node] }
     }
@@ -288,6 +374,7 @@ fn Rewrite.at_keyword(self, old_home: Home) -> Home? {
 
 fn Rewrite.new_home(self, comment: Comment, old_home: Home) -> Home {
   claim @may_move(old_home, result) and result.next_child is none
+  claim if old_home.side == :between { result.is_orphan }
   claim if old_home.side != :between and @images[old_home.node] is some(image) {
     result.side
       == if old_home.side is :leading | :trailing {

@@ -103,3 +103,63 @@ proof fn line_by_ids<Id: Key + Copy + Owned>(
       and (child.parent == placed.owner) == (outline.parents[at + 1] == home.node)
   }
 }
+
+spec fn are_pairs<Id: Key + Copy + Owned, NewId: Key + Copy + Owned>(
+  pairs: [(Size, Size)],
+  old_ids: [Id],
+  new_ids: [NewId],
+  mapping: [(Id, NewId)],
+) -> Bool {
+  pairs.size == mapping.size and every at, pair in pairs {
+    pair.0 < old_ids.size
+      and pair.1 < new_ids.size
+      and old_ids[pair.0] == mapping[at].0
+      and new_ids[pair.1] == mapping[at].1
+  }
+}
+
+// The rewrite is the one that the caller's nodes and mapping describe.
+spec fn Attachment.is_rewritten<Id: Key + Copy + Owned, NewId: Key + Copy + Owned>(
+  self,
+  rewrite: Rewrite,
+  tree: Tree<NewId>,
+  file: NewId,
+  nodes: [NewNode<NewId>],
+  mapping: [(Id, NewId)],
+) -> Bool {
+  describes(tree, file, nodes)
+    and rewrite.old_links == @tree.links
+    and rewrite.new_links == tree.links
+    and every node, id in @tree.ids {
+      @image(file, mapping, id) == rewrite.images[node].map(image => tree.ids[image])
+    }
+}
+
+proof fn in_place_by_ids<Id: Key + Copy + Owned, NewId: Key + Copy + Owned>(
+  attached: Attachment<Id>,
+  placed: Placed<Id>,
+  home: Home,
+  rewrite: Rewrite,
+  tree: Tree<NewId>,
+  pairs: [(Size, Size)],
+  file: NewId,
+  nodes: [NewNode<NewId>],
+  mapping: [(Id, NewId)],
+) {
+  require attached.is_rewritten(rewrite, tree, file, nodes, mapping)
+  require are_pairs(pairs, attached.tree.ids, tree.ids, mapping)
+  require are_first_in_place(
+    rewrite.in_place, rewrite.old_links, rewrite.new_links, rewrite.images, pairs,
+  )
+  require is_numbered(placed, home, attached.tree), home.fits(attached.tree.links)
+  claim attached.child_in_place(file, nodes, mapping, placed)
+    == rewrite.child_in_place(home).map(child => child - 1)
+
+  if home.next_child is some(child) and rewrite.images[home.node] is some(image) {
+    prove every at, pair in pairs {
+      (pair.0 == child) == (mapping[at].0 == placed.next_child)
+        and is_child_of(pair.1, image, tree.links)
+          == has_child(nodes, tree.ids[image], mapping[at].1)
+    }
+  }
+}
