@@ -12,7 +12,7 @@ import ./core/problem
 import ./core/rewrite { Rewrite, are_first_in_place, is_child_of }
 import ./core/source
 import ./core/span
-import ./core/tree { Tree }
+import ./core/tree { Tree, is_within }
 
 pub type Position = span.Position
 pub type Span = span.Span
@@ -169,6 +169,15 @@ pub fn Attachment.rehome<Id: Key + Copy + Owned, NewId: Key + Copy + Owned>(
     every at in 0..@homes.all.size { @stays_between(at, file, nodes, mapping, result.all) }
   }
 
+  // Even as an orphan, it's given to the node that its own became, or to one below that.
+  claim if succeeds {
+    every at, placed in @homes.all {
+      if @image(file, mapping, placed.owner) is some(image) {
+        descends(nodes, result.all[at].owner, image)
+      }
+    }
+  }
+
   tree = tree_of(file, nodes)
   (images, pairs) = first_images(@tree, tree, mapping)
   rewrite = Rewrite(@outline, @tree.links, tree.links, images, pairs)
@@ -209,6 +218,19 @@ pub fn Attachment.rehome<Id: Key + Copy + Owned, NewId: Key + Copy + Owned>(
   }
 
   prove every at in 0..all.size { @stays_between(at, file, nodes, mapping, all) }
+  prove every at, placed in @homes.all {
+    if @image(file, mapping, placed.owner) is some(image) { descends(nodes, all[at].owner, image) }
+  } by {
+    descends_by_ids(
+      tree,
+      file,
+      nodes,
+      nodes.size,
+      chosen[at].node,
+      rewrite.images[old_homes[at].1.node] else 0,
+    )
+  }
+
   gather(all)
 }
 

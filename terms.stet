@@ -18,6 +18,13 @@ pub spec fn has_child<Id: Key + Copy + Owned>(nodes: [NewNode<Id>], id: Id, chil
   any node in nodes { node.id == child and node.parent == id }
 }
 
+// Whether a node is the other one, or below it. Each node is listed after its parent.
+pub spec fn descends<Id: Key + Copy + Owned>(nodes: [NewNode<Id>], id: Id, ancestor: Id) -> Bool {
+  if id == ancestor { return true }
+  last = nodes.last() else return false
+  descends(nodes[..nodes.size - 1], if last.id == id { last.parent } else { id }, ancestor)
+}
+
 // Each node has an id of its own, and comes after its parent.
 pub spec fn is_tree<Id: Key + Copy + Owned>(file: Id, nodes: [NewNode<Id>]) -> Bool {
   every at, node in nodes {

@@ -3,7 +3,7 @@
 import ./homes { Home, Side, side_after, side_within }
 import ./outline { Edge, Outline }
 import ./span { Comment }
-import ./tree { Ancestry, Link, file, parents_have_children }
+import ./tree { Ancestry, Link, file, is_within, parents_come_first, parents_have_children }
 
 pub type Rewrite {
   outline: read Outline,
@@ -30,6 +30,25 @@ pub type Rewrite {
     and every image in @images { (image else file) < @new_links.size }
   claim parents_have_children(@new_links)
   claim are_in_place(@in_place, @old_links, @new_links, @images)
+  claim are_heirs(@heirs, @images)
+  claim have_stayed(@stayed, @new_links, @images)
+
+spec fn are_heirs(heirs: [Size], images: [Size?]) -> Bool {
+  heirs.size == images.size and every node, heir in heirs {
+    heir < images.size and images[heir] is not none and (images[node] is none or heir == node)
+  }
+}
+
+spec fn have_stayed(stayed: [List<Edge>], new_links: [Link], images: [Size?]) -> Bool {
+  stayed.size == images.size and every heir, edges in stayed {
+    every edge in edges {
+      edge.node < images.size
+        and images[edge.node] is some(image)
+        and images[heir] is some(around)
+        and is_within(new_links, image, around)
+    }
+  }
+}
 
 spec fn are_in_place(
   in_place: [Size?],
@@ -75,7 +94,9 @@ pub fn Rewrite.new(
 ) -> Rewrite {
   require images.size == old_links.size, images.size > 0
   proved require every image in images { (image else file) < new_links.size }
-  proved require parents_have_children(new_links)
+  proved require parents_come_first(old_links)
+    and parents_come_first(new_links)
+    and parents_have_children(new_links)
   claim result.old_links == old_links
     and result.new_links == new_links
     and result.images.size == old_links.size
@@ -89,19 +110,8 @@ pub fn Rewrite.new(
   in_place = find_in_place(old_links, new_links, images, pairs)
   heirs = find_heirs(old_links, images)
   code_before = find_code_before(outline, images)
-  var rewrite = Rewrite {
-    outline,
-    old_links,
-    new_links,
-    images,
-    in_place,
-    heirs,
-    code_before,
-    stayed: [],
-  }
-
-  rewrite.stayed = rewrite.find_stayed()
-  rewrite
+  stayed = find_stayed(outline, old_links, new_links, images, heirs)
+  Rewrite { outline, old_links, new_links, images, in_place, heirs, code_before, stayed }
 }
 
 fn find_in_place(
@@ -142,14 +152,25 @@ fn find_code_before(outline: Outline, images: [Size?]) -> List<Edge?> {
   code_before
 }
 
-fn Rewrite.find_stayed(self) -> List<List<Edge>> {
-  ancestry = Ancestry(@new_links)
-  var stayed = List.filled(@old_links.size, List<Edge>())
-  for edge in @outline.edges {
-    heir = @heirs[@old_links[edge.node].parent]
+fn find_stayed(
+  outline: Outline,
+  old_links: [Link],
+  new_links: [Link],
+  images: [Size?],
+  heirs: [Size],
+) -> List<List<Edge>> {
+  proved require parents_come_first(new_links) and images.size == old_links.size
+  claim have_stayed(result, new_links, images)
+
+  ancestry = Ancestry(new_links)
+  var stayed = List.filled(old_links.size, List<Edge>())
+  for edge in outline.edges {
+    invariant have_stayed(stayed, new_links, images)
+
+    heir = heirs[old_links[edge.node].parent]
     if edge.is_start
-        and @images[edge.node] is some(image)
-        and ancestry.is_below(image, @image(heir)) {
+        and images[edge.node] is some(image)
+        and ancestry.is_below(image, images[heir] else panic("an heir wasn't deleted")) {
       stayed[heir].push(edge)
     }
   }
@@ -162,7 +183,11 @@ pub spec fn Rewrite.may_move(self, old_home: Home, home: Home) -> Bool {
   home.fits(@new_links)
     and (home.side != :leading or old_home.side == :leading or home.is_orphan)
     and if old_home.node < @images.size and @images[old_home.node] is some(image) {
-      if home.is_orphan { old_home.side == :between } else { home.node == image }
+      if home.is_orphan {
+        old_home.side == :between and is_within(@new_links, home.node, image)
+      } else {
+        home.node == image
+      }
     }
 }
 

@@ -1,6 +1,8 @@
 // The shape of a caller's tree. Inside the package a node goes by its number, which is 0 for the
 // file, and one more than its index in the caller's list for any other.
 
+part proofs/tree
+
 import ./problem { Problem }
 
 pub const file = 0
@@ -63,25 +65,59 @@ pub fn Tree.number(self, id: Id) -> Size? {
 // Returns where a node was in the caller's list, for use in a Problem.
 pub fn list_index(node: Size) -> Int { node - 1 }
 
+// Whether a node is the other one, or below it.
+pub spec fn is_within(links: [Link], node: Int, ancestor: Int) -> Bool {
+  claim if result { ancestor <= node }
+  decreases node
+
+  node == ancestor
+    or (file < node < links.size
+      and links[node].parent < node
+      and is_within(links, links[node].parent, ancestor))
+}
+
 // Says in constant time whether one node is below another. In a walk of the tree from the top, a
 // node's descendants are the ones that come straight after it.
-pub type Ancestry { places: List<Size>, sizes: List<Size> }
+pub type Ancestry {
+  places: List<Size>,
+  sizes: List<Size>,
+  pub readonly links: ProofOnly<List<Link>>,
+}
+  claim @places.size == @links.size and @sizes.size == @links.size
+  claim every node in 0..@links.size {
+    every ancestor in 0..@links.size {
+      (@places[ancestor] <= @places[node] < @places[ancestor] + @sizes[ancestor])
+        == is_within(@links, node, ancestor)
+    }
+  }
 
 pub fn Ancestry.new(links: [Link]) -> Ancestry {
+  proved require parents_come_first(links)
+  claim result.links == links
+
   var sizes = List<Size>.filled(links.size, 1)
-  for node in reverse 1..links.size { sizes[links[node].parent] += sizes[node] }
+  for node in reverse 1..links.size {
+    invariant sizes.size == links.size
+      and every each, size in sizes { size == 1 + size_from(links, each, max(node, each + 1)) }
+
+    sizes[links[node].parent] += sizes[node]
+  }
 
   var places = List<Size>.filled(links.size, 0), next_free = List<Size>.filled(links.size, 1)
   for node in 1..links.size {
+    invariant are_placed(links, node, places, next_free, sizes)
+
     parent = links[node].parent
     places[node] = next_free[parent]
     next_free[parent] += sizes[node]
     next_free[node] = places[node] + 1
   }
 
-  Ancestry { places, sizes }
+  Ancestry { places, sizes, links: proof_only(links) }
 }
 
 pub fn Ancestry.is_below(self, node: Size, ancestor: Size) -> Bool {
+  claim result == (node != ancestor and is_within(@links, node, ancestor))
+
   @places[ancestor] < @places[node] < @places[ancestor] + @sizes[ancestor]
 }

@@ -163,3 +163,28 @@ proof fn in_place_by_ids<Id: Key + Copy + Owned, NewId: Key + Copy + Owned>(
     }
   }
 }
+
+proof fn descends_by_ids<Id: Key + Copy + Owned>(
+  tree: Tree<Id>,
+  file: Id,
+  nodes: [NewNode<Id>],
+  count: Int,
+  node: Int,
+  ancestor: Int,
+) {
+  require describes(tree, file, nodes), 0 <= ancestor <= node <= count <= nodes.size
+  require is_within(tree.links, node, ancestor)
+  claim descends(nodes[..count], tree.ids[node], tree.ids[ancestor])
+  decreases count
+
+  if node != ancestor {
+    descends_by_ids(
+      tree,
+      file,
+      nodes,
+      count - 1,
+      if node == count { tree.links[node].parent } else { node },
+      ancestor,
+    )
+  }
+}
