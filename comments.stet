@@ -9,7 +9,7 @@ import ./core/classify { classify, is_with_its_line }
 import ./core/homes { Home, gather, side_after }
 import ./core/outline { Outline }
 import ./core/problem
-import ./core/rewrite { Rewrite, are_first_in_place, is_child_of }
+import ./core/rewrite { Rewrite, are_first_in_place, is_child_of, is_left }
 import ./core/source
 import ./core/span
 import ./core/tree { Tree, is_within }
@@ -178,6 +178,12 @@ pub fn Attachment.rehome<Id: Key + Copy + Owned, NewId: Key + Copy + Owned>(
     }
   }
 
+  // If its node was deleted, a comment that ends a line goes with the nearest code that's left of
+  // that line. It's an orphan only if there's none, and any other comment is one.
+  claim if succeeds {
+    every at in 0..@homes.all.size { @stays_on_line(at, file, nodes, mapping, result.all) }
+  }
+
   tree = tree_of(file, nodes)
   (images, pairs) = first_images(@tree, tree, mapping)
   rewrite = Rewrite(@outline, @tree.links, tree.links, images, pairs)
@@ -229,6 +235,10 @@ pub fn Attachment.rehome<Id: Key + Copy + Owned, NewId: Key + Copy + Owned>(
       chosen[at].node,
       rewrite.images[old_homes[at].1.node] else 0,
     )
+  }
+
+  prove every at in 0..all.size { @stays_on_line(at, file, nodes, mapping, all) } by {
+    on_line_by_ids(self, at, old_homes, chosen[at], all, rewrite, tree, file, nodes, mapping)
   }
 
   gather(all)

@@ -205,13 +205,25 @@ pub spec fn Attachment.keeps_side<Id: Key + Copy + Owned, NewId: Key + Copy + Ow
     has_children(nodes, image),
   )
 
-  after.owner == image
-    and not after.is_orphan
-    and (after.side == side
-      or is_pushed_on(all, at, side)
-      or (side == :trailing
-        and after.side != :leading
-        and @has_keyword_comment_after(at, file, mapping, image)))
+  after.owner == image and not after.is_orphan and @is_on_side(at, file, mapping, all, side)
+}
+
+// The comment is on this side, unless that would put its owner's comments out of order. An earlier
+// one may push it on, and a later one at a keyword keeps it from trailing.
+pub spec fn Attachment.is_on_side<Id: Key + Copy + Owned, NewId: Key + Copy + Owned>(
+  self,
+  at: Int,
+  file: NewId,
+  mapping: [(Id, NewId)],
+  all: [Placed<NewId>],
+  side: Side,
+) -> Bool {
+  after = all.get(at) else return false
+  after.side == side
+    or is_pushed_on(all, at, side)
+    or (side == :trailing
+      and after.side != :leading
+      and @has_keyword_comment_after(at, file, mapping, after.owner))
 }
 
 // For a comment between two children: where in `nodes` the second child is now, if it's still a
@@ -253,4 +265,66 @@ pub spec fn Attachment.stays_between<Id: Key + Copy + Owned, NewId: Key + Copy +
   not after.is_orphan
     and after.owner == image
     and (after.next_child == nodes[child].id or is_pushed_on(all, at, :between))
+}
+
+// Whether a node that wasn't deleted starts or ends here, and none of its children does.
+pub spec fn Attachment.is_code_left_at<Id: Key + Copy + Owned, NewId: Key + Copy + Owned>(
+  self,
+  mapping: [(Id, NewId)],
+  position: Position,
+) -> Bool {
+  any node in @nodes {
+    node.span.has_edge_at(position)
+      and (any pair in mapping { pair.0 == node.id })
+      and every child in @nodes {
+        not (child.parent == node.id and child.span.has_edge_at(position))
+      }
+  }
+}
+
+pub spec fn Attachment.stays_on_line<Id: Key + Copy + Owned, NewId: Key + Copy + Owned>(
+  self,
+  at: Int,
+  file: NewId,
+  nodes: [NewNode<NewId>],
+  mapping: [(Id, NewId)],
+  all: [Placed<NewId>],
+) -> Bool {
+  before = @homes.all.get(at) else return false
+  after = all.get(at) else return false
+  start = before.comment.span.start
+  if @image(file, mapping, before.owner) is not none { return true }
+  if not before.comment.ends_line() { return after.is_orphan }
+  if after.is_orphan {
+    return every position: Position {
+      not (position.is_on_line_before(start) and @is_code_left_at(mapping, position))
+    }
+  }
+
+  within = side_after(
+    :inside,
+    true,
+    is_container(file, nodes, after.owner),
+    has_children(nodes, after.owner),
+  )
+  any node in @nodes {
+    @image(file, mapping, node.id) == after.owner
+      and node.span.has_width()
+      and ((@is_nearest(mapping, node.span.end, start)
+          and @is_on_side(at, file, mapping, all, :trailing))
+        or (@is_nearest(mapping, node.span.start, start)
+          and @is_on_side(at, file, mapping, all, within)))
+  }
+}
+
+// The edge is before the comment on its line, and no code that's left is nearer.
+pub spec fn Attachment.is_nearest<Id: Key + Copy + Owned, NewId: Key + Copy + Owned>(
+  self,
+  mapping: [(Id, NewId)],
+  edge: Position,
+  start: Position,
+) -> Bool {
+  edge.is_on_line_before(start) and every position: Position {
+    not (edge < position <= start and @is_code_left_at(mapping, position))
+  }
 }

@@ -63,6 +63,9 @@ pub data Placed<Id: Key + Copy + Owned> {
 // Whether to print the comment at the start of a line. An orphan that ended a line gets one of its
 // own, so that it doesn't seem to be about the code that now comes before it.
 pub fn Placed.starts_line(self) -> Bool {
+  // Only an orphan is taken off the end of its line.
+  claim if @comment.ends_line() { result == @is_orphan }
+
   not @comment.has_code_before or (@is_orphan and @comment.ends_line())
 }
 

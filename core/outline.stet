@@ -30,6 +30,7 @@ pub type Outline {
   claim is_walk(@edges, @parents)
   claim every count in 0..=@edges.size { is_open_path(@edges, count, @parents, @spans) }
   claim every edge in @edges { is_subjects_edge(edge, @spans) }
+  claim only_shared_ends_are_left(@edges)
   claim are_points(@points, @parents, @spans) and is_in_point_order(@points)
 
 // No node ends before it starts, or reaches outside its parent.
@@ -74,6 +75,15 @@ pub spec fn Outline.is_next_child(self, child: Int, parent: Int, position: Posit
       (span.start, span.end, child) <= (@spans[other - 1].start, @spans[other - 1].end, other)
     }
   }
+}
+
+// Whether the node starts or ends here, and none of its children does.
+pub spec fn Outline.has_code_at(self, node: Int, position: Position) -> Bool {
+  1 <= node <= @spans.size
+    and @spans[node - 1].has_edge_at(position)
+    and every child in 1..@parents.size {
+      not (@parents[child] == node and @spans[child - 1].has_edge_at(position))
+    }
 }
 
 // Whether no node with width starts or ends between an end and a later position.
@@ -217,11 +227,11 @@ fn find_subjects(edit edges: List<Edge>, links: [Link], spans: [Span]) {
   proved require are_edges(edges, spans) and is_in_edge_order(edges)
   proved require every edge in edges { edge.subject == edge.node }
   claim every edge in edges { is_subjects_edge(edge, spans) }
-  claim only_subjects_differ(old edges, edges)
+  claim only_subjects_differ(old edges, edges) and only_shared_ends_are_left(edges)
 
   var starts_with_child = List.filled(links.size, false), is_bare = List.filled(links.size, false)
   for at in 1..edges.size {
-    invariant only_subjects_differ(old edges, edges)
+    invariant only_subjects_differ(old edges, edges) and only_shared_ends_are_left(edges)
     invariant every edge in edges { is_subjects_edge(edge, spans) }
     invariant share_their_starts(old edges, starts_with_child)
       and share_their_starts(old edges, is_bare)
@@ -242,7 +252,7 @@ fn find_subjects(edit edges: List<Edge>, links: [Link], spans: [Span]) {
   }
 
   for at in reverse 0..edges.size {
-    invariant only_subjects_differ(old edges, edges)
+    invariant only_subjects_differ(old edges, edges) and only_shared_ends_are_left(edges)
     invariant every edge in edges { is_subjects_edge(edge, spans) }
 
     if edges[at].is_start and is_bare[edges[at].node] { edges[at].subject = edges[at + 1].subject }
@@ -252,6 +262,9 @@ fn find_subjects(edit edges: List<Edge>, links: [Link], spans: [Span]) {
 // Whether the code at an edge is its own node's, and not just that of a child which shares the
 // edge.
 pub fn Outline.has_own_code(self, index: Size) -> Bool {
+  proved require index < @edges.size
+  claim if @has_code_at(@edges[index].node, @edges[index].position) { result }
+
   edge = @edges[index]
   if edge.is_start {
     @edges[index + 1].position != edge.position

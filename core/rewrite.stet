@@ -1,12 +1,12 @@
 // Finds a comment's home in a tree that's been rewritten.
 
 import ./homes { Home, Side, side_after, side_within }
-import ./outline { Edge, Outline }
-import ./span { Comment }
+import ./outline { Edge, Outline, is_edge }
+import ./span { Comment, Position }
 import ./tree { Ancestry, Link, file, is_within, parents_come_first, parents_have_children }
 
 pub type Rewrite {
-  outline: read Outline,
+  pub readonly outline: read Outline,
   pub readonly old_links: [Link],
   pub readonly new_links: [Link],
 
@@ -31,12 +31,36 @@ pub type Rewrite {
   claim parents_have_children(@new_links)
   claim are_in_place(@in_place, @old_links, @new_links, @images)
   claim are_heirs(@heirs, @images)
+  claim @outline.parents.size == @images.size and is_code_before(@code_before, @outline, @images)
   claim have_stayed(@stayed, @new_links, @images)
 
 spec fn are_heirs(heirs: [Size], images: [Size?]) -> Bool {
   heirs.size == images.size and every node, heir in heirs {
     heir < images.size and images[heir] is not none and (images[node] is none or heir == node)
   }
+}
+
+spec fn is_code_before(code_before: [Edge?], outline: Outline, images: [Size?]) -> Bool {
+  code_before.size == outline.edges.size + 1
+    and every count, last in code_before { is_last_code(last, count, outline, images) }
+}
+
+// It's one of the first `count` edges, its node is left, and no code that's left of those is later.
+spec fn is_last_code(last: Edge?, count: Int, outline: Outline, images: [Size?]) -> Bool {
+  count <= outline.edges.size
+    and (if last is some(edge) {
+      is_left(edge.node, images) and any at in 0..count { outline.edges[at] == edge }
+    })
+    and every at in 0..count {
+      other = outline.edges[at]
+      if is_left(other.node, images) and outline.has_code_at(other.node, other.position) {
+        last is some(edge) and other.position <= edge.position
+      }
+    }
+}
+
+pub spec fn is_left(node: Int, images: [Size?]) -> Bool {
+  0 <= node < images.size and images[node] is not none
 }
 
 spec fn have_stayed(stayed: [List<Edge>], new_links: [Link], images: [Size?]) -> Bool {
@@ -97,6 +121,8 @@ pub fn Rewrite.new(
   proved require parents_come_first(old_links)
     and parents_come_first(new_links)
     and parents_have_children(new_links)
+  proved require outline.parents.size == old_links.size
+  claim identical(result.outline, outline)
   claim result.old_links == old_links
     and result.new_links == new_links
     and result.images.size == old_links.size
@@ -143,8 +169,13 @@ fn find_heirs(old_links: [Link], images: [Size?]) -> List<Size> {
 }
 
 fn find_code_before(outline: Outline, images: [Size?]) -> List<Edge?> {
+  claim is_code_before(result, outline, images)
+
   var code_before: List<Edge?> = [none]
   for index, edge in outline.edges {
+    invariant code_before.size == index + 1
+      and every count, last in code_before { is_last_code(last, count, outline, images) }
+
     is_code = images[edge.node] is not none and outline.has_own_code(index)
     code_before.push(if is_code { edge } else { code_before[index] })
   }
@@ -202,7 +233,7 @@ pub spec fn Rewrite.side_on(self, image: Size, old_home: Home) -> Side {
   )
 }
 
-// A comment keeps its side, unless trailing the node would drag a keyword's comment out of it.
+// A comment whose node is left keeps its side.
 pub spec fn Rewrite.keeps_side(
   self,
   old_homes: [(read Comment, Home)],
@@ -211,15 +242,87 @@ pub spec fn Rewrite.keeps_side(
 ) -> Bool {
   (_, old_home) = old_homes.get(at) else return false
   image = (@images.get(old_home.node) else none) else return true
-  side = @side_on(image, old_home)
-  old_home.side == :between
-    or home.side == side
+  old_home.side == :between or @is_on_side(old_homes, at, home, @side_on(image, old_home))
+}
+
+// It's on this side, unless trailing the node would drag a keyword's comment out of it.
+pub spec fn Rewrite.is_on_side(
+  self,
+  old_homes: [(read Comment, Home)],
+  at: Int,
+  home: Home,
+  side: Side,
+) -> Bool {
+  home.side == side
     or (side == :trailing and home.side == :opening and any later, (_, other) in old_homes {
       at < later
         and other.side is :opening | :between | :closing
         and other.node < @images.size
-        and @images[other.node] == image
+        and @images[other.node] == home.node
     })
+}
+
+// Whether all the code that's left before a comment is at or before a position.
+pub spec fn Rewrite.has_no_code_between(self, position: Position, start: Position) -> Bool {
+  every node in 1..@outline.parents.size {
+    span = @outline.spans[node - 1]
+    if is_left(node, @images) {
+      not (position < span.start <= start and @outline.has_code_at(node, span.start))
+        and not (position < span.end <= start and @outline.has_code_at(node, span.end))
+    }
+  }
+}
+
+// Whether no code is left before a comment on its line.
+pub spec fn Rewrite.is_line_gone(self, start: Position) -> Bool {
+  every node in 1..@outline.parents.size {
+    span = @outline.spans[node - 1]
+    if is_left(node, @images) {
+      not (span.start.is_on_line_before(start) and @outline.has_code_at(node, span.start))
+        and not (span.end.is_on_line_before(start) and @outline.has_code_at(node, span.end))
+    }
+  }
+}
+
+// The side that a comment takes on a node, if this edge of it is the nearest that's left of its
+// line.
+pub spec fn Rewrite.side_on_line(self, node: Int, is_start: Bool, start: Position) -> Side? {
+  span = try @outline.spans.get(node - 1)
+  link = try @new_links.get(try (@images.get(node) else none))
+  edge = if is_start { span.start } else { span.end }
+  if not (span.has_width()
+      and edge.is_on_line_before(start)
+      and @has_no_code_between(edge, start)) {
+    return none
+  }
+
+  if is_start { side_within(link) } else { :trailing }
+}
+
+// A comment whose node was deleted is an orphan, unless it ends a line of which some code is left.
+pub spec fn Rewrite.stays_on_line(
+  self,
+  old_homes: [(read Comment, Home)],
+  at: Int,
+  home: Home,
+) -> Bool {
+  (comment, old_home) = old_homes.get(at) else return false
+  if is_left(old_home.node, @images) { return true }
+  if not comment.ends_line() { return home.is_orphan }
+  if home.is_orphan { return @is_line_gone(comment.span.start) }
+  any node in 1..@images.size {
+    @images[node] == home.node and any is_start: Bool {
+      @side_on_line(node, is_start, comment.span.start) is some(side)
+        and @is_on_side(old_homes, at, home, side)
+    }
+  }
+}
+
+spec fn Rewrite.is_rest_of_line(self, start: Position, home: Home) -> Bool {
+  any node in 1..@images.size {
+    @images[node] == home.node
+      and any is_start: Bool { @side_on_line(node, is_start, start) == home.side }
+  }
 }
 
 // The new child that a comment between two children would come before, if that child stayed.
@@ -290,19 +393,19 @@ spec fn are_uncrossed(kept: [Home?]) -> Bool {
   }
 }
 
+spec fn Rewrite.settled(self, node: Size, side: Side) -> Side {
+  if side is :leading | :trailing or node >= @new_links.size {
+    side
+  } else {
+    side_within(@new_links[node])
+  }
+}
+
 // Only a comment at a keyword is kept, on the side that it had. Any other goes where `settle` says.
 spec fn Rewrite.may_keep(self, old_home: Home, kept: Home?) -> Bool {
   image = (@images.get(old_home.node) else none) else return kept is none
   side = @side_on(image, old_home)
-  home = kept
-    else return old_home.side == :between
-      or side
-        == if old_home.side is :leading | :trailing {
-          old_home.side
-        } else {
-          side_within(@new_links[image])
-        }
-
+  home = kept else return old_home.side == :between or side == @settled(image, old_home.side)
   @may_move(old_home, home)
     and not home.is_orphan
     and @new_links[image].has_children
@@ -322,6 +425,7 @@ pub fn Rewrite.new_homes(self, old_homes: [(read Comment, Home)]) -> List<Home> 
   }
 
   claim every at, home in result { @keeps_side(old_homes, at, home) }
+  claim every at, home in result { @stays_on_line(old_homes, at, home) }
   claim every at in 0..result.size { @stays_between(old_homes, result, at) }
 
   at_keywords = @keep_at_keywords(old_homes)
@@ -398,21 +502,27 @@ fn Rewrite.at_keyword(self, old_home: Home) -> Home? {
 }
 
 fn Rewrite.new_home(self, comment: Comment, old_home: Home) -> Home {
+  proved require old_home.node < @images.size
   claim @may_move(old_home, result) and result.next_child is none
-  claim if old_home.side == :between { result.is_orphan }
-  claim if old_home.side != :between and @images[old_home.node] is some(image) {
-    result.side
-      == if old_home.side is :leading | :trailing {
-        old_home.side
-      } else {
-        side_within(@new_links[image])
-      }
+  claim if @images[old_home.node] is some(image) {
+    if old_home.side == :between {
+      result.is_orphan
+    } else {
+      result.side == @settled(image, old_home.side)
+    }
+  } else if not comment.ends_line() {
+    result.is_orphan
+  } else if result.is_orphan {
+    @is_line_gone(comment.span.start)
+  } else {
+    @is_rest_of_line(comment.span.start, result)
   }
 
-  // One that stood between two children only gets here if its keyword is gone.
-  if old_home.side != :between {
-    if @images[old_home.node] is some(image) { return @settle(image, old_home.side) }
-    if comment.ends_line() and @rest_of_line(comment) is some(home) { return home }
+  if @images[old_home.node] is some(image) {
+    // One that stood between two children only gets here if its keyword is gone.
+    if old_home.side != :between { return @settle(image, old_home.side) }
+  } else if comment.ends_line() and @rest_of_line(comment) is some(home) {
+    return home
   }
 
   Home { ..@left_behind(comment, @heirs[old_home.node]), is_orphan: true }
@@ -420,8 +530,19 @@ fn Rewrite.new_home(self, comment: Comment, old_home: Home) -> Home {
 
 // Returns a home with the nearest code that's left before the comment on its line, if there is any.
 fn Rewrite.rest_of_line(self, comment: Comment) -> Home? {
+  claim if result is some(home) {
+    @is_rest_of_line(comment.span.start, home)
+      and home.fits(@new_links)
+      and not home.is_orphan
+      and home.next_child is none
+  } else {
+    @is_line_gone(comment.span.start)
+  }
+
   edge = try @code_before[@outline.edges_before(comment.span.start)]
   if edge.position.line != comment.span.start.line { return none }
+  prove @has_no_code_between(edge.position, comment.span.start)
+  prove @side_on_line(edge.node, edge.is_start, comment.span.start) is not none
   @settle(@image(edge.node), if edge.is_start { :opening } else { :trailing })
 }
 

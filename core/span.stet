@@ -9,6 +9,10 @@ Position is Shown {
   fn text(self) -> Text { "{@line}:{@column}" }
 }
 
+pub spec fn Position.is_on_line_before(self, other: Position) -> Bool {
+  @line == other.line and self <= other
+}
+
 // The end is the first position that's left out.
 pub data Span { start: Position, end: Position }
 
@@ -30,6 +34,10 @@ pub spec fn Span.is_off_line_of(self, other: Span) -> Bool {
   @end.line < other.start.line or other.end <= @start
 }
 
+pub spec fn Span.has_edge_at(self, position: Position) -> Bool {
+  @has_width() and (@start == position or @end == position)
+}
+
 // Whether it starts or ends in the middle of the other. One of no width never does.
 pub spec fn Span.cuts(self, other: Span) -> Bool {
   @has_width() and (other.start < @start < other.end or other.start < @end < other.end)
@@ -46,7 +54,12 @@ pub data Comment {
 }
 
 // Whether the comment is the end of a line of code, as in "x = 1 // why".
-pub fn Comment.ends_line(self) -> Bool { @has_code_before and not @has_code_after }
+pub fn Comment.ends_line(self) -> Bool {
+  // Other claims call this, so a slip here would change them too.
+  claim result == ((@has_code_before, @has_code_after) == (true, false))
+
+  @has_code_before and not @has_code_after
+}
 
 // Whether the comment shares no line with code.
 pub fn Comment.stands_alone(self) -> Bool { not @has_code_before and not @has_code_after }

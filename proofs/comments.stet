@@ -188,3 +188,47 @@ proof fn descends_by_ids<Id: Key + Copy + Owned>(
     )
   }
 }
+
+proof fn on_line_by_ids<Id: Key + Copy + Owned, NewId: Key + Copy + Owned>(
+  attached: Attachment<Id>,
+  at: Int,
+  old_homes: [(read Comment, Home)],
+  home: Home,
+  all: [Placed<NewId>],
+  rewrite: Rewrite,
+  tree: Tree<NewId>,
+  file: NewId,
+  nodes: [NewNode<NewId>],
+  mapping: [(Id, NewId)],
+) {
+  require attached.is_rewritten(rewrite, tree, file, nodes, mapping),
+    identical(rewrite.outline, attached.outline)
+  require are_numbered(attached.homes.all, old_homes.map(each => each.1), attached.tree)
+  require 0 <= at < all.size, all.size == old_homes.size, is_numbered(all[at], home, tree)
+  require old_homes[at].0 == attached.homes.all[at].comment
+  require rewrite.stays_on_line(old_homes, at, home)
+  claim attached.stays_on_line(at, file, nodes, mapping, all)
+
+  spec outline = attached.outline
+  prove every index, node in attached.nodes {
+    node.span == outline.spans[index]
+      and node.id == attached.tree.ids[index + 1]
+      and is_left(index + 1, rewrite.images) == any pair in mapping { pair.0 == node.id }
+  }
+
+  prove every position: Position {
+    if attached.is_code_left_at(mapping, position) {
+      any node in 1..outline.parents.size {
+        is_left(node, rewrite.images) and outline.has_code_at(node, position)
+      }
+    }
+  }
+
+  prove is_container(file, nodes, all[at].owner) == tree.links[home.node].is_container
+  prove has_children(nodes, all[at].owner) == tree.links[home.node].has_children
+  prove every side: Side {
+    if rewrite.is_on_side(old_homes, at, home, side) {
+      attached.is_on_side(at, file, mapping, all, side)
+    }
+  }
+}

@@ -198,3 +198,12 @@ spec fn is_in_point_order(points: [(Size, Position, Size)]) -> Bool {
     every earlier in 0..later { points[earlier] <= points[later] }
   }
 }
+
+// A node only leaves its end to another if the edge before it is at the same place.
+spec fn only_shared_ends_are_left(edges: [Edge]) -> Bool {
+  every at, edge in edges {
+    edge.is_start
+      or edge.subject == edge.node
+      or (at > 0 and edges[at - 1].position == edge.position)
+  }
+}
