@@ -6,10 +6,10 @@ pub module
 part terms, proofs/comments
 
 import ./core/classify { classify, is_with_its_line }
-import ./core/homes { Home, gather, side_after }
+import ./core/homes { Home, gather, only_moved_on, side_after }
 import ./core/outline { Outline }
 import ./core/problem
-import ./core/rewrite { Rewrite, are_first_in_place, is_child_of, is_left }
+import ./core/rewrite { Rewrite, are_first_in_place, are_swapped, is_child_of, is_left }
 import ./core/source
 import ./core/span
 import ./core/tree { Tree, is_within }
@@ -52,6 +52,8 @@ pub fn attach<Id: Key + Copy + Owned>(
   nodes: [Node<Id>],
   comments: [Comment],
 ) -> Attachment<Id> fails Problem {
+  claim never panics
+
   // Input is accepted if it makes sense, and only then.
   claim succeeds
     == (is_tree(file, nodes.map(without_span))
@@ -126,6 +128,8 @@ pub fn Attachment.rehome<Id: Key + Copy + Owned, NewId: Key + Copy + Owned>(
   nodes: [NewNode<NewId>],
   mapping: [(Id, NewId)],
 ) -> Homes<NewId> fails Problem {
+  claim never panics
+
   // It's refused only if the nodes aren't a tree, or a pair names a node that isn't in its tree.
   claim succeeds
     == (is_tree(file, nodes) and every pair in mapping {
@@ -190,58 +194,19 @@ pub fn Attachment.rehome<Id: Key + Copy + Owned, NewId: Key + Copy + Owned>(
 
   old_homes: List<(read Comment, Home)> =
     @homes.all.map(placed => (placed.comment, home_of(placed, @tree)))
-  prove are_numbered(@homes.all, old_homes.map(each => each.1), @tree)
-  proof printed_places_fit(
-    @homes.all,
-    old_homes.map(each => each.1),
-    @tree,
-    @file,
-    @nodes.map(without_span),
-  )
+
+  spec numbered = old_homes.map(each => each.1)
+  prove @is_rewritten(rewrite, tree, file, nodes, mapping)
+  proof printed_places_fit(@homes.all, numbered, @tree, @file, @nodes.map(without_span))
+
   chosen = rewrite.new_homes(old_homes)
   all = List.filled_by(chosen.size, at => place(@homes.all[at].comment, chosen[at], tree))
-  prove are_numbered(all, chosen, tree)
-  prove follows_list_order(nodes, all)
-  prove every node, id in @tree.ids {
-    @image(file, mapping, id) == rewrite.images[node].map(image => tree.ids[image])
-  }
+  proof moves_by_ids(self, old_homes, chosen, all, rewrite, tree, pairs, file, nodes, mapping)
 
-  prove every node, id in @tree.ids {
-    is_container(@file, @nodes.map(without_span), id) == @tree.links[node].is_container
-  }
-
-  prove every node, id in tree.ids {
-    is_container(file, nodes, id) == tree.links[node].is_container
-      and has_children(nodes, id) == tree.links[node].has_children
-  }
-
-  prove every at in 0..all.size { @keeps_side(at, file, nodes, mapping, all) }
-  prove every at, placed in @homes.all {
-    @child_in_place(file, nodes, mapping, placed)
-      == rewrite.child_in_place(old_homes[at].1).map(child => child - 1)
-  } by {
-    in_place_by_ids(self, placed, old_homes[at].1, rewrite, tree, pairs, file, nodes, mapping)
-  }
-
-  prove every at in 0..all.size { @stays_between(at, file, nodes, mapping, all) }
-  prove every at, placed in @homes.all {
-    if @image(file, mapping, placed.owner) is some(image) { descends(nodes, all[at].owner, image) }
-  } by {
-    descends_by_ids(
-      tree,
-      file,
-      nodes,
-      nodes.size,
-      chosen[at].node,
-      rewrite.images[old_homes[at].1.node] else 0,
-    )
-  }
-
-  prove every at in 0..all.size { @stays_on_line(at, file, nodes, mapping, all) } by {
-    on_line_by_ids(self, at, old_homes, chosen[at], all, rewrite, tree, file, nodes, mapping)
-  }
-
-  gather(all)
+  spec moved = all
+  gathered = gather(all)
+  proof gathering_keeps_moves(self, moved, gathered.all, file, nodes, mapping)
+  gathered
 }
 
 fn without_span<Id: Key + Copy + Owned>(node: Node<Id>) -> NewNode<Id> {
@@ -298,6 +263,8 @@ fn place<Id: Key + Copy + Owned>(comment: Comment, home: Home, tree: Tree<Id>) -
 }
 
 fn home_of<Id: Key + Copy + Owned>(placed: Placed<Id>, tree: Tree<Id>) -> Home {
+  proved require tree.ids.has(placed.owner)
+    and if placed.next_child is some(id) { tree.ids.has(id) }
   claim is_numbered(placed, result, tree)
 
   node = tree.number(placed.owner) else panic("every owner is in the tree")

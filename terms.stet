@@ -194,6 +194,8 @@ pub spec fn Attachment.keeps_side<Id: Key + Copy + Owned, NewId: Key + Copy + Ow
   mapping: [(Id, NewId)],
   all: [Placed<NewId>],
 ) -> Bool {
+  opaque
+
   before = @homes.all.get(at) else return false
   after = all.get(at) else return false
   if before.side == :between { return true }
@@ -249,6 +251,8 @@ pub spec fn Attachment.stays_between<Id: Key + Copy + Owned, NewId: Key + Copy +
   mapping: [(Id, NewId)],
   all: [Placed<NewId>],
 ) -> Bool {
+  opaque
+
   before = @homes.all.get(at) else return false
   after = all.get(at) else return false
   if before.side != :between { return true }
@@ -290,6 +294,8 @@ pub spec fn Attachment.stays_on_line<Id: Key + Copy + Owned, NewId: Key + Copy +
   mapping: [(Id, NewId)],
   all: [Placed<NewId>],
 ) -> Bool {
+  opaque
+
   before = @homes.all.get(at) else return false
   after = all.get(at) else return false
   start = before.comment.span.start

@@ -35,7 +35,12 @@ pub fn classify(comments: [Comment], links: [Link], outline: Outline) -> List<Ho
 
   gaps = comments.map(comment => outline.gap_around(comment.span))
   var looks_back = List<Bool>()
-  for same_gap in gaps.chunks_by(gap => gap.index) {
+  runs = gaps.chunks_by(gap => gap.index)
+  for done, same_gap in runs {
+    invariant looks_back.size <= gaps.size
+      and runs[done..] == gaps[looks_back.size..].chunks_by(gap => gap.index)
+
+    prove same_gap == gaps[looks_back.size..looks_back.size + same_gap.size]
     run = comments[looks_back.size..looks_back.size + same_gap.size]
     split = split_point(run, same_gap[0])
     for at in 0..run.size { looks_back.push(at < split) }
@@ -110,6 +115,8 @@ fn home_of(comment: Comment, gap: Gap, looks_back: Bool, links: [Link], outline:
 
 // Returns how many of a gap's comments go with what's before them. The rest go with what's after.
 fn split_point(run: [Comment], gap: Gap) -> Int {
+  proved require run.size > 0
+
   if gap.around != file {
     if gap.previous is none { return 0 }
     if gap.next is none { return run.size }
@@ -130,7 +137,7 @@ fn split_point(run: [Comment], gap: Gap) -> Int {
 }
 
 // The distance between two neighbors in a gap. `columns` only means something when `lines` is 0.
-data Space { lines: Int = 0, columns: Int = 0 }
+data Space { lines: Int = 0, columns: Int = 0 } where columns > Int.min_value()
 
 // A line that's skipped is blank, or holds only something like "else", which parts them as well.
 fn Space.skips_line(self) -> Bool { @lines > 1 }
@@ -141,6 +148,8 @@ fn space_between(end: Position, start: Position) -> Space {
 
 // Returns the space before each comment, and the one after the last. There's none beside a bracket.
 fn spaces_around(run: [Comment], gap: Gap) -> List<Space> {
+  proved require run.size > 0
+
   var spaces = List<Space>(), last_end = gap.previous?.position
   for comment in run {
     spaces.push(last_end.map(end => space_between(end, comment.span.start)) else Space {})

@@ -98,10 +98,13 @@ pub spec fn are_first_in_place(
   pairs: [(Size, Size)],
 ) -> Bool {
   in_place.size == old_links.size and every node, link in old_links {
-    first = pairs.find_where(
-      pair => pair.0 == node and is_child_of(pair.1, images.get(link.parent) else none, new_links)
-    )
-    in_place[node] == first.map(at => pairs[at].1)
+    parent = images.get(link.parent) else none
+    if pairs.find_where(pair => pair.0 == node and is_child_of(pair.1, parent, new_links))
+        is some(first) {
+      in_place[node] == pairs[first].1
+    } else {
+      in_place[node] is none
+    }
   }
 }
 
@@ -191,6 +194,7 @@ fn find_stayed(
   heirs: [Size],
 ) -> List<List<Edge>> {
   proved require parents_come_first(new_links) and images.size == old_links.size
+  proved require every image in images { (image else file) < new_links.size }
   claim have_stayed(result, new_links, images)
 
   ancestry = Ancestry(new_links)
@@ -207,6 +211,17 @@ fn find_stayed(
   }
 
   stayed
+}
+
+// All that `new_homes` claims.
+pub spec fn Rewrite.are_new_homes(self, old_homes: [(read Comment, Home)], homes: [Home]) -> Bool {
+  homes.size == old_homes.size and every at, home in homes {
+    @may_move(old_homes[at].1, home)
+      and @keeps_side(old_homes, at, home)
+      and @stays_between(old_homes, homes, at)
+      and @stays_on_line(old_homes, at, home)
+      and every earlier in 0..at { not are_crossed(homes[earlier], home) }
+  }
 }
 
 // What holds of every comment's new home.
@@ -418,15 +433,7 @@ spec fn Rewrite.may_keep(self, old_home: Home, kept: Home?) -> Bool {
 // Returns a home for each comment. They have to be in source order.
 pub fn Rewrite.new_homes(self, old_homes: [(read Comment, Home)]) -> List<Home> {
   proved require every old_home in old_homes { old_home.1.fits(@old_links) }
-  claim result.size == old_homes.size
-    and every at, home in result { @may_move(old_homes[at].1, home) }
-  claim every later in 0..result.size {
-    every earlier in 0..later { not are_crossed(result[earlier], result[later]) }
-  }
-
-  claim every at, home in result { @keeps_side(old_homes, at, home) }
-  claim every at, home in result { @stays_on_line(old_homes, at, home) }
-  claim every at in 0..result.size { @stays_between(old_homes, result, at) }
+  claim @are_new_homes(old_homes, result)
 
   at_keywords = @keep_at_keywords(old_homes)
 

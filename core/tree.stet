@@ -93,6 +93,7 @@ pub type Ancestry {
 
 pub fn Ancestry.new(links: [Link]) -> Ancestry {
   proved require parents_come_first(links)
+  claim never panics
   claim result.links == links
 
   var sizes = List<Size>.filled(links.size, 1)
@@ -100,12 +101,15 @@ pub fn Ancestry.new(links: [Link]) -> Ancestry {
     invariant sizes.size == links.size
       and every each, size in sizes { size == 1 + size_from(links, each, max(node, each + 1)) }
 
+    invariant sizes[..node].sum() == links.size
+
     sizes[links[node].parent] += sizes[node]
   }
 
   var places = List<Size>.filled(links.size, 0), next_free = List<Size>.filled(links.size, 1)
   for node in 1..links.size {
     invariant are_placed(links, node, places, next_free, sizes)
+    invariant every done in 0..node { places[done] + sizes[done] <= links.size }
 
     parent = links[node].parent
     places[node] = next_free[parent]
@@ -117,6 +121,7 @@ pub fn Ancestry.new(links: [Link]) -> Ancestry {
 }
 
 pub fn Ancestry.is_below(self, node: Size, ancestor: Size) -> Bool {
+  proved require node < @links.size and ancestor < @links.size
   claim result == (node != ancestor and is_within(@links, node, ancestor))
 
   @places[ancestor] < @places[node] < @places[ancestor] + @sizes[ancestor]

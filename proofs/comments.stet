@@ -209,6 +209,7 @@ proof fn on_line_by_ids<Id: Key + Copy + Owned, NewId: Key + Copy + Owned>(
   require rewrite.stays_on_line(old_homes, at, home)
   claim attached.stays_on_line(at, file, nodes, mapping, all)
 
+  unfold attached.stays_on_line(at, file, nodes, mapping, all)
   spec outline = attached.outline
   prove every index, node in attached.nodes {
     node.span == outline.spans[index]
@@ -229,6 +230,215 @@ proof fn on_line_by_ids<Id: Key + Copy + Owned, NewId: Key + Copy + Owned>(
   prove every side: Side {
     if rewrite.is_on_side(old_homes, at, home, side) {
       attached.is_on_side(at, file, mapping, all, side)
+    }
+  }
+}
+
+// The rules that `rehome` claims of each comment.
+spec fn Attachment.are_moved<Id: Key + Copy + Owned, NewId: Key + Copy + Owned>(
+  self,
+  all: [Placed<NewId>],
+  file: NewId,
+  nodes: [NewNode<NewId>],
+  mapping: [(Id, NewId)],
+) -> Bool {
+  all.size == @homes.all.size and follows_list_order(nodes, all) and every at, placed in all {
+    is_printed(file, nodes, placed)
+      and @keeps_side(at, file, nodes, mapping, all)
+      and @stays_between(at, file, nodes, mapping, all)
+      and @stays_on_line(at, file, nodes, mapping, all)
+      and if @image(file, mapping, @homes.all[at].owner) is some(image) {
+        descends(nodes, placed.owner, image)
+      }
+  }
+}
+
+// What `new_homes` claims of the numbers is true of the ids.
+proof fn moves_by_ids<Id: Key + Copy + Owned, NewId: Key + Copy + Owned>(
+  attached: Attachment<Id>,
+  old_homes: [(read Comment, Home)],
+  chosen: [Home],
+  all: [Placed<NewId>],
+  rewrite: Rewrite,
+  tree: Tree<NewId>,
+  pairs: [(Size, Size)],
+  file: NewId,
+  nodes: [NewNode<NewId>],
+  mapping: [(Id, NewId)],
+) {
+  spec before = attached.homes.all
+
+  require attached.is_rewritten(rewrite, tree, file, nodes, mapping),
+    identical(rewrite.outline, attached.outline)
+  require are_pairs(pairs, attached.tree.ids, tree.ids, mapping)
+  require are_first_in_place(
+    rewrite.in_place, rewrite.old_links, rewrite.new_links, rewrite.images, pairs,
+  )
+  require are_numbered(before, old_homes.map(each => each.1), attached.tree),
+    are_numbered(all, chosen, tree)
+  require every at, (comment, home) in old_homes {
+    comment == before[at].comment and home.fits(rewrite.old_links)
+  }
+
+  require rewrite.are_new_homes(old_homes, chosen)
+
+  claim attached.are_moved(all, file, nodes, mapping)
+
+  printed_places_fit(all, chosen, tree, file, nodes)
+  prove follows_list_order(nodes, all)
+  prove every node, id in attached.tree.ids {
+    is_container(attached.file, attached.nodes.map(without_span), id)
+      == attached.tree.links[node].is_container
+  }
+
+  prove every node, id in tree.ids {
+    is_container(file, nodes, id) == tree.links[node].is_container
+      and has_children(nodes, id) == tree.links[node].has_children
+  }
+
+  prove every at in 0..all.size { attached.keeps_side(at, file, nodes, mapping, all) } by {
+    unfold attached.keeps_side(at, file, nodes, mapping, all)
+  }
+
+  prove every at, placed in before {
+    attached.child_in_place(file, nodes, mapping, placed)
+      == rewrite.child_in_place(old_homes[at].1).map(child => child - 1)
+  } by {
+    in_place_by_ids(attached, placed, old_homes[at].1, rewrite, tree, pairs, file, nodes, mapping)
+  }
+
+  prove every at in 0..all.size { attached.stays_between(at, file, nodes, mapping, all) } by {
+    between_by_ids(attached, at, old_homes, chosen, all, rewrite, tree, file, nodes, mapping)
+  }
+
+  prove every at, placed in before {
+    if attached.image(file, mapping, placed.owner) is some(image) {
+      descends(nodes, all[at].owner, image)
+    }
+  } by {
+    descends_by_ids(
+      tree,
+      file,
+      nodes,
+      nodes.size,
+      chosen[at].node,
+      rewrite.images[old_homes[at].1.node] else 0,
+    )
+  }
+
+  prove every at in 0..all.size { attached.stays_on_line(at, file, nodes, mapping, all) } by {
+    on_line_by_ids(attached, at, old_homes, chosen[at], all, rewrite, tree, file, nodes, mapping)
+  }
+}
+
+// The rules still hold once each owner's sides have been put in order.
+proof fn gathering_keeps_moves<Id: Key + Copy + Owned, NewId: Key + Copy + Owned>(
+  attached: Attachment<Id>,
+  all: [Placed<NewId>],
+  gathered: [Placed<NewId>],
+  file: NewId,
+  nodes: [NewNode<NewId>],
+  mapping: [(Id, NewId)],
+) {
+  require attached.are_moved(all, file, nodes, mapping), only_moved_on(all, gathered)
+  require every later in 0..nodes.size {
+    every earlier in 0..later { nodes[earlier].id != nodes[later].id }
+  }
+
+  claim attached.are_moved(gathered, file, nodes, mapping)
+
+  gathering_keeps_list_order(all, gathered, nodes)
+  prove every at in 0..all.size {
+    gathered[at] == all[at] or is_pushed_on(gathered, at, all[at].side)
+  } by {
+    pushed_by_gathering(all, gathered, at)
+  }
+
+  prove every at in 0..all.size {
+    every side: Side {
+      if attached.is_on_side(at, file, mapping, all, side) {
+        attached.is_on_side(at, file, mapping, gathered, side)
+      }
+    }
+  }
+
+  prove every at in 0..all.size { attached.keeps_side(at, file, nodes, mapping, gathered) } by {
+    unfold attached.keeps_side(at, file, nodes, mapping, all)
+    unfold attached.keeps_side(at, file, nodes, mapping, gathered)
+  }
+
+  prove every at in 0..all.size { attached.stays_between(at, file, nodes, mapping, gathered) } by {
+    unfold attached.stays_between(at, file, nodes, mapping, all)
+    unfold attached.stays_between(at, file, nodes, mapping, gathered)
+  }
+
+  prove every at in 0..all.size { attached.stays_on_line(at, file, nodes, mapping, gathered) } by {
+    unfold attached.stays_on_line(at, file, nodes, mapping, all)
+    unfold attached.stays_on_line(at, file, nodes, mapping, gathered)
+  }
+}
+
+proof fn pushed_by_gathering<Id: Key + Copy + Owned>(
+  all: [Placed<Id>],
+  gathered: [Placed<Id>],
+  at: Int,
+) {
+  require only_moved_on(all, gathered), 0 <= at < all.size
+  claim gathered[at] == all[at] or is_pushed_on(gathered, at, all[at].side)
+}
+
+proof fn gathering_keeps_list_order<Id: Key + Copy + Owned>(
+  all: [Placed<Id>],
+  gathered: [Placed<Id>],
+  nodes: [NewNode<Id>],
+) {
+  require only_moved_on(all, gathered), follows_list_order(nodes, all)
+  require every placed in all { placed.next_child is none or placed.side == :between }
+  require every later in 0..nodes.size {
+    every earlier in 0..later { nodes[earlier].id != nodes[later].id }
+  }
+
+  claim follows_list_order(nodes, gathered)
+}
+
+proof fn between_by_ids<Id: Key + Copy + Owned, NewId: Key + Copy + Owned>(
+  attached: Attachment<Id>,
+  at: Int,
+  old_homes: [(read Comment, Home)],
+  chosen: [Home],
+  all: [Placed<NewId>],
+  rewrite: Rewrite,
+  tree: Tree<NewId>,
+  file: NewId,
+  nodes: [NewNode<NewId>],
+  mapping: [(Id, NewId)],
+) {
+  spec before = attached.homes.all
+
+  require attached.is_rewritten(rewrite, tree, file, nodes, mapping)
+  require are_numbered(before, old_homes.map(each => each.1), attached.tree),
+    are_numbered(all, chosen, tree)
+  require 0 <= at < all.size, all.size == old_homes.size, old_homes[at].1.fits(rewrite.old_links)
+  require every index, placed in before {
+    attached.child_in_place(file, nodes, mapping, placed)
+      == rewrite.child_in_place(old_homes[index].1).map(child => child - 1)
+  }
+
+  require rewrite.may_move(old_homes[at].1, chosen[at]),
+    rewrite.stays_between(old_homes, chosen, at)
+
+  claim attached.stays_between(at, file, nodes, mapping, all)
+
+  unfold attached.stays_between(at, file, nodes, mapping, all)
+  if rewrite.child_in_place(old_homes[at].1) is some(child) {
+    prove attached.image(file, mapping, before[at].owner) == nodes[child - 1].parent
+    prove every earlier in 0..at {
+      if rewrite.child_in_place(old_homes[earlier].1) is some(other) {
+        attached.child_in_place(file, nodes, mapping, before[earlier]) == other - 1
+          and all[earlier].is_orphan == chosen[earlier].is_orphan
+          and are_swapped(other, child, tree.links)
+            == (child < other and nodes[other - 1].parent == nodes[child - 1].parent)
+      }
     }
   }
 }
