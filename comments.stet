@@ -5,7 +5,7 @@ pub module
 
 part terms, proofs/comments
 
-import ./core/classify { classify, is_with_its_line }
+import ./core/classify { classify, is_with_its_line, passes_no_child }
 import ./core/homes { Home, gather, only_moved_on, side_after }
 import ./core/outline { Outline }
 import ./core/problem
@@ -91,6 +91,11 @@ pub fn attach<Id: Key + Copy + Owned>(
     }
   }
 
+  // No comment is printed on the wrong side of one of its owner's children.
+  claim if succeeds {
+    every placed in result.homes.all { is_among_children(nodes, placed) }
+  }
+
   claim if succeeds {
     every placed in result.homes.all { not placed.is_orphan }
   }
@@ -102,16 +107,12 @@ pub fn attach<Id: Key + Copy + Owned>(
   chosen = classify(sorted, tree.links, outline)
   all = List.filled_by(sorted.size, at => place(sorted[at], chosen[at], tree))
 
-  prove are_numbered(all, chosen, tree) and all.map(placed => placed.comment) == sorted
-  prove every at, placed in all {
-    if placed.comment.ends_line() {
-      trails_nearest_node(nodes, placed) or follows_own_code(file, nodes, placed)
-    }
-  } by {
-    line_by_ids(placed, chosen[at], tree, outline, file, nodes)
-  }
+  prove all.map(placed => placed.comment) == sorted
+  proof places_by_ids(all, chosen, tree, outline, file, nodes)
 
+  spec ungathered = all
   gathered = gather(all)
+  proof gathering_keeps_places(ungathered, gathered.all, file, nodes)
   prove gathered.all.map(placed => placed.comment) == sorted
   Attachment { homes: gathered, tree, outline, file: proof_only(file), nodes: proof_only(nodes) }
 }
@@ -203,9 +204,9 @@ pub fn Attachment.rehome<Id: Key + Copy + Owned, NewId: Key + Copy + Owned>(
   all = List.filled_by(chosen.size, at => place(@homes.all[at].comment, chosen[at], tree))
   proof moves_by_ids(self, old_homes, chosen, all, rewrite, tree, pairs, file, nodes, mapping)
 
-  spec moved = all
+  spec ungathered = all
   gathered = gather(all)
-  proof gathering_keeps_moves(self, moved, gathered.all, file, nodes, mapping)
+  proof gathering_keeps_moves(self, ungathered, gathered.all, file, nodes, mapping)
   gathered
 }
 

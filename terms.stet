@@ -153,6 +153,23 @@ pub spec fn follows_own_code<Id: Key + Copy + Owned>(
     }
 }
 
+// The comment is printed before just those of its owner's children that it came before, leaving
+// aside any of no width.
+pub spec fn is_among_children<Id: Key + Copy + Owned>(
+  nodes: [Node<Id>],
+  placed: Placed<Id>,
+) -> Bool {
+  every child in nodes {
+    is_printed_before = placed.side is :leading | :opening | :inside or any next in nodes {
+      placed.next_child == next.id and next.span.start <= child.span.start
+    }
+
+    if child.parent == placed.owner and child.span.has_width() {
+      is_printed_before == (placed.comment.span.start < child.span.start)
+    }
+  }
+}
+
 // The new node that an old one's comments go to, or none if it was deleted.
 pub spec fn Attachment.image<Id: Key + Copy + Owned, NewId: Key + Copy + Owned>(
   self,

@@ -33,6 +33,10 @@ pub fn classify(comments: [Comment], links: [Link], outline: Outline) -> List<Ho
     }
   }
 
+  claim if succeeds {
+    every at, home in result { passes_no_child(home, comments[at], outline) }
+  }
+
   gaps = comments.map(comment => outline.gap_around(comment.span))
   var looks_back = List<Bool>()
   runs = gaps.chunks_by(gap => gap.index)
@@ -40,9 +44,13 @@ pub fn classify(comments: [Comment], links: [Link], outline: Outline) -> List<Ho
     invariant looks_back.size <= gaps.size
       and runs[done..] == gaps[looks_back.size..].chunks_by(gap => gap.index)
 
+    invariant every at, each in looks_back { has_a_side(gaps[at], each) }
+
     prove same_gap == gaps[looks_back.size..looks_back.size + same_gap.size]
     run = comments[looks_back.size..looks_back.size + same_gap.size]
     split = split_point(run, same_gap[0])
+    prove every gap in same_gap { gap.index == same_gap[0].index }
+    prove every at, gap in same_gap { has_a_side(gap, at < split) }
     for at in 0..run.size { looks_back.push(at < split) }
   }
 
@@ -70,10 +78,34 @@ pub spec fn is_with_its_line(home: Home, comment: Comment, outline: Outline) -> 
   }
 }
 
+// It's printed before just those of its owner's children with width that it came before.
+pub spec fn passes_no_child(home: Home, comment: Comment, outline: Outline) -> Bool {
+  every child in 1..outline.parents.size {
+    start = outline.spans[child - 1].start
+    is_before = home.side is :leading | :opening | :inside
+      or (home.next_child is some(next)
+        and file < next <= outline.spans.size
+        and outline.spans[next - 1].start <= start)
+    if outline.is_child(child, home.node) { is_before == (comment.span.start < start) }
+  }
+}
+
+// Within a node, a comment that has one neighbor looks toward it.
+spec fn has_a_side(gap: Gap, looks_back: Bool) -> Bool {
+  gap.around == file
+    or if looks_back {
+      gap.previous is not none
+    } else {
+      gap.previous is none or gap.next is not none
+    }
+}
+
 fn home_of(comment: Comment, gap: Gap, looks_back: Bool, links: [Link], outline: Outline) -> Home {
   proved require outline.parents == links.map(link => link.parent) and parents_have_children(links)
   proved require comment.span.has_width() and outline.is_gap_of(gap, comment.span)
+  proved require has_a_side(gap, looks_back)
   claim result.fits(links) and not result.is_orphan
+  claim passes_no_child(result, comment, outline)
   claim if comment.ends_line() { is_with_its_line(result, comment, outline) }
   claim if result.next_child is some(child) {
     outline.is_next_child(child, result.node, comment.span.start)
@@ -116,6 +148,7 @@ fn home_of(comment: Comment, gap: Gap, looks_back: Bool, links: [Link], outline:
 // Returns how many of a gap's comments go with what's before them. The rest go with what's after.
 fn split_point(run: [Comment], gap: Gap) -> Int {
   proved require run.size > 0
+  claim every at in 0..run.size { has_a_side(gap, at < result) }
 
   if gap.around != file {
     if gap.previous is none { return 0 }

@@ -117,6 +117,14 @@ pub spec fn Outline.is_gap_of(self, gap: Gap, comment: Span) -> Bool {
     }
 }
 
+// The index says which node a gap is in, and on which sides it has a neighbor.
+pub spec fn Outline.is_gap_at_its_index(self, gap: Gap) -> Bool {
+  gap.index <= @edges.size
+    and gap.around == innermost_at(@edges, gap.index, @parents)
+    and (gap.previous is none) == (gap.index == 0 or @edges[gap.index - 1].is_start)
+    and (gap.next is none) == (gap.index == @edges.size or not @edges[gap.index].is_start)
+}
+
 // `spans` has an item for each node but the file.
 pub fn Outline.new(links: [Link], take spans: List<Span>) -> Outline fails Problem {
   require links.size == spans.size + 1
@@ -310,6 +318,7 @@ pub fn Outline.child_after(self, gap: Gap, start: Position) -> Size? {
 // Finds the gap that holds a comment.
 pub fn Outline.gap_around(self, comment: Span) -> Gap fails Problem {
   claim fails == any span in @spans { span.cuts(comment) }
+  claim if succeeds { @is_gap_at_its_index(result) }
   claim if succeeds and comment.has_width() { @is_gap_of(result, comment) }
 
   index = @edges_before(comment.start)

@@ -81,6 +81,75 @@ spec fn outlines<Id: Key + Copy + Owned>(
     and outline.parents == tree.links.map(link => link.parent)
 }
 
+// The rules that `attach` claims of each comment.
+spec fn are_placed<Id: Key + Copy + Owned>(all: [Placed<Id>], file: Id, nodes: [Node<Id>]) -> Bool {
+  follows_source_order(nodes, all) and every placed in all {
+    is_printed(file, nodes.map(without_span), placed)
+      and is_among_children(nodes, placed)
+      and if placed.comment.ends_line() {
+        trails_nearest_node(nodes, placed) or follows_own_code(file, nodes, placed)
+      }
+  }
+}
+
+// What `classify` claims of the numbers is true of the ids.
+proof fn places_by_ids<Id: Key + Copy + Owned>(
+  all: [Placed<Id>],
+  chosen: [Home],
+  tree: Tree<Id>,
+  outline: Outline,
+  file: Id,
+  nodes: [Node<Id>],
+) {
+  require describes(tree, file, nodes.map(without_span)), outlines(outline, tree, nodes)
+  require are_numbered(all, chosen, tree), is_in_source_order(all.map(placed => placed.comment))
+  require every at, home in chosen {
+    comment = all[at].comment
+    home.fits(tree.links)
+      and passes_no_child(home, comment, outline)
+      and (if comment.ends_line() { is_with_its_line(home, comment, outline) })
+      and if home.next_child is some(child) {
+        outline.is_next_child(child, home.node, comment.span.start)
+      }
+  }
+
+  claim are_placed(all, file, nodes)
+
+  printed_places_fit(all, chosen, tree, file, nodes.map(without_span))
+  prove every at, node in nodes {
+    node.id == tree.ids[at + 1]
+      and node.span == outline.spans[at]
+      and node.parent == tree.ids[outline.parents[at + 1]]
+  }
+
+  prove follows_source_order(nodes, all)
+  prove every placed in all { is_among_children(nodes, placed) }
+  prove every at, placed in all {
+    if placed.comment.ends_line() {
+      trails_nearest_node(nodes, placed) or follows_own_code(file, nodes, placed)
+    }
+  } by {
+    line_by_ids(placed, chosen[at], tree, outline, file, nodes)
+  }
+}
+
+// The rules still hold once each owner's sides have been put in order.
+proof fn gathering_keeps_places<Id: Key + Copy + Owned>(
+  all: [Placed<Id>],
+  gathered: [Placed<Id>],
+  file: Id,
+  nodes: [Node<Id>],
+) {
+  require are_placed(all, file, nodes),
+    only_moved_on(all, gathered),
+    is_in_source_order(all.map(placed => placed.comment))
+  claim are_placed(gathered, file, nodes)
+
+  prove every placed in all { placed.next_child is none or placed.side == :between }
+  prove follows_source_order(nodes, gathered)
+  prove every placed in gathered { is_among_children(nodes, placed) }
+}
+
 proof fn line_by_ids<Id: Key + Copy + Owned>(
   placed: Placed<Id>,
   home: Home,
