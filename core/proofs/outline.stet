@@ -1,6 +1,98 @@
-// Why a walk along the sorted edges always knows which node it's in.
+// What an Outline holds, and why a walk along the sorted edges always knows which node it's in.
 
 part of outline
+
+// No node ends before it starts, or reaches outside its parent.
+pub spec fn is_nested(parents: [Size], spans: [Span]) -> Bool {
+  parents.size == spans.size + 1 and every node in 1..parents.size {
+    parents[node] < node
+      and spans[node - 1].start <= spans[node - 1].end
+      and (parents[node] == file or spans[parents[node] - 1].covers(spans[node - 1]))
+  }
+}
+
+// No two siblings with width overlap.
+pub spec fn are_apart(parents: [Size], spans: [Span]) -> Bool {
+  parents.size == spans.size + 1 and every a in 1..parents.size {
+    every b in 1..parents.size {
+      if a != b
+          and parents[a] == parents[b]
+          and spans[a - 1].has_width()
+          and spans[b - 1].has_width() {
+        spans[a - 1].is_apart_from(spans[b - 1])
+      }
+    }
+  }
+}
+
+// The edge's subject starts or ends there too.
+spec fn is_subjects_edge(edge: Edge, spans: [Span]) -> Bool {
+  is_edge(Edge { ..edge, node: edge.subject }, spans)
+}
+
+// Whether the node is one with width, and a child of the other.
+pub spec fn Outline.is_child(self, node: Int, parent: Int) -> Bool {
+  1 <= node <= @spans.size and @spans[node - 1].has_width() and @parents[node] == parent
+}
+
+// Of the parent's children that start after the position, with width or not, it's the first.
+pub spec fn Outline.is_next_child(self, child: Int, parent: Int, position: Position) -> Bool {
+  if not (1 <= child <= @spans.size and @parents[child] == parent) { return false }
+  span = @spans[child - 1]
+  position < span.start and every other in 1..@parents.size {
+    if @parents[other] == parent and position < @spans[other - 1].start {
+      (span.start, span.end, child) <= (@spans[other - 1].start, @spans[other - 1].end, other)
+    }
+  }
+}
+
+// Whether the node starts or ends here, and none of its children does.
+pub spec fn Outline.has_code_at(self, node: Int, position: Position) -> Bool {
+  1 <= node <= @spans.size
+    and @spans[node - 1].has_edge_at(position)
+    and every child in 1..@parents.size {
+      not (@parents[child] == node and @spans[child - 1].has_edge_at(position))
+    }
+}
+
+// Whether no node with width starts or ends between an end and a later position.
+pub spec fn Outline.is_clear(self, end: Position, position: Position) -> Bool {
+  end <= position and every span in @spans { not span.comes_between(end, position) }
+}
+
+// The gap's node holds the comment. Each of its children with width is on one side of the comment,
+// and no nearer than the gap's edge on that side.
+pub spec fn Outline.is_gap_of(self, gap: Gap, comment: Span) -> Bool {
+  (gap.around == file or (gap.around <= @spans.size and @spans[gap.around - 1].covers(comment)))
+    and (if gap.previous is some(edge) {
+      not edge.is_start
+        and is_edge(edge, @spans)
+        and is_subjects_edge(edge, @spans)
+        and @is_child(edge.node, gap.around)
+        and @is_clear(edge.position, comment.start)
+    })
+    and (if gap.next is some(edge) {
+      edge.is_start
+        and is_edge(edge, @spans)
+        and is_subjects_edge(edge, @spans)
+        and @is_child(edge.node, gap.around)
+        and comment.end <= edge.position
+    })
+    and every child in 1..@parents.size {
+      if @is_child(child, gap.around) {
+        (gap.previous is some(before) and @spans[child - 1].end <= before.position)
+          or (gap.next is some(after) and after.position <= @spans[child - 1].start)
+      }
+    }
+}
+
+// The index says which node a gap is in, and on which sides it has a neighbor.
+pub spec fn Outline.is_gap_at_its_index(self, gap: Gap) -> Bool {
+  gap.index <= @edges.size
+    and gap.around == innermost_at(@edges, gap.index, @parents)
+    and (gap.previous is none) == (gap.index == 0 or @edges[gap.index - 1].is_start)
+    and (gap.next is none) == (gap.index == @edges.size or not @edges[gap.index].is_start)
+}
 
 // These are just the starts and ends of the nodes that have width.
 spec fn are_edges(edges: [Edge], spans: [Span]) -> Bool {
@@ -12,7 +104,7 @@ spec fn are_edges(edges: [Edge], spans: [Span]) -> Bool {
   }
 }
 
-pub spec fn is_edge(edge: Edge, spans: [Span]) -> Bool {
+spec fn is_edge(edge: Edge, spans: [Span]) -> Bool {
   1 <= edge.node <= spans.size
     and spans[edge.node - 1].has_width()
     and edge.position
