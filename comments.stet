@@ -53,6 +53,7 @@ pub fn attach<Id: Key + Copy + Owned>(
   comments: [Comment],
 ) -> Attachment<Id> fails Problem {
   claim never panics
+  claim terminates
 
   // Input is accepted if it makes sense, and only then.
   claim succeeds
@@ -130,6 +131,7 @@ pub fn Attachment.rehome<Id: Key + Copy + Owned, NewId: Key + Copy + Owned>(
   mapping: [(Id, NewId)],
 ) -> Homes<NewId> fails Problem {
   claim never panics
+  claim terminates
 
   // It's refused only if the nodes aren't a tree, or a pair names a node that isn't in its tree.
   claim succeeds
@@ -211,6 +213,11 @@ pub fn Attachment.rehome<Id: Key + Copy + Owned, NewId: Key + Copy + Owned>(
 }
 
 fn without_span<Id: Key + Copy + Owned>(node: Node<Id>) -> NewNode<Id> {
+  // Other claims call this, so a slip here would change them too.
+  claim result.id == node.id
+    and result.parent == node.parent
+    and result.is_container == node.is_container
+
   NewNode { id: node.id, parent: node.parent, is_container: node.is_container }
 }
 

@@ -16,7 +16,12 @@ pub spec fn Position.is_on_line_before(self, other: Position) -> Bool {
 // The end is the first position that's left out.
 pub data Span { start: Position, end: Position }
 
-pub fn Span.covers(self, other: Span) -> Bool { @start <= other.start and other.end <= @end }
+pub fn Span.covers(self, other: Span) -> Bool {
+  // Other claims call this, so a slip here would change them too.
+  claim result == not (other.start < @start or @end < other.end)
+
+  @start <= other.start and other.end <= @end
+}
 
 pub spec fn Span.has_width(self) -> Bool { @start < @end }
 

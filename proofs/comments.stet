@@ -258,6 +258,38 @@ proof fn descends_by_ids<Id: Key + Copy + Owned>(
   }
 }
 
+proof fn code_left_by_numbers<Id: Key + Copy + Owned, NewId: Key + Copy + Owned>(
+  attached: Attachment<Id>,
+  position: Position,
+  images: [Size?],
+  mapping: [(Id, NewId)],
+) {
+  spec outline = attached.outline
+
+  require attached.is_code_left_at(mapping, position)
+  require every index, node in attached.nodes {
+    is_left(index + 1, images) == any pair in mapping { pair.0 == node.id }
+  }
+
+  claim any node in 1..outline.parents.size {
+    is_left(node, images) and outline.has_code_at(node, position)
+  }
+
+  prove every index, node in attached.nodes {
+    node.span == outline.spans[index]
+      and node.id == attached.tree.ids[index + 1]
+      and node.parent == attached.tree.ids[outline.parents[index + 1]]
+  }
+
+  prove every index, node in attached.nodes {
+    if node.span.has_edge_at(position) and every child in attached.nodes {
+      not (child.parent == node.id and child.span.has_edge_at(position))
+    } {
+      outline.has_code_at(index + 1, position)
+    }
+  }
+}
+
 proof fn on_line_by_ids<Id: Key + Copy + Owned, NewId: Key + Copy + Owned>(
   attached: Attachment<Id>,
   at: Int,
@@ -292,6 +324,8 @@ proof fn on_line_by_ids<Id: Key + Copy + Owned, NewId: Key + Copy + Owned>(
         is_left(node, rewrite.images) and outline.has_code_at(node, position)
       }
     }
+  } by {
+    code_left_by_numbers(attached, position, rewrite.images, mapping)
   }
 
   prove is_container(file, nodes, all[at].owner) == tree.links[home.node].is_container
