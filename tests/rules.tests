@@ -1,5 +1,5 @@
 // The rules of NOTES.md, tried on random trees and rewrites.
-import comments { Comment, Homes, NewNode, Node, Position, Span, attach }
+import comments { Comment, Homes, NewNode, Node, Placed, Position, Span, attach }
 import random
 import ./draw { draw_attached, draw_rewrite }
 import ./print { print }
@@ -62,6 +62,23 @@ test "a comment that ends a line stays with code from that line, while any is le
       } else {
         expect after.side != :leading
         expect on_line.any(node => rewrite.image(node.id) == after.owner)
+      }
+    }
+  }
+}
+
+// The claims let an earlier comment of the new owner push it on, which should take a merge.
+test "a leading comment still leads, unless its node is merged with another" (seed: u32) {
+  var rng = random.new(seed)
+  for _ in 0..10 {
+    (sketch, attached) = draw_attached(edit rng)
+    rewrite = draw_rewrite(sketch, edit rng)
+    homes = attached.rehome("file", rewrite.nodes, rewrite.mapping)
+    ids = sketch.nodes.map(node => node.id) + ["file"]
+    for at, before in attached.homes.all {
+      image = rewrite.image(before.owner) else continue
+      if before.side == :leading and ids.count(id => rewrite.image(id) == image) == 1 {
+        expect homes.all[at] == Placed<Text> { ..before, owner: image }
       }
     }
   }
