@@ -108,7 +108,6 @@ pub fn attach<Id: Key + Copy + Owned>(
   chosen = classify(sorted, tree.links, outline)
   all = List.filled_by(sorted.size, at => place(sorted[at], chosen[at], tree))
 
-  prove all.map(placed => placed.comment) == sorted
   proof places_by_ids(all, chosen, tree, outline, file, nodes)
 
   spec ungathered = all

@@ -203,6 +203,8 @@ pub spec fn Attachment.has_keyword_comment_after<Id: Key + Copy + Owned, NewId: 
   }
 }
 
+// If the comment's node wasn't deleted, it's with that node's image, on the side that matches its
+// old one. This leaves a comment between two children to `stays_between`.
 pub spec fn Attachment.keeps_side<Id: Key + Copy + Owned, NewId: Key + Copy + Owned>(
   self,
   at: Int,
@@ -260,6 +262,8 @@ pub spec fn Attachment.child_in_place<Id: Key + Copy + Owned, NewId: Key + Copy 
   nodes.find_where(node => node.id == mapping[first].1)
 }
 
+// If the comment was between two children of a node that wasn't deleted, it's before the second one
+// still. It's an orphan just when that child has left, or is ahead of an earlier comment's.
 pub spec fn Attachment.stays_between<Id: Key + Copy + Owned, NewId: Key + Copy + Owned>(
   self,
   at: Int,
@@ -303,6 +307,8 @@ pub spec fn Attachment.is_code_left_at<Id: Key + Copy + Owned, NewId: Key + Copy
   }
 }
 
+// If the comment's node was deleted and it ends a line, it trails the nearest end that's left of
+// that line, or is within the node of the nearest start. Otherwise it's an orphan.
 pub spec fn Attachment.stays_on_line<Id: Key + Copy + Owned, NewId: Key + Copy + Owned>(
   self,
   at: Int,

@@ -79,9 +79,6 @@ fn edges_of(parents: [Size], spans: [Span]) -> List<Edge> fails Problem {
 
   var edges = List<Edge>()
   for node in 1..parents.size {
-    invariant is_nested(parents[..node], spans[..node - 1])
-    invariant are_edges(edges, spans[..node - 1]) and are_distinct(edges)
-
     span = spans[list_index(node)]
     if span.end < span.start { fail :backward_span(list_index(node)) }
 
@@ -119,8 +116,8 @@ fn refuse_overlaps(edges: [Edge], parents: [Size], spans: ProofOnly<List<Span>>)
   var innermost: Size = file
   for at, edge in edges {
     invariant innermost == innermost_at(edges, at, parents)
-    invariant is_walk(edges[..at], parents)
-    invariant every count in 0..=at { is_open_path(edges, count, parents, spans) }
+
+    // A node only starts when its parent is innermost, so no sibling of it is still open.
     invariant are_apart_so_far(edges, at, parents, spans)
 
     proof next_edge(edges, at, parents, spans)
@@ -147,8 +144,6 @@ fn find_subjects(edit edges: List<Edge>, links: [Link], spans: [Span]) {
 
   var starts_with_child = List.filled(links.size, false), is_bare = List.filled(links.size, false)
   for at in 1..edges.size {
-    invariant only_subjects_differ(old edges, edges) and only_shared_ends_are_left(edges)
-    invariant every edge in edges { is_subjects_edge(edge, spans) }
     invariant share_their_starts(old edges, starts_with_child)
       and share_their_starts(old edges, is_bare)
 
@@ -168,9 +163,6 @@ fn find_subjects(edit edges: List<Edge>, links: [Link], spans: [Span]) {
   }
 
   for at in reverse 0..edges.size {
-    invariant only_subjects_differ(old edges, edges) and only_shared_ends_are_left(edges)
-    invariant every edge in edges { is_subjects_edge(edge, spans) }
-
     if edges[at].is_start and is_bare[edges[at].node] { edges[at].subject = edges[at + 1].subject }
   }
 }

@@ -256,7 +256,6 @@ fn Rewrite.rest_of_line(self, comment: Comment) -> Home? {
   edge = try @code_before[@outline.edges_before(comment.span.start)]
   if edge.position.line != comment.span.start.line { return none }
   prove @has_no_code_between(edge.position, comment.span.start)
-  prove @side_on_line(edge.node, edge.is_start, comment.span.start) is not none
   @settle(@image(edge.node), if edge.is_start { :opening } else { :trailing })
 }
 

@@ -35,6 +35,7 @@ spec fn are_first_images<Id: Key + Copy + Owned, NewId: Key + Copy + Owned>(
   }
 }
 
+// The home is the same place, with numbers for the ids.
 spec fn is_numbered<Id: Key + Copy + Owned>(
   placed: Placed<Id>,
   home: Home,
@@ -115,7 +116,6 @@ proof fn places_by_ids<Id: Key + Copy + Owned>(
 
   claim are_placed(all, file, nodes)
 
-  printed_places_fit(all, chosen, tree, file, nodes.map(without_span))
   prove every at, node in nodes {
     node.id == tree.ids[at + 1]
       and node.span == outline.spans[at]
@@ -123,7 +123,6 @@ proof fn places_by_ids<Id: Key + Copy + Owned>(
   }
 
   prove follows_source_order(nodes, all)
-  prove every placed in all { is_among_children(nodes, placed) }
   prove every at, placed in all {
     if placed.comment.ends_line() {
       trails_nearest_node(nodes, placed) or follows_own_code(file, nodes, placed)
@@ -144,10 +143,6 @@ proof fn gathering_keeps_places<Id: Key + Copy + Owned>(
     only_moved_on(all, gathered),
     is_in_source_order(all.map(placed => placed.comment))
   claim are_placed(gathered, file, nodes)
-
-  prove every placed in all { placed.next_child is none or placed.side == :between }
-  prove follows_source_order(nodes, gathered)
-  prove every placed in gathered { is_among_children(nodes, placed) }
 }
 
 proof fn line_by_ids<Id: Key + Copy + Owned>(
@@ -165,11 +160,6 @@ proof fn line_by_ids<Id: Key + Copy + Owned>(
   if home.node > 0 {
     prove nodes[home.node - 1].id == placed.owner
       and nodes[home.node - 1].span == outline.spans[home.node - 1]
-  }
-
-  prove every at, child in nodes {
-    child.span == outline.spans[at]
-      and (child.parent == placed.owner) == (outline.parents[at + 1] == home.node)
   }
 }
 
@@ -388,7 +378,6 @@ proof fn moves_by_ids<Id: Key + Copy + Owned, NewId: Key + Copy + Owned>(
   claim attached.are_moved(all, file, nodes, mapping)
 
   printed_places_fit(all, chosen, tree, file, nodes)
-  prove follows_list_order(nodes, all)
   prove every node, id in attached.tree.ids {
     is_container(attached.file, attached.nodes.map(without_span), id)
       == attached.tree.links[node].is_container
@@ -450,7 +439,10 @@ proof fn gathering_keeps_moves<Id: Key + Copy + Owned, NewId: Key + Copy + Owned
 
   claim attached.are_moved(gathered, file, nodes, mapping)
 
+  // A comment that moves on takes an earlier one's next child, so it crosses no other.
   gathering_keeps_list_order(all, gathered, nodes)
+
+  // Each rule allows for a comment that's pushed on, and that's all that gathering does.
   prove every at in 0..all.size {
     gathered[at] == all[at] or is_pushed_on(gathered, at, all[at].side)
   } by {
@@ -532,7 +524,6 @@ proof fn between_by_ids<Id: Key + Copy + Owned, NewId: Key + Copy + Owned>(
 
   claim attached.stays_between(at, file, nodes, mapping, all)
 
-  unfold attached.stays_between(at, file, nodes, mapping, all)
   if rewrite.child_in_place(old_homes[at].1) is some(child) {
     prove attached.image(file, mapping, before[at].owner) == nodes[child - 1].parent
     prove every earlier in 0..at {

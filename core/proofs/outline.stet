@@ -250,7 +250,6 @@ proof fn next_edge(edges: [Edge], at: Int, parents: [Size], spans: [Span]) {
   claim if expected == innermost { are_apart_so_far(edges, at + 1, parents, spans) }
 
   changes_one_node(edges, at, spans)
-  prove expected == file or is_open(edges, at, expected, spans)
   if expected != innermost {
     has_open_child(edges, at, expected, innermost, parents, spans)
   }
