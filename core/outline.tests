@@ -1,12 +1,14 @@
+import ./tree { Tree }
+
 fn columns(start: Size, end: Size) -> Span {
   Span { start: Position { line: 1, column: start }, end: Position { line: 1, column: end } }
 }
 
 // Each node is its parent's number, and the columns where it starts and ends.
 fn outline_of(nodes: [(Size, Size, Size)]) -> Outline {
-  var links: List<Link> = [Link { parent: file, is_container: true }]
-  for (parent, _, _) in nodes { links.push(Link { parent, is_container: false }) }
-  Outline(links, nodes.map(((_, start, end)) => columns(start, end)))
+  var shape = Tree<Int>.new(file)
+  for at, (parent, _, _) in nodes { shape.add(at + 1, parent, false) }
+  Outline(shape.links, nodes.map(((_, start, end)) => columns(start, end)))
 }
 
 fn Outline.neighbors(self, start: Size, end: Size) -> (Size, Size?, Size?) {
