@@ -34,3 +34,11 @@ test "a comment that ended a line starts one once it's an orphan" {
   kept = placed("a", 1, :trailing)
   expect not kept.starts_line() and Placed { ..kept, is_orphan: true }.starts_line()
 }
+
+test "any other comment starts a line just if it did before" {
+  (has_code_before, has_code_after) = each((false, false), (false, true), (true, true))
+  var other = Placed { ..placed("a", 1, :leading), is_orphan: each(false, true) }
+  other.comment.has_code_before = has_code_before
+  other.comment.has_code_after = has_code_after
+  expect other.starts_line() == not has_code_before
+}

@@ -46,6 +46,11 @@ test "another comment isn't code, and doesn't hide any" {
   expect code_around("<a> <b> x") == [(false, true), (false, true)]
 }
 
+test "a comment stands alone only with no code on either side" {
+  found = Source("<a>\nx <b>\n<c> x\nx <d> x").comments([(0, 3), (6, 9), (10, 13), (18, 21)])
+  expect found.map(comment => comment.stands_alone()) == [true, false, false, false]
+}
+
 test "a byte order mark isn't code" { expect code_around("\u{feff}<a>") == [(false, false)] }
 
 test "a line comment's line break is left out" {

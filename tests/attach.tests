@@ -1,5 +1,5 @@
 import comments { Position, attach }
-import ./sketch { describe, parse }
+import ./sketch { Sketch, describe, parse }
 
 fn homes(sketch: Str) -> Text { describe(parse(sketch).attached().homes) }
 
@@ -104,9 +104,24 @@ test "comments that have no one order are refused" {
   expect attach<Text>("file", sketch.nodes, [comment]) fails :empty_comment(_)
 }
 
+fn refusal(sketch: Sketch) -> Text {
+  describe(sketch.attached().homes) catch e { "{e}" }
+}
+
+test "a refusal says which comment is at fault" {
+  var sketch = parse("a /x/ /y/ b")
+  sketch.comments[1].span.end.column = 12
+  expect refusal(sketch) == "the comment at 1:7 crosses an edge of nodes[1]"
+
+  sketch.comments[1].span.start.column = 5
+  expect refusal(sketch) == "the comment at 1:5 starts inside another"
+
+  sketch.comments[0].span.end.column = 2
+  expect refusal(sketch) == "the comment at 1:3 doesn't end after it starts"
+}
+
 test "a refusal says which nodes are at fault" {
   var sketch = parse("a b")
   sketch.nodes[1].span = sketch.nodes[0].span
-  message = describe(sketch.attached().homes) catch e { "{e}" }
-  expect message == "nodes[0] and nodes[1] overlap, but neither descends from the other"
+  expect refusal(sketch) == "nodes[0] and nodes[1] overlap, but neither descends from the other"
 }

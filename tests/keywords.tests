@@ -81,11 +81,11 @@ test "a body of no width parts two keywords like any other" {
 }
 
 test "it comes before the same child, in whatever order the siblings are listed" {
-  var sketch = parse("try<,a\n, #x\nempty\{}\n, #y\nb\n, #z\nc>")
+  var sketch = parse("try<,a\n, #x\nempty\{}\n, #y\nb\{}\n, #z\nc\n, #w\nd>")
   in_source_order = sketch.new_nodes()
   sketch.nodes[1..].reverse()
   expect show(print(sketch.attached().homes, in_source_order))
-    == "try( a , #x empty , #y b , #z c )"
+    == "try( a , #x empty , #y b , #z c , #w d )"
 }
 
 test "a last child of no width doesn't take the comment from a body's last statement" {
