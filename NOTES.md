@@ -1,6 +1,11 @@
 # Notes
 
 ## Open questions about the spec
+- **Should a comment stay on the first line of a node that isn't a container, when its own node is
+  deleted?** In `if old: # why`, with `old` deleted, what's left of the line is the `if`. The
+  comment trails that, so it's printed after the body, unless a later comment stays at a keyword.
+  The node's `opening` would keep it on its line, but the ticket that added keywords' comments said
+  that no others should move.
 - **What if a rewrite deletes or moves the child beside a keyword that has a comment?** A keyword
   between two children is taken to have gone with the second, so its comment is an orphan. One
   before the first child or after the last is taken to be there as long as its node is.
@@ -24,7 +29,8 @@
    be left as an orphan within it.
 5. No comment is given to a place that won't be printed: a node that isn't in the tree, or the
    inside of a node that has no room for one.
-6. A tree, a comment or a mapping that makes no sense is refused, and never guessed at.
+6. A tree, a comment or a mapping that makes no sense is refused, and never guessed at. Any other
+   is accepted.
 7. Printed without a rewrite, a comment that ends a line never passes a child of the node that it's
    in, forward or backward. A child of no width is no code, and has its own rule below.
 
@@ -44,6 +50,7 @@
   A comment after a keyword stays on the same side of one, unless that node is before it on its
   line, or an earlier comment trails the same owner. Siblings of no width that are at the same place
   are taken to be in the order that they're listed.
+- A node of no width may lie inside a sibling or a comment, and isn't refused.
 - A comment after the last keyword or comma of the file trails the file if a footer comes before it.
 - When a container is filled or emptied, its comments move between `inside` and `opening`. If it's
   replaced by a node that isn't a container, those comments trail that node.

@@ -81,25 +81,48 @@ after the last stays at that end of its node, whichever children are there now.
 
 ## What's proved
 
-For any input that's accepted, with Int ids:
+These hold for every input with Int ids. The claims are in comments.stet and proved.stet, and
+terms.stet defines their words. They take each comment's span and flags as given.
 
-- Every comment comes out exactly once, unchanged, whatever was copied or deleted. Its owner is in
-  the tree and has that side, and `at` finds it there and nowhere else. One that's `:between` comes
-  before one of its owner's children, and `before_child` finds it there and nowhere else.
-- Comments that share an owner keep their original order, even across its sides. That two
-  `:between` comments come before children that are in that order is only tested.
-- If a comment's node is in the mapping, the comment goes to the new node of its first pair, unless
-  it was `:between` and is now an orphan. When that happens is only tested.
-- `attach` never makes a comment that ends a line a leading one, or gives it to a node that starts
-  after it. Nor does `rehome` make it a leading one, if its node is in the mapping and it isn't an
-  orphan.
+- **Valid input is accepted, and nothing else.** For `attach`, each node has its own id and is
+  listed after its parent, no span is backward or outside its parent's, no siblings or comments
+  overlap, and no comment is empty or crosses a node's edge. A node of no width overlaps nothing.
+  For `rehome`, the same goes for ids and parents, and each pair names a node of each tree. Neither
+  call panics or runs forever.
+- **Every comment comes out exactly once,** unchanged, whatever was copied or deleted. Its owner is
+  in the tree and has that side, and `at` finds it there and nowhere else. One that's `:between`
+  comes before one of its owner's children, and `before_child` finds it there and nowhere else.
+- **Comments that share an owner keep their original order,** across its sides and between its
+  children, before and after a rewrite.
+- **A comment that ends a line stays with the code before it.** `attach` has it trail a node that
+  ends on that line, with no other node nearer. If there's none, it goes to the innermost node
+  around it, and doesn't lead. Which of several nodes that end together gets it is only tested.
+- **If its owner is deleted,** it goes with the nearest node that's left of that line. It's an
+  orphan only if no such node is left, and only then does it start a line. A node may be passed over
+  at an edge that it shares with a child, and when that happens is only tested. Any other comment of
+  a deleted node is an orphan.
+- **`attach` puts no comment on the wrong side of a child of its owner,** if that child has width.
+- **A comment goes where its node went,** to the new node of its first pair. A leading comment still
+  leads, a trailing one still trails, and one within the node takes the side that NOTES.md gives.
+  It only leaves that side for the sake of order: it may join an earlier comment of its new owner
+  on a later side, and it may stop trailing if a later one stood among that owner's children.
+- **One between two children stays before the second,** if its node wasn't deleted, unless it joins
+  an earlier comment in that way. It's an orphan just when that child has left the node, or is now
+  ahead of a child that an earlier comment stayed before. Even then, its owner is that node or one
+  below it.
+- **A rewrite that changes nothing moves no comment,** if it lists siblings in source order.
 
 ## What's only tested
 
-That a comment which ends a line gets code from that very line and is never printed past a child of
-the node that it's in, the rest of "Where a comment goes", which input is accepted, other types of
-id, and `Source`. Random trees and rewrites are printed, and checked against the rules and against a
-slow, plain version. Most indexes are checked at run time.
+- Which neighbor gets a comment that doesn't end a line (rules 3 and 4 above), and which side a
+  comment takes beside a child of no width.
+- Which neighbor gets an orphan, and that it takes a merge to keep a leading comment from leading.
+- Which `Problem` a refusal gives, ids of other types, and the demo.
+- `Source`, which works out the spans and the flags. Its indexes are checked at run time.
+
+Random trees and rewrites are printed, and checked against the rules and against a slow, plain
+version. Their siblings are listed in any order, their lines end with LF or CR LF, and their text
+isn't all ASCII. `Source` has a plain version too.
 
 Time grows as n log n, and nothing recurses. 300,000 nodes with as many comments, flat or nested,
 are attached and rehomed in under half a second.

@@ -163,7 +163,7 @@ pub fn Attachment.rehome<Id: Key + Copy + Owned, NewId: Key + Copy + Owned>(
     }
   }
 
-  // It's on the same side too, if the node still has that side, so a leading comment still leads.
+  // A leading comment still leads, and any other takes the side that matches its old one.
   // Only the order of the new owner's comments can move it from there.
   claim if succeeds {
     every at in 0..@homes.all.size { @keeps_side(at, file, nodes, mapping, result.all) }

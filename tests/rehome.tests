@@ -65,6 +65,10 @@ test "a comment that ends a line stays with whatever is left of that line" {
   expect homes("sum<a b> c #x", "sum<a b>") == "x trailing sum"
 }
 
+test "if only the start of a node that isn't a container is left of the line, it trails that" {
+  expect homes("if(old, #x\nb)", "if(b)") == "x trailing if"
+}
+
 test "a node that only shares an edge with deleted code isn't left on that line" {
   expect homes("body\{a #x\nb}", "body[] b") == "x inside body?"
   expect homes("def<f\nbody\{a\nb}> #x", "def<body[]> a") == "x inside body?"
