@@ -1,4 +1,5 @@
 import comments { NewNode }
+import ./print { print, show }
 import ./sketch { describe, parse }
 
 fn homes(before: Str, after: Str, moves: [(Str, Str)] = []) -> Text {
@@ -65,8 +66,50 @@ test "a comment that ends a line stays with whatever is left of that line" {
   expect homes("sum<a b> c #x", "sum<a b>") == "x trailing sum"
 }
 
-test "if only the start of a node that isn't a container is left of the line, it trails that" {
-  expect homes("if(old, #x\nb)", "if(b)") == "x trailing if"
+const class_parts = ",object, #noqa\nbody\{a\nb}"
+
+test "if only a node's start is left of the line, it's at that node's opening, container or not" {
+  (before, after) = each(
+    ("class<{class_parts}>", "class<body\{a b}>"),
+    ("class\{{class_parts}}", "class\{body\{a b}}"),
+  )
+
+  expect homes(before, after) == "noqa opening class"
+  expect show(print(parse(before).rewritten_as(parse(after), []), parse(after).new_nodes()))
+    == "class( #noqa body( a , b ) )"
+  expect homes("if(old, #x\nb)", "if(b)") == "x opening if"
+}
+
+test "at the opening, it comes before a child that's new" {
+  expect homes("if<,old, #why\nbody\{a\nb}> #last", "if<new body\{a b}>")
+    == "why opening if; last trailing b"
+}
+
+test "it only goes to the opening when no child is left before it on its line" {
+  source = "def<,p, q, #noqa\nbody\{a}>"
+  expect homes(source, "def<p body\{a}>") == "noqa trailing p"
+  expect homes(source, "def<body\{a}>") == "noqa opening def"
+}
+
+test "a node that has no children now has no opening for it" {
+  expect homes("return(x #why\n)", "return") == "why trailing return"
+  expect homes("list[x #why\n]", "list[]") == "why inside list"
+}
+
+test "an earlier comment doesn't drag it from the opening to the end" {
+  expect homes("return(/old/ x, #why\ny)", "return(z)") == "old opening return?; why opening return"
+  expect homes("a #x\nf[old #y\nb] #z", each("f(b)", "f[b]"), [("a", "f")])
+    == "x opening f; y opening f; z trailing f"
+}
+
+test "it's at the opening of the copy that's listed first" {
+  copies = "class<body\{a b}> class2<body2\{a2 b2}>"
+  moves: List<(Str, Str)> = [("class", "class2"), ("body", "body2"), ("a", "a2"), ("b", "b2")]
+  expect homes("class<{class_parts}>", copies, moves) == "noqa opening class2"
+}
+
+test "it's an orphan if the node around it starts on an earlier line" {
+  expect homes("def<,cached\n,q, #noqa\nbody\{a}>", "def<cached body\{a}>") == "noqa leading body?"
 }
 
 test "a node that only shares an edge with deleted code isn't left on that line" {
