@@ -190,6 +190,22 @@ pub fn Attachment.rehome<Id: Key + Copy + Owned, NewId: Key + Copy + Owned>(
     every at in 0..@homes.all.size { @stays_on_line(at, file, nodes, mapping, result.all) }
   }
 
+  // Unless it's marked as an orphan, it only lands behind a node's children if that node ended
+  // before it on its line. So it's never carried off to the end of a long statement.
+  claim if succeeds {
+    every at, placed in result.all {
+      if @image(file, mapping, @homes.all[at].owner) is none
+          and not placed.is_orphan
+          and placed.side == :trailing
+          and has_children(nodes, placed.owner) {
+        any node in @nodes {
+          @image(file, mapping, node.id) == placed.owner
+            and node.span.end.is_on_line_before(placed.comment.span.start)
+        }
+      }
+    }
+  }
+
   tree = tree_of(file, nodes)
   (images, pairs) = first_images(@tree, tree, mapping)
   rewrite = Rewrite(@outline, @tree.links, tree.links, images, pairs)

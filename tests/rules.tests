@@ -2,7 +2,8 @@
 import comments { Comment, Homes, NewNode, Node, Placed, Position, Span, attach }
 import random
 import ./draw { draw_attached, draw_rewrite }
-import ./print { print }
+import ./print { Piece, print }
+import ./sketch { Sketch }
 
 // Returns the comments as a printer would get them, owner by owner.
 fn printed(homes: Homes<Text>, nodes: [NewNode<Text>]) -> List<List<Comment>> {
@@ -62,6 +63,44 @@ test "a comment that ends a line stays with code from that line, while any is le
       } else {
         expect after.side != :leading
         expect on_line.any(node => rewrite.image(node.id) == after.owner)
+      }
+    }
+  }
+}
+
+// A node that's left with no code below it may have no room for a comment, so its end is let off.
+fn is_from_later_line(piece: Piece, kept: [Node<Text>], comment: Comment) -> Bool {
+  code = kept.filter(node => node.span.start < node.span.end)
+  line = comment.span.start.line
+  match piece {
+    :start(id) => code.any(node => node.id == id and node.span.start.line > line)
+    :end(id) => {
+      code.any(node => node.id == id and node.span.end.line > line)
+        and code.any(node => node.parent == id)
+    }
+    else => false
+  }
+}
+
+test "deleting nodes never puts a line's comment after code from a later line" (seed: u32) {
+  var rng = random.new(seed)
+  for _ in 0..10 {
+    (sketch, attached) = draw_attached(edit rng)
+    keep_rate = rng.float()
+    var kept = List<Node<Text>>()
+    for node in sketch.nodes {
+      has_parent = node.parent == "file" or kept.any(each => each.id == node.parent)
+      if has_parent and rng.chance(keep_rate) { kept.push(node) }
+    }
+
+    nodes = Sketch { ..sketch, nodes: kept }.new_nodes()
+    homes = attached.rehome("file", nodes, nodes.map(node => (node.id, node.id)))
+    expect_printed_once_in_order(homes, nodes, sketch.comments)
+
+    pieces = print(homes, nodes)
+    for at, piece in pieces {
+      if piece is :comment(placed) and placed.comment.ends_line() {
+        expect pieces[..at].filter(each => is_from_later_line(each, kept, placed.comment)) == []
       }
     }
   }
