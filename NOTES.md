@@ -1,11 +1,10 @@
 # Notes
 
 ## Open questions about the spec
-- **Should a comment stay on the first line of a node that isn't a container, when its own node is
-  deleted?** In `if old: # why`, with `old` deleted, what's left of the line is the `if`. The
-  comment trails that, so it's printed after the body, unless a later comment stays at a keyword.
-  The node's `opening` would keep it on its line, but the ticket that added keywords' comments said
-  that no others should move.
+- **Does a bracket or a keyword count as code from a later line, in rule 8?** It's taken not to,
+  since a tree doesn't show them. In `return (x  # why` / `)`, with `x` deleted, the comment trails
+  the `return`, as the ticket asks, so it's printed after the `)` if the printer keeps that. An
+  orphan that leads the next child likewise comes after that child's keyword.
 - **What if a rewrite deletes or moves the child beside a keyword that has a comment?** A keyword
   between two children is taken to have gone with the second, so its comment is an orphan. One
   before the first child or after the last is taken to be there as long as its node is.
@@ -33,6 +32,8 @@
    is accepted.
 7. Printed without a rewrite, a comment that ends a line never passes a child of the node that it's
    in, forward or backward. A child of no width is no code, and has its own rule below.
+8. If a rewrite only deletes nodes, each with all that's below it, a comment that ends a line is
+   never printed after code from a later line.
 
 ## Other rules
 - A line between two neighbors that holds no node's edge and no comment counts as blank, even if it

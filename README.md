@@ -73,6 +73,12 @@ was deleted, a comment that ended a line stays with the nearest node that's left
 other is marked `is_orphan`, and stays where the node stood: before the next neighbor that's still
 there, or else after the last, or else within the nearest ancestor.
 
+If the nearest code that's left of the line is a node's start, **the comment is at that node's
+opening,** container or not. So deleting `object` from `class A(object):  # noqa` leaves
+`class A:  # noqa`. An earlier comment that would trail that node goes to its opening too, to keep
+their order. If the node has no children now, the comment stands inside it, or trails it if it isn't
+a container.
+
 A tree doesn't show keywords, so **a keyword between two children goes with the second.** Its
 comment stays while that child, or its replacement, is still a child of the same node, whatever
 happens within it. The comment is an orphan if the child is deleted, moved to another parent, or
@@ -101,11 +107,15 @@ terms.stet defines their words. They take each comment's span and flags as given
   orphan only if no such node is left, and only then does it start a line. A node may be passed over
   at an edge that it shares with a child, and when that happens is only tested. Any other comment of
   a deleted node is an orphan.
+- **If what's nearest is the start of a node that has children,** it's at that node's opening, or
+  joins an earlier comment that's between the children or after the last. Unless it's an orphan, it
+  only trails a node with children if that node, or one merged with it, ended before it on its line.
 - **`attach` puts no comment on the wrong side of a child of its owner,** if that child has width.
 - **A comment goes where its node went,** to the new node of its first pair. A leading comment still
   leads, a trailing one still trails, and one within the node takes the side that NOTES.md gives.
   It only leaves that side for the sake of order: it may join an earlier comment of its new owner
-  on a later side, and it may stop trailing if a later one stood among that owner's children.
+  on a later side, and it may stop trailing if a later one stood among that owner's children, or
+  has come there because its own node was deleted.
 - **One between two children stays before the second,** if its node wasn't deleted, unless it joins
   an earlier comment in that way. It's an orphan just when that child has left the node, or is now
   ahead of a child that an earlier comment stayed before. Even then, its owner is that node or one
@@ -116,7 +126,11 @@ terms.stet defines their words. They take each comment's span and flags as given
 
 - Which neighbor gets a comment that doesn't end a line (rules 3 and 4 above), and which side a
   comment takes beside a child of no width.
-- Which neighbor gets an orphan, and that it takes a merge to keep a leading comment from leading.
+- Which neighbor gets an orphan, and that it takes a merge to keep a leading comment from leading,
+  or a deleted node's comment from the opening.
+- That deleting nodes, each with all that's below it, never puts a comment that ends a line after a
+  node from a later line. It may come after a later keyword, or the closing bracket of a node that
+  has no code left in it.
 - Which `Problem` a refusal gives, ids of other types, and the demo.
 - `Source`, which works out the spans and the flags. Its indexes are checked at run time.
 

@@ -203,6 +203,21 @@ pub spec fn Attachment.has_keyword_comment_after<Id: Key + Copy + Owned, NewId: 
   }
 }
 
+// The comment's node was deleted, and it's now among its owner's children without being an orphan.
+pub spec fn Attachment.is_taken_in<Id: Key + Copy + Owned, NewId: Key + Copy + Owned>(
+  self,
+  at: Int,
+  file: NewId,
+  mapping: [(Id, NewId)],
+  all: [Placed<NewId>],
+) -> Bool {
+  before = @homes.all.get(at) else return false
+  after = all.get(at) else return false
+  @image(file, mapping, before.owner) is none
+    and not after.is_orphan
+    and after.side is :opening | :between | :closing
+}
+
 // If the comment's node wasn't deleted, it's with that node's image, on the side that matches its
 // old one. This leaves a comment between two children to `stays_between`.
 pub spec fn Attachment.keeps_side<Id: Key + Copy + Owned, NewId: Key + Copy + Owned>(
@@ -230,7 +245,7 @@ pub spec fn Attachment.keeps_side<Id: Key + Copy + Owned, NewId: Key + Copy + Ow
 }
 
 // The comment is on this side, unless that would put its owner's comments out of order. An earlier
-// one may push it on, and a later one at a keyword keeps it from trailing.
+// one may push it on, and a later one that's at a keyword or was taken in keeps it from trailing.
 pub spec fn Attachment.is_on_side<Id: Key + Copy + Owned, NewId: Key + Copy + Owned>(
   self,
   at: Int,
@@ -244,7 +259,9 @@ pub spec fn Attachment.is_on_side<Id: Key + Copy + Owned, NewId: Key + Copy + Ow
     or is_pushed_on(all, at, side)
     or (side == :trailing
       and after.side != :leading
-      and @has_keyword_comment_after(at, file, mapping, after.owner))
+      and (@has_keyword_comment_after(at, file, mapping, after.owner) or any later, other in all {
+        at < later and other.owner == after.owner and @is_taken_in(later, file, mapping, all)
+      }))
 }
 
 // For a comment between two children: where in `nodes` the second child is now, if it's still a
@@ -308,7 +325,8 @@ pub spec fn Attachment.is_code_left_at<Id: Key + Copy + Owned, NewId: Key + Copy
 }
 
 // If the comment's node was deleted and it ends a line, it trails the nearest end that's left of
-// that line, or is within the node of the nearest start. Otherwise it's an orphan.
+// that line, or is within the node of the nearest start. If that node has children, it's at the
+// opening, and nothing pushes it to the end. Otherwise it's an orphan.
 pub spec fn Attachment.stays_on_line<Id: Key + Copy + Owned, NewId: Key + Copy + Owned>(
   self,
   at: Int,
@@ -330,19 +348,19 @@ pub spec fn Attachment.stays_on_line<Id: Key + Copy + Owned, NewId: Key + Copy +
     }
   }
 
-  within = side_after(
-    :inside,
-    true,
-    is_container(file, nodes, after.owner),
-    has_children(nodes, after.owner),
-  )
+  is_within_owner = if has_children(nodes, after.owner) {
+    after.side != :trailing and @is_on_side(at, file, mapping, all, :opening)
+  } else {
+    side: Side = if is_container(file, nodes, after.owner) { :inside } else { :trailing }
+    @is_on_side(at, file, mapping, all, side)
+  }
+
   any node in @nodes {
     @image(file, mapping, node.id) == after.owner
       and node.span.has_width()
       and ((@is_nearest(mapping, node.span.end, start)
           and @is_on_side(at, file, mapping, all, :trailing))
-        or (@is_nearest(mapping, node.span.start, start)
-          and @is_on_side(at, file, mapping, all, within)))
+        or (@is_nearest(mapping, node.span.start, start) and is_within_owner))
   }
 }
 

@@ -143,19 +143,32 @@ pub fn Rewrite.new_homes(self, old_homes: [(read Comment, Home)]) -> List<Home> 
   claim @are_new_homes(old_homes, result)
 
   at_keywords = @keep_at_keywords(old_homes)
+  homes = List.filled_by(old_homes.size, at => {
+    at_keywords[at] else @new_home(old_homes[at].0, old_homes[at].1)
+  })
 
-  // For each new node, the last comment that's still at one of its keywords.
+  // For each new node, the last comment that's still at one of its keywords, or has come to its
+  // opening to stay on its line.
   var last_kept = List<Size>.filled(@new_links.size, 0)
-  for at, kept in at_keywords {
+  for at, home in homes {
     invariant last_kept.size == @new_links.size and every node, last in last_kept {
-      last == 0 or (last < at and at_keywords[last]?.node == node)
+      last == 0
+        or (last < at
+          and homes[last].node == node
+          and (at_keywords[last] is not none or @is_at_line_start(old_homes, homes, last)))
     }
 
-    if kept is some(home) { last_kept[home.node] = at }
+    invariant every done in 0..at {
+      if @is_at_line_start(old_homes, homes, done) { done <= last_kept[homes[done].node] }
+    }
+
+    if at_keywords[at] is not none or @has_come_to_opening(old_homes[at].1, home) {
+      last_kept[home.node] = at
+    }
   }
 
-  List.filled_by(old_homes.size, at => {
-    home = at_keywords[at] else @new_home(old_homes[at].0, old_homes[at].1)
+  List.filled_by(homes.size, at => {
+    home = homes[at]
 
     // An owner's comments stay in order, so one that trailed the node would drag those after it.
     if home.side == :trailing and at < last_kept[home.node] {
@@ -164,6 +177,11 @@ pub fn Rewrite.new_homes(self, old_homes: [(read Comment, Home)]) -> List<Home> 
       home
     }
   })
+}
+
+// Whether the comment's own node was deleted, and what's left of its line is this node's start.
+fn Rewrite.has_come_to_opening(self, old_home: Home, home: Home) -> Bool {
+  home.side == :opening and not home.is_orphan and @images[old_home.node] is none
 }
 
 // Returns the new home of each comment that follows a keyword, if the keyword is still there.
@@ -256,7 +274,11 @@ fn Rewrite.rest_of_line(self, comment: Comment) -> Home? {
   edge = try @code_before[@outline.edges_before(comment.span.start)]
   if edge.position.line != comment.span.start.line { return none }
   prove @has_no_code_between(edge.position, comment.span.start)
-  @settle(@image(edge.node), if edge.is_start { :opening } else { :trailing })
+  node = @image(edge.node)
+  if not edge.is_start { return Home { node, side: :trailing } }
+
+  // As after a keyword, any node with children has room for it, whether or not it's a container.
+  if @new_links[node].has_children { Home { node, side: :opening } } else { @settle(node, :inside) }
 }
 
 // Returns a home where the deleted code stood. A neighbor that was moved out of the heir is passed

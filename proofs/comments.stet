@@ -284,7 +284,7 @@ proof fn on_line_by_ids<Id: Key + Copy + Owned, NewId: Key + Copy + Owned>(
   attached: Attachment<Id>,
   at: Int,
   old_homes: [(read Comment, Home)],
-  home: Home,
+  chosen: [Home],
   all: [Placed<NewId>],
   rewrite: Rewrite,
   tree: Tree<NewId>,
@@ -295,13 +295,14 @@ proof fn on_line_by_ids<Id: Key + Copy + Owned, NewId: Key + Copy + Owned>(
   require attached.is_rewritten(rewrite, tree, file, nodes, mapping),
     identical(rewrite.outline, attached.outline)
   require are_numbered(attached.homes.all, old_homes.map(each => each.1), attached.tree)
-  require 0 <= at < all.size, all.size == old_homes.size, is_numbered(all[at], home, tree)
+  require 0 <= at < all.size, all.size == old_homes.size, are_numbered(all, chosen, tree)
   require old_homes[at].0 == attached.homes.all[at].comment
-  require rewrite.stays_on_line(old_homes, at, home)
+  require rewrite.stays_on_line(old_homes, chosen, at)
   claim attached.stays_on_line(at, file, nodes, mapping, all)
 
   unfold attached.stays_on_line(at, file, nodes, mapping, all)
   spec outline = attached.outline
+  spec home = chosen[at]
   prove every index, node in attached.nodes {
     node.span == outline.spans[index]
       and node.id == attached.tree.ids[index + 1]
@@ -321,7 +322,7 @@ proof fn on_line_by_ids<Id: Key + Copy + Owned, NewId: Key + Copy + Owned>(
   prove is_container(file, nodes, all[at].owner) == tree.links[home.node].is_container
   prove has_children(nodes, all[at].owner) == tree.links[home.node].has_children
   prove every side: Side {
-    if rewrite.is_on_side(old_homes, at, home, side) {
+    if rewrite.is_on_side(old_homes, chosen, at, side) {
       attached.is_on_side(at, file, mapping, all, side)
     }
   }
@@ -343,6 +344,22 @@ spec fn Attachment.are_moved<Id: Key + Copy + Owned, NewId: Key + Copy + Owned>(
       and if @image(file, mapping, @homes.all[at].owner) is some(image) {
         descends(nodes, placed.owner, image)
       }
+  }
+}
+
+// No comment that was taken in among a node's children comes after one that trails that node.
+spec fn Attachment.drags_none<Id: Key + Copy + Owned, NewId: Key + Copy + Owned>(
+  self,
+  all: [Placed<NewId>],
+  file: NewId,
+  mapping: [(Id, NewId)],
+) -> Bool {
+  every at, placed in all {
+    if @is_taken_in(at, file, mapping, all) {
+      every earlier in 0..at {
+        all[earlier].owner != placed.owner or all[earlier].side != :trailing
+      }
+    }
   }
 }
 
@@ -375,7 +392,7 @@ proof fn moves_by_ids<Id: Key + Copy + Owned, NewId: Key + Copy + Owned>(
 
   require rewrite.are_new_homes(old_homes, chosen)
 
-  claim attached.are_moved(all, file, nodes, mapping)
+  claim attached.are_moved(all, file, nodes, mapping) and attached.drags_none(all, file, mapping)
 
   printed_places_fit(all, chosen, tree, file, nodes)
   prove every node, id in attached.tree.ids {
@@ -419,7 +436,7 @@ proof fn moves_by_ids<Id: Key + Copy + Owned, NewId: Key + Copy + Owned>(
   }
 
   prove every at in 0..all.size { attached.stays_on_line(at, file, nodes, mapping, all) } by {
-    on_line_by_ids(attached, at, old_homes, chosen[at], all, rewrite, tree, file, nodes, mapping)
+    on_line_by_ids(attached, at, old_homes, chosen, all, rewrite, tree, file, nodes, mapping)
   }
 }
 
@@ -433,6 +450,7 @@ proof fn gathering_keeps_moves<Id: Key + Copy + Owned, NewId: Key + Copy + Owned
   mapping: [(Id, NewId)],
 ) {
   require attached.are_moved(all, file, nodes, mapping), only_moved_on(all, gathered)
+  require attached.drags_none(all, file, mapping)
   require every later in 0..nodes.size {
     every earlier in 0..later { nodes[earlier].id != nodes[later].id }
   }
@@ -447,6 +465,13 @@ proof fn gathering_keeps_moves<Id: Key + Copy + Owned, NewId: Key + Copy + Owned
     gathered[at] == all[at] or is_pushed_on(gathered, at, all[at].side)
   } by {
     pushed_by_gathering(all, gathered, at)
+  }
+
+  // No earlier comment trails its owner, so one that was taken in isn't pushed out again.
+  prove every at in 0..all.size {
+    if attached.is_taken_in(at, file, mapping, all) {
+      attached.is_taken_in(at, file, mapping, gathered)
+    }
   }
 
   prove every at in 0..all.size {

@@ -153,7 +153,9 @@ fn Sketch.rehome(self, placed: Placed<Text>, rewrite: Rewrite) -> Placed<Text> {
     image = rewrite.image(node.id) else continue
     if node.span.start == node.span.end { continue }
     if not @starts_with_child(node) {
-      on_line.push(((node.span.start, true), image, rewrite.within(image)))
+      has_children = rewrite.nodes.any(each => each.parent == image)
+      side: Side = if has_children { :opening } else { rewrite.within(image) }
+      on_line.push(((node.span.start, true), image, side))
     }
 
     if @last_statement(node) == node.id { on_line.push(((node.span.end, false), image, :trailing)) }
@@ -204,6 +206,12 @@ fn Sketch.rehome_all(self, homes: [Placed<Text>], rewrite: Rewrite) -> List<Plac
   var stayed = List<Placed<Text>>()
   for placed in homes {
     if @stays(placed, rewrite, stayed) is some(home) { stayed.push(home) }
+  }
+
+  // A comment whose node is gone also holds earlier ones back, if its line starts its new owner.
+  for placed in homes.filter(each => rewrite.image(each.owner) is none) {
+    home = @rehome(placed, rewrite)
+    if home.side == :opening and not home.is_orphan { stayed.push(home) }
   }
 
   in_printing_order(homes.map(placed => {

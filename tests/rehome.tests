@@ -102,6 +102,11 @@ test "an earlier comment doesn't drag it from the opening to the end" {
     == "x opening f; y opening f; z trailing f"
 }
 
+test "after a merge, it still follows an earlier comment that's at a later keyword" {
+  expect homes("g(a\n, #x\nb)\nf(old #y\nc)", "f(a b c)", [("g", "f")])
+    == "x between f before b; y between f before b"
+}
+
 test "it's at the opening of the copy that's listed first" {
   copies = "class<body\{a b}> class2<body2\{a2 b2}>"
   moves: List<(Str, Str)> = [("class", "class2"), ("body", "body2"), ("a", "a2"), ("b", "b2")]

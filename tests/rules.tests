@@ -123,6 +123,23 @@ test "a leading comment still leads, unless its node is merged with another" (se
   }
 }
 
+// Here too, the claims let an earlier comment of the new owner push it on.
+test "only a merge keeps a deleted node's comment from the opening" (seed: u32) {
+  var rng = random.new(seed)
+  for _ in 0..10 {
+    (sketch, attached) = draw_attached(edit rng)
+    rewrite = draw_rewrite(sketch, edit rng)
+    homes = attached.rehome("file", rewrite.nodes, rewrite.mapping)
+    ids = sketch.nodes.map(node => node.id) + ["file"]
+    for at, after in homes.all {
+      if after.is_orphan or rewrite.image(attached.homes.all[at].owner) is not none { continue }
+      if ids.count(id => rewrite.image(id) == after.owner) == 1 {
+        expect after.side is not :between | :closing
+      }
+    }
+  }
+}
+
 test "a rewrite that changes nothing moves no comment" (seed: u32) {
   var rng = random.new(seed)
   for _ in 0..10 {

@@ -84,9 +84,10 @@ pub spec fn is_child_of(node: Int, parent: Size?, links: [Link]) -> Bool {
 pub spec fn Rewrite.are_new_homes(self, old_homes: [(read Comment, Home)], homes: [Home]) -> Bool {
   homes.size == old_homes.size and every at, home in homes {
     @may_move(old_homes[at].1, home)
-      and @keeps_side(old_homes, at, home)
+      and @keeps_side(old_homes, homes, at)
       and @stays_between(old_homes, homes, at)
-      and @stays_on_line(old_homes, at, home)
+      and @stays_on_line(old_homes, homes, at)
+      and @is_not_dragged(old_homes, homes, at)
       and every earlier in 0..at { not are_crossed(homes[earlier], home) }
   }
 }
@@ -119,29 +120,55 @@ pub spec fn Rewrite.side_on(self, image: Size, old_home: Home) -> Side {
 pub spec fn Rewrite.keeps_side(
   self,
   old_homes: [(read Comment, Home)],
+  homes: [Home],
   at: Int,
-  home: Home,
 ) -> Bool {
   (_, old_home) = old_homes.get(at) else return false
   image = (@images.get(old_home.node) else none) else return true
-  old_home.side == :between or @is_on_side(old_homes, at, home, @side_on(image, old_home))
+  old_home.side == :between or @is_on_side(old_homes, homes, at, @side_on(image, old_home))
 }
 
-// It's on this side, unless trailing the node would drag a keyword's comment out of it.
+// It's on this side, unless trailing the node would drag a later comment off its line.
 pub spec fn Rewrite.is_on_side(
   self,
   old_homes: [(read Comment, Home)],
+  homes: [Home],
   at: Int,
-  home: Home,
   side: Side,
 ) -> Bool {
+  home = homes.get(at) else return false
   home.side == side
     or (side == :trailing and home.side == :opening and any later, (_, other) in old_homes {
       at < later
-        and other.side is :opening | :between | :closing
-        and other.node < @images.size
-        and @images[other.node] == home.node
+        and ((other.side is :opening | :between | :closing
+            and other.node < @images.size
+            and @images[other.node] == home.node)
+          or (@is_at_line_start(old_homes, homes, later) and homes[later].node == home.node))
     })
+}
+
+// The comment's node was deleted, and it's at an opening without being an orphan.
+pub spec fn Rewrite.is_at_line_start(
+  self,
+  old_homes: [(read Comment, Home)],
+  homes: [Home],
+  at: Int,
+) -> Bool {
+  (_, old_home) = old_homes.get(at) else return false
+  home = homes.get(at) else return false
+  not is_left(old_home.node, @images) and not home.is_orphan and home.side == :opening
+}
+
+// If it's such a comment, no earlier one trails its owner.
+pub spec fn Rewrite.is_not_dragged(
+  self,
+  old_homes: [(read Comment, Home)],
+  homes: [Home],
+  at: Int,
+) -> Bool {
+  not @is_at_line_start(old_homes, homes, at) or every earlier in 0..at {
+    homes[earlier].node != homes[at].node or homes[earlier].side != :trailing
+  }
 }
 
 // Whether all the code that's left before a comment is at or before a position.
@@ -178,24 +205,25 @@ pub spec fn Rewrite.side_on_line(self, node: Int, is_start: Bool, start: Positio
     return none
   }
 
-  if is_start { side_within(link) } else { :trailing }
+  if not is_start { :trailing } else if link.has_children { :opening } else { side_within(link) }
 }
 
 // A comment whose node was deleted is an orphan, unless it ends a line of which some code is left.
 pub spec fn Rewrite.stays_on_line(
   self,
   old_homes: [(read Comment, Home)],
+  homes: [Home],
   at: Int,
-  home: Home,
 ) -> Bool {
   (comment, old_home) = old_homes.get(at) else return false
+  home = homes.get(at) else return false
   if is_left(old_home.node, @images) { return true }
   if not comment.ends_line() { return home.is_orphan }
   if home.is_orphan { return @is_line_gone(comment.span.start) }
   any node in 1..@images.size {
     @images[node] == home.node and any is_start: Bool {
       @side_on_line(node, is_start, comment.span.start) is some(side)
-        and @is_on_side(old_homes, at, home, side)
+        and @is_on_side(old_homes, homes, at, side)
     }
   }
 }
