@@ -5,20 +5,6 @@
   since a tree doesn't show them. In `return (x  # why` / `)`, with `x` deleted, the comment trails
   the `return`, as the ticket asks, so it's printed after the `)` if the printer keeps that. An
   orphan that leads the next child likewise comes after that child's keyword.
-- **What if a rewrite deletes or moves the child beside a keyword that has a comment?** A keyword
-  between two children is taken to have gone with the second, so its comment is an orphan. One
-  before the first child or after the last is taken to be there as long as its node is.
-- **How does `rehome` know that children were reordered?** By the order of its list of nodes. It
-  needs that only to keep two `between` comments of one node in order.
-- **Where does the comment in `{ // why` go, when the block isn't empty?** It ends a line, so it
-  can't lead the first statement. It isn't in an empty node, and trailing the block would put it
-  after the `}`. It trails the block's opening, and that kind of trailing comment has a side of its
-  own, `opening`, so that a printer can keep it on its line.
-- **What if all the code before a comment on its line is deleted?** The comment is kept, where that
-  code stood, on a line of its own, so that it doesn't seem to describe another line.
-- **Which copy of a node gets its comments?** The one that the mapping lists first.
-- **What if merging two nodes would print a later comment before an earlier one?** The order wins.
-  The later comment keeps its owner, and moves to the earlier one's side.
 
 ## Rules that must always hold
 1. Every comment comes out exactly once, unchanged, even when its node is copied or deleted.
@@ -36,6 +22,20 @@
    never printed after code from a later line.
 
 ## Other rules
+- A keyword between two children goes with the second, so its comment is an orphan if a rewrite
+  deletes or moves that child. One before the first child or after the last is there as long as its
+  node is.
+- `rehome` knows that children were reordered by the order of its list of nodes. It needs that only
+  to keep two `between` comments of one node in order.
+- The comment in `{ // why`, when the block isn't empty, is at the block's `opening`, so that a
+  printer can keep it on its line.
+- If all the code before a comment on its line is deleted, the comment is kept where that code
+  stood, on a line of its own, so that it doesn't seem to describe another line.
+- Of a node's copies, the one that the mapping lists first gets its comments.
+- If merging two nodes would print a later comment before an earlier one, the order wins. The later
+  comment keeps its owner, and moves to the earlier one's side. The next rule is the exception.
+- If a rewrite would make a comment trail a node, and a later one stays at a keyword of that node or
+  comes to its opening from a deleted node, the earlier one goes to the opening, merge or not.
 - A line between two neighbors that holds no node's edge and no comment counts as blank, even if it
   has a keyword such as `else`.
 - A comment in the middle of a line that's as near to both neighbors leads the next one.
@@ -45,8 +45,6 @@
   starts on a later line.
 - When a comment's node is deleted, `rehome` only knows of code on its line where a node starts or
   ends. If all that's left is a comma or a keyword from the middle of a node, it's an orphan.
-- If a rewrite would make a comment trail a node, and a later one stays at a keyword of that node,
-  the earlier one goes to the node's opening, so that both stay in order.
 - A node of no width gets no comments from `attach`, though it keeps its container from being empty.
   A comment after a keyword stays on the same side of one, unless that node is before it on its
   line, or an earlier comment trails the same owner. Siblings of no width that are at the same place
