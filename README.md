@@ -139,4 +139,4 @@ version. Their siblings are listed in any order, their lines end with LF or CR L
 isn't all ASCII. `Source` has a plain version too.
 
 Time grows as n log n, and nothing recurses. 300,000 nodes with as many comments, flat or nested,
-are attached and rehomed in under half a second.
+are attached and rehomed in about half a second.

@@ -1,6 +1,6 @@
 // Runs large trees of awkward shapes through the package. Work that grew with the square of their
 // size would take hours, and recursion would run out of stack.
-import comments { Comment, NewNode, Node, Position, Source, Span, attach }
+import comments { Comment, NewNode, Node, Position, Side, Source, Span, attach }
 
 const count = 300_000
 
@@ -10,6 +10,7 @@ fn main() {
   check("after commas", after_commas())
   check("one gap", ([], Source("# x\n".repeat(count)).comments(ranges(4, 0))))
   check("nested", nested())
+  check_openings()
 }
 
 type Input = (List<Node<Int>>, List<Comment>)
@@ -63,4 +64,29 @@ fn check(name: Str, input: Input) {
   homes = attach(0, nodes, given).rehome(0, new_nodes, kept.map(node => (node.id, node.id)))
   Console.print("{name}: {Clock.monotonic() - started}")
   if homes.all.map(placed => placed.comment) != given { panic("{name}: the comments changed") }
+}
+
+// Each statement loses the part that its first line's comment trails, and keeps the one below.
+fn check_openings() {
+  text = "(a # x\nb)\n".repeat(count)
+  source = Source(text)
+  var nodes = List<Node<Int>>()
+  for at in 0..count {
+    id = at * 3 + 1
+    for (offset, parent, start, end) in [(0, 0, 0, 9), (1, id, 1, 2), (2, id, 7, 8)] {
+      span = source.span(at * 10 + start, at * 10 + end)
+      nodes.push(Node { id: id + offset, parent, span, is_container: false })
+    }
+  }
+
+  given = source.comments(ranges(10, 3))
+  started = Clock.monotonic()
+  kept = nodes.filter(node => node.id % 3 != 2)
+  new_nodes = kept.map(node => NewNode { id: node.id, parent: node.parent, is_container: false })
+  homes = attach(0, nodes, given).rehome(0, new_nodes, kept.map(node => (node.id, node.id)))
+  Console.print("openings: {Clock.monotonic() - started}")
+  if homes.all.map(placed => (placed.owner, placed.side))
+      != List.filled_by(count, at => (at * 3 + 1, Side.opening)) {
+    panic("openings: a comment left its line")
+  }
 }
