@@ -128,9 +128,9 @@ terms.stet defines their words. They take each comment's span and flags as given
   comment takes beside a child of no width.
 - Which neighbor gets an orphan, and that it takes a merge to keep a leading comment from leading,
   or a deleted node's comment from the opening.
-- That deleting nodes, each with all that's below it, never puts a comment that ends a line after a
-  node from a later line. It may come after a later keyword, or the closing bracket of a node that
-  has no code left in it.
+- That deleting nodes, each with all that's below it, never puts a comment that ends a line after
+  code from a later line. It may come after a later keyword, after the closing bracket of a node
+  that has no code left in it, or inside an emptied body that has no brackets.
 - Which `Problem` a refusal gives, ids of other types, and the demo.
 - `Source`, which works out the spans and the flags. Its indexes are checked at run time.
 

@@ -122,6 +122,10 @@ test "a node that only shares an edge with deleted code isn't left on that line"
   expect homes("def<f\nbody\{a\nb}> #x", "def<body[]> a") == "x inside body?"
 }
 
+test "an orphan may follow an earlier one into an emptied body, which has no code to pass" {
+  expect homes("a\n\n#x\n, #y\nmissing<>body\{b}", "a body\{}") == "x inside body?; y inside body?"
+}
+
 test "the new tree may have another type of id" {
   node = NewNode<Int> { id: 7, parent: 0, is_container: false }
   moved = parse("a #x").attached().rehome(0, [node], [("a", 7)])

@@ -68,19 +68,26 @@ test "a comment that ends a line stays with code from that line, while any is le
   }
 }
 
-// A node that's left with no code below it may have no room for a comment, so its end is let off.
-fn is_from_later_line(piece: Piece, kept: [Node<Text>], comment: Comment) -> Bool {
-  code = kept.filter(node => node.span.start < node.span.end)
-  line = comment.span.start.line
-  match piece {
-    :start(id) => code.any(node => node.id == id and node.span.start.line > line)
-    :end(id) => {
-      code.any(node => node.id == id and node.span.end.line > line)
-        and code.any(node => node.parent == id)
-    }
-    else => false
+// A node that has no code left below it may have no room for a comment, so its end is let off. Nor
+// is its start any code, if that was a deleted child's, as in a body without brackets.
+fn Sketch.is_from_later_line(self, piece: Piece, kept: [Node<Text>], comment: Comment) -> Bool {
+  node =
+    kept.first_where(each => piece == :start(each.id) or piece == :end(each.id)) else return false
+
+  if not has_width(node) { return false }
+  has_code_below = kept.any(each => each.parent == node.id and has_width(each))
+  if piece is :end(_) {
+    return has_code_below and node.span.end.line > comment.span.start.line
   }
+
+  starts_with_child = @nodes.any(each => {
+    each.parent == node.id and has_width(each) and each.span.start == node.span.start
+  })
+
+  (has_code_below or not starts_with_child) and node.span.start.line > comment.span.start.line
 }
+
+fn has_width(node: Node<Text>) -> Bool { node.span.start < node.span.end }
 
 test "deleting nodes never puts a line's comment after code from a later line" (seed: u32) {
   var rng = random.new(seed)
@@ -100,7 +107,8 @@ test "deleting nodes never puts a line's comment after code from a later line" (
     pieces = print(homes, nodes)
     for at, piece in pieces {
       if piece is :comment(placed) and placed.comment.ends_line() {
-        expect pieces[..at].filter(each => is_from_later_line(each, kept, placed.comment)) == []
+        passed = pieces[..at].filter(each => sketch.is_from_later_line(each, kept, placed.comment))
+        expect passed == []
       }
     }
   }
