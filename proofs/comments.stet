@@ -463,8 +463,6 @@ proof fn gathering_keeps_moves<Id: Key + Copy + Owned, NewId: Key + Copy + Owned
   // Each rule allows for a comment that's pushed on, and that's all that gathering does.
   prove every at in 0..all.size {
     gathered[at] == all[at] or is_pushed_on(gathered, at, all[at].side)
-  } by {
-    pushed_by_gathering(all, gathered, at)
   }
 
   // No earlier comment trails its owner, so one that was taken in isn't pushed out again.
@@ -482,6 +480,7 @@ proof fn gathering_keeps_moves<Id: Key + Copy + Owned, NewId: Key + Copy + Owned
     }
   }
 
+  // So each of the three rules carries over, from before gathering to after it.
   prove every at in 0..all.size { attached.keeps_side(at, file, nodes, mapping, gathered) } by {
     unfold attached.keeps_side(at, file, nodes, mapping, all)
     unfold attached.keeps_side(at, file, nodes, mapping, gathered)
@@ -496,15 +495,6 @@ proof fn gathering_keeps_moves<Id: Key + Copy + Owned, NewId: Key + Copy + Owned
     unfold attached.stays_on_line(at, file, nodes, mapping, all)
     unfold attached.stays_on_line(at, file, nodes, mapping, gathered)
   }
-}
-
-proof fn pushed_by_gathering<Id: Key + Copy + Owned>(
-  all: [Placed<Id>],
-  gathered: [Placed<Id>],
-  at: Int,
-) {
-  require only_moved_on(all, gathered), 0 <= at < all.size
-  claim gathered[at] == all[at] or is_pushed_on(gathered, at, all[at].side)
 }
 
 proof fn gathering_keeps_list_order<Id: Key + Copy + Owned>(
