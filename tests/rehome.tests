@@ -58,6 +58,27 @@ test "an orphan doesn't follow a neighbor that was moved away" {
   expect homes("f[\n#x\na b]", "f[try[b]]") == "x leading b?"
 }
 
+test "nor one that was moved into another of its neighbors" {
+  expect homes("#x\na b c g[d]", "c g[d b]") == "x leading c?"
+  expect homes("g[d] c b\n#x\na", "g[b d] c") == "x trailing c?"
+}
+
+test "an orphan stays with the copy of a neighbor that's still there" {
+  expect homes("f[\n#x\na b c] g[]", "f[b c] g[b2]", [("b", "b2")]) == "x leading b?"
+  expect homes("#x\na b g[]", each("b g[b2]", "new[b2] b g[]"), [("b", "b2")]) == "x leading b?"
+}
+
+test "an orphan stays beside a neighbor that replaces the node around them" {
+  expect homes("and<old #x\nb>", "b", [("and", "b")]) == "x leading b?"
+  expect homes("and<f[p q]\nold> #x", each("f[p q]", "f(p q)"), [("and", "f")]) == "x trailing f?"
+  expect homes("sum<p\n#x\nold inner<q r>>", "sum<p q r>", [("inner", "sum")]) == "x trailing p?"
+}
+
+test "an orphan keeps its place when a block is merged with the one around it" {
+  expect homes("f[\n#x\nold g[a] b]", "f[a b]", [("g", "f")]) == "x leading a?"
+  expect homes("f[a g[\n#x\nold] b]", "f[a b]", [("g", "f")]) == "x leading b?"
+}
+
 test "a comment that ends a line stays with whatever is left of that line" {
   expect homes("a b c #x\nd", "d b a") == "x trailing b"
   expect homes("wrap(a, b) #x\nc", "c a") == "x trailing a"
