@@ -102,6 +102,49 @@ pub fn draw_rewrite(sketch: Sketch, edit rng: Rng) -> Rewrite {
   rewrite
 }
 
+// Deletes, unwraps, wraps and flattens nodes, none of which reorders the code that's left, and then
+// moves or copies some leaves to other parents. Also returns the leaves that are still in place.
+pub fn draw_ordered_rewrite(sketch: Sketch, edit rng: Rng) -> (Rewrite, List<Node<Text>>) {
+  var rewrite = Rewrite {}, in_place = List<Node<Text>>(), sent_away = List<Node<Text>>()
+  var place_of_children = Map<Text, Text>.of_pairs([("file", "file")])
+  var containers = Set<Text>.of(["file"])
+  for node in sketch.nodes {
+    parent = place_of_children[node.parent]
+    place_of_children[node.id] = parent
+    is_leaf =
+      node.span.start < node.span.end and not sketch.nodes.any(each => each.parent == node.id)
+    if is_leaf and rng.chance(0.4) { sent_away.push(node) }
+    if rng.chance(0.4) { continue }
+    if not is_leaf and containers.has(parent) and rng.chance(0.3) {
+      rewrite.mapping.push((node.id, parent))
+      continue
+    }
+
+    around = if rng.chance(0.2) { rewrite.add(parent, true) } else { parent }
+    rewrite.nodes.push(NewNode<Text> {
+      id: node.id,
+      parent: around,
+      is_container: node.is_container,
+    })
+
+    rewrite.mapping.push((node.id, node.id))
+    place_of_children[node.id] = node.id
+    if node.is_container { containers.add(node.id) }
+    if is_leaf { in_place.push(node) }
+  }
+
+  kept = rewrite.mapping.map(pair => pair.1)
+  for leaf in sent_away {
+    others = kept.filter(id => id != place_of_children[leaf.parent])
+    if rng.choice(others) is some(other) {
+      rewrite.mapping.push((leaf.id, rewrite.add(other, false)))
+    }
+  }
+
+  rng.shuffle(edit rewrite.mapping)
+  (rewrite, in_place)
+}
+
 fn Rewrite.add(edit self, parent: Str, is_container: Bool) -> Text {
   id = "new{@nodes.size}"
   @nodes.push(NewNode<Text> { id, parent, is_container })

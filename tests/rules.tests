@@ -1,7 +1,7 @@
 // The rules of NOTES.md, tried on random trees and rewrites.
 import comments { Comment, Homes, NewNode, Node, Placed, Position, Span, attach }
 import random
-import ./draw { draw_attached, draw_rewrite }
+import ./draw { draw_attached, draw_ordered_rewrite, draw_rewrite }
 import ./print { Piece, print }
 import ./sketch { Sketch }
 
@@ -109,6 +109,22 @@ test "deleting nodes never puts a line's comment after code from a later line" (
       if piece is :comment(placed) and placed.comment.ends_line() {
         passed = pieces[..at].filter(each => sketch.is_from_later_line(each, kept, placed.comment))
         expect passed == []
+      }
+    }
+  }
+}
+
+test "an orphan is printed between the same leaves, of those that stayed in place" (seed: u32) {
+  var rng = random.new(seed)
+  for _ in 0..10 {
+    (sketch, attached) = draw_attached(edit rng)
+    (rewrite, in_place) = draw_ordered_rewrite(sketch, edit rng)
+    pieces = print(attached.rehome("file", rewrite.nodes, rewrite.mapping), rewrite.nodes)
+    for at, piece in pieces {
+      if piece is :comment(placed) and placed.is_orphan {
+        printed_before = in_place.filter(leaf => pieces[..at].has(:start(leaf.id)))
+        stood_before = in_place.filter(leaf => leaf.span.start < placed.comment.span.start)
+        expect printed_before.map(leaf => leaf.id) == stood_before.map(leaf => leaf.id)
       }
     }
   }
