@@ -71,7 +71,8 @@ Print every node, and the file, in this order. A comment that you don't ask for 
 After a rewrite, it goes with its node, or with the copy that the mapping lists first. If the node
 was deleted, a comment that ended a line stays with the nearest node that's left of that line. Any
 other is marked `is_orphan`, and stays where the node stood: before the next neighbor that's still
-there, or else after the last, or else within the nearest ancestor.
+there, or else after the last, or else within the nearest ancestor. A neighbor is still there if any
+copy of it is, even wrapped in new nodes, but not if it was moved into another node of the old tree.
 
 If the nearest code that's left of the line is a node's start, **the comment is at that node's
 opening,** container or not. So deleting `object` from `class A(object):  # noqa` leaves

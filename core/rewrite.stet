@@ -5,7 +5,7 @@ part proofs/rewrite
 import ./homes { Home, Side, side_after, side_within }
 import ./outline { Edge, Outline }
 import ./span { Comment, Position }
-import ./tree { Ancestry, Link, file, is_within, parents_come_first, parents_have_children }
+import ./tree { Link, file, is_within, parents_come_first, parents_have_children }
 
 pub type Rewrite {
   pub readonly outline: read Outline,
@@ -18,15 +18,16 @@ pub type Rewrite {
   // For each old node, the first of its copies that's a child of its parent's image, if any is.
   pub readonly in_place: List<Size?>,
 
-  // For each old node, the nearest node that wasn't deleted, among itself and its ancestors.
+  // For each old node, the nearest of itself and its ancestors that wasn't deleted, or flattened
+  // into the container around it.
   heirs: List<Size>,
 
   // For each gap of the outline, the last edge before it whose code wasn't deleted.
   code_before: List<Edge?>,
 
-  // For each old node, the starts of the children that are still below it, in source order. The
-  // children of a deleted node count as its heir's.
-  stayed: List<List<Edge>>,
+  // For each heir, the children that are still there, in source order. They include the children of
+  // the nodes that it's heir to.
+  stayed: List<List<Neighbor>>,
 }
   claim @images.size == @old_links.size
     and every image in @images { (image else file) < @new_links.size }
@@ -35,6 +36,9 @@ pub type Rewrite {
   claim are_heirs(@heirs, @images)
   claim @outline.parents.size == @images.size and is_code_before(@code_before, @outline, @images)
   claim have_stayed(@stayed, @new_links, @images)
+
+// A node that an orphan can stand beside: where it started in the source, and what it is now.
+data Neighbor { start: Position, image: Size }
 
 pub fn Rewrite.new(
   outline: Outline,
@@ -49,6 +53,7 @@ pub fn Rewrite.new(
     and parents_come_first(new_links)
     and parents_have_children(new_links)
   proved require outline.parents.size == old_links.size
+  proved require every pair in pairs { pair.1 < new_links.size }
   claim identical(result.outline, outline)
   claim result.old_links == old_links
     and result.new_links == new_links
@@ -63,7 +68,7 @@ pub fn Rewrite.new(
   in_place = find_in_place(old_links, new_links, images, pairs)
   heirs = find_heirs(old_links, images)
   code_before = find_code_before(outline, images)
-  stayed = find_stayed(outline, old_links, new_links, images, heirs)
+  stayed = find_stayed(outline, old_links, new_links, images, heirs, pairs)
   Rewrite { outline, old_links, new_links, images, in_place, heirs, code_before, stayed }
 }
 
@@ -89,7 +94,9 @@ fn find_in_place(
 fn find_heirs(old_links: [Link], images: [Size?]) -> List<Size> {
   var heirs = List<Size>()
   for node, link in old_links {
-    heirs.push(if images[node] is none { heirs[link.parent] } else { node })
+    above = if node == file { file } else { heirs[link.parent] }
+    is_flattened = images[node] == images[above] and old_links[above].is_container
+    heirs.push(if images[node] is none or is_flattened { above } else { node })
   }
 
   heirs
@@ -110,27 +117,92 @@ fn find_code_before(outline: Outline, images: [Size?]) -> List<Edge?> {
   code_before
 }
 
+// For each new node, returns the nearest node above it that the rewrite didn't make from nothing.
+fn find_hosts(new_links: [Link], pairs: [(Size, Size)]) -> List<Size> {
+  proved require parents_come_first(new_links)
+  proved require every pair in pairs { pair.1 < new_links.size }
+  claim result.size == new_links.size
+    and every node, host in result { is_within(new_links, node, host) }
+
+  var is_mapped = List.filled(new_links.size, false)
+  for (_, image) in pairs { is_mapped[image] = true }
+
+  var hosts: List<Size> = [file]
+  for node in 1..new_links.size {
+    parent = new_links[node].parent
+    hosts.push(if is_mapped[parent] { parent } else { hosts[parent] })
+  }
+
+  hosts
+}
+
+// For each old node, returns the copy that's still in its parent's heir, with at most new nodes
+// wrapped around it. One that went anywhere else would take an orphan to a place that it has
+// nothing to do with.
+fn find_copies_left(
+  old_links: [Link],
+  new_links: [Link],
+  images: [Size?],
+  heirs: [Size],
+  pairs: [(Size, Size)],
+) -> List<Size?> {
+  proved require parents_come_first(new_links)
+  proved require every pair in pairs { pair.1 < new_links.size }
+  claim are_copies_left(result, old_links, new_links, images, heirs)
+
+  hosts = find_hosts(new_links, pairs)
+  var left = List<Size?>.filled(old_links.size, none)
+  for (node, image) in pairs {
+    invariant are_copies_left(left, old_links, new_links, images, heirs)
+
+    host = hosts[image]
+    if image == file or images[heirs[old_links[node].parent]] != host { continue }
+
+    // The first copy wins, unless it's wrapped and this one isn't.
+    is_better = left[node].map(first => {
+      new_links[first].parent != host and new_links[image].parent == host
+    })
+
+    if is_better else true { left[node] = image }
+  }
+
+  left
+}
+
 fn find_stayed(
   outline: Outline,
   old_links: [Link],
   new_links: [Link],
   images: [Size?],
   heirs: [Size],
-) -> List<List<Edge>> {
+  pairs: [(Size, Size)],
+) -> List<List<Neighbor>> {
   proved require parents_come_first(new_links) and images.size == old_links.size
   proved require every image in images { (image else file) < new_links.size }
+  proved require every pair in pairs { pair.1 < new_links.size }
   claim have_stayed(result, new_links, images)
 
-  ancestry = Ancestry(new_links)
-  var stayed = List.filled(old_links.size, List<Edge>())
+  left = find_copies_left(old_links, new_links, images, heirs, pairs)
+  var stayed = List.filled(old_links.size, List<Neighbor>())
+  for edge in outline.edges {
+    invariant have_stayed(stayed, new_links, images)
+
+    if edge.is_start and left[edge.node] is some(image) {
+      stayed[heirs[old_links[edge.node].parent]].push(Neighbor { start: edge.position, image })
+    }
+  }
+
+  // If none stayed, a child may have replaced its heir, as when "a and b" becomes "a".
   for edge in outline.edges {
     invariant have_stayed(stayed, new_links, images)
 
     heir = heirs[old_links[edge.node].parent]
     if edge.is_start
+        and stayed[heir].is_empty()
+        and heirs[edge.node] == edge.node
         and images[edge.node] is some(image)
-        and ancestry.is_below(image, images[heir] else panic("an heir wasn't deleted")) {
-      stayed[heir].push(edge)
+        and images[heir] == image {
+      stayed[heir].push(Neighbor { start: edge.position, image })
     }
   }
 
@@ -281,13 +353,12 @@ fn Rewrite.rest_of_line(self, comment: Comment) -> Home? {
   if @new_links[node].has_children { Home { node, side: :opening } } else { @settle(node, :inside) }
 }
 
-// Returns a home where the deleted code stood. A neighbor that was moved out of the heir is passed
-// over, since it would take the comment to a place that it has nothing to do with.
+// Returns a home where the deleted code stood.
 fn Rewrite.left_behind(self, comment: Comment, heir: Size) -> Home {
   neighbors = @stayed[heir]
-  before = neighbors.partition_point(edge => edge.position <= comment.span.start)
-  if neighbors.get(before) is some(next) { return @settle(@image(next.node), :leading) }
-  if neighbors.last() is some(previous) { return @settle(@image(previous.node), :trailing) }
+  before = neighbors.partition_point(each => each.start <= comment.span.start)
+  if neighbors.get(before) is some(next) { return @settle(next.image, :leading) }
+  if neighbors.last() is some(previous) { return @settle(previous.image, :trailing) }
   @settle(@image(heir), :inside)
 }
 

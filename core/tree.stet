@@ -1,8 +1,6 @@
 // The shape of a caller's tree. Inside the package a node goes by its number, which is 0 for the
 // file, and one more than its index in the caller's list for any other.
 
-part proofs/tree
-
 import ./problem { Problem }
 
 pub const file = 0
@@ -74,55 +72,4 @@ pub spec fn is_within(links: [Link], node: Int, ancestor: Int) -> Bool {
     or (file < node < links.size
       and links[node].parent < node
       and is_within(links, links[node].parent, ancestor))
-}
-
-// Says in constant time whether one node is below another. In a walk of the tree from the top, a
-// node's descendants are the ones that come straight after it.
-pub type Ancestry {
-  places: List<Size>,
-  sizes: List<Size>,
-  pub readonly links: ProofOnly<List<Link>>,
-}
-  claim @places.size == @links.size and @sizes.size == @links.size
-  claim every node in 0..@links.size {
-    every ancestor in 0..@links.size {
-      (@places[ancestor] <= @places[node] < @places[ancestor] + @sizes[ancestor])
-        == is_within(@links, node, ancestor)
-    }
-  }
-
-pub fn Ancestry.new(links: [Link]) -> Ancestry {
-  proved require parents_come_first(links)
-  claim never panics
-  claim result.links == links
-
-  var sizes = List<Size>.filled(links.size, 1)
-  for node in reverse 1..links.size {
-    invariant sizes.size == links.size
-      and every each, size in sizes { size == 1 + size_from(links, each, max(node, each + 1)) }
-
-    invariant sizes[..node].sum() == links.size
-
-    sizes[links[node].parent] += sizes[node]
-  }
-
-  var places = List<Size>.filled(links.size, 0), next_free = List<Size>.filled(links.size, 1)
-  for node in 1..links.size {
-    invariant are_placed(links, node, places, next_free, sizes)
-    invariant every done in 0..node { places[done] + sizes[done] <= links.size }
-
-    parent = links[node].parent
-    places[node] = next_free[parent]
-    next_free[parent] += sizes[node]
-    next_free[node] = places[node] + 1
-  }
-
-  Ancestry { places, sizes, links: proof_only(links) }
-}
-
-pub fn Ancestry.is_below(self, node: Size, ancestor: Size) -> Bool {
-  proved require node < @links.size and ancestor < @links.size
-  claim result == (node != ancestor and is_within(@links, node, ancestor))
-
-  @places[ancestor] < @places[node] < @places[ancestor] + @sizes[ancestor]
 }

@@ -130,14 +130,45 @@ fn Rewrite.within(self, id: Str) -> Side {
   within(is_container, @nodes.any(node => node.parent == id))
 }
 
-fn Rewrite.is_below(self, id: Str, ancestor: Str) -> Bool {
-  node = @nodes.first_where(each => each.id == id) else return false
-  node.parent == ancestor or @is_below(node.parent, ancestor)
+fn Rewrite.parent(self, id: Str) -> Text? { @nodes.first_where(node => node.id == id)?.parent }
+
+// Whether it's below the other, with nothing between them that a pair leads to.
+fn Rewrite.is_hosted_by(self, id: Str, host: Str) -> Bool {
+  parent = @parent(id) else return false
+  parent == host or (not @mapping.any(pair => pair.1 == parent) and @is_hosted_by(parent, host))
 }
 
-// Returns the node's image, or else that of its nearest ancestor that has one, with its old id.
+// Returns the copy of an old node that's still in a new one.
+fn Rewrite.copy_in(self, id: Str, host: Str) -> Text? {
+  copies = @mapping.filter(pair => pair.0 == id and @is_hosted_by(pair.1, host)).map(pair => pair.1)
+  found = try (copies.first_where(each => @parent(each) == "{host}") else copies.first())
+  found
+}
+
+// Returns the old id and the image of the node, or else of its nearest ancestor that's left. One
+// that's merged with the container around it isn't left.
 fn Sketch.heir(self, id: Str, rewrite: Rewrite) -> (Text, Text) {
-  if rewrite.image(id) is some(image) { (id, image) } else { @heir(@parent(id), rewrite) }
+  if id == "file" {
+    return (id, rewrite.image(id) else panic("the file is never deleted"))
+  }
+
+  above = @heir(@parent(id), rewrite)
+  image = rewrite.image(id) else return above
+  is_in_container = @nodes.first_where(node => node.id == above.0)?.is_container else true
+  if image == above.1 and is_in_container { above } else { (id, image) }
+}
+
+// Returns the starts and new ids of the nodes that an orphan may stand beside.
+fn Sketch.neighbors(self, heir: Str, host: Str, rewrite: Rewrite) -> List<(Position, Text)> {
+  below = @nodes.filter(node => {
+    node.span.start != node.span.end and @heir(node.parent, rewrite).0 == heir
+  })
+
+  found = below.filter_map(node => rewrite.copy_in(node.id, host).map(id => (node.span.start, id)))
+  if not found.is_empty() { return found }
+  successor =
+    below.first_where(node => @heir(node.id, rewrite) == (node.id, "{host}")) else return []
+  [(successor.span.start, host)]
 }
 
 fn Sketch.rehome(self, placed: Placed<Text>, rewrite: Rewrite) -> Placed<Text> {
@@ -147,8 +178,7 @@ fn Sketch.rehome(self, placed: Placed<Text>, rewrite: Rewrite) -> Placed<Text> {
     return Placed<Text> { comment, owner, side }
   }
 
-  (heir, heir_image) = @heir(placed.owner, rewrite)
-  var on_line = List<((Position, Bool), Text, Side)>(), before: Text? = none, after: Text? = none
+  var on_line = List<((Position, Bool), Text, Side)>()
   for node in @nodes {
     image = rewrite.image(node.id) else continue
     if node.span.start == node.span.end { continue }
@@ -159,9 +189,6 @@ fn Sketch.rehome(self, placed: Placed<Text>, rewrite: Rewrite) -> Placed<Text> {
     }
 
     if @last_statement(node) == node.id { on_line.push(((node.span.end, false), image, :trailing)) }
-    if @heir(node.parent, rewrite).0 == heir and rewrite.is_below(image, heir_image) {
-      if node.span.start <= comment.span.start { before = image } else { after = after else image }
-    }
   }
 
   on_line.retain(
@@ -172,7 +199,10 @@ fn Sketch.rehome(self, placed: Placed<Text>, rewrite: Rewrite) -> Placed<Text> {
     return Placed<Text> { comment, owner, side }
   }
 
-  if after is some(owner) {
+  (heir, heir_image) = @heir(placed.owner, rewrite)
+  neighbors = @neighbors(heir, heir_image, rewrite)
+  before: Text? = neighbors.last()?.1
+  if neighbors.first_where(each => each.0 > comment.span.start) is some((_, owner)) {
     return Placed<Text> { comment, owner, side: :leading, is_orphan: true }
   }
 

@@ -4,7 +4,9 @@ part of rewrite
 
 spec fn are_heirs(heirs: [Size], images: [Size?]) -> Bool {
   heirs.size == images.size and every node, heir in heirs {
-    heir < images.size and images[heir] is not none and (images[node] is none or heir == node)
+    heir < images.size
+      and images[heir] is not none
+      and (images[node] is none or images[heir] == images[node])
   }
 }
 
@@ -31,13 +33,29 @@ pub spec fn is_left(node: Int, images: [Size?]) -> Bool {
   0 <= node < images.size and images[node] is not none
 }
 
-spec fn have_stayed(stayed: [List<Edge>], new_links: [Link], images: [Size?]) -> Bool {
-  stayed.size == images.size and every heir, edges in stayed {
-    every edge in edges {
-      edge.node < images.size
-        and images[edge.node] is some(image)
-        and images[heir] is some(around)
+spec fn are_copies_left(
+  left: [Size?],
+  old_links: [Link],
+  new_links: [Link],
+  images: [Size?],
+  heirs: [Size],
+) -> Bool {
+  left.size == old_links.size and every node, link in old_links {
+    if left[node] is some(image) {
+      image < new_links.size
+        and heirs.get(link.parent) is some(heir)
+        and (images.get(heir) else none) is some(around)
         and is_within(new_links, image, around)
+    }
+  }
+}
+
+spec fn have_stayed(stayed: [List<Neighbor>], new_links: [Link], images: [Size?]) -> Bool {
+  stayed.size == images.size and every heir, neighbors in stayed {
+    every each in neighbors {
+      each.image < new_links.size
+        and images[heir] is some(around)
+        and is_within(new_links, each.image, around)
     }
   }
 }
