@@ -80,6 +80,10 @@ test "a body of no width parts two keywords like any other" {
   expect rewritten("if(a\n, #x\nmissing<>)", "if(a b)", [("missing", "b")]) == "if( a , #x b )"
 }
 
+test "an earlier comment doesn't drag it past a child of no width" {
+  expect printed("f(\n#x\n, #why\nmissing<>\n) #noqa") == "f( ^#x #why missing ) #noqa"
+}
+
 test "it comes before the same child, in whatever order the siblings are listed" {
   var sketch = parse("try<,a\n, #x\nempty\{}\n, #y\nb\{}\n, #z\nc\n, #w\nd>")
   in_source_order = sketch.new_nodes()

@@ -30,6 +30,10 @@ test "a container may be filled, emptied or replaced by a leaf" {
   expect homes("f[ #x\na] g[/y/]", "f g") == "x trailing f; y trailing g"
 }
 
+test "a container's comment stays at the opening of any replacement that has children" {
+  expect homes(each("f[ #x\na\nb\n]", "f[ #x\n]"), "f(a b)") == "x opening f"
+}
+
 test "the file's comments stay with the file, unless it's mapped to a node" {
   expect homes("#x\n\na b\n\n#y", "b a") == "x leading file; y trailing file"
   expect homes("#x\n\na", "f[a]", [("file", "f")]) == "x leading f"
@@ -40,6 +44,11 @@ test "the comments of deleted nodes are left in what remains" {
   expect homes("f[\n#x\na]", "f[b]") == "x opening f?"
   expect homes("sum<a /x/ b>", "three", [("sum", "three")]) == "x trailing three?"
   expect homes("#x\na #y", "") == "x inside file?; y inside file?"
+}
+
+test "an orphan stays within a node that has new children, clear of its last line's comment" {
+  expect homes("return(\n#x\nold\n) #noqa", "return(new)")
+    == "x opening return?; noqa trailing return"
 }
 
 test "an orphan leads the next node that's left, or else trails the last" {
