@@ -130,6 +130,33 @@ test "an orphan is printed between the same leaves, of those that stayed in plac
   }
 }
 
+// A node that has children, or is a container, has room for a comment within it.
+fn has_room(nodes: [NewNode<Text>], id: Str) -> Bool {
+  nodes.any(node => node.parent == id or (node.id == id and node.is_container))
+}
+
+test "a comment from within a node only trails it if there's no room, or by a merge" (seed: u32) {
+  var rng = random.new(seed)
+  for _ in 0..10 {
+    (sketch, attached) = draw_attached(edit rng)
+    rewrite = draw_rewrite(sketch, edit rng)
+    homes = attached.rehome("file", rewrite.nodes, rewrite.mapping)
+    ids = sketch.nodes.map(node => node.id) + ["file"]
+    for node in sketch.nodes {
+      if not has_room(sketch.new_nodes(), node.id) { continue }
+      var trailing = copy attached.homes.at(node.id, :trailing)
+      if rewrite.image(node.id) is some(image)
+          and has_room(rewrite.nodes, image)
+          and ids.count(id => rewrite.image(id) == image) == 1 {
+        trailing.extend(homes.at(image, :trailing))
+      }
+
+      comments = trailing.map(placed => placed.comment)
+      expect comments.filter(each => node.span.covers(each.span)).map(each => each.text) == []
+    }
+  }
+}
+
 // The claims let an earlier comment of the new owner push it on, which should take a merge.
 test "a leading comment still leads, unless its node is merged with another" (seed: u32) {
   var rng = random.new(seed)
