@@ -39,7 +39,7 @@
 - If merging two nodes would print a later comment before an earlier one, the order wins. The later
   comment keeps its owner, and moves to the earlier one's side. The next rule is the exception.
 - If a rewrite would make a comment trail a node, and a later one stays at a keyword of that node or
-  comes to its opening from a deleted node, the earlier one goes to the opening, merge or not.
+  comes to its opening from a deleted node, the earlier one goes to the opening.
 - A line between two neighbors that holds no node's edge and no comment counts as blank, even if it
   has a keyword such as `else`.
 - A comment in the middle of a line that's as near to both neighbors leads the next one.
@@ -49,16 +49,15 @@
   starts on a later line.
 - When a comment's node is deleted, `rehome` only knows of code on its line where a node starts or
   ends. If all that's left is a comma or a keyword from the middle of a node, it's an orphan.
-- A node of no width gets no comments from `attach`, though it keeps its container from being empty.
+- A node of no width gets no comments from `attach`, though it keeps its parent from being empty.
   A comment after a keyword stays on the same side of one, unless that node is before it on its
-  line, or an earlier comment trails the same owner. Siblings of no width that are at the same place
-  are taken to be in the order that they're listed.
+  line, or the file's footer comes before it. Siblings of no width that are at the same place are
+  taken to be in the order that they're listed.
 - A node of no width may lie inside a sibling or a comment, and isn't refused.
 - A comment after the last keyword or comma of the file trails the file if a footer comes before it.
-- When a container is filled or emptied, its comments move between `inside` and `opening`. If it's
-  replaced by a node that isn't a container, those comments trail that node.
-- When a node loses all its children, the comments within it stand inside it, or trail it if it
-  isn't a container.
+- A comment that's within a node, and doesn't go with a child or a later keyword, is at the node's
+  `opening` if the node has children now, container or not. If it has none, the comments within it
+  stand inside it, or trail it if it isn't a container.
 - The old file becomes the new one, unless the mapping has a pair for it.
 - `Source` ends lines at LF or CR LF, counts columns in bytes, and leaves a line break at the end of
   a comment's range out of the comment.

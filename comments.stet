@@ -25,9 +25,8 @@ pub type Placed<Id: Key + Copy + Owned> = homes.Placed<Id>
 pub type Homes<Id: Key + Copy + Owned> = homes.Homes<Id>
 
 // A node of the tree that was parsed. A container is one that your printer can put comments inside,
-// even when it's empty, such as a block or an argument list. Any other node only has one inside it
-// if it has children, for a comment that ends a line after the node's own keyword or punctuation,
-// and for earlier comments that have to stay before that one.
+// even when it's empty, such as a block or an argument list. Any other node only has room for a
+// comment if it has children.
 pub data Node<Id: Key + Copy + Owned> { id: Id, parent: Id, span: Span, is_container: Bool }
 
 // A node of the tree that a rewrite made, which has no source yet.

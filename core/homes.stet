@@ -15,23 +15,17 @@ pub type Side =
 
 // Returns the side for a comment that's within a node, and doesn't go with any of its children.
 pub fn side_within(link: Link) -> Side {
-  if not link.is_container { :trailing } else if link.has_children { :opening } else { :inside }
+  if link.has_children { :opening } else if link.is_container { :inside } else { :trailing }
 }
 
 // The side that a comment takes on the node that its own became. It isn't for `between`.
-pub spec fn side_after(
-  side: Side,
-  was_container: Bool,
-  is_container: Bool,
-  has_children: Bool,
-) -> Side {
+pub spec fn side_after(side: Side, is_container: Bool, has_children: Bool) -> Side {
   if side is :leading | :trailing { return side }
   if not has_children {
     return if is_container { :inside } else { :trailing }
   }
 
-  if side == :closing { return :closing }
-  if is_container or (side == :opening and not was_container) { :opening } else { :trailing }
+  if side == :closing { :closing } else { :opening }
 }
 
 // A comment's place, as the package works it out, with the nodes as numbers.

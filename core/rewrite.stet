@@ -299,7 +299,7 @@ fn Rewrite.at_keyword(self, old_home: Home) -> Home? {
     return Home { node, side: :between, next_child: try @in_place[old_child] }
   }
 
-  // A container's opening isn't only for keywords, and `settle` sees to it.
+  // A container's opening is left to `settle`, so a merge may push its comments on.
   is_at_keyword = old_home.side == :closing
     or (old_home.side == :opening and not @old_links[old_home.node].is_container)
   if is_at_keyword { Home { node, side: old_home.side } } else { none }
@@ -346,11 +346,7 @@ fn Rewrite.rest_of_line(self, comment: Comment) -> Home? {
   edge = try @code_before[@outline.edges_before(comment.span.start)]
   if edge.position.line != comment.span.start.line { return none }
   prove @has_no_code_between(edge.position, comment.span.start)
-  node = @image(edge.node)
-  if not edge.is_start { return Home { node, side: :trailing } }
-
-  // As after a keyword, any node with children has room for it, whether or not it's a container.
-  if @new_links[node].has_children { Home { node, side: :opening } } else { @settle(node, :inside) }
+  @settle(@image(edge.node), if edge.is_start { :inside } else { :trailing })
 }
 
 // Returns a home where the deleted code stood.

@@ -395,11 +395,6 @@ proof fn moves_by_ids<Id: Key + Copy + Owned, NewId: Key + Copy + Owned>(
   claim attached.are_moved(all, file, nodes, mapping) and attached.drags_none(all, file, mapping)
 
   printed_places_fit(all, chosen, tree, file, nodes)
-  prove every node, id in attached.tree.ids {
-    is_container(attached.file, attached.nodes.map(without_span), id)
-      == attached.tree.links[node].is_container
-  }
-
   prove every node, id in tree.ids {
     is_container(file, nodes, id) == tree.links[node].is_container
       and has_children(nodes, id) == tree.links[node].has_children

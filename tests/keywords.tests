@@ -1,6 +1,6 @@
 // Comments that end a line after a node's own keyword, bracket or punctuation. In a sketch, a ","
 // stands for a keyword such as "else:".
-import comments { Comment, Node }
+import comments { Comment, Node, Placed }
 import random
 import ./draw { draw_attached }
 import ./print { Piece, print, show }
@@ -117,6 +117,10 @@ test "a comment whose own node is deleted doesn't drag it out of the statement" 
 
 fn has_width(node: Node<Text>) -> Bool { node.span.start < node.span.end }
 
+fn is_in_footer(placed: Placed<Text>) -> Bool {
+  placed.owner == "file" and placed.side == :trailing
+}
+
 // Returns the innermost node that holds the comment.
 fn Sketch.around(self, comment: Comment) -> Text {
   @nodes.last_where(node => node.span.covers(comment.span))?.id else "file"
@@ -140,9 +144,9 @@ test "a comment that ends a line never passes a child of the node that it's in" 
         if child.parent != around { continue }
 
         // A child of no width isn't code, so it can't part a comment from the code on its line, or
-        // from an earlier comment that trails the same owner.
+        // from the file's footer.
         is_on_line = child.span.start.line == placed.comment.span.start.line
-        if not has_width(child) and (is_on_line or placed.side == :trailing) { continue }
+        if not has_width(child) and (is_on_line or is_in_footer(placed)) { continue }
         if child.span.start > placed.comment.span.start {
           expect at < place_of(pieces, :start(child.id))
         } else {
@@ -179,7 +183,7 @@ test "a comment stays at its keyword, whatever else is deleted" (seed: u32) {
       next = sketch.nodes.first_where(node => node.parent == around and node.span.start > start)
       beside = (next else children.last()) else continue
       if not is_after_keyword or not kept.has(beside.id) { continue }
-      if not has_width(beside) and placed.side == :trailing { continue }  // As in the test above.
+      if not has_width(beside) and is_in_footer(placed) { continue }  // As in the test above.
 
       // Only other comments stand between it and the code on either side.
       at = place_of(pieces, :comment(placed))

@@ -37,11 +37,8 @@ fn Sketch.last_statement(self, node: Old) -> Text {
 }
 
 fn within(is_container: Bool, has_children: Bool) -> Side {
-  if is_container {
-    if has_children { :opening } else { :inside }
-  } else {
-    :trailing
-  }
+  if has_children { return :opening }
+  if is_container { :inside } else { :trailing }
 }
 
 // Returns where a run of comments is parted, given the ends and starts that face each other in it.
@@ -183,9 +180,7 @@ fn Sketch.rehome(self, placed: Placed<Text>, rewrite: Rewrite) -> Placed<Text> {
     image = rewrite.image(node.id) else continue
     if node.span.start == node.span.end { continue }
     if not @starts_with_child(node) {
-      has_children = rewrite.nodes.any(each => each.parent == image)
-      side: Side = if has_children { :opening } else { rewrite.within(image) }
-      on_line.push(((node.span.start, true), image, side))
+      on_line.push(((node.span.start, true), image, rewrite.within(image)))
     }
 
     if @last_statement(node) == node.id { on_line.push(((node.span.end, false), image, :trailing)) }

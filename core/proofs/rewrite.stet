@@ -124,14 +124,9 @@ pub spec fn Rewrite.may_move(self, old_home: Home, home: Home) -> Bool {
 }
 
 pub spec fn Rewrite.side_on(self, image: Size, old_home: Home) -> Side {
-  if old_home.node >= @old_links.size or image >= @new_links.size { return old_home.side }
+  if image >= @new_links.size { return old_home.side }
   link = @new_links[image]
-  side_after(
-    old_home.side,
-    @old_links[old_home.node].is_container,
-    link.is_container,
-    link.has_children,
-  )
+  side_after(old_home.side, link.is_container, link.has_children)
 }
 
 // A comment whose node is left keeps its side.
@@ -223,7 +218,7 @@ pub spec fn Rewrite.side_on_line(self, node: Int, is_start: Bool, start: Positio
     return none
   }
 
-  if not is_start { :trailing } else if link.has_children { :opening } else { side_within(link) }
+  if is_start { side_within(link) } else { :trailing }
 }
 
 // A comment whose node was deleted is an orphan, unless it ends a line of which some code is left.
