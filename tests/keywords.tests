@@ -71,7 +71,16 @@ test "it doesn't follow a copy of the child to another parent" {
 
 test "comments on their own lines don't push it off the keyword's" {
   expect printed("if<,a\n#x\n, #why\n#y\nb>") == "if( a , #why ^#x ^#y b )"
-  expect printed("if<,a\n, #why\n#y\n\nb>") == "if( a ^#y , #why b )"
+}
+
+test "a comment below it stays below it, even if a blank line follows" {
+  expect printed("if<,a\n, #why\n#y\n\nb>") == "if( a , #why ^#y b )"
+  expect printed("if<,a\n#x\n, #why\n#y\n\nb>") == "if( a ^#x , #why ^#y b )"
+}
+
+test "so does one below a keyword whose comment doesn't end the line" {
+  expect printed("if<,a\n/x/ ,\n#y\n\nb>") == "if( a ^/x/ , ^#y b )"
+  expect printed("if<,a\n, /x/ ,\n#y\n\nb>") == "if( a , /x/ ^#y b )"
 }
 
 test "a body of no width parts two keywords like any other" {
