@@ -213,3 +213,32 @@ test "a comment stays at its keyword, whatever else is deleted" (seed: u32) {
     }
   }
 }
+
+test "no comment goes back over a keyword that's on a line of its own" (seed: u32) {
+  var rng = random.new(seed)
+  for _ in 0..50 {
+    (sketch, attached) = draw_attached(edit rng)
+    pieces = print(attached.homes, sketch.new_nodes())
+    for placed in attached.homes.all {
+      start = placed.comment.span.start
+      around = sketch.around(placed.comment)
+      children = sketch.nodes.filter(node => node.parent == around and has_width(node))
+      previous = children.last_where(node => node.span.end <= start) else continue
+      if not children.any(node => node.span.start > start) { continue }
+
+      // Code that shares a line with one of these isn't the previous child's, or the next one's.
+      below = sketch.comments.filter(each => {
+        previous.span.end.line < each.span.start.line and each.span.start <= start
+      })
+
+      is_after_keyword = below.any(each => {
+        each.has_code_before or (each.has_code_after and each.span.end.line < start.line)
+      })
+
+      if is_after_keyword {
+        at = place_of(pieces, :comment(placed))
+        expect pieces[place_of(pieces, :end(previous.id))..at].has(:keyword)
+      }
+    }
+  }
+}
