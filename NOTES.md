@@ -41,7 +41,8 @@
 - If a rewrite would make a comment trail a node, and a later one stays at a keyword of that node or
   comes to its opening from a deleted node, the earlier one goes to the opening.
 - A line between two neighbors that holds no node's edge and no comment counts as blank, even if it
-  has a keyword such as `else`.
+  has a keyword such as `else`. If that line has a comment, whatever comes after the keyword goes
+  with the second neighbor.
 - A comment in the middle of a line that's as near to both neighbors leads the next one.
 - A container that starts and ends with its children, like a body in Python, leaves the comment
   above it to its first child, and the one that ends its last line to its last child.

@@ -119,16 +119,36 @@ fn split_point(run: [Comment], gap: Gap) -> Int {
 
   // spaces[i] comes just before run[i], so a split there leaves i comments behind it.
   spaces = spaces_around(run, gap)
-  if gap.previous is none {
-    return spaces.find_last_where(space => space.skips_line()) else 0
+  previous = gap.previous else return spaces.find_last_where(space => space.skips_line()) else 0
+  if gap.next is none {
+    return spaces.find_where(space => space.skips_line()) else run.size
   }
 
+  min(clearest_break(spaces), count_before_keyword(run, previous.position.line))
+}
+
+// Returns the space that best parts two neighbors.
+fn clearest_break(spaces: [Space]) -> Int {
+  proved require spaces.size > 0
+
   if spaces.find_where(space => space.skips_line()) is some(at) { return at }
-  if gap.next is none { return run.size }
   if spaces.find_where(space => space.lines > 0) is some(at) { return at }
 
   // All of it is on one line. In "a /* x */, /* y */ b", the comma makes the widest space.
   spaces.find_min_by(space => -space.columns) else panic("a run has a space at each end")
+}
+
+// Counts a gap's comments up to the first that follows code, such as "else:", which is below the
+// line where the previous node ends. The rest would have to pass that code to trail the node.
+fn count_before_keyword(run: [Comment], line: Size) -> Int {
+  for at, comment in run {
+    if comment.span.start.line == line { continue }
+    if comment.has_code_before { return at }
+    is_last_on_line = run.get(at + 1)?.span.start.line != comment.span.end.line
+    if comment.has_code_after and is_last_on_line { return at + 1 }
+  }
+
+  run.size
 }
 
 // The distance between two neighbors in a gap. `columns` only means something when `lines` is 0.

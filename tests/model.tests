@@ -76,6 +76,16 @@ fn Sketch.keyword_home(self, comment: Comment) -> Placed<Text>? {
   }
 }
 
+// Whether a comment shows that there's code before this one, on a line below the node's last.
+fn Sketch.is_below_keyword(self, comment: Comment, node: Old) -> Bool {
+  start = comment.span.start
+  @comments.any(each => {
+    each.span.start.line > node.span.end.line
+      and each.span.start <= start
+      and (each.has_code_before or (each.has_code_after and each.span.end.line < start.line))
+  })
+}
+
 // Returns the home of any other comment.
 fn Sketch.home(self, comment: Comment) -> (Text, Side) {
   around = @nodes.last_where(node => {
@@ -109,7 +119,8 @@ fn Sketch.home(self, comment: Comment) -> (Text, Side) {
   }
 
   if next is none and id != "file" { return (last.id, :trailing) }
-  is_behind = parting(spaces, next is none) is some(at) and at <= comment.span.start
+  is_behind = (parting(spaces, next is none) is some(at) and at <= comment.span.start)
+    or (next is not none and @is_below_keyword(comment, last))
   if not is_behind { return (last.id, :trailing) }
   if next is some(node) { (@first_statement(node), :leading) } else { (id, :trailing) }
 }
