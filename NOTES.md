@@ -1,6 +1,25 @@
 # Notes
 
 ## Open questions about the spec
+- **Should a comment at the top of a body stay there when a blank line follows it?** In `def f(p):`
+  / `# why` / blank / `a`, it trails `p`, and so is printed before the `):`, if the body starts at
+  `a`. That moves 1,001 of the 66,649 comments in 977 files of Python's library. README.md tells
+  callers to start the body at the colon. The package could guess from indentation instead, but
+  would then move a commented-out last parameter, above a line with only `):`, into the body.
+- **May a comment push another off its line, in a node that has no room?** In `return (` / `# why` /
+  `x` / `)  # noqa`, with `x` deleted, both trail the `return`, so `# noqa` comes after `# why` and
+  not after the code. It doesn't happen in a container. The first comment could lead the node
+  instead.
+- **Should a comment above `else:  # why` stay above it?** It leads the next child, so it's printed
+  under that line, though it stays above a plain `else:`. Likewise, one under a last `,  # more`
+  trails the last child, and is printed above the comma. Each could stay on its side of the keyword.
+- **Should a merge push the comment in `{ // why` to the end of its block?** It does if an earlier
+  comment trails the merged node. If the old node wasn't a container, both go to the opening
+  instead.
+- **May a node's span take in the line break after it?** It's accepted, and the node then ends on
+  the next line, so the comment in an `else:  # why` there trails that node. `Source.span` could
+  leave the line break out, as `Source.comments` does, but a child of no width might then fall
+  outside.
 - **Does a bracket or a keyword count as code from a later line, in rule 8?** It's taken not to,
   since a tree doesn't show them. In `return (x  # why` / `)`, with `x` deleted, the comment trails
   the `return`, as the ticket asks, so it's printed after the `)` if the printer keeps that. An

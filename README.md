@@ -44,6 +44,10 @@ the parent of the top-level nodes and has no span. List each node after its pare
 list siblings in the order that you print them. Input that doesn't form a tree, such as siblings
 that overlap, fails with a `Problem` that says where.
 
+End a span before the line break that follows its code. Start a body that has no brackets just after
+the keyword or colon that opens it. If it starts at its first statement, a comment at its top with a
+blank line below trails the last node of the header, such as a parameter (rule 3 below).
+
 Print every node, and the file, in this order. A comment that you don't ask for is lost.
 
 | Ask for | Of | Print it | As in |
@@ -127,8 +131,9 @@ terms.stet defines their words. They take each comment's span and flags as given
 
 - Which neighbor gets a comment that doesn't end a line (rules 3 and 4 above), and which side a
   comment takes beside a child of no width.
-- Which neighbor gets an orphan, and that it takes a merge to keep a leading comment from leading,
-  or a deleted node's comment from the opening.
+- Which neighbor gets an orphan, and that it stays within an ancestor that has room for it.
+- That it takes a merge to keep a leading comment from leading, to keep a deleted node's comment
+  from the opening, or to push a comment out of a node that has room for it.
 - That deleting nodes, each with all that's below it, never puts a comment that ends a line after
   code from a later line. It may come after a later keyword, after the closing bracket of a node
   that has no code left in it, or inside an emptied body that has no brackets.

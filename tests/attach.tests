@@ -41,6 +41,10 @@ test "a body without brackets leaves comments to its statements" {
   expect homes("#x\ncall\{f , a ,} #y") == "x leading call; y trailing call"
 }
 
+test "a body that starts at its colon keeps the comments at its top" {
+  expect homes("def<,f,body\{ #w\n#x\n\na\nb}> #y") == "w opening body; x leading a; y trailing b"
+}
+
 test "a comment after a node's own bracket or keyword stays with that node" {
   expect homes("f[ #x\n#y\na]") == "x opening f; y leading a"
   expect homes("f( #x\na)") == "x opening f"
