@@ -52,7 +52,7 @@
   stood, on a line of its own, so that it doesn't seem to describe another line.
 - Of a node's copies, the one that the mapping lists first gets its comments.
 - An orphan takes a neighbor's copy that isn't wrapped in new nodes over one that is, and otherwise
-  the one that's listed first.
+  the one that's listed first. It passes over a later copy that's merged with another node.
 - If a node is merged with the container around it, its children are an orphan's neighbors. A node
   that's merged with any other parent, as when `a and b` becomes `a`, is a neighbor if no other is.
 - If merging two nodes would print a later comment before an earlier one, the order wins. The later

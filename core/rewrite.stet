@@ -53,7 +53,7 @@ pub fn Rewrite.new(
     and parents_come_first(new_links)
     and parents_have_children(new_links)
   proved require outline.parents.size == old_links.size
-  proved require every pair in pairs { pair.1 < new_links.size }
+  proved require every pair in pairs { pair.0 < images.size and pair.1 < new_links.size }
   claim identical(result.outline, outline)
   claim result.old_links == old_links
     and result.new_links == new_links
@@ -118,19 +118,21 @@ fn find_code_before(outline: Outline, images: [Size?]) -> List<Edge?> {
 }
 
 // For each new node, returns the nearest node above it that the rewrite didn't make from nothing.
-fn find_hosts(new_links: [Link], pairs: [(Size, Size)]) -> List<Size> {
+// A node that's mapped to its wrapper, and then to itself, has just the wrapper for a host.
+fn find_hosts(new_links: [Link], images: [Size?], pairs: [(Size, Size)]) -> List<Size> {
   proved require parents_come_first(new_links)
-  proved require every pair in pairs { pair.1 < new_links.size }
+  proved require every pair in pairs { pair.0 < images.size and pair.1 < new_links.size }
   claim result.size == new_links.size
     and every node, host in result { is_within(new_links, node, host) }
 
-  var is_mapped = List.filled(new_links.size, false)
-  for (_, image) in pairs { is_mapped[image] = true }
+  var first_copies = List.filled(new_links.size, List<Size?>())
+  for (node, image) in pairs { first_copies[image].push(images[node]) }
 
   var hosts: List<Size> = [file]
   for node in 1..new_links.size {
     parent = new_links[node].parent
-    hosts.push(if is_mapped[parent] { parent } else { hosts[parent] })
+    is_host = first_copies[parent].any(first => first != hosts[parent])
+    hosts.push(if is_host { parent } else { hosts[parent] })
   }
 
   hosts
@@ -147,16 +149,24 @@ fn find_copies_left(
   pairs: [(Size, Size)],
 ) -> List<Size?> {
   proved require parents_come_first(new_links)
-  proved require every pair in pairs { pair.1 < new_links.size }
+  proved require every pair in pairs { pair.0 < images.size and pair.1 < new_links.size }
   claim are_copies_left(result, old_links, new_links, images, heirs)
 
-  hosts = find_hosts(new_links, pairs)
+  hosts = find_hosts(new_links, images, pairs)
+  var is_first_copy = List.filled(new_links.size, false)
+  for (node, image) in pairs {
+    if images[node] == image { is_first_copy[image] = true }
+  }
+
   var left = List<Size?>.filled(old_links.size, none)
   for (node, image) in pairs {
     invariant are_copies_left(left, old_links, new_links, images, heirs)
 
     host = hosts[image]
     if image == file or images[heirs[old_links[node].parent]] != host { continue }
+
+    // A later copy that's merged with another node would put an orphan among that node's comments.
+    if is_first_copy[image] and images[node] != image { continue }
 
     // The first copy wins, unless it's wrapped and this one isn't.
     is_better = left[node].map(first => {
@@ -179,7 +189,7 @@ fn find_stayed(
 ) -> List<List<Neighbor>> {
   proved require parents_come_first(new_links) and images.size == old_links.size
   proved require every image in images { (image else file) < new_links.size }
-  proved require every pair in pairs { pair.1 < new_links.size }
+  proved require every pair in pairs { pair.0 < images.size and pair.1 < new_links.size }
   claim have_stayed(result, new_links, images)
 
   left = find_copies_left(old_links, new_links, images, heirs, pairs)

@@ -140,15 +140,21 @@ fn Rewrite.within(self, id: Str) -> Side {
 
 fn Rewrite.parent(self, id: Str) -> Text? { @nodes.first_where(node => node.id == id)?.parent }
 
-// Whether it's below the other, with nothing between them that a pair leads to.
-fn Rewrite.is_hosted_by(self, id: Str, host: Str) -> Bool {
-  parent = @parent(id) else return false
-  parent == host or (not @mapping.any(pair => pair.1 == parent) and @is_hosted_by(parent, host))
+// Returns the nearest node above it that a pair leads to, unless that's within its own first copy.
+fn Rewrite.host(self, id: Str) -> Text? {
+  parent = try @parent(id)
+  above = @host(parent) else return parent
+  if @mapping.any(pair => pair.1 == parent and @image(pair.0) != above) { parent } else { above }
 }
 
 // Returns the copy of an old node that's still in a new one.
 fn Rewrite.copy_in(self, id: Str, host: Str) -> Text? {
-  copies = @mapping.filter(pair => pair.0 == id and @is_hosted_by(pair.1, host)).map(pair => pair.1)
+  all = @mapping.filter(pair => pair.0 == id).map(pair => pair.1)
+  copies = all.filter(each => {
+    is_anothers = each != all[0] and @mapping.any(pair => @image(pair.0) == each)
+    @host(each) == "{host}" and not is_anothers
+  })
+
   found = try (copies.first_where(each => @parent(each) == "{host}") else copies.first())
   found
 }

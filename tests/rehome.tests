@@ -70,11 +70,21 @@ test "an orphan doesn't follow a neighbor that was moved away" {
 test "nor one that was moved into another of its neighbors" {
   expect homes("#x\na b c g[d]", "c g[d b]") == "x leading c?"
   expect homes("g[d] c b\n#x\na", "g[b d] c") == "x trailing c?"
+  expect homes("#x\na b c g[d]", "c g[d b] g2[]", [("g", "g2")]) == "x leading c?"
 }
 
 test "an orphan stays with the copy of a neighbor that's still there" {
   expect homes("f[\n#x\na b c] g[]", "f[b c] g[b2]", [("b", "b2")]) == "x leading b?"
   expect homes("#x\na b g[]", each("b g[b2]", "new[b2] b g[]"), [("b", "b2")]) == "x leading b?"
+}
+
+test "but not with one that's merged with another node, whose comments it would push on" {
+  expect homes("f[a\n#x\nold]\n#y\nb", "f[b] a", [("a", "a"), ("a", "b")])
+    == "x opening f?; y leading b"
+}
+
+test "an orphan stays in a block whose own comments go to a wrapper" {
+  expect homes("f[a\n#x\nold b]", "try[f[a b]]", [("f", "try")]) == "x leading b?"
 }
 
 test "an orphan stays beside a neighbor that replaces the node around them" {
