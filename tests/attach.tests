@@ -69,6 +69,12 @@ test "a comment stands inside an empty container" {
   expect homes("f(/x/)") == "x trailing f"
 }
 
+test "in a node that has no room, a comment that starts a line leads it" {
+  expect homes("text(\n#why\n) #noqa") == "why leading text; noqa trailing text"
+  expect homes("text(\n/x/)") == "x leading text"
+  expect homes("text( #first\n#why\n)") == "first trailing text; why trailing text"
+}
+
 test "a child of no width gets no comments, but its container isn't empty" {
   expect homes("f[missing<> /x/]") == "x opening f"
   expect homes("a missing<> #x") == "x trailing a"

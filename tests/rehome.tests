@@ -51,6 +51,24 @@ test "an orphan stays within a node that has new children, clear of its last lin
     == "x opening return?; noqa trailing return"
 }
 
+test "an orphan that starts a line leads a node that has no room for it" {
+  source = "return(\n#why\nx\n)"
+  expect homes("{source} #noqa", "return") == "why leading return?; noqa trailing return"
+  expect homes(source, "return") == "why leading return?"
+  expect homes("return(\nx #why\n) #noqa", "return") == "why leading return?; noqa trailing return"
+  expect homes("return[\n#why\nx\n] #noqa", "return[]")
+    == "why inside return?; noqa trailing return"
+}
+
+test "so does a comment from inside a container that's replaced by a leaf" {
+  expect homes("f[\n#why\n] #noqa", "f") == "why leading f; noqa trailing f"
+}
+
+test "it trails that node if an earlier comment does" {
+  expect homes("return( #first\n#why\nx\n) #noqa", "return")
+    == "first trailing return; why trailing return?; noqa trailing return"
+}
+
 test "an orphan leads the next node that's left, or else trails the last" {
   expect homes("a\n#x\nb #y\nc\n#z\nd", "a d") == "x leading d?; y leading d?; z leading d"
   expect homes("f[a #x\n#y\nb #z\n] c", "f[a] c") == "x trailing a; y trailing a?; z trailing a?"
