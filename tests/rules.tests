@@ -157,6 +157,33 @@ test "a comment from within a node only trails it if there's no room, or by a me
   }
 }
 
+// Returns the comments that end a line, but are parted from their node by one that starts a line.
+// The order excuses that where the node's first trailing comment has to stay on a line of code.
+fn pushed_off_their_lines(homes: Homes<Text>, id: Text) -> List<Text> {
+  trailing = homes.at(id, :trailing)
+  if not (trailing.first()?.starts_line() else false) { return [] }
+  trailing
+    .filter(placed => placed.comment.ends_line() and not placed.is_orphan)
+    .map(placed => placed.comment.text)
+}
+
+test "a comment that starts a line doesn't part another from its code, but by a merge" (seed: u32) {
+  var rng = random.new(seed)
+  for _ in 0..10 {
+    (sketch, attached) = draw_attached(edit rng)
+    rewrite = draw_rewrite(sketch, edit rng)
+    homes = attached.rehome("file", rewrite.nodes, rewrite.mapping)
+    ids = sketch.nodes.map(node => node.id) + ["file"]
+    for node in sketch.nodes {
+      expect pushed_off_their_lines(attached.homes, node.id) == []
+      if rewrite.image(node.id) is some(image)
+          and ids.count(id => rewrite.image(id) == image) == 1 {
+        expect pushed_off_their_lines(homes, image) == []
+      }
+    }
+  }
+}
+
 // The claims let an earlier comment of the new owner push it on, which should take a merge.
 test "a leading comment still leads, unless its node is merged with another" (seed: u32) {
   var rng = random.new(seed)
