@@ -6,10 +6,6 @@
   `a`. That moves 1,001 of the 66,649 comments in 977 files of Python's library. README.md tells
   callers to start the body at the colon. The package could guess from indentation instead, but
   would then move a commented-out last parameter, above a line with only `):`, into the body.
-- **May a comment push another off its line, in a node that has no room?** In `return (` / `# why` /
-  `x` / `)  # noqa`, with `x` deleted, both trail the `return`, so `# noqa` comes after `# why` and
-  not after the code. It doesn't happen in a container. The first comment could lead the node
-  instead.
 - **Should a comment above `else:  # why` stay above it?** It leads the next child, so it's printed
   under that line, though it stays above a plain `else:`. Likewise, one under a last `,  # more`
   trails the last child, and is printed above the comma. Each could stay on its side of the keyword.
@@ -77,7 +73,8 @@
 - A comment after the last keyword or comma of the file trails the file if a footer comes before it.
 - A comment that's within a node, and doesn't go with a child or a later keyword, is at the node's
   `opening` if the node has children now, container or not. If it has none, the comments within it
-  stand inside it, or trail it if it isn't a container.
+  stand inside it. If it isn't a container either, one that starts a line leads it, and any other
+  trails it.
 - The old file becomes the new one, unless the mapping has a pair for it.
 - `Source` ends lines at LF or CR LF, counts columns in bytes, and leaves a line break at the end of
   a comment's range out of the comment.

@@ -61,8 +61,9 @@ Print every node, and the file, in this order. A comment that you don't ask for 
 
 ## Where a comment goes
 
-1. In a node with no children, it stands inside that node, or trails it if it isn't a container,
-   even if it followed a keyword.
+1. In a node with no children, it stands inside that node, even if it followed a keyword. If the
+   node isn't a container, there's no room. A comment that starts a line then leads the node, and
+   any other trails it.
 2. If it ends a line of code, it trails the whole statement that ends before it on that line. If no
    child ends there, it follows a node's own keyword, bracket or punctuation, and stays within that
    node, between the same children, whether or not the node is a container. If two keywords have
@@ -83,6 +84,17 @@ opening,** container or not. So deleting `object` from `class A(object):  # noqa
 `class A:  # noqa`. An earlier comment that would trail that node goes to its opening too, to keep
 their order. If the node has no children now, the comment stands inside it, or trails it if it isn't
 a container.
+
+Rule 1 holds after a rewrite too, and for an orphan that's given a line of its own. It has one
+limit: **if an earlier comment already trails the node, the order wins.** So once `x` is deleted
+here, all three comments trail the `return`, and `# noqa` is no longer on the code's line.
+
+```python
+return (  # first
+    # why
+    x
+)  # noqa
+```
 
 A tree doesn't show keywords, so **a keyword between two children goes with the second.** Its
 comment stays while that child, or its replacement, is still a child of the same node, whatever
@@ -132,6 +144,7 @@ terms.stet defines their words. They take each comment's span and flags as given
 - Which neighbor gets a comment that doesn't end a line (rules 3 and 4 above), and which side a
   comment takes beside a child of no width.
 - Which neighbor gets an orphan, and that it stays within an ancestor that has room for it.
+- That `attach` has a comment that starts a line lead a node with no room, and that an orphan does.
 - That it takes a merge to keep a leading comment from leading, to keep a deleted node's comment
   from the opening, or to push a comment out of a node that has room for it.
 - That deleting nodes, each with all that's below it, never puts a comment that ends a line after

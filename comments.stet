@@ -158,7 +158,9 @@ pub fn Attachment.rehome<Id: Key + Copy + Owned, NewId: Key + Copy + Owned>(
           and not (placed.side == :between and result.all[at].is_orphan) {
         result.all[at].owner == mapping[first].1
           and not result.all[at].is_orphan
-          and (result.all[at].side != :leading or placed.side == :leading)
+          and (result.all[at].side != :leading
+            or placed.side == :leading
+            or (placed.side != :trailing and not has_children(nodes, mapping[first].1)))
       }
     }
   }

@@ -234,7 +234,13 @@ pub spec fn Attachment.keeps_side<Id: Key + Copy + Owned, NewId: Key + Copy + Ow
   after = all.get(at) else return false
   if before.side == :between { return true }
   image = @image(file, mapping, before.owner) else return true
-  side = side_after(before.side, is_container(file, nodes, image), has_children(nodes, image))
+  side = side_after(
+    before.side,
+    is_container(file, nodes, image),
+    has_children(nodes, image),
+    starts_line: not before.comment.has_code_before,
+  )
+
   after.owner == image and not after.is_orphan and @is_on_side(at, file, mapping, all, side)
 }
 

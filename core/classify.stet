@@ -2,7 +2,7 @@
 
 part proofs/classify
 
-import ./homes { Home, side_within }
+import ./homes { Home, is_given_a_line, side_within }
 import ./outline { Gap, Outline }
 import ./problem { Problem }
 import ./span { Comment, Position }
@@ -74,7 +74,8 @@ fn home_of(comment: Comment, gap: Gap, looks_back: Bool, links: [Link], outline:
   }
 
   around = links[gap.around]
-  within = Home { node: gap.around, side: side_within(around) }
+  starts_line = is_given_a_line(comment, is_orphan: false)
+  within = Home { node: gap.around, side: side_within(around, starts_line) }
   if comment.ends_line() {
     if not around.has_children { return within }
     if gap.previous is some(edge) and edge.position.line == comment.span.start.line {

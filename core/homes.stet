@@ -14,15 +14,24 @@ pub type Side =
   | trailing  // after the node
 
 // Returns the side for a comment that's within a node, and doesn't go with any of its children.
-pub fn side_within(link: Link) -> Side {
-  if link.has_children { :opening } else if link.is_container { :inside } else { :trailing }
+// If there's no room, one that starts a line leads, since it would part the node from the comment
+// that ends its line.
+pub fn side_within(link: Link, starts_line: Bool) -> Side {
+  if link.has_children { return :opening }
+  if link.is_container { return :inside }
+  if starts_line { :leading } else { :trailing }
 }
 
 // The side that a comment takes on the node that its own became. It isn't for `between`.
-pub spec fn side_after(side: Side, is_container: Bool, has_children: Bool) -> Side {
+pub spec fn side_after(
+  side: Side,
+  is_container: Bool,
+  has_children: Bool,
+  starts_line: Bool,
+) -> Side {
   if side is :leading | :trailing { return side }
   if not has_children {
-    return if is_container { :inside } else { :trailing }
+    return if is_container { :inside } else if starts_line { :leading } else { :trailing }
   }
 
   if side == :closing { :closing } else { :opening }
@@ -60,7 +69,12 @@ pub fn Placed.starts_line(self) -> Bool {
   // Only an orphan is taken off the end of its line.
   claim if @comment.ends_line() { result == @is_orphan }
 
-  not @comment.has_code_before or (@is_orphan and @comment.ends_line())
+  is_given_a_line(@comment, @is_orphan)
+}
+
+// The same, for a comment that hasn't been placed yet.
+pub fn is_given_a_line(comment: Comment, is_orphan: Bool) -> Bool {
+  not comment.has_code_before or (is_orphan and comment.ends_line())
 }
 
 // `all` has every comment once, in source order.

@@ -2,7 +2,7 @@
 
 part proofs/rewrite
 
-import ./homes { Home, Side, side_after, side_within }
+import ./homes { Home, Side, is_given_a_line, side_after, side_within }
 import ./outline { Edge, Outline }
 import ./span { Comment, Position }
 import ./tree { Link, file, is_within, parents_come_first, parents_have_children }
@@ -270,14 +270,14 @@ fn Rewrite.has_come_to_opening(self, old_home: Home, home: Home) -> Bool {
 fn Rewrite.keep_at_keywords(self, old_homes: [(read Comment, Home)]) -> List<Home?> {
   proved require every old_home in old_homes { old_home.1.fits(@old_links) }
   claim result.size == old_homes.size
-    and every at, each in result { @may_keep(old_homes[at].1, each) }
+    and every at, each in result { @may_keep(old_homes[at].0, old_homes[at].1, each) }
   claim are_uncrossed(result)
   claim every at in 0..result.size { @is_kept_between(old_homes, result, at) }
 
   var kept = List<Home?>(), furthest_child = List<Size>.filled(@new_links.size, 0)
   for at, (_, old_home) in old_homes {
     invariant kept.size == at and are_uncrossed(kept)
-    invariant every done, each in kept { @may_keep(old_homes[done].1, each) }
+    invariant every done, each in kept { @may_keep(old_homes[done].0, old_homes[done].1, each) }
     invariant every done in 0..at { @is_kept_between(old_homes, kept, done) }
     invariant every node, child in furthest_child {
       child == 0 or any each in kept { each?.node == node and each?.next_child == child }
@@ -322,7 +322,7 @@ fn Rewrite.new_home(self, comment: Comment, old_home: Home) -> Home {
     if old_home.side == :between {
       result.is_orphan
     } else {
-      result.side == @settled(image, old_home.side)
+      result.side == @settled(image, old_home.side, comment)
     }
   } else if not comment.ends_line() {
     result.is_orphan
@@ -334,16 +334,17 @@ fn Rewrite.new_home(self, comment: Comment, old_home: Home) -> Home {
 
   if @images[old_home.node] is some(image) {
     // One that stood between two children only gets here if its keyword is gone.
-    if old_home.side != :between { return @settle(image, old_home.side) }
+    if old_home.side != :between { return @settle(comment, image, old_home.side) }
   } else if comment.ends_line() and @rest_of_line(comment) is some(home) {
     return home
   }
 
-  Home { ..@left_behind(comment, @heirs[old_home.node]), is_orphan: true }
+  @left_behind(comment, @heirs[old_home.node])
 }
 
 // Returns a home with the nearest code that's left before the comment on its line, if there is any.
 fn Rewrite.rest_of_line(self, comment: Comment) -> Home? {
+  proved require comment.ends_line()
   claim if result is some(home) {
     @is_rest_of_line(comment.span.start, home)
       and home.fits(@new_links)
@@ -356,25 +357,29 @@ fn Rewrite.rest_of_line(self, comment: Comment) -> Home? {
   edge = try @code_before[@outline.edges_before(comment.span.start)]
   if edge.position.line != comment.span.start.line { return none }
   prove @has_no_code_between(edge.position, comment.span.start)
-  @settle(@image(edge.node), if edge.is_start { :inside } else { :trailing })
+  @settle(comment, @image(edge.node), if edge.is_start { :inside } else { :trailing })
 }
 
-// Returns a home where the deleted code stood.
+// Returns an orphan's home, where the deleted code stood.
 fn Rewrite.left_behind(self, comment: Comment, heir: Size) -> Home {
   neighbors = @stayed[heir]
   before = neighbors.partition_point(each => each.start <= comment.span.start)
-  if neighbors.get(before) is some(next) { return @settle(next.image, :leading) }
-  if neighbors.last() is some(previous) { return @settle(previous.image, :trailing) }
-  @settle(@image(heir), :inside)
+  (node, side) = if neighbors.get(before) is some(next) {
+    (next.image, Side.leading)
+  } else if neighbors.last() is some(previous) {
+    (previous.image, Side.trailing)
+  } else {
+    (@image(heir), Side.inside)
+  }
+
+  @settle(comment, node, side, is_orphan: true)
 }
 
 fn Rewrite.image(self, node: Size) -> Size { @images[node] else panic("this node wasn't deleted") }
 
 // Keeps the side if the new node has it. A container may have been filled, emptied or replaced by
 // something else.
-fn Rewrite.settle(self, node: Size, side: Side) -> Home {
-  Home {
-    node,
-    side: if side is :leading | :trailing { side } else { side_within(@new_links[node]) },
-  }
+fn Rewrite.settle(self, comment: Comment, node: Size, side: Side, is_orphan: Bool = false) -> Home {
+  if side is :leading | :trailing { return Home { node, side, is_orphan } }
+  Home { node, side: side_within(@new_links[node], is_given_a_line(comment, is_orphan)), is_orphan }
 }

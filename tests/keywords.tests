@@ -116,7 +116,7 @@ test "between two children, it's an orphan if the second is deleted or moved" {
   expect rewritten(source, "try<a c>") == "try( a , #y ^#x? c )"
   expect rewritten(source, "try<a b> c") == "try( a , #x b ^#y? ) , c"
   expect rewritten(source, "try<a c b>") == "try( a , ^#y? c , #x b )"
-  expect rewritten(source, "try") == "try ^#x? ^#y?"
+  expect rewritten(source, "try") == "^#x? ^#y? try"
 }
 
 test "a comment whose own node is deleted doesn't drag it out of the statement" {

@@ -36,9 +36,9 @@ fn Sketch.last_statement(self, node: Old) -> Text {
   if is_whole and not @is_body(node) { node.id } else { inner }
 }
 
-fn within(is_container: Bool, has_children: Bool) -> Side {
+fn within(is_container: Bool, has_children: Bool, starts_line: Bool) -> Side {
   if has_children { return :opening }
-  if is_container { :inside } else { :trailing }
+  if is_container { :inside } else if starts_line { :leading } else { :trailing }
 }
 
 // Returns where a run of comments is parted, given the ends and starts that face each other in it.
@@ -93,7 +93,8 @@ fn Sketch.home(self, comment: Comment) -> (Text, Side) {
   })
 
   id: Text = around?.id else "file"
-  inner = within(around?.is_container else true, @nodes.any(node => node.parent == id))
+  has_children = @nodes.any(node => node.parent == id)
+  inner = within(around?.is_container else true, has_children, not comment.has_code_before)
   children = @children(id)
   previous = children.last_where(node => node.span.end <= comment.span.start)
   next = children.first_where(node => node.span.start >= comment.span.end)
@@ -133,9 +134,9 @@ fn in_printing_order(homes: [Placed<Text>]) -> List<Placed<Text>> {
   })
 }
 
-fn Rewrite.within(self, id: Str) -> Side {
+fn Rewrite.within(self, id: Str, starts_line: Bool) -> Side {
   is_container = @nodes.first_where(node => node.id == id)?.is_container else true
-  within(is_container, @nodes.any(node => node.parent == id))
+  within(is_container, @nodes.any(node => node.parent == id), starts_line)
 }
 
 fn Rewrite.parent(self, id: Str) -> Text? { @nodes.first_where(node => node.id == id)?.parent }
@@ -188,7 +189,8 @@ fn Sketch.neighbors(self, heir: Str, host: Str, rewrite: Rewrite) -> List<(Posit
 fn Sketch.rehome(self, placed: Placed<Text>, rewrite: Rewrite) -> Placed<Text> {
   comment = placed.comment
   if placed.side != :between and rewrite.image(placed.owner) is some(owner) {
-    side = if placed.side is :leading | :trailing { placed.side } else { rewrite.within(owner) }
+    inner = rewrite.within(owner, not comment.has_code_before)
+    side = if placed.side is :leading | :trailing { placed.side } else { inner }
     return Placed<Text> { comment, owner, side }
   }
 
@@ -197,7 +199,7 @@ fn Sketch.rehome(self, placed: Placed<Text>, rewrite: Rewrite) -> Placed<Text> {
     image = rewrite.image(node.id) else continue
     if node.span.start == node.span.end { continue }
     if not @starts_with_child(node) {
-      on_line.push(((node.span.start, true), image, rewrite.within(image)))
+      on_line.push(((node.span.start, true), image, rewrite.within(image, starts_line: false)))
     }
 
     if @last_statement(node) == node.id { on_line.push(((node.span.end, false), image, :trailing)) }
@@ -218,7 +220,8 @@ fn Sketch.rehome(self, placed: Placed<Text>, rewrite: Rewrite) -> Placed<Text> {
     return Placed<Text> { comment, owner, side: :leading, is_orphan: true }
   }
 
-  side = if before is none { rewrite.within(heir_image) } else { :trailing }
+  starts_line = is_line_end or not comment.has_code_before
+  side = if before is none { rewrite.within(heir_image, starts_line) } else { :trailing }
   Placed<Text> { comment, owner: before else heir_image, side, is_orphan: true }
 }
 

@@ -64,7 +64,12 @@ test "so does a comment from inside a container that's replaced by a leaf" {
   expect homes("f[\n#why\n] #noqa", "f") == "why leading f; noqa trailing f"
 }
 
-test "it trails that node if an earlier comment does" {
+test "one that's after the node still trails it, even if the node's span takes in a line break" {
+  expect homes("f(a\n)\n#x\nold", "f") == "x trailing f?"
+  expect homes("f<,\n> /x/old #y", "f") == "x trailing f?; y trailing f"
+}
+
+test "a comment trails a node that has no room for it if an earlier comment does" {
   expect homes("return( #first\n#why\nx\n) #noqa", "return")
     == "first trailing return; why trailing return?; noqa trailing return"
 }

@@ -159,9 +159,14 @@ test "a comment from within a node only trails it if there's no room, or by a me
 
 // Returns the comments that end a line, but are parted from their node by one that starts a line.
 // The order excuses that where the node's first trailing comment has to stay on a line of code.
-fn pushed_off_their_lines(homes: Homes<Text>, id: Text) -> List<Text> {
+fn pushed_off_their_lines(homes: Homes<Text>, id: Text, end: Position) -> List<Text> {
   trailing = homes.at(id, :trailing)
-  if not (trailing.first()?.starts_line() else false) { return [] }
+  first = trailing.first() else return []
+  if not first.starts_line() { return [] }
+
+  // If the node's span takes in its line break, what follows it on that line isn't beside its code.
+  start = first.comment.span.start
+  if not first.comment.has_code_before and end.line == start.line and end <= start { return [] }
   trailing
     .filter(placed => placed.comment.ends_line() and not placed.is_orphan)
     .map(placed => placed.comment.text)
@@ -175,10 +180,10 @@ test "a comment that starts a line doesn't part another from its code, but by a 
     homes = attached.rehome("file", rewrite.nodes, rewrite.mapping)
     ids = sketch.nodes.map(node => node.id) + ["file"]
     for node in sketch.nodes {
-      expect pushed_off_their_lines(attached.homes, node.id) == []
+      expect pushed_off_their_lines(attached.homes, node.id, node.span.end) == []
       if rewrite.image(node.id) is some(image)
           and ids.count(id => rewrite.image(id) == image) == 1 {
-        expect pushed_off_their_lines(homes, image) == []
+        expect pushed_off_their_lines(homes, image, node.span.end) == []
       }
     }
   }

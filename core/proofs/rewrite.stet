@@ -113,7 +113,10 @@ pub spec fn Rewrite.are_new_homes(self, old_homes: [(read Comment, Home)], homes
 // What holds of every comment's new home.
 pub spec fn Rewrite.may_move(self, old_home: Home, home: Home) -> Bool {
   home.fits(@new_links)
-    and (home.side != :leading or old_home.side == :leading or home.is_orphan)
+    and (home.side != :leading
+      or old_home.side == :leading
+      or home.is_orphan
+      or (old_home.side != :trailing and not @new_links[home.node].has_children))
     and if old_home.node < @images.size and @images[old_home.node] is some(image) {
       if home.is_orphan {
         old_home.side == :between and is_within(@new_links, home.node, image)
@@ -123,10 +126,10 @@ pub spec fn Rewrite.may_move(self, old_home: Home, home: Home) -> Bool {
     }
 }
 
-pub spec fn Rewrite.side_on(self, image: Size, old_home: Home) -> Side {
+pub spec fn Rewrite.side_on(self, image: Size, comment: Comment, old_home: Home) -> Side {
   if image >= @new_links.size { return old_home.side }
   link = @new_links[image]
-  side_after(old_home.side, link.is_container, link.has_children)
+  side_after(old_home.side, link.is_container, link.has_children, not comment.has_code_before)
 }
 
 // A comment whose node is left keeps its side.
@@ -136,9 +139,9 @@ pub spec fn Rewrite.keeps_side(
   homes: [Home],
   at: Int,
 ) -> Bool {
-  (_, old_home) = old_homes.get(at) else return false
+  (comment, old_home) = old_homes.get(at) else return false
   image = (@images.get(old_home.node) else none) else return true
-  old_home.side == :between or @is_on_side(old_homes, homes, at, @side_on(image, old_home))
+  old_home.side == :between or @is_on_side(old_homes, homes, at, @side_on(image, comment, old_home))
 }
 
 // It's on this side, unless trailing the node would drag a later comment off its line.
@@ -218,7 +221,7 @@ pub spec fn Rewrite.side_on_line(self, node: Int, is_start: Bool, start: Positio
     return none
   }
 
-  if is_start { side_within(link) } else { :trailing }
+  if is_start { side_within(link, starts_line: false) } else { :trailing }
 }
 
 // A comment whose node was deleted is an orphan, unless it ends a line of which some code is left.
@@ -316,19 +319,20 @@ spec fn are_uncrossed(kept: [Home?]) -> Bool {
   }
 }
 
-spec fn Rewrite.settled(self, node: Size, side: Side) -> Side {
+spec fn Rewrite.settled(self, node: Size, side: Side, comment: Comment) -> Side {
   if side is :leading | :trailing or node >= @new_links.size {
     side
   } else {
-    side_within(@new_links[node])
+    side_within(@new_links[node], not comment.has_code_before)
   }
 }
 
 // Only a comment at a keyword is kept, on the side that it had. Any other goes where `settle` says.
-spec fn Rewrite.may_keep(self, old_home: Home, kept: Home?) -> Bool {
+spec fn Rewrite.may_keep(self, comment: Comment, old_home: Home, kept: Home?) -> Bool {
   image = (@images.get(old_home.node) else none) else return kept is none
-  side = @side_on(image, old_home)
-  home = kept else return old_home.side == :between or side == @settled(image, old_home.side)
+  side = @side_on(image, comment, old_home)
+  home =
+    kept else return old_home.side == :between or side == @settled(image, old_home.side, comment)
   @may_move(old_home, home)
     and not home.is_orphan
     and @new_links[image].has_children
