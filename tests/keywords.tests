@@ -4,7 +4,9 @@ import comments { Comment, Node, Placed }
 import random
 import ./draw { draw_attached }
 import ./print { Piece, print, show }
-import ./sketch { Sketch, parse }
+import ./sketch { Sketch, describe, parse }
+
+fn homes(source: Str) -> Text { describe(parse(source).attached().homes) }
 
 fn printed(source: Str) -> Text {
   sketch = parse(source)
@@ -70,7 +72,51 @@ test "it doesn't follow a copy of the child to another parent" {
 }
 
 test "comments on their own lines don't push it off the keyword's" {
-  expect printed("if<,a\n#x\n, #why\n#y\nb>") == "if( a , #why ^#x ^#y b )"
+  expect printed("if<,a\n#x\n, #why\n#y\nb>") == "if( a ^#x , #why ^#y b )"
+}
+
+test "a comment above it trails the child before, whatever blank lines there are" {
+  note = each("#x", "\n#x", "#x\n", "\n#x\n")
+  expect homes("if<,old,\nyes\{a}\n{note}\n, #why\nno\{b}>")
+    == "x trailing yes; why between if before no"
+  expect homes("a\n{note}\n, #why") == "x trailing a; why closing file"
+}
+
+test "so does one on its line, but one that ends the child's own line trails the statement" {
+  expect homes("if<,yes\{a} #w\n/x/ , /y/ , #why\nb>")
+    == "w trailing a; x trailing yes; y trailing yes; why between if before b"
+}
+
+test "a body that starts at its keyword has the comment above that keyword lead it" {
+  expect homes("if<,old,\nyes\{a}\n#x\nno\{, #why\nb}>") == "x leading no; why opening no"
+}
+
+test "a comment before the first child, or between two keywords' comments, leads the next child" {
+  expect homes("f(\n#x\n, #why\na)") == "x leading a; why opening f"
+  expect homes("if<,p\n#x\n, #one\n#y\n, #two\nb>")
+    == "x trailing p; one between if before b; y leading b; two between if before b"
+}
+
+test "if no child follows, a comment below it shares its place" {
+  source = "list[ a\n, #more\n#later\n]"
+  expect homes(source) == "more closing list; later closing list"
+  expect printed(source) == "list( a #more ^#later )"
+  expect describe(parse(source).rewritten_as(parse("list[]"), []))
+    == "more inside list; later inside list"
+  expect homes("f(a\n, #x\n\n#y\n, #z\n)") == "x closing f; y closing f; z closing f"
+}
+
+test "the file keeps a footer that a blank line sets apart from the last keyword" {
+  expect homes("a\n; #more\n#later\n\n#end")
+    == "more closing file; later closing file; end trailing file"
+  expect homes("a\n\n; #more\n#later") == "more closing file; later closing file"
+  expect homes("a\n; #x\n\n#y\n; #z") == "x closing file; y closing file; z closing file"
+}
+
+test "no comment changes places with it beside a body of no width" {
+  expect printed("try<,a\n, #x\nempty\{}\n#y\n, #z\nb>") == "try( a , #x ^#y empty , #z b )"
+  expect printed("try<,a\n, #x\n#y\nempty\{}>") == "try( a , #x ^#y empty )"
+  expect printed("try<,\nempty\{}\n#x\n, #y\nb>") == "try( ^#x empty , #y b )"
 }
 
 test "a comment below it stays below it, even if a blank line follows" {
