@@ -288,3 +288,36 @@ test "no comment goes back over a keyword that's on a line of its own" (seed: u3
     }
   }
 }
+
+// If the comment ends a line after a keyword that comes after a child, returns the node that it's
+// in and the next child. Here a child of no width counts too, if it's on an earlier line.
+fn Sketch.keyword_slot(self, comment: Comment) -> (Text, Text?)? {
+  start = comment.span.start
+  around = @around(comment)
+  children = @nodes.filter(node => node.parent == around)
+  earlier = children.filter(node => node.span.end <= start)
+  if not comment.ends_line()
+      or not earlier.any(node => node.span.end.line < start.line)
+      or earlier.any(node => has_width(node) and node.span.end.line == start.line) {
+    return none
+  }
+
+  next: Text? = children.first_where(node => node.span.start > start)?.id
+  (around, next)
+}
+
+test "no comment changes places with a lone keyword's comment that's after a child" (seed: u32) {
+  var rng = random.new(seed)
+  for _ in 0..50 {
+    (sketch, attached) = draw_attached(edit rng)
+    in_print = print(attached.homes, sketch.new_nodes())
+      .filter_map(piece => if piece is :comment(placed) { placed.comment } else { none })
+
+    slots = sketch.comments.map(comment => sketch.keyword_slot(comment))
+    for at, slot in slots {
+      if slot is none or slots.count(each => each == slot) > 1 { continue }
+      expect in_print[at] == sketch.comments[at]
+      expect in_print[..at].sorted_by(comment => comment.span.start) == sketch.comments[..at]
+    }
+  }
+}
