@@ -6,9 +6,6 @@
   `a`. That moves 1,001 of the 66,649 comments in 977 files of Python's library. README.md tells
   callers to start the body at the colon. The package could guess from indentation instead, but
   would then move a commented-out last parameter, above a line with only `):`, into the body.
-- **Should a comment above `else:  # why` stay above it?** It leads the next child, so it's printed
-  under that line, though it stays above a plain `else:`. Likewise, one under a last `,  # more`
-  trails the last child, and is printed above the comma. Each could stay on its side of the keyword.
 - **Should a merge push the comment in `{ // why` to the end of its block?** It does if an earlier
   comment trails the merged node. If the old node wasn't a container, both go to the opening
   instead.
@@ -35,6 +32,9 @@
    in, forward or backward. A child of no width is no code, and has its own rule below.
 8. If a rewrite only deletes nodes, each with all that's below it, a comment that ends a line is
    never printed after code from a later line.
+9. Printed without a rewrite, no comment changes places with a keyword's comment, if that comes
+   after a child and is the only one before the next child or the node's end. A keyword's comment is
+   one that ends a line after its node's own keyword, bracket or punctuation.
 
 ## Other rules
 - A keyword between two children goes with the second, so its comment is an orphan if a rewrite
@@ -57,7 +57,7 @@
   comes to its opening from a deleted node, the earlier one goes to the opening.
 - A line between two neighbors that holds no node's edge and no comment counts as blank, even if it
   has a keyword such as `else`. If that line has a comment, whatever comes after the keyword goes
-  with the second neighbor.
+  with the second neighbor, unless it's above the first keyword's comment.
 - A comment in the middle of a line that's as near to both neighbors leads the next one.
 - A container that starts and ends with its children, like a body in Python, leaves the comment
   above it to its first child, and the one that ends its last line to its last child.
@@ -67,10 +67,15 @@
   ends. If all that's left is a comma or a keyword from the middle of a node, it's an orphan.
 - A node of no width gets no comments from `attach`, though it keeps its parent from being empty.
   A comment after a keyword stays on the same side of one, unless that node is before it on its
-  line, or the file's footer comes before it. Siblings of no width that are at the same place are
-  taken to be in the order that they're listed.
+  line. Siblings of no width that are at the same place are taken to be in the order that they're
+  listed.
+- A child of no width counts as a child in rule 9. A comment that would trail it shares the place of
+  the keyword's comment above. If there's none, it trails the last child with width, or else goes to
+  the node's opening or the file's header. A comment below a keyword's comment also shares its place
+  if only children of no width follow.
 - A node of no width may lie inside a sibling or a comment, and isn't refused.
-- A comment after the last keyword or comma of the file trails the file if a footer comes before it.
+- The file's footer starts at the first blank line below its last node and its last keyword's
+  comment.
 - A comment that's within a node, and doesn't go with a child or a later keyword, is at the node's
   `opening` if the node has children now, container or not. If it has none, the comments within it
   stand inside it. If it isn't a container either, one that starts a line leads it, and any other

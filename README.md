@@ -72,6 +72,10 @@ Print every node, and the file, in this order. A comment that you don't ask for 
    come straight after a node and before a blank line trail that node, and one in the middle of a
    line goes with the nearer neighbor.
 4. A header or a footer that a blank line sets apart belongs to the file, and doesn't move.
+5. A comment like the one in `else:  # why` is a keyword's comment. Where the keyword comes after a
+   child, it overrides rule 3. The comments between that child and the first keyword's comment trail
+   the child, whatever blank lines there are. If no child follows, those below a keyword's comment
+   share its place and come after it, apart from the file's footer.
 
 After a rewrite, it goes with its node, or with the copy that the mapping lists first. If the node
 was deleted, a comment that ended a line stays with the nearest node that's left of that line. Any
@@ -141,8 +145,10 @@ terms.stet defines their words. They take each comment's span and flags as given
 
 ## What's only tested
 
-- Which neighbor gets a comment that doesn't end a line (rules 3 and 4 above), and which side a
+- Which neighbor gets a comment that doesn't end a line (rules 3 to 5 above), and which side a
   comment takes beside a child of no width.
+- That without a rewrite, no comment changes places with a keyword's comment, if that comes after a
+  child and is the only one before the next child or the node's end.
 - Which neighbor gets an orphan, and that it stays within an ancestor that has room for it.
 - That `attach` has a comment that starts a line lead a node with no room, and that an orphan does.
 - That it takes a merge to keep a leading comment from leading, to keep a deleted node's comment

@@ -5,7 +5,7 @@ pub module
 
 part terms, proofs/comments
 
-import ./core/classify { classify, is_with_its_line, passes_no_child }
+import ./core/classify { classify, follow_their_children, is_with_its_line, passes_no_child }
 import ./core/homes { Home, gather, only_moved_on, side_after }
 import ./core/outline { Outline }
 import ./core/problem

@@ -12,6 +12,10 @@ import ./tree { Link, file, parents_have_children }
 pub fn classify(comments: [Comment], links: [Link], outline: Outline) -> List<Home> fails Problem {
   proved require outline.parents == links.map(link => link.parent) and parents_have_children(links)
   proved require every comment in comments { comment.span.has_width() }
+  proved require every later in 0..comments.size {
+    every earlier in 0..later { comments[earlier].span.start < comments[later].span.start }
+  }
+
   claim fails == any comment in comments {
     any span in outline.spans { span.cuts(comment.span) }
   }
@@ -27,19 +31,14 @@ pub fn classify(comments: [Comment], links: [Link], outline: Outline) -> List<Ho
     }
   }
 
-  claim if succeeds {
-    every at, home in result {
-      if home.next_child is some(child) {
-        outline.is_next_child(child, home.node, comments[at].span.start)
-      }
-    }
-  }
-
+  claim if succeeds { follow_their_children(result, outline) }
   claim if succeeds {
     every at, home in result { passes_no_child(home, comments[at], outline) }
   }
 
   gaps = comments.map(comment => outline.gap_around(comment.span))
+  line_homes =
+    List.filled_by(comments.size, at => line_home(comments[at], gaps[at], links, outline))
   var looks_back = List<Bool>()
   runs = gaps.chunks_by(gap => gap.index)
   for done, same_gap in runs {
@@ -48,84 +47,138 @@ pub fn classify(comments: [Comment], links: [Link], outline: Outline) -> List<Ho
 
     invariant every at, each in looks_back { has_a_side(gaps[at], each) }
 
-    prove same_gap == gaps[looks_back.size..looks_back.size + same_gap.size]
-    run = comments[looks_back.size..looks_back.size + same_gap.size]
-    split = split_point(run, same_gap[0])
+    start = looks_back.size
+    end = start + same_gap.size
+    prove same_gap == gaps[start..end]
+    split = split_point(comments[start..end], line_homes[start..end], same_gap[0])
     prove every gap in same_gap { gap.index == same_gap[0].index }
     prove every at, gap in same_gap { has_a_side(gap, at < split) }
-    for at in 0..run.size { looks_back.push(at < split) }
+    for at in 0..same_gap.size { looks_back.push(at < split) }
   }
 
-  List.filled_by(
-    comments.size,
-    at => home_of(comments[at], gaps[at], looks_back[at], links, outline),
-  )
+  var homes = List<Home>()
+  for at, gap in gaps {
+    invariant homes.size == at and follow_their_children(homes, outline)
+    invariant every done, home in homes { is_in_place(home, comments[done], links, outline) }
+
+    // Looking back from below a keyword's comment, a comment finds that one, and shares its place.
+    is_below_keyword = at > 0
+      and gaps[at - 1] == gap
+      and homes[at - 1].node == gap.around
+      and homes[at - 1].side is :opening | :between | :closing
+    homes.push(
+      if line_homes[at] is some(home) {
+        home
+      } else if looks_back[at] and is_below_keyword {
+        homes[at - 1]
+      } else {
+        neighbor_home(comments[at], gap, looks_back[at], links, proof_only(outline))
+      }
+    )
+  }
+
+  homes
 }
 
-fn home_of(comment: Comment, gap: Gap, looks_back: Bool, links: [Link], outline: Outline) -> Home {
+// Returns the home of a comment that ends a line, and none for any other.
+fn line_home(comment: Comment, gap: Gap, links: [Link], outline: Outline) -> Home? {
   proved require outline.parents == links.map(link => link.parent) and parents_have_children(links)
   proved require comment.span.has_width() and outline.is_gap_of(gap, comment.span)
-  proved require has_a_side(gap, looks_back)
-  claim result.fits(links) and not result.is_orphan
-  claim passes_no_child(result, comment, outline)
-  claim if comment.ends_line() { is_with_its_line(result, comment, outline) }
-  claim if result.next_child is some(child) {
-    outline.is_next_child(child, result.node, comment.span.start)
+  claim (result is not none) == comment.ends_line()
+  claim if result is some(home) {
+    is_in_place(home, comment, links, outline)
+      and if home.next_child is some(child) {
+        outline.is_next_child(child, home.node, comment.span.start)
+      }
   }
 
-  around = links[gap.around]
-  starts_line = is_given_a_line(comment, is_orphan: false)
-  within = Home { node: gap.around, side: side_within(around, starts_line) }
-  if comment.ends_line() {
-    if not around.has_children { return within }
-    if gap.previous is some(edge) and edge.position.line == comment.span.start.line {
-      return Home { node: edge.subject, side: :trailing }
-    }
+  if not comment.ends_line() { return none }
+  if not links[gap.around].has_children { return home_within(comment, gap, links) }
 
-    // No child ends on this line, so the code is a bracket or a keyword of the node around it.
-    start = comment.span.start
-    if not outline.has_child_above(gap, start.line) {
-      return Home { node: gap.around, side: :opening }
-    }
-
-    next_child = outline.child_after(gap, start)
-    return Home {
-      node: gap.around,
-      side: if next_child is none { :closing } else { :between },
-      next_child,
-    }
+  start = comment.span.start
+  if gap.previous is some(edge) and edge.position.line == start.line {
+    return Home { node: edge.subject, side: :trailing }
   }
 
-  if gap.previous is none and gap.next is none { return within }
+  // No child ends on this line, so the code is a bracket or a keyword of the node around it.
+  if not outline.has_child_above(gap, start.line) {
+    return Home { node: gap.around, side: :opening }
+  }
 
-  // Only a file's header and footer look toward a side that has no neighbor.
+  next_child = outline.child_after(gap, start)
+  Home { node: gap.around, side: if next_child is none { :closing } else { :between }, next_child }
+}
+
+// Returns the home of a comment that doesn't end a line.
+fn neighbor_home(
+  comment: Comment,
+  gap: Gap,
+  looks_back: Bool,
+  links: [Link],
+  outline: ProofOnly<Outline>,
+) -> Home {
+  proved require outline.parents == links.map(link => link.parent) and parents_have_children(links)
+  proved require comment.span.has_width() and outline.is_gap_of(gap, comment.span)
+  proved require not comment.ends_line() and has_a_side(gap, looks_back)
+  claim is_in_place(result, comment, links, outline) and result.next_child is none
+
+  if gap.previous is none and gap.next is none { return home_within(comment, gap, links) }
+
+  // A file's header and footer look toward a side that has no neighbor. So does a comment that's
+  // held back above a keyword, if the children before that have no width.
   if looks_back {
     if gap.previous is some(edge) { return Home { node: edge.node, side: :trailing } }
-    Home { node: file, side: :leading }
+    Home { node: gap.around, side: if gap.around == file { :leading } else { :opening } }
   } else {
     if gap.next is some(edge) { return Home { node: edge.subject, side: :leading } }
     Home { node: file, side: :trailing }
   }
 }
 
+fn home_within(comment: Comment, gap: Gap, links: [Link]) -> Home {
+  starts_line = is_given_a_line(comment, is_orphan: false)
+  Home { node: gap.around, side: side_within(links[gap.around], starts_line) }
+}
+
 // Returns how many of a gap's comments go with what's before them. The rest go with what's after.
-fn split_point(run: [Comment], gap: Gap) -> Int {
+fn split_point(run: [Comment], line_homes: [Home?], gap: Gap) -> Int {
   proved require run.size > 0
   claim every at in 0..run.size { has_a_side(gap, at < result) }
 
+  held_back = count_held_back(line_homes)
   if gap.around != file {
-    if gap.previous is none { return 0 }
     if gap.next is none { return run.size }
+    if gap.previous is none { return held_back }
   }
 
   // spaces[i] comes just before run[i], so a split there leaves i comments behind it.
   spaces = spaces_around(run, gap)
-  previous = gap.previous else return spaces.find_last_where(space => space.skips_line()) else 0
+  previous = gap.previous
+    else return max(held_back, spaces.find_last_where(space => space.skips_line()) else 0)
+
   if gap.next is none {
-    return spaces.find_where(space => space.skips_line()) else run.size
+    // A footer is below the last line of code that has a comment.
+    below = (run.find_last_where(comment => comment.ends_line()) else -1) + 1
+    return spaces[below..].find_where(space => space.skips_line()).map(at => below + at)
+      else run.size
   }
 
-  min(clearest_break(spaces), count_before_keyword(run, previous.position.line))
+  max(held_back, min(clearest_break(spaces), count_before_keyword(run, previous.position.line)))
+}
+
+// Counts a gap's comments before the first keyword's comment that comes after a child, which they
+// would pass if they led the next one. Children of no width give a gap several such firsts, and
+// then it's the last of those.
+fn count_held_back(line_homes: [Home?]) -> Int {
+  var count = 0, place: Home? = none
+  for at, each in line_homes {
+    if each is some(home) and home.side is :between | :closing and home != place {
+      count = at
+      place = home
+    }
+  }
+
+  count
 }
 
 // Returns the space that best parts two neighbors.

@@ -103,15 +103,12 @@ proof fn places_by_ids<Id: Key + Copy + Owned>(
   nodes: [Node<Id>],
 ) {
   require describes(tree, file, nodes.map(without_span)), outlines(outline, tree, nodes)
-  require are_numbered(all, chosen, tree), is_in_source_order(all.map(placed => placed.comment))
+  require are_numbered(all, chosen, tree), follow_their_children(chosen, outline)
   require every at, home in chosen {
     comment = all[at].comment
     home.fits(tree.links)
       and passes_no_child(home, comment, outline)
-      and (if comment.ends_line() { is_with_its_line(home, comment, outline) })
-      and if home.next_child is some(child) {
-        outline.is_next_child(child, home.node, comment.span.start)
-      }
+      and if comment.ends_line() { is_with_its_line(home, comment, outline) }
   }
 
   claim are_placed(all, file, nodes)

@@ -1,6 +1,6 @@
 // Comments that end a line after a node's own keyword, bracket or punctuation. In a sketch, a ","
 // stands for a keyword such as "else:".
-import comments { Comment, Node, Placed }
+import comments { Comment, Node }
 import random
 import ./draw { draw_attached }
 import ./print { Piece, print, show }
@@ -172,10 +172,6 @@ test "a comment whose own node is deleted doesn't drag it out of the statement" 
 
 fn has_width(node: Node<Text>) -> Bool { node.span.start < node.span.end }
 
-fn is_in_footer(placed: Placed<Text>) -> Bool {
-  placed.owner == "file" and placed.side == :trailing
-}
-
 // Returns the innermost node that holds the comment.
 fn Sketch.around(self, comment: Comment) -> Text {
   @nodes.last_where(node => node.span.covers(comment.span))?.id else "file"
@@ -198,10 +194,9 @@ test "a comment that ends a line never passes a child of the node that it's in" 
       for child in sketch.nodes {
         if child.parent != around { continue }
 
-        // A child of no width isn't code, so it can't part a comment from the code on its line, or
-        // from the file's footer.
+        // A child of no width isn't code, so it can't part a comment from the code on its line.
         is_on_line = child.span.start.line == placed.comment.span.start.line
-        if not has_width(child) and (is_on_line or is_in_footer(placed)) { continue }
+        if not has_width(child) and is_on_line { continue }
         if child.span.start > placed.comment.span.start {
           expect at < place_of(pieces, :start(child.id))
         } else {
@@ -238,7 +233,6 @@ test "a comment stays at its keyword, whatever else is deleted" (seed: u32) {
       next = sketch.nodes.first_where(node => node.parent == around and node.span.start > start)
       beside = (next else children.last()) else continue
       if not is_after_keyword or not kept.has(beside.id) { continue }
-      if not has_width(beside) and is_in_footer(placed) { continue }  // As in the test above.
 
       // Only other comments stand between it and the code on either side.
       at = place_of(pieces, :comment(placed))
@@ -270,7 +264,17 @@ test "no comment goes back over a keyword that's on a line of its own" (seed: u3
       around = sketch.around(placed.comment)
       children = sketch.nodes.filter(node => node.parent == around and has_width(node))
       previous = children.last_where(node => node.span.end <= start) else continue
-      if not children.any(node => node.span.start > start) { continue }
+      next = children.first_where(node => node.span.start > start) else continue
+
+      // One that's above the first keyword's comment has to stay above it instead.
+      first = sketch.comments.first_where(each => {
+        each.ends_line() and previous.span.end.line < each.span.start.line
+      })
+
+      if first is some(keyword) and start < keyword.span.start < next.span.start {
+        expect placed.side == :trailing
+        continue
+      }
 
       // Code that shares a line with one of these isn't the previous child's, or the next one's.
       below = sketch.comments.filter(each => {

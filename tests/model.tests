@@ -86,6 +86,55 @@ fn Sketch.is_below_keyword(self, comment: Comment, node: Old) -> Bool {
   })
 }
 
+// Returns the home of a comment that's placed by a keyword's comment, with no child that has width
+// between the two.
+fn Sketch.home_by_keyword(self, comment: Comment) -> Placed<Text>? {
+  if comment.ends_line() { return none }
+  start = comment.span.start
+  owner: Text = @nodes.last_where(node => node.span.covers(comment.span))?.id else "file"
+  previous = @children(owner).last_where(node => node.span.end <= start)
+  next = @children(owner).first_where(node => node.span.start > start)
+  keywords = @comments.filter_map(each => @keyword_home(each)).filter(each => {
+    at = each.comment.span.start
+    each.owner == owner and (previous?.span.end else at) <= at <= (next?.span.start else at)
+  })
+
+  above = keywords.last_where(each => each.comment.span.start < start)
+  below = keywords.filter(each => each.comment.span.start > start)
+  is_above_first = below.any(each => {
+    each.side != :opening and (each.side != above?.side or each.next_child != above?.next_child)
+  })
+
+  if above is some(keyword) {
+    is_footer = owner == "file"
+      and previous is not none
+      and below.is_empty()
+      and @has_blank_line(keyword.comment, comment)
+    if is_above_first or (next is none and not is_footer) {
+      return Placed<Text> { ..keyword, comment }
+    }
+
+    return none
+  }
+
+  if not is_above_first { return none }
+  if previous is some(node) {
+    return Placed<Text> { comment, owner: node.id, side: :trailing }
+  }
+
+  is_header = owner == "file" and next is not none
+  Placed<Text> { comment, owner, side: if is_header { :leading } else { :opening } }
+}
+
+// Whether a line between the two has no comment.
+fn Sketch.has_blank_line(self, first: Comment, last: Comment) -> Bool {
+  for line in first.span.end.line..last.span.start.line {
+    if not @comments.any(each => each.span.start.line <= line <= each.span.end.line) { return true }
+  }
+
+  false
+}
+
 // Returns the home of any other comment.
 fn Sketch.home(self, comment: Comment) -> (Text, Side) {
   around = @nodes.last_where(node => {
@@ -276,6 +325,7 @@ test "the package agrees with the plain version" (seed: u32) {
     (sketch, attached) = draw_attached(edit rng)
     expected = in_printing_order(sketch.comments.map(comment => {
       if sketch.keyword_home(comment) is some(placed) { return placed }
+      if sketch.home_by_keyword(comment) is some(placed) { return placed }
       (owner, side) = sketch.home(comment)
       Placed<Text> { comment, owner, side }
     }))

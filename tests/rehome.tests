@@ -186,7 +186,9 @@ test "a node that only shares an edge with deleted code isn't left on that line"
 }
 
 test "an orphan may follow an earlier one into an emptied body, which has no code to pass" {
-  expect homes("a\n\n#x\n, #y\nmissing<>body\{b}", "a body\{}") == "x inside body?; y inside body?"
+  rest = "\n#x\n, #y\nmissing<>body\{b}"
+  expect homes("a\n, #w{rest}", "a body\{}") == "w leading body?; x inside body?; y inside body?"
+  expect homes("a\n{rest}", "a body\{}") == "x trailing a; y leading body?"
 }
 
 test "the new tree may have another type of id" {

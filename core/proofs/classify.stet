@@ -32,12 +32,39 @@ pub spec fn passes_no_child(home: Home, comment: Comment, outline: Outline) -> B
   }
 }
 
-// Within a node, a comment that has one neighbor looks toward it.
-spec fn has_a_side(gap: Gap, looks_back: Bool) -> Bool {
-  gap.around == file
-    or if looks_back {
-      gap.previous is not none
-    } else {
-      gap.previous is none or gap.next is not none
+// What holds of each comment's home. If it's before a child, no other child starts on the way from
+// the comment to that one.
+spec fn is_in_place(home: Home, comment: Comment, links: [Link], outline: Outline) -> Bool {
+  start = comment.span.start
+  home.fits(links)
+    and not home.is_orphan
+    and passes_no_child(home, comment, outline)
+    and (if comment.ends_line() { is_with_its_line(home, comment, outline) })
+    and if home.next_child is some(child) {
+      child <= outline.spans.size
+        and (outline.spans[child - 1].start <= start
+          or outline.is_next_child(child, home.node, start))
     }
+}
+
+// Of two comments between one node's children, the earlier is before the same child as the later,
+// or before one that starts sooner.
+pub spec fn follow_their_children(homes: [Home], outline: Outline) -> Bool {
+  every later in 0..homes.size {
+    every earlier in 0..later {
+      if homes[earlier].node == homes[later].node
+          and homes[earlier].next_child is some(first)
+          and homes[later].next_child is some(second)
+          and first != second {
+        file < first <= outline.spans.size
+          and file < second <= outline.spans.size
+          and outline.spans[first - 1].start < outline.spans[second - 1].start
+      }
+    }
+  }
+}
+
+// Within a node, a comment that has no neighbor after it looks toward the one before.
+spec fn has_a_side(gap: Gap, looks_back: Bool) -> Bool {
+  gap.around == file or looks_back or gap.previous is none or gap.next is not none
 }
