@@ -165,6 +165,25 @@ test "an earlier comment doesn't drag it from the opening to the end" {
     == "x opening f; y opening f; z trailing f"
 }
 
+test "a merge doesn't carry a comment from a container's opening to its end" {
+  merged = each("new[a]", "new(a)")
+  moves: List<(Str, Str)> = [("old", "new"), ("block", "new")]
+  source = each(
+    "old #first\nblock[ #why\na\n] #last",
+    "old #first\nblock( #why\na\n) #last",
+    "old #first\nblock[ #why\n] #last",
+  )
+
+  expect homes(source, merged, moves) == "first opening new; why opening new; last trailing new"
+}
+
+test "if the merged container is empty, the order wins, as it does in the middle of a line" {
+  moves: List<(Str, Str)> = [("old", "new"), ("block", "new")]
+  expect homes("old #first\nblock[ #why\na\n] #last", "new[]", moves)
+    == "first trailing new; why trailing new; last trailing new"
+  expect homes("old #first\nblock[/x/]", "new[a]", moves) == "first trailing new; x trailing new"
+}
+
 test "after a merge, it still follows an earlier comment that's at a later keyword" {
   expect homes("g(a\n, #x\nb)\nf(old #y\nc)", "f(a b c)", [("g", "f")])
     == "x between f before b; y between f before b"
