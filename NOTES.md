@@ -6,9 +6,6 @@
   `a`. That moves 1,001 of the 66,649 comments in 977 files of Python's library. README.md tells
   callers to start the body at the colon. The package could guess from indentation instead, but
   would then move a commented-out last parameter, above a line with only `):`, into the body.
-- **Should a merge push the comment in `{ // why` to the end of its block?** It does if an earlier
-  comment trails the merged node. If the old node wasn't a container, both go to the opening
-  instead.
 - **May a node's span take in the line break after it?** It's accepted, and the node then ends on
   the next line, so the comment in an `else:  # why` there trails that node. `Source.span` could
   leave the line break out, as `Source.comments` does, but a child of no width might then fall
@@ -53,8 +50,9 @@
   that's merged with any other parent, as when `a and b` becomes `a`, is a neighbor if no other is.
 - If merging two nodes would print a later comment before an earlier one, the order wins. The later
   comment keeps its owner, and moves to the earlier one's side. The next rule is the exception.
-- If a rewrite would make a comment trail a node, and a later one stays at a keyword of that node or
-  comes to its opening from a deleted node, the earlier one goes to the opening.
+- If a rewrite would make a comment trail a node, the comment goes to the opening if a later one
+  stays among that node's children, container or not. So it does if a later one that ends a line
+  comes to the opening, from a deleted node or from inside an empty container.
 - A line between two neighbors that holds no node's edge and no comment counts as blank, even if it
   has a keyword such as `else`. If that line has a comment, whatever comes after the keyword goes
   with the second neighbor, unless it's above the first keyword's comment.

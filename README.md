@@ -100,6 +100,11 @@ return (  # first
 )  # noqa
 ```
 
+A comment that ends a line, and goes with its node to an opening, **stays at that opening,** container
+or not. So if an earlier comment would trail a node that's merged with the block in `{  # why`, it
+goes to the opening too. But if the earlier one is at a later keyword of the merged node, the order
+wins, and the block's comment joins it there.
+
 A tree doesn't show keywords, so **a keyword between two children goes with the second.** Its
 comment stays while that child, or its replacement, is still a child of the same node, whatever
 happens within it. The comment is an orphan if the child is deleted, moved to another parent, or
@@ -136,7 +141,9 @@ terms.stet defines their words. They take each comment's span and flags as given
   leads, a trailing one still trails, and one within the node takes the side that NOTES.md gives.
   It only leaves that side for the sake of order: it may join an earlier comment of its new owner
   on a later side, and it may stop trailing if a later one stood among that owner's children, or
-  has come there because its own node was deleted.
+  ends a line and has come there from an empty container or a deleted node.
+- **One that ended a line within a node stays among that node's children,** if it has any now,
+  whatever is merged with it. That doesn't cover an orphan.
 - **One between two children stays before the second,** if its node wasn't deleted, unless it joins
   an earlier comment in that way. It's an orphan just when that child has left the node, or is now
   ahead of a child that an earlier comment stayed before. Even then, its owner is that node or one

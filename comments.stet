@@ -211,15 +211,7 @@ pub fn Attachment.rehome<Id: Key + Copy + Owned, NewId: Key + Copy + Owned>(
   // Nor does any merge carry a comment that ended a line within a node off to that node's end,
   // while the node has children.
   claim if succeeds {
-    every at, placed in @homes.all {
-      if placed.comment.ends_line()
-          and placed.side is not :leading | :trailing
-          and @image(file, mapping, placed.owner) is some(image)
-          and has_children(nodes, image)
-          and not result.all[at].is_orphan {
-        result.all[at].side is :opening | :between | :closing
-      }
-    }
+    every at in 0..@homes.all.size { @stays_within(at, file, nodes, mapping, result.all) }
   }
 
   tree = tree_of(file, nodes)

@@ -203,17 +203,15 @@ pub spec fn Attachment.has_keyword_comment_after<Id: Key + Copy + Owned, NewId: 
   }
 }
 
-// The comment's node was deleted, and it's now among its owner's children without being an orphan.
-pub spec fn Attachment.is_taken_in<Id: Key + Copy + Owned, NewId: Key + Copy + Owned>(
+// The comment ends a line, and it's now among its owner's children without being an orphan.
+pub spec fn Attachment.ends_line_within<Id: Key + Copy + Owned, NewId: Key + Copy + Owned>(
   self,
   at: Int,
-  file: NewId,
-  mapping: [(Id, NewId)],
   all: [Placed<NewId>],
 ) -> Bool {
   before = @homes.all.get(at) else return false
   after = all.get(at) else return false
-  @image(file, mapping, before.owner) is none
+  before.comment.ends_line()
     and not after.is_orphan
     and after.side is :opening | :between | :closing
 }
@@ -245,7 +243,8 @@ pub spec fn Attachment.keeps_side<Id: Key + Copy + Owned, NewId: Key + Copy + Ow
 }
 
 // The comment is on this side, unless that would put its owner's comments out of order. An earlier
-// one may push it on, and a later one that's at a keyword or was taken in keeps it from trailing.
+// one may push it on, and a later one keeps it from trailing if that's at a keyword, or ends a line
+// and has come among the children from an empty container or a deleted node.
 pub spec fn Attachment.is_on_side<Id: Key + Copy + Owned, NewId: Key + Copy + Owned>(
   self,
   at: Int,
@@ -260,8 +259,29 @@ pub spec fn Attachment.is_on_side<Id: Key + Copy + Owned, NewId: Key + Copy + Ow
     or (side == :trailing
       and after.side != :leading
       and (@has_keyword_comment_after(at, file, mapping, after.owner) or any later, other in all {
-        at < later and other.owner == after.owner and @is_taken_in(later, file, mapping, all)
+        at < later
+          and other.owner == after.owner
+          and @ends_line_within(later, all)
+          and (@homes.all[later].side == :inside
+            or @image(file, mapping, @homes.all[later].owner) is none)
       }))
+}
+
+// If the comment ended a line within a node that has children now, it's still among them, unless
+// it's an orphan.
+pub spec fn Attachment.stays_within<Id: Key + Copy + Owned, NewId: Key + Copy + Owned>(
+  self,
+  at: Int,
+  file: NewId,
+  nodes: [NewNode<NewId>],
+  mapping: [(Id, NewId)],
+  all: [Placed<NewId>],
+) -> Bool {
+  before = @homes.all.get(at) else return false
+  after = all.get(at) else return false
+  if not before.comment.ends_line() or before.side is :leading | :trailing { return true }
+  image = @image(file, mapping, before.owner) else return true
+  not has_children(nodes, image) or after.is_orphan or @ends_line_within(at, all)
 }
 
 // For a comment between two children: where in `nodes` the second child is now, if it's still a

@@ -229,22 +229,22 @@ pub fn Rewrite.new_homes(self, old_homes: [(read Comment, Home)]) -> List<Home> 
     at_keywords[at] else @new_home(old_homes[at].0, old_homes[at].1)
   })
 
-  // For each new node, the last comment that's still at one of its keywords, or has come to its
-  // opening to stay on its line.
+  // For each new node, the last comment that's still at one of its keywords, or that ends a
+  // line at its opening.
   var last_kept = List<Size>.filled(@new_links.size, 0)
   for at, home in homes {
     invariant last_kept.size == @new_links.size and every node, last in last_kept {
       last == 0
         or (last < at
           and homes[last].node == node
-          and (at_keywords[last] is not none or @is_at_line_start(old_homes, homes, last)))
+          and (at_keywords[last] is not none or ends_line_within(old_homes, homes, last)))
     }
 
     invariant every done in 0..at {
-      if @is_at_line_start(old_homes, homes, done) { done <= last_kept[homes[done].node] }
+      if ends_line_within(old_homes, homes, done) { done <= last_kept[homes[done].node] }
     }
 
-    if at_keywords[at] is not none or @has_come_to_opening(old_homes[at].1, home) {
+    if at_keywords[at] is not none or ends_opening_line(old_homes[at].0, home) {
       last_kept[home.node] = at
     }
   }
@@ -261,9 +261,10 @@ pub fn Rewrite.new_homes(self, old_homes: [(read Comment, Home)]) -> List<Home> 
   })
 }
 
-// Whether the comment's own node was deleted, and what's left of its line is this node's start.
-fn Rewrite.has_come_to_opening(self, old_home: Home, home: Home) -> Bool {
-  home.side == :opening and not home.is_orphan and @images[old_home.node] is none
+// Whether the comment ends the line that opens its new owner. It may have come there from a deleted
+// node, or from inside a container that was empty.
+fn ends_opening_line(comment: Comment, home: Home) -> Bool {
+  home.side == :opening and not home.is_orphan and comment.ends_line()
 }
 
 // Returns the new home of each comment that follows a keyword, if the keyword is still there.
@@ -309,10 +310,7 @@ fn Rewrite.at_keyword(self, old_home: Home) -> Home? {
     return Home { node, side: :between, next_child: try @in_place[old_child] }
   }
 
-  // A container's opening is left to `settle`, so a merge may push its comments on.
-  is_at_keyword = old_home.side == :closing
-    or (old_home.side == :opening and not @old_links[old_home.node].is_container)
-  if is_at_keyword { Home { node, side: old_home.side } } else { none }
+  if old_home.side is :opening | :closing { Home { node, side: old_home.side } } else { none }
 }
 
 fn Rewrite.new_home(self, comment: Comment, old_home: Home) -> Home {

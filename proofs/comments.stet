@@ -293,7 +293,7 @@ proof fn on_line_by_ids<Id: Key + Copy + Owned, NewId: Key + Copy + Owned>(
     identical(rewrite.outline, attached.outline)
   require are_numbered(attached.homes.all, old_homes.map(each => each.1), attached.tree)
   require 0 <= at < all.size, all.size == old_homes.size, are_numbered(all, chosen, tree)
-  require old_homes[at].0 == attached.homes.all[at].comment
+  require every index, each in old_homes { each.0 == attached.homes.all[index].comment }
   require rewrite.stays_on_line(old_homes, chosen, at)
   claim attached.stays_on_line(at, file, nodes, mapping, all)
 
@@ -338,21 +338,20 @@ spec fn Attachment.are_moved<Id: Key + Copy + Owned, NewId: Key + Copy + Owned>(
       and @keeps_side(at, file, nodes, mapping, all)
       and @stays_between(at, file, nodes, mapping, all)
       and @stays_on_line(at, file, nodes, mapping, all)
+      and @stays_within(at, file, nodes, mapping, all)
       and if @image(file, mapping, @homes.all[at].owner) is some(image) {
         descends(nodes, placed.owner, image)
       }
   }
 }
 
-// No comment that was taken in among a node's children comes after one that trails that node.
+// No comment that ends a line among a node's children comes after one that trails that node.
 spec fn Attachment.drags_none<Id: Key + Copy + Owned, NewId: Key + Copy + Owned>(
   self,
   all: [Placed<NewId>],
-  file: NewId,
-  mapping: [(Id, NewId)],
 ) -> Bool {
   every at, placed in all {
-    if @is_taken_in(at, file, mapping, all) {
+    if @ends_line_within(at, all) {
       every earlier in 0..at {
         all[earlier].owner != placed.owner or all[earlier].side != :trailing
       }
@@ -389,7 +388,7 @@ proof fn moves_by_ids<Id: Key + Copy + Owned, NewId: Key + Copy + Owned>(
 
   require rewrite.are_new_homes(old_homes, chosen)
 
-  claim attached.are_moved(all, file, nodes, mapping) and attached.drags_none(all, file, mapping)
+  claim attached.are_moved(all, file, nodes, mapping) and attached.drags_none(all)
 
   printed_places_fit(all, chosen, tree, file, nodes)
   prove every node, id in tree.ids {
@@ -442,7 +441,7 @@ proof fn gathering_keeps_moves<Id: Key + Copy + Owned, NewId: Key + Copy + Owned
   mapping: [(Id, NewId)],
 ) {
   require attached.are_moved(all, file, nodes, mapping), only_moved_on(all, gathered)
-  require attached.drags_none(all, file, mapping)
+  require attached.drags_none(all)
   require every later in 0..nodes.size {
     every earlier in 0..later { nodes[earlier].id != nodes[later].id }
   }
@@ -457,11 +456,9 @@ proof fn gathering_keeps_moves<Id: Key + Copy + Owned, NewId: Key + Copy + Owned
     gathered[at] == all[at] or is_pushed_on(gathered, at, all[at].side)
   }
 
-  // No earlier comment trails its owner, so one that was taken in isn't pushed out again.
+  // No earlier comment trails its owner, so one that ends a line within it isn't pushed out.
   prove every at in 0..all.size {
-    if attached.is_taken_in(at, file, mapping, all) {
-      attached.is_taken_in(at, file, mapping, gathered)
-    }
+    if attached.ends_line_within(at, all) { attached.ends_line_within(at, gathered) }
   }
 
   prove every at in 0..all.size {

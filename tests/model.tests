@@ -291,9 +291,13 @@ fn Sketch.stays(
     return Placed<Text> { ..placed, owner, next_child: child }
   }
 
-  was_container = @nodes.first_where(node => node.id == placed.owner)?.is_container else true
-  is_at_keyword = placed.side == :closing or (placed.side == :opening and not was_container)
-  if is_at_keyword and not children.is_empty() { Placed<Text> { ..placed, owner } } else { none }
+  if children.is_empty() { return none }
+  if placed.side is :opening | :closing { return Placed<Text> { ..placed, owner } }
+  if placed.side == :inside and placed.comment.ends_line() {
+    return Placed<Text> { ..placed, owner, side: :opening }
+  }
+
+  none
 }
 
 fn Sketch.rehome_all(self, homes: [Placed<Text>], rewrite: Rewrite) -> List<Placed<Text>> {

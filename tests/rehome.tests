@@ -185,7 +185,8 @@ test "if the merged container is empty, the order wins, as it does in the middle
 }
 
 test "after a merge, it still follows an earlier comment that's at a later keyword" {
-  expect homes("g(a\n, #x\nb)\nf(old #y\nc)", "f(a b c)", [("g", "f")])
+  second = each("f(old #y\nc)", "f( #y\nc)", "f[ #y\nc]")
+  expect homes("g(a\n, #x\nb)\n{second}", "f(a b c)", [("g", "f")])
     == "x between f before b; y between f before b"
 }
 

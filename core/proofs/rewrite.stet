@@ -105,7 +105,7 @@ pub spec fn Rewrite.are_new_homes(self, old_homes: [(read Comment, Home)], homes
       and @keeps_side(old_homes, homes, at)
       and @stays_between(old_homes, homes, at)
       and @stays_on_line(old_homes, homes, at)
-      and @is_not_dragged(old_homes, homes, at)
+      and is_not_dragged(old_homes, homes, at)
       and every earlier in 0..at { not are_crossed(homes[earlier], home) }
   }
 }
@@ -159,30 +159,22 @@ pub spec fn Rewrite.is_on_side(
         and ((other.side is :opening | :between | :closing
             and other.node < @images.size
             and @images[other.node] == home.node)
-          or (@is_at_line_start(old_homes, homes, later) and homes[later].node == home.node))
+          or (ends_line_within(old_homes, homes, later)
+            and homes[later].node == home.node
+            and (other.side == :inside or not is_left(other.node, @images))))
     })
 }
 
-// The comment's node was deleted, and it's at an opening without being an orphan.
-pub spec fn Rewrite.is_at_line_start(
-  self,
-  old_homes: [(read Comment, Home)],
-  homes: [Home],
-  at: Int,
-) -> Bool {
-  (_, old_home) = old_homes.get(at) else return false
+// The comment ends a line among its owner's children, and isn't an orphan.
+pub spec fn ends_line_within(old_homes: [(read Comment, Home)], homes: [Home], at: Int) -> Bool {
+  (comment, _) = old_homes.get(at) else return false
   home = homes.get(at) else return false
-  not is_left(old_home.node, @images) and not home.is_orphan and home.side == :opening
+  comment.ends_line() and not home.is_orphan and home.side is :opening | :between | :closing
 }
 
 // If it's such a comment, no earlier one trails its owner.
-pub spec fn Rewrite.is_not_dragged(
-  self,
-  old_homes: [(read Comment, Home)],
-  homes: [Home],
-  at: Int,
-) -> Bool {
-  not @is_at_line_start(old_homes, homes, at) or every earlier in 0..at {
+pub spec fn is_not_dragged(old_homes: [(read Comment, Home)], homes: [Home], at: Int) -> Bool {
+  not ends_line_within(old_homes, homes, at) or every earlier in 0..at {
     homes[earlier].node != homes[at].node or homes[earlier].side != :trailing
   }
 }
