@@ -1,19 +1,7 @@
 # Notes
 
 ## Open questions about the spec
-- **Should a comment at the top of a body stay there when a blank line follows it?** In `def f(p):`
-  / `# why` / blank / `a`, it trails `p`, and so is printed before the `):`, if the body starts at
-  `a`. That moves 1,001 of the 66,649 comments in 977 files of Python's library. README.md tells
-  callers to start the body at the colon. The package could guess from indentation instead, but
-  would then move a commented-out last parameter, above a line with only `):`, into the body.
-- **May a node's span take in the line break after it?** It's accepted, and the node then ends on
-  the next line, so the comment in an `else:  # why` there trails that node. `Source.span` could
-  leave the line break out, as `Source.comments` does, but a child of no width might then fall
-  outside.
-- **Does a bracket or a keyword count as code from a later line, in rule 8?** It's taken not to,
-  since a tree doesn't show them. In `return (x  # why` / `)`, with `x` deleted, the comment trails
-  the `return`, as the ticket asks, so it's printed after the `)` if the printer keeps that. An
-  orphan that leads the next child likewise comes after that child's keyword.
+None.
 
 ## Rules that must always hold
 1. Every comment comes out exactly once, unchanged, even when its node is copied or deleted.
@@ -28,12 +16,15 @@
 7. Printed without a rewrite, a comment that ends a line never passes a child of the node that it's
    in, forward or backward. A child of no width is no code, and has its own rule below.
 8. If a rewrite only deletes nodes, each with all that's below it, a comment that ends a line is
-   never printed after code from a later line.
+   never printed after code from a later line. A keyword or a bracket doesn't count as such code.
 9. Printed without a rewrite, no comment changes places with a keyword's comment, if that comes
    after a child and is the only one before the next child or the node's end. A keyword's comment is
    one that ends a line after its node's own keyword, bracket or punctuation.
 
 ## Other rules
+- The package doesn't guess where a body starts. It takes the caller's span as it is.
+- A span that takes in its line break is accepted, and ends on the next line. So a comment that ends
+  that line, as in `else:  # why`, trails the node.
 - A keyword between two children goes with the second, so its comment is an orphan if a rewrite
   deletes or moves that child. One before the first child or after the last is there as long as its
   node is.

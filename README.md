@@ -44,9 +44,13 @@ the parent of the top-level nodes and has no span. List each node after its pare
 list siblings in the order that you print them. Input that doesn't form a tree, such as siblings
 that overlap, fails with a `Problem` that says where.
 
-End a span before the line break that follows its code. Start a body that has no brackets just after
-the keyword or colon that opens it. If it starts at its first statement, a comment at its top with a
-blank line below trails the last node of the header, such as a parameter (rule 3 below).
+End a span before the line break that follows its code, or the node ends on the next line.
+
+The package doesn't guess where a body without brackets starts. **Start a body that has a keyword of
+its own, such as `else:` or `finally:`, at that keyword, and any other just after its colon.** If an
+`else:` body starts after its colon, a comment from above the keyword may be printed below it. If a
+body starts at its first statement, a comment at its top with a blank line below trails the last
+node of the header, such as a parameter (rule 3 below).
 
 Print every node, and the file, in this order. A comment that you don't ask for is lost.
 

@@ -45,6 +45,14 @@ test "a body that starts at its colon keeps the comments at its top" {
   expect homes("def<,f,body\{ #w\n#x\n\na\nb}> #y") == "w opening body; x leading a; y trailing b"
 }
 
+test "a body that starts at its own keyword keeps the comments above and below that apart" {
+  expect homes("if<,p,yes\{\na}\n\n#x\nno\{,\n#y\n\nb}>") == "x leading no; y leading b"
+}
+
+test "a span that takes in its line break ends on the next line" {
+  expect homes("if<,yes<a\n>, #why\nb>") == "why trailing yes"
+}
+
 test "a comment after a node's own bracket or keyword stays with that node" {
   expect homes("f[ #x\n#y\na]") == "x opening f; y leading a"
   expect homes("f( #x\na)") == "x opening f"
