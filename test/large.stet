@@ -9,6 +9,7 @@ fn main() {
   check("one line", statements("a # x "))
   check("after commas", after_commas())
   check("one gap", ([], Source("# x\n".repeat(count)).comments(ranges(4, 0))))
+  check("keywords in one gap", keywords_in_one_gap())
   check("nested", nested())
   check_openings()
 }
@@ -42,6 +43,14 @@ fn after_commas() -> Input {
   }
 
   (nodes, source.comments(ranges(8, 4)))
+}
+
+// Below the only node, keywords' comments take turns with ones that start a line.
+fn keywords_in_one_gap() -> Input {
+  text = "a\n" + ", # x\n  # x\n".repeat(count / 2)
+  source = Source(text)
+  node = Node<Int> { id: 1, parent: 0, span: source.span(0, 1), is_container: false }
+  ([node], source.comments(ranges(6, 4)))
 }
 
 // Each node starts a line that ends with a comment, and holds all the later ones.
