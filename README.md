@@ -104,10 +104,10 @@ return (  # first
 )  # noqa
 ```
 
-A comment that ends a line, and goes with its node to an opening, **stays at that opening,** container
-or not. So if an earlier comment would trail a node that's merged with the block in `{  # why`, it
-goes to the opening too. But if the earlier one is at a later keyword of the merged node, the order
-wins, and the block's comment joins it there.
+A comment that ends a line, and goes with its node to an opening, **stays at that opening,**
+container or not. So if an earlier comment would trail a node that's merged with the block in
+`{  # why`, it goes to the opening too. But if the earlier one is at a later keyword of the merged
+node, the order wins, and the block's comment joins it there.
 
 A tree doesn't show keywords, so **a keyword between two children goes with the second.** Its
 comment stays while that child, or its replacement, is still a child of the same node, whatever
@@ -146,8 +146,9 @@ terms.stet defines their words. They take each comment's span and flags as given
   It only leaves that side for the sake of order: it may join an earlier comment of its new owner
   on a later side, and it may stop trailing if a later one stood among that owner's children, or
   ends a line and has come there from an empty container or a deleted node.
-- **One that ended a line within a node stays among that node's children,** if it has any now,
-  whatever is merged with it. That doesn't cover an orphan.
+- **No merge carries a line's comment out to its node's end.** If it ends a line, and `attach` put
+  it among a node's children or inside a container, it's among the children of the node that this
+  became, if there are any. That doesn't cover an orphan.
 - **One between two children stays before the second,** if its node wasn't deleted, unless it joins
   an earlier comment in that way. It's an orphan just when that child has left the node, or is now
   ahead of a child that an earlier comment stayed before. Even then, its owner is that node or one
