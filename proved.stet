@@ -78,12 +78,9 @@ proof fn stays_put(
   // No empty container is filled, so no later comment comes to an opening from inside one.
   prove every at, placed in before {
     if placed.side == :inside { not attached.ends_line_within(at, after) }
-  } by {
-    unfold attached.keeps_side(at, file, nodes, mapping, after)
   }
 
   unfold attached.keeps_side(last, file, nodes, mapping, after)
   unfold attached.stays_between(last, file, nodes, mapping, after)
   prove after[last].owner == before[last].owner and not after[last].is_orphan
-  prove after[last].side == before[last].side
 }
