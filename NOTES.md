@@ -1,7 +1,10 @@
 # Notes
 
 ## Open questions about the spec
-None.
+1. Is a blank line above `a  # gone` directly above the comment, once `a` is deleted? It's taken to
+   be, so the orphan keeps it.
+2. When the order sends a comment to "the next line", may another owner's comment come between the
+   two? It may, since comments in one spot come in printing order.
 
 ## Rules that must always hold
 1. Every comment comes out exactly once, unchanged, even when its node is copied or deleted.
@@ -20,6 +23,9 @@ None.
 9. Printed without a rewrite, no comment changes places with a keyword's comment, if that comes
    after a child and is the only one before the next child or the node's end. A keyword's comment is
    one that ends a line after its node's own keyword, bracket or punctuation.
+10. No comment that's put back hides or changes code. Without the comments and the white space that
+    came with them, the result is the caller's code, byte for byte.
+11. Every comment is in that result exactly once, and those that share an owner keep their order.
 
 ## Other rules
 - The package doesn't guess where a body starts. It takes the caller's span as it is.
@@ -72,3 +78,22 @@ None.
 - The old file becomes the new one, unless the mapping has a pair for it.
 - `Source` ends lines at LF or CR LF, counts columns in bytes, and leaves a line break at the end of
   a comment's range out of the comment.
+
+### Putting comments back
+- The file takes no range, and one for it is refused as a repeat. A range or an inside that splits a
+  character isn't in the code. An inside is checked on any node, and only used on an empty container.
+- The ranges say in which order siblings were printed, whatever order they were listed in.
+- White space is Unicode's. The step of indentation is used as it's given.
+- A point never splits a CR LF, or a node that has no children and isn't a container. It moves to
+  before the CR, or to that node's end.
+- A point after the code's last line break is on an empty line, which is only printed if a comment
+  that had code after it goes there. One that ended a line of code goes on the line before.
+- If the code doesn't end with a line break, as when it's empty, none is added at the result's end.
+- Two comments at one point have one space between them.
+- Below one line and above the next are the same spot.
+- A comment that goes below because it spans lines is one step deeper if it's within a node that
+  ends on a later line. One that the order puts below an earlier one is indented like that one.
+- A blank line of the source has a node's edge or a comment somewhere above it and somewhere below.
+  One in a node that has no children and isn't a container only counts for the comments in that node.
+- Of the comments on one line of the source, the first keeps the blank line above, and the last keeps
+  the one below.
