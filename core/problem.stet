@@ -2,8 +2,8 @@
 
 import ./span { Position }
 
-// A node is named by its index in the list that the caller gave, as is a pair of a mapping. A
-// comment is named by its start.
+// A node is named by its index in the list that the caller gave, as is a pair of a mapping or a
+// range of printed code. A comment is named by its start.
 pub type Problem =
   | repeated_id(Int)
   | unknown_parent(Int)
@@ -15,6 +15,11 @@ pub type Problem =
   | comment_crosses_node(Position, Int)
   | unknown_old_node(Int)
   | unknown_new_node(Int)
+  | missing_range(Int)
+  | repeated_range(Int)
+  | unknown_range(Int)
+  | range_outside_code(Int)
+  | misplaced_inside(Int)
 
 Problem is Shown {
   fn text(self) -> Text {
@@ -30,6 +35,11 @@ Problem is Shown {
       :comment_crosses_node(at, node) => "the comment at {at} crosses an edge of nodes[{node}]"
       :unknown_old_node(pair) => "mapping[{pair}] starts from a node that isn't in the old tree"
       :unknown_new_node(pair) => "mapping[{pair}] leads to a node that isn't in the new tree"
+      :missing_range(node) => "nodes[{node}] has no range"
+      :repeated_range(range) => "ranges[{range}] has the id of the file or of an earlier range"
+      :unknown_range(range) => "ranges[{range}] is for a node that isn't in the tree"
+      :range_outside_code(range) => "ranges[{range}] reaches outside the code, or splits a character"
+      :misplaced_inside(range) => "the inside of ranges[{range}] is outside it, or splits a character"
     }
   }
 }

@@ -8,6 +8,9 @@ pub const file = 0
 // The file is its own parent.
 pub data Link { parent: Size, is_container: Bool, has_children: Bool = false }
 
+// Whether the node is all one piece of code, like a name or a string, with no room for a comment.
+pub fn Link.is_token(self) -> Bool { not @is_container and not @has_children }
+
 // A parent always has a lower number than its children, so the links can't form a cycle.
 pub type Tree<Id: Key + Copy + Owned> {
   pub readonly ids: List<Id>,
