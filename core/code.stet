@@ -1,0 +1,83 @@
+// The lines and the white space of a caller's printed code.
+
+import unicode
+import ./layout { Extent }
+
+// The end leaves out the line break.
+pub data Line { start: Size, end: Size }
+
+pub type Code {
+  pub readonly text: Str,
+
+  // A line break in a token doesn't end a line. The last line has no break, and may be empty.
+  pub readonly lines: List<Line>,
+
+  tokens: [Extent],
+
+  // Each run of white space, as its start and end, so that no long run is read more than once.
+  spaces: List<(Size, Size)>,
+}
+
+// The tokens have to be in order.
+pub fn Code.new(text: Str, tokens: [Extent]) -> Code {
+  var lines = List<Line>(), start: Size = 0
+  for at, byte in text.bytes {
+    if byte == '\n' and token_at(tokens, at) is none {
+      lines.push(Line { start, end: before_cr(text, at) })
+      start = at + 1
+    }
+  }
+
+  lines.push(Line { start, end: text.size })
+  Code { text, lines, tokens, spaces: spaces_of(text) }
+}
+
+// Returns the token that holds a byte.
+fn token_at(tokens: [Extent], at: Size) -> Extent? {
+  token = try tokens.get(tokens.partition_point(each => each.end <= at))
+  if token.start <= at { token } else { none }
+}
+
+// Moves an offset out of the middle of a CR LF.
+fn before_cr(text: Str, offset: Size) -> Size {
+  if text.get(offset - 1) == '\r' and text.get(offset) == '\n' { offset - 1 } else { offset }
+}
+
+fn spaces_of(text: Str) -> List<(Size, Size)> {
+  var spaces = List<(Size, Size)>()
+  for (at, char) in unicode.char_indices(text) {
+    if not char.is_space() { continue }
+    if spaces.last()?.1 != at { spaces.push((at, at)) }
+    spaces[spaces.size - 1].1 = at + char.utf8_size()
+  }
+
+  spaces
+}
+
+// Returns what a new line should end with.
+pub fn Code.line_break(self) -> Str {
+  if @text.get(@lines[0].end) == '\r' { "\r\n" } else { "\n" }
+}
+
+// Returns the index of the line that an offset is on.
+pub fn Code.line_at(self, offset: Size) -> Size {
+  @lines.partition_point(line => line.start <= offset) - 1
+}
+
+pub fn Code.indentation(self, line: Size) -> Str {
+  text = @text[@lines[line].start..@lines[line].end]
+  unicode.split_prefix_where(text, char => char.is_space() and char is not '\r' | '\n').0
+}
+
+// Moves an offset back over any white space.
+pub fn Code.before_space(self, offset: Size) -> Size {
+  (start, _) = @spaces.get(@spaces.partition_point(run => run.1 < offset)) else return offset
+  min(start, offset)
+}
+
+// Moves an offset out of a token or a CR LF, which a comment there would change.
+pub fn Code.clear_point(self, offset: Size) -> Size {
+  around = token_at(@tokens, offset)
+  point = if around is some(token) and token.start < offset { token.end } else { offset }
+  before_cr(@text, point)
+}
