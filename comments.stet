@@ -6,7 +6,8 @@ pub module
 part terms, proofs/comments
 
 import ./core/classify { classify, follow_their_children, is_with_its_line, passes_no_child }
-import ./core/homes { Home, gather, only_moved_on, side_after }
+import ./core/homes { Home, gather, home_of, is_numbered, only_moved_on, side_after }
+import ./core/layout
 import ./core/outline { Outline }
 import ./core/problem
 import ./core/rewrite { Rewrite, are_first_in_place, are_swapped, is_child_of, is_left }
@@ -23,6 +24,7 @@ pub type Problem = problem.Problem
 pub type Side = homes.Side
 pub type Placed<Id: Key + Copy + Owned> = homes.Placed<Id>
 pub type Homes<Id: Key + Copy + Owned> = homes.Homes<Id>
+pub type NodeRange<Id: Key + Copy + Owned> = layout.NodeRange<Id>
 
 // A node of the tree that was parsed. A container is one that your printer can put comments inside,
 // even when it's empty, such as a block or an argument list. Any other node only has room for a
@@ -35,7 +37,7 @@ pub data NewNode<Id: Key + Copy + Owned> { id: Id, parent: Id, is_container: Boo
 // The comments of a parsed tree, and what's needed to move them after it's rewritten.
 pub type Attachment<Id: Key + Copy + Owned> {
   pub readonly homes: Homes<Id>,
-  tree: Tree<Id>,
+  tree: Frozen<Tree<Id>>,
   outline: Outline,
 
   // What `attach` was given, for the claims of `rehome` to refer to.
@@ -101,7 +103,7 @@ pub fn attach<Id: Key + Copy + Owned>(
     every placed in result.homes.all { not placed.is_orphan }
   }
 
-  tree = tree_of(file, nodes.map(without_span))
+  tree = Frozen.of(tree_of(file, nodes.map(without_span)))
   outline = Outline(tree.links, nodes.map(node => node.span))
 
   sorted = in_source_order(comments)
@@ -111,7 +113,7 @@ pub fn attach<Id: Key + Copy + Owned>(
   proof places_by_ids(all, chosen, tree, outline, file, nodes)
 
   spec ungathered = all
-  gathered = gather(all)
+  gathered = gather(all, tree)
   proof gathering_keeps_places(ungathered, gathered.all, file, nodes)
   prove gathered.all.map(placed => placed.comment) == sorted
   Attachment { homes: gathered, tree, outline, file: proof_only(file), nodes: proof_only(nodes) }
@@ -214,7 +216,7 @@ pub fn Attachment.rehome<Id: Key + Copy + Owned, NewId: Key + Copy + Owned>(
     every at in 0..@homes.all.size { @stays_within(at, file, nodes, mapping, result.all) }
   }
 
-  tree = tree_of(file, nodes)
+  tree = Frozen.of(tree_of(file, nodes))
   (images, pairs) = first_images(@tree, tree, mapping)
   rewrite = Rewrite(@outline, @tree.links, tree.links, images, pairs)
 
@@ -230,7 +232,7 @@ pub fn Attachment.rehome<Id: Key + Copy + Owned, NewId: Key + Copy + Owned>(
   proof moves_by_ids(self, old_homes, chosen, all, rewrite, tree, pairs, file, nodes, mapping)
 
   spec ungathered = all
-  gathered = gather(all)
+  gathered = gather(all, tree)
   proof gathering_keeps_moves(self, ungathered, gathered.all, file, nodes, mapping)
   gathered
 }
@@ -291,16 +293,6 @@ fn place<Id: Key + Copy + Owned>(comment: Comment, home: Home, tree: Tree<Id>) -
     next_child: home.next_child.map(child => tree.ids[child]),
     is_orphan: home.is_orphan,
   }
-}
-
-fn home_of<Id: Key + Copy + Owned>(placed: Placed<Id>, tree: Tree<Id>) -> Home {
-  proved require tree.ids.has(placed.owner)
-    and if placed.next_child is some(id) { tree.ids.has(id) }
-  claim is_numbered(placed, result, tree)
-
-  node = tree.number(placed.owner) else panic("every owner is in the tree")
-  next_child = placed.next_child.map(id => tree.number(id) else panic("every child is in the tree"))
-  Home { node, side: placed.side, next_child, is_orphan: placed.is_orphan }
 }
 
 // Comments that are empty or overlap have no one order.

@@ -69,6 +69,13 @@ pub fn Code.indentation(self, line: Size) -> Str {
   unicode.split_prefix_where(text, char => char.is_space() and char is not '\r' | '\n').0
 }
 
+pub fn Code.char_before(self, offset: Size) -> Char? {
+  var before = @text[..offset]
+  before.next_back()
+}
+
+pub fn Code.char_after(self, offset: Size) -> Char? { @text.decode_char(offset)?.0 }
+
 // Moves an offset back over any white space.
 pub fn Code.before_space(self, offset: Size) -> Size {
   (start, _) = @spaces.get(@spaces.partition_point(run => run.1 < offset)) else return offset

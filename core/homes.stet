@@ -1,7 +1,12 @@
 // What a printer asks for: the comments of each node.
 
+import ./code { Code }
+import ./layout { Layout, NodeRange }
+import ./problem { Problem }
 import ./span { Comment }
-import ./tree { Link, file }
+import ./splice { Insert, splice }
+import ./spots { Page }
+import ./tree { Link, Tree, file }
 
 // Where a comment is printed, in printing order. Only a container has an inside, and only a node
 // with children has the other three sides that are within it.
@@ -77,11 +82,39 @@ pub fn is_given_a_line(comment: Comment, is_orphan: Bool) -> Bool {
   not comment.has_code_before or (is_orphan and comment.ends_line())
 }
 
+pub fn home_of<Id: Key + Copy + Owned>(placed: Placed<Id>, tree: Tree<Id>) -> Home {
+  proved require tree.ids.has(placed.owner)
+    and if placed.next_child is some(id) { tree.ids.has(id) }
+  claim is_numbered(placed, result, tree)
+
+  node = tree.number(placed.owner) else panic("every owner is in the tree")
+  next_child = placed.next_child.map(id => tree.number(id) else panic("every child is in the tree"))
+  Home { node, side: placed.side, next_child, is_orphan: placed.is_orphan }
+}
+
+// The home is the same place, with numbers for the ids.
+pub spec fn is_numbered<Id: Key + Copy + Owned>(
+  placed: Placed<Id>,
+  home: Home,
+  tree: Tree<Id>,
+) -> Bool {
+  home.node < tree.ids.size
+    and tree.ids[home.node] == placed.owner
+    and home.side == placed.side
+    and home.is_orphan == placed.is_orphan
+    and if home.next_child is some(child) {
+      child < tree.ids.size and placed.next_child == tree.ids[child]
+    } else {
+      placed.next_child is none
+    }
+}
+
 // `all` has every comment once, in source order.
 pub type Homes<Id: Key + Copy + Owned> {
   pub readonly all: List<Placed<Id>>,
   groups: Map<(Id, Side), List<Placed<Id>>>,
   by_next_child: Map<Id, List<Placed<Id>>>,
+  tree: Frozen<Tree<Id>>,
 }
   claim is_in_printing_order(@all)
   claim every owner: Id {
@@ -134,7 +167,10 @@ spec fn is_furthest<Id: Key + Copy + Owned>(
 }
 
 // Takes the comments in source order. It isn't a method, so that the package's users don't see it.
-pub fn gather<Id: Key + Copy + Owned>(take all: List<Placed<Id>>) -> Homes<Id> {
+pub fn gather<Id: Key + Copy + Owned>(
+  take all: List<Placed<Id>>,
+  take tree: Frozen<Tree<Id>>,
+) -> Homes<Id> {
   claim only_moved_on(old all, result.all)
 
   keep_printing_order(edit all)
@@ -148,7 +184,7 @@ pub fn gather<Id: Key + Copy + Owned>(take all: List<Placed<Id>>) -> Homes<Id> {
     if placed.next_child is some(child) { by_next_child.get_or_insert(child, []).push(placed) }
   }
 
-  Homes { all, groups, by_next_child }
+  Homes { all, groups, by_next_child, tree }
 }
 
 // When two nodes are merged, the second one's leading comment would be printed before the first
@@ -191,4 +227,15 @@ pub fn Homes.before_child(self, child: Id) -> [Placed<Id>] {
   claim result == @all.filter(placed => placed.next_child == child)
 
   @by_next_child.get(child) else []
+}
+
+// Returns code that was printed without comments, with all of them put back. Each node of the tree
+// needs one range, in any order. `step` is one step of indentation.
+pub fn Homes.put_back(self, code: Str, ranges: [NodeRange<Id>], step: Str) -> Text fails Problem {
+  layout = Layout(@tree, code, ranges)
+  printed = Code(code, layout.tokens)
+  comments: List<(read Comment, Home)> =
+    @all.map(placed => (placed.comment, home_of(placed, @tree)))
+  arranged = Page { code: printed, layout, step }.arrange(comments)
+  splice(printed, arranged.map(((at, spot)) => Insert { text: @all[at].comment.text, spot }))
 }

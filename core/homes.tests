@@ -7,10 +7,16 @@ fn placed(text: Str, owner: Int, side: Side) -> Placed<Int> {
   Placed { comment, owner, side }
 }
 
+fn gathered(all: [Placed<Int>]) -> Homes<Int> {
+  var tree = Tree<Int>.new(0)
+  for id in 1..=3 { tree.add(id, 0, false) }
+  gather<Int>(all, Frozen.of(tree))
+}
+
 fn texts(found: [Placed<Int>]) -> List<Text> { found.map(each => each.comment.text) }
 
 test "comments are found by owner and side, in order" {
-  homes = gather<Int>([
+  homes = gathered([
     placed("a", 1, :leading),
     placed("b", 2, :leading),
     placed("c", 1, :leading),
@@ -23,8 +29,7 @@ test "comments are found by owner and side, in order" {
 }
 
 test "a later comment isn't printed before an earlier one of the same owner" {
-  homes =
-    gather<Int>([placed("a", 1, :trailing), placed("b", 2, :leading), placed("c", 1, :leading)])
+  homes = gathered([placed("a", 1, :trailing), placed("b", 2, :leading), placed("c", 1, :leading)])
 
   expect texts(homes.at(1, :trailing)) == ["a", "c"]
   expect texts(homes.at(2, :leading)) == ["b"]

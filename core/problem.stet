@@ -38,8 +38,10 @@ Problem is Shown {
       :missing_range(node) => "nodes[{node}] has no range"
       :repeated_range(range) => "ranges[{range}] has the id of the file or of an earlier range"
       :unknown_range(range) => "ranges[{range}] is for a node that isn't in the tree"
-      :range_outside_code(range) => "ranges[{range}] reaches outside the code, or splits a character"
-      :misplaced_inside(range) => "the inside of ranges[{range}] is outside it, or splits a character"
+      :range_outside_code(range) =>
+        "ranges[{range}] reaches outside the code, or splits a character"
+      :misplaced_inside(range) =>
+        "the inside of ranges[{range}] is outside it, or splits a character"
     }
   }
 }

@@ -35,23 +35,6 @@ spec fn are_first_images<Id: Key + Copy + Owned, NewId: Key + Copy + Owned>(
   }
 }
 
-// The home is the same place, with numbers for the ids.
-spec fn is_numbered<Id: Key + Copy + Owned>(
-  placed: Placed<Id>,
-  home: Home,
-  tree: Tree<Id>,
-) -> Bool {
-  home.node < tree.ids.size
-    and tree.ids[home.node] == placed.owner
-    and home.side == placed.side
-    and home.is_orphan == placed.is_orphan
-    and if home.next_child is some(child) {
-      child < tree.ids.size and placed.next_child == tree.ids[child]
-    } else {
-      placed.next_child is none
-    }
-}
-
 spec fn are_numbered<Id: Key + Copy + Owned>(
   all: [Placed<Id>],
   numbered: [Home],

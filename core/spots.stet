@@ -1,0 +1,100 @@
+// Chooses where in the printed code each comment goes.
+
+import ./code { Code }
+import ./homes { Home }
+import ./layout { Layout }
+import ./span { Comment }
+import ./tree { file }
+
+// How a comment stands at its offset. Those at one offset come in this order.
+pub type Slot =
+  | above     // on its own line, above the one that starts here
+  | at_point  // among the code
+  | line_end  // after the code of the line that ends here
+  | below     // on its own line, below the code's last
+
+pub fn Slot.is_own_line(self) -> Bool { self is :above | :below }
+
+pub data Spot { offset: Size, slot: Slot, indentation: Text = "" }
+
+pub fn Spot.rank(self) -> (Int, Int) { (@offset, Int(@slot)) }
+
+pub data Page { code: read Code, layout: read Layout, step: Str }
+
+// Takes the comments in source order. Returns the index of each with its spot, in the order that
+// they're written.
+pub fn Page.arrange(self, comments: [(read Comment, Home)]) -> List<(Size, Spot)> {
+  turns = comments.map(((_, home)) => @turn(home))
+  var arranged =
+    List<(Size, Spot)>.filled_by(comments.size, at => (at, @spot(comments[at].0, comments[at].1)))
+  arranged.sort_by(((at, spot)) => (spot.rank(), turns[at], at))
+  arranged
+}
+
+// Returns when a printer that walked the tree would come to a place.
+fn Page.turn(self, home: Home) -> Int {
+  if home.next_child is some(child) { return @layout.turns[child].0 - 1 }
+  (entry, exit) = @layout.turns[home.node]
+  if home.side is :closing | :trailing { exit } else { entry }
+}
+
+fn Page.point(self, home: Home) -> Size {
+  owner = @layout.extents[home.node]
+  match home.side {
+    :leading => owner.start
+    :opening | :between => {
+      next = home.next_child.map(child => @layout.extents[child].start)
+        else @layout.children_start[home.node]
+      max(owner.start, @code.before_space(next))
+    }
+    :inside => owner.inside
+    :closing => @layout.children_end[home.node]
+    :trailing => owner.end
+  }
+}
+
+// Returns the spot that a comment takes if no other is in its way.
+fn Page.spot(self, comment: Comment, home: Home) -> Spot {
+  point = @code.clear_point(@point(home))
+  if comment.has_code_after { return Spot { offset: point, slot: :at_point } }
+
+  line = @code.line_at(point)
+  if comment.ends_line() and not home.is_orphan {
+    // After the code's last line break, there's no line for it to end.
+    is_past_end = line > 0 and @code.lines[line].start == @code.text.size
+    return @end_of(if is_past_end { line - 1 } else { line })
+  }
+
+  goes_below = match home.side {
+    :leading => false
+    :trailing => true
+    :opening | :inside | :between | :closing => home.node == file or @ends_after(home, line)
+  }
+
+  if goes_below { return @below(line, home) }
+  Spot { offset: @code.lines[line].start, slot: :above, indentation: @indentation(home) }
+}
+
+fn Page.end_of(self, line: Size) -> Spot { Spot { offset: @code.lines[line].end, slot: :line_end } }
+
+fn Page.below(self, line: Size, home: Home) -> Spot {
+  var indentation = @indentation(home)
+  if home.node != file and home.side is not :leading | :trailing and @ends_after(home, line) {
+    indentation.add(@step)
+  }
+
+  next = @code.lines.get(line + 1)
+    else return Spot { offset: @code.text.size, slot: :below, indentation }
+
+  Spot { offset: next.start, slot: :above, indentation }
+}
+
+// Whether the owner ends on a later line than this one.
+fn Page.ends_after(self, home: Home, line: Size) -> Bool {
+  @code.line_at(@layout.extents[home.node].end) > line
+}
+
+fn Page.indentation(self, home: Home) -> Text {
+  if home.node == file { return "" }
+  @code.indentation(@code.line_at(@layout.extents[home.node].start))
+}

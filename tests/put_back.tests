@@ -1,0 +1,117 @@
+// Putting comments back into printed code. marked.tests explains the angle brackets.
+import comments { NodeRange }
+import ./marked { put_back, unmark }
+
+const call = "<f*|f(<a>,  # one\n<b>)>  # two\n"
+
+test "a comment that ended a line goes at the end of its point's line" {
+  expect put_back(call, "<f*|f(\n    <a>,\n    <b>,\n)>\n")
+    == "f(\n    a,  # one\n    b,\n)  # two\n"
+  expect put_back(call, "<f*|f(<a>, <b>)>\n") == "f(a, b)  # one  # two\n"
+}
+
+test "a keyword's comment stays on the keyword's line" {
+  source = "<if|if <x>:  # why\n  # first\n  <a>\nelse:  # other\n  <b>>\n"
+  expect put_back(source, "<if|if <x>:\n    <a>\nelse: <b>>\n")
+    == "if x:  # why\n    # first\n    a\nelse: b  # other\n"
+  expect put_back(source, "<if|if <x>: <a>\nelse:\n\n    <b>>\n")
+    == "# first\nif x: a  # why\nelse:  # other\n\n    b\n"
+}
+
+test "a comment within a node goes below and deeper, or above if the node ends on that line" {
+  source = "<s|x = <l*|[\n    # none yet\n]>>  # noqa\n"
+  expect put_back(source, "<s|x = <l*|[^\n]>>\n") == "x = [\n    # none yet\n]  # noqa\n"
+  expect put_back(source, "<s|x = <l*|[^]>>\n") == "# none yet\nx = []  # noqa\n"
+}
+
+test "a comment that had code after it goes at its point" {
+  source = "<f*|f(/* x */ <a>, <b> /* y */, <g*|g(/* none */)>)>\n"
+  expect put_back(source, "<f*|f(<a>, <b>, <g*|g(^)>)>\n") == unmark(source).text
+  expect put_back(source, "<f*|f(<a>, <b>, <g*|g()>)>\n")
+    == "f(/* x */ a, b /* y */, g() /* none */)\n"
+  expect put_back("<e|<a> / /* x */ <b>>\n", "<e|<a>/<b>>\n") == "a/ /* x */ b\n"
+}
+
+test "it gets no space beside white space or a line's edge, or on the inner side of punctuation" {
+  before = each("", "\n", "\t", "\u{3000}", "(", "[", "\{")
+  after = each("", "\n", "\r\n", " ", "\u{3000}", ")", "]", "}", ",", ";")
+  ending = if (before, after) == ("\n", "") { "\n" } else { "" }
+  expect put_back("<e*|(/* x */)>", "<e*|{before}^{after}>") == "{before}/* x */{after}{ending}"
+}
+
+test "two comments at one point have one space between them" {
+  expect put_back("<e*|(/* x *//* y */)>", "<e*|(^)>") == "(/* x */ /* y */)"
+  expect put_back("<e*|(/* x *//* y */)>", "<e*|)^(>") == ") /* x */ /* y */ ("
+}
+
+test "a line break in a long string doesn't end a line" {
+  source = "<f*|f(<a>,  # why\n<s|\"\"\"p\nq\"\"\">,\n# last\n<b>)>\n"
+  expect put_back(source, "<f*|f(<a>, <s|\"\"\"p\nq\"\"\">, <b>)>\n")
+    == "# last\nf(a, \"\"\"p\nq\"\"\", b)  # why\n"
+}
+
+test "a comment isn't put into a node that it would change" {
+  var code = unmark("<s|><t|'t'>")
+  code.ranges[0] = NodeRange<Text> { id: "s", start: 2, end: 2 }
+  expect unmark("<s> /* x */ ; <t>").homes_in(code).put_back(code.text, code.ranges, "")
+    == "'t' /* x */"
+}
+
+test "a comment on its own line is indented like the line where its owner starts" {
+  source = "# x\n<f*|f(<a>)>\n# y\n"
+  expect put_back(source, "\t <f*|f(<a>\n)>\n") == "\t # x\n\t f(a\n)\n\t # y\n"
+  expect put_back("<f*|f(\n<a>  # x\n)>", "  <f*|f(\n      <b>,\n  )>")
+    == "  f(\n      # x\n      b,\n  )"
+}
+
+test "the file's own comments aren't indented, and those within it go below" {
+  expect put_back("# x\n<a>\n", "  <b>\n  <c>\n") == "  b\n# x\n  c\n"
+  expect put_back("# x\n<a>\n", "  <b>") == "  b\n# x"
+}
+
+test "comments in one spot come in printing order" {
+  source = "<a>  # 1\n<b>  # 2\n# 3\n<c>\n# 4\n"
+  expect put_back(source, "<c>; <b>; <a>\n") == "# 3\nc; b; a  # 2  # 1\n# 4\n"
+  expect put_back("# 1\n<a>\n# 2\n<b>\n", "<b|f(<a>)>\n") == "# 2\n# 1\nf(a)\n"
+}
+
+test "new lines end as the first does, and the result ends with a break just if the code does" {
+  source = "# x\n<a>  # y\n# z\n"
+  expect put_back(source, "<a>\r\n") == "# x\r\na  # y\r\n# z\r\n"
+  expect put_back(source, "<a>") == "# x\na  # y\n# z"
+  expect put_back(source, "") == "# x\n# y\n# z"
+  expect put_back(source, "<a|a\n>") == "# x\na\n  # y\n# z\n"
+}
+
+test "a point may be after the code's last line break" {
+  expect put_back("<s*|(<a>)>  # x\n", "<s*|<a>\n>") == "a  # x\n"
+  expect put_back("<s*|(<a>)> /* x */;\n", "<s*|<a>\n>") == "a\n/* x */\n"
+}
+
+test "ranges that make no sense are refused" {
+  code = unmark("<f*|f(<a>, <b>)>\n")
+  homes = unmark(call).homes_in(code)
+  [f, a, b] = code.ranges else panic("there are three nodes")
+  expect homes.put_back(code.text, [f, a], "    ") fails :missing_range(2)
+  expect homes.put_back(code.text, [f, a, b, b], "    ") fails :repeated_range(3)
+  expect homes.put_back(
+    code.text,
+    [f, a, b, NodeRange { ..b, id: "c" }],
+    "    ",
+  ) fails :unknown_range(3)
+  expect homes.put_back(
+    code.text,
+    [f, a, NodeRange { ..b, start: 2 }],
+    "    ",
+  ) fails :nodes_overlap(1, 2)
+  expect homes.put_back(
+    code.text,
+    [NodeRange { ..f, end: 9 }, a, b],
+    "    ",
+  ) fails :range_outside_code(0)
+}
+
+test "with no comments, the code comes back unchanged" {
+  code = each("", "\n\n", "<f*|f(<a>, <b>)>\n", " <f*|f(\r\n<a|'\n'> ,\n\n<b|>)>  ")
+  expect put_back("<f*|f(<a>,\n<b>)>\n", code) == unmark(code).text
+}
