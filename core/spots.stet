@@ -24,11 +24,45 @@ pub data Page { code: read Code, layout: read Layout, step: Str }
 // Takes the comments in source order. Returns the index of each with its spot, in the order that
 // they're written.
 pub fn Page.arrange(self, comments: [(read Comment, Home)]) -> List<(Size, Spot)> {
-  turns = comments.map(((_, home)) => @turn(home))
-  var arranged =
-    List<(Size, Spot)>.filled_by(comments.size, at => (at, @spot(comments[at].0, comments[at].1)))
+  turns = @turns(comments)
+  var in_turn = List<Size>.filled_by(comments.size, at => at)
+  in_turn.sort_by(at => (turns[at], at))
+
+  var arranged = List<(Size, Spot)>(), last_spots = Map<Size, Spot>(), taken_ends = Set<Size>()
+  for at in in_turn {
+    (comment, home) = comments[at]
+    var spot = @spot(comment, home)
+    if last_spots.get(home.node) is some(earlier) and spot.rank() < earlier.rank() {
+      spot = if earlier.slot.is_own_line() {
+        earlier
+      } else {
+        @end_of(@code.line_at(earlier.offset))
+      }
+    }
+
+    // A "//" before it would hide its first line, and leave the rest as code.
+    if spot.slot == :line_end and not taken_ends.add(spot.offset) and comment.text.has('\n') {
+      spot = @below(@code.line_at(spot.offset), home)
+    }
+
+    last_spots[home.node] = spot
+    arranged.push((at, spot))
+  }
+
   arranged.sort_by(((at, spot)) => (spot.rank(), turns[at], at))
   arranged
+}
+
+// No comment has its turn before an earlier one of its owner, even if the printer has reordered the
+// children that they're between.
+fn Page.turns(self, comments: [(read Comment, Home)]) -> List<Int> {
+  var turns = List<Int>(), latest = List.filled(@layout.turns.size, 0)
+  for (_, home) in comments {
+    latest[home.node] = max(latest[home.node], @turn(home))
+    turns.push(latest[home.node])
+  }
+
+  turns
 }
 
 // Returns when a printer that walked the tree would come to a place.

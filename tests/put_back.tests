@@ -75,6 +75,38 @@ test "comments in one spot come in printing order" {
   expect put_back("# 1\n<a>\n# 2\n<b>\n", "<b|f(<a>)>\n") == "# 2\n# 1\nf(a)\n"
 }
 
+test "a comment that would pass an earlier one of its owner goes to the end of that one's line" {
+  expect put_back("<k*|\{ // why\n<a>\n}> /* x */ ;\n", "<k*|\{ <a> }>;\n")
+    == "\{ a };  // why  /* x */\n"
+  expect put_back("<k*|\{ /* x */ ;\n# y\n<a> }>\n", "<k*|\{ <a> }>\n") == "\{ /* x */ a }  # y\n"
+}
+
+test "it goes on the next line if the earlier one has its own" {
+  expect put_back("<k*|\{ <a>\n# x\n/* y */ ; }>\n", "<k*|\{\n  <a>; }>\n")
+    == "\{\n  a; }\n  # x\n  /* y */\n"
+  expect put_back("<k*|[\n# x\n/* y */ ]>\n", "<k*|[^\n]>\n") == "[\n    # x\n    /* y */\n]\n"
+}
+
+test "an owner's comments keep their order if the printer reorders its children" {
+  source = unmark("<f*|f(<a>\n, # x\n<b>\n, # y\n<c>)>\n")
+  code = unmark("<f*|f(<a>,\n<c>,\n<b>)>\n")
+  expect source.homes_in(source).put_back(code.text, code.ranges, "    ")
+    == "f(a,\nc,  # x  # y\nb)\n"
+}
+
+test "a comment that spans lines goes below if another ends the line before it" {
+  source = "<f*|f(<a>, // one\n<b>)> /* two\nthree */\n"
+  expect put_back(source, "<f*|f(<a>, <b>)>\n") == "f(a, b)  // one\n/* two\nthree */\n"
+  expect put_back(source, "<f*|f(<a>,\n<b>)>\n") == "f(a,  // one\nb)  /* two\nthree */\n"
+  expect put_back("<a> /* x\ny */\n<b> // z\n", "<a>; <b>\n") == "a; b  /* x\ny */  // z\n"
+}
+
+test "one that goes below for that reason is deeper within a node, and later ones follow it" {
+  source = "<k*|\{ // w\n; /* x\ny */\n; // z\n<a>\n}>\n"
+  expect put_back(source, "<k*|\{\n    <a>\n}>\n")
+    == "\{  // w\n    /* x\ny */\n    // z\n    a\n}\n"
+}
+
 test "new lines end as the first does, and the result ends with a break just if the code does" {
   source = "# x\n<a>  # y\n# z\n"
   expect put_back(source, "<a>\r\n") == "# x\r\na  # y\r\n# z\r\n"
