@@ -8,6 +8,7 @@ part terms, proofs/comments
 import ./core/classify { classify, follow_their_children, is_with_its_line, passes_no_child }
 import ./core/homes { Home, gather, home_of, is_numbered, only_moved_on, side_after }
 import ./core/layout
+import ./core/margins { Margins, find_margins }
 import ./core/outline { Outline }
 import ./core/problem
 import ./core/rewrite { Rewrite, are_first_in_place, are_swapped, is_child_of, is_left }
@@ -39,6 +40,7 @@ pub type Attachment<Id: Key + Copy + Owned> {
   pub readonly homes: Homes<Id>,
   tree: Frozen<Tree<Id>>,
   outline: Outline,
+  margins: List<Margins>,
 
   // What `attach` was given, for the claims of `rehome` to refer to.
   pub readonly file: ProofOnly<Id>,
@@ -109,14 +111,22 @@ pub fn attach<Id: Key + Copy + Owned>(
   sorted = in_source_order(comments)
   chosen = classify(sorted, tree.links, outline)
   all = List.filled_by(sorted.size, at => place(sorted[at], chosen[at], tree))
+  margins = find_margins(sorted, outline.edges, tree.links)
 
   proof places_by_ids(all, chosen, tree, outline, file, nodes)
 
   spec ungathered = all
-  gathered = gather(all, tree)
+  gathered = gather(all, tree, margins)
   proof gathering_keeps_places(ungathered, gathered.all, file, nodes)
   prove gathered.all.map(placed => placed.comment) == sorted
-  Attachment { homes: gathered, tree, outline, file: proof_only(file), nodes: proof_only(nodes) }
+  Attachment {
+    homes: gathered,
+    tree,
+    outline,
+    margins,
+    file: proof_only(file),
+    nodes: proof_only(nodes),
+  }
 }
 
 // Gives each comment to a node of a rewritten tree, in which a node is again listed after its
@@ -232,7 +242,7 @@ pub fn Attachment.rehome<Id: Key + Copy + Owned, NewId: Key + Copy + Owned>(
   proof moves_by_ids(self, old_homes, chosen, all, rewrite, tree, pairs, file, nodes, mapping)
 
   spec ungathered = all
-  gathered = gather(all, tree)
+  gathered = gather(all, tree, @margins)
   proof gathering_keeps_moves(self, ungathered, gathered.all, file, nodes, mapping)
   gathered
 }

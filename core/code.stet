@@ -76,6 +76,20 @@ pub fn Code.char_before(self, offset: Size) -> Char? {
 
 pub fn Code.char_after(self, offset: Size) -> Char? { @text.decode_char(offset)?.0 }
 
+// If the line that ends at an offset, with or without its break, is blank, returns its start. The
+// start of the text counts as one. Here, a line break in a token does end a line.
+pub fn Code.blank_line_before(self, offset: Size) -> Size? {
+  before = @text[..offset].trim_suffix("\n")
+  start = (before.find_last('\n') else -1) + 1
+  if unicode.trim(before[start..]).is_empty() { start } else { none }
+}
+
+// The same for the line that starts at an offset, and its end.
+pub fn Code.blank_line_after(self, offset: Size) -> Size? {
+  line = @text[offset..].cut('\n').0
+  if unicode.trim(line).is_empty() { offset + line.size } else { none }
+}
+
 // Moves an offset back over any white space.
 pub fn Code.before_space(self, offset: Size) -> Size {
   (start, _) = @spaces.get(@spaces.partition_point(run => run.1 < offset)) else return offset

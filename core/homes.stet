@@ -2,6 +2,7 @@
 
 import ./code { Code }
 import ./layout { Layout, NodeRange }
+import ./margins { Margins }
 import ./problem { Problem }
 import ./span { Comment }
 import ./splice { Insert, splice }
@@ -115,6 +116,7 @@ pub type Homes<Id: Key + Copy + Owned> {
   groups: Map<(Id, Side), List<Placed<Id>>>,
   by_next_child: Map<Id, List<Placed<Id>>>,
   tree: Frozen<Tree<Id>>,
+  margins: List<Margins>,  // for each of `all`
 }
   claim is_in_printing_order(@all)
   claim every owner: Id {
@@ -170,6 +172,7 @@ spec fn is_furthest<Id: Key + Copy + Owned>(
 pub fn gather<Id: Key + Copy + Owned>(
   take all: List<Placed<Id>>,
   take tree: Frozen<Tree<Id>>,
+  take margins: List<Margins>,
 ) -> Homes<Id> {
   claim only_moved_on(old all, result.all)
 
@@ -184,7 +187,7 @@ pub fn gather<Id: Key + Copy + Owned>(
     if placed.next_child is some(child) { by_next_child.get_or_insert(child, []).push(placed) }
   }
 
-  Homes { all, groups, by_next_child, tree }
+  Homes { all, groups, by_next_child, tree, margins }
 }
 
 // When two nodes are merged, the second one's leading comment would be printed before the first
@@ -237,5 +240,9 @@ pub fn Homes.put_back(self, code: Str, ranges: [NodeRange<Id>], step: Str) -> Te
   comments: List<(read Comment, Home)> =
     @all.map(placed => (placed.comment, home_of(placed, @tree)))
   arranged = Page { code: printed, layout, step }.arrange(comments)
-  splice(printed, arranged.map(((at, spot)) => Insert { text: @all[at].comment.text, spot }))
+  splice(printed, arranged.map(((at, spot)) => Insert {
+    text: @all[at].comment.text,
+    spot,
+    margins: @margins[at],
+  }))
 }

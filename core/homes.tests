@@ -10,7 +10,7 @@ fn placed(text: Str, owner: Int, side: Side) -> Placed<Int> {
 fn gathered(all: [Placed<Int>]) -> Homes<Int> {
   var tree = Tree<Int>.new(0)
   for id in 1..=3 { tree.add(id, 0, false) }
-  gather<Int>(all, Frozen.of(tree))
+  gather<Int>(all, Frozen.of(tree), all.map(_ => Margins { above: false, below: false }))
 }
 
 fn texts(found: [Placed<Int>]) -> List<Text> { found.map(each => each.comment.text) }

@@ -1,9 +1,10 @@
 // Writes comments into printed code, with the white space that they need.
 
 import ./code { Code }
-import ./spots { Spot }
+import ./margins { Margins }
+import ./spots { Slot, Spot }
 
-pub data Insert { text: Str, spot: Spot }
+pub data Insert { text: Str, spot: Spot, margins: Margins }
 
 // The inserts have to be in the order of their spots.
 pub fn splice(code: Code, inserts: [Insert]) -> Text {
@@ -20,22 +21,28 @@ pub fn splice(code: Code, inserts: [Insert]) -> Text {
   output
 }
 
-// This is all the space between two comments that have no code between them.
+// If no code comes between the comment and the one before it, this is all the space between them.
 fn space_before(code: Code, inserts: [Insert], at: Size) -> Text {
   spot = inserts[at].spot
-  if inserts.get(at - 1) is some(previous) and previous.spot.offset == spot.offset {
-    if spot.slot.is_own_line() { return "{code.line_break()}{spot.indentation}" }
-    line_break = if previous.spot.slot.is_own_line() { code.line_break() } else { "" }
-    if spot.slot == :line_end { return "{line_break}  " }
-    return if line_break.is_empty() { " " } else { line_break }
+  previous = inserts.get(at - 1)
+  is_after_comment = previous?.spot.offset == spot.offset
+  is_after_own_line = is_after_comment and previous?.spot.slot is some(:above | :below)
+  last = code.char_before(spot.offset) else '\n'
+
+  var space = ""
+  if is_after_own_line or (spot.slot.is_own_line() and (is_after_comment or last != '\n')) {
+    space.add(code.line_break())
   }
 
-  last = code.char_before(spot.offset) else '\n'
-  match spot.slot {
-    :at_point => if last.is_space() or last is '(' | '[' | '{' { "" } else { " " }
+  if has_blank_before(code, inserts, at) { space.add(code.line_break()) }
+  space.add(match spot.slot {
+    :above | :below => spot.indentation
     :line_end => "  "
-    :above | :below => "{if last == '\n' { "" } else { code.line_break() }}{spot.indentation}"
-  }
+    :at_point if is_after_comment => if is_after_own_line { "" } else { " " }
+    :at_point => if last.is_space() or last is '(' | '[' | '{' { "" } else { " " }
+  })
+
+  space
 }
 
 fn space_after(code: Code, inserts: [Insert], at: Size) -> Text {
@@ -47,8 +54,35 @@ fn space_after(code: Code, inserts: [Insert], at: Size) -> Text {
   }
 
   match spot.slot {
-    :at_point => if next.is_space() or next is ')' | ']' | '}' | ',' | ';' { "" } else { " " }
+    :above | :below =>
+      code.line_break().repeat(if has_blank_after(code, inserts, at) { 2 } else { 1 })
     :line_end => ""
-    :above | :below => code.line_break()
+    :at_point => if next.is_space() or next is ')' | ']' | '}' | ',' | ';' { "" } else { " " }
   }
+}
+
+fn Insert.keeps_blank_above(self) -> Bool { @spot.slot.is_own_line() and @margins.above }
+
+fn Insert.keeps_blank_below(self) -> Bool { @spot.slot.is_own_line() and @margins.below }
+
+// A blank line isn't added at the text's start, or beside another. A line of the code that's blank
+// no longer is if it gets a comment.
+fn has_blank_before(code: Code, inserts: [Insert], at: Size) -> Bool {
+  insert = inserts[at]
+  previous = inserts.get(at - 1)
+  if previous is some(other) and other.spot.offset == insert.spot.offset {
+    return other.keeps_blank_below() or insert.keeps_blank_above()
+  }
+
+  if not insert.keeps_blank_above() { return false }
+  start = code.blank_line_before(insert.spot.offset) else return true
+  previous is some(other) and other.spot.rank() > (start, Int(Slot.above))
+}
+
+// The same, for a comment that code follows.
+fn has_blank_after(code: Code, inserts: [Insert], at: Size) -> Bool {
+  insert = inserts[at]
+  if not insert.keeps_blank_below() { return false }
+  end = code.blank_line_after(insert.spot.offset) else return true
+  inserts.get(at + 1) is some(other) and other.spot.rank() < (end, Int(Slot.below))
 }

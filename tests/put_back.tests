@@ -107,6 +107,46 @@ test "one that goes below for that reason is deeper within a node, and later one
     == "\{  // w\n    /* x\ny */\n    // z\n    a\n}\n"
 }
 
+test "a comment on its own line keeps a blank line above or below it, and several become one" {
+  source = "# header\n\n<a>  # gone\n\n\n# about b\n<b>\n\n# end\n"
+  expected = "# header\n\n# gone\n\n# about b\nb\n\n# end\n"
+  expect put_back(source, "<b>\n") == expected
+  expect put_back(source, "<b>\r\n") == expected.replace("\n", "\r\n")
+}
+
+test "a blank line isn't added beside another, or at the text's start or end" {
+  source = "<a>\n\n# x\n\n<b>\n"
+  expect put_back(source, "<a>\n<b>\n") == "a\n\n# x\n\nb\n"
+  expect put_back(source, "<a>\n \n<b>\n") == "a\n \n# x\n\nb\n"
+  expect put_back(source, "<b>\n<a>\n") == "# x\n\nb\na\n"
+  expect put_back(source, "<a>\n") == "a\n\n# x\n"
+  expect put_back(source, "") == "# x"
+  expect put_back("<a>\n# x\n\n<b>\n", "<a>\n\n<b>\n") == "a\n# x\n\nb\n"
+}
+
+test "a comment that shares its line with code keeps no blank line" {
+  expect put_back("<a>\n\n/* x */ <b>  # y\n\n<c>\n", "<a>\n<b>\n<c>\n") == "a\n/* x */ b  # y\nc\n"
+}
+
+test "a line with only a keyword counts as blank, and one with a bracket or in a string doesn't" {
+  expect put_back("<i|<a>\nelse:\n# x\n<b>>\n", "<i|<a> else\n<b>>\n") == "a else\n\n# x\nb\n"
+  expect put_back("<l*|[\n# x\n]>\n", "<l*|[^\n]>\n") == "[\n    # x\n]\n"
+  expect put_back("<l*|[\n\n# x\n\n]>\n", "<l*|[^\n]>\n") == "[\n\n    # x\n\n]\n"
+  expect put_back("<a>\n<s|'\np\n'>  # x\n<b>\n", "<a>\n<b>\n") == "a\n# x\nb\n"
+}
+
+test "an orphan keeps the blank line above the line that it ended" {
+  expect put_back("<a>\n\n<b>  # x\n<c>\n", "<a>\n<c>\n") == "a\n\n# x\nc\n"
+}
+
+test "no blank line comes between two comments that shared a line" {
+  expect put_back("<a>\n\n/* x */ /* y */\n\n<b>\n", "<a>\n<b>\n") == "a\n\n/* x */\n/* y */\n\nb\n"
+}
+
+test "the file's header isn't indented" {
+  expect put_back("# x\n\n<a>\n", "  <a>\n") == "# x\n\n  a\n"
+}
+
 test "new lines end as the first does, and the result ends with a break just if the code does" {
   source = "# x\n<a>  # y\n# z\n"
   expect put_back(source, "<a>\r\n") == "# x\r\na  # y\r\n# z\r\n"
