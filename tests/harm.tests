@@ -1,0 +1,83 @@
+// What must never happen when comments are put back, tried by reading the result as a lexer would.
+import random
+import scan
+import unicode
+import ./printout { draw_printed }
+
+// Returns the text without what a lexer would take for comments.
+fn without_comments(text: Str) -> Text {
+  var input = scan.new(text), code = ""
+  while not input.is_at_end() {
+    if input.eat("#") {
+      if input.eat_until('\n').ends_with("\r") { code.add("\r") }
+    } else if input.eat("/") {
+      _ = input.eat_until('/')
+      expect input.eat("/")
+    } else if input.eat("'") {
+      code.add("'{input.eat_until('\'')}'")
+      expect input.eat("'")
+    } else {
+      code.push_char(input.next() else panic("a byte is left"))
+    }
+  }
+
+  code
+}
+
+fn only_adds_space(code: Str, longer: Str) -> Bool {
+  var rest = code
+  for char in longer.chars {
+    if rest.strip_prefix("{char}") is some(after) {
+      rest = after
+    } else if not char.is_space() {
+      return false
+    }
+  }
+
+  rest.is_empty()
+}
+
+fn lines_of_code(text: Str) -> List<Text> {
+  text.lines().map(line => unicode.words(line).join("")).filter(line => not line.is_empty())
+}
+
+fn strings(text: Str) -> List<Str> {
+  parts = text.split('\'').list()
+  List.filled_by(parts.size / 2, at => parts[at * 2 + 1])
+}
+
+test "no comment hides or changes code, and no line is broken or joined" (seed: u32) {
+  var rng = random.new(seed)
+  for round in 0..10 {
+    (_, homes, printout) = draw_printed(edit rng, reorders: round % 2 == 0)
+    result = homes.put_back(printout.code, printout.ranges, "    ")
+    seen = without_comments(result)
+    expect only_adds_space(printout.code, seen)
+    expect lines_of_code(seen) == lines_of_code(printout.code)
+    expect strings(seen) == strings(printout.code)
+    expect result.ends_with("\n") == printout.code.ends_with("\n")
+  }
+}
+
+// Returns each place where the text is, other than as the start of a longer name.
+fn places_of(comment: Str, result: Str) -> List<Int> {
+  var places = List<Int>()
+  for at in 0..result.size {
+    is_cut_short = comment.starts_with("#") and result.get(at + comment.size) is some('0'..='9')
+    if result.bytes[at..].starts_with(comment) and not is_cut_short { places.push(at) }
+  }
+
+  places
+}
+
+test "every comment is in the result once, and each owner's are in order" (seed: u32) {
+  var rng = random.new(seed)
+  for round in 0..10 {
+    (sketch, homes, printout) = draw_printed(edit rng, reorders: round % 2 == 0)
+    result = homes.put_back(printout.code, printout.ranges, "    ")
+    for comment in sketch.comments { expect places_of(comment.text, result).size == 1 }
+    for _, owned in homes.all.group_by(placed => placed.owner) {
+      expect owned.map(placed => places_of(placed.comment.text, result)[0]).is_sorted()
+    }
+  }
+}
