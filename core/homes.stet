@@ -239,10 +239,12 @@ pub fn Homes.put_back(self, code: Str, ranges: [NodeRange<Id>], step: Str) -> Te
   printed = Code(code, layout.tokens)
   comments: List<(read Comment, Home)> =
     @all.map(placed => (placed.comment, home_of(placed, @tree)))
-  arranged = Page { code: printed, layout, step }.arrange(comments)
-  splice(printed, arranged.map(((at, spot)) => Insert {
+  arranged = Page { code: printed, layout }.arrange(comments)
+  inserts = arranged.map(((at, spot)) => Insert {
     text: @all[at].comment.text,
     spot,
     margins: @margins[at],
-  }))
+  })
+
+  splice(printed, inserts, step)
 }

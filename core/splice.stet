@@ -7,11 +7,11 @@ import ./spots { Slot, Spot }
 pub data Insert { text: Str, spot: Spot, margins: Margins }
 
 // The inserts have to be in the order of their spots.
-pub fn splice(code: Code, inserts: [Insert]) -> Text {
+pub fn splice(code: Code, inserts: [Insert], step: Str) -> Text {
   var output = "", done = 0
   for at, insert in inserts {
     output.add(code.text[done..insert.spot.offset])
-    output.add(space_before(code, inserts, at))
+    output.add(space_before(code, inserts, at, step))
     output.add(insert.text)
     output.add(space_after(code, inserts, at))
     done = insert.spot.offset
@@ -22,7 +22,7 @@ pub fn splice(code: Code, inserts: [Insert]) -> Text {
 }
 
 // If no code comes between the comment and the one before it, this is all the space between them.
-fn space_before(code: Code, inserts: [Insert], at: Size) -> Text {
+fn space_before(code: Code, inserts: [Insert], at: Size, step: Str) -> Text {
   spot = inserts[at].spot
   previous = inserts.get(at - 1)
   is_after_comment = previous?.spot.offset == spot.offset
@@ -35,8 +35,9 @@ fn space_before(code: Code, inserts: [Insert], at: Size) -> Text {
   }
 
   if has_blank_before(code, inserts, at) { space.add(code.line_break()) }
+  if spot.indented_like is some(line) { space.add(code.indentation(line)) }
   space.add(match spot.slot {
-    :above | :below => spot.indentation
+    :above | :below => if spot.is_deeper { step } else { "" }
     :line_end => "  "
     :at_point if is_after_comment => if is_after_own_line { "" } else { " " }
     :at_point => if last.is_space() or last is '(' | '[' | '{' { "" } else { " " }

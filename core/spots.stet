@@ -15,11 +15,12 @@ pub type Slot =
 
 pub fn Slot.is_own_line(self) -> Bool { self is :above | :below }
 
-pub data Spot { offset: Size, slot: Slot, indentation: Text = "" }
+// On its own line, a comment is indented like a line of the code, if any, and may be a step deeper.
+pub data Spot { offset: Size, slot: Slot, indented_like: Size? = none, is_deeper: Bool = false }
 
 pub fn Spot.rank(self) -> (Int, Int) { (@offset, Int(@slot)) }
 
-pub data Page { code: read Code, layout: read Layout, step: Str }
+pub data Page { code: read Code, layout: read Layout }
 
 // Takes the comments in source order. Returns the index of each with its spot, in the order that
 // they're written.
@@ -106,21 +107,20 @@ fn Page.spot(self, comment: Comment, home: Home) -> Spot {
   }
 
   if goes_below { return @below(line, home) }
-  Spot { offset: @code.lines[line].start, slot: :above, indentation: @indentation(home) }
+  Spot { offset: @code.lines[line].start, slot: :above, indented_like: @first_line(home) }
 }
 
 fn Page.end_of(self, line: Size) -> Spot { Spot { offset: @code.lines[line].end, slot: :line_end } }
 
 fn Page.below(self, line: Size, home: Home) -> Spot {
-  var indentation = @indentation(home)
-  if home.node != file and home.side is not :leading | :trailing and @ends_after(home, line) {
-    indentation.add(@step)
-  }
-
   next = @code.lines.get(line + 1)
-    else return Spot { offset: @code.text.size, slot: :below, indentation }
-
-  Spot { offset: next.start, slot: :above, indentation }
+  is_within = home.node != file and home.side is not :leading | :trailing
+  Spot {
+    offset: next?.start else @code.text.size,
+    slot: if next is none { :below } else { :above },
+    indented_like: @first_line(home),
+    is_deeper: is_within and @ends_after(home, line),
+  }
 }
 
 // Whether the owner ends on a later line than this one.
@@ -128,7 +128,7 @@ fn Page.ends_after(self, home: Home, line: Size) -> Bool {
   @code.line_at(@layout.extents[home.node].end) > line
 }
 
-fn Page.indentation(self, home: Home) -> Text {
-  if home.node == file { return "" }
-  @code.indentation(@code.line_at(@layout.extents[home.node].start))
+// Returns the line where the owner starts, or none for the file, whose comments aren't indented.
+fn Page.first_line(self, home: Home) -> Size? {
+  if home.node == file { none } else { @code.line_at(@layout.extents[home.node].start) }
 }
