@@ -84,13 +84,16 @@ pub fn is_given_a_line(comment: Comment, is_orphan: Bool) -> Bool {
 }
 
 pub fn home_of<Id: Key + Copy + Owned>(placed: Placed<Id>, tree: Tree<Id>) -> Home {
-  proved require tree.ids.has(placed.owner)
-    and if placed.next_child is some(id) { tree.ids.has(id) }
+  proved require is_in_tree(placed, tree)
   claim is_numbered(placed, result, tree)
 
   node = tree.number(placed.owner) else panic("every owner is in the tree")
   next_child = placed.next_child.map(id => tree.number(id) else panic("every child is in the tree"))
   Home { node, side: placed.side, next_child, is_orphan: placed.is_orphan }
+}
+
+pub spec fn is_in_tree<Id: Key + Copy + Owned>(placed: Placed<Id>, tree: Tree<Id>) -> Bool {
+  tree.ids.has(placed.owner) and if placed.next_child is some(id) { tree.ids.has(id) }
 }
 
 // The home is the same place, with numbers for the ids.
@@ -119,6 +122,7 @@ pub type Homes<Id: Key + Copy + Owned> {
   margins: List<Margins>,  // for each of `all`
 }
   claim is_in_printing_order(@all)
+  claim every placed in @all { is_in_tree(placed, @tree) }
   claim every owner: Id {
     every side: Side {
       (@groups.get((owner, side)) else [])
@@ -174,6 +178,7 @@ pub fn gather<Id: Key + Copy + Owned>(
   take tree: Frozen<Tree<Id>>,
   take margins: List<Margins>,
 ) -> Homes<Id> {
+  proved require every placed in all { is_in_tree(placed, tree) }
   claim only_moved_on(old all, result.all)
 
   keep_printing_order(edit all)
