@@ -2,6 +2,7 @@
 
 import unicode
 import ./layout { Extent }
+import ./pieces { starts_with_break }
 
 // The end leaves out the line break.
 pub data Line { start: Size, end: Size }
@@ -17,11 +18,29 @@ pub type Code {
   // Each run of white space, as its start and end, so that no long run is read more than once.
   spaces: List<(Size, Size)>,
 }
+  claim @lines.size > 0 and @lines[0].start == 0 and @lines[@lines.size - 1].end == @text.size
+  claim are_lines(@text, @lines[..@lines.size - 1], @lines[@lines.size - 1].start)
+
+// Each line ends with a line break, and the next starts right after that.
+spec fn are_lines(text: [u8], lines: [Line], next_start: Int) -> Bool {
+  every at, line in lines {
+    next = lines.get(at + 1)?.start else next_start
+    starts_with_break(text, line.end)
+      and not splits_break(text, line.end)
+      and next == line.end + if text.get(line.end) == '\r' { 2 } else { 1 }
+  }
+}
+
+pub spec fn splits_break(text: [u8], at: Int) -> Bool {
+  text.get(at - 1) == '\r' and text.get(at) == '\n'
+}
 
 // The tokens have to be in order.
 pub fn Code.new(text: Str, tokens: [Extent]) -> Code {
   var lines = List<Line>(), start: Size = 0
   for at, byte in text.bytes {
+    invariant are_lines(text, lines, start) and (lines.first()?.start else start) == 0
+
     if byte == '\n' and token_at(tokens, at) is none {
       lines.push(Line { start, end: before_cr(text, at) })
       start = at + 1
@@ -61,12 +80,25 @@ pub fn Code.line_break(self) -> Str {
 
 // Returns the index of the line that an offset is on.
 pub fn Code.line_at(self, offset: Size) -> Size {
+  require offset <= @text.size
+  claim result < @lines.size and if @lines.get(result + 1) is some(next) { offset < next.start }
+  claim splits_break(@text, offset) or offset <= @lines[result].end
+
   @lines.partition_point(line => line.start <= offset) - 1
 }
 
-pub fn Code.indentation(self, line: Size) -> Str {
-  text = @text[@lines[line].start..@lines[line].end]
-  unicode.split_prefix_where(text, char => char.is_space() and char is not '\r' | '\n').0
+pub fn Code.indentation(self, line: Size) -> Text {
+  claim result.is_blank()
+
+  var indentation = ""
+  for char in @text[@lines[line].start..].chars {
+    invariant indentation.is_blank()
+
+    if not char.is_space() or char is '\r' | '\n' { break }
+    indentation.push_char(char)
+  }
+
+  indentation
 }
 
 pub fn Code.char_before(self, offset: Size) -> Char? {
@@ -74,7 +106,10 @@ pub fn Code.char_before(self, offset: Size) -> Char? {
   before.next_back()
 }
 
-pub fn Code.char_after(self, offset: Size) -> Char? { @text.decode_char(offset)?.0 }
+pub fn Code.char_after(self, offset: Size) -> Char? {
+  var after = @text[offset..]
+  after.next_char()
+}
 
 // If the line that ends at an offset, with or without its break, is blank, returns its start. The
 // start of the text counts as one. Here, a line break in a token does end a line.
@@ -98,6 +133,8 @@ pub fn Code.before_space(self, offset: Size) -> Size {
 
 // Moves an offset out of a token or a CR LF, which a comment there would change.
 pub fn Code.clear_point(self, offset: Size) -> Size {
+  claim not splits_break(@text, result)
+
   around = token_at(@tokens, offset)
   point = if around is some(token) and token.start < offset { token.end } else { offset }
   before_cr(@text, point)

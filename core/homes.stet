@@ -3,9 +3,10 @@
 import ./code { Code }
 import ./layout { Layout, NodeRange }
 import ./margins { Margins }
+import ./pieces { Piece, ends_its_line, is_woven, weave }
 import ./problem { Problem }
 import ./span { Comment }
-import ./splice { Insert, splice }
+import ./spacing { Insert, pad }
 import ./spots { Page }
 import ./tree { Link, Tree, file }
 
@@ -240,16 +241,61 @@ pub fn Homes.before_child(self, child: Id) -> [Placed<Id>] {
 // Returns code that was printed without comments, with all of them put back. Each node of the tree
 // needs one range, in any order. `step` is one step of indentation.
 pub fn Homes.put_back(self, code: Str, ranges: [NodeRange<Id>], step: Str) -> Text fails Problem {
+  // The result is the code, byte for byte, with each comment once and each owner's in order.
+  claim if succeeds {
+    any pieces: List<Piece> {
+      is_woven(result, code, pieces)
+        and are_pieces_of(pieces, @all, step)
+        and keep_their_order(pieces, @all)
+        and hide_no_code(pieces, @all, code)
+    }
+  }
+
   layout = Layout(@tree, code, ranges)
   printed = Code(code, layout.tokens)
   comments: List<(read Comment, Home)> =
     @all.map(placed => (placed.comment, home_of(placed, @tree)))
   arranged = Page { code: printed, layout }.arrange(comments)
   inserts = arranged.map(((at, spot)) => Insert {
+    index: at,
     text: @all[at].comment.text,
     spot,
     margins: @margins[at],
   })
 
-  splice(printed, inserts, step)
+  pieces = pad(printed, inserts, step)
+  weave(code, pieces)
+}
+
+// Each comment is in just one piece, unchanged, and has only white space around it.
+pub spec fn are_pieces_of<Id: Key + Copy + Owned>(
+  pieces: [Piece],
+  all: [Placed<Id>],
+  step: Str,
+) -> Bool {
+  is_permutation(pieces.map(piece => piece.index), range_list(0, all.size))
+    and every piece in pieces {
+      piece.index < all.size
+        and piece.text == all[piece.index].comment.text
+        and if step.is_blank() { piece.before.is_blank() and piece.after.is_blank() }
+    }
+}
+
+pub spec fn keep_their_order<Id: Key + Copy + Owned>(pieces: [Piece], all: [Placed<Id>]) -> Bool {
+  every later, second in pieces {
+    every first in pieces[..later] {
+      if all.get(first.index)?.owner == all.get(second.index)?.owner { first.index < second.index }
+    }
+  }
+}
+
+// Only a comment that had code after it has any now, since any other may run to its line's end.
+pub spec fn hide_no_code<Id: Key + Copy + Owned>(
+  pieces: [Piece],
+  all: [Placed<Id>],
+  code: Str,
+) -> Bool {
+  every at, piece in pieces {
+    all.get(piece.index)?.comment.has_code_after == true or ends_its_line(code, pieces, at)
+  }
 }

@@ -1,8 +1,9 @@
 // Chooses where in the printed code each comment goes.
 
-import ./code { Code }
+import ./code { Code, splits_break }
 import ./homes { Home }
 import ./layout { Layout }
+import ./pieces { starts_with_break }
 import ./span { Comment }
 import ./tree { file }
 
@@ -20,17 +21,63 @@ pub data Spot { offset: Size, slot: Slot, indented_like: Size? = none, is_deeper
 
 pub fn Spot.rank(self) -> (Int, Int) { (@offset, Int(@slot)) }
 
+// Whether the offset and the indentation suit the slot.
+pub spec fn Spot.fits(self, code: [u8]) -> Bool {
+  match @slot {
+    :above => true
+    :at_point => not splits_break(code, @offset)
+    :line_end => @indented_like is none
+      and not splits_break(code, @offset)
+      and (@offset == code.size or starts_with_break(code, @offset))
+    :below => @offset == code.size
+  }
+}
+
 pub data Page { code: read Code, layout: read Layout }
 
 // Takes the comments in source order. Returns the index of each with its spot, in the order that
 // they're written.
 pub fn Page.arrange(self, comments: [(read Comment, Home)]) -> List<(Size, Spot)> {
+  claim result.size == comments.size and every each in result { each.0 < comments.size }
+  claim is_permutation(result.map(each => each.0), range_list(0, comments.size))
+  claim every each in result {
+    each.1.fits(@code.text) and (each.1.slot != :at_point or comments[each.0].0.has_code_after)
+  }
+
+  claim every later in 0..result.size {
+    every earlier in 0..later {
+      result[earlier].1.rank() <= result[later].1.rank()
+        and may_precede(comments, result[earlier], result[later])
+    }
+  }
+
   turns = @turns(comments)
   var in_turn = List<Size>.filled_by(comments.size, at => at)
+  prove in_turn == range_list(0, comments.size)
   in_turn.sort_by(at => (turns[at], at))
+  prove is_permutation(in_turn, range_list(0, comments.size))
 
   var arranged = List<(Size, Spot)>(), last_spots = Map<Size, Spot>(), taken_ends = Set<Size>()
-  for at in in_turn {
+  for done, at in in_turn {
+    invariant arranged.map(each => each.0) == in_turn[..done]
+    invariant every each in arranged {
+      each.1.fits(@code.text)
+        and (each.1.slot != :at_point or comments[each.0].0.has_code_after)
+        and (each.1.slot != :line_end or taken_ends.has(each.1.offset))
+        and last_spots.get(comments[each.0].1.node) is some(last)
+        and each.1.rank() <= last.rank()
+    }
+
+    invariant every _, last in last_spots { last.fits(@code.text) }
+    invariant every later in 0..arranged.size {
+      every earlier in 0..later {
+        may_precede(comments, arranged[earlier], arranged[later])
+          and if comments[arranged[earlier].0].1.node == comments[arranged[later].0].1.node {
+            arranged[earlier].1.rank() <= arranged[later].1.rank()
+          }
+      }
+    }
+
     (comment, home) = comments[at]
     var spot = @spot(comment, home)
     if last_spots.get(home.node) is some(earlier) and spot.rank() < earlier.rank() {
@@ -50,15 +97,43 @@ pub fn Page.arrange(self, comments: [(read Comment, Home)]) -> List<(Size, Spot)
     arranged.push((at, spot))
   }
 
+  spec unsorted = arranged
+  prove unsorted.map(each => each.0) == in_turn
   arranged.sort_by(((at, spot)) => (spot.rank(), turns[at], at))
+  proof permutation_map(arranged, unsorted, each => each.0)
+  prove is_permutation(arranged.map(each => each.0), in_turn)
   arranged
+}
+
+// An owner's comments are in order, and one that spans lines isn't the second at a line's end.
+pub spec fn may_precede(
+  comments: [(read Comment, Home)],
+  first: (Size, Spot),
+  second: (Size, Spot),
+) -> Bool {
+  first.0 < comments.size
+    and second.0 < comments.size
+    and (comments[first.0].1.node != comments[second.0].1.node or first.0 < second.0)
+    and if first.1.slot == :line_end and first.1.rank() == second.1.rank() {
+      not comments[second.0].0.text.has('\n')
+    }
 }
 
 // No comment has its turn before an earlier one of its owner, even if the printer has reordered the
 // children that they're between.
 fn Page.turns(self, comments: [(read Comment, Home)]) -> List<Int> {
+  claim result.size == comments.size and every later in 0..result.size {
+    every earlier in 0..later {
+      if comments[earlier].1.node == comments[later].1.node { result[earlier] <= result[later] }
+    }
+  }
+
   var turns = List<Int>(), latest = List.filled(@layout.turns.size, 0)
-  for (_, home) in comments {
+  for at, (_, home) in comments {
+    invariant turns.size == at and every done, turn in turns {
+      comments[done].1.node < latest.size and turn <= latest[comments[done].1.node]
+    }
+
     latest[home.node] = max(latest[home.node], @turn(home))
     turns.push(latest[home.node])
   }
@@ -90,6 +165,8 @@ fn Page.point(self, home: Home) -> Size {
 
 // Returns the spot that a comment takes if no other is in its way.
 fn Page.spot(self, comment: Comment, home: Home) -> Spot {
+  claim result.fits(@code.text) and (result.slot == :at_point) == comment.has_code_after
+
   point = @code.clear_point(@point(home))
   if comment.has_code_after { return Spot { offset: point, slot: :at_point } }
 
@@ -110,7 +187,11 @@ fn Page.spot(self, comment: Comment, home: Home) -> Spot {
   Spot { offset: @code.lines[line].start, slot: :above, indented_like: @first_line(home) }
 }
 
-fn Page.end_of(self, line: Size) -> Spot { Spot { offset: @code.lines[line].end, slot: :line_end } }
+fn Page.end_of(self, line: Size) -> Spot {
+  claim result.fits(@code.text) and result.rank() == (@code.lines[line].end, Int(Slot.line_end))
+
+  Spot { offset: @code.lines[line].end, slot: :line_end }
+}
 
 fn Page.below(self, line: Size, home: Home) -> Spot {
   next = @code.lines.get(line + 1)

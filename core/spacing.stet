@@ -1,28 +1,44 @@
-// Writes comments into printed code, with the white space that they need.
+// Works out the white space that comes with each comment.
+
+part proofs/spacing
 
 import ./code { Code }
 import ./margins { Margins }
+import ./pieces { Piece, ends_its_line, starts_with_break }
 import ./spots { Slot, Spot }
 
-pub data Insert { text: Str, spot: Spot, margins: Margins }
+pub data Insert { index: Size, text: Str, spot: Spot, margins: Margins }
 
-// The inserts have to be in the order of their spots.
-pub fn splice(code: Code, inserts: [Insert], step: Str) -> Text {
-  var output = "", done = 0
-  for at, insert in inserts {
-    output.add(code.text[done..insert.spot.offset])
-    output.add(space_before(code, inserts, at, step))
-    output.add(insert.text)
-    output.add(space_after(code, inserts, at))
-    done = insert.spot.offset
+// Gives each comment its white space. The inserts have to be in the order of their spots.
+pub fn pad(code: Code, inserts: [Insert], step: Str) -> List<Piece> {
+  proved require are_arranged(inserts, code.text)
+  claim every at, insert in inserts {
+    insert.spot.slot == :at_point or ends_its_line(code.text, result, at)
   }
 
-  output.add(code.text[done..])
-  output
+  claim result.size == inserts.size and every at, piece in result {
+    piece.index == inserts[at].index
+      and piece.text == inserts[at].text
+      and if step.is_blank() { piece.before.is_blank() and piece.after.is_blank() }
+  }
+
+  pieces = List.filled_by(inserts.size, at => Piece {
+    index: inserts[at].index,
+    offset: inserts[at].spot.offset,
+    before: space_before(code, inserts, at, step),
+    text: inserts[at].text,
+    after: space_after(code, inserts, at),
+  })
+
+  proof lines_end(code.text, inserts, pieces, 0)
+  pieces
 }
 
 // If no code comes between the comment and the one before it, this is all the space between them.
 fn space_before(code: Code, inserts: [Insert], at: Size, step: Str) -> Text {
+  claim if step.is_blank() { result.is_blank() }
+  claim is_space_before(result, inserts, at)
+
   spot = inserts[at].spot
   previous = inserts.get(at - 1)
   is_after_comment = previous?.spot.offset == spot.offset
@@ -47,6 +63,8 @@ fn space_before(code: Code, inserts: [Insert], at: Size, step: Str) -> Text {
 }
 
 fn space_after(code: Code, inserts: [Insert], at: Size) -> Text {
+  claim result.is_blank() and is_space_after(result, code.text, inserts, at)
+
   spot = inserts[at].spot
   if inserts.get(at + 1)?.spot.offset == spot.offset { return "" }
 

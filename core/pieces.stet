@@ -1,0 +1,63 @@
+// What `put_back` adds to the code, and the terms that its claims are written in.
+
+// A comment that's written at an offset in the code, with what goes on each side of it. `index` is
+// its place in the source's order.
+pub data Piece { index: Size, offset: Size, before: Text, text: Text, after: Text }
+
+// The pieces have to be in the order of their offsets.
+pub fn weave(code: Str, pieces: [Piece]) -> Text {
+  claim is_woven(result, code, pieces)
+
+  var output = "", done = 0
+  for at, piece in pieces {
+    invariant done == (if at == 0 { 0 } else { pieces[at - 1].offset })
+    invariant are_in_code(pieces[..at], code) and output == woven(code, pieces[..at])
+
+    output.add(code[done..piece.offset])
+    output.add(piece.before)
+    output.add(piece.text)
+    output.add(piece.after)
+    done = piece.offset
+  }
+
+  output.add(code[done..])
+  output
+}
+
+// The text is all of the code, in order, with just these pieces added.
+pub spec fn is_woven(text: [u8], code: [u8], pieces: [Piece]) -> Bool {
+  are_in_code(pieces, code) and text == woven(code, pieces) + code[pieces.last()?.offset else 0..]
+}
+
+spec fn are_in_code(pieces: [Piece], code: [u8]) -> Bool {
+  every at, piece in pieces {
+    piece.offset <= code.size and (at == 0 or pieces[at - 1].offset <= piece.offset)
+  }
+}
+
+// The code and the pieces, as far as the end of the last piece.
+spec fn woven(code: [u8], pieces: [Piece]) -> [u8] {
+  last = pieces.last() else return []
+  rest = pieces[..pieces.size - 1]
+  between = code.slice(rest.last()?.offset else 0, last.offset) else []
+  woven(code, rest) + between + last.before.bytes + last.text.bytes + last.after.bytes
+}
+
+// After this piece, its line holds no code, and no start of a comment that goes on to another line.
+pub spec fn ends_its_line(code: [u8], pieces: [Piece], at: Int) -> Bool {
+  decreases pieces.size - at
+
+  piece = pieces.get(at) else return false
+  if starts_with_break(piece.after, 0) { return true }
+  if not piece.after.is_empty() { return false }
+  if pieces.get(at + 1) is some(next) and next.offset == piece.offset {
+    return starts_with_break(next.before, 0)
+      or (next.before == "  " and not next.text.has('\n') and ends_its_line(code, pieces, at + 1))
+  }
+
+  piece.offset == code.size or starts_with_break(code, piece.offset)
+}
+
+pub spec fn starts_with_break(text: [u8], at: Int) -> Bool {
+  text.get(at) == '\n' or (text.get(at) == '\r' and text.get(at + 1) == '\n')
+}
