@@ -1,7 +1,7 @@
 // What a printer asks for: the comments of each node.
 
 import ./code { Code }
-import ./layout { Layout, NodeRange }
+import ./layout { Layout, NodeRange, are_ranges_of, are_tree_ranges }
 import ./margins { Margins }
 import ./pieces { Piece, ends_its_line, is_woven, weave }
 import ./problem { Problem }
@@ -241,6 +241,9 @@ pub fn Homes.before_child(self, child: Id) -> [Placed<Id>] {
 // Returns code that was printed without comments, with all of them put back. Each node of the tree
 // needs one range, in any order. `step` is one step of indentation.
 pub fn Homes.put_back(self, code: Str, ranges: [NodeRange<Id>], step: Str) -> Text fails Problem {
+  // Ranges are accepted if they make sense, and only then.
+  claim succeeds == (are_ranges_of(ranges, @tree, code) and are_tree_ranges(ranges, @tree))
+
   // The result is the code, byte for byte, with each comment once and each owner's in order.
   claim if succeeds {
     any pieces: List<Piece> {

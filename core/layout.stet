@@ -1,6 +1,8 @@
 // Where a printer put each node in its code.
 
-import ./outline { Outline }
+part proofs/layout
+
+import ./outline { Outline, are_apart, is_nested }
 import ./problem { Problem }
 import ./span { Position, Span }
 import ./tree { Link, Tree, file, list_index }
@@ -34,10 +36,20 @@ pub fn Layout.new<Id: Key + Copy + Owned>(
   code: Str,
   ranges: [NodeRange<Id>],
 ) -> Layout fails Problem {
+  claim succeeds == (are_ranges_of(ranges, tree, code) and are_tree_ranges(ranges, tree))
+
   links = tree.links
   extents = extents_of(tree, code, ranges)
 
   // This refuses the ranges that `attach` would.
+  proof ranges_by_numbers(
+    ranges,
+    tree,
+    code,
+    extents,
+    extents[1..].map(span_of),
+    links.map(link => link.parent),
+  )
   outline = Outline(links, extents[1..].map(span_of))
   tokens = outline.edges
     .filter(edge => edge.is_start and links[edge.node].is_token())
@@ -59,9 +71,26 @@ fn extents_of<Id: Key + Copy + Owned>(
   code: Str,
   ranges: [NodeRange<Id>],
 ) -> List<Extent> fails Problem {
+  claim succeeds == are_ranges_of(ranges, tree, code)
+  claim if succeeds { are_extents(result, ranges, tree) }
+
   var found = List<Extent?>.filled(tree.ids.size, none)
   found[file] = Extent { start: 0, end: code.size, inside: code.size }
   for at, range in ranges {
+    invariant found.size == tree.ids.size and found[file] is not none
+    invariant are_separate(ranges[..at], tree, code)
+    invariant every node in 1..found.size {
+      (found[node] is not none) == any done in ranges[..at] { done.id == tree.ids[node] }
+    }
+
+    invariant every node in 1..found.size {
+      every done in ranges[..at] {
+        if done.id == tree.ids[node] {
+          found[node]?.start == done.start and found[node]?.end == done.end
+        }
+      }
+    }
+
     node = tree.number(range.id) else fail :unknown_range(at)
     if found[node] is not none { fail :repeated_range(at) }
     if not code.is_boundary(range.start) or not code.is_boundary(range.end) {
@@ -79,6 +108,8 @@ fn extents_of<Id: Key + Copy + Owned>(
 
   var extents = List<Extent>()
   for node, each in found {
+    invariant extents.size == node and every done, extent in extents { found[done] == extent }
+
     extents.push(each else fail :missing_range(list_index(node)))
   }
 
@@ -109,4 +140,55 @@ fn turns_of(links: [Link], extents: [Extent]) -> List<(Int, Int)> {
   }
 
   List.filled_by(links.size, node => (entries[node], entries[node] + used[node] + 1))
+}
+
+// Each node but the file has just one range, which is in the code and holds its inside.
+pub spec fn are_ranges_of<Id: Key + Copy + Owned>(
+  ranges: [NodeRange<Id>],
+  tree: Tree<Id>,
+  code: Str,
+) -> Bool {
+  are_separate(ranges, tree, code) and every node in 1..tree.ids.size {
+    any range in ranges { range.id == tree.ids[node] }
+  }
+}
+
+spec fn are_separate<Id: Key + Copy + Owned>(
+  ranges: [NodeRange<Id>],
+  tree: Tree<Id>,
+  code: Str,
+) -> Bool {
+  every at, range in ranges {
+    inside = range.inside else range.end
+    tree.ids.has(range.id)
+      and range.id != tree.ids[file]
+      and (every earlier in ranges[..at] { earlier.id != range.id })
+      and range.start <= inside <= range.end
+      and code.is_boundary(range.start)
+      and code.is_boundary(inside)
+      and code.is_boundary(range.end)
+  }
+}
+
+// Each range is within its parent's, and no two siblings with width overlap.
+pub spec fn are_tree_ranges<Id: Key + Copy + Owned>(
+  ranges: [NodeRange<Id>],
+  tree: Tree<Id>,
+) -> Bool {
+  every range in ranges {
+    every other in ranges {
+      parent = parent_id(tree, range.id)
+      (if parent == other.id { other.start <= range.start and range.end <= other.end })
+        and if other.id != range.id
+            and parent_id(tree, other.id) == parent
+            and range.start < range.end
+            and other.start < other.end {
+              range.end <= other.start or other.end <= range.start
+            }
+    }
+  }
+}
+
+spec fn parent_id<Id: Key + Copy + Owned>(tree: Tree<Id>, id: Id) -> Id? {
+  tree.number(id).map(node => tree.ids[tree.links[node].parent])
 }
