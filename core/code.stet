@@ -39,8 +39,6 @@ pub spec fn splits_break(text: [u8], at: Int) -> Bool {
 pub fn Code.new(text: Str, tokens: [Extent]) -> Code {
   var lines = List<Line>(), start: Size = 0
   for at, byte in text.bytes {
-    invariant are_lines(text, lines, start) and (lines.first()?.start else start) == 0
-
     if byte == '\n' and token_at(tokens, at) is none {
       lines.push(Line { start, end: before_cr(text, at) })
       start = at + 1

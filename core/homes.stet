@@ -7,7 +7,7 @@ import ./pieces { Piece, ends_its_line, is_woven, weave }
 import ./problem { Problem }
 import ./span { Comment }
 import ./spacing { Insert, pad }
-import ./spots { Page }
+import ./spots { Page, may_precede }
 import ./tree { Link, Tree, file }
 
 // Where a comment is printed, in printing order. Only a container has an inside, and only a node
@@ -266,7 +266,19 @@ pub fn Homes.put_back(self, code: Str, ranges: [NodeRange<Id>], step: Str) -> Te
     margins: @margins[at],
   })
 
+  prove every at, insert in inserts {
+    insert.spot == arranged[at].1 and insert.text == comments[arranged[at].0].0.text
+  }
+
+  prove every at in 1..arranged.size { may_precede(comments, arranged[at - 1], arranged[at]) }
   pieces = pad(printed, inserts, step)
+
+  // The pieces are those that the claim speaks of.
+  prove pieces.map(piece => piece.index) == arranged.map(each => each.0)
+  prove every at, piece in pieces { piece.index == arranged[at].0 }
+  prove are_pieces_of(pieces, @all, step)
+  prove keep_their_order(pieces, @all)
+  prove hide_no_code(pieces, @all, code)
   weave(code, pieces)
 }
 
@@ -276,6 +288,8 @@ pub spec fn are_pieces_of<Id: Key + Copy + Owned>(
   all: [Placed<Id>],
   step: Str,
 ) -> Bool {
+  opaque
+
   is_permutation(pieces.map(piece => piece.index), range_list(0, all.size))
     and every piece in pieces {
       piece.index < all.size
@@ -285,6 +299,8 @@ pub spec fn are_pieces_of<Id: Key + Copy + Owned>(
 }
 
 pub spec fn keep_their_order<Id: Key + Copy + Owned>(pieces: [Piece], all: [Placed<Id>]) -> Bool {
+  opaque
+
   every later, second in pieces {
     every first in pieces[..later] {
       if all.get(first.index)?.owner == all.get(second.index)?.owner { first.index < second.index }
@@ -298,6 +314,8 @@ pub spec fn hide_no_code<Id: Key + Copy + Owned>(
   all: [Placed<Id>],
   code: Str,
 ) -> Bool {
+  opaque
+
   every at, piece in pieces {
     all.get(piece.index)?.comment.has_code_after == true or ends_its_line(code, pieces, at)
   }

@@ -10,6 +10,7 @@ pub fn weave(code: Str, pieces: [Piece]) -> Text {
 
   var output = "", done = 0
   for at, piece in pieces {
+    // So far, the output is the code and the pieces up to the end of the last one.
     invariant done == (if at == 0 { 0 } else { pieces[at - 1].offset })
     invariant are_in_code(pieces[..at], code) and output == woven(code, pieces[..at])
 

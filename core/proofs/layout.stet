@@ -29,10 +29,4 @@ proof fn ranges_by_numbers<Id: Key + Copy + Owned>(
   claim if are_tree_ranges(ranges, tree) { is_nested(parents, spans) }
   claim if are_tree_ranges(ranges, tree) { are_apart(parents, spans) }
   claim if is_nested(parents, spans) and are_apart(parents, spans) { are_tree_ranges(ranges, tree) }
-
-  prove every node in 1..tree.ids.size {
-    spans[node - 1] == span_of(extents[node])
-      and parents[node] == tree.links[node].parent
-      and parent_id(tree, tree.ids[node]) == tree.ids[parents[node]]
-  }
 }

@@ -48,5 +48,4 @@ proof fn lines_end(code: [u8], inserts: [Insert], pieces: [Piece], from: Int) {
 
   if from == pieces.size { return }
   lines_end(code, inserts, pieces, from + 1)
-  unfold ends_its_line(code, pieces, from)
 }
