@@ -14,8 +14,8 @@
    be left as an orphan within it.
 5. No comment is given to a place that won't be printed: a node that isn't in the tree, or the
    inside of a node that has no room for one.
-6. A tree, a comment or a mapping that makes no sense is refused, and never guessed at. Any other
-   is accepted.
+6. A tree, a comment, a mapping or a range that makes no sense is refused, and never guessed at. Any
+   other is accepted.
 7. Printed without a rewrite, a comment that ends a line never passes a child of the node that it's
    in, forward or backward. A child of no width is no code, and has its own rule below.
 8. If a rewrite only deletes nodes, each with all that's below it, a comment that ends a line is
@@ -92,7 +92,8 @@
 - Two comments at one point have one space between them.
 - Below one line and above the next are the same spot.
 - A comment that goes below because it spans lines is one step deeper if it's within a node that
-  ends on a later line. One that the order puts below an earlier one is indented like that one.
+  ends on a later line. One that the order puts below an earlier one is indented like the last of
+  its owner's comments there.
 - A blank line of the source has a node's edge or a comment somewhere above it and somewhere below.
   One in a node that has no children and isn't a container only counts for the comments in that node.
 - Of the comments on one line of the source, the first keeps the blank line above, and the last keeps

@@ -2,10 +2,11 @@
 
 A Stet package for formatters and refactoring tools. It attaches loose comments to the nodes of any
 syntax tree by position, and finds them new homes when those nodes are moved, replaced, copied or
-deleted. Add it to a project with `stet add PATH/TO/THIS/FOLDER tools/comments`.
+deleted. You print your code without comments, and one call puts them back. Add it to a project with
+`stet add PATH/TO/THIS/FOLDER tools/comments`.
 
 ```stet
-import tools/comments { NewNode, Node, Source, attach }
+import tools/comments { NewNode, Node, NodeRange, Source, attach }
 
 fn main() {
   source = Source("// first\na\nb // why\n")
@@ -19,14 +20,20 @@ fn main() {
   // A rewrite deletes a, and replaces b with c.
   new_nodes = [NewNode<Text> { id: "c", parent: "file", is_container: false }]
   homes = attached.rehome("file", new_nodes, [("b", "c")])
-  for placed in homes.all {
-    Console.print("{placed.comment.text}: {placed.side} {placed.owner}")
-  }
+
+  // Print the code alone, and note each node's bytes in it.
+  code = "c;"
+  ranges = [NodeRange<Text> { id: "c", start: 0, end: 1 }]
+  Console.print(homes.put_back(code, ranges, "    "))
 }
 ```
 
-That prints `// first: leading c` and `// why: trailing c`. [demo/main.stet](demo/main.stet) is a
-whole small formatter to start from, with a parser, a rewrite and a printer.
+That prints:
+
+```
+// first
+c;  // why
+```
 
 ## Using it
 
@@ -34,6 +41,7 @@ whole small formatter to start from, with a parser, a rewrite and a printer.
 |-|-|
 | `attach(file, nodes, comments)` | Gives each comment an owner and a side. A formatter that doesn't rewrite prints from the result's `homes`. |
 | `attached.rehome(file, nodes, mapping)` | Returns the homes in a new tree. The mapping has an `(old, new)` pair for each node that was kept, moved or replaced. After several passes, map from the parsed tree to the last one. |
+| `homes.put_back(code, ranges, step)` | Returns your printed code with every comment put back. **This is the usual way to print.** The next three are for placing comments yourself. |
 | `homes.at(id, side)`, `homes.all` | The comments on one side of a node, or all of them, in source order. |
 | `homes.before_child(id)` | The comments that follow the keyword or punctuation before this child. Its parent owns them, on the side `:between`. |
 | `placed.starts_line()` | Whether to begin a line with this comment. Ending the line after a `//` comment is up to your printer. |
@@ -52,7 +60,56 @@ its own, such as `else:` or `finally:`, at that keyword, and any other just afte
 body starts at its first statement, a comment at its top with a blank line below trails the last
 node of the header, such as a parameter (rule 3 below).
 
-Print every node, and the file, in this order. A comment that you don't ask for is lost.
+## Putting the comments back
+
+Give `put_back` your code, a `NodeRange` of bytes for each node but the file, in any order, and one
+step of indentation. For an empty container, a range may also give the offset of its `inside`, such
+as just after its opening bracket. That's otherwise its end.
+
+A `Problem` says where a node is missing, repeated or unknown, a range isn't in the code or is one
+that `attach` would refuse, or an inside is outside its node. In it, `nodes` is the list that you
+gave to `attach`, or to `rehome` if you called that.
+
+Each comment has a point. The file spans all the code.
+
+| Side | Point |
+|-|-|
+| leading | its owner's start |
+| opening, between | the next child's start, moved back over white space, but not out of the owner |
+| inside | the owner's `inside` |
+| closing | the last child's end |
+| trailing | its owner's end |
+
+- **A comment that had code after it goes at its point.** It gets a space on each side, except beside
+  white space or the line's edge, after `(`, `[` or `{`, and before `)`, `]`, `}`, `,` or `;`.
+- **One that ended a line of code goes at the end of its point's line,** after two spaces, unless
+  it's an orphan. Several may share a line. One that spans lines goes below instead, if another is
+  there before it.
+- **Any other gets its own line,** indented like the line where its owner starts. A leading one goes
+  above its point's line, and a trailing one below. One within a node goes below, one step deeper, if
+  the node ends on a later line, and otherwise above. The file's own comments aren't indented, and
+  those within the file go below.
+
+Comments in one spot come in printing order, which the next section gives. If a comment would come
+before an earlier one of its owner, the order wins. It goes to the end of that one's line, or on a
+line below it if that one has its own.
+
+A comment on its own line keeps a blank line that was directly above or below it in the source. The
+package only sees spans, so a line with nothing but a keyword such as `else:` counts as blank too.
+Several become one, and none is added beside another, or at the text's start or end. New lines end
+as the code's first line does, or else with LF. The result ends with a line break if the code does.
+
+**Your lines are never broken or joined,** other than by a line break in a comment's own text. A
+line break in a node that has no children and isn't a container, such as a long string, doesn't end
+a line here. **The package can't know of other breaks that take no comment,** such as one after a
+backslash, or in a string that has child nodes. It may put a comment at one, so print such code
+without those breaks, or make it one node with no children.
+
+## Placing the comments yourself
+
+[demo/main.stet](demo/main.stet) is a whole small formatter that does this, with a parser, a rewrite
+and a printer. Print every node, and the file, in this order. A comment that you don't ask for is
+lost.
 
 | Ask for | Of | Print it | As in |
 |-|-|-|-|
@@ -155,8 +212,21 @@ terms.stet defines their words. They take each comment's span and flags as given
   below it.
 - **A rewrite that changes nothing moves no comment,** if it lists siblings in source order.
 
+These hold for every call of `put_back` that returns. Their claims are in core/homes.stet.
+
+- **Sound ranges are accepted, and no others.** Each node of the tree that the homes keep has just
+  one, and the file has none. It's in the code and its parent, holds its inside, splits no character,
+  and overlaps no sibling.
+- **The result is your code, byte for byte, with each comment added once,** unchanged, and nothing
+  else but white space, if your step is white space. Those that share an owner keep their order.
+- **No comment hides code.** Unless it had code after it in the source, the rest of its line holds
+  no code, and no start of a comment that spans lines.
+
 ## What's only tested
 
+- Where `put_back` puts a comment, and just what white space and blank lines come with it. That
+  includes that it breaks none of your lines, and puts no comment in the middle of a string.
+- That `put_back` doesn't panic, and that the tree it checks your ranges against is the one you gave.
 - Which neighbor gets a comment that doesn't end a line (rules 3 to 5 above), and which side a
   comment takes beside a child of no width.
 - That without a rewrite, no comment changes places with a keyword's comment, if that comes after a
@@ -173,7 +243,9 @@ terms.stet defines their words. They take each comment's span and flags as given
 
 Random trees and rewrites are printed, and checked against the rules and against a slow, plain
 version. Their siblings are listed in any order, their lines end with LF or CR LF, and their text
-isn't all ASCII. `Source` has a plain version too.
+isn't all ASCII. `Source` has a plain version too. So has `put_back`, whose results on random code
+are also read as a lexer would read them.
 
 Time grows as n log n, and nothing recurses. 300,000 nodes with as many comments, flat or nested,
-are attached and rehomed in about half a second.
+are attached and rehomed in about half a second, and put back in about a quarter of one, even on
+one line.
