@@ -1,10 +1,13 @@
 # Notes
 
 ## Open questions about the spec
-1. Is a blank line above `a  # gone` directly above the comment, once `a` is deleted? It's taken to
-   be, so the orphan keeps it.
-2. When the order sends a comment to "the next line", may another owner's comment come between the
-   two? It may, since comments in one spot come in printing order.
+1. Where does a continuation go if another comment follows its first at the end of the printed line?
+   It's taken to join that line, as in `f(a, b)  # one  # more  # noqa`. On the next line, it would
+   either come after `# noqa` (rule 12), or take that off its code's line (rule 2).
+2. Of two comments that end one line, as in `a  /* x */ /* y */`, can the first be continued? It's
+   taken that only the last can, since `y` would have to come between the two (rules 3 and 12).
+3. Is "the next node" one that comes after the end of the node around the comment? It's taken not to
+   be, since the comment couldn't lead it. Nor is a node of no width.
 
 ## Rules that must always hold
 1. Every comment comes out exactly once, unchanged, even when its node is copied or deleted.
@@ -26,8 +29,14 @@
 10. No comment that's put back hides or changes code. Without the comments and the white space that
     came with them, the result is the caller's code, byte for byte.
 11. Every comment is in that result exactly once, and those that share an owner keep their order.
+12. A continuation has the same place as the comment that it continues, after any rewrite, and no
+    other comment is printed between them.
 
 ## Other rules
+- A comment that shares its line with another isn't alone, so it's no continuation. One spans lines
+  if its span does, or if its text has a line break.
+- A node that starts or ends between a comment and its continuation doesn't part them. The rules
+  below place the first comment, and its continuations follow it.
 - The package doesn't guess where a body starts. It takes the caller's span as it is.
 - A span that takes in its line break is accepted, and ends on the next line. So a comment that ends
   that line, as in `else:  # why`, trails the node.
@@ -98,3 +107,10 @@
   One in a node that has no children and isn't a container only counts for the comments in that node.
 - Of the comments on one line of the source, the first keeps the blank line above, and the last keeps
   the one below.
+- An orphan keeps a blank line that was directly above the line of code that it ended.
+- When the order sends a comment to a line below an earlier one, another owner's comment may come
+  between the two, unless they're a comment and its continuation.
+- A continuation moves no other comment to another line. If it joins its first comment's line, it
+  keeps no blank line.
+- A continuation is lined up by Unicode code points, whatever their width. Any line break starts the
+  printed line, even one in a string or a comment.
