@@ -6,6 +6,7 @@ pub module
 part terms, proofs/comments
 
 import ./core/classify { classify, follow_their_children, is_with_its_line, passes_no_child }
+import ./core/continuations { find_firsts }
 import ./core/homes { Home, gather, home_of, is_numbered, only_moved_on, side_after }
 import ./core/layout
 import ./core/margins { Margins, find_margins }
@@ -110,7 +111,8 @@ pub fn attach<Id: Key + Copy + Owned>(
 
   sorted = in_source_order(comments)
   chosen = classify(sorted, tree.links, outline)
-  all = List.filled_by(sorted.size, at => place(sorted[at], chosen[at], tree))
+  firsts = find_firsts(sorted, outline)
+  all = List.filled_by(sorted.size, at => place(sorted[at], chosen[at], tree, firsts[at] != at))
   margins = find_margins(sorted, outline.edges, tree.links)
 
   proof places_by_ids(all, chosen, tree, outline, file, nodes)
@@ -238,7 +240,10 @@ pub fn Attachment.rehome<Id: Key + Copy + Owned, NewId: Key + Copy + Owned>(
   proof printed_places_fit(@homes.all, numbered, @tree, @file, @nodes.map(without_span))
 
   chosen = rewrite.new_homes(old_homes)
-  all = List.filled_by(chosen.size, at => place(@homes.all[at].comment, chosen[at], tree))
+  all = List.filled_by(chosen.size, at => {
+    place(@homes.all[at].comment, chosen[at], tree, @homes.all[at].is_continuation)
+  })
+
   proof moves_by_ids(self, old_homes, chosen, all, rewrite, tree, pairs, file, nodes, mapping)
 
   spec ungathered = all
@@ -295,13 +300,19 @@ fn first_images<Id: Key + Copy + Owned, NewId: Key + Copy + Owned>(
   (images, pairs)
 }
 
-fn place<Id: Key + Copy + Owned>(comment: Comment, home: Home, tree: Tree<Id>) -> Placed<Id> {
+fn place<Id: Key + Copy + Owned>(
+  comment: Comment,
+  home: Home,
+  tree: Tree<Id>,
+  is_continuation: Bool,
+) -> Placed<Id> {
   Placed<Id> {
     comment,
     owner: tree.ids[home.node],
     side: home.side,
     next_child: home.next_child.map(child => tree.ids[child]),
     is_orphan: home.is_orphan,
+    is_continuation,
   }
 }
 

@@ -68,6 +68,7 @@ pub data Placed<Id: Key + Copy + Owned> {
   side: Side,
   next_child: Id? = none,  // the owner's child that it comes before, if the side is `between`
   is_orphan: Bool = false,
+  is_continuation: Bool = false,  // whether it carries on the comment before it, in the same place
 }
 
 // Whether to print the comment at the start of a line. An orphan that ended a line gets one of its

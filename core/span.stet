@@ -68,3 +68,6 @@ pub fn Comment.ends_line(self) -> Bool {
 
 // Whether the comment shares no line with code.
 pub fn Comment.stands_alone(self) -> Bool { not @has_code_before and not @has_code_after }
+
+// Whether the comment goes on to another line, by its span or by its text.
+pub fn Comment.spans_lines(self) -> Bool { @span.start.line != @span.end.line or @text.has('\n') }

@@ -39,14 +39,15 @@ fn in_source_order(nodes: [Node<Text>], parent: Str) -> List<Node<Text>> {
 }
 
 // Returns a sketch of up to 40 pieces. It includes nodes of no width, and ones that share edges.
-// Its lines end with LF, CR LF or both, and its code, spaces and comments aren't all ASCII.
+// Its lines end with LF, CR LF or both, and its code, spaces and comments aren't all ASCII. Some
+// comments are lined up beneath others.
 fn draw_sketch(edit rng: Rng) -> Text {
   var text = "", closers = List<Str>()
   cr_rate = [0.0, 0.5, 1.0][rng.below(3)]
   for n in 0..rng.between(0, 40) {
     line_end = if rng.chance(cr_rate) { "\r\n" } else { "\n" }
     note = "c{n}{["", "", "é", "語🙂"][rng.below(4)]}"
-    match rng.below(16) {
+    match rng.below(18) {
       0..=2 => text.add("n{n}{if rng.chance(0.5) { " " } else { "" }}")
       3..=5 => {
         kind = rng.below(4)
@@ -58,12 +59,37 @@ fn draw_sketch(edit rng: Rng) -> Text {
       10..=11 => text.add(line_end)
       12..=13 => text.add("#{note}{line_end}")
       14 => text.add("/{note}/")
-      else => text.add(if rng.chance(0.5) { "/{note}{line_end}/" } else { " /{note}/ " })
+      15 => text.add(if rng.chance(0.5) { "/{note}{line_end}/" } else { " /{note}/ " })
+      else => {
+        text.add(if rng.chance(0.8) { "#{note}" } else { "/{note}/" })
+        line_up_beneath(edit text, edit closers, n, line_end, edit rng)
+      }
     }
   }
 
   for closer in reverse closers { text.add(closer) }
   text
+}
+
+// The text ends with a comment. Adds up to three more in its column, and maybe lines up the next
+// piece too. A node without brackets may start or end on the way.
+fn line_up_beneath(edit text: Text, edit closers: List<Str>, n: Int, line_end: Str, edit rng: Rng) {
+  first = parse(text).comments.last() else panic("the text ends with a comment")
+  space = " ".repeat(first.span.start.column - 1)
+  for line in 0..rng.below(4) {
+    text.add(line_end)
+    if rng.chance(0.1) {
+      text.add("n{n}x{line}\{")
+      closers.push("}")
+    } else if closers.last() is some(">" | "}") and rng.chance(0.3) {
+      text.add(closers.pop() else panic("a node is open"))
+    }
+
+    text.add(space + if rng.chance(0.8) { "#d{n}x{line}" } else { "/d{n}x{line}/" })
+  }
+
+  text.add(line_end)
+  if rng.chance(0.3) { text.add(space) }
 }
 
 pub data Rewrite { nodes: List<NewNode<Text>> = [], mapping: List<(Text, Text)> = [] }

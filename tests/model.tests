@@ -175,6 +175,28 @@ fn Sketch.home(self, comment: Comment) -> (Text, Side) {
   if next is some(node) { (@first_statement(node), :leading) } else { (id, :trailing) }
 }
 
+// Returns the comment that this one continues, if any.
+fn Sketch.continued(self, comment: Comment) -> Comment? {
+  Position { line, column } = comment.span.start
+  on_line = @comments.filter(each => each.span.start.line <= line <= each.span.end.line)
+  if on_line.size > 1 or comment.has_code_before or comment.has_code_after { return none }
+  other = try @comments.last_where(each => each.span.end.line == line - 1)
+  if other.span.start != (Position { line: line - 1, column }) or comment.span.end.line != line {
+    return none
+  }
+
+  around: Text = @nodes.last_where(node => node.span.covers(comment.span))?.id else "file"
+  next = @children(around).first_where(node => node.span.start > comment.span.start)
+  if next?.span.start.column == column { return none }
+  if other.ends_line() or @continued(other) is not none { other } else { none }
+}
+
+fn Sketch.with_continuations(self, homes: [Placed<Text>]) -> List<Placed<Text>> {
+  homes.map(placed => {
+    Placed<Text> { ..placed, is_continuation: @continued(placed.comment) is not none }
+  })
+}
+
 fn in_printing_order(homes: [Placed<Text>]) -> List<Placed<Text>> {
   List.filled_by(homes.size, at => {
     so_far = homes[..at + 1].filter(each => each.owner == homes[at].owner)
@@ -334,10 +356,10 @@ test "the package agrees with the plain version" (seed: u32) {
       Placed<Text> { comment, owner, side }
     }))
 
-    expect attached.homes.all == expected
+    expect attached.homes.all == sketch.with_continuations(expected)
 
     rewrite = draw_rewrite(sketch, edit rng)
     expect attached.rehome("file", rewrite.nodes, rewrite.mapping).all
-      == sketch.rehome_all(expected, rewrite)
+      == sketch.with_continuations(sketch.rehome_all(expected, rewrite))
   }
 }

@@ -79,11 +79,13 @@ pub fn Sketch.rewritten_as(self, after: Sketch, moves: [(Str, Str)]) -> Homes<Te
   @attached().rehome("file", after.new_nodes(), mapping)
 }
 
-// Lists the homes as in "x leading a; y trailing b", with a "?" after each orphan.
+// Lists the homes as in "x leading a; y trailing b", with a "?" after each orphan, and a "+"
+// before each continuation.
 pub fn describe(homes: Homes<Text>) -> Text {
   homes.all
     .map(placed => {
-      name = placed.comment.text.trim_chars(ascii_set("#/\n"))
+      mark = if placed.is_continuation { "+" } else { "" }
+      name = "{mark}{placed.comment.text.trim_chars(ascii_set("#/\n"))}"
       child = placed.next_child.map(id => " before {id}") else ""
       "{name} {placed.side.name} {placed.owner}{child}{if placed.is_orphan { "?" } else { "" }}"
     })
