@@ -7,7 +7,7 @@ part terms, proofs/comments
 
 import ./core/classify { classify, follow_their_children, is_with_its_line, passes_no_child }
 import ./core/continuations { find_firsts }
-import ./core/homes { Home, gather, home_of, is_numbered, only_moved_on, side_after }
+import ./core/homes { Home, by_first_comments, gather, is_numbered, only_moved_on, side_after }
 import ./core/layout
 import ./core/margins { Margins, find_margins }
 import ./core/outline { Outline }
@@ -112,7 +112,10 @@ pub fn attach<Id: Key + Copy + Owned>(
   sorted = in_source_order(comments)
   chosen = classify(sorted, tree.links, outline)
   firsts = find_firsts(sorted, outline)
-  all = List.filled_by(sorted.size, at => place(sorted[at], chosen[at], tree, firsts[at] != at))
+  all = List.filled_by(sorted.size, at => {
+    place(sorted[at], chosen[firsts[at]], tree, is_continuation: firsts[at] != at)
+  })
+
   margins = find_margins(sorted, outline.edges, tree.links)
 
   proof places_by_ids(all, chosen, tree, outline, file, nodes)
@@ -232,9 +235,7 @@ pub fn Attachment.rehome<Id: Key + Copy + Owned, NewId: Key + Copy + Owned>(
   (images, pairs) = first_images(@tree, tree, mapping)
   rewrite = Rewrite(@outline, @tree.links, tree.links, images, pairs)
 
-  old_homes: List<(read Comment, Home)> =
-    @homes.all.map(placed => (placed.comment, home_of(placed, @tree)))
-
+  old_homes = by_first_comments(@homes.all, @tree)
   spec numbered = old_homes.map(each => each.1)
   prove @is_rewritten(rewrite, tree, file, nodes, mapping)
   proof printed_places_fit(@homes.all, numbered, @tree, @file, @nodes.map(without_span))

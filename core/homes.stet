@@ -85,7 +85,24 @@ pub fn is_given_a_line(comment: Comment, is_orphan: Bool) -> Bool {
   not comment.has_code_before or (is_orphan and comment.ends_line())
 }
 
-pub fn home_of<Id: Key + Copy + Owned>(placed: Placed<Id>, tree: Tree<Id>) -> Home {
+// Returns each comment with its home, but a continuation is given as its first comment. So whatever
+// is worked out for that one is worked out for both.
+pub fn by_first_comments<Id: Key + Copy + Owned>(
+  all: [Placed<Id>],
+  tree: Tree<Id>,
+) -> List<(read Comment, Home)> {
+  from all
+
+  var homes = List<(read Comment, Home)>(), first = 0
+  for at, placed in all {
+    if not placed.is_continuation { first = at }
+    homes.push((all[first].comment, home_of(placed, tree)))
+  }
+
+  homes
+}
+
+fn home_of<Id: Key + Copy + Owned>(placed: Placed<Id>, tree: Tree<Id>) -> Home {
   proved require is_in_tree(placed, tree)
   claim is_numbered(placed, result, tree)
 

@@ -4,7 +4,7 @@ import comments { Comment, Node }
 import random
 import ./draw { draw_attached }
 import ./print { Piece, print, show }
-import ./sketch { Sketch, describe, parse }
+import ./sketch { Sketch, describe, first_comment, parse }
 
 fn homes(source: Str) -> Text { describe(parse(source).attached().homes) }
 
@@ -260,8 +260,9 @@ test "no comment goes back over a keyword that's on a line of its own" (seed: u3
     (sketch, attached) = draw_attached(edit rng)
     pieces = print(attached.homes, sketch.new_nodes())
     for placed in attached.homes.all {
-      start = placed.comment.span.start
-      around = sketch.around(placed.comment)
+      comment = first_comment(attached.homes, placed)
+      start = comment.span.start
+      around = sketch.around(comment)
       children = sketch.nodes.filter(node => node.parent == around and has_width(node))
       previous = children.last_where(node => node.span.end <= start) else continue
       next = children.first_where(node => node.span.start > start) else continue

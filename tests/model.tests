@@ -191,9 +191,13 @@ fn Sketch.continued(self, comment: Comment) -> Comment? {
   if other.ends_line() or @continued(other) is not none { other } else { none }
 }
 
+// Takes the homes of the comments that aren't continuations, and adds those of the rest.
 fn Sketch.with_continuations(self, homes: [Placed<Text>]) -> List<Placed<Text>> {
-  homes.map(placed => {
-    Placed<Text> { ..placed, is_continuation: @continued(placed.comment) is not none }
+  @comments.map(comment => {
+    var first = comment
+    while @continued(first) is some(above) { first = above }
+    placed = homes.first_where(each => each.comment == first) else panic("it has a home")
+    Placed<Text> { ..placed, comment, is_continuation: first != comment }
   })
 }
 
@@ -349,7 +353,8 @@ test "the package agrees with the plain version" (seed: u32) {
   var rng = random.new(seed)
   for _ in 0..10 {
     (sketch, attached) = draw_attached(edit rng)
-    expected = in_printing_order(sketch.comments.map(comment => {
+    firsts = sketch.comments.filter(comment => sketch.continued(comment) is none)
+    expected = in_printing_order(firsts.map(comment => {
       if sketch.keyword_home(comment) is some(placed) { return placed }
       if sketch.home_by_keyword(comment) is some(placed) { return placed }
       (owner, side) = sketch.home(comment)

@@ -3,7 +3,7 @@ import comments { Comment, Homes, NewNode, Node, Placed, Position, Span, attach 
 import random
 import ./draw { draw_attached, draw_ordered_rewrite, draw_rewrite }
 import ./print { Piece, print }
-import ./sketch { Sketch }
+import ./sketch { Sketch, first_comment }
 
 // Returns the comments as a printer would get them, owner by owner.
 fn printed(homes: Homes<Text>, nodes: [NewNode<Text>]) -> List<List<Comment>> {
@@ -119,11 +119,13 @@ test "an orphan is printed between the same leaves, of those that stayed in plac
   for _ in 0..10 {
     (sketch, attached) = draw_attached(edit rng)
     (rewrite, in_place) = draw_ordered_rewrite(sketch, edit rng)
-    pieces = print(attached.rehome("file", rewrite.nodes, rewrite.mapping), rewrite.nodes)
+    homes = attached.rehome("file", rewrite.nodes, rewrite.mapping)
+    pieces = print(homes, rewrite.nodes)
     for at, piece in pieces {
       if piece is :comment(placed) and placed.is_orphan {
         printed_before = in_place.filter(leaf => pieces[..at].has(:start(leaf.id)))
-        stood_before = in_place.filter(leaf => leaf.span.start < placed.comment.span.start)
+        start = first_comment(homes, placed).span.start
+        stood_before = in_place.filter(leaf => leaf.span.start < start)
         expect printed_before.map(leaf => leaf.id) == stood_before.map(leaf => leaf.id)
       }
     }

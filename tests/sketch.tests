@@ -7,7 +7,7 @@
 //   f{a b}     the same, but a container, like a body in Python
 //   , or →     code that belongs to the node around it
 //   #x  /x/    a line comment and a block comment
-import comments { Attachment, Comment, Homes, NewNode, Node, Source, attach }
+import comments { Attachment, Comment, Homes, NewNode, Node, Placed, Source, attach }
 import scan
 
 pub data Sketch { nodes: List<Node<Text>>, comments: List<Comment> }
@@ -77,6 +77,15 @@ pub fn Sketch.rewritten_as(self, after: Sketch, moves: [(Str, Str)]) -> Homes<Te
   }
 
   @attached().rehome("file", after.new_nodes(), mapping)
+}
+
+// Returns the comment whose position decides a place: its own, or a continuation's first comment.
+pub fn first_comment(homes: Homes<Text>, placed: Placed<Text>) -> Comment {
+  first = homes.all.last_where(each => {
+    not each.is_continuation and each.comment.span.start <= placed.comment.span.start
+  })
+
+  first?.comment else panic("a continuation has a first comment")
 }
 
 // Lists the homes as in "x leading a; y trailing b", with a "?" after each orphan, and a "+"
