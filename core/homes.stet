@@ -274,14 +274,14 @@ pub fn Homes.put_back(self, code: Str, ranges: [NodeRange<Id>], step: Str) -> Te
 
   layout = Layout(@tree, code, ranges)
   printed = Code(code, layout.tokens)
-  comments: List<(read Comment, Home)> =
-    @all.map(placed => (placed.comment, home_of(placed, @tree)))
+  comments = by_first_comments(@all, @tree)
   arranged = Page { code: printed, layout }.arrange(comments)
   inserts = arranged.map(((at, spot)) => Insert {
     index: at,
     text: @all[at].comment.text,
     spot,
     margins: @margins[at],
+    is_continuation: @all[at].is_continuation,
   })
 
   prove every at, insert in inserts {

@@ -7,10 +7,10 @@ import ./margins { Margins }
 import ./pieces { Piece, ends_its_line, starts_with_break }
 import ./spots { Slot, Spot }
 
-pub data Insert { index: Size, text: Str, spot: Spot, margins: Margins }
+pub data Insert { index: Size, text: Str, spot: Spot, margins: Margins, is_continuation: Bool }
 
 // Gives each comment its white space. The inserts have to be in the order of their spots.
-pub fn pad(code: Code, inserts: [Insert], step: Str) -> List<Piece> {
+pub fn pad(code: Code, take inserts: List<Insert>, step: Str) -> List<Piece> {
   proved require are_arranged(inserts, code.text)
   claim every at, insert in inserts {
     insert.spot.slot == :at_point or ends_its_line(code.text, result, at)
@@ -22,7 +22,8 @@ pub fn pad(code: Code, inserts: [Insert], step: Str) -> List<Piece> {
       and if step.is_blank() { piece.before.is_blank() and piece.after.is_blank() }
   }
 
-  pieces = List.filled_by(inserts.size, at => Piece {
+  give_continuations_lines(edit inserts, code.text)
+  var pieces = List.filled_by(inserts.size, at => Piece {
     index: inserts[at].index,
     offset: inserts[at].spot.offset,
     before: space_before(code, inserts, at, step),
@@ -30,8 +31,56 @@ pub fn pad(code: Code, inserts: [Insert], step: Str) -> List<Piece> {
     after: space_after(code, inserts, at),
   })
 
+  for at, insert in inserts {
+    if insert.is_lined_up() {
+      pieces[at].before += blanked(before_last(code.text, pieces[..at]))
+    }
+  }
+
   proof lines_end(code.text, inserts, pieces, 0)
   pieces
+}
+
+// A continuation comes with the spot of its first comment. At a line's end, it goes on to the next
+// line, unless another comment follows there. That one would be printed between the two, or else be
+// taken off its code's line.
+fn give_continuations_lines(edit inserts: List<Insert>, code: Str) {
+  for at in reverse 0..inserts.size {
+    spot = inserts[at].spot
+    if inserts[at].is_continuation
+        and spot.slot == :line_end
+        and inserts.get(at + 1)?.spot.rank() != spot.rank() {
+      inserts[at].spot = spot.on_next_line(code)
+    }
+  }
+}
+
+fn Insert.is_lined_up(self) -> Bool { @is_continuation and @spot.slot.is_own_line() }
+
+// Returns what's before the last piece's comment on its printed line.
+fn before_last(code: Str, pieces: [Piece]) -> Text {
+  var parts = List<Str>()
+  for at, piece in reverse pieces {
+    between = code[pieces.get(at - 1)?.offset else 0..piece.offset]
+    backward = [piece.after[..], piece.text[..], piece.before[..], between]
+    for part in backward[if at == pieces.size - 1 { 2 } else { 0 }..] {
+      (whole, last_line) = part.cut_last('\n')
+      parts.push(last_line else whole)
+      if last_line is not none { return parts.reversed().join("") }
+    }
+  }
+
+  parts.reversed().join("")
+}
+
+// Returns a space for each character, but keeps the tabs.
+fn blanked(text: Str) -> Text {
+  var space = ""
+  for char in text.chars {
+    space.push(if char == '\t' { '\t' } else { ' ' })
+  }
+
+  space
 }
 
 // If no code comes between the comment and the one before it, this is all the space between them.
@@ -51,6 +100,7 @@ fn space_before(code: Code, inserts: [Insert], at: Size, step: Str) -> Text {
   }
 
   if has_blank_before(code, inserts, at) { space.add(code.line_break()) }
+  if inserts[at].is_lined_up() { return space }  // `pad` adds the indentation.
   if spot.indented_like is some(line) { space.add(code.indentation(line)) }
   space.add(match spot.slot {
     :above | :below => if spot.is_deeper { step } else { "" }

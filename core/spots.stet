@@ -33,6 +33,12 @@ pub spec fn Spot.fits(self, code: [u8]) -> Bool {
   }
 }
 
+// Returns the spot for a line of its own, directly below the line whose end this is.
+pub fn Spot.on_next_line(self, code: Str) -> Spot {
+  if @offset == code.size { return Spot { offset: @offset, slot: :below } }
+  Spot { offset: @offset + if code[@offset] == '\r' { 2 } else { 1 }, slot: :above }
+}
+
 pub data Page { code: read Code, layout: read Layout }
 
 // Takes the comments in source order. Returns the index of each with its spot, in the order that

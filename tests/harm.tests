@@ -81,3 +81,31 @@ test "every comment is in the result once, and each owner's are in order" (seed:
     }
   }
 }
+
+test "only white space comes between a comment and its continuation" (seed: u32) {
+  var rng = random.new(seed)
+  for round in 0..10 {
+    (_, homes, printout) = draw_printed(edit rng, reorders: round % 2 == 0)
+    result = homes.put_back(printout.code, printout.ranges, "    ")
+    for at, placed in homes.all {
+      if not placed.is_continuation { continue }
+      (first, second) = (homes.all[at - 1].comment.text, placed.comment.text)
+      (start, next) = (places_of(first, result)[0], places_of(second, result)[0])
+      between = result[start + first.size..next]
+      rest_of_line = result[next + second.size..].cut('\n').0
+      expect between.is_blank()
+
+      // It's directly beneath, unless the line goes on to another comment.
+      if rest_of_line.is_blank() {
+        expect between.count("\n") == 1 and column(result, next) == column(result, start)
+      } else {
+        expect between == "  "
+      }
+    }
+  }
+}
+
+fn column(text: Str, offset: Int) -> Int {
+  (whole, last_line) = text[..offset].cut_last('\n')
+  (last_line else whole).char_count()
+}

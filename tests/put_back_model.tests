@@ -83,6 +83,7 @@ fn Printout.own_line(self, lines: [Row], placed: Placed<Text>, line: Int, is_bel
 }
 
 fn Printout.put(self, lines: [Row], placed: Placed<Text>, earlier: [Put]) -> Put {
+  if placed.is_continuation { return Put { ..earlier[earlier.size - 1], placed } }
   point = @point(placed)
   line = line_at(lines, point)
   var put = if placed.comment.has_code_after {
@@ -148,6 +149,23 @@ fn with_comments(line: Str, start: Int, puts: [Put]) -> Text {
   text + line[done..]
 }
 
+// Returns a comment's own line. A continuation is lined up with the comment that ends the last row.
+fn Sketch.row(self, put: Put, rows: [Row], ending: Str) -> Row {
+  comment = put.placed.comment
+  var indentation = put.indentation
+  if put.placed.is_continuation {
+    continued = @comments.last_where(each => each.span.start < comment.span.start)?.text
+    line = rows[rows.size - 1].text.split('\n').last() else ""
+    before = line.strip_suffix(continued else "") else panic("another comment is between the two")
+    indentation = before.char_list().map(char => if char == '\t' { "\t" } else { " " }).join("")
+  }
+
+  (first, last) = (comment.span.start.line, comment.span.end.line)
+  above = @is_blank_beside(comment, first - 1, first)
+  below = @is_blank_beside(comment, last + 1, last)
+  Row { text: indentation + comment.text, ending, above, below }
+}
+
 fn plain_put_back(sketch: Sketch, homes: Homes<Text>, printout: Printout) -> Text {
   lines = printout.lines()
   var puts = List<Put>()
@@ -158,19 +176,13 @@ fn plain_put_back(sketch: Sketch, homes: Homes<Text>, printout: Printout) -> Tex
   ending = if lines[0].ending == "\r\n" { "\r\n" } else { "\n" }
   var rows = List<Row>(), start = 0
   for at in 0..=lines.size {
-    for put in puts.filter(each => each.row == at * 3) {
-      comment = put.placed.comment
-      (first, last) = (comment.span.start.line, comment.span.end.line)
-      above = sketch.is_blank_beside(comment, first - 1, first)
-      below = sketch.is_blank_beside(comment, last + 1, last)
-      rows.push(Row { text: put.indentation + comment.text, ending, above, below })
-    }
+    for put in puts.filter(each => each.row == at * 3) { rows.push(sketch.row(put, rows, ending)) }
 
     line = lines.get(at) else break
     var text = with_comments(line.text, start, puts.filter(put => put.row == at * 3 + 1))
-    for put in puts.filter(each => each.row == at * 3 + 2) {
-      text.add("  {put.placed.comment.text}")
-    }
+    at_end = puts.filter(each => each.row == at * 3 + 2)
+    on_line = (at_end.find_last_where(put => not put.placed.is_continuation) else -1) + 1
+    for put in at_end[..on_line] { text.add("  {put.placed.comment.text}") }
 
     start += line.text.size + line.ending.size
 
@@ -186,6 +198,8 @@ fn plain_put_back(sketch: Sketch, homes: Homes<Text>, printout: Printout) -> Tex
         }
       )
     }
+
+    for put in at_end[on_line..] { rows.push(sketch.row(put, rows, ending)) }
   }
 
   var result = ""
