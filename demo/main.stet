@@ -8,7 +8,8 @@ const packing_list = """
   tools [ # heaviest bag
     # Borrowed from Ann.
     saw, old_axe, # both sharp
-    drill # charge it first
+    old_saw, drill # charge it first,
+                   # and pack the bits
     , # the rest are Bob's
     wrench
     , # more to come
@@ -73,6 +74,7 @@ type Printer {
   output: Text = "",
   depth: Int = 0,
   is_in_comment: Bool = false,
+  comment_column: Int = 0,  // where the last comment starts on its line
 }
 
 // Here only lists have children. Any other node that had some, such as an "if", would be printed
@@ -108,7 +110,16 @@ fn Printer.after_comma(edit self, list: [Placed<Int>]) {
 fn Printer.comments(edit self, list: [Placed<Int>]) {
   for placed in list {
     text = placed.comment.text
-    if placed.starts_line() or @is_in_comment { @line(text) } else { @output.add(" {text}") }
+    if placed.is_continuation {
+      @output.add("\n{" ".repeat(@comment_column)}")
+    } else if placed.starts_line() or @is_in_comment {
+      @line("")
+    } else {
+      @output.add(" ")
+    }
+
+    @comment_column = @output.size - (@output.find_last('\n') else -1) - 1
+    @output.add(text)
     @is_in_comment = true
   }
 }

@@ -6,7 +6,8 @@ const tidied = """
     # gone stale
   ]
   tools [ # heaviest bag
-    drill # charge it first
+    drill # charge it first,
+          # and pack the bits
     # Borrowed from Ann.
     saw # both sharp
     , # the rest are Bob's

@@ -10,6 +10,7 @@ fn main() {
   check("after commas", after_commas())
   check("one gap", ([], Source("# x\n".repeat(count)).comments(ranges(4, 0))))
   check("keywords in one gap", keywords_in_one_gap())
+  check("one long continued comment", continued())
   check("nested", nested())
   check_openings()
 }
@@ -51,6 +52,14 @@ fn keywords_in_one_gap() -> Input {
   source = Source(text)
   node = Node<Int> { id: 1, parent: 0, span: source.span(0, 1), is_container: false }
   ([node], source.comments(ranges(6, 4)))
+}
+
+// Every comment but the first continues the one above it.
+fn continued() -> Input {
+  text = "a # x\n" + "  # x\n".repeat(count - 1)
+  source = Source(text)
+  node = Node<Int> { id: 1, parent: 0, span: source.span(0, 1), is_container: false }
+  ([node], source.comments(ranges(6, 2)))
 }
 
 // Each node starts a line that ends with a comment, and holds all the later ones.

@@ -54,6 +54,21 @@ fn main() {
   nested = Shape { text: "[ # x\n".repeat(count) + closers, step: 6, end: count * 7, end_step: -1 }
   flat = Shape { text: "[".repeat(count) + closers, step: 1, end: count * 2, end_step: -1 }
   check("nested", nested, flat, flat.text + "  # x".repeat(count))
+  check_continuations(lines, one_line)
+}
+
+fn check_continuations(lines: Shape, one_line: Shape) {
+  pairs = Shape { text: "a # x\n  # x\n".repeat(count), step: 12, end: 1, end_step: 12 }
+  check("each continued", pairs, lines, "a  # x\n   # x\n".repeat(count))
+
+  // Only the last continuation gets a line of its own.
+  joined = one_line.text + "  # x".repeat(count * 2 - 1)
+  check("continued on one line", pairs, one_line, "{joined}\n{" ".repeat(joined.size - 3)}# x")
+
+  // The comment at the file's opening is continued on many lines.
+  chain = "; # x\n" + "  # x\n".repeat(count)
+  above = Shape { ..lines, text: chain + lines.text, start: chain.size, end: chain.size + 1 }
+  check("one long chain", above, lines, "a  # x\n" + "   # x\n".repeat(count) + lines.text[2..])
 }
 
 fn Shape.range(self, at: Int) -> NodeRange<Int> {
