@@ -6,8 +6,11 @@ pub module
 part terms, proofs/comments
 
 import ./core/classify { classify, follow_their_children, is_with_its_line, passes_no_child }
-import ./core/continuations { find_firsts }
-import ./core/homes { Home, by_first_comments, gather, is_numbered, only_moved_on, side_after }
+import ./core/continuations { are_firsts, find_firsts, is_lined_up }
+import ./core/homes {
+  Home, by_first_comments, continuations_share_places, first_of, gather, is_numbered, only_moved_on,
+  side_after,
+}
 import ./core/layout
 import ./core/margins { Margins, find_margins }
 import ./core/outline { Outline }
@@ -97,6 +100,9 @@ pub fn attach<Id: Key + Copy + Owned>(
     }
   }
 
+  // A comment is marked just if it continues another. Homes keeps the two in the same place.
+  claim if succeeds { marks_continuations(nodes, result.homes.all) }
+
   // No comment is printed on the wrong side of one of its owner's children.
   claim if succeeds {
     every placed in result.homes.all { is_among_children(nodes, placed) }
@@ -118,7 +124,8 @@ pub fn attach<Id: Key + Copy + Owned>(
 
   margins = find_margins(sorted, outline.edges, tree.links)
 
-  proof places_by_ids(all, chosen, tree, outline, file, nodes)
+  proof marks_by_firsts(all, sorted, chosen, firsts, tree, nodes)
+  proof places_by_ids(all, chosen, firsts, tree, outline, file, nodes)
 
   spec ungathered = all
   gathered = gather(all, tree, margins)
@@ -158,6 +165,11 @@ pub fn Attachment.rehome<Id: Key + Copy + Owned, NewId: Key + Copy + Owned>(
   // Whatever was copied or deleted, every comment comes out once, at a place that gets printed.
   claim if succeeds {
     result.all.map(placed => placed.comment) == @homes.all.map(placed => placed.comment)
+  }
+
+  // A continuation is still one, so Homes keeps it in the same place as the comment before it.
+  claim if succeeds {
+    every at, placed in result.all { placed.is_continuation == @homes.all[at].is_continuation }
   }
 
   claim if succeeds {
@@ -204,7 +216,8 @@ pub fn Attachment.rehome<Id: Key + Copy + Owned, NewId: Key + Copy + Owned>(
   }
 
   // If its node was deleted, a comment that ends a line goes with the nearest code that's left of
-  // that line. It's an orphan only if there's none, and any other comment is one.
+  // that line, and so do its continuations. It's an orphan only if there's none, and any other
+  // comment is one.
   claim if succeeds {
     every at in 0..@homes.all.size { @stays_on_line(at, file, nodes, mapping, result.all) }
   }
@@ -219,7 +232,7 @@ pub fn Attachment.rehome<Id: Key + Copy + Owned, NewId: Key + Copy + Owned>(
           and has_children(nodes, placed.owner) {
         any node in @nodes {
           @image(file, mapping, node.id) == placed.owner
-            and node.span.end.is_on_line_before(placed.comment.span.start)
+            and node.span.end.is_on_line_before(@first_comment(at).span.start)
         }
       }
     }
@@ -242,6 +255,7 @@ pub fn Attachment.rehome<Id: Key + Copy + Owned, NewId: Key + Copy + Owned>(
 
   chosen = rewrite.new_homes(old_homes)
   all = List.filled_by(chosen.size, at => {
+    prove at < chosen.size and at < @homes.all.size and chosen[at].fits(tree.links)
     place(@homes.all[at].comment, chosen[at], tree, @homes.all[at].is_continuation)
   })
 

@@ -55,6 +55,7 @@ proof fn stays_put(
   require 0 <= count <= after.size, after.size == before.size
   require every at, placed in after {
     placed.comment == before[at].comment
+      and placed.is_continuation == before[at].is_continuation
       and not before[at].is_orphan
       and comments.is_printed(file, nodes, placed)
       and attached.keeps_side(at, file, nodes, mapping, after)

@@ -153,8 +153,22 @@ pub spec fn follows_own_code<Id: Key + Copy + Owned>(
     }
 }
 
+// A comment is a continuation just if it's lined up beneath one that ends a line of code, or
+// beneath another continuation.
+pub spec fn marks_continuations<Id: Key + Copy + Owned>(
+  nodes: [Node<Id>],
+  all: [Placed<Id>],
+) -> Bool {
+  every at, placed in all {
+    placed.is_continuation
+      == (at > 0
+        and (all[at - 1].comment.ends_line() or all[at - 1].is_continuation)
+        and is_lined_up(all.map(each => each.comment), at, nodes.map(node => node.span)))
+  }
+}
+
 // The comment is printed before just those of its owner's children that it came before, leaving
-// aside any of no width.
+// aside any of no width. A continuation stays with its first, even if a child starts between them.
 pub spec fn is_among_children<Id: Key + Copy + Owned>(
   nodes: [Node<Id>],
   placed: Placed<Id>,
@@ -166,8 +180,16 @@ pub spec fn is_among_children<Id: Key + Copy + Owned>(
 
     if child.parent == placed.owner and child.span.has_width() {
       is_printed_before == (placed.comment.span.start < child.span.start)
+        or (placed.is_continuation and is_printed_before)
     }
   }
+}
+
+// The rules below judge a continuation by its first comment, and any other comment by itself.
+pub spec fn Attachment.first_comment(self, at: Int) -> Comment {
+  require 0 <= at < @homes.all.size
+
+  @homes.all[first_of(@homes.all, at)].comment
 }
 
 // The new node that an old one's comments go to, or none if it was deleted.
@@ -209,9 +231,9 @@ pub spec fn Attachment.ends_line_within<Id: Key + Copy + Owned, NewId: Key + Cop
   at: Int,
   all: [Placed<NewId>],
 ) -> Bool {
-  before = @homes.all.get(at) else return false
+  if not (0 <= at < @homes.all.size) { return false }
   after = all.get(at) else return false
-  before.comment.ends_line()
+  @first_comment(at).ends_line()
     and not after.is_orphan
     and after.side is :opening | :between | :closing
 }
@@ -236,7 +258,7 @@ pub spec fn Attachment.keeps_side<Id: Key + Copy + Owned, NewId: Key + Copy + Ow
     before.side,
     is_container(file, nodes, image),
     has_children(nodes, image),
-    starts_line: not before.comment.has_code_before,
+    starts_line: not @first_comment(at).has_code_before,
   )
 
   after.owner == image and not after.is_orphan and @is_on_side(at, file, mapping, all, side)
@@ -279,7 +301,7 @@ pub spec fn Attachment.stays_within<Id: Key + Copy + Owned, NewId: Key + Copy + 
 ) -> Bool {
   before = @homes.all.get(at) else return false
   after = all.get(at) else return false
-  if not before.comment.ends_line() or before.side is :leading | :trailing { return true }
+  if not @first_comment(at).ends_line() or before.side is :leading | :trailing { return true }
   image = @image(file, mapping, before.owner) else return true
   not has_children(nodes, image) or after.is_orphan or @ends_line_within(at, all)
 }
@@ -359,9 +381,9 @@ pub spec fn Attachment.stays_on_line<Id: Key + Copy + Owned, NewId: Key + Copy +
 
   before = @homes.all.get(at) else return false
   after = all.get(at) else return false
-  start = before.comment.span.start
+  start = @first_comment(at).span.start
   if @image(file, mapping, before.owner) is not none { return true }
-  if not before.comment.ends_line() { return after.is_orphan }
+  if not @first_comment(at).ends_line() { return after.is_orphan }
   if after.is_orphan {
     return every position: Position {
       not (position.is_on_line_before(start) and @is_code_left_at(mapping, position))

@@ -1,13 +1,24 @@
 // Finds the comments that carry a line's comment on to the next line, lined up beneath it.
 
 import ./outline { Outline }
-import ./span { Comment, Position }
+import ./span { Comment, Position, Span }
 
 // Returns the index of each comment's first comment, which is its own if it's no continuation. The
 // comments have to be in source order.
 pub fn find_firsts(comments: [Comment], outline: Outline) -> List<Size> {
+  proved require every later in 0..comments.size {
+    every earlier in 0..later { comments[earlier].span.start < comments[later].span.start }
+  }
+
+  claim result.size == comments.size and are_firsts(result, comments, outline.spans)
+  claim every later, first in result {
+    every earlier in 0..later { result[earlier] <= first }
+  }
+
   var firsts = List<Size>()
   for at, comment in comments {
+    invariant firsts.size == at and are_firsts(firsts, comments, outline.spans)
+
     is_continuation = at > 0
       and is_beneath(comment, comments[at - 1])
       and comments[firsts[at - 1]].ends_line()
@@ -30,7 +41,57 @@ fn is_beneath(comment: Comment, above: Comment) -> Bool {
 
 // A comment that's lined up with the node that it would lead is taken to be about that node.
 fn is_above_next_node(start: Position, outline: Outline) -> Bool {
+  claim result == is_in_next_column(start, outline.spans)
+
   outline.edges.get(outline.edges_before(start)) is some(edge)
     and edge.is_start
     and edge.position.column == start.column
+}
+
+// The comment is alone on the line below the one before it, and in its column. Neither spans lines,
+// and the next node doesn't start in that column too.
+pub spec fn is_lined_up(comments: [Comment], at: Int, spans: [Span]) -> Bool {
+  comment = comments.get(at) else return false
+  above = comments.get(at - 1) else return false
+  start = comment.span.start
+  is_on_one_line(above)
+    and is_on_one_line(comment)
+    and start.line == above.span.start.line + 1
+    and start.column == above.span.start.column
+    and not (comment.has_code_before or comment.has_code_after)
+    and (every later in at + 1..comments.size { comments[later].span.start.line != start.line })
+    and not is_in_next_column(start, spans)
+}
+
+spec fn is_on_one_line(comment: Comment) -> Bool {
+  comment.span.start.line == comment.span.end.line and not comment.text.has('\n')
+}
+
+// A node with width starts later in this column, and no other starts or ends on the way there.
+spec fn is_in_next_column(start: Position, spans: [Span]) -> Bool {
+  any next in spans {
+    next.has_width()
+      and start < next.start
+      and next.start.column == start.column
+      and every other in spans {
+        not (other.has_width()
+          and (start < other.start < next.start or start < other.end <= next.start))
+      }
+  }
+}
+
+// A comment is its own first, unless it continues the one before it, and then they have the same.
+pub spec fn are_firsts(firsts: [Size], comments: [Comment], spans: [Span]) -> Bool {
+  firsts.size <= comments.size and every at, first in firsts {
+    if at > 0
+        and (comments[at - 1].ends_line() or firsts[at - 1] != at - 1)
+        and is_lined_up(comments, at, spans) {
+      first == firsts[at - 1]
+        and first < at
+        and comments[first].ends_line()
+        and not comments[at - 1].has_code_after
+    } else {
+      first == at
+    }
+  }
 }

@@ -2,7 +2,7 @@
 
 part proofs/rewrite
 
-import ./homes { Home, Side, is_given_a_line, side_after, side_within }
+import ./homes { Home, Side, is_given_a_line, is_repeat, side_after, side_within }
 import ./outline { Edge, Outline }
 import ./span { Comment, Position }
 import ./tree { Link, file, is_within, parents_come_first, parents_have_children }
@@ -222,7 +222,12 @@ fn find_stayed(
 // Returns a home for each comment. They have to be in source order.
 pub fn Rewrite.new_homes(self, old_homes: [(read Comment, Home)]) -> List<Home> {
   proved require every old_home in old_homes { old_home.1.fits(@old_links) }
+  proved require every old_home in old_homes { old_home.1.node < @images.size }
+  claim never panics
   claim @are_new_homes(old_homes, result)
+  claim every at in 1..result.size {
+    if is_repeat(old_homes, at) { result[at] == result[at - 1] }
+  }
 
   at_keywords = @keep_at_keywords(old_homes)
   homes = List.filled_by(old_homes.size, at => {
@@ -249,7 +254,7 @@ pub fn Rewrite.new_homes(self, old_homes: [(read Comment, Home)]) -> List<Home> 
     }
   }
 
-  List.filled_by(homes.size, at => {
+  in_order = List.filled_by(homes.size, at => {
     home = homes[at]
 
     // An owner's comments stay in order, so one that trailed the node would drag those after it.
@@ -259,6 +264,9 @@ pub fn Rewrite.new_homes(self, old_homes: [(read Comment, Home)]) -> List<Home> 
       home
     }
   })
+
+  proof holding_back_keeps_rules(self, old_homes, homes, in_order)
+  in_order
 }
 
 // Whether the comment ends the line that opens its new owner. It may have come there from a deleted
@@ -270,9 +278,14 @@ fn ends_opening_line(comment: Comment, home: Home) -> Bool {
 // Returns the new home of each comment that follows a keyword, if the keyword is still there.
 fn Rewrite.keep_at_keywords(self, old_homes: [(read Comment, Home)]) -> List<Home?> {
   proved require every old_home in old_homes { old_home.1.fits(@old_links) }
+  proved require every old_home in old_homes { old_home.1.node < @images.size }
   claim result.size == old_homes.size
     and every at, each in result { @may_keep(old_homes[at].0, old_homes[at].1, each) }
   claim are_uncrossed(result)
+  claim every at in 1..result.size {
+    if is_repeat(old_homes, at) { result[at] == result[at - 1] }
+  }
+
   claim every at in 0..result.size { @is_kept_between(old_homes, result, at) }
 
   var kept = List<Home?>(), furthest_child = List<Size>.filled(@new_links.size, 0)
@@ -280,6 +293,15 @@ fn Rewrite.keep_at_keywords(self, old_homes: [(read Comment, Home)]) -> List<Hom
     invariant kept.size == at and are_uncrossed(kept)
     invariant every done, each in kept { @may_keep(old_homes[done].0, old_homes[done].1, each) }
     invariant every done in 0..at { @is_kept_between(old_homes, kept, done) }
+    invariant every done in 1..at {
+      if is_repeat(old_homes, done) { kept[done] == kept[done - 1] }
+    }
+
+    // Only a comment between two children depends on those before it.
+    invariant at == 0
+      or @at_keyword(old_homes[at - 1].1) is none
+      or kept[at - 1] is not none
+      or old_homes[at - 1].1.side == :between
     invariant every node, child in furthest_child {
       child == 0 or any each in kept { each?.node == node and each?.next_child == child }
     }
@@ -304,6 +326,8 @@ fn Rewrite.keep_at_keywords(self, old_homes: [(read Comment, Home)]) -> List<Hom
 // A keyword between two children is taken to be there while the child after it is. One before the
 // first child or after the last is there while the node has any children.
 fn Rewrite.at_keyword(self, old_home: Home) -> Home? {
+  proved require old_home.node < @images.size
+
   node = try @images[old_home.node]
   if not @new_links[node].has_children { return none }
   if old_home.next_child is some(old_child) {

@@ -12,13 +12,13 @@ pub data Insert { index: Size, text: Str, spot: Spot, margins: Margins, is_conti
 // Gives each comment its white space. The inserts have to be in the order of their spots.
 pub fn pad(code: Code, take inserts: List<Insert>, step: Str) -> List<Piece> {
   proved require are_arranged(inserts, code.text)
-  claim every at, insert in inserts {
+  claim every at, insert in old inserts {
     insert.spot.slot == :at_point or ends_its_line(code.text, result, at)
   }
 
-  claim result.size == inserts.size and every at, piece in result {
-    piece.index == inserts[at].index
-      and piece.text == inserts[at].text
+  claim result.size == (old inserts).size and every at, piece in result {
+    piece.index == (old inserts)[at].index
+      and piece.text == (old inserts)[at].text
       and if step.is_blank() { piece.before.is_blank() and piece.after.is_blank() }
   }
 
@@ -45,7 +45,12 @@ pub fn pad(code: Code, take inserts: List<Insert>, step: Str) -> List<Piece> {
 // line, unless another comment follows there. That one would be printed between the two, or else be
 // taken off its code's line.
 fn give_continuations_lines(edit inserts: List<Insert>, code: Str) {
+  proved require are_arranged(inserts, code)
+  claim are_arranged(inserts, code) and only_line_ends_moved(old inserts, inserts)
+
   for at in reverse 0..inserts.size {
+    invariant are_arranged(inserts, code) and only_line_ends_moved(old inserts, inserts)
+
     spot = inserts[at].spot
     if inserts[at].is_continuation
         and spot.slot == :line_end
@@ -75,8 +80,12 @@ fn before_last(code: Str, pieces: [Piece]) -> Text {
 
 // Returns a space for each character, but keeps the tabs.
 fn blanked(text: Str) -> Text {
+  claim result.is_blank()
+
   var space = ""
   for char in text.chars {
+    invariant space.is_blank()
+
     space.push(if char == '\t' { '\t' } else { ' ' })
   }
 

@@ -24,8 +24,7 @@ pub fn Spot.rank(self) -> (Int, Int) { (@offset, Int(@slot)) }
 // Whether the offset and the indentation suit the slot.
 pub spec fn Spot.fits(self, code: [u8]) -> Bool {
   match @slot {
-    :above => true
-    :at_point => not splits_break(code, @offset)
+    :above | :at_point => not splits_break(code, @offset)
     :line_end => @indented_like is none
       and not splits_break(code, @offset)
       and (@offset == code.size or starts_with_break(code, @offset))

@@ -76,17 +76,58 @@ spec fn are_placed<Id: Key + Copy + Owned>(all: [Placed<Id>], file: Id, nodes: [
   }
 }
 
+// Each comment is at the home that was chosen for its first.
+spec fn are_with_firsts<Id: Key + Copy + Owned>(
+  all: [Placed<Id>],
+  chosen: [Home],
+  firsts: [Size],
+  tree: Tree<Id>,
+) -> Bool {
+  chosen.size == all.size and firsts.size == all.size and every at, placed in all {
+    firsts[at] <= at
+      and placed.is_continuation == (firsts[at] != at)
+      and is_numbered(placed, chosen[firsts[at]], tree)
+  }
+}
+
+// What `find_firsts` claims of the indexes is true of the marks.
+proof fn marks_by_firsts<Id: Key + Copy + Owned>(
+  all: [Placed<Id>],
+  sorted: [Comment],
+  chosen: [Home],
+  firsts: [Size],
+  tree: Tree<Id>,
+  nodes: [Node<Id>],
+) {
+  require all.map(placed => placed.comment) == sorted, are_with_firsts(all, chosen, firsts, tree)
+  require are_firsts(firsts, sorted, nodes.map(node => node.span))
+  claim marks_continuations(nodes, all) and continuations_share_places(all)
+  claim every placed in all {
+    not (placed.is_continuation and placed.comment.has_code_before)
+  }
+}
+
 // What `classify` claims of the numbers is true of the ids.
 proof fn places_by_ids<Id: Key + Copy + Owned>(
   all: [Placed<Id>],
   chosen: [Home],
+  firsts: [Size],
   tree: Tree<Id>,
   outline: Outline,
   file: Id,
   nodes: [Node<Id>],
 ) {
   require describes(tree, file, nodes.map(without_span)), outlines(outline, tree, nodes)
-  require are_numbered(all, chosen, tree), follow_their_children(chosen, outline)
+  require are_with_firsts(all, chosen, firsts, tree), follow_their_children(chosen, outline)
+  require is_in_source_order(all.map(placed => placed.comment))
+  require every placed in all {
+    not (placed.is_continuation and placed.comment.has_code_before)
+  }
+
+  require every later, first in firsts {
+    every earlier in 0..later { firsts[earlier] <= first }
+  }
+
   require every at, home in chosen {
     comment = all[at].comment
     home.fits(tree.links)
@@ -276,7 +317,7 @@ proof fn on_line_by_ids<Id: Key + Copy + Owned, NewId: Key + Copy + Owned>(
     identical(rewrite.outline, attached.outline)
   require are_numbered(attached.homes.all, old_homes.map(each => each.1), attached.tree)
   require 0 <= at < all.size, all.size == old_homes.size, are_numbered(all, chosen, tree)
-  require every index, each in old_homes { each.0 == attached.homes.all[index].comment }
+  require every index, each in old_homes { each.0 == attached.first_comment(index) }
   require rewrite.stays_on_line(old_homes, chosen, at)
   claim attached.stays_on_line(at, file, nodes, mapping, all)
 
@@ -366,7 +407,7 @@ proof fn moves_by_ids<Id: Key + Copy + Owned, NewId: Key + Copy + Owned>(
   require are_numbered(before, old_homes.map(each => each.1), attached.tree),
     are_numbered(all, chosen, tree)
   require every at, (comment, home) in old_homes {
-    comment == before[at].comment and home.fits(rewrite.old_links)
+    comment == attached.first_comment(at) and home.fits(rewrite.old_links)
   }
 
   require rewrite.are_new_homes(old_homes, chosen)

@@ -110,6 +110,43 @@ pub spec fn Rewrite.are_new_homes(self, old_homes: [(read Comment, Home)], homes
   }
 }
 
+// Each rule allows for a comment that's at the opening, where it would have dragged a later one.
+proof fn holding_back_keeps_rules(
+  rewrite: Rewrite,
+  old_homes: [(read Comment, Home)],
+  homes: [Home],
+  held: [Home],
+) {
+  require homes.size == old_homes.size, held.size == homes.size
+  require every at, home in homes {
+    (comment, old_home) = old_homes[at]
+    rewrite.may_move(old_home, home)
+      and rewrite.stays_between(old_homes, homes, at)
+      and (every earlier in 0..at { not are_crossed(homes[earlier], home) })
+      and if (rewrite.images.get(old_home.node) else none) is some(image) {
+        old_home.side == :between or home.side == rewrite.side_on(image, comment, old_home)
+      } else if home.is_orphan {
+        not comment.ends_line() or rewrite.is_line_gone(comment.span.start)
+      } else {
+        comment.ends_line() and rewrite.is_rest_of_line(comment.span.start, home)
+      }
+  }
+
+  require every at, home in held {
+    home == Home { ..homes[at], side: home.side }
+      and home.fits(rewrite.new_links)
+      and rewrite.is_on_side(old_homes, held, at, homes[at].side)
+      and is_not_dragged(old_homes, held, at)
+  }
+
+  claim rewrite.are_new_homes(old_homes, held)
+
+  prove every at, home in held { rewrite.may_move(old_homes[at].1, home) }
+  prove every at in 0..held.size { rewrite.keeps_side(old_homes, held, at) }
+  prove every at in 0..held.size { rewrite.stays_between(old_homes, held, at) }
+  prove every at in 0..held.size { rewrite.stays_on_line(old_homes, held, at) }
+}
+
 // What holds of every comment's new home.
 pub spec fn Rewrite.may_move(self, old_home: Home, home: Home) -> Bool {
   home.fits(@new_links)

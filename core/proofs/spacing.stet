@@ -15,6 +15,14 @@ pub spec fn are_arranged(inserts: [Insert], code: [u8]) -> Bool {
   }
 }
 
+spec fn only_line_ends_moved(before: [Insert], after: [Insert]) -> Bool {
+  after.size == before.size and every at, insert in after {
+    insert.index == before[at].index
+      and insert.text == before[at].text
+      and (insert.spot.slot == :at_point) == (before[at].spot.slot == :at_point)
+  }
+}
+
 spec fn is_space_before(space: [u8], inserts: [Insert], at: Int) -> Bool {
   spot = inserts.get(at)?.spot else return false
   previous = inserts.get(at - 1)?.spot else return true
