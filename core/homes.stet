@@ -319,6 +319,7 @@ pub fn Homes.put_back(self, code: Str, ranges: [NodeRange<Id>], step: Str) -> Te
         and are_pieces_of(pieces, @all, step)
         and keep_their_order(pieces, @all)
         and hide_no_code(pieces, @all, code)
+        and part_no_continuation(pieces, @all)
     }
   }
 
@@ -348,6 +349,7 @@ pub fn Homes.put_back(self, code: Str, ranges: [NodeRange<Id>], step: Str) -> Te
   prove are_pieces_of(pieces, @all, step)
   prove keep_their_order(pieces, @all)
   prove hide_no_code(pieces, @all, code)
+  prove part_no_continuation(pieces, @all)
   weave(code, pieces)
 }
 
@@ -387,5 +389,19 @@ pub spec fn hide_no_code<Id: Key + Copy + Owned>(
 
   every at, piece in pieces {
     all.get(piece.index)?.comment.has_code_after == true or ends_its_line(code, pieces, at)
+  }
+}
+
+// No other comment comes between a continuation and the one that it continues.
+pub spec fn part_no_continuation<Id: Key + Copy + Owned>(
+  pieces: [Piece],
+  all: [Placed<Id>],
+) -> Bool {
+  opaque
+
+  every at, piece in pieces {
+    if all.get(piece.index)?.is_continuation == true {
+      at > 0 and pieces[at - 1].index == piece.index - 1
+    }
   }
 }

@@ -1,7 +1,7 @@
 // Chooses where in the printed code each comment goes.
 
 import ./code { Code, splits_break }
-import ./homes { Home }
+import ./homes { Home, is_repeat }
 import ./layout { Layout }
 import ./pieces { starts_with_break }
 import ./span { Comment }
@@ -41,7 +41,7 @@ pub fn Spot.on_next_line(self, code: Str) -> Spot {
 pub data Page { code: read Code, layout: read Layout }
 
 // Takes the comments in source order. Returns the index of each with its spot, in the order that
-// they're written.
+// they're written. A continuation is given as its first comment, and so gets the same spot.
 pub fn Page.arrange(self, comments: [(read Comment, Home)]) -> List<(Size, Spot)> {
   claim result.size == comments.size and every each in result { each.0 < comments.size }
   claim is_permutation(result.map(each => each.0), range_list(0, comments.size))
@@ -56,11 +56,20 @@ pub fn Page.arrange(self, comments: [(read Comment, Home)]) -> List<(Size, Spot)
     }
   }
 
+  claim every at, each in result {
+    if is_continued(comments, each.0) { at > 0 and result[at - 1].0 == each.0 - 1 }
+  }
+
   turns = @turns(comments)
   var in_turn = List<Size>.filled_by(comments.size, at => at)
   prove in_turn == range_list(0, comments.size)
   in_turn.sort_by(at => (turns[at], at))
   prove is_permutation(in_turn, range_list(0, comments.size))
+  prove every done, at in in_turn {
+    if is_continued(comments, at) { done > 0 and in_turn[done - 1] == at - 1 }
+  } by {
+    ties_are_adjacent(in_turn, turns, done)
+  }
 
   var arranged = List<(Size, Spot)>(), last_spots = Map<Size, Spot>(), taken_ends = Set<Size>()
   for done, at in in_turn {
@@ -83,13 +92,26 @@ pub fn Page.arrange(self, comments: [(read Comment, Home)]) -> List<(Size, Spot)
       }
     }
 
+    // If the last comment were given again, it would get the same spot.
+    invariant if arranged.last() is some((index, last)) {
+      own = @spot(comments[index].0, comments[index].1)
+      last_spots.get(comments[index].1.node) == last
+        and (comments[index].0.text.has('\n')
+          or last == own
+          or (own.rank() < last.rank() and last.slot != :at_point))
+    }
+
+    invariant every later in 1..arranged.size {
+      if is_continued(comments, arranged[later].0) { arranged[later].1 == arranged[later - 1].1 }
+    }
+
     (comment, home) = comments[at]
     var spot = @spot(comment, home)
     if last_spots.get(home.node) is some(earlier) and spot.rank() < earlier.rank() {
-      spot = if earlier.slot.is_own_line() {
-        earlier
-      } else {
+      spot = if earlier.slot == :at_point {
         @end_of(@code.line_at(earlier.offset))
+      } else {
+        earlier
       }
     }
 
@@ -107,7 +129,36 @@ pub fn Page.arrange(self, comments: [(read Comment, Home)]) -> List<(Size, Spot)
   arranged.sort_by(((at, spot)) => (spot.rank(), turns[at], at))
   proof permutation_map(arranged, unsorted, each => each.0)
   prove is_permutation(arranged.map(each => each.0), in_turn)
+  prove every each in arranged {
+    if is_continued(comments, each.0) {
+      any other in arranged { other.0 == each.0 - 1 and other.1 == each.1 }
+    }
+  }
+
   arranged
+}
+
+spec fn is_continued(comments: [(read Comment, Home)], at: Int) -> Bool {
+  is_repeat(comments, at) and not comments[at].0.text.has('\n')
+}
+
+// Nothing is sorted between two comments that are neighbors in the source and share a turn.
+proof fn ties_are_adjacent(in_turn: [Size], turns: [Int], done: Int) {
+  require is_permutation(in_turn, range_list(0, turns.size)), 0 <= done < in_turn.size
+  require every later in 0..in_turn.size {
+    every earlier in 0..later {
+      (turns[in_turn[earlier]], in_turn[earlier]) <= (turns[in_turn[later]], in_turn[later])
+    }
+  }
+
+  spec at = in_turn[done]
+  claim if at > 0 and turns[at] == turns[at - 1] { done > 0 and in_turn[done - 1] == at - 1 }
+
+  if at > 0 {
+    prove range_list(0, turns.size)[at - 1] == at - 1
+    prove in_turn.has(at - 1)
+    prove done == 0 or in_turn[done - 1] != at
+  }
 }
 
 // An owner's comments are in order, and one that spans lines isn't the second at a line's end.
@@ -133,10 +184,21 @@ fn Page.turns(self, comments: [(read Comment, Home)]) -> List<Int> {
     }
   }
 
+  claim every at in 1..result.size {
+    if is_repeat(comments, at) { result[at] == result[at - 1] }
+  }
+
   var turns = List<Int>(), latest = List.filled(@layout.turns.size, 0)
   for at, (_, home) in comments {
     invariant turns.size == at and every done, turn in turns {
       comments[done].1.node < latest.size and turn <= latest[comments[done].1.node]
+    }
+
+    invariant at == 0
+      or (latest[comments[at - 1].1.node] == turns[at - 1]
+        and @turn(comments[at - 1].1) <= turns[at - 1])
+    invariant every done in 1..at {
+      if is_repeat(comments, done) { turns[done] == turns[done - 1] }
     }
 
     latest[home.node] = max(latest[home.node], @turn(home))
