@@ -101,8 +101,6 @@ pub fn by_first_comments<Id: Key + Copy + Owned>(
   for at, placed in all {
     invariant homes.size == at and are_by_first_comments(homes, all, tree)
     invariant at == 0 or (first < at and homes[at - 1].0 == all[first].comment)
-    invariant at == 0 or first == first_of(all, at - 1)
-    invariant every done, (comment, _) in homes { comment == all[first_of(all, done)].comment }
 
     if not placed.is_continuation { first = at }
     homes.push((all[first].comment, home_of(placed, tree)))

@@ -293,6 +293,8 @@ fn Rewrite.keep_at_keywords(self, old_homes: [(read Comment, Home)]) -> List<Hom
     invariant kept.size == at and are_uncrossed(kept)
     invariant every done, each in kept { @may_keep(old_homes[done].0, old_homes[done].1, each) }
     invariant every done in 0..at { @is_kept_between(old_homes, kept, done) }
+
+    // A continuation is kept just where its first comment is.
     invariant every done in 1..at {
       if is_repeat(old_homes, done) { kept[done] == kept[done - 1] }
     }

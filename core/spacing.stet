@@ -49,8 +49,6 @@ fn give_continuations_lines(edit inserts: List<Insert>, code: Str) {
   claim are_arranged(inserts, code) and only_line_ends_moved(old inserts, inserts)
 
   for at in reverse 0..inserts.size {
-    invariant are_arranged(inserts, code) and only_line_ends_moved(old inserts, inserts)
-
     spot = inserts[at].spot
     if inserts[at].is_continuation
         and spot.slot == :line_end
@@ -84,8 +82,6 @@ fn blanked(text: Str) -> Text {
 
   var space = ""
   for char in text.chars {
-    invariant space.is_blank()
-
     space.push(if char == '\t' { '\t' } else { ' ' })
   }
 

@@ -154,11 +154,7 @@ proof fn ties_are_adjacent(in_turn: [Size], turns: [Int], done: Int) {
   spec at = in_turn[done]
   claim if at > 0 and turns[at] == turns[at - 1] { done > 0 and in_turn[done - 1] == at - 1 }
 
-  if at > 0 {
-    prove range_list(0, turns.size)[at - 1] == at - 1
-    prove in_turn.has(at - 1)
-    prove done == 0 or in_turn[done - 1] != at
-  }
+  if at > 0 { prove range_list(0, turns.size)[at - 1] == at - 1 }
 }
 
 // An owner's comments are in order, and one that spans lines isn't the second at a line's end.
@@ -192,13 +188,6 @@ fn Page.turns(self, comments: [(read Comment, Home)]) -> List<Int> {
   for at, (_, home) in comments {
     invariant turns.size == at and every done, turn in turns {
       comments[done].1.node < latest.size and turn <= latest[comments[done].1.node]
-    }
-
-    invariant at == 0
-      or (latest[comments[at - 1].1.node] == turns[at - 1]
-        and @turn(comments[at - 1].1) <= turns[at - 1])
-    invariant every done in 1..at {
-      if is_repeat(comments, done) { turns[done] == turns[done - 1] }
     }
 
     latest[home.node] = max(latest[home.node], @turn(home))

@@ -141,6 +141,7 @@ proof fn holding_back_keeps_rules(
 
   claim rewrite.are_new_homes(old_homes, held)
 
+  // The four rules are quicker to prove one at a time.
   prove every at, home in held { rewrite.may_move(old_homes[at].1, home) }
   prove every at in 0..held.size { rewrite.keeps_side(old_homes, held, at) }
   prove every at in 0..held.size { rewrite.stays_between(old_homes, held, at) }
