@@ -41,10 +41,11 @@ c;  // why
 |-|-|
 | `attach(file, nodes, comments)` | Gives each comment an owner and a side. A formatter that doesn't rewrite prints from the result's `homes`. |
 | `attached.rehome(file, nodes, mapping)` | Returns the homes in a new tree. The mapping has an `(old, new)` pair for each node that was kept, moved or replaced. After several passes, map from the parsed tree to the last one. |
-| `homes.put_back(code, ranges, step)` | Returns your printed code with every comment put back. **This is the usual way to print.** The next three are for placing comments yourself. |
+| `homes.put_back(code, ranges, step)` | Returns your printed code with every comment put back. **This is the usual way to print.** The next four are for placing comments yourself. |
 | `homes.at(id, side)`, `homes.all` | The comments on one side of a node, or all of them, in source order. |
 | `homes.before_child(id)` | The comments that follow the keyword or punctuation before this child. Its parent owns them, on the side `:between`. |
 | `placed.starts_line()` | Whether to begin a line with this comment. Ending the line after a `//` comment is up to your printer. |
+| `placed.is_continuation` | Whether this comment carries on the one just before it, in the same place. Print it straight after that one, lined up on the next line. |
 | `Source(text)` | Makes spans and comments from byte offsets. If you have lines and columns, build each `Span` and `Comment` yourself. |
 
 Ids are your own, of any type that can be a Map's key. `file` is the id of the whole file, which is
@@ -89,6 +90,11 @@ Each comment has a point. The file spans all the code.
   above its point's line, and a trailing one below. One within a node goes below, one step deeper, if
   the node ends on a later line, and otherwise above. The file's own comments aren't indented, and
   those within the file go below.
+
+**A continuation comes straight after the comment that it continues,** normally on the next line.
+Its indentation is what's before that comment on its printed line, with a space for each character
+that isn't a tab. But if another comment follows at the end of that line, the continuation joins the
+line after two spaces, so that the other stays with its code: `f(a, b)  # one  # more  # noqa`.
 
 Comments in one spot come in printing order, which the next section gives. If a comment would come
 before an earlier one of its owner, the order wins. It goes to the end of that one's line, or on a
@@ -138,11 +144,29 @@ lost.
    the child, whatever blank lines there are. If no child follows, those below a keyword's comment
    share its place and come after it, apart from the file's footer.
 
-After a rewrite, it goes with its node, or with the copy that the mapping lists first. If the node
-was deleted, a comment that ended a line stays with the nearest node that's left of that line. Any
-other is marked `is_orphan`, and stays where the node stood: before the next neighbor that's still
-there, or else after the last, or else within the nearest ancestor. A neighbor is still there if any
-copy of it is, even wrapped in new nodes, but not if it was moved into another node of the old tree.
+**A continuation goes wherever its first comment goes,** here and after a rewrite, and is an orphan
+just when that is. This overrides the other rules. A comment continues another if it's alone on the
+line directly below, and starts in the same column. The other must be the last on a line of code, or
+be a continuation itself, and neither may span lines. It isn't a continuation if the next node
+starts in that column too, unless the node around the comment ends first.
+
+```python
+a  # This comment
+   # is continued, so both lines trail a.
+b
+```
+
+**Columns are compared as the spans give them.** `Source` counts bytes, so two comments that look
+lined up may not be, if a tab or a character that isn't ASCII comes before one of them. That
+includes what `put_back` prints after such a character. To compare them as they look, build your
+spans with columns that count that way.
+
+After a rewrite, a comment goes with its node, or with the copy that the mapping lists first. If the
+node was deleted, a comment that ended a line stays with the nearest node that's left of that line.
+Any other is marked `is_orphan`, and stays where the node stood: before the next neighbor that's
+still there, or else after the last, or else within the nearest ancestor. A neighbor is still there
+if any copy of it is, even wrapped in new nodes, but not if it was moved into another node of the
+old tree.
 
 If the nearest code that's left of the line is a node's start, **the comment is at that node's
 opening,** container or not. So deleting `object` from `class A(object):  # noqa` leaves
@@ -175,7 +199,8 @@ after the last stays at that end of its node, whichever children are there now.
 ## What's proved
 
 These hold for every input with Int ids. The claims are in comments.stet and proved.stet, and
-terms.stet defines their words. They take each comment's span and flags as given.
+terms.stet defines their words. They take each comment's span and flags as given. Those about where
+a rewrite puts a comment judge a continuation by its first comment.
 
 - **Valid input is accepted, and nothing else.** For `attach`, each node has its own id and is
   listed after its parent, no span is backward or outside its parent's, no siblings or comments
@@ -187,6 +212,9 @@ terms.stet defines their words. They take each comment's span and flags as given
   comes before one of its owner's children, and `before_child` finds it there and nowhere else.
 - **Comments that share an owner keep their original order,** across its sides and between its
   children, before and after a rewrite.
+- **A comment is marked as a continuation just if it is one,** and a rewrite keeps the mark. It has
+  the same place as the comment that it continues, and is an orphan just when that is, before and
+  after any rewrite.
 - **A comment that ends a line stays with the code before it.** `attach` has it trail a node that
   ends on that line, with no other node nearer. If there's none, it goes to the innermost node
   around it, and doesn't lead. Which of several nodes that end together gets it is only tested.
@@ -197,7 +225,8 @@ terms.stet defines their words. They take each comment's span and flags as given
 - **If what's nearest is the start of a node that has children,** it's at that node's opening, or
   joins an earlier comment that's between the children or after the last. Unless it's an orphan, it
   only trails a node with children if that node, or one merged with it, ended before it on its line.
-- **`attach` puts no comment on the wrong side of a child of its owner,** if that child has width.
+- **`attach` puts no comment on the wrong side of a child of its owner,** if that child has width. But
+  a continuation stays with its first comment, even if a child starts between the two.
 - **A comment goes where its node went,** to the new node of its first pair. A leading comment still
   leads, a trailing one still trails, and one within the node takes the side that NOTES.md gives.
   It only leaves that side for the sake of order: it may join an earlier comment of its new owner
@@ -221,11 +250,14 @@ These hold for every call of `put_back` that returns. Their claims are in core/h
   else but white space, if your step is white space. Those that share an owner keep their order.
 - **No comment hides code.** Unless it had code after it in the source, the rest of its line holds
   no code, and no start of a comment that spans lines.
+- **No other comment comes between a continuation and the one that it continues.**
 
 ## What's only tested
 
 - Where `put_back` puts a comment, and just what white space and blank lines come with it. That
   includes that it breaks none of your lines, and puts no comment in the middle of a string.
+- That no code comes between a continuation and its comment, and that it's lined up beneath it.
+- That a continuation moves no other comment, in a rewrite or to another printed line.
 - That `put_back` doesn't panic, and that the tree it checks your ranges against is the one you gave.
 - Which neighbor gets a comment that doesn't end a line (rules 3 to 5 above), and which side a
   comment takes beside a child of no width.
