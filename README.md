@@ -198,9 +198,13 @@ after the last stays at that end of its node, whichever children are there now.
 
 ## What's proved
 
-These hold for every input with Int ids. The claims are in comments.stet and proved.stet, and
-terms.stet defines their words. They take each comment's span and flags as given. Those about where
-a rewrite puts a comment judge a continuation by its first comment.
+All of this is proved for Int ids, and takes each comment's span and flags as given.
+
+### Attaching and rehoming
+
+These hold for every input. **They say which node and side a comment gets, and not which line it's
+printed on.** After a rewrite, a continuation is judged as its first comment is. The claims are in
+comments.stet and proved.stet, and terms.stet defines their words.
 
 - **Valid input is accepted, and nothing else.** For `attach`, each node has its own id and is
   listed after its parent, no span is backward or outside its parent's, no siblings or comments
@@ -212,44 +216,59 @@ a rewrite puts a comment judge a continuation by its first comment.
   comes before one of its owner's children, and `before_child` finds it there and nowhere else.
 - **Comments that share an owner keep their original order,** across its sides and between its
   children, before and after a rewrite.
-- **A comment is marked as a continuation just if it is one,** and a rewrite keeps the mark. It has
-  the same place as the comment that it continues, and is an orphan just when that is, before and
-  after any rewrite.
-- **A comment that ends a line stays with the code before it.** `attach` has it trail a node that
-  ends on that line, with no other node nearer. If there's none, it goes to the innermost node
-  around it, and doesn't lead. Which of several nodes that end together gets it is only tested.
-- **If its owner is deleted,** it goes with the nearest node that's left of that line. It's an
-  orphan only if no such node is left, and only then does it start a line. A node may be passed over
-  at an edge that it shares with a child, and when that happens is only tested. Any other comment of
-  a deleted node is an orphan.
-- **If what's nearest is the start of a node that has children,** it's at that node's opening, or
-  joins an earlier comment that's between the children or after the last. Unless it's an orphan, it
-  only trails a node with children if that node, or one merged with it, ended before it on its line.
-- **`attach` puts no comment on the wrong side of a child of its owner,** if that child has width. But
-  a continuation stays with its first comment, even if a child starts between the two.
-- **A comment goes where its node went,** to the new node of its first pair. A leading comment still
-  leads, a trailing one still trails, and one within the node takes the side that NOTES.md gives.
-  It only leaves that side for the sake of order: it may join an earlier comment of its new owner
-  on a later side, and it may stop trailing if a later one stood among that owner's children, or
-  ends a line and has come there from an empty container or a deleted node.
-- **No merge carries a line's comment out to its node's end.** If it ends a line, and `attach` put
-  it among a node's children or inside a container, it's among the children of the node that this
-  became, if there are any. That doesn't cover an orphan.
-- **One between two children stays before the second,** if its node wasn't deleted, unless it joins
-  an earlier comment in that way. It's an orphan just when that child has left the node, or is now
-  ahead of a child that an earlier comment stayed before. Even then, its owner is that node or one
-  below it.
-- **A rewrite that changes nothing moves no comment,** if it lists siblings in source order.
+- **Every continuation is marked, and no other comment is.** Before and after any rewrite, it has
+  that mark and the same place as the comment that it continues. Either both are orphans, or
+  neither is.
+- **A comment that ends a line goes to the code before it.** `attach` has it trail the nearest node
+  that ends on that line, unless another starts after that one. Otherwise it goes to the innermost
+  node around it, and doesn't lead. Which of several nodes that end together gets it is only tested.
+- **`attach` puts no comment on the wrong side of a child of its owner,** if that child has width.
+  But a continuation stays with its first comment, even if a child starts between the two.
+- **A rewrite that changes nothing moves no comment,** if both calls list the nodes in the same
+  order, with siblings in source order.
 
-These hold for every call of `put_back` that returns. Their claims are in core/homes.stet.
+If a comment's owner is kept, moved, replaced or merged:
 
-- **Sound ranges are accepted, and no others.** Each node of the tree that the homes keep has just
-  one, and the file has none. It's in the code and its parent, holds its inside, splits no character,
-  and overlaps no sibling.
+- **The comment goes where its owner went,** to the new node of the owner's first pair, unless it
+  stood between two children and becomes an orphan.
+- **It keeps its side.** A leading comment still leads, a trailing one still trails, and one within
+  the node takes the side that NOTES.md gives. There are two exceptions, which keep the new owner's
+  comments in order. It may join an earlier comment on a later side. And a trailing one may move
+  within the node, if a later comment stood among its children, or ends a line and has come among
+  them from an empty container or a deleted node.
+- **One that ended a line within a node isn't carried out to trail it,** even by a merge, while the
+  node has children. That covers one that `attach` put among a node's children or inside a
+  container, unless it becomes an orphan.
+- **One between two children stays before the second,** unless it joins an earlier comment to keep
+  their order. It's an orphan if that child has left the node, or is now ahead of a child that an
+  earlier comment stayed before, and only then. Even so, its owner is that node or one below it.
+
+If a comment's owner is deleted:
+
+- **One that ended a line goes to the nearest surviving node that starts or ends before it on that
+  line.** It's an orphan only if there's none, and only then is `starts_line()` true. A keyword from
+  the middle of a node doesn't count, so a comment can be an orphan though some of its line is left.
+  A node may be passed over where a child starts or ends with it, and when is only tested.
+- **If what's nearest is the start of a node that has children,** the comment is at that node's
+  opening, or joins an earlier comment that's between the children or after the last. Unless it's
+  an orphan, it only trails a node with children if that node, or one merged with it, ended before
+  it on its line.
+- **Any other comment is an orphan.**
+
+### Putting back
+
+These hold for every call of `put_back` that returns. **They don't say that the result means what
+your code did.** A comment can still land where your language allows none, such as after a
+backslash, and a line break in one can end a statement. The claims are in core/homes.stet.
+
+- **Valid ranges are accepted, and no others.** Each node has just one, and the file has none. It's
+  within the code and its parent's range, holds its `inside`, splits no character, and overlaps no
+  sibling.
 - **The result is your code, byte for byte, with each comment added once,** unchanged, and nothing
   else but white space, if your step is white space. Those that share an owner keep their order.
 - **No comment hides code.** Unless it had code after it in the source, the rest of its line holds
-  no code, and no start of a comment that spans lines.
+  no code, and no start of a comment that spans lines. Other comments may follow it there, and after
+  a `//` or a `#` a parser reads them as part of it.
 - **No other comment comes between a continuation and the one that it continues.**
 
 ## What's only tested
