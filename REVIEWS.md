@@ -73,3 +73,77 @@ Each of these follows README.md or NOTES.md, and could still hurt a user. I saw 
    that starts at its keyword. `else:\n    # about b\n    b` comes back with one after the `else:`.
 8. **A character that isn't ASCII tears a continuation from its comment,** since `Source` counts
    bytes. Below `éé = 1  # one`, a `# more` that looks lined up leads the next statement.
+
+## 2027-01-07, a second review, at 30381a5
+
+The code hasn't changed since the review above, so its bugs and limits stand. That one used Python,
+so this one looked at `/* */` comments, directives and files with no code. I tried:
+
+- 6,262 files of Go's own source, put back into their code without its comments. Every result parsed
+  to the same tree, and every function kept its doc comment. In two, a comment moved (limit 6).
+- The same files with about 15% of their declarations, statements, fields and list items deleted.
+  Every result parsed to the new tree. I also checked that the lines that were left hadn't changed,
+  which found bug 1.
+- About 30 cases by hand, and ids that are optionals and lists.
+- The times of 16 inputs of 200,000 comments: shuffled, reversed, merged, copied, deleted, printed
+  with no width, and with ids that differ only in their high bits. No call took over 0.3 s.
+
+### Bugs
+
+Both follow the letter of README.md's "Putting the comments back", so mending them changes a rule
+there. I count them since no owner would want these results.
+
+**1. Deleting code that holds a `/* */` comment takes the doc comment off the next declaration.**
+
+- Input: the source is `f(/* x */ 1);\n// one\n// two\ng();\n`. The statement `f(…);` has the child
+  `1`, and a rewrite deletes both. The code is `g();\n`.
+- Right answer: `/* x */\n// one\n// two\ng();\n`. The rewrite didn't touch `g`, so its comments
+  should still be above it, a line each. That keeps their order too, and it's what comes out if
+  `/* x */` ended the deleted line.
+- What it did: it returned `/* x */ g();  // one  // two\n`, with no warning. All the comments above
+  `g` are run together at the end of its first line, and so are all the later orphans. So
+  `// eslint-disable-next-line` now applies to another line, `//go:noinline` becomes the tail of
+  another comment, and a `/** … */` of several lines lands in the function's body.
+- In the Go files, the deletions changed a line that was left in 36 files, and 7 functions lost
+  their doc comment. When no code with a `/*` was deleted, none did, and only the two files of
+  limit 6 had a line changed.
+
+**2. When code is added to a file that has only comments, they're printed inside that code.**
+
+- Input: the source is `#!/usr/bin/env python\n# Copyright\n`, with no nodes, like a new script or
+  an `__init__.py` that holds only its license. A rewrite adds a function, and the mapping is empty.
+  The code is `def main():\n    pass\n`.
+- Right answer: both comments, and then the code. They're at the file's `opening`, which README.md
+  says is "before the first child". They do stay on top if the source also has a blank line and a
+  statement that the rewrite deletes.
+- What it did: it returned `def main():\n#!/usr/bin/env python\n# Copyright\n    pass\n`, with no
+  warning. They always go below the code's first line, so `//go:build linux` comes after
+  `package x`. The same happens to the orphans when every statement is deleted and new ones are
+  added: `# Copyright\nimport os\n` gives `def main():\n# Copyright\n    pass\n`.
+
+### For the owner to decide
+
+Each of these follows README.md or NOTES.md, and could still hurt a user. I saw each output.
+
+1. **A deleted declaration's directive passes to the next one.** Deleting `a` from
+   `//go:nosplit\nfunc a() {}\n\nfunc b() {}\n` gives `//go:nosplit\nfunc b() {}\n`. The blank line
+   that parted them is gone, and nothing in the text shows that the comment is an orphan. In the Go
+   files, 68 functions gained a `//go:` directive so.
+2. **After a lone CR, code is silently commented out,** against NOTES.md's rule 10. Python reads
+   `# c\ra\n` as a comment and a statement. `Source` accepts it and sees one line, so the code `a\n`
+   gives `# c a\n`. U+2028, which ends a `//` comment in JavaScript, does the same.
+3. **A comment on the first line of a heredoc or a YAML block becomes data,** even if that's one node
+   with no children, as README.md advises. `key: |  # why\n  text\n` gives
+   `key: |\n  text  # why\n`, and `cat <<EOF  # why` puts the comment after the closing `EOF`.
+4. **A comment at the end of a Python body leaves the body,** whatever its indentation.
+   `def f():\n    a\n    # b()\ng\n` comes back with `# b()` at the margin, and it moves with `g`.
+5. **A statement that ends with a container without brackets doesn't get its line's comment.** If
+   the tuple in `x = a, b  # noqa` is a container, `b` gets it, though README.md's rule 2 says the
+   whole statement. Moving `b` out gives `tmp = b  # noqa\nx = a, tmp`.
+6. **A comment leaves empty brackets if their node has another child,** such as the name that's
+   called. With no rewrite, `f(/* none */)` gives `f /* none */ ()`.
+7. **A body that holds only comments can have them all run into one line.** If
+   `{ // TODO\n    // x();\n    // y();\n}` is printed as `{}`, or as `{\n}` with no `inside`, they
+   come out as `}  // TODO  // x();  // y();`.
+8. **A file with only comments can't be given back as it was.** For `# Copyright\n`, empty code
+   loses the last line break, and the code `\n` puts a blank line above the comment.
