@@ -187,3 +187,36 @@ test "with no comments, the code comes back unchanged" {
   code = each("", "\n\n", "<f*|f(<a>, <b>)>\n", " <f*|f(\r\n<a|'\n'> ,\n\n<b|>)>  ")
   expect put_back("<f*|f(<a>,\n<b>)>\n", code) == unmark(code).text
 }
+
+test "an orphan that had code after it goes above, rather than take the next comments off a node" {
+  expect put_back("<f|f(/* x */ <1>);>\n// one\n// two\n<g|g();>\n", "<g|g();>\n")
+    == "/* x */\n// one\n// two\ng();\n"
+  expect put_back("<f|f(/* x */ <1>);>  // y\n/** doc */\n<g|g();>\n", "<g|g();>\n")
+    == "/* x */\n// y\n/** doc */\ng();\n"
+  expect put_back(
+    "<l*|[\n    /* x */ <1>,\n    // about two\n    <2>,\n]>\n",
+    "<l*|[\n    <2>,\n]>\n",
+  ) == "[\n    /* x */\n    // about two\n    2,\n]\n"
+}
+
+test "so do several, with their blank lines, and one that's within a node" {
+  expect put_back("<a>\n\n<f|f(/* x */ <1>, /* y */ <2>)>\n\n// one\n<g>\n", "<a>\n<g>\n")
+    == "a\n\n/* x */\n/* y */\n\n// one\ng\n"
+  expect put_back("<l*|[/* x */ <1>,\n// one\n<2>]>\n", "  <l*|[^]>\n")
+    == "  /* x */\n  // one\n  []\n"
+}
+
+test "it stays at its point if no later comment of its owner would go above that line" {
+  expect put_back("<l*|[/* x */ <1>, <2>]>\n", "<l*|[<2>]>\n") == "[/* x */ 2]\n"
+  expect put_back("<a|a;> /* b */ <b|b;>  // c\n", "<a|a;>\n") == "a; /* b */  // c\n"
+  expect put_back("// one\n<f|f(/* x */ <1>)>\n<g>\n", "<g>\n") == "// one\n/* x */ g\n"
+  expect put_back("<l*|[/* x */ <1>,\n// one\n<2>]>\n", "<l*|[^\n]>\n")
+    == "[/* x */\n    // one\n]\n"
+}
+
+test "it also stays if a comment that's no orphan would keep the later one from going above" {
+  expect put_back("<f|f(/* x */ <1>)>\n/* y */ ;\n// one\n<g>\n", "<g>\n")
+    == "/* x */ /* y */ g  // one\n"
+  expect put_back("<l*|[ // why\n/* x */ <1>,\n// one\n<2>]>\n", "<l*|[^]>\n")
+    == "[]  // why  /* x */  // one\n"
+}
