@@ -82,6 +82,28 @@ test "every comment is in the result once, and each owner's are in order" (seed:
   }
 }
 
+fn is_alone_on_its_lines(comment: Str, result: Str) -> Bool {
+  start = places_of(comment, result)[0]
+  (whole, last_line) = result[..start].cut_last('\n')
+  (last_line else whole).is_blank() and result[start + comment.size..].cut('\n').0.is_blank()
+}
+
+// Only the order can take a comment off a line of its own, and only for one that's still with its
+// code. So this looks at each owner's comments up to the first of those.
+test "no orphan costs another comment its own line" (seed: u32) {
+  var rng = random.new(seed)
+  for round in 0..10 {
+    (_, homes, printout) = draw_printed(edit rng, reorders: round % 2 == 0)
+    result = homes.put_back(printout.code, printout.ranges, "    ")
+    for _, owned in homes.all.group_by(placed => placed.owner) {
+      for placed in owned {
+        if not placed.is_orphan and not placed.comment.stands_alone() { break }
+        expect placed.comment.has_code_after or is_alone_on_its_lines(placed.comment.text, result)
+      }
+    }
+  }
+}
+
 test "only white space comes between a comment and its continuation" (seed: u32) {
   var rng = random.new(seed)
   for round in 0..10 {
