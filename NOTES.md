@@ -31,6 +31,7 @@
 11. Every comment is in that result exactly once, and those that share an owner keep their order.
 12. A continuation has the same place as the comment that it continues, after any rewrite, and no
     other comment is printed between them.
+13. An orphan never pushes a later comment of its owner from above a line to that line's end.
 
 ## Other rules
 - A comment that shares its line with another isn't alone, so it's no continuation. One spans lines
@@ -107,6 +108,8 @@
   One in a node that has no children and isn't a container only counts for the comments in that node.
 - Of the comments on one line of the source, the first keeps the blank line above, and the last keeps
   the one below.
+- An orphan that had code after it, and gets its own line for a later comment's sake, goes where that
+  one does. It doesn't get one if a comment that's no orphan would keep that one from going above.
 - An orphan keeps a blank line that was directly above the line of code that it ended.
 - When the order sends a comment to a line below an earlier one, another owner's comment may come
   between the two, unless they're a comment and its continuation.

@@ -82,7 +82,8 @@ Each comment has a point. The file spans all the code.
 | trailing | its owner's end |
 
 - **A comment that had code after it goes at its point.** It gets a space on each side, except beside
-  white space or the line's edge, after `(`, `[` or `{`, and before `)`, `]`, `}`, `,` or `;`.
+  white space or the line's edge, after `(`, `[` or `{`, and before `)`, `]`, `}`, `,` or `;`. But an
+  orphan gets its own line above, if a later comment of its owner would go above that line but for it.
 - **One that ended a line of code goes at the end of its point's line,** after two spaces, unless
   it's an orphan. Several may share a line. One that spans lines goes below instead, if another is
   there before it.

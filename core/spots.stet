@@ -71,18 +71,25 @@ pub fn Page.arrange(self, comments: [(read Comment, Home)]) -> List<(Size, Spot)
     ties_are_adjacent(in_turn, turns, done)
   }
 
-  var arranged = List<(Size, Spot)>(), last_spots = Map<Size, Spot>(), taken_ends = Set<Size>()
+  var wanted = comments.map(((comment, home)) => @spot(comment, home))
+  @raise_orphans(edit wanted, comments, in_turn)
+
+  var arranged = List<(Size, Spot)>(), taken_ends = Set<Size>()
+  var last_spots = List<Spot?>.filled(@layout.extents.size, none)
   for done, at in in_turn {
     invariant arranged.map(each => each.0) == in_turn[..done]
     invariant every each in arranged {
       each.1.fits(@code.text)
         and (each.1.slot != :at_point or comments[each.0].0.has_code_after)
         and (each.1.slot != :line_end or taken_ends.has(each.1.offset))
-        and last_spots.get(comments[each.0].1.node) is some(last)
+        and (last_spots.get(comments[each.0].1.node) else none) is some(last)
         and each.1.rank() <= last.rank()
     }
 
-    invariant every _, last in last_spots { last.fits(@code.text) }
+    invariant every each in last_spots {
+      if each is some(last) { last.fits(@code.text) }
+    }
+
     invariant every later in 0..arranged.size {
       every earlier in 0..later {
         may_precede(comments, arranged[earlier], arranged[later])
@@ -94,8 +101,8 @@ pub fn Page.arrange(self, comments: [(read Comment, Home)]) -> List<(Size, Spot)
 
     // If the last comment were given again, it would get the same spot.
     invariant if arranged.last() is some((index, last)) {
-      own = @spot(comments[index].0, comments[index].1)
-      last_spots.get(comments[index].1.node) == last
+      own = wanted[index]
+      (last_spots.get(comments[index].1.node) else none) == last
         and (comments[index].0.text.has('\n')
           or last == own
           or (own.rank() < last.rank() and last.slot != :at_point))
@@ -106,20 +113,7 @@ pub fn Page.arrange(self, comments: [(read Comment, Home)]) -> List<(Size, Spot)
     }
 
     (comment, home) = comments[at]
-    var spot = @spot(comment, home)
-    if last_spots.get(home.node) is some(earlier) and spot.rank() < earlier.rank() {
-      spot = if earlier.slot == :at_point {
-        @end_of(@code.line_at(earlier.offset))
-      } else {
-        earlier
-      }
-    }
-
-    // A "//" before it would hide its first line, and leave the rest as code.
-    if spot.slot == :line_end and not taken_ends.add(spot.offset) and comment.text.has('\n') {
-      spot = @below(@code.line_at(spot.offset), home)
-    }
-
+    spot = @take_spot(wanted[at], comment, home, last_spots[home.node], edit taken_ends)
     last_spots[home.node] = spot
     arranged.push((at, spot))
   }
@@ -138,8 +132,65 @@ pub fn Page.arrange(self, comments: [(read Comment, Home)]) -> List<(Size, Spot)
   arranged
 }
 
+// Returns the spot that a comment wants, or else the next that those before it have left. `last` is
+// the spot of its owner's last comment.
+fn Page.take_spot(
+  self,
+  wanted: Spot,
+  comment: Comment,
+  home: Home,
+  last: Spot?,
+  edit taken_ends: Set<Size>,
+) -> Spot {
+  var spot = wanted
+  if last is some(earlier) and spot.rank() < earlier.rank() {
+    spot = if earlier.slot == :at_point { @end_of(@code.line_at(earlier.offset)) } else { earlier }
+  }
+
+  // A "//" before it would hide its first line, and leave the rest as code.
+  if spot.slot == :line_end and not taken_ends.add(spot.offset) and comment.text.has('\n') {
+    return @below(@code.line_at(spot.offset), home)
+  }
+
+  spot
+}
+
+// An orphan at its point would push its owner's later comments from above that line to its end. So
+// it takes the spot of the first that it would push.
+fn Page.raise_orphans(
+  self,
+  edit wanted: List<Spot>,
+  comments: [(read Comment, Home)],
+  in_turn: [Size],
+) {
+  if not comments.any(((comment, home)) => may_be_raised(comment, home)) { return }
+
+  // The others are placed as if those orphans weren't there. Each orphan waits for the next of its
+  // owner's comments that gets a line of its own.
+  var waiting = Map<Size, List<Size>>(), taken_ends = Set<Size>()
+  var last_spots = List<Spot?>.filled(@layout.extents.size, none)
+  for at in in_turn {
+    (comment, home) = comments[at]
+    if may_be_raised(comment, home) {
+      waiting.get_or_insert(home.node, []).push(at)
+      continue
+    }
+
+    spot = @take_spot(wanted[at], comment, home, last_spots[home.node], edit taken_ends)
+    last_spots[home.node] = spot
+    if not spot.slot.is_own_line() { continue }
+    for orphan in waiting.swap_remove(home.node) else [] {
+      if spot.rank() < wanted[orphan].rank() { wanted[orphan] = spot }
+    }
+  }
+}
+
+fn may_be_raised(comment: Comment, home: Home) -> Bool { home.is_orphan and comment.has_code_after }
+
 spec fn is_continued(comments: [(read Comment, Home)], at: Int) -> Bool {
-  is_repeat(comments, at) and not comments[at].0.text.has('\n')
+  is_repeat(comments, at)
+    and not comments[at].0.text.has('\n')
+    and not comments[at].0.has_code_after
 }
 
 // Nothing is sorted between two comments that are neighbors in the source and share a turn.

@@ -1,6 +1,6 @@
 // Puts many comments back into code of awkward shapes. Work that grew with the square of its size
 // would take hours, and recursion would run out of stack.
-import comments { Node, NodeRange, Source, attach }
+import comments { NewNode, Node, NodeRange, Source, attach }
 
 const count = 300_000
 
@@ -55,6 +55,25 @@ fn main() {
   flat = Shape { text: "[".repeat(count) + closers, step: 1, end: count * 2, end_step: -1 }
   check("nested", nested, flat, flat.text + "  # x".repeat(count))
   check_continuations(lines, one_line)
+  check_orphans()
+}
+
+// Each statement but the last is deleted, and leaves a comment that had code after it.
+fn check_orphans() {
+  text = "# x a;\n".repeat(count) + "# x\nb\n"
+  source = Source(text)
+  nodes = List.filled_by(count + 1, at => {
+    span = source.span(at * 7 + 4, at * 7 + 5)
+    Node { id: at + 1, parent: 0, span, is_container: false }
+  })
+
+  attached =
+    attach(0, nodes, source.comments(List.filled_by(count + 1, at => (at * 7, at * 7 + 3))))
+  homes = attached.rehome(0, [NewNode { id: 1, parent: 0, is_container: false }], [(count + 1, 1)])
+  started = Clock.monotonic()
+  result = homes.put_back("b\n", [NodeRange { id: 1, start: 0, end: 1 }], "    ")
+  Console.print("orphans: {Clock.monotonic() - started}")
+  if result != "# x\n".repeat(count + 1) + "b\n" { panic("orphans: the result is wrong") }
 }
 
 fn check_continuations(lines: Shape, one_line: Shape) {

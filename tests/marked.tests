@@ -45,10 +45,10 @@ pub fn unmark(marked: Str) -> Marked {
 }
 
 fn eat_comment(edit input: scan.Scanner) -> Text? {
-  if input.eat("/*") {
+  if ["/**", "/*"].first_where(each => input.eat(each)) is some(opener) {
     body = input.eat_until('*')
     _ = input.eat("*/")
-    return "/*{body}*/"
+    return "{opener}{body}*/"
   }
 
   opener = try ["#", "//"].first_where(each => input.eat(each))

@@ -206,6 +206,11 @@ test "so do several, with their blank lines, and one that's within a node" {
     == "  /* x */\n  // one\n  []\n"
 }
 
+test "so does one whose later comment only goes above to keep their order" {
+  expect put_back("<s*|(\n# one\n/* x */ <1>)>  # two\n", "<s*|()\n>")
+    == "()\n# one\n/* x */\n# two\n"
+}
+
 test "it stays at its point if no later comment of its owner would go above that line" {
   expect put_back("<l*|[/* x */ <1>, <2>]>\n", "<l*|[<2>]>\n") == "[/* x */ 2]\n"
   expect put_back("<a|a;> /* b */ <b|b;>  // c\n", "<a|a;>\n") == "a; /* b */  // c\n"

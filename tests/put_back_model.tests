@@ -111,6 +111,34 @@ fn Printout.put(self, lines: [Row], placed: Placed<Text>, earlier: [Put]) -> Put
   put
 }
 
+fn is_orphan_among_code(placed: Placed<Text>) -> Bool {
+  placed.is_orphan and placed.comment.has_code_after
+}
+
+// Takes the comments in printing order.
+fn Printout.puts(self, lines: [Row], all: [Placed<Text>]) -> List<Put> {
+  var puts = List<Put>()
+  for at, placed in all {
+    var put = @put(lines, placed, puts)
+    if is_orphan_among_code(placed) and put.row % 3 == 1 {
+      var but_for_it = copy puts
+      for later in all[at..].filter(each => not is_orphan_among_code(each)) {
+        but_for_it.push(@put(lines, later, but_for_it))
+      }
+
+      is_in_the_way = but_for_it[at..].any(later => {
+        later.placed.owner == placed.owner and later.row % 3 == 0 and later.row < put.row
+      })
+
+      if is_in_the_way { put = @own_line(lines, placed, put.row / 3, is_below: false) }
+    }
+
+    puts.push(put)
+  }
+
+  puts
+}
+
 // `line` is the one directly above or below the comment, and `own` is the comment's beside it.
 fn Sketch.is_blank_beside(self, comment: Comment, line: Int, own: Int) -> Bool {
   nodes = @nodes.filter(node => node.span.start < node.span.end)
@@ -168,11 +196,12 @@ fn Sketch.row(self, put: Put, rows: [Row], ending: Str) -> Row {
 
 fn plain_put_back(sketch: Sketch, homes: Homes<Text>, printout: Printout) -> Text {
   lines = printout.lines()
-  var puts = List<Put>()
+  var in_order = List<Placed<Text>>()
   for piece in print(homes, printout.nodes) {
-    if piece is :comment(placed) { puts.push(printout.put(lines, placed, puts)) }
+    if piece is :comment(placed) { in_order.push(placed) }
   }
 
+  puts = printout.puts(lines, in_order)
   ending = if lines[0].ending == "\r\n" { "\r\n" } else { "\n" }
   var rows = List<Row>(), start = 0
   for at in 0..=lines.size {
