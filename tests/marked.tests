@@ -4,6 +4,7 @@
 //   <s|code>     a node with the id "s"
 //   <f*|code>    the same, but a container
 //   ^            the inside of the node around it
+//   <?           just that code, as in "<?php"
 //
 // A comment starts with "#" or "//", or is between "/*" and "*/".
 import comments { Homes, NewNode, Node, NodeRange, Source, attach }
@@ -22,7 +23,9 @@ pub fn unmark(marked: Str) -> Marked {
   var input = scan.new(marked), found = Marked {}, open = List<Int>()
   while not input.is_at_end() {
     start = found.text.size
-    if input.eat("<") {
+    if input.eat("<?") {
+      found.text.add("<?")
+    } else if input.eat("<") {
       id = input.eat_while(name_bytes)
       parent = open.last().map(at => found.nodes[at].id) else "file"
       open.push(found.nodes.size)

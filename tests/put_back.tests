@@ -225,3 +225,26 @@ test "it also stays if a comment that's no orphan would keep the later one from 
   expect put_back("<l*|[ // why\n/* x */ <1>,\n// one\n<2>]>\n", "<l*|[^]>\n")
     == "[]  // why  /* x */  // one\n"
 }
+
+const script = "#!/bin/x\n# license\n"
+const function = "<def|def main():\n    <pass>>\n"
+
+test "the comments of a file that had no code stay above the code that's added" {
+  expect put_back(script, function) == "#!/bin/x\n# license\ndef main():\n    pass\n"
+}
+
+test "so do the orphans when every statement is replaced" {
+  expect put_back("# Copyright\n<os|import os>  # why\n", function)
+    == "# Copyright\n# why\ndef main():\n    pass\n"
+  expect put_back("/* x */ <a>\n# y\n<b>\n", function) == "/* x */\n# y\ndef main():\n    pass\n"
+}
+
+test "they go above any white space that starts the code" {
+  expect put_back(script, "\n\u{3000}\n  <a>\n") == "{script}\n\u{3000}\n  a\n"
+  expect put_back(script, " \n\n") == "{script} \n\n"
+  expect put_back("/* x */ <a>\n# y\n<b>\n", " \n\n") == "/* x */\n# y\n \n\n"
+}
+
+test "they go below if code comes before their point" {
+  expect put_back("<?php\n// license\n", "<?php\n<a|a();>\n") == "<?php\n// license\na();\n"
+}
