@@ -104,6 +104,22 @@ test "no orphan costs another comment its own line" (seed: u32) {
   }
 }
 
+// This leaves out the comments after one that shared a line with code, which the order may move.
+test "no code gets ahead of the comments that the file has before its first node" (seed: u32) {
+  var rng = random.new(seed)
+  for round in 0..10 {
+    (_, homes, printout) = draw_printed(edit rng, reorders: round % 2 == 0)
+    result = homes.put_back(printout.code, printout.ranges, "    ")
+    first_node = printout.ranges.map(range => range.start).min() else printout.code.size
+    if not printout.code[..first_node].is_blank() { continue }
+    for placed in homes.all.filter(each => each.owner == "file") {
+      if placed.side is not :leading | :opening | :inside { break }
+      if placed.comment.has_code_after or not placed.starts_line() { break }
+      expect without_comments(result[..places_of(placed.comment.text, result)[0]]).is_blank()
+    }
+  }
+}
+
 test "only white space comes between a comment and its continuation" (seed: u32) {
   var rng = random.new(seed)
   for round in 0..10 {
