@@ -99,6 +99,8 @@
 - A point after the code's last line break is on an empty line, which is only printed if a comment
   that had code after it goes there. One that ended a line of code goes on the line before.
 - If the code doesn't end with a line break, as when it's empty, none is added at the result's end.
+- A comment within the file can't go above the first line if an earlier one of the file's is on that
+  line. The order wins, as for any owner.
 - Two comments at one point have one space between them.
 - Below one line and above the next are the same spot.
 - A comment that goes below because it spans lines is one step deeper if it's within a node that

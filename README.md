@@ -89,8 +89,9 @@ Each comment has a point. The file spans all the code.
   there before it.
 - **Any other gets its own line,** indented like the line where its owner starts. A leading one goes
   above its point's line, and a trailing one below. One within a node goes below, one step deeper, if
-  the node ends on a later line, and otherwise above. The file's own comments aren't indented, and
-  those within the file go below.
+  the node ends on a later line, and otherwise above. The file's own comments aren't indented. One
+  within the file goes above the first line if only white space comes before its point, and otherwise
+  below.
 
 **A continuation comes straight after the comment that it continues,** normally on the next line.
 Its indentation is what's before that comment on its printed line, with a space for each character

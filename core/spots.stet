@@ -284,6 +284,11 @@ fn Page.spot(self, comment: Comment, home: Home) -> Spot {
     return @end_of(if is_past_end { line - 1 } else { line })
   }
 
+  // The file has no line that opens it, unless some code comes before the point.
+  if home.node == file and home.side != :trailing and @code.before_space(point) == 0 {
+    return Spot { offset: 0, slot: :above }
+  }
+
   goes_below = match home.side {
     :leading => false
     :trailing => true

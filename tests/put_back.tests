@@ -64,9 +64,11 @@ test "a comment on its own line is indented like the line where its owner starts
     == "  f(\n      # x\n      b,\n  )"
 }
 
-test "the file's own comments aren't indented, and those within it go below" {
-  expect put_back("# x\n<a>\n", "  <b>\n  <c>\n") == "  b\n# x\n  c\n"
-  expect put_back("# x\n<a>\n", "  <b>") == "  b\n# x"
+test "the file's own comments aren't indented, above its first line or below" {
+  expect put_back("# x\n<a>\n", "  <b>\n  <c>\n") == "# x\n  b\n  c\n"
+  expect put_back("# x\n<a>\n", "  <b>") == "# x\n  b"
+  expect put_back("# x\n<a>\n", "  ;<b>\n  <c>\n") == "  ;b\n# x\n  c\n"
+  expect put_back("# x\n<a>\n", "  ;<b>") == "  ;b\n# x"
 }
 
 test "comments in one spot come in printing order" {
@@ -243,6 +245,10 @@ test "they go above any white space that starts the code" {
   expect put_back(script, "\n\u{3000}\n  <a>\n") == "{script}\n\u{3000}\n  a\n"
   expect put_back(script, " \n\n") == "{script} \n\n"
   expect put_back("/* x */ <a>\n# y\n<b>\n", " \n\n") == "/* x */\n# y\n \n\n"
+}
+
+test "the order still wins, if an earlier one stays with the first line's code" {
+  expect put_back("<?php  // why\n// license\n", "<a>\n") == "a  // why  // license\n"
 }
 
 test "they go below if code comes before their point" {

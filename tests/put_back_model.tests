@@ -91,6 +91,10 @@ fn Printout.put(self, lines: [Row], placed: Placed<Text>, earlier: [Put]) -> Put
   } else if placed.comment.has_code_before and not placed.is_orphan {
     is_past_end = line > 0 and lines[line] == Row { text: "", ending: "" }
     Put { placed, row: if is_past_end { line * 3 - 1 } else { line * 3 + 2 } }
+  } else if placed.owner == "file"
+      and placed.side != :trailing
+      and unicode.trim(@code[..point]).is_empty() {
+    Put { placed, row: 0 }
   } else {
     ends_later = placed.owner == "file" or line_at(lines, @range(placed.owner).end) > line
     is_below = placed.side == :trailing or (placed.side != :leading and ends_later)
@@ -126,11 +130,13 @@ fn Printout.puts(self, lines: [Row], all: [Placed<Text>]) -> List<Put> {
         but_for_it.push(@put(lines, later, but_for_it))
       }
 
-      is_in_the_way = but_for_it[at..].any(later => {
+      pushed = but_for_it[at..].first_where(later => {
         later.placed.owner == placed.owner and later.row % 3 == 0 and later.row < put.row
       })
 
-      if is_in_the_way { put = @own_line(lines, placed, put.row / 3, is_below: false) }
+      if pushed is some(later) {
+        put = @own_line(lines, placed, later.row / 3, is_below: false)
+      }
     }
 
     puts.push(put)
