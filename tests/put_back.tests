@@ -254,3 +254,17 @@ test "the order still wins, if an earlier one stays with the first line's code" 
 test "they go below if code comes before their point" {
   expect put_back("<?php\n// license\n", "<?php\n<a|a();>\n") == "<?php\n// license\na();\n"
 }
+
+test "a file with only comments comes back as it was" {
+  expect put_back(script, each("", "\n")) == script
+  expect put_back(script, each("\r\n", "<a|\r\n>")) == "#!/bin/x\r\n# license\r\n"
+  expect put_back("# one\n\n\n# two\n", each("", "\n")) == "# one\n\n# two\n"
+}
+
+test "if no code is left, each comment gets a line of its own" {
+  code = each("", "\n")
+  expect put_back("# Copyright\n<os|import os>  # why\n", code) == "# Copyright\n# why\n"
+  expect put_back("/* x */ <a>\n\n<b> /* y */ ;\n", code) == "/* x */\n\n/* y */\n"
+  expect put_back("<a>  # one\n   # more\n# two\n<b>\n", "<a|><b|{code}>")
+    == "# one\n# more\n# two\n"
+}
