@@ -1,7 +1,9 @@
 // What must never happen when comments are put back, tried by reading the result as a lexer would.
+import comments { NodeRange }
 import random
 import scan
 import unicode
+import ./print { print }
 import ./printout { draw_printed }
 
 // Returns the text without what a lexer would take for comments.
@@ -117,6 +119,27 @@ test "no code gets ahead of the comments that the file has before its first node
       if placed.comment.has_code_after or not placed.starts_line() { break }
       expect without_comments(result[..places_of(placed.comment.text, result)[0]]).is_blank()
     }
+  }
+}
+
+// Any nodes that are left are printed as nothing.
+test "with no code, the result is the comments in printing order, a line each" (seed: u32) {
+  var rng = random.new(seed)
+  for _ in 0..10 {
+    (_, homes, printout) = draw_printed(edit rng, reorders: false)
+    code = ["", "\n", "\r\n"][rng.below(3)]
+    ranges = printout.nodes.map(node => NodeRange<Text> { id: node.id, start: 0, end: 0 })
+    ending = if code == "" { "\n" } else { code }
+    result = homes.put_back(code, ranges, "    ")
+    var expected = ""
+    for piece in print(homes, printout.nodes) {
+      :comment(placed) = piece else continue
+      if expected != "" and result[expected.size..].starts_with(ending) { expected.add(ending) }
+      expected.add(placed.comment.text + ending)
+      expect result.starts_with(expected)
+    }
+
+    expect result == if homes.all.is_empty() { code } else { expected }
   }
 }
 
