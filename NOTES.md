@@ -98,7 +98,9 @@
   before the CR, or to that node's end.
 - A point after the code's last line break is on an empty line, which is only printed if a comment
   that had code after it goes there. One that ended a line of code goes on the line before.
-- If the code doesn't end with a line break, as when it's empty, none is added at the result's end.
+- If the code doesn't end with a line break, none is added at the result's end, unless it's empty.
+- If the code is empty or one line break, the comments come in printing order and aren't indented,
+  whatever nodes it has. Their lines end as the code does, or else with LF.
 - A comment within the file can't go above the first line if an earlier one of the file's is on that
   line. The order wins, as for any owner.
 - Two comments at one point have one space between them.

@@ -107,6 +107,9 @@ package only sees spans, so a line with nothing but a keyword such as `else:` co
 Several become one, and none is added beside another, or at the text's start or end. New lines end
 as the code's first line does, or else with LF. The result ends with a line break if the code does.
 
+**If the code is empty or just one line break,** the result is the comments, each on its own line,
+and it ends with one line break. With no comments, it's the code.
+
 **Your lines are never broken or joined,** other than by a line break in a comment's own text. A
 line break in a node that has no children and isn't a container, such as a long string, doesn't end
 a line here. **The package can't know of other breaks that take no comment,** such as one after a

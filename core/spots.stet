@@ -19,6 +19,9 @@ pub fn Slot.is_own_line(self) -> Bool { self is :above | :below }
 // On its own line, a comment is indented like a line of the code, if any, and may be a step deeper.
 pub data Spot { offset: Size, slot: Slot, indented_like: Size? = none, is_deeper: Bool = false }
 
+// Above the first line.
+const top = Spot { offset: 0, slot: :above }
+
 pub fn Spot.rank(self) -> (Int, Int) { (@offset, Int(@slot)) }
 
 // Whether the offset and the indentation suit the slot.
@@ -272,7 +275,10 @@ fn Page.point(self, home: Home) -> Size {
 
 // Returns the spot that a comment takes if no other is in its way.
 fn Page.spot(self, comment: Comment, home: Home) -> Spot {
-  claim result.fits(@code.text) and (result.slot == :at_point) == comment.has_code_after
+  claim result.fits(@code.text)
+    and (result.slot == :at_point) == (comment.has_code_after and not @code.is_bare())
+
+  if @code.is_bare() { return top }
 
   point = @code.clear_point(@point(home))
   if comment.has_code_after { return Spot { offset: point, slot: :at_point } }
@@ -285,9 +291,7 @@ fn Page.spot(self, comment: Comment, home: Home) -> Spot {
   }
 
   // The file has no line that opens it, unless some code comes before the point.
-  if home.node == file and home.side != :trailing and @code.before_space(point) == 0 {
-    return Spot { offset: 0, slot: :above }
-  }
+  if home.node == file and home.side != :trailing and @code.before_space(point) == 0 { return top }
 
   goes_below = match home.side {
     :leading => false

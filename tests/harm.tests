@@ -3,6 +3,7 @@ import comments { NodeRange }
 import random
 import scan
 import unicode
+import ./draw { Rewrite, draw_attached, draw_rewrite }
 import ./print { print }
 import ./printout { draw_printed }
 
@@ -57,7 +58,8 @@ test "no comment hides or changes code, and no line is broken or joined" (seed: 
     expect only_adds_space(printout.code, seen)
     expect lines_of_code(seen) == lines_of_code(printout.code)
     expect strings(seen) == strings(printout.code)
-    expect result.ends_with("\n") == printout.code.ends_with("\n")
+    is_all_comments = printout.code == "" and not homes.all.is_empty()
+    expect result.ends_with("\n") == (printout.code.ends_with("\n") or is_all_comments)
   }
 }
 
@@ -122,17 +124,19 @@ test "no code gets ahead of the comments that the file has before its first node
   }
 }
 
-// Any nodes that are left are printed as nothing.
+// Any nodes that are left are printed as nothing, so only the rewrite's list gives their order.
 test "with no code, the result is the comments in printing order, a line each" (seed: u32) {
   var rng = random.new(seed)
   for _ in 0..10 {
-    (_, homes, printout) = draw_printed(edit rng, reorders: false)
+    (sketch, attached) = draw_attached(edit rng)
+    Rewrite { nodes, mapping } = draw_rewrite(sketch, edit rng)
+    homes = attached.rehome("file", nodes, mapping)
     code = ["", "\n", "\r\n"][rng.below(3)]
-    ranges = printout.nodes.map(node => NodeRange<Text> { id: node.id, start: 0, end: 0 })
+    ranges = nodes.map(node => NodeRange<Text> { id: node.id, start: 0, end: 0 })
     ending = if code == "" { "\n" } else { code }
     result = homes.put_back(code, ranges, "    ")
     var expected = ""
-    for piece in print(homes, printout.nodes) {
+    for piece in print(homes, nodes) {
       :comment(placed) = piece else continue
       if expected != "" and result[expected.size..].starts_with(ending) { expected.add(ending) }
       expected.add(placed.comment.text + ending)

@@ -35,8 +35,12 @@ test "a comment that had code after it goes at its point" {
 test "it gets no space beside white space or a line's edge, or on the inner side of punctuation" {
   before = each("", "\n", "\t", "\u{3000}", "(", "[", "\{")
   after = each("", "\n", "\r\n", " ", "\u{3000}", ")", "]", "}", ",", ";")
-  ending = if (before, after) == ("\n", "") { "\n" } else { "" }
-  expect put_back("<e*|(/* x */)>", "<e*|{before}^{after}>") == "{before}/* x */{after}{ending}"
+  expected = match "{before}{after}"[..] {
+    "" | "\n" => "/* x */\n"  // With no code, the comment gets a line of its own.
+    else => "{before}/* x */{after}"
+  }
+
+  expect put_back("<e*|(/* x */)>", "<e*|{before}^{after}>") == expected
 }
 
 test "two comments at one point have one space between them" {
@@ -122,7 +126,7 @@ test "a blank line isn't added beside another, or at the text's start or end" {
   expect put_back(source, "<a>\n \n<b>\n") == "a\n \n# x\n\nb\n"
   expect put_back(source, "<b>\n<a>\n") == "# x\n\nb\na\n"
   expect put_back(source, "<a>\n") == "a\n\n# x\n"
-  expect put_back(source, "") == "# x"
+  expect put_back(source, "") == "# x\n"
   expect put_back("<a>\n# x\n\n<b>\n", "<a>\n\n<b>\n") == "a\n# x\n\nb\n"
 }
 
@@ -153,7 +157,7 @@ test "new lines end as the first does, and the result ends with a break just if 
   source = "# x\n<a>  # y\n# z\n"
   expect put_back(source, "<a>\r\n") == "# x\r\na  # y\r\n# z\r\n"
   expect put_back(source, "<a>") == "# x\na  # y\n# z"
-  expect put_back(source, "") == "# x\n# y\n# z"
+  expect put_back(source, " ") == "# x\n# y\n# z\n "
   expect put_back(source, "<a|a\n>") == "# x\na\n  # y\n# z\n"
 }
 
