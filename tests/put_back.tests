@@ -272,3 +272,34 @@ test "if no code is left, each comment gets a line of its own" {
   expect put_back("<a>  # one\n   # more\n# two\n<b>\n", "<a|><b|{code}>")
     == "# one\n# more\n# two\n"
 }
+
+const mark = "\u{feff}"
+
+test "a byte-order mark stays at the start, even if a node's range takes it in" {
+  code = each("{mark}<a>\n", "<a|{mark}a>\n", "<m*|{mark}<a>>\n")
+  expect put_back("{mark}# header\n\n<a>\n", code) == "{mark}# header\n\na\n"
+  expect put_back("{mark}# about a\n<a>\n", code) == "{mark}# about a\na\n"
+  expect put_back("{mark}/* x */ <a>\n", code) == "{mark}/* x */ a\n"
+  expect put_back("<a>  # one\n   # more\n", code) == "{mark}a  # one\n   # more\n"
+}
+
+test "the mark doesn't count as code, or hide the first line's indentation" {
+  expect put_back("{mark}# only\n", each(mark, "{mark}\n", "<a|{mark}>")) == "{mark}# only\n"
+  expect put_back(script, mark + function) == "{mark}{script}def main():\n    pass\n"
+  expect put_back("# x\n<a>\n", "{mark}  <a>\n") == "{mark}  # x\n  a\n"
+  expect put_back("# x\n<a>\n", "{mark}{mark}<a>\n") == "{mark}{mark}# x\na\n"
+}
+
+test "ranges are checked against the code with its mark" {
+  code = unmark("<f*|{mark}<a>>")
+  homes = unmark("<f*|(<a>)>").homes_in(code)
+  [f, a] = code.ranges else panic("there are two nodes")
+  expect homes.put_back(code.text, [NodeRange { ..f, start: 1 }, a], "") fails :range_outside_code(
+    0
+  )
+  expect homes.put_back(
+    code.text,
+    [NodeRange { ..f, start: 3 }, NodeRange { ..a, start: 0 }],
+    "",
+  ) fails :outside_parent(1)
+}
