@@ -321,6 +321,9 @@ pub fn Homes.put_back(self, code: Str, ranges: [NodeRange<Id>], step: Str) -> Te
     }
   }
 
+  // A byte-order mark is only one at the start of a file.
+  claim if succeeds and code.starts_with("\u{feff}") { result.starts_with("\u{feff}") }
+
   layout = Layout(@tree, code, ranges)
   printed = Code(code, layout.tokens)
   comments = by_first_comments(@all, @tree)

@@ -147,6 +147,25 @@ test "with no code, the result is the comments in printing order, a line each" (
   }
 }
 
+// The nodes that start the code all take the mark in, or else none does.
+test "a byte-order mark starts the result, and changes nothing else" (seed: u32) {
+  var rng = random.new(seed)
+  for round in 0..10 {
+    (_, homes, printout) = draw_printed(edit rng, reorders: round % 2 == 0)
+    mark = "\u{feff}"
+    is_taken_in = rng.chance(0.5)
+    ranges = printout.ranges.map(range => NodeRange<Text> {
+      id: range.id,
+      start: if is_taken_in and range.start == 0 { 0 } else { range.start + mark.size },
+      end: range.end + mark.size,
+      inside: range.inside.map(inside => inside + mark.size),
+    })
+
+    expect homes.put_back(mark + printout.code, ranges, "    ")
+      == mark + homes.put_back(printout.code, printout.ranges, "    ")
+  }
+}
+
 test "only white space comes between a comment and its continuation" (seed: u32) {
   var rng = random.new(seed)
   for round in 0..10 {
