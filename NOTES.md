@@ -27,7 +27,8 @@
    after a child and is the only one before the next child or the node's end. A keyword's comment is
    one that ends a line after its node's own keyword, bracket or punctuation.
 10. No comment that's put back hides or changes code. Without the comments and the white space that
-    came with them, the result is the caller's code, byte for byte.
+    came with them, the result is the caller's code, byte for byte. A byte-order mark that starts
+    the code starts the result.
 11. Every comment is in that result exactly once, and those that share an owner keep their order.
 12. A continuation has the same place as the comment that it continues, after any rewrite, and no
     other comment is printed between them.
@@ -92,6 +93,8 @@
 ### Putting comments back
 - The file takes no range, and one for it is refused as a repeat. A range or an inside that splits a
   character isn't in the code. An inside is checked on any node, and only used on an empty container.
+- Ranges are checked against the code with its byte-order mark. If it starts with several marks, they
+  all stay at the start.
 - The ranges say in which order siblings were printed, whatever order they were listed in.
 - White space is Unicode's. The step of indentation is used as it's given.
 - A point never splits a CR LF, or a node that has no children and isn't a container. It moves to

@@ -110,6 +110,9 @@ as the code's first line does, or else with LF. The result ends with a line brea
 **If the code is empty or just one line break,** the result is the comments, each on its own line,
 and it ends with one line break. With no comments, it's the code.
 
+**If the code starts with a byte-order mark,** the result is the mark, and then just what the code
+would give without it. Your ranges count the mark's three bytes, and a node's may take it in.
+
 **Your lines are never broken or joined,** other than by a line break in a comment's own text. A
 line break in a node that has no children and isn't a container, such as a long string, doesn't end
 a line here. **The package can't know of other breaks that take no comment,** such as one after a

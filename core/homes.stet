@@ -1,9 +1,9 @@
 // What a printer asks for: the comments of each node.
 
 import ./code { Code }
-import ./layout { Layout, NodeRange, are_ranges_of, are_tree_ranges }
+import ./layout { Layout, NodeRange, are_ranges_of, are_tree_ranges, byte_order_mark }
 import ./margins { Margins }
-import ./pieces { Piece, ends_its_line, is_woven, weave }
+import ./pieces { Piece, ends_its_line, is_woven, moved_on, weave }
 import ./problem { Problem }
 import ./span { Comment }
 import ./spacing { Insert, pad }
@@ -322,10 +322,10 @@ pub fn Homes.put_back(self, code: Str, ranges: [NodeRange<Id>], step: Str) -> Te
   }
 
   // A byte-order mark is only one at the start of a file.
-  claim if succeeds and code.starts_with("\u{feff}") { result.starts_with("\u{feff}") }
+  claim if succeeds and code.starts_with(byte_order_mark) { result.starts_with(byte_order_mark) }
 
   layout = Layout(@tree, code, ranges)
-  printed = Code(code, layout.tokens)
+  printed = Code(code[layout.origin..], layout.tokens)
   comments = by_first_comments(@all, @tree)
   arranged = Page { code: printed, layout }.arrange(comments)
   inserts = arranged.map(((at, spot)) => Insert {
@@ -342,7 +342,7 @@ pub fn Homes.put_back(self, code: Str, ranges: [NodeRange<Id>], step: Str) -> Te
   }
 
   prove every at in 1..arranged.size { may_precede(comments, arranged[at - 1], arranged[at]) }
-  pieces = pad(printed, inserts, step)
+  pieces = moved_on(pad(printed, inserts, step), layout.origin)
 
   // The pieces are those that the claim speaks of.
   prove pieces.map(piece => piece.index) == arranged.map(each => each.0)

@@ -14,8 +14,13 @@ pub data NodeRange<Id: Key + Copy + Owned> { id: Id, start: Int, end: Int, insid
 
 pub data Extent { start: Size, end: Size, inside: Size }
 
+pub const byte_order_mark = "\u{feff}"
+
 // The lists have an item for each node, by its number.
 pub type Layout {
+  // Where the code starts, after any byte-order mark. The other offsets count from here.
+  pub readonly origin: Size,
+
   pub readonly extents: List<Extent>,
 
   // Where a node's first child starts, and where its last child ends.
@@ -38,8 +43,10 @@ pub fn Layout.new<Id: Key + Copy + Owned>(
 ) -> Layout fails Problem {
   claim succeeds == (are_ranges_of(ranges, tree, code) and are_tree_ranges(ranges, tree))
 
+  claim if succeeds and code.starts_with(byte_order_mark) { result.origin >= byte_order_mark.size }
+
   links = tree.links
-  extents = extents_of(tree, code, ranges)
+  var extents = extents_of(tree, code, ranges)
 
   // This refuses the ranges that `attach` would.
   proof ranges_by_numbers(
@@ -51,9 +58,13 @@ pub fn Layout.new<Id: Key + Copy + Owned>(
     links.map(link => link.parent),
   )
   outline = Outline(links, extents[1..].map(span_of))
-  tokens = outline.edges
+
+  origin = after_marks(code)
+  if origin > 0 { extents = extents.map(extent => extent.counted_from(origin)) }
+  var tokens = outline.edges
     .filter(edge => edge.is_start and links[edge.node].is_token())
     .map(edge => extents[edge.node])
+  tokens.retain(token => token.start < token.end)
 
   var children_start = extents.map(extent => extent.end)
   var children_end = extents.map(extent => extent.start)
@@ -63,7 +74,22 @@ pub fn Layout.new<Id: Key + Copy + Owned>(
     children_end[parent] = max(children_end[parent], extents[node].end)
   }
 
-  Layout { children_start, children_end, turns: turns_of(links, extents), tokens, extents }
+  Layout { origin, children_start, children_end, turns: turns_of(links, extents), tokens, extents }
+}
+
+fn after_marks(code: Str) -> Size {
+  var offset: Size = 0
+  while code.bytes[offset..].starts_with(byte_order_mark) { offset += byte_order_mark.size }
+  offset
+}
+
+// A range that takes in the mark loses that part.
+fn Extent.counted_from(self, origin: Size) -> Extent {
+  Extent {
+    start: max(@start - origin, 0),
+    end: max(@end - origin, 0),
+    inside: max(@inside - origin, 0),
+  }
 }
 
 fn extents_of<Id: Key + Copy + Owned>(

@@ -4,6 +4,12 @@
 // its place in the source's order.
 pub data Piece { index: Size, offset: Size, before: Text, text: Text, after: Text }
 
+// Returns the pieces for a text that has more bytes at its start.
+pub fn moved_on(take pieces: List<Piece>, bytes: Size) -> List<Piece> {
+  for edit piece in pieces { piece.offset += bytes }
+  pieces
+}
+
 // The pieces have to be in the order of their offsets.
 pub fn weave(code: Str, pieces: [Piece]) -> Text {
   claim is_woven(result, code, pieces)
