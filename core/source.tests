@@ -58,6 +58,24 @@ test "a line comment's line break is left out" {
   expect comment.text == "#a" and comment.span == span_of((1, 3), (1, 5)) and comment.ends_line()
 }
 
+fn is_refused(text: Str, ranges: [(Int, Int)]) -> Bool {
+  _ = Source(text).comments(ranges) catch _ { return true }
+  false
+}
+
+test "a comment is refused if what may be a line break parts it from the code after it" {
+  expect is_refused("# c\ra\n", [(0, each(3, 4))])
+  expect is_refused("// c{each("\u{85}", "\u{2028}", "\u{2029}", " \u{200b}\r\t")}a\n", [(0, 4)])
+  expect is_refused("# c\r/* d */ a\n", [(0, 3), (4, 11)])
+}
+
+test "those characters are accepted anywhere else" {
+  odd = each("\r", "\u{85}", "\u{2028}", "\u{2029}")
+  expect code_around("<a> \"p{odd}q\"\n") == [(false, true)]
+  expect code_around("x{odd}<a{odd}b> y") == [(true, true)]
+  expect code_around("<a>{odd}<b>{odd} \nx") == [(false, false), (false, false)]
+}
+
 // A drawn text is a list of these, so a plain version can tell what each one is without parsing.
 data Character { text: Text, offset: Size, position: Position, is_code: Bool }
 data Drawn { text: Text = "", characters: List<Character> = [], comments: List<(Int, Int)> = [] }

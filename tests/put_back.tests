@@ -303,3 +303,8 @@ test "ranges are checked against the code with its mark" {
     "",
   ) fails :outside_parent(1)
 }
+
+test "a lone CR in a string comes back as it was" {
+  source = "/* x */ <s|\"p\rq\">\n"
+  expect put_back(source, "<s|\"p\rq\">\n") == unmark(source).text
+}
