@@ -77,11 +77,19 @@ test "those characters are accepted anywhere else" {
 }
 
 // A drawn text is a list of these, so a plain version can tell what each one is without parsing.
-data Character { text: Text, offset: Size, position: Position, is_code: Bool }
+data Character {
+  text: Text,
+  offset: Size,
+  position: Position,
+  is_code: Bool,
+  is_in_comment: Bool = false,
+}
+
 data Drawn { text: Text = "", characters: List<Character> = [], comments: List<(Int, Int)> = [] }
 
-// A lone CR and U+2028 don't end a line.
-const spaces: List<Text> = [" ", "\t", "\u{a0}", "\u{3000}", "\r", "\u{2028}", "\n", "\n"]
+// These end a line in some languages, but not for Source.
+const odd_breaks: List<Text> = ["\r", "\u{85}", "\u{2028}", "\u{2029}"]
+const spaces: List<Text> = [" ", "\t", "\u{a0}", "\u{3000}", "\n", "\n"] + odd_breaks
 const letters: List<Text> = ["x", "é", "語", "🙂"]
 
 fn Drawn.add(edit self, text: Str, is_code: Bool = false) {
@@ -107,6 +115,7 @@ fn draw_text(edit rng: Rng) -> Drawn {
         drawn.add("#")
         for _ in 0..rng.below(3) { drawn.add(spaces[rng.below(spaces.size)]) }
         drawn.add(letters[rng.below(letters.size)])
+        for edit each in drawn.characters[first..] { each.is_in_comment = true }
         drawn.comments.push((first, drawn.characters.size))
       }
     }
@@ -118,6 +127,14 @@ fn draw_text(edit rng: Rng) -> Drawn {
 
 fn has_code_on(characters: [Character], line: Size) -> Bool {
   characters.any(each => each.is_code and each.position.line == line)
+}
+
+// Takes the characters after a comment. Returns whether they have code on its line, which some
+// language would take to be on another.
+fn is_line_in_doubt(characters: [Character], line: Size) -> Bool {
+  code =
+    characters.find_where(each => each.is_code and each.position.line == line) else return false
+  characters[..code].any(each => not each.is_in_comment and odd_breaks.has(each.text))
 }
 
 test "Source agrees with a plain version, whatever the line ends and characters" (seed: u32) {
@@ -142,7 +159,14 @@ test "Source agrees with a plain version, whatever the line ends and characters"
 
     rng.shuffle(edit ranges)
     source = Source(text)
-    expect source.comments(ranges) == expected
+    if comments.any(
+      ((_, after)) => is_line_in_doubt(characters[after..], characters[after].position.line)
+    ) {
+      expect is_refused(text, ranges)
+    } else {
+      expect source.comments(ranges) == expected
+    }
+
     for each in characters { expect source.span(0, each.offset).end == each.position }
   }
 }

@@ -1,5 +1,5 @@
 // What must never happen when comments are put back, tried by reading the result as a lexer would.
-import comments { NodeRange }
+import comments { Node, NodeRange, Source, attach }
 import random
 import scan
 import unicode
@@ -60,6 +60,37 @@ test "no comment hides or changes code, and no line is broken or joined" (seed: 
     expect strings(seen) == strings(printout.code)
     is_all_comments = printout.code == "" and not homes.all.is_empty()
     expect result.ends_with("\n") == (printout.code.ends_with("\n") or is_all_comments)
+  }
+}
+
+// The source is in a language that ends a "#" comment at any of these.
+const line_breaks: List<Text> = ["\n", "\r\n", "\r", "\u{85}", "\u{2028}", "\u{2029}"]
+
+test "whatever ends a source's lines, it's refused or no code is commented out" (seed: u32) {
+  var rng = random.new(seed)
+  for _ in 0..10 {
+    var text = "", words = List<Int>(), found = List<(Int, Int)>()
+    for _ in 0..rng.below(8) {
+      start = text.size
+      piece = ["a", " ", "#c", "/c/"][rng.below(4)]
+      text.add(piece)
+      if piece == "a" { words.push(start) } else if piece != " " { found.push((start, text.size)) }
+      if piece == "#c" or rng.chance(0.3) { text.add(line_breaks[rng.below(line_breaks.size)]) }
+    }
+
+    source = Source(text)
+    given = source.comments(found) catch _ { continue }
+    nodes = words.map(at => {
+      Node { id: at, parent: -1, span: source.span(at, at + 1), is_container: false }
+    })
+
+    code = "a\n".repeat(words.size)
+    ranges = List.filled_by(words.size, at => {
+      NodeRange { id: words[at], start: at * 2, end: at * 2 + 1 }
+    })
+
+    result = attach(-1, nodes, given).homes.put_back(code, ranges, "    ")
+    expect lines_of_code(without_comments(result)) == lines_of_code(code)
   }
 }
 
