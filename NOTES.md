@@ -89,6 +89,9 @@
 - The old file becomes the new one, unless the mapping has a pair for it.
 - `Source` ends lines at LF or CR LF, counts columns in bytes, and leaves a line break at the end of
   a comment's range out of the comment.
+- When `Source` looks for an unclear line break between a comment and its code, it passes over other
+  comments, and over characters of no width such as U+200B. It names the first break, and the comment
+  just before that.
 
 ### Putting comments back
 - The file takes no range, and one for it is refused as a repeat. A range or an inside that splits a

@@ -53,6 +53,12 @@ the parent of the top-level nodes and has no span. List each node after its pare
 list siblings in the order that you print them. Input that doesn't form a tree, such as siblings
 that overlap, fails with a `Problem` that says where.
 
+**`Source` ends lines only at LF or CR LF,** and can't know what else ends one in your language. So
+`source.comments` fails with an `UnclearBreak`, which says where, if a comment has code after it on
+its line, and the white space between them holds a lone CR, U+0085, U+2028 or U+2029. Anywhere else,
+those are accepted. Change such line ends to LF before you parse, or build each `Comment` yourself,
+in which case its flags are taken as given.
+
 End a span before the line break that follows its code, or the node ends on the next line.
 
 The package doesn't guess where a body without brackets starts. **Start a body that has a keyword of

@@ -25,6 +25,7 @@ pub type Span = span.Span
 pub type Comment = span.Comment
 pub type Source = source.Source
 pub type BadRange = source.BadRange
+pub type UnclearBreak = source.UnclearBreak
 pub type Problem = problem.Problem
 pub type Side = homes.Side
 pub type Placed<Id: Key + Copy + Owned> = homes.Placed<Id>

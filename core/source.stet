@@ -1,5 +1,6 @@
 // Works out line positions, for a parser that only keeps byte offsets.
 
+import unicode
 import ./span { Comment, Position, Span }
 
 // A range that's backward, isn't in the text, splits a character, or overlaps another comment.
@@ -8,6 +9,17 @@ pub data BadRange { start: Int, end: Int }
 BadRange is Shown {
   fn text(self) -> Text {
     "bytes {@start}..{@end} aren't a separate part of the source"
+  }
+}
+
+// The comment from start up to end has code after it, unless the lone CR, U+0085, U+2028 or U+2029
+// at `offset` ends its line. If that does, printing the two on one line would comment the code out.
+pub data UnclearBreak { start: Int, end: Int, offset: Int }
+
+UnclearBreak is Shown {
+  fn text(self) -> Text {
+    "the character at byte {@offset} may end the line of the comment at bytes {@start}..{@end}, "
+      + "but only LF and CR LF are known to"
   }
 }
 
@@ -39,9 +51,10 @@ fn Source.position(self, offset: Int) -> Position {
 
 // Returns a comment for each (start, end) range of bytes, in source order. It needs the ranges of
 // all the comments at once, since it takes whatever else isn't blank for code.
-pub fn Source.comments(self, ranges: [(Int, Int)]) -> List<Comment> fails BadRange {
+pub fn Source.comments(self, ranges: [(Int, Int)]) -> List<Comment> fails BadRange | UnclearBreak {
+  sorted = ranges.sorted()
   var found = List<Comment>(), gaps = List<Str>(), done = 0
-  for (start, end) in ranges.sorted() {
+  for (start, end) in sorted {
     whole = @text.slice(start, end) else fail BadRange { start, end }
 
     // Some lexers count a line comment's line break as part of it.
@@ -55,7 +68,23 @@ pub fn Source.comments(self, ranges: [(Int, Int)]) -> List<Comment> fails BadRan
   gaps.push(@text[done..])
   find_code_before(edit found, gaps)
   find_code_after(edit found, gaps)
+  for at, (start, end) in sorted {
+    if found[at].has_code_after and find_unclear_break(gaps[at + 1]) is some(offset) {
+      fail UnclearBreak { start, end, offset: start + found[at].text.size + offset }
+    }
+  }
+
   found
+}
+
+// Looks in the white space that starts the text. That has no LF, so any CR there is a lone one.
+fn find_unclear_break(text: Str) -> Int? {
+  for (at, char) in unicode.char_indices(text) {
+    if char is '\r' | '\u{85}' | '\u{2028}' | '\u{2029}' { return at }
+    if not text[at..at + char.utf8_size()].is_blank() { break }
+  }
+
+  none
 }
 
 // In these two, gaps[i] is the text before comments[i], and gaps[i + 1] is the text after it.

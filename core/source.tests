@@ -59,7 +59,7 @@ test "a line comment's line break is left out" {
 }
 
 fn is_refused(text: Str, ranges: [(Int, Int)]) -> Bool {
-  _ = Source(text).comments(ranges) catch _ { return true }
+  _ = Source(text).comments(ranges) catch UnclearBreak(_) { return true }
   false
 }
 
@@ -67,6 +67,17 @@ test "a comment is refused if what may be a line break parts it from the code af
   expect is_refused("# c\ra\n", [(0, each(3, 4))])
   expect is_refused("// c{each("\u{85}", "\u{2028}", "\u{2029}", " \u{200b}\r\t")}a\n", [(0, 4)])
   expect is_refused("# c\r/* d */ a\n", [(0, 3), (4, 11)])
+}
+
+test "the refusal says where the comment and the character are" {
+  expect Source("x\n<a> <b> \u{2028}y").comments([(6, 9), (2, 5)]) fails UnclearBreak {
+    start: 6,
+    end: 9,
+    offset: 10,
+  }
+
+  expect "{UnclearBreak { start: 0, end: 3, offset: 3 }}"
+    == "the character at byte 3 may end the line of the comment at bytes 0..3, but only LF and CR LF are known to"
 }
 
 test "those characters are accepted anywhere else" {
