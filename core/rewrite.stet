@@ -128,11 +128,12 @@ fn find_hosts(new_links: [Link], images: [Size?], pairs: [(Size, Size)]) -> List
   var first_copies = List.filled(new_links.size, List<Size?>())
   for (node, image) in pairs { first_copies[image].push(images[node]) }
 
-  var hosts: List<Size> = [file]
-  for node in 1..new_links.size {
-    parent = new_links[node].parent
-    is_host = first_copies[parent].any(first => first != hosts[parent])
-    hosts.push(if is_host { parent } else { hosts[parent] })
+  // Many nodes may be merged into one that has many children, so its list is only read once.
+  var hosts = List<Size>(), is_host = List<Bool>()
+  for node, link in new_links {
+    host = if node == file or is_host[link.parent] { link.parent } else { hosts[link.parent] }
+    hosts.push(host)
+    is_host.push(first_copies[node].any(first => first != host))
   }
 
   hosts
