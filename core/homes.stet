@@ -3,7 +3,7 @@
 import ./code { Code }
 import ./layout { Layout, NodeRange, are_ranges_of, are_tree_ranges, byte_order_mark }
 import ./margins { Margins }
-import ./pieces { Piece, ends_its_line, is_woven, moved_on, weave }
+import ./pieces { Piece, ends_its_line, is_woven, lines_still_end, moved_on, weave }
 import ./problem { Problem }
 import ./span { Comment }
 import ./spacing { Insert, pad }
@@ -342,7 +342,10 @@ pub fn Homes.put_back(self, code: Str, ranges: [NodeRange<Id>], step: Str) -> Te
   }
 
   prove every at in 1..arranged.size { may_precede(comments, arranged[at - 1], arranged[at]) }
-  pieces = moved_on(pad(printed, inserts, step), layout.origin)
+  padded = pad(printed, inserts, step)
+  spec unmoved = padded
+  pieces = moved_on(padded, layout.origin)
+  proof lines_still_end(code, layout.origin, unmoved, pieces, 0)
 
   // The pieces are those that the claim speaks of.
   prove pieces.map(piece => piece.index) == arranged.map(each => each.0)

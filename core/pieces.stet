@@ -6,19 +6,30 @@ pub data Piece { index: Size, offset: Size, before: Text, text: Text, after: Tex
 
 // Returns the pieces for a text that has more bytes at its start.
 pub fn moved_on(take pieces: List<Piece>, bytes: Size) -> List<Piece> {
+  claim are_moved_on(old pieces, result, bytes)
+
   for edit piece in pieces { piece.offset += bytes }
   pieces
+}
+
+pub spec fn are_moved_on(before: [Piece], after: [Piece], bytes: Int) -> Bool {
+  after.size == before.size and every at, piece in after {
+    piece.offset == before[at].offset + bytes
+      and before[at] == Piece { ..piece, offset: before[at].offset }
+  }
 }
 
 // The pieces have to be in the order of their offsets.
 pub fn weave(code: Str, pieces: [Piece]) -> Text {
   claim is_woven(result, code, pieces)
+  claim result.starts_with(code.bytes[..pieces.first()?.offset else code.size])
 
   var output = "", done = 0
   for at, piece in pieces {
     // So far, the output is the code and the pieces up to the end of the last one.
     invariant done == (if at == 0 { 0 } else { pieces[at - 1].offset })
     invariant are_in_code(pieces[..at], code) and output == woven(code, pieces[..at])
+    invariant at == 0 or output.starts_with(code.bytes[..pieces[0].offset])
 
     output.add(code[done..piece.offset])
     output.add(piece.before)
@@ -63,6 +74,18 @@ pub spec fn ends_its_line(code: [u8], pieces: [Piece], at: Int) -> Bool {
   }
 
   piece.offset == code.size or starts_with_break(code, piece.offset)
+}
+
+// What's at the text's start makes no difference to how a later line ends.
+pub proof fn lines_still_end(code: [u8], bytes: Int, before: [Piece], after: [Piece], from: Int) {
+  require 0 <= bytes <= code.size, are_moved_on(before, after, bytes), 0 <= from <= after.size
+  claim every at in from..after.size {
+    if ends_its_line(code[bytes..], before, at) { ends_its_line(code, after, at) }
+  }
+
+  decreases after.size - from
+
+  if from < after.size { lines_still_end(code, bytes, before, after, from + 1) }
 }
 
 pub spec fn starts_with_break(text: [u8], at: Int) -> Bool {

@@ -118,6 +118,7 @@ fn space_before(code: Code, inserts: [Insert], at: Size, step: Str) -> Text {
 }
 
 fn space_after(code: Code, inserts: [Insert], at: Size) -> Text {
+  proved require at < inserts.size and inserts[at].spot.fits(code.text)
   claim result.is_blank() and is_space_after(result, code.text, inserts, at)
 
   spot = inserts[at].spot

@@ -166,6 +166,9 @@ fn Page.raise_orphans(
   comments: [(read Comment, Home)],
   in_turn: [Size],
 ) {
+  proved require every spot in wanted { spot.fits(@code.text) }
+  claim only_orphans_raised(old wanted, wanted, comments, @code.text)
+
   if not comments.any(((comment, home)) => may_be_raised(comment, home)) { return }
 
   // The others are placed as if those orphans weren't there. Each orphan waits for the next of its
@@ -173,6 +176,15 @@ fn Page.raise_orphans(
   var waiting = Map<Size, List<Size>>(), taken_ends = Set<Size>()
   var last_spots = List<Spot?>.filled(@layout.extents.size, none)
   for at in in_turn {
+    invariant only_orphans_raised(old wanted, wanted, comments, @code.text)
+    invariant every each in last_spots {
+      if each is some(last) { last.fits(@code.text) }
+    }
+
+    invariant every _, orphans in waiting {
+      every orphan in orphans { comments.get(orphan)?.0.has_code_after == true }
+    }
+
     (comment, home) = comments[at]
     if may_be_raised(comment, home) {
       waiting.get_or_insert(home.node, []).push(at)
@@ -185,6 +197,20 @@ fn Page.raise_orphans(
     for orphan in waiting.swap_remove(home.node) else [] {
       if spot.rank() < wanted[orphan].rank() { wanted[orphan] = spot }
     }
+  }
+}
+
+spec fn only_orphans_raised(
+  before: [Spot],
+  after: [Spot],
+  comments: [(read Comment, Home)],
+  code: [u8],
+) -> Bool {
+  after.size == before.size and every at, spot in after {
+    spot == before[at]
+      or (comments.get(at)?.0.has_code_after == true
+        and spot.slot.is_own_line()
+        and spot.fits(code))
   }
 }
 
