@@ -1,13 +1,7 @@
 # Notes
 
 ## Open questions about the spec
-1. Where does a continuation go if another comment follows its first at the end of the printed line?
-   It's taken to join that line, as in `f(a, b)  # one  # more  # noqa`. On the next line, it would
-   either come after `# noqa` (rule 12), or take that off its code's line (rule 2).
-2. Of two comments that end one line, as in `a  /* x */ /* y */`, can the first be continued? It's
-   taken that only the last can, since `y` would have to come between the two (rules 3 and 12).
-3. Is "the next node" one that comes after the end of the node around the comment? It's taken not to
-   be, since the comment couldn't lead it. Nor is a node of no width.
+None.
 
 ## Rules that must always hold
 1. Every comment comes out exactly once, unchanged, even when its node is copied or deleted.
@@ -37,6 +31,9 @@
 ## Other rules
 - A comment that shares its line with another isn't alone, so it's no continuation. One spans lines
   if its span does, or if its text has a line break.
+- Of two comments that end one line, as in `a  /* x */ /* y */`, only the last can be continued.
+- A comment isn't a continuation if the next node starts in its column. A node of no width doesn't
+  count as the next, and nor does one that comes after the end of the node around the comment.
 - A node that starts or ends between a comment and its continuation doesn't part them. The rules
   below place the first comment, and its continuations follow it.
 - The package doesn't guess where a body starts. It takes the caller's span as it is.
@@ -123,7 +120,8 @@
 - An orphan keeps a blank line that was directly above the line of code that it ended.
 - When the order sends a comment to a line below an earlier one, another owner's comment may come
   between the two, unless they're a comment and its continuation.
-- A continuation moves no other comment to another line. If it joins its first comment's line, it
+- A continuation moves no other comment to another line. So if another comment follows its first at
+  the end of the printed line, it joins that line, as in `f(a, b)  # one  # more  # noqa`. There it
   keeps no blank line.
 - A continuation is lined up by Unicode code points, whatever their width. Any line break starts the
   printed line, even one in a string or a comment.

@@ -210,6 +210,38 @@ happens within it. The comment is an orphan if the child is deleted, moved to an
 moved ahead of a sibling that has an earlier such comment. A comment before the first child or
 after the last stays at that end of its node, whichever children are there now.
 
+## Limits
+
+These follow from the rules above, and may still surprise you.
+
+- **A `#!` line moves with the first statement,** unless a blank line sets it apart. Leave it out of
+  the comments, and write it yourself ahead of the result.
+- **A deleted node's directive, such as `//go:nosplit`, passes to the next node,** and nothing in the
+  text shows it. Look for `is_orphan` in `homes.all`, and attach again without those that you'd drop.
+- **A comment on the first line of a heredoc or a YAML block becomes data,** as in `key: |  # why`,
+  even if that's one node with no children. Make the opener one node, and the text below it another.
+- **A line break in a `/* */` comment can end a statement.** In JavaScript, `return /* one⏎two */ x`
+  returns nothing. Keep the brackets around a node that has such a comment.
+- **A line's comment can leave its line beside code that isn't a node,** even with no rewrite. One
+  after `def f(` passes a bare `*,` on the next line, and one after an empty `default:` goes to the
+  case before. Make such code a node.
+- **The comments that end lines within a node with no children all go to its last line,** as with
+  adjacent strings in Python. Make each string a child.
+- **A comment that joins a line after a `#` or `//` becomes part of that one,** as in
+  `f(a, b)  # one  # type: ignore`, so a tool may miss it. Keep the two nodes on separate lines.
+- **A deletion can take `# noqa` off its line, though a keyword is left there.** Deleting `object`
+  from `class A(object):  # noqa` does so if the class starts at a decorator. Make the name a node.
+- **A line with only `else:` counts as blank,** so a comment below it gains a blank line. Start the
+  body at its keyword.
+- **A comment at the end of a Python body leaves the body,** whatever its indentation, and leads the
+  next statement. End the spans of the body and the nodes around it after that comment.
+- **A statement that ends with a container without brackets doesn't get its line's comment.** In
+  `x = a, b  # noqa`, `b` does. Don't mark such a tuple as a container.
+- **A comment leaves empty brackets if their node has another child,** so `f(/* none */)` gives
+  `f /* none */ ()`. Make the brackets a container of their own, and give its `inside`.
+- **The comments of a body that holds nothing else can run into one line,** as in
+  `{}  // TODO  // x();`. Print it on two lines, with its `inside` just after the opening bracket.
+
 ## What's proved
 
 All of this is proved for Int ids, and takes each comment's span and flags as given.
