@@ -87,14 +87,14 @@ None.
 - `Source` ends lines at LF or CR LF, counts columns in bytes, and leaves a line break at the end of
   a comment's range out of the comment.
 - When `Source` looks for an unclear line break between a comment and its code, it passes over other
-  comments, and over characters of no width such as U+200B. It names the first break, and the comment
-  just before that.
+  comments, and over characters of no width such as U+200B. It names the first break, and the
+  comment just before that.
 
 ### Putting comments back
 - The file takes no range, and one for it is refused as a repeat. A range or an inside that splits a
   character isn't in the code. An inside is checked on any node, and only used on an empty container.
-- Ranges are checked against the code with its byte-order mark. If it starts with several marks, they
-  all stay at the start.
+- Ranges are checked against the code with its byte-order mark. If it starts with several marks,
+  they all stay at the start.
 - The ranges say in which order siblings were printed, whatever order they were listed in.
 - White space is Unicode's. The step of indentation is used as it's given.
 - A point never splits a CR LF, or a node that has no children and isn't a container. It moves to
@@ -115,8 +115,9 @@ None.
   One in a node that has no children and isn't a container only counts for the comments in that node.
 - Of the comments on one line of the source, the first keeps the blank line above, and the last keeps
   the one below.
-- An orphan that had code after it, and gets its own line for a later comment's sake, goes where that
-  one does. It doesn't get one if a comment that's no orphan would keep that one from going above.
+- An orphan that had code after it, and gets its own line for a later comment's sake, goes where
+  that one does. It doesn't get one if a comment that's no orphan would keep that one from going
+  above.
 - An orphan keeps a blank line that was directly above the line of code that it ended.
 - When the order sends a comment to a line below an earlier one, another owner's comment may come
   between the two, unless they're a comment and its continuation.

@@ -87,17 +87,18 @@ Each comment has a point. The file spans all the code.
 | closing | the last child's end |
 | trailing | its owner's end |
 
-- **A comment that had code after it goes at its point.** It gets a space on each side, except beside
-  white space or the line's edge, after `(`, `[` or `{`, and before `)`, `]`, `}`, `,` or `;`. But an
-  orphan gets its own line above, if a later comment of its owner would go above that line but for it.
+- **A comment that had code after it goes at its point.** It gets a space on each side, except
+  beside white space or the line's edge, after `(`, `[` or `{`, and before `)`, `]`, `}`, `,` or
+  `;`. But an orphan gets its own line above, if a later comment of its owner would go above that
+  line but for it.
 - **One that ended a line of code goes at the end of its point's line,** after two spaces, unless
   it's an orphan. Several may share a line. One that spans lines goes below instead, if another is
   there before it.
 - **Any other gets its own line,** indented like the line where its owner starts. A leading one goes
-  above its point's line, and a trailing one below. One within a node goes below, one step deeper, if
-  the node ends on a later line, and otherwise above. The file's own comments aren't indented. One
-  within the file goes above the first line if only white space comes before its point, and otherwise
-  below.
+  above its point's line, and a trailing one below. One within a node goes below, one step deeper,
+  if the node ends on a later line, and otherwise above. The file's own comments aren't indented.
+  One within the file goes above the first line if only white space comes before its point, and
+  otherwise below.
 
 **A continuation comes straight after the comment that it continues,** normally on the next line.
 Its indentation is what's before that comment on its printed line, with a space for each character
@@ -216,12 +217,13 @@ These follow from the rules above, and may still surprise you.
 
 - **A `#!` line moves with the first statement,** unless a blank line sets it apart. Leave it out of
   the comments, and write it yourself ahead of the result.
-- **A deleted node's directive, such as `//go:nosplit`, passes to the next node,** and nothing in the
-  text shows it. Look for `is_orphan` in `homes.all`, and attach again without those that you'd drop.
+- **A deleted node's directive, such as `//go:nosplit`, passes to the next node,** and nothing in
+  the text shows it. Look for `is_orphan` in `homes.all`, and attach again without those that you'd
+  drop.
 - **A comment on the first line of a heredoc or a YAML block becomes data,** as in `key: |  # why`,
   even if that's one node with no children. Make the opener one node, and the text below it another.
-- **A line break in a `/* */` comment can end a statement.** In JavaScript, `return /* one⏎two */ x`
-  returns nothing. Keep the brackets around a node that has such a comment.
+- **A line break in a `/* */` comment can end a statement.** In JavaScript, one between `return`
+  and its value does. Keep the brackets around a node that has such a comment.
 - **A line's comment can leave its line beside code that isn't a node,** even with no rewrite. One
   after `def f(` passes a bare `*,` on the next line, and one after an empty `default:` goes to the
   case before. Make such code a node.
@@ -312,15 +314,19 @@ backslash, and a line break in one can end a statement. The claims are in core/h
   sibling.
 - **The result is your code, byte for byte, with each comment added once,** unchanged, and nothing
   else but white space, if your step is white space. Those that share an owner keep their order.
-- **No comment hides code.** Unless it had code after it in the source, the rest of its line holds
-  no code, and no start of a comment that spans lines. Other comments may follow it there, and after
-  a `//` or a `#` a parser reads them as part of it.
+- **A byte-order mark that starts the code starts the result.**
+- **No comment hides code.** Unless its flag says that it had code after it, the rest of its line
+  holds no code, and no start of a comment that spans lines. Other comments may follow it there, and
+  after a `//` or a `#` a parser reads them as part of it.
 - **No other comment comes between a continuation and the one that it continues.**
 
 ## What's only tested
 
 - Where `put_back` puts a comment, and just what white space and blank lines come with it. That
   includes that it breaks none of your lines, and puts no comment in the middle of a string.
+- That an orphan never pushes a later comment of its owner from above a line to that line's end.
+- That the result after a byte-order mark is what the code would give without it, and that with no
+  code, it's the comments, a line each.
 - That no code comes between a continuation and its comment, and that it's lined up beneath it.
 - That a continuation moves no other comment, in a rewrite or to another printed line.
 - That `put_back` doesn't panic, and that the tree it checks your ranges against is the one you gave.
@@ -336,7 +342,8 @@ backslash, and a line break in one can end a statement. The claims are in core/h
   code from a later line. It may come after a later keyword, after the closing bracket of a node
   that has no code left in it, or inside an emptied body that has no brackets.
 - Which `Problem` a refusal gives, ids of other types, and the demo.
-- `Source`, which works out the spans and the flags. Its indexes are checked at run time.
+- `Source`, which works out the spans and the flags, and refuses an unclear line break. Its indexes
+  are checked at run time.
 
 Random trees and rewrites are printed, and checked against the rules and against a slow, plain
 version. Their siblings are listed in any order, their lines end with LF or CR LF, and their text
@@ -345,4 +352,4 @@ are also read as a lexer would read them.
 
 Time grows as n log n, and nothing recurses. 300,000 nodes with as many comments, flat or nested,
 are attached and rehomed in about half a second, and put back in about a quarter of one, even on
-one line.
+one line. Rehoming is timed under some fifty mappings that delete, merge or copy many nodes.

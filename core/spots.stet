@@ -216,6 +216,7 @@ spec fn only_orphans_raised(
 
 fn may_be_raised(comment: Comment, home: Home) -> Bool { home.is_orphan and comment.has_code_after }
 
+// A continuation is given as its first comment, which has no line break and no code after it.
 spec fn is_continued(comments: [(read Comment, Home)], at: Int) -> Bool {
   is_repeat(comments, at)
     and not comments[at].0.text.has('\n')
