@@ -27,6 +27,18 @@ test "a comment on a heredoc's first line becomes data, unless its opener is a n
   ) == "key: |  # why\n  text\n  more\n"
 }
 
+test "a line break in a comment can end a statement, unless the brackets are kept" {
+  source = "<r|return (\n/* one\ntwo */ <x>\n)>\n"
+  expect put_back(source, "<r|return <x>>\n") == "return /* one\ntwo */ x\n"
+  expect put_back(source, "<r|return (<x>)>\n") == "return (/* one\ntwo */ x)\n"
+}
+
+test "a comment can come after a backslash, unless that's in a node with no children" {
+  expect put_back("<s|x = (<a> +  # why\n<b>)>\n", "<s|x = <a> + \\\n<b>>\n")
+    == "x = a + \\  # why\nb\n"
+  expect put_back("<s|x = (a +  # why\nb)>\n", "<s|x = a + \\\nb>\n") == "x = a + \\\nb  # why\n"
+}
+
 test "a comment can leave its line beside code that isn't a node" {
   expect put_back("<f*|f(  # noqa\n  *,\n  <a>,\n)>\n", "<f*|f(\n  *,\n  <a>,\n)>\n")
     == "f(\n  *,  # noqa\n  a,\n)\n"
@@ -62,6 +74,11 @@ test "a comment at the end of a body without brackets leaves it, unless the span
     == "def f():\n    a\n# b()\ng\n"
   expect put_back("<f|def f():<k*|\n    <a>\n    /* b() */>>\n<g>\n", code)
     == "def f():\n    a\n    /* b() */\ng\n"
+}
+
+test "a comment that the body's span takes in moves with that body" {
+  source = "<f|def f():<k*|\n    <a>\n    # b()>>\n<g>\n"
+  expect put_back(source, "<g>\n<f|def f():<k*|\n    <a>>>\n") == "g\ndef f():\n    a\n    # b()\n"
 }
 
 test "a container without brackets gives its line's comment to its last child" {

@@ -6,7 +6,7 @@
 //   ^            the inside of the node around it
 //   <?           just that code, as in "<?php"
 //
-// A comment starts with "#" or "//", or is between "/*" and "*/".
+// A comment is between "/*" and "*/", or runs from "#" or "//" to the end of its line or its node.
 import comments { Homes, NewNode, Node, NodeRange, Source, attach }
 import scan
 
@@ -55,11 +55,12 @@ fn eat_comment(edit input: scan.Scanner) -> Text? {
   }
 
   opener = try ["#", "//"].first_where(each => input.eat(each))
-  "{opener}{input.eat_until('\n')}"
+  "{opener}{input.eat_until_one_of(ascii_set("\n>"))}"
 }
 
-// Returns the homes in the code's tree. A node maps to the one with its id, if there is one.
-pub fn Marked.homes_in(self, code: Marked) -> Homes<Text> {
+// Returns the homes in the code's tree. A node maps to those in `moves`, and then to the one with
+// its id, if there is one.
+pub fn Marked.homes_in(self, code: Marked, moves: [(Text, Text)] = []) -> Homes<Text> {
   source = Source(@text)
   nodes = List.filled_by(@nodes.size, at => {
     NewNode { id, parent, is_container } = @nodes[at]
@@ -67,13 +68,13 @@ pub fn Marked.homes_in(self, code: Marked) -> Homes<Text> {
   })
 
   attached = attach<Text>("file", nodes, source.comments(@comments))
-  if code.nodes == @nodes { return attached.homes }
+  if code.nodes == @nodes and moves.is_empty() { return attached.homes }
   kept = code.nodes.filter(node => @nodes.any(each => each.id == node.id))
-  attached.rehome("file", code.nodes, kept.map(node => (node.id, node.id)))
+  attached.rehome("file", code.nodes, moves + kept.map(node => (node.id, node.id)))
 }
 
-// Puts the source's comments into the code, with a step of four spaces.
-pub fn put_back(source: Str, code: Str) -> Text {
+// Puts the source's comments into the code.
+pub fn put_back(source: Str, code: Str, moves: [(Text, Text)] = [], step: Str = "    ") -> Text {
   printed = unmark(code)
-  unmark(source).homes_in(printed).put_back(printed.text, printed.ranges, "    ")
+  unmark(source).homes_in(printed, moves).put_back(printed.text, printed.ranges, step)
 }

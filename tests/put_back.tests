@@ -24,6 +24,28 @@ test "a comment within a node goes below and deeper, or above if the node ends o
   expect put_back(source, "<s|x = <l*|[^]>>\n") == "# none yet\nx = []  # noqa\n"
 }
 
+test "the step is used as it's given, even if it's empty" {
+  (source, code) = ("<l*|[\n  # none\n]>\n", "\t<l*|[^\n\t]>\n")
+  expect put_back(source, code, step: "\t") == "\t[\n\t\t# none\n\t]\n"
+  expect put_back(source, code, step: "") == "\t[\n\t# none\n\t]\n"
+}
+
+test "a copied node's comments are printed at the copy that's listed first" {
+  expect put_back("# about a\n<a>  # why\n", "<b>\n<c>\n", [("a", "c"), ("a", "b")])
+    == "b\n# about a\nc  # why\n"
+}
+
+test "merged nodes' comments are printed in their original order" {
+  expect put_back("# one\n<a>  # two\n# three\n<b>  # four\n", "<c>\n", [("a", "c"), ("b", "c")])
+    == "# one\nc  # two\n# three\n# four\n"
+}
+
+test "the file's header and footer go around the node that the file maps to" {
+  source = "# header\n\n<a>  # why\n\n# end\n"
+  expect put_back(source, "<z>\n<k*|\{\n    <a>\n}>\n", [("file", "k")])
+    == "z\n# header\n\n\{\n    a  # why\n}\n\n# end\n"
+}
+
 test "a comment that had code after it goes at its point" {
   source = "<f*|f(/* x */ <a>, <b> /* y */, <g*|g(/* none */)>)>\n"
   expect put_back(source, "<f*|f(<a>, <b>, <g*|g(^)>)>\n") == unmark(source).text
@@ -288,6 +310,11 @@ test "the mark doesn't count as code, or hide the first line's indentation" {
   expect put_back(script, mark + function) == "{mark}{script}def main():\n    pass\n"
   expect put_back("# x\n<a>\n", "{mark}  <a>\n") == "{mark}  # x\n  a\n"
   expect put_back("# x\n<a>\n", "{mark}{mark}<a>\n") == "{mark}{mark}# x\na\n"
+}
+
+test "if only the mark and a line break are left, the comments' lines end with that break" {
+  expect put_back("# Copyright\n\n<os|import os>  # why\n", "{mark}\r\n")
+    == "{mark}# Copyright\r\n\r\n# why\r\n"
 }
 
 test "ranges are checked against the code with its mark" {
