@@ -6,16 +6,19 @@ pub module
 part terms, proofs/comments
 
 import ./core/classify { classify, follow_their_children, is_with_its_line, passes_no_child }
-import ./core/continuations { are_firsts, find_firsts, is_lined_up }
-import ./core/homes {
-  Home, by_first_comments, continuations_share_places, first_of, gather, is_numbered, only_moved_on,
-  side_after,
+import ./core/continuations {
+  are_firsts, by_first_comments, continuations_share_places, find_firsts, first_of, is_lined_up,
 }
+import ./core/homes { gather }
 import ./core/layout
 import ./core/margins { Margins, find_margins }
+import ./core/numbers { Home, is_numbered }
+import ./core/order { only_moved_on }
 import ./core/outline { Outline }
+import ./core/places
 import ./core/problem
 import ./core/rewrite { Rewrite, are_first_in_place, are_swapped, is_child_of, is_left }
+import ./core/sides { side_after }
 import ./core/source
 import ./core/span
 import ./core/tree { Tree, is_within }
@@ -27,8 +30,8 @@ pub type Source = source.Source
 pub type BadRange = source.BadRange
 pub type UnclearBreak = source.UnclearBreak
 pub type Problem = problem.Problem
-pub type Side = homes.Side
-pub type Placed<Id: Key + Copy + Owned> = homes.Placed<Id>
+pub type Side = sides.Side
+pub type Placed<Id: Key + Copy + Owned> = places.Placed<Id>
 pub type Homes<Id: Key + Copy + Owned> = homes.Homes<Id>
 pub type NodeRange<Id: Key + Copy + Owned> = layout.NodeRange<Id>
 

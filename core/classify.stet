@@ -2,9 +2,11 @@
 
 part proofs/classify
 
-import ./homes { Home, is_given_a_line, side_within }
+import ./numbers { Home }
 import ./outline { Gap, Outline }
+import ./places { is_given_a_line }
 import ./problem { Problem }
+import ./sides { side_within }
 import ./span { Comment, Position }
 import ./tree { Link, file, parents_have_children }
 

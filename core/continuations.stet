@@ -1,7 +1,10 @@
 // Finds the comments that carry a line's comment on to the next line, lined up beneath it.
 
+import ./numbers { Home, home_of, is_in_tree, is_numbered }
 import ./outline { Outline }
+import ./places { Placed }
 import ./span { Comment, Position, Span }
+import ./tree { Tree }
 
 // Returns the index of each comment's first comment, which is its own if it's no continuation. The
 // comments have to be in source order.
@@ -92,6 +95,69 @@ pub spec fn are_firsts(firsts: [Size], comments: [Comment], spans: [Span]) -> Bo
         and not comments[at - 1].has_code_after
     } else {
       first == at
+    }
+  }
+}
+
+// Returns each comment with its home, but a continuation is given as its first comment. So whatever
+// is worked out for that one is worked out for both.
+pub fn by_first_comments<Id: Key + Copy + Owned>(
+  all: [Placed<Id>],
+  tree: Tree<Id>,
+) -> List<(read Comment, Home)> {
+  from all
+  proved require every placed in all { is_in_tree(placed, tree) }
+  proved require continuations_share_places(all)
+  claim result.size == all.size and are_by_first_comments(result, all, tree)
+  claim every at, (comment, _) in result { comment == all[first_of(all, at)].comment }
+
+  var homes = List<(read Comment, Home)>(), first = 0
+  for at, placed in all {
+    invariant homes.size == at and are_by_first_comments(homes, all, tree)
+    invariant at == 0 or (first < at and homes[at - 1].0 == all[first].comment)
+
+    if not placed.is_continuation { first = at }
+    homes.push((all[first].comment, home_of(placed, tree)))
+  }
+
+  homes
+}
+
+pub spec fn are_by_first_comments<Id: Key + Copy + Owned>(
+  homes: [(read Comment, Home)],
+  all: [Placed<Id>],
+  tree: Tree<Id>,
+) -> Bool {
+  homes.size <= all.size and every at, (comment, home) in homes {
+    is_numbered(all[at], home, tree)
+      and comment.has_code_after == all[at].comment.has_code_after
+      and comment.text.has('\n') == all[at].comment.text.has('\n')
+      and if all[at].is_continuation { is_repeat(homes, at) }
+  }
+}
+
+// The comment and its home are the same as those before them in the list.
+pub spec fn is_repeat(homes: [(read Comment, Home)], at: Int) -> Bool {
+  0 < at < homes.size and homes[at].0 == homes[at - 1].0 and homes[at].1 == homes[at - 1].1
+}
+
+// Returns the index of a continuation's first comment, and of any other comment, its own.
+pub spec fn first_of<Id: Key + Copy + Owned>(all: [Placed<Id>], at: Int) -> Int {
+  claim result <= at and (at < 0 or result >= 0)
+  decreases at
+
+  if 0 < at < all.size and all[at].is_continuation { first_of(all, at - 1) } else { at }
+}
+
+// A continuation has the same place as the comment before it, and is an orphan just when that is.
+// Neither had code after it, or has a line break.
+pub spec fn continuations_share_places<Id: Key + Copy + Owned>(all: [Placed<Id>]) -> Bool {
+  every at, placed in all {
+    if placed.is_continuation {
+      at > 0
+        and placed == Placed { ..all[at - 1], comment: placed.comment, is_continuation: true }
+        and not (placed.comment.has_code_after or all[at - 1].comment.has_code_after)
+        and not (placed.comment.text.has('\n') or all[at - 1].comment.text.has('\n'))
     }
   }
 }

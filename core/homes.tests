@@ -1,4 +1,4 @@
-import ./span { Position, Span }
+import ./span { Comment, Position, Span }
 
 fn placed(text: Str, owner: Int, side: Side) -> Placed<Int> {
   at = Position { line: 1, column: 1 }

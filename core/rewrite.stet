@@ -2,8 +2,11 @@
 
 part proofs/rewrite
 
-import ./homes { Home, Side, is_given_a_line, is_repeat, side_after, side_within }
+import ./continuations { is_repeat }
+import ./numbers { Home }
 import ./outline { Edge, Outline }
+import ./places { is_given_a_line }
+import ./sides { Side, side_after, side_within }
 import ./span { Comment, Position }
 import ./tree { Link, file, is_within, parents_come_first, parents_have_children }
 

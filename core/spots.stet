@@ -1,8 +1,9 @@
 // Chooses where in the printed code each comment goes.
 
 import ./code { Code, splits_break }
-import ./homes { Home, is_repeat }
+import ./continuations { is_repeat }
 import ./layout { Layout }
+import ./numbers { Home }
 import ./pieces { starts_with_break }
 import ./span { Comment }
 import ./tree { file }
