@@ -10,13 +10,13 @@ import ./core/continuations {
   are_firsts, by_first_comments, continuations_share_places, find_firsts, first_of, is_lined_up,
 }
 import ./core/homes { gather }
-import ./core/layout
-import ./core/margins { Margins, find_margins }
 import ./core/numbers { Home, is_numbered }
 import ./core/order { only_moved_on }
 import ./core/outline { Outline }
 import ./core/places
 import ./core/problem
+import ./core/put_back/layout
+import ./core/put_back/margins { Margins, find_margins }
 import ./core/rewrite { Rewrite, are_first_in_place, are_swapped, is_child_of, is_left }
 import ./core/sides { side_after }
 import ./core/source

@@ -1,4 +1,4 @@
-// What `put_back` adds to the code, and the terms that its claims are written in.
+// What `put_back` adds to the code, and how that's woven in.
 
 // A comment that's written at an offset in the code, with what goes on each side of it. `index` is
 // its place in the source's order.

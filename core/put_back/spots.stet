@@ -1,12 +1,12 @@
 // Chooses where in the printed code each comment goes.
 
+import ../continuations { is_repeat }
+import ../numbers { Home }
+import ../span { Comment }
+import ../tree { file }
 import ./code { Code, splits_break }
-import ./continuations { is_repeat }
 import ./layout { Layout }
-import ./numbers { Home }
 import ./pieces { starts_with_break }
-import ./span { Comment }
-import ./tree { file }
 
 // How a comment stands at its offset. Those at one offset come in this order.
 pub type Slot =

@@ -2,10 +2,10 @@
 
 part proofs/layout
 
-import ./outline { Outline, are_apart, is_nested }
-import ./problem { Problem }
-import ./span { Position, Span }
-import ./tree { Link, Tree, file, list_index }
+import ../outline { Outline, are_apart, is_nested }
+import ../problem { Problem }
+import ../span { Position, Span }
+import ../tree { Link, Tree, file, list_index }
 
 // The bytes of printed code that a node takes up, from start up to end. `inside` is where the
 // comments of an empty container go, such as just after its opening bracket. It's otherwise the

@@ -1,8 +1,8 @@
 // Finds the blank lines beside each comment in the source.
 
-import ./outline { Edge }
-import ./span { Comment }
-import ./tree { Link }
+import ../outline { Edge }
+import ../span { Comment }
+import ../tree { Link }
 
 // Whether the line directly above a comment is blank, and whether the one below is.
 pub data Margins { above: Bool, below: Bool }

@@ -1,0 +1,68 @@
+// Puts the comments back into a caller's printed code. Each step has a file in put_back/, and they
+// come in this order:
+//
+//   margins  notes the blank lines beside each comment. `attach` does this, as it has the source.
+//   layout   checks the caller's ranges, and says where each node was printed.
+//   code     finds the code's lines and white space.
+//   spots    chooses a Spot for each comment, and sorts them.
+//   spacing  turns each Insert into a Piece.
+//   pieces   weaves the pieces into the code.
+//
+// A Spot is only a place in the code, such as the end of a line, and several comments may share
+// one. An Insert is one comment at its spot, with no white space yet. A Piece is the exact text
+// that's added at an offset: the comment, and the white space on each side of it.
+
+part of homes
+
+// Returns code that was printed without comments, with all of them put back. Each node of the tree
+// needs one range, in any order. `step` is one step of indentation.
+pub fn Homes.put_back(self, code: Str, ranges: [NodeRange<Id>], step: Str) -> Text fails Problem {
+  // Ranges are accepted if they make sense, and only then.
+  claim succeeds == (are_ranges_of(ranges, @tree, code) and are_tree_ranges(ranges, @tree))
+
+  // The result is the code, byte for byte, with each comment once and each owner's in order.
+  claim if succeeds {
+    any pieces: List<Piece> {
+      is_woven(result, code, pieces)
+        and are_pieces_of(pieces, @all, step)
+        and keep_their_order(pieces, @all)
+        and hide_no_code(pieces, @all, code)
+        and part_no_continuation(pieces, @all)
+    }
+  }
+
+  // A byte-order mark is only one at the start of a file.
+  claim if succeeds and code.starts_with(byte_order_mark) { result.starts_with(byte_order_mark) }
+
+  layout = Layout(@tree, code, ranges)
+  printed = Code(code[layout.origin..], layout.tokens)
+  comments = by_first_comments(@all, @tree)
+  arranged = Page { code: printed, layout }.arrange(comments)
+  inserts = arranged.map(((at, spot)) => Insert {
+    index: at,
+    text: @all[at].comment.text,
+    spot,
+    margins: @margins[at],
+    is_continuation: @all[at].is_continuation,
+  })
+
+  prove every at, insert in inserts {
+    insert.spot == arranged[at].1
+      and insert.text.has('\n') == comments[arranged[at].0].0.text.has('\n')
+  }
+
+  prove every at in 1..arranged.size { may_precede(comments, arranged[at - 1], arranged[at]) }
+  padded = pad(printed, inserts, step)
+  spec unmoved = padded
+  pieces = moved_on(padded, layout.origin)
+  proof lines_still_end(code, layout.origin, unmoved, pieces, 0)
+
+  // The pieces are those that the claim speaks of.
+  prove pieces.map(piece => piece.index) == arranged.map(each => each.0)
+  prove every at, piece in pieces { piece.index == arranged[at].0 }
+  prove are_pieces_of(pieces, @all, step)
+  prove keep_their_order(pieces, @all)
+  prove hide_no_code(pieces, @all, code)
+  prove part_no_continuation(pieces, @all)
+  weave(code, pieces)
+}
