@@ -7,17 +7,20 @@ part terms, proofs/comments
 
 import ./core/classify { classify, follow_their_children, is_with_its_line, passes_no_child }
 import ./core/continuations {
-  are_firsts, by_first_comments, continuations_share_places, find_firsts, first_of, is_lined_up,
+  are_followed, are_marks, continuations_share_places, find_continuations, first_of,
+  follow_first_comments, is_lined_up,
 }
 import ./core/homes { gather }
-import ./core/numbers { Home, is_numbered }
+import ./core/numbers { Home, Numbered, is_numbered, with_numbers }
 import ./core/order { only_moved_on }
 import ./core/outline { Outline }
 import ./core/places
 import ./core/problem
 import ./core/put_back/layout
 import ./core/put_back/margins { Margins, find_margins }
-import ./core/rewrite { Rewrite, are_first_in_place, are_swapped, is_child_of, is_left }
+import ./core/rewrite {
+  Rewrite, are_first_in_place, are_swapped, following_keeps_rules, is_child_of, is_left,
+}
 import ./core/sides { side_after }
 import ./core/source
 import ./core/span
@@ -120,16 +123,15 @@ pub fn attach<Id: Key + Copy + Owned>(
   outline = Outline(tree.links, nodes.map(node => node.span))
 
   sorted = in_source_order(comments)
-  chosen = classify(sorted, tree.links, outline)
-  firsts = find_firsts(sorted, outline)
-  all = List.filled_by(sorted.size, at => {
-    place(sorted[at], chosen[firsts[at]], tree, is_continuation: firsts[at] != at)
-  })
-
+  marks = find_continuations(sorted, outline)
+  var chosen = classify(sorted, tree.links, outline)
+  spec unfollowed = chosen
+  follow_first_comments(edit chosen, marks)
+  all = List.filled_by(sorted.size, at => place(sorted[at], chosen[at], tree, marks[at]))
   margins = find_margins(sorted, outline.edges, tree.links)
 
-  proof marks_by_firsts(all, sorted, chosen, firsts, tree, nodes)
-  proof places_by_ids(all, chosen, firsts, tree, outline, file, nodes)
+  proof marks_by_ids(all, sorted, unfollowed, chosen, marks, tree, nodes)
+  proof places_by_ids(all, unfollowed, tree, outline, file, nodes)
 
   spec ungathered = all
   gathered = gather(all, tree, margins)
@@ -252,18 +254,21 @@ pub fn Attachment.rehome<Id: Key + Copy + Owned, NewId: Key + Copy + Owned>(
   (images, pairs) = first_images(@tree, tree, mapping)
   rewrite = Rewrite(@outline, @tree.links, tree.links, images, pairs)
 
-  old_homes = by_first_comments(@homes.all, @tree)
-  spec numbered = old_homes.map(each => each.1)
+  numbered = with_numbers(@homes.all, @tree)
+  spec old_homes = numbered.map(each => each.home)
   prove @is_rewritten(rewrite, tree, file, nodes, mapping)
-  proof printed_places_fit(@homes.all, numbered, @tree, @file, @nodes.map(without_span))
+  proof printed_places_fit(@homes.all, old_homes, @tree, @file, @nodes.map(without_span))
 
-  chosen = rewrite.new_homes(old_homes)
-  all = List.filled_by(chosen.size, at => {
-    prove at < chosen.size and at < @homes.all.size and chosen[at].fits(tree.links)
-    place(@homes.all[at].comment, chosen[at], tree, @homes.all[at].is_continuation)
-  })
+  marks = numbered.map(each => each.is_continuation)
+  var chosen = rewrite.new_homes(numbered)
+  spec unfollowed = chosen
+  follow_first_comments(edit chosen, marks)
+  all = List.filled_by(marks.size, at => place(numbered[at].comment, chosen[at], tree, marks[at]))
 
-  proof moves_by_ids(self, old_homes, chosen, all, rewrite, tree, pairs, file, nodes, mapping)
+  // The claims judge a continuation by its first comment.
+  spec judged = range_list(0, all.size).map(at => numbered[first_of(@homes.all, at)])
+  proof moves_by_firsts(self, numbered, unfollowed, chosen, marks, judged, rewrite)
+  proof moves_by_ids(self, judged, chosen, all, rewrite, tree, pairs, file, nodes, mapping)
 
   spec ungathered = all
   gathered = gather(all, tree, @margins)

@@ -1,4 +1,5 @@
-// Finds the comments that carry a line's comment on to the next line, lined up beneath it.
+// A continuation carries a line's comment on to the next line, lined up beneath it. It's marked
+// once, by `attach`. Whatever is then chosen for its first comment goes for it too.
 
 import ./numbers { Home, home_of, is_in_tree, is_numbered }
 import ./outline { Outline }
@@ -6,31 +7,44 @@ import ./places { Placed }
 import ./span { Comment, Position, Span }
 import ./tree { Tree }
 
-// Returns the index of each comment's first comment, which is its own if it's no continuation. The
-// comments have to be in source order.
-pub fn find_firsts(comments: [Comment], outline: Outline) -> List<Size> {
+// Returns whether each comment is a continuation. They have to be in source order.
+pub fn find_continuations(comments: [Comment], outline: Outline) -> List<Bool> {
   proved require every later in 0..comments.size {
     every earlier in 0..later { comments[earlier].span.start < comments[later].span.start }
   }
 
-  claim result.size == comments.size and are_firsts(result, comments, outline.spans)
-  claim every later, first in result {
-    every earlier in 0..later { result[earlier] <= first }
-  }
+  claim result.size == comments.size and are_marks(result, comments, outline.spans)
 
-  var firsts = List<Size>()
+  var marks = List<Bool>()
   for at, comment in comments {
-    invariant firsts.size == at and are_firsts(firsts, comments, outline.spans)
+    invariant marks.size == at and are_marks(marks, comments, outline.spans)
 
     is_continuation = at > 0
       and is_beneath(comment, comments[at - 1])
-      and comments[firsts[at - 1]].ends_line()
+      and (comments[at - 1].ends_line() or marks[at - 1])
       and comments.get(at + 1)?.span.start.line != comment.span.start.line
       and not is_above_next_node(comment.span.start, outline)
-    firsts.push(if is_continuation { firsts[at - 1] } else { at })
+    marks.push(is_continuation)
   }
 
-  firsts
+  marks
+}
+
+// Takes what was chosen for each comment by itself, such as a home, and gives each continuation
+// what its first comment has instead.
+pub fn follow_first_comments<T: Copy + Equal>(edit chosen: List<T>, marks: [Bool]) {
+  proved require marks.size == chosen.size
+  claim are_followed(old chosen, chosen, marks)
+
+  for at in 1..chosen.size {
+    if marks[at] { chosen[at] = chosen[at - 1] }
+  }
+}
+
+pub spec fn are_followed<T: Exact + Equal>(chosen: [T], followed: [T], marks: [Bool]) -> Bool {
+  followed.size == chosen.size and marks.size == chosen.size and every at, each in followed {
+    each == if at > 0 and marks[at] { followed[at - 1] } else { chosen[at] }
+  }
 }
 
 fn is_beneath(comment: Comment, above: Comment) -> Bool {
@@ -83,19 +97,13 @@ spec fn is_in_next_column(start: Position, spans: [Span]) -> Bool {
   }
 }
 
-// A comment is its own first, unless it continues the one before it, and then they have the same.
-pub spec fn are_firsts(firsts: [Size], comments: [Comment], spans: [Span]) -> Bool {
-  firsts.size <= comments.size and every at, first in firsts {
-    if at > 0
-        and (comments[at - 1].ends_line() or firsts[at - 1] != at - 1)
-        and is_lined_up(comments, at, spans) {
-      first == firsts[at - 1]
-        and first < at
-        and comments[first].ends_line()
-        and not comments[at - 1].has_code_after
-    } else {
-      first == at
-    }
+// A comment is marked just if it's lined up beneath one that ends a line of code, or is marked.
+pub spec fn are_marks(marks: [Bool], comments: [Comment], spans: [Span]) -> Bool {
+  marks.size <= comments.size and every at, mark in marks {
+    mark
+      == (at > 0
+        and (comments[at - 1].ends_line() or marks[at - 1])
+        and is_lined_up(comments, at, spans))
   }
 }
 
@@ -144,18 +152,21 @@ pub spec fn is_repeat(homes: [(read Comment, Home)], at: Int) -> Bool {
 // Returns the index of a continuation's first comment, and of any other comment, its own.
 pub spec fn first_of<Id: Key + Copy + Owned>(all: [Placed<Id>], at: Int) -> Int {
   claim result <= at and (at < 0 or result >= 0)
+  claim not (0 < result < all.size and all[result].is_continuation)
+  claim every later in result + 1..at + 1 { 0 < later < all.size and all[later].is_continuation }
   decreases at
 
   if 0 < at < all.size and all[at].is_continuation { first_of(all, at - 1) } else { at }
 }
 
 // A continuation has the same place as the comment before it, and is an orphan just when that is.
-// Neither had code after it, or has a line break.
+// It had no code before it. Neither had code after it, or has a line break.
 pub spec fn continuations_share_places<Id: Key + Copy + Owned>(all: [Placed<Id>]) -> Bool {
   every at, placed in all {
     if placed.is_continuation {
       at > 0
         and placed == Placed { ..all[at - 1], comment: placed.comment, is_continuation: true }
+        and not placed.comment.has_code_before
         and not (placed.comment.has_code_after or all[at - 1].comment.has_code_after)
         and not (placed.comment.text.has('\n') or all[at - 1].comment.text.has('\n'))
     }

@@ -2,6 +2,7 @@
 
 import ./places { Placed }
 import ./sides { Side }
+import ./span { Comment }
 import ./tree { Link, Tree, file }
 
 pub data Home { node: Size, side: Side, next_child: Size? = none, is_orphan: Bool = false }
@@ -18,6 +19,25 @@ pub spec fn Home.fits(self, links: [Link]) -> Bool {
     :inside => @node < links.size and links[@node].is_container and not links[@node].has_children
     :between => false
   }
+}
+
+// A Placed comment, with numbers for its ids.
+pub data Numbered { comment: read Comment, home: Home, is_continuation: Bool }
+
+pub fn with_numbers<Id: Key + Copy + Owned>(all: [Placed<Id>], tree: Tree<Id>) -> List<Numbered> {
+  from all
+  proved require every placed in all { is_in_tree(placed, tree) }
+  claim result.size == all.size and every at, each in result {
+    each.comment == all[at].comment
+      and is_numbered(all[at], each.home, tree)
+      and each.is_continuation == all[at].is_continuation
+  }
+
+  all.map(placed => Numbered {
+    comment: placed.comment,
+    home: home_of(placed, tree),
+    is_continuation: placed.is_continuation,
+  })
 }
 
 pub fn home_of<Id: Key + Copy + Owned>(placed: Placed<Id>, tree: Tree<Id>) -> Home {

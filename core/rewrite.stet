@@ -2,8 +2,7 @@
 
 part proofs/rewrite
 
-import ./continuations { is_repeat }
-import ./numbers { Home }
+import ./numbers { Home, Numbered }
 import ./outline { Edge, Outline }
 import ./places { is_given_a_line }
 import ./sides { Side, side_after, side_within }
@@ -223,19 +222,17 @@ fn find_stayed(
   stayed
 }
 
-// Returns a home for each comment. They have to be in source order.
-pub fn Rewrite.new_homes(self, old_homes: [(read Comment, Home)]) -> List<Home> {
-  proved require every old_home in old_homes { old_home.1.fits(@old_links) }
-  proved require every old_home in old_homes { old_home.1.node < @images.size }
+// Returns a home for each comment, by its own position and old home. They have to be in source
+// order.
+pub fn Rewrite.new_homes(self, old_homes: [Numbered]) -> List<Home> {
+  proved require every each in old_homes { each.home.fits(@old_links) }
+  proved require every each in old_homes { each.home.node < @images.size }
   claim never panics
   claim @are_new_homes(old_homes, result)
-  claim every at in 1..result.size {
-    if is_repeat(old_homes, at) { result[at] == result[at - 1] }
-  }
 
   at_keywords = @keep_at_keywords(old_homes)
   homes = List.filled_by(old_homes.size, at => {
-    at_keywords[at] else @new_home(old_homes[at].0, old_homes[at].1)
+    at_keywords[at] else @new_home(old_homes[at].comment, old_homes[at].home)
   })
 
   // For each new node, the last comment that's still at one of its keywords, or that ends a
@@ -253,7 +250,7 @@ pub fn Rewrite.new_homes(self, old_homes: [(read Comment, Home)]) -> List<Home> 
       if ends_line_within(old_homes, homes, done) { done <= last_kept[homes[done].node] }
     }
 
-    if at_keywords[at] is not none or ends_opening_line(old_homes[at].0, home) {
+    if at_keywords[at] is not none or ends_opening_line(old_homes[at].comment, home) {
       last_kept[home.node] = at
     }
   }
@@ -280,34 +277,22 @@ fn ends_opening_line(comment: Comment, home: Home) -> Bool {
 }
 
 // Returns the new home of each comment that follows a keyword, if the keyword is still there.
-fn Rewrite.keep_at_keywords(self, old_homes: [(read Comment, Home)]) -> List<Home?> {
-  proved require every old_home in old_homes { old_home.1.fits(@old_links) }
-  proved require every old_home in old_homes { old_home.1.node < @images.size }
+fn Rewrite.keep_at_keywords(self, old_homes: [Numbered]) -> List<Home?> {
+  proved require every each in old_homes { each.home.fits(@old_links) }
+  proved require every each in old_homes { each.home.node < @images.size }
   claim result.size == old_homes.size
-    and every at, each in result { @may_keep(old_homes[at].0, old_homes[at].1, each) }
+    and every at, each in result { @may_keep(old_homes[at].comment, old_homes[at].home, each) }
   claim are_uncrossed(result)
-  claim every at in 1..result.size {
-    if is_repeat(old_homes, at) { result[at] == result[at - 1] }
-  }
-
   claim every at in 0..result.size { @is_kept_between(old_homes, result, at) }
 
   var kept = List<Home?>(), furthest_child = List<Size>.filled(@new_links.size, 0)
-  for at, (_, old_home) in old_homes {
+  for at, numbered in old_homes {
     invariant kept.size == at and are_uncrossed(kept)
-    invariant every done, each in kept { @may_keep(old_homes[done].0, old_homes[done].1, each) }
-    invariant every done in 0..at { @is_kept_between(old_homes, kept, done) }
-
-    // A continuation is kept just where its first comment is.
-    invariant every done in 1..at {
-      if is_repeat(old_homes, done) { kept[done] == kept[done - 1] }
+    invariant every done, each in kept {
+      @may_keep(old_homes[done].comment, old_homes[done].home, each)
     }
 
-    // Only a comment between two children depends on those before it.
-    invariant at == 0
-      or @at_keyword(old_homes[at - 1].1) is none
-      or kept[at - 1] is not none
-      or old_homes[at - 1].1.side == :between
+    invariant every done in 0..at { @is_kept_between(old_homes, kept, done) }
     invariant every node, child in furthest_child {
       child == 0 or any each in kept { each?.node == node and each?.next_child == child }
     }
@@ -316,7 +301,7 @@ fn Rewrite.keep_at_keywords(self, old_homes: [(read Comment, Home)]) -> List<Hom
       if each is some(Home { node, next_child: some(child), .. }) { child <= furthest_child[node] }
     }
 
-    var home = @at_keyword(old_home)
+    var home = @at_keyword(numbered.home)
 
     // A child that was moved ahead of an earlier comment's can't take its own comment along.
     if home is some(Home { node, next_child: some(child), .. }) {

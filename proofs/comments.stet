@@ -80,30 +80,46 @@ spec fn are_placed<Id: Key + Copy + Owned>(all: [Placed<Id>], file: Id, nodes: [
 spec fn are_with_firsts<Id: Key + Copy + Owned>(
   all: [Placed<Id>],
   chosen: [Home],
-  firsts: [Size],
   tree: Tree<Id>,
 ) -> Bool {
-  chosen.size == all.size and firsts.size == all.size and every at, placed in all {
-    firsts[at] <= at
-      and placed.is_continuation == (firsts[at] != at)
-      and is_numbered(placed, chosen[firsts[at]], tree)
-  }
+  chosen.size == all.size
+    and every at, placed in all { is_numbered(placed, chosen[first_of(all, at)], tree) }
 }
 
-// What `find_firsts` claims of the indexes is true of the marks.
-proof fn marks_by_firsts<Id: Key + Copy + Owned>(
+// A home that's handed on from each comment to its continuation is the first comment's.
+proof fn reaches_first<Id: Key + Copy + Owned>(
+  all: [Placed<Id>],
+  chosen: [Home],
+  followed: [Home],
+  marks: [Bool],
+  at: Int,
+) {
+  require are_followed(chosen, followed, marks), marks == all.map(placed => placed.is_continuation)
+  require 0 <= at < all.size
+  claim followed[at] == chosen[first_of(all, at)]
+  decreases at
+
+  if at > 0 { reaches_first(all, chosen, followed, marks, at - 1) }
+}
+
+// What `find_continuations` and `follow_first_comments` claim is true of the placed comments.
+proof fn marks_by_ids<Id: Key + Copy + Owned>(
   all: [Placed<Id>],
   sorted: [Comment],
   chosen: [Home],
-  firsts: [Size],
+  followed: [Home],
+  marks: [Bool],
   tree: Tree<Id>,
   nodes: [Node<Id>],
 ) {
-  require all.map(placed => placed.comment) == sorted, are_with_firsts(all, chosen, firsts, tree)
-  require are_firsts(firsts, sorted, nodes.map(node => node.span))
+  require all.map(placed => placed.comment) == sorted, are_numbered(all, followed, tree)
+  require are_followed(chosen, followed, marks), marks == all.map(placed => placed.is_continuation)
+  require are_marks(marks, sorted, nodes.map(node => node.span))
   claim marks_continuations(nodes, all) and continuations_share_places(all)
-  claim every placed in all {
-    not (placed.is_continuation and placed.comment.has_code_before)
+  claim are_with_firsts(all, chosen, tree)
+
+  prove every at in 0..all.size { followed[at] == chosen[first_of(all, at)] } by {
+    reaches_first(all, chosen, followed, marks, at)
   }
 }
 
@@ -111,23 +127,14 @@ proof fn marks_by_firsts<Id: Key + Copy + Owned>(
 proof fn places_by_ids<Id: Key + Copy + Owned>(
   all: [Placed<Id>],
   chosen: [Home],
-  firsts: [Size],
   tree: Tree<Id>,
   outline: Outline,
   file: Id,
   nodes: [Node<Id>],
 ) {
   require describes(tree, file, nodes.map(without_span)), outlines(outline, tree, nodes)
-  require are_with_firsts(all, chosen, firsts, tree), follow_their_children(chosen, outline)
-  require is_in_source_order(all.map(placed => placed.comment))
-  require every placed in all {
-    not (placed.is_continuation and placed.comment.has_code_before)
-  }
-
-  require every later, first in firsts {
-    every earlier in 0..later { firsts[earlier] <= first }
-  }
-
+  require are_with_firsts(all, chosen, tree), follow_their_children(chosen, outline)
+  require is_in_source_order(all.map(placed => placed.comment)), continuations_share_places(all)
   require every at, home in chosen {
     comment = all[at].comment
     home.fits(tree.links)
@@ -141,6 +148,10 @@ proof fn places_by_ids<Id: Key + Copy + Owned>(
     node.id == tree.ids[at + 1]
       and node.span == outline.spans[at]
       and node.parent == tree.ids[outline.parents[at + 1]]
+  }
+
+  prove every later in 0..all.size {
+    every earlier in 0..later { first_of(all, earlier) <= first_of(all, later) }
   }
 
   prove follows_source_order(nodes, all)
@@ -304,7 +315,7 @@ proof fn code_left_by_numbers<Id: Key + Copy + Owned, NewId: Key + Copy + Owned>
 proof fn on_line_by_ids<Id: Key + Copy + Owned, NewId: Key + Copy + Owned>(
   attached: Attachment<Id>,
   at: Int,
-  old_homes: [(read Comment, Home)],
+  old_homes: [Numbered],
   chosen: [Home],
   all: [Placed<NewId>],
   rewrite: Rewrite,
@@ -315,9 +326,9 @@ proof fn on_line_by_ids<Id: Key + Copy + Owned, NewId: Key + Copy + Owned>(
 ) {
   require attached.is_rewritten(rewrite, tree, file, nodes, mapping),
     identical(rewrite.outline, attached.outline)
-  require are_numbered(attached.homes.all, old_homes.map(each => each.1), attached.tree)
+  require are_numbered(attached.homes.all, old_homes.map(each => each.home), attached.tree)
   require 0 <= at < all.size, all.size == old_homes.size, are_numbered(all, chosen, tree)
-  require every index, each in old_homes { each.0 == attached.first_comment(index) }
+  require every index, each in old_homes { each.comment == attached.first_comment(index) }
   require rewrite.stays_on_line(old_homes, chosen, at)
   claim attached.stays_on_line(at, file, nodes, mapping, all)
 
@@ -383,10 +394,46 @@ spec fn Attachment.drags_none<Id: Key + Copy + Owned, NewId: Key + Copy + Owned>
   }
 }
 
+// What `new_homes` claims of a first comment is true of its continuations.
+proof fn moves_by_firsts<Id: Key + Copy + Owned>(
+  attached: Attachment<Id>,
+  old_homes: [Numbered],
+  chosen: [Home],
+  followed: [Home],
+  marks: [Bool],
+  judged: [Numbered],
+  rewrite: Rewrite,
+) {
+  spec before = attached.homes.all
+  spec homes = old_homes.map(each => each.home)
+
+  require are_numbered(before, homes, attached.tree), rewrite.are_new_homes(old_homes, chosen)
+  require every at, each in old_homes { each.comment == before[at].comment }
+  require are_followed(chosen, followed, marks), marks == before.map(each => each.is_continuation)
+  require judged == range_list(0, before.size).map(at => old_homes[first_of(before, at)])
+
+  claim rewrite.are_new_homes(judged, followed)
+  claim every at, each in judged {
+    each.comment == attached.first_comment(at) and each.home == old_homes[at].home
+  }
+
+  // The old homes were handed on in the same way as the new ones.
+  prove are_followed(homes, homes, marks)
+  prove every at in 0..before.size {
+    followed[at] == chosen[first_of(before, at)] and homes[at] == homes[first_of(before, at)]
+  } by {
+    reaches_first(before, chosen, followed, marks, at)
+    reaches_first(before, homes, homes, marks, at)
+  }
+
+  spec firsts = range_list(0, before.size).map(at => first_of(before, at))
+  following_keeps_rules(rewrite, old_homes, chosen, firsts, judged, followed)
+}
+
 // What `new_homes` claims of the numbers is true of the ids.
 proof fn moves_by_ids<Id: Key + Copy + Owned, NewId: Key + Copy + Owned>(
   attached: Attachment<Id>,
-  old_homes: [(read Comment, Home)],
+  old_homes: [Numbered],
   chosen: [Home],
   all: [Placed<NewId>],
   rewrite: Rewrite,
@@ -404,10 +451,10 @@ proof fn moves_by_ids<Id: Key + Copy + Owned, NewId: Key + Copy + Owned>(
   require are_first_in_place(
     rewrite.in_place, rewrite.old_links, rewrite.new_links, rewrite.images, pairs,
   )
-  require are_numbered(before, old_homes.map(each => each.1), attached.tree),
+  require are_numbered(before, old_homes.map(each => each.home), attached.tree),
     are_numbered(all, chosen, tree)
-  require every at, (comment, home) in old_homes {
-    comment == attached.first_comment(at) and home.fits(rewrite.old_links)
+  require every at, each in old_homes {
+    each.comment == attached.first_comment(at) and each.home.fits(rewrite.old_links)
   }
 
   require rewrite.are_new_homes(old_homes, chosen)
@@ -426,9 +473,19 @@ proof fn moves_by_ids<Id: Key + Copy + Owned, NewId: Key + Copy + Owned>(
 
   prove every at, placed in before {
     attached.child_in_place(file, nodes, mapping, placed)
-      == rewrite.child_in_place(old_homes[at].1).map(child => child - 1)
+      == rewrite.child_in_place(old_homes[at].home).map(child => child - 1)
   } by {
-    in_place_by_ids(attached, placed, old_homes[at].1, rewrite, tree, pairs, file, nodes, mapping)
+    in_place_by_ids(
+      attached,
+      placed,
+      old_homes[at].home,
+      rewrite,
+      tree,
+      pairs,
+      file,
+      nodes,
+      mapping,
+    )
   }
 
   prove every at in 0..all.size { attached.stays_between(at, file, nodes, mapping, all) } by {
@@ -446,7 +503,7 @@ proof fn moves_by_ids<Id: Key + Copy + Owned, NewId: Key + Copy + Owned>(
       nodes,
       nodes.size,
       chosen[at].node,
-      rewrite.images[old_homes[at].1.node] else 0,
+      rewrite.images[old_homes[at].home.node] else 0,
     )
   }
 
@@ -527,7 +584,7 @@ proof fn gathering_keeps_list_order<Id: Key + Copy + Owned>(
 proof fn between_by_ids<Id: Key + Copy + Owned, NewId: Key + Copy + Owned>(
   attached: Attachment<Id>,
   at: Int,
-  old_homes: [(read Comment, Home)],
+  old_homes: [Numbered],
   chosen: [Home],
   all: [Placed<NewId>],
   rewrite: Rewrite,
@@ -539,23 +596,23 @@ proof fn between_by_ids<Id: Key + Copy + Owned, NewId: Key + Copy + Owned>(
   spec before = attached.homes.all
 
   require attached.is_rewritten(rewrite, tree, file, nodes, mapping)
-  require are_numbered(before, old_homes.map(each => each.1), attached.tree),
+  require are_numbered(before, old_homes.map(each => each.home), attached.tree),
     are_numbered(all, chosen, tree)
-  require 0 <= at < all.size, all.size == old_homes.size, old_homes[at].1.fits(rewrite.old_links)
+  require 0 <= at < all.size, all.size == old_homes.size, old_homes[at].home.fits(rewrite.old_links)
   require every index, placed in before {
     attached.child_in_place(file, nodes, mapping, placed)
-      == rewrite.child_in_place(old_homes[index].1).map(child => child - 1)
+      == rewrite.child_in_place(old_homes[index].home).map(child => child - 1)
   }
 
-  require rewrite.may_move(old_homes[at].1, chosen[at]),
+  require rewrite.may_move(old_homes[at].home, chosen[at]),
     rewrite.stays_between(old_homes, chosen, at)
 
   claim attached.stays_between(at, file, nodes, mapping, all)
 
-  if rewrite.child_in_place(old_homes[at].1) is some(child) {
+  if rewrite.child_in_place(old_homes[at].home) is some(child) {
     prove attached.image(file, mapping, before[at].owner) == nodes[child - 1].parent
     prove every earlier in 0..at {
-      if rewrite.child_in_place(old_homes[earlier].1) is some(other) {
+      if rewrite.child_in_place(old_homes[earlier].home) is some(other) {
         attached.child_in_place(file, nodes, mapping, before[earlier]) == other - 1
           and all[earlier].is_orphan == chosen[earlier].is_orphan
           and are_swapped(other, child, tree.links)

@@ -99,9 +99,9 @@ pub spec fn is_child_of(node: Int, parent: Size?, links: [Link]) -> Bool {
 }
 
 // All that `new_homes` claims.
-pub spec fn Rewrite.are_new_homes(self, old_homes: [(read Comment, Home)], homes: [Home]) -> Bool {
+pub spec fn Rewrite.are_new_homes(self, old_homes: [Numbered], homes: [Home]) -> Bool {
   homes.size == old_homes.size and every at, home in homes {
-    @may_move(old_homes[at].1, home)
+    @may_move(old_homes[at].home, home)
       and @keeps_side(old_homes, homes, at)
       and @stays_between(old_homes, homes, at)
       and @stays_on_line(old_homes, homes, at)
@@ -113,13 +113,13 @@ pub spec fn Rewrite.are_new_homes(self, old_homes: [(read Comment, Home)], homes
 // Each rule allows for a comment that's at the opening, where it would have dragged a later one.
 proof fn holding_back_keeps_rules(
   rewrite: Rewrite,
-  old_homes: [(read Comment, Home)],
+  old_homes: [Numbered],
   homes: [Home],
   held: [Home],
 ) {
   require homes.size == old_homes.size, held.size == homes.size
   require every at, home in homes {
-    (comment, old_home) = old_homes[at]
+    Numbered { comment, home: old_home, .. } = old_homes[at]
     rewrite.may_move(old_home, home)
       and rewrite.stays_between(old_homes, homes, at)
       and (every earlier in 0..at { not are_crossed(homes[earlier], home) })
@@ -142,10 +142,40 @@ proof fn holding_back_keeps_rules(
   claim rewrite.are_new_homes(old_homes, held)
 
   // The four rules are quicker to prove one at a time.
-  prove every at, home in held { rewrite.may_move(old_homes[at].1, home) }
+  prove every at, home in held { rewrite.may_move(old_homes[at].home, home) }
   prove every at in 0..held.size { rewrite.keeps_side(old_homes, held, at) }
   prove every at in 0..held.size { rewrite.stays_between(old_homes, held, at) }
   prove every at in 0..held.size { rewrite.stays_on_line(old_homes, held, at) }
+}
+
+// The rules still hold once each continuation has its first comment's home, if it's judged as that
+// comment. `firsts` has the index of each one's first.
+pub proof fn following_keeps_rules(
+  rewrite: Rewrite,
+  old_homes: [Numbered],
+  homes: [Home],
+  firsts: [Int],
+  judged: [Numbered],
+  followed: [Home],
+) {
+  require rewrite.are_new_homes(old_homes, homes)
+  require firsts.size == homes.size, judged.size == homes.size, followed.size == homes.size
+  require every at, first in firsts {
+    0 <= first <= at
+      and judged[at] == old_homes[first]
+      and followed[at] == homes[first]
+      and old_homes[at].home == old_homes[first].home
+      and (first == at or not old_homes[at].comment.ends_line())
+      and every other in first..at { firsts[other] == first }
+  }
+
+  claim rewrite.are_new_homes(judged, followed)
+
+  prove every at, home in followed { rewrite.may_move(judged[at].home, home) }
+  prove every at in 0..homes.size { rewrite.keeps_side(judged, followed, at) }
+  prove every at in 0..homes.size { rewrite.stays_between(judged, followed, at) }
+  prove every at in 0..homes.size { rewrite.stays_on_line(judged, followed, at) }
+  prove every at in 0..homes.size { is_not_dragged(judged, followed, at) }
 }
 
 // What holds of every comment's new home.
@@ -171,13 +201,8 @@ pub spec fn Rewrite.side_on(self, image: Size, comment: Comment, old_home: Home)
 }
 
 // A comment whose node is left keeps its side.
-pub spec fn Rewrite.keeps_side(
-  self,
-  old_homes: [(read Comment, Home)],
-  homes: [Home],
-  at: Int,
-) -> Bool {
-  (comment, old_home) = old_homes.get(at) else return false
+pub spec fn Rewrite.keeps_side(self, old_homes: [Numbered], homes: [Home], at: Int) -> Bool {
+  Numbered { comment, home: old_home, .. } = old_homes.get(at) else return false
   image = (@images.get(old_home.node) else none) else return true
   old_home.side == :between or @is_on_side(old_homes, homes, at, @side_on(image, comment, old_home))
 }
@@ -185,14 +210,15 @@ pub spec fn Rewrite.keeps_side(
 // It's on this side, unless trailing the node would drag a later comment off its line.
 pub spec fn Rewrite.is_on_side(
   self,
-  old_homes: [(read Comment, Home)],
+  old_homes: [Numbered],
   homes: [Home],
   at: Int,
   side: Side,
 ) -> Bool {
   home = homes.get(at) else return false
   home.side == side
-    or (side == :trailing and home.side == :opening and any later, (_, other) in old_homes {
+    or (side == :trailing and home.side == :opening and any later, each in old_homes {
+      other = each.home
       at < later
         and ((other.side is :opening | :between | :closing
             and other.node < @images.size
@@ -204,14 +230,14 @@ pub spec fn Rewrite.is_on_side(
 }
 
 // The comment ends a line among its owner's children, and isn't an orphan.
-pub spec fn ends_line_within(old_homes: [(read Comment, Home)], homes: [Home], at: Int) -> Bool {
-  (comment, _) = old_homes.get(at) else return false
+pub spec fn ends_line_within(old_homes: [Numbered], homes: [Home], at: Int) -> Bool {
+  comment = old_homes.get(at)?.comment else return false
   home = homes.get(at) else return false
   comment.ends_line() and not home.is_orphan and home.side is :opening | :between | :closing
 }
 
 // If it's such a comment, no earlier one trails its owner.
-pub spec fn is_not_dragged(old_homes: [(read Comment, Home)], homes: [Home], at: Int) -> Bool {
+pub spec fn is_not_dragged(old_homes: [Numbered], homes: [Home], at: Int) -> Bool {
   not ends_line_within(old_homes, homes, at) or every earlier in 0..at {
     homes[earlier].node != homes[at].node or homes[earlier].side != :trailing
   }
@@ -255,13 +281,8 @@ pub spec fn Rewrite.side_on_line(self, node: Int, is_start: Bool, start: Positio
 }
 
 // A comment whose node was deleted is an orphan, unless it ends a line of which some code is left.
-pub spec fn Rewrite.stays_on_line(
-  self,
-  old_homes: [(read Comment, Home)],
-  homes: [Home],
-  at: Int,
-) -> Bool {
-  (comment, old_home) = old_homes.get(at) else return false
+pub spec fn Rewrite.stays_on_line(self, old_homes: [Numbered], homes: [Home], at: Int) -> Bool {
+  Numbered { comment, home: old_home, .. } = old_homes.get(at) else return false
   home = homes.get(at) else return false
   if is_left(old_home.node, @images) { return true }
   if not comment.ends_line() { return home.is_orphan }
@@ -288,19 +309,14 @@ pub spec fn Rewrite.child_in_place(self, old_home: Home) -> Size? {
 
 // A comment between two children stays before the second, unless that child has left, or is now
 // ahead of one that an earlier comment stayed before.
-pub spec fn Rewrite.stays_between(
-  self,
-  old_homes: [(read Comment, Home)],
-  homes: [Home],
-  at: Int,
-) -> Bool {
-  (_, old_home) = old_homes.get(at) else return false
+pub spec fn Rewrite.stays_between(self, old_homes: [Numbered], homes: [Home], at: Int) -> Bool {
+  old_home = old_homes.get(at)?.home else return false
   home = homes.get(at) else return false
   if old_home.side != :between or (@images.get(old_home.node) else none) is none { return true }
   child = @child_in_place(old_home) else return home.is_orphan
   is_ahead = any earlier in 0..at {
     not homes[earlier].is_orphan
-      and @child_in_place(old_homes[earlier].1) is some(other)
+      and @child_in_place(old_homes[earlier].home) is some(other)
       and are_swapped(other, child, @new_links)
   }
 
@@ -316,13 +332,8 @@ pub spec fn are_swapped(first: Size, second: Size, links: [Link]) -> Bool {
   second < first < links.size and links[first].parent == links[second].parent
 }
 
-spec fn Rewrite.is_kept_between(
-  self,
-  old_homes: [(read Comment, Home)],
-  kept: [Home?],
-  at: Int,
-) -> Bool {
-  (_, old_home) = old_homes.get(at) else return false
+spec fn Rewrite.is_kept_between(self, old_homes: [Numbered], kept: [Home?], at: Int) -> Bool {
+  old_home = old_homes.get(at)?.home else return false
   each = kept.get(at) else return false
   if old_home.side != :between { return true }
   child = @child_in_place(old_home) else return each is none
