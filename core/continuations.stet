@@ -1,11 +1,9 @@
 // A continuation carries a line's comment on to the next line, lined up beneath it. It's marked
 // once, by `attach`. Whatever is then chosen for its first comment goes for it too.
 
-import ./numbers { Home, home_of, is_in_tree, is_numbered }
 import ./outline { Outline }
 import ./places { Placed }
 import ./span { Comment, Position, Span }
-import ./tree { Tree }
 
 // Returns whether each comment is a continuation. They have to be in source order.
 pub fn find_continuations(comments: [Comment], outline: Outline) -> List<Bool> {
@@ -105,48 +103,6 @@ pub spec fn are_marks(marks: [Bool], comments: [Comment], spans: [Span]) -> Bool
         and (comments[at - 1].ends_line() or marks[at - 1])
         and is_lined_up(comments, at, spans))
   }
-}
-
-// Returns each comment with its home, but a continuation is given as its first comment. So whatever
-// is worked out for that one is worked out for both.
-pub fn by_first_comments<Id: Key + Copy + Owned>(
-  all: [Placed<Id>],
-  tree: Tree<Id>,
-) -> List<(read Comment, Home)> {
-  from all
-  proved require every placed in all { is_in_tree(placed, tree) }
-  proved require continuations_share_places(all)
-  claim result.size == all.size and are_by_first_comments(result, all, tree)
-  claim every at, (comment, _) in result { comment == all[first_of(all, at)].comment }
-
-  var homes = List<(read Comment, Home)>(), first = 0
-  for at, placed in all {
-    invariant homes.size == at and are_by_first_comments(homes, all, tree)
-    invariant at == 0 or (first < at and homes[at - 1].0 == all[first].comment)
-
-    if not placed.is_continuation { first = at }
-    homes.push((all[first].comment, home_of(placed, tree)))
-  }
-
-  homes
-}
-
-pub spec fn are_by_first_comments<Id: Key + Copy + Owned>(
-  homes: [(read Comment, Home)],
-  all: [Placed<Id>],
-  tree: Tree<Id>,
-) -> Bool {
-  homes.size <= all.size and every at, (comment, home) in homes {
-    is_numbered(all[at], home, tree)
-      and comment.has_code_after == all[at].comment.has_code_after
-      and comment.text.has('\n') == all[at].comment.text.has('\n')
-      and if all[at].is_continuation { is_repeat(homes, at) }
-  }
-}
-
-// The comment and its home are the same as those before them in the list.
-pub spec fn is_repeat(homes: [(read Comment, Home)], at: Int) -> Bool {
-  0 < at < homes.size and homes[at].0 == homes[at - 1].0 and homes[at].1 == homes[at - 1].1
 }
 
 // Returns the index of a continuation's first comment, and of any other comment, its own.

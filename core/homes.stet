@@ -2,8 +2,8 @@
 
 part put_back
 
-import ./continuations { by_first_comments, continuations_share_places }
-import ./numbers { is_in_tree }
+import ./continuations { continuations_share_places }
+import ./numbers { is_in_tree, with_numbers }
 import ./order { is_in_printing_order, keep_printing_order, only_moved_on }
 import ./places { Placed }
 import ./problem { Problem }

@@ -40,7 +40,7 @@ pub fn with_numbers<Id: Key + Copy + Owned>(all: [Placed<Id>], tree: Tree<Id>) -
   })
 }
 
-pub fn home_of<Id: Key + Copy + Owned>(placed: Placed<Id>, tree: Tree<Id>) -> Home {
+fn home_of<Id: Key + Copy + Owned>(placed: Placed<Id>, tree: Tree<Id>) -> Home {
   proved require is_in_tree(placed, tree)
   claim is_numbered(placed, result, tree)
 

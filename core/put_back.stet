@@ -36,7 +36,7 @@ pub fn Homes.put_back(self, code: Str, ranges: [NodeRange<Id>], step: Str) -> Te
 
   layout = Layout(@tree, code, ranges)
   printed = Code(code[layout.origin..], layout.tokens)
-  comments = by_first_comments(@all, @tree)
+  comments = with_numbers(@all, @tree)
   arranged = Page { code: printed, layout }.arrange(comments)
   inserts = arranged.map(((at, spot)) => Insert {
     index: at,
@@ -48,7 +48,7 @@ pub fn Homes.put_back(self, code: Str, ranges: [NodeRange<Id>], step: Str) -> Te
 
   prove every at, insert in inserts {
     insert.spot == arranged[at].1
-      and insert.text.has('\n') == comments[arranged[at].0].0.text.has('\n')
+      and insert.text.has('\n') == comments[arranged[at].0].comment.text.has('\n')
   }
 
   prove every at in 1..arranged.size { may_precede(comments, arranged[at - 1], arranged[at]) }

@@ -1,7 +1,6 @@
 // Chooses where in the printed code each comment goes.
 
-import ../continuations { is_repeat }
-import ../numbers { Home }
+import ../numbers { Home, Numbered }
 import ../span { Comment }
 import ../tree { file }
 import ./code { Code, splits_break }
@@ -45,12 +44,14 @@ pub fn Spot.on_next_line(self, code: Str) -> Spot {
 pub data Page { code: read Code, layout: read Layout }
 
 // Takes the comments in source order. Returns the index of each with its spot, in the order that
-// they're written. A continuation is given as its first comment, and so gets the same spot.
-pub fn Page.arrange(self, comments: [(read Comment, Home)]) -> List<(Size, Spot)> {
+// they're written. A continuation gets the spot of its first comment.
+pub fn Page.arrange(self, comments: [Numbered]) -> List<(Size, Spot)> {
+  proved require share_their_homes(comments)
   claim result.size == comments.size and every each in result { each.0 < comments.size }
   claim is_permutation(result.map(each => each.0), range_list(0, comments.size))
   claim every each in result {
-    each.1.fits(@code.text) and (each.1.slot != :at_point or comments[each.0].0.has_code_after)
+    each.1.fits(@code.text)
+      and (each.1.slot != :at_point or comments[each.0].comment.has_code_after)
   }
 
   claim every later in 0..result.size {
@@ -61,7 +62,7 @@ pub fn Page.arrange(self, comments: [(read Comment, Home)]) -> List<(Size, Spot)
   }
 
   claim every at, each in result {
-    if is_continued(comments, each.0) { at > 0 and result[at - 1].0 == each.0 - 1 }
+    if comments[each.0].is_continuation { at > 0 and result[at - 1].0 == each.0 - 1 }
   }
 
   turns = @turns(comments)
@@ -70,12 +71,12 @@ pub fn Page.arrange(self, comments: [(read Comment, Home)]) -> List<(Size, Spot)
   in_turn.sort_by(at => (turns[at], at))
   prove is_permutation(in_turn, range_list(0, comments.size))
   prove every done, at in in_turn {
-    if is_continued(comments, at) { done > 0 and in_turn[done - 1] == at - 1 }
+    if comments[at].is_continuation { done > 0 and in_turn[done - 1] == at - 1 }
   } by {
     ties_are_adjacent(in_turn, turns, done)
   }
 
-  var wanted = comments.map(((comment, home)) => @spot(comment, home))
+  var wanted = comments.map(each => @spot(each.comment, each.home))
   @raise_orphans(edit wanted, comments, in_turn)
 
   var arranged = List<(Size, Spot)>(), taken_ends = Set<Size>()
@@ -84,9 +85,9 @@ pub fn Page.arrange(self, comments: [(read Comment, Home)]) -> List<(Size, Spot)
     invariant arranged.map(each => each.0) == in_turn[..done]
     invariant every each in arranged {
       each.1.fits(@code.text)
-        and (each.1.slot != :at_point or comments[each.0].0.has_code_after)
+        and (each.1.slot != :at_point or comments[each.0].comment.has_code_after)
         and (each.1.slot != :line_end or taken_ends.has(each.1.offset))
-        and (last_spots.get(comments[each.0].1.node) else none) is some(last)
+        and (last_spots.get(comments[each.0].home.node) else none) is some(last)
         and each.1.rank() <= last.rank()
     }
 
@@ -97,26 +98,22 @@ pub fn Page.arrange(self, comments: [(read Comment, Home)]) -> List<(Size, Spot)
     invariant every later in 0..arranged.size {
       every earlier in 0..later {
         may_precede(comments, arranged[earlier], arranged[later])
-          and if comments[arranged[earlier].0].1.node == comments[arranged[later].0].1.node {
+          and if comments[arranged[earlier].0].home.node == comments[arranged[later].0].home.node {
             arranged[earlier].1.rank() <= arranged[later].1.rank()
           }
       }
     }
 
-    // If the last comment were given again, it would get the same spot.
-    invariant if arranged.last() is some((index, last)) {
-      own = wanted[index]
-      (last_spots.get(comments[index].1.node) else none) == last
-        and (comments[index].0.text.has('\n')
-          or last == own
-          or (own.rank() < last.rank() and last.slot != :at_point))
-    }
-
     invariant every later in 1..arranged.size {
-      if is_continued(comments, arranged[later].0) { arranged[later].1 == arranged[later - 1].1 }
+      if comments[arranged[later].0].is_continuation { arranged[later].1 == arranged[later - 1].1 }
     }
 
-    (comment, home) = comments[at]
+    Numbered { comment, home, is_continuation } = comments[at]
+    if is_continuation {
+      arranged.push((at, arranged[done - 1].1))
+      continue
+    }
+
     spot = @take_spot(wanted[at], comment, home, last_spots[home.node], edit taken_ends)
     last_spots[home.node] = spot
     arranged.push((at, spot))
@@ -128,7 +125,7 @@ pub fn Page.arrange(self, comments: [(read Comment, Home)]) -> List<(Size, Spot)
   proof permutation_map(arranged, unsorted, each => each.0)
   prove is_permutation(arranged.map(each => each.0), in_turn)
   prove every each in arranged {
-    if is_continued(comments, each.0) {
+    if comments[each.0].is_continuation {
       any other in arranged { other.0 == each.0 - 1 and other.1 == each.1 }
     }
   }
@@ -161,16 +158,11 @@ fn Page.take_spot(
 
 // An orphan at its point would push its owner's later comments from above that line to its end. So
 // it takes the spot of the first that it would push.
-fn Page.raise_orphans(
-  self,
-  edit wanted: List<Spot>,
-  comments: [(read Comment, Home)],
-  in_turn: [Size],
-) {
+fn Page.raise_orphans(self, edit wanted: List<Spot>, comments: [Numbered], in_turn: [Size]) {
   proved require every spot in wanted { spot.fits(@code.text) }
   claim only_orphans_raised(old wanted, wanted, comments, @code.text)
 
-  if not comments.any(((comment, home)) => may_be_raised(comment, home)) { return }
+  if not comments.any(each => may_be_raised(each.comment, each.home)) { return }
 
   // The others are placed as if those orphans weren't there. Each orphan waits for the next of its
   // owner's comments that gets a line of its own.
@@ -183,10 +175,11 @@ fn Page.raise_orphans(
     }
 
     invariant every _, orphans in waiting {
-      every orphan in orphans { comments.get(orphan)?.0.has_code_after == true }
+      every orphan in orphans { comments.get(orphan)?.comment.has_code_after == true }
     }
 
-    (comment, home) = comments[at]
+    Numbered { comment, home, is_continuation } = comments[at]
+    if is_continuation { continue }
     if may_be_raised(comment, home) {
       waiting.get_or_insert(home.node, []).push(at)
       continue
@@ -204,12 +197,12 @@ fn Page.raise_orphans(
 spec fn only_orphans_raised(
   before: [Spot],
   after: [Spot],
-  comments: [(read Comment, Home)],
+  comments: [Numbered],
   code: [u8],
 ) -> Bool {
   after.size == before.size and every at, spot in after {
     spot == before[at]
-      or (comments.get(at)?.0.has_code_after == true
+      or (comments.get(at)?.comment.has_code_after == true
         and spot.slot.is_own_line()
         and spot.fits(code))
   }
@@ -217,11 +210,17 @@ spec fn only_orphans_raised(
 
 fn may_be_raised(comment: Comment, home: Home) -> Bool { home.is_orphan and comment.has_code_after }
 
-// A continuation is given as its first comment, which has no line break and no code after it.
-spec fn is_continued(comments: [(read Comment, Home)], at: Int) -> Bool {
-  is_repeat(comments, at)
-    and not comments[at].0.text.has('\n')
-    and not comments[at].0.has_code_after
+// Each continuation has the home of the comment before it. Neither has a line break, or code after
+// it.
+pub spec fn share_their_homes(comments: [Numbered]) -> Bool {
+  every at, each in comments {
+    if each.is_continuation {
+      at > 0
+        and each.home == comments[at - 1].home
+        and not (each.comment.has_code_after or comments[at - 1].comment.has_code_after)
+        and not each.comment.text.has('\n')
+    }
+  }
 }
 
 // Nothing is sorted between two comments that are neighbors in the source and share a turn.
@@ -240,38 +239,38 @@ proof fn ties_are_adjacent(in_turn: [Size], turns: [Int], done: Int) {
 }
 
 // An owner's comments are in order, and one that spans lines isn't the second at a line's end.
-pub spec fn may_precede(
-  comments: [(read Comment, Home)],
-  first: (Size, Spot),
-  second: (Size, Spot),
-) -> Bool {
+pub spec fn may_precede(comments: [Numbered], first: (Size, Spot), second: (Size, Spot)) -> Bool {
   first.0 < comments.size
     and second.0 < comments.size
-    and (comments[first.0].1.node != comments[second.0].1.node or first.0 < second.0)
+    and (comments[first.0].home.node != comments[second.0].home.node or first.0 < second.0)
     and if first.1.slot == :line_end and first.1.rank() == second.1.rank() {
-      not comments[second.0].0.text.has('\n')
+      not comments[second.0].comment.text.has('\n')
     }
 }
 
 // No comment has its turn before an earlier one of its owner, even if the printer has reordered the
 // children that they're between.
-fn Page.turns(self, comments: [(read Comment, Home)]) -> List<Int> {
+fn Page.turns(self, comments: [Numbered]) -> List<Int> {
+  proved require share_their_homes(comments)
   claim result.size == comments.size and every later in 0..result.size {
     every earlier in 0..later {
-      if comments[earlier].1.node == comments[later].1.node { result[earlier] <= result[later] }
+      if comments[earlier].home.node == comments[later].home.node {
+        result[earlier] <= result[later]
+      }
     }
   }
 
   claim every at in 1..result.size {
-    if is_repeat(comments, at) { result[at] == result[at - 1] }
+    if comments[at].is_continuation { result[at] == result[at - 1] }
   }
 
   var turns = List<Int>(), latest = List.filled(@layout.turns.size, 0)
-  for at, (_, home) in comments {
+  for at, each in comments {
     invariant turns.size == at and every done, turn in turns {
-      comments[done].1.node < latest.size and turn <= latest[comments[done].1.node]
+      comments[done].home.node < latest.size and turn <= latest[comments[done].home.node]
     }
 
+    home = each.home
     latest[home.node] = max(latest[home.node], @turn(home))
     turns.push(latest[home.node])
   }
