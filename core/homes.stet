@@ -14,6 +14,7 @@ import ./put_back/pieces { Piece, is_woven, lines_still_end, moved_on, weave }
 import ./put_back/spacing { Insert, pad }
 import ./put_back/spots { Page, may_precede }
 import ./put_back/terms { are_pieces_of, hide_no_code, keep_their_order, part_no_continuation }
+import ./put_back/turns { in_turn }
 import ./sides { Side }
 import ./tree { Tree }
 

@@ -4,7 +4,8 @@
 //   margins  notes the blank lines beside each comment. `attach` does this, as it has the source.
 //   layout   checks the caller's ranges, and says where each node was printed.
 //   code     finds the code's lines and white space.
-//   spots    chooses a Spot for each comment, and sorts them.
+//   turns    orders the comments as a printer that walked the tree would come to them.
+//   spots    chooses a Spot for each comment in turn, and sorts them by their spots.
 //   spacing  turns each Insert into a Piece.
 //   pieces   weaves the pieces into the code.
 //
@@ -37,7 +38,7 @@ pub fn Homes.put_back(self, code: Str, ranges: [NodeRange<Id>], step: Str) -> Te
   layout = Layout(@tree, code, ranges)
   printed = Code(code[layout.origin..], layout.tokens)
   comments = with_numbers(@all, @tree)
-  arranged = Page { code: printed, layout }.arrange(comments)
+  arranged = Page { code: printed, layout }.arrange(comments, in_turn(comments, layout))
   inserts = arranged.map(((at, spot)) => Insert {
     index: at,
     text: @all[at].comment.text,

@@ -6,6 +6,7 @@ import ../tree { file }
 import ./code { Code, splits_break }
 import ./layout { Layout }
 import ./pieces { starts_with_break }
+import ./turns { may_be_printed, share_their_homes }
 
 // How a comment stands at its offset. Those at one offset come in this order.
 pub type Slot =
@@ -43,12 +44,11 @@ pub fn Spot.on_next_line(self, code: Str) -> Spot {
 
 pub data Page { code: read Code, layout: read Layout }
 
-// Takes the comments in source order. Returns the index of each with its spot, in the order that
-// they're written. A continuation gets the spot of its first comment.
-pub fn Page.arrange(self, comments: [Numbered]) -> List<(Size, Spot)> {
-  proved require share_their_homes(comments)
-  claim result.size == comments.size and every each in result { each.0 < comments.size }
-  claim is_permutation(result.map(each => each.0), range_list(0, comments.size))
+// Takes the comments in source order, and their indexes in turn. Returns each index with its spot,
+// in the order that they're written.
+pub fn Page.arrange(self, comments: [Numbered], order: [Size]) -> List<(Size, Spot)> {
+  proved require share_their_homes(comments) and may_be_printed(order, comments)
+  claim may_be_printed(result.map(each => each.0), comments)
   claim every each in result {
     each.1.fits(@code.text)
       and (each.1.slot != :at_point or comments[each.0].comment.has_code_after)
@@ -61,28 +61,13 @@ pub fn Page.arrange(self, comments: [Numbered]) -> List<(Size, Spot)> {
     }
   }
 
-  claim every at, each in result {
-    if comments[each.0].is_continuation { at > 0 and result[at - 1].0 == each.0 - 1 }
-  }
-
-  turns = @turns(comments)
-  var in_turn = List<Size>.filled_by(comments.size, at => at)
-  prove in_turn == range_list(0, comments.size)
-  in_turn.sort_by(at => (turns[at], at))
-  prove is_permutation(in_turn, range_list(0, comments.size))
-  prove every done, at in in_turn {
-    if comments[at].is_continuation { done > 0 and in_turn[done - 1] == at - 1 }
-  } by {
-    ties_are_adjacent(in_turn, turns, done)
-  }
-
   var wanted = comments.map(each => @spot(each.comment, each.home))
-  @raise_orphans(edit wanted, comments, in_turn)
+  @raise_orphans(edit wanted, comments, order)
 
   var arranged = List<(Size, Spot)>(), taken_ends = Set<Size>()
   var last_spots = List<Spot?>.filled(@layout.extents.size, none)
-  for done, at in in_turn {
-    invariant arranged.map(each => each.0) == in_turn[..done]
+  for done, at in order {
+    invariant arranged.map(each => each.0) == order[..done]
     invariant every each in arranged {
       each.1.fits(@code.text)
         and (each.1.slot != :at_point or comments[each.0].comment.has_code_after)
@@ -120,10 +105,10 @@ pub fn Page.arrange(self, comments: [Numbered]) -> List<(Size, Spot)> {
   }
 
   spec unsorted = arranged
-  prove unsorted.map(each => each.0) == in_turn
-  arranged.sort_by(((at, spot)) => (spot.rank(), turns[at], at))
+  prove unsorted.map(each => each.0) == order
+  arranged.sort_by(((_, spot)) => spot.rank())
   proof permutation_map(arranged, unsorted, each => each.0)
-  prove is_permutation(arranged.map(each => each.0), in_turn)
+  prove is_permutation(arranged.map(each => each.0), order)
   prove every each in arranged {
     if comments[each.0].is_continuation {
       any other in arranged { other.0 == each.0 - 1 and other.1 == each.1 }
@@ -158,7 +143,7 @@ fn Page.take_spot(
 
 // An orphan at its point would push its owner's later comments from above that line to its end. So
 // it takes the spot of the first that it would push.
-fn Page.raise_orphans(self, edit wanted: List<Spot>, comments: [Numbered], in_turn: [Size]) {
+fn Page.raise_orphans(self, edit wanted: List<Spot>, comments: [Numbered], order: [Size]) {
   proved require every spot in wanted { spot.fits(@code.text) }
   claim only_orphans_raised(old wanted, wanted, comments, @code.text)
 
@@ -168,7 +153,7 @@ fn Page.raise_orphans(self, edit wanted: List<Spot>, comments: [Numbered], in_tu
   // owner's comments that gets a line of its own.
   var waiting = Map<Size, List<Size>>(), taken_ends = Set<Size>()
   var last_spots = List<Spot?>.filled(@layout.extents.size, none)
-  for at in in_turn {
+  for at in order {
     invariant only_orphans_raised(old wanted, wanted, comments, @code.text)
     invariant every each in last_spots {
       if each is some(last) { last.fits(@code.text) }
@@ -210,34 +195,6 @@ spec fn only_orphans_raised(
 
 fn may_be_raised(comment: Comment, home: Home) -> Bool { home.is_orphan and comment.has_code_after }
 
-// Each continuation has the home of the comment before it. Neither has a line break, or code after
-// it.
-pub spec fn share_their_homes(comments: [Numbered]) -> Bool {
-  every at, each in comments {
-    if each.is_continuation {
-      at > 0
-        and each.home == comments[at - 1].home
-        and not (each.comment.has_code_after or comments[at - 1].comment.has_code_after)
-        and not each.comment.text.has('\n')
-    }
-  }
-}
-
-// Nothing is sorted between two comments that are neighbors in the source and share a turn.
-proof fn ties_are_adjacent(in_turn: [Size], turns: [Int], done: Int) {
-  require is_permutation(in_turn, range_list(0, turns.size)), 0 <= done < in_turn.size
-  require every later in 0..in_turn.size {
-    every earlier in 0..later {
-      (turns[in_turn[earlier]], in_turn[earlier]) <= (turns[in_turn[later]], in_turn[later])
-    }
-  }
-
-  spec at = in_turn[done]
-  claim if at > 0 and turns[at] == turns[at - 1] { done > 0 and in_turn[done - 1] == at - 1 }
-
-  if at > 0 { prove range_list(0, turns.size)[at - 1] == at - 1 }
-}
-
 // An owner's comments are in order, and one that spans lines isn't the second at a line's end.
 pub spec fn may_precede(comments: [Numbered], first: (Size, Spot), second: (Size, Spot)) -> Bool {
   first.0 < comments.size
@@ -246,43 +203,6 @@ pub spec fn may_precede(comments: [Numbered], first: (Size, Spot), second: (Size
     and if first.1.slot == :line_end and first.1.rank() == second.1.rank() {
       not comments[second.0].comment.text.has('\n')
     }
-}
-
-// No comment has its turn before an earlier one of its owner, even if the printer has reordered the
-// children that they're between.
-fn Page.turns(self, comments: [Numbered]) -> List<Int> {
-  proved require share_their_homes(comments)
-  claim result.size == comments.size and every later in 0..result.size {
-    every earlier in 0..later {
-      if comments[earlier].home.node == comments[later].home.node {
-        result[earlier] <= result[later]
-      }
-    }
-  }
-
-  claim every at in 1..result.size {
-    if comments[at].is_continuation { result[at] == result[at - 1] }
-  }
-
-  var turns = List<Int>(), latest = List.filled(@layout.turns.size, 0)
-  for at, each in comments {
-    invariant turns.size == at and every done, turn in turns {
-      comments[done].home.node < latest.size and turn <= latest[comments[done].home.node]
-    }
-
-    home = each.home
-    latest[home.node] = max(latest[home.node], @turn(home))
-    turns.push(latest[home.node])
-  }
-
-  turns
-}
-
-// Returns when a printer that walked the tree would come to a place.
-fn Page.turn(self, home: Home) -> Int {
-  if home.next_child is some(child) { return @layout.turns[child].0 - 1 }
-  (entry, exit) = @layout.turns[home.node]
-  if home.side is :closing | :trailing { exit } else { entry }
 }
 
 fn Page.point(self, home: Home) -> Size {
