@@ -1,5 +1,6 @@
 // Chooses where in the printed code each comment goes.
 
+import ../continuations { follow_first_comments }
 import ../numbers { Home, Numbered }
 import ../span { Comment }
 import ../tree { file }
@@ -61,61 +62,30 @@ pub fn Page.arrange(self, comments: [Numbered], order: [Size]) -> List<(Size, Sp
     }
   }
 
-  var wanted = comments.map(each => @spot(each.comment, each.home))
-  @raise_orphans(edit wanted, comments, order)
+  firsts = order.filter(at => not comments[at].is_continuation)
+  var spots = comments.map(each => @spot(each.comment, each.home))
+  @raise_orphans(edit spots, comments, firsts)
+  @take_spots(edit spots, comments, firsts)
+  follow_first_comments(edit spots, comments.map(each => each.is_continuation))
+  sorted_by_spot(order, spots)
+}
 
-  var arranged = List<(Size, Spot)>(), taken_ends = Set<Size>()
-  var last_spots = List<Spot?>.filled(@layout.extents.size, none)
-  for done, at in order {
-    invariant arranged.map(each => each.0) == order[..done]
-    invariant every each in arranged {
-      each.1.fits(@code.text)
-        and (each.1.slot != :at_point or comments[each.0].comment.has_code_after)
-        and (each.1.slot != :line_end or taken_ends.has(each.1.offset))
-        and (last_spots.get(comments[each.0].home.node) else none) is some(last)
-        and each.1.rank() <= last.rank()
-    }
-
-    invariant every each in last_spots {
-      if each is some(last) { last.fits(@code.text) }
-    }
-
-    invariant every later in 0..arranged.size {
-      every earlier in 0..later {
-        may_precede(comments, arranged[earlier], arranged[later])
-          and if comments[arranged[earlier].0].home.node == comments[arranged[later].0].home.node {
-            arranged[earlier].1.rank() <= arranged[later].1.rank()
-          }
-      }
-    }
-
-    invariant every later in 1..arranged.size {
-      if comments[arranged[later].0].is_continuation { arranged[later].1 == arranged[later - 1].1 }
-    }
-
-    Numbered { comment, home, is_continuation } = comments[at]
-    if is_continuation {
-      arranged.push((at, arranged[done - 1].1))
-      continue
-    }
-
-    spot = @take_spot(wanted[at], comment, home, last_spots[home.node], edit taken_ends)
-    last_spots[home.node] = spot
-    arranged.push((at, spot))
-  }
-
-  spec unsorted = arranged
-  prove unsorted.map(each => each.0) == order
+// Those in one spot stay in turn.
+fn sorted_by_spot(order: [Size], spots: [Spot]) -> List<(Size, Spot)> {
+  var arranged = order.map(at => (at, spots[at]))
   arranged.sort_by(((_, spot)) => spot.rank())
-  proof permutation_map(arranged, unsorted, each => each.0)
-  prove is_permutation(arranged.map(each => each.0), order)
-  prove every each in arranged {
-    if comments[each.0].is_continuation {
-      any other in arranged { other.0 == each.0 - 1 and other.1 == each.1 }
-    }
-  }
-
   arranged
+}
+
+// Places the comments that `order` lists, one after another. `spots` comes with the spot that each
+// wants, and is left with the one that it gets.
+fn Page.take_spots(self, edit spots: List<Spot>, comments: [Numbered], order: [Size]) {
+  var last_spots = List<Spot?>.filled(@layout.extents.size, none), taken_ends = Set<Size>()
+  for at in order {
+    Numbered { comment, home, .. } = comments[at]
+    spots[at] = @take_spot(spots[at], comment, home, last_spots[home.node], edit taken_ends)
+    last_spots[home.node] = spots[at]
+  }
 }
 
 // Returns the spot that a comment wants, or else the next that those before it have left. `last` is
@@ -147,34 +117,20 @@ fn Page.raise_orphans(self, edit wanted: List<Spot>, comments: [Numbered], order
   proved require every spot in wanted { spot.fits(@code.text) }
   claim only_orphans_raised(old wanted, wanted, comments, @code.text)
 
-  if not comments.any(each => may_be_raised(each.comment, each.home)) { return }
+  if not comments.any(may_be_raised) { return }
 
-  // The others are placed as if those orphans weren't there. Each orphan waits for the next of its
-  // owner's comments that gets a line of its own.
-  var waiting = Map<Size, List<Size>>(), taken_ends = Set<Size>()
-  var last_spots = List<Spot?>.filled(@layout.extents.size, none)
-  for at in order {
-    invariant only_orphans_raised(old wanted, wanted, comments, @code.text)
-    invariant every each in last_spots {
-      if each is some(last) { last.fits(@code.text) }
-    }
+  // The others are placed as if those orphans weren't there.
+  var taken = copy wanted
+  @take_spots(edit taken, comments, order.filter(at => not may_be_raised(comments[at])))
 
-    invariant every _, orphans in waiting {
-      every orphan in orphans { comments.get(orphan)?.comment.has_code_after == true }
-    }
-
-    Numbered { comment, home, is_continuation } = comments[at]
-    if is_continuation { continue }
-    if may_be_raised(comment, home) {
-      waiting.get_or_insert(home.node, []).push(at)
-      continue
-    }
-
-    spot = @take_spot(wanted[at], comment, home, last_spots[home.node], edit taken_ends)
-    last_spots[home.node] = spot
-    if not spot.slot.is_own_line() { continue }
-    for orphan in waiting.swap_remove(home.node) else [] {
-      if spot.rank() < wanted[orphan].rank() { wanted[orphan] = spot }
+  // For each owner, the spot of the next of those others that gets a line of its own.
+  var next_own_lines = List<Spot?>.filled(@layout.extents.size, none)
+  for at in reverse order {
+    edit next = next_own_lines[comments[at].home.node]
+    if not may_be_raised(comments[at]) {
+      if taken[at].slot.is_own_line() { next = taken[at] }
+    } else if next is some(spot) and spot.rank() < wanted[at].rank() {
+      wanted[at] = spot
     }
   }
 }
@@ -193,7 +149,7 @@ spec fn only_orphans_raised(
   }
 }
 
-fn may_be_raised(comment: Comment, home: Home) -> Bool { home.is_orphan and comment.has_code_after }
+fn may_be_raised(each: Numbered) -> Bool { each.home.is_orphan and each.comment.has_code_after }
 
 // An owner's comments are in order, and one that spans lines isn't the second at a line's end.
 pub spec fn may_precede(comments: [Numbered], first: (Size, Spot), second: (Size, Spot)) -> Bool {
