@@ -3,18 +3,21 @@
 part put_back
 
 import ./continuations { continuations_share_places }
-import ./numbers { is_in_tree, with_numbers }
+import ./numbers { Numbered, is_in_tree, with_numbers }
 import ./order { is_in_printing_order, keep_printing_order, only_moved_on }
 import ./places { Placed }
 import ./problem { Problem }
 import ./put_back/code { Code }
 import ./put_back/layout { Layout, NodeRange, are_ranges_of, are_tree_ranges, byte_order_mark }
 import ./put_back/margins { Margins }
+import ./put_back/no_code { a_line_each, has_no_code }
 import ./put_back/pieces { Piece, is_woven, lines_still_end, moved_on, weave }
 import ./put_back/spacing { Insert, pad }
 import ./put_back/spots { Page, may_precede }
-import ./put_back/terms { are_pieces_of, hide_no_code, keep_their_order, part_no_continuation }
-import ./put_back/turns { in_turn }
+import ./put_back/terms {
+  are_pieces_of, are_sound_pieces, hide_no_code, keep_their_order, part_no_continuation,
+}
+import ./put_back/turns { in_turn, may_be_printed, share_their_homes }
 import ./sides { Side }
 import ./tree { Tree }
 

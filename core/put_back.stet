@@ -3,11 +3,13 @@
 //
 //   margins  notes the blank lines beside each comment. `attach` does this, as it has the source.
 //   layout   checks the caller's ranges, and says where each node was printed.
-//   code     finds the code's lines and white space.
 //   turns    orders the comments as a printer that walked the tree would come to them.
+//   code     finds the code's lines and white space.
 //   spots    chooses a Spot for each comment in turn, and sorts them by their spots.
 //   spacing  turns each Insert into a Piece.
 //   pieces   weaves the pieces into the code.
+//
+// If the code is empty or one line break, no_code makes the pieces straight after turns.
 //
 // A Spot is only a place in the code, such as the end of a line, and several comments may share
 // one. An Insert is one comment at its spot, with no white space yet. A Piece is the exact text
@@ -36,34 +38,47 @@ pub fn Homes.put_back(self, code: Str, ranges: [NodeRange<Id>], step: Str) -> Te
   claim if succeeds and code.starts_with(byte_order_mark) { result.starts_with(byte_order_mark) }
 
   layout = Layout(@tree, code, ranges)
-  printed = Code(code[layout.origin..], layout.tokens)
+  text = code[layout.origin..]
   comments = with_numbers(@all, @tree)
-  arranged = Page { code: printed, layout }.arrange(comments, in_turn(comments, layout))
-  inserts = arranged.map(((at, spot)) => Insert {
-    index: at,
-    text: @all[at].comment.text,
-    spot,
-    margins: @margins[at],
-    is_continuation: @all[at].is_continuation,
-  })
-
-  prove every at, insert in inserts {
-    insert.spot == arranged[at].1
-      and insert.text.has('\n') == comments[arranged[at].0].comment.text.has('\n')
+  order = in_turn(comments, layout)
+  padded = if has_no_code(text) {
+    a_line_each(text, comments, @margins, order)
+  } else {
+    among_code(Page { code: Code(text, layout.tokens), layout }, comments, @margins, order, step)
   }
 
-  prove every at in 1..arranged.size { may_precede(comments, arranged[at - 1], arranged[at]) }
-  padded = pad(printed, inserts, step)
   spec unmoved = padded
   pieces = moved_on(padded, layout.origin)
   proof lines_still_end(code, layout.origin, unmoved, pieces, 0)
 
   // The pieces are those that the claim speaks of.
-  prove pieces.map(piece => piece.index) == arranged.map(each => each.0)
-  prove every at, piece in pieces { piece.index == arranged[at].0 }
+  prove pieces.map(piece => piece.index) == unmoved.map(piece => piece.index)
   prove are_pieces_of(pieces, @all, step)
   prove keep_their_order(pieces, @all)
   prove hide_no_code(pieces, @all, code)
   prove part_no_continuation(pieces, @all)
   weave(code, pieces)
+}
+
+fn among_code(
+  page: Page,
+  comments: [Numbered],
+  margins: [Margins],
+  order: [Size],
+  step: Str,
+) -> List<Piece> {
+  proved require share_their_homes(comments) and may_be_printed(order, comments)
+  claim are_sound_pieces(result, comments, page.code.text, step)
+
+  arranged = page.arrange(comments, order)
+  inserts = arranged.map(((at, spot)) => Insert {
+    index: at,
+    text: comments[at].comment.text,
+    spot,
+    margins: margins[at],
+    is_continuation: comments[at].is_continuation,
+  })
+
+  prove every at in 1..arranged.size { may_precede(comments, arranged[at - 1], arranged[at]) }
+  pad(page.code, inserts, step)
 }

@@ -71,12 +71,9 @@ fn spaces_of(text: Str) -> List<(Size, Size)> {
   spaces
 }
 
-// Whether the printer had nothing to print, apart from the line break that ends a file.
-pub fn Code.is_bare(self) -> Bool { @text is "" | "\n" | "\r\n" }
-
-// Returns what a new line should end with.
+// Returns what a new line should end with, which is what the first line does, or else LF.
 pub fn Code.line_break(self) -> Str {
-  if @text.get(@lines[0].end) == '\r' or @text == "\r\n" { "\r\n" } else { "\n" }
+  if @text.get(@lines[0].end) == '\r' { "\r\n" } else { "\n" }
 }
 
 // Returns the index of the line that an offset is on.

@@ -125,11 +125,10 @@ fn space_after(code: Code, inserts: [Insert], at: Size) -> Text {
   if inserts.get(at + 1)?.spot.offset == spot.offset { return "" }
 
   next = code.char_after(spot.offset) else {
-    return if code.text.ends_with("\n") or code.is_bare() { code.line_break() } else { "" }
+    return if code.text.ends_with("\n") { code.line_break() } else { "" }
   }
 
   match spot.slot {
-    :above if code.is_bare() => ""  // The code's own line break ends the last comment's line.
     :above | :below =>
       code.line_break().repeat(if has_blank_after(code, inserts, at) { 2 } else { 1 })
     :line_end => ""

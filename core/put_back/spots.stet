@@ -178,10 +178,7 @@ fn Page.point(self, home: Home) -> Size {
 
 // Returns the spot that a comment takes if no other is in its way.
 fn Page.spot(self, comment: Comment, home: Home) -> Spot {
-  claim result.fits(@code.text)
-    and (result.slot == :at_point) == (comment.has_code_after and not @code.is_bare())
-
-  if @code.is_bare() { return top }
+  claim result.fits(@code.text) and (result.slot == :at_point) == comment.has_code_after
 
   point = @code.clear_point(@point(home))
   if comment.has_code_after { return Spot { offset: point, slot: :at_point } }

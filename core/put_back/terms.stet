@@ -1,7 +1,9 @@
 // The terms in which `put_back` claims that its pieces hold the right comments.
 
+import ../numbers { Numbered }
 import ../places { Placed }
 import ./pieces { Piece, ends_its_line }
+import ./turns { may_be_printed }
 
 // Each comment is in just one piece, unchanged, and has only white space around it.
 pub spec fn are_pieces_of<Id: Key + Copy + Owned>(
@@ -53,5 +55,15 @@ pub spec fn part_no_continuation<Id: Key + Copy + Owned>(
     if all.get(piece.index)?.is_continuation == true {
       at > 0 and pieces[at - 1].index == piece.index - 1
     }
+  }
+}
+
+// What the last four come to, with the nodes as numbers.
+pub spec fn are_sound_pieces(pieces: [Piece], comments: [Numbered], code: [u8], step: Str) -> Bool {
+  may_be_printed(pieces.map(piece => piece.index), comments) and every at, piece in pieces {
+    piece.index < comments.size
+      and piece.text == comments[piece.index].comment.text
+      and (comments[piece.index].comment.has_code_after or ends_its_line(code, pieces, at))
+      and if step.is_blank() { piece.before.is_blank() and piece.after.is_blank() }
   }
 }

@@ -36,10 +36,7 @@ spec fn is_space_after(space: [u8], code: [u8], inserts: [Insert], at: Int) -> B
   if inserts.get(at + 1)?.spot.offset == spot.offset { return space.is_empty() }
   spot.slot == :at_point
     or starts_with_break(space, 0)
-    or (space.is_empty()
-      and (spot.offset == code.size
-        or spot.slot == :line_end
-        or starts_with_break(code, spot.offset)))
+    or (space.is_empty() and (spot.offset == code.size or spot.slot == :line_end))
 }
 
 proof fn lines_end(code: [u8], inserts: [Insert], pieces: [Piece], from: Int) {
