@@ -7,6 +7,7 @@ import ./margins { Margins }
 import ./pieces { Piece, ends_its_line, starts_with_break }
 import ./spots { Slot, Spot }
 
+// A comment at its spot. `index` is its place in the source's order.
 pub data Insert { index: Size, text: Str, spot: Spot, margins: Margins, is_continuation: Bool }
 
 // Gives each comment its white space. The inserts have to be in the order of their spots.
@@ -23,18 +24,16 @@ pub fn pad(code: Code, take inserts: List<Insert>, step: Str) -> List<Piece> {
   }
 
   give_continuations_lines(edit inserts, code.text)
-  var pieces = List.filled_by(inserts.size, at => Piece {
-    index: inserts[at].index,
-    offset: inserts[at].spot.offset,
-    before: space_before(code, inserts, at, step),
-    text: inserts[at].text,
-    after: space_after(code, inserts, at),
-  })
-
+  var pieces = List<Piece>()
+  pieces.reserve(inserts.size)
   for at, insert in inserts {
-    if insert.is_lined_up() {
-      pieces[at].before += blanked(before_last(code.text, pieces[..at]))
-    }
+    pieces.push(Piece {
+      index: insert.index,
+      offset: insert.spot.offset,
+      before: space_before(code, inserts, at, pieces, step),
+      text: insert.text,
+      after: space_after(code, inserts, at),
+    })
   }
 
   proof lines_end(code.text, inserts, pieces, 0)
@@ -58,15 +57,70 @@ fn give_continuations_lines(edit inserts: List<Insert>, code: Str) {
   }
 }
 
-fn Insert.is_lined_up(self) -> Bool { @is_continuation and @spot.slot.is_own_line() }
+// If no code comes between the comment and the one before it, this is all the space between them.
+// `done` has the pieces of the comments before it.
+fn space_before(code: Code, inserts: [Insert], at: Size, done: [Piece], step: Str) -> Text {
+  claim if step.is_blank() { result.is_blank() }
+  claim is_space_before(result, inserts, at)
+
+  var space = ""
+  if needs_new_line(code, inserts, at) { space.add(code.line_break()) }
+  if has_blank_before(code, inserts, at) { space.add(code.line_break()) }
+  match inserts[at].spot.slot {
+    :above | :below => space.add(indentation(code, inserts[at], done, step))
+    :line_end => space.add("  ")
+    :at_point => if needs_space_before(code, inserts, at) { space.add(" ") }
+  }
+
+  space
+}
+
+// Returns the comment before this one, if no code comes between them.
+fn adjoining(inserts: [Insert], at: Size) -> read Insert? {
+  previous = try inserts.get(at - 1)
+  if previous.spot.offset == inserts[at].spot.offset { previous } else { none }
+}
+
+// A comment that has a line of its own shares it with no other, and with no code.
+fn needs_new_line(code: Code, inserts: [Insert], at: Size) -> Bool {
+  spot = inserts[at].spot
+  if adjoining(inserts, at) is some(other) {
+    return spot.slot.is_own_line() or other.spot.slot.is_own_line()
+  }
+
+  spot.slot.is_own_line() and code.char_before(spot.offset) is some(last) and last != '\n'
+}
+
+// This is for a comment at its point.
+fn needs_space_before(code: Code, inserts: [Insert], at: Size) -> Bool {
+  if adjoining(inserts, at) is some(other) { return not other.spot.slot.is_own_line() }
+  last = code.char_before(inserts[at].spot.offset) else return false
+  not (last.is_space() or last is '(' | '[' | '{')
+}
+
+// This is for a comment on its own line. A continuation is lined up with the comment before it.
+fn indentation(code: Code, insert: Insert, done: [Piece], step: Str) -> Text {
+  claim if step.is_blank() { result.is_blank() }
+
+  if insert.is_continuation { return blanked(before_last(code.text, done)) }
+  var space = if insert.spot.indented_like is some(line) { code.indentation(line) } else { "" }
+  if insert.spot.is_deeper { space.add(step) }
+  space
+}
 
 // Returns what's before the last piece's comment on its printed line.
 fn before_last(code: Str, pieces: [Piece]) -> Text {
   var parts = List<Str>()
   for at, piece in reverse pieces {
+    // These run back from the start of this piece's comment to the start of the one before.
     between = code[pieces.get(at - 1)?.offset else 0..piece.offset]
-    backward = [piece.after[..], piece.text[..], piece.before[..], between]
-    for part in backward[if at == pieces.size - 1 { 2 } else { 0 }..] {
+    (after, text) = if pieces.get(at - 1) is some(previous) {
+      (previous.after[..], previous.text[..])
+    } else {
+      ("", "")
+    }
+
+    for part in [piece.before[..], between, after, text] {
       (whole, last_line) = part.cut_last('\n')
       parts.push(last_line else whole)
       if last_line is not none { return parts.reversed().join("") }
@@ -84,35 +138,6 @@ fn blanked(text: Str) -> Text {
   for char in text.chars {
     space.push(if char == '\t' { '\t' } else { ' ' })
   }
-
-  space
-}
-
-// If no code comes between the comment and the one before it, this is all the space between them.
-fn space_before(code: Code, inserts: [Insert], at: Size, step: Str) -> Text {
-  claim if step.is_blank() { result.is_blank() }
-  claim is_space_before(result, inserts, at)
-
-  spot = inserts[at].spot
-  previous = inserts.get(at - 1)
-  is_after_comment = previous?.spot.offset == spot.offset
-  is_after_own_line = is_after_comment and previous?.spot.slot is some(:above | :below)
-  last = code.char_before(spot.offset) else '\n'
-
-  var space = ""
-  if is_after_own_line or (spot.slot.is_own_line() and (is_after_comment or last != '\n')) {
-    space.add(code.line_break())
-  }
-
-  if has_blank_before(code, inserts, at) { space.add(code.line_break()) }
-  if inserts[at].is_lined_up() { return space }  // `pad` adds the indentation.
-  if spot.indented_like is some(line) { space.add(code.indentation(line)) }
-  space.add(match spot.slot {
-    :above | :below => if spot.is_deeper { step } else { "" }
-    :line_end => "  "
-    :at_point if is_after_comment => if is_after_own_line { "" } else { " " }
-    :at_point => if last.is_space() or last is '(' | '[' | '{' { "" } else { " " }
-  })
 
   space
 }
@@ -144,14 +169,13 @@ fn Insert.keeps_blank_below(self) -> Bool { @spot.slot.is_own_line() and @margin
 // no longer is if it gets a comment.
 fn has_blank_before(code: Code, inserts: [Insert], at: Size) -> Bool {
   insert = inserts[at]
-  previous = inserts.get(at - 1)
-  if previous is some(other) and other.spot.offset == insert.spot.offset {
+  if adjoining(inserts, at) is some(other) {
     return other.keeps_blank_below() or insert.keeps_blank_above()
   }
 
   if not insert.keeps_blank_above() { return false }
   start = code.blank_line_before(insert.spot.offset) else return true
-  previous is some(other) and other.spot.rank() > (start, Int(Slot.above))
+  inserts.get(at - 1) is some(other) and other.spot.rank() > (start, Int(Slot.above))
 }
 
 // The same, for a comment that code follows.

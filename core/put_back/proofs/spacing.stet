@@ -28,7 +28,7 @@ spec fn is_space_before(space: [u8], inserts: [Insert], at: Int) -> Bool {
   previous = inserts.get(at - 1)?.spot else return true
   if previous.offset != spot.offset { return true }
   if previous.slot.is_own_line() or spot.slot.is_own_line() { return starts_with_break(space, 0) }
-  spot.slot == :at_point or spot.indented_like is not none or space == "  "
+  spot.slot == :at_point or space == "  "
 }
 
 spec fn is_space_after(space: [u8], code: [u8], inserts: [Insert], at: Int) -> Bool {
