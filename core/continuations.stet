@@ -1,6 +1,7 @@
 // A continuation carries a line's comment on to the next line, lined up beneath it. It's marked
 // once, by `attach`. Whatever is then chosen for its first comment goes for it too.
 
+import ./numbers { Home }
 import ./outline { Outline }
 import ./places { Placed }
 import ./span { Comment, Position, Span }
@@ -28,9 +29,9 @@ pub fn find_continuations(comments: [Comment], outline: Outline) -> List<Bool> {
   marks
 }
 
-// Takes what was chosen for each comment by itself, such as a home, and gives each continuation
-// what its first comment has instead.
-pub fn follow_first_comments<T: Copy + Equal>(edit chosen: List<T>, marks: [Bool]) {
+// Takes the home that was chosen for each comment by itself, and gives each continuation its first
+// comment's instead.
+pub fn follow_first_comments(edit chosen: List<Home>, marks: [Bool]) {
   proved require marks.size == chosen.size
   claim are_followed(old chosen, chosen, marks)
 
@@ -39,7 +40,7 @@ pub fn follow_first_comments<T: Copy + Equal>(edit chosen: List<T>, marks: [Bool
   }
 }
 
-pub spec fn are_followed<T: Exact + Equal>(chosen: [T], followed: [T], marks: [Bool]) -> Bool {
+pub spec fn are_followed(chosen: [Home], followed: [Home], marks: [Bool]) -> Bool {
   followed.size == chosen.size and marks.size == chosen.size and every at, each in followed {
     each == if at > 0 and marks[at] { followed[at - 1] } else { chosen[at] }
   }

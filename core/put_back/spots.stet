@@ -1,6 +1,5 @@
 // Chooses where in the printed code each comment goes.
 
-import ../continuations { follow_first_comments }
 import ../numbers { Home, Numbered }
 import ../span { Comment }
 import ../tree { file }
@@ -62,30 +61,39 @@ pub fn Page.arrange(self, comments: [Numbered], order: [Size]) -> List<(Size, Sp
     }
   }
 
-  firsts = order.filter(at => not comments[at].is_continuation)
-  var spots = comments.map(each => @spot(each.comment, each.home))
-  @raise_orphans(edit spots, comments, firsts)
-  @take_spots(edit spots, comments, firsts)
-  follow_first_comments(edit spots, comments.map(each => each.is_continuation))
-  sorted_by_spot(order, spots)
-}
-
-// Those in one spot stay in turn.
-fn sorted_by_spot(order: [Size], spots: [Spot]) -> List<(Size, Spot)> {
-  var arranged = order.map(at => (at, spots[at]))
+  var wanted = comments.map(each => @spot(each.comment, each.home))
+  @raise_orphans(edit wanted, comments, order)
+  var arranged = @take_spots(wanted, comments, order)
   arranged.sort_by(((_, spot)) => spot.rank())
   arranged
 }
 
-// Places the comments that `order` lists, one after another. `spots` comes with the spot that each
-// wants, and is left with the one that it gets.
-fn Page.take_spots(self, edit spots: List<Spot>, comments: [Numbered], order: [Size]) {
+// Places the comments that `order` lists, one after another. Returns each index with its spot.
+fn Page.take_spots(
+  self,
+  wanted: [Spot],
+  comments: [Numbered],
+  order: [Size],
+) -> List<(Size, Spot)> {
   var last_spots = List<Spot?>.filled(@layout.extents.size, none), taken_ends = Set<Size>()
+  var taken = List<(Size, Spot)>()
+  taken.reserve(order.size)
   for at in order {
-    Numbered { comment, home, .. } = comments[at]
-    spots[at] = @take_spot(spots[at], comment, home, last_spots[home.node], edit taken_ends)
-    last_spots[home.node] = spots[at]
+    Numbered { comment, home, is_continuation } = comments[at]
+    last = last_spots[home.node]
+
+    // A continuation shares the spot of its owner's last comment, which is the one it continues.
+    spot = if is_continuation and last is some(continued) {
+      continued
+    } else {
+      @take_spot(wanted[at], comment, home, last, edit taken_ends)
+    }
+
+    last_spots[home.node] = spot
+    taken.push((at, spot))
   }
+
+  taken
 }
 
 // Returns the spot that a comment wants, or else the next that those before it have left. `last` is
@@ -120,15 +128,15 @@ fn Page.raise_orphans(self, edit wanted: List<Spot>, comments: [Numbered], order
   if not comments.any(may_be_raised) { return }
 
   // The others are placed as if those orphans weren't there.
-  var taken = copy wanted
-  @take_spots(edit taken, comments, order.filter(at => not may_be_raised(comments[at])))
+  var others = @take_spots(wanted, comments, order.filter(at => not may_be_raised(comments[at])))
 
   // For each owner, the spot of the next of those others that gets a line of its own.
   var next_own_lines = List<Spot?>.filled(@layout.extents.size, none)
   for at in reverse order {
     edit next = next_own_lines[comments[at].home.node]
     if not may_be_raised(comments[at]) {
-      if taken[at].slot.is_own_line() { next = taken[at] }
+      (_, spot) = others.pop() else panic("each of the others has a spot")
+      if spot.slot.is_own_line() { next = spot }
     } else if next is some(spot) and spot.rank() < wanted[at].rank() {
       wanted[at] = spot
     }
