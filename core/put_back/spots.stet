@@ -1,5 +1,7 @@
 // Chooses where in the printed code each comment goes.
 
+part proofs/spots
+
 import ../numbers { Home, Numbered }
 import ../span { Comment }
 import ../tree { file }
@@ -64,7 +66,11 @@ pub fn Page.arrange(self, comments: [Numbered], order: [Size]) -> List<(Size, Sp
   var wanted = comments.map(each => @spot(each.comment, each.home))
   @raise_orphans(edit wanted, comments, order)
   var arranged = @take_spots(wanted, comments, order)
+
+  // The sort is stable, so those in one spot stay in turn.
+  spec taken = arranged
   arranged.sort_by(((_, spot)) => spot.rank())
+  proof sorting_keeps_order(taken, arranged, comments, @code.text)
   arranged
 }
 
@@ -75,10 +81,30 @@ fn Page.take_spots(
   comments: [Numbered],
   order: [Size],
 ) -> List<(Size, Spot)> {
+  proved require share_their_homes(comments) and are_wanted(wanted, comments, @code.text)
+  claim result.map(each => each.0) == order and are_taken(result, comments, @code.text)
+
   var last_spots = List<Spot?>.filled(@layout.extents.size, none), taken_ends = Set<Size>()
   var taken = List<(Size, Spot)>()
   taken.reserve(order.size)
-  for at in order {
+  for done, at in order {
+    invariant taken.map(each => each.0) == order[..done] and are_taken(taken, comments, @code.text)
+    invariant every each in last_spots {
+      if each is some(last) {
+        last.fits(@code.text) and (last.slot != :line_end or taken_ends.has(last.offset))
+      }
+    }
+
+    invariant every each in taken {
+      (each.1.slot != :line_end or taken_ends.has(each.1.offset))
+        and (last_spots.get(comments[each.0].home.node) else none) is some(last)
+        and each.1.rank() <= last.rank()
+    }
+
+    invariant if taken.last() is some((index, last)) {
+      (last_spots.get(comments[index].home.node) else none) == last
+    }
+
     Numbered { comment, home, is_continuation } = comments[at]
     last = last_spots[home.node]
 
@@ -122,7 +148,7 @@ fn Page.take_spot(
 // An orphan at its point would push its owner's later comments from above that line to its end. So
 // it takes the spot of the first that it would push.
 fn Page.raise_orphans(self, edit wanted: List<Spot>, comments: [Numbered], order: [Size]) {
-  proved require every spot in wanted { spot.fits(@code.text) }
+  proved require share_their_homes(comments) and are_wanted(wanted, comments, @code.text)
   claim only_orphans_raised(old wanted, wanted, comments, @code.text)
 
   if not comments.any(may_be_raised) { return }
@@ -133,6 +159,12 @@ fn Page.raise_orphans(self, edit wanted: List<Spot>, comments: [Numbered], order
   // For each owner, the spot of the next of those others that gets a line of its own.
   var next_own_lines = List<Spot?>.filled(@layout.extents.size, none)
   for at in reverse order {
+    invariant only_orphans_raised(old wanted, wanted, comments, @code.text)
+    invariant every each in others { each.1.fits(@code.text) }
+    invariant every each in next_own_lines {
+      if each is some(spot) { spot.slot.is_own_line() and spot.fits(@code.text) }
+    }
+
     edit next = next_own_lines[comments[at].home.node]
     if not may_be_raised(comments[at]) {
       (_, spot) = others.pop() else panic("each of the others has a spot")
@@ -140,20 +172,6 @@ fn Page.raise_orphans(self, edit wanted: List<Spot>, comments: [Numbered], order
     } else if next is some(spot) and spot.rank() < wanted[at].rank() {
       wanted[at] = spot
     }
-  }
-}
-
-spec fn only_orphans_raised(
-  before: [Spot],
-  after: [Spot],
-  comments: [Numbered],
-  code: [u8],
-) -> Bool {
-  after.size == before.size and every at, spot in after {
-    spot == before[at]
-      or (comments.get(at)?.comment.has_code_after == true
-        and spot.slot.is_own_line()
-        and spot.fits(code))
   }
 }
 
