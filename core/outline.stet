@@ -142,10 +142,11 @@ fn find_subjects(edit edges: List<Edge>, links: [Link], spans: [Span]) {
   claim every edge in edges { is_subjects_edge(edge, spans) }
   claim only_subjects_differ(old edges, edges) and only_shared_ends_are_left(edges)
 
-  var starts_with_child = List.filled(links.size, false), is_bare = List.filled(links.size, false)
+  var starts_with_child = List.filled(links.size, false)
+  var lacks_brackets = List.filled(links.size, false)
   for at in 1..edges.size {
     invariant share_their_starts(old edges, starts_with_child)
-      and share_their_starts(old edges, is_bare)
+      and share_their_starts(old edges, lacks_brackets)
 
     before = edges[at - 1]
     edge = edges[at]
@@ -154,16 +155,18 @@ fn find_subjects(edit edges: List<Edge>, links: [Link], spans: [Span]) {
     if before.is_start or edge.is_start { continue }
 
     // Both are ends, so `before` is the end of this node's last child.
-    is_bare[edge.node] = links[edge.node].is_container and starts_with_child[edge.node]
+    lacks_brackets[edge.node] = links[edge.node].is_container and starts_with_child[edge.node]
     starts_later =
       spans[list_index(before.node)].start.line > spans[list_index(edge.node)].start.line
-    if is_bare[edge.node] or starts_later or before.subject != before.node {
+    if lacks_brackets[edge.node] or starts_later or before.subject != before.node {
       edges[at].subject = before.subject
     }
   }
 
   for at in reverse 0..edges.size {
-    if edges[at].is_start and is_bare[edges[at].node] { edges[at].subject = edges[at + 1].subject }
+    if edges[at].is_start and lacks_brackets[edges[at].node] {
+      edges[at].subject = edges[at + 1].subject
+    }
   }
 }
 

@@ -346,8 +346,10 @@ fn Rewrite.new_home(self, comment: Comment, old_home: Home) -> Home {
   }
 
   if @images[old_home.node] is some(image) {
+    if old_home.side is :leading | :trailing { return Home { node: image, side: old_home.side } }
+
     // One that stood between two children only gets here if its keyword is gone.
-    if old_home.side != :between { return @settle(comment, image, old_home.side) }
+    if old_home.side != :between { return @within(image, comment) }
   } else if comment.ends_line() and @rest_of_line(comment) is some(home) {
     return home
   }
@@ -370,29 +372,27 @@ fn Rewrite.rest_of_line(self, comment: Comment) -> Home? {
   edge = try @code_before[@outline.edges_before(comment.span.start)]
   if edge.position.line != comment.span.start.line { return none }
   prove @has_no_code_between(edge.position, comment.span.start)
-  @settle(comment, @image(edge.node), if edge.is_start { :inside } else { :trailing })
+  node = @image(edge.node)
+  if edge.is_start { @within(node, comment) } else { Home { node, side: :trailing } }
 }
 
 // Returns an orphan's home, where the deleted code stood.
 fn Rewrite.left_behind(self, comment: Comment, heir: Size) -> Home {
   neighbors = @stayed[heir]
   before = neighbors.partition_point(each => each.start <= comment.span.start)
-  (node, side) = if neighbors.get(before) is some(next) {
-    (next.image, Side.leading)
+  if neighbors.get(before) is some(next) {
+    Home { node: next.image, side: :leading, is_orphan: true }
   } else if neighbors.last() is some(previous) {
-    (previous.image, Side.trailing)
+    Home { node: previous.image, side: :trailing, is_orphan: true }
   } else {
-    (@image(heir), Side.inside)
+    @within(@image(heir), comment, is_orphan: true)
   }
-
-  @settle(comment, node, side, is_orphan: true)
 }
 
 fn Rewrite.image(self, node: Size) -> Size { @images[node] else panic("this node wasn't deleted") }
 
-// Keeps the side if the new node has it. A container may have been filled, emptied or replaced by
-// something else.
-fn Rewrite.settle(self, comment: Comment, node: Size, side: Side, is_orphan: Bool = false) -> Home {
-  if side is :leading | :trailing { return Home { node, side, is_orphan } }
+// Returns the home of a comment that belongs somewhere within a new node. Its side depends on what
+// that is now, since a container may have been filled, emptied or replaced by something else.
+fn Rewrite.within(self, node: Size, comment: Comment, is_orphan: Bool = false) -> Home {
   Home { node, side: side_within(@new_links[node], is_given_a_line(comment, is_orphan)), is_orphan }
 }

@@ -207,8 +207,8 @@ fn plain_put_back(sketch: Sketch, homes: Homes<Text>, printout: Printout) -> Tex
     if piece is :comment(placed) { in_order.push(placed) }
   }
 
-  is_bare = printout.code is "" | "\n" | "\r\n" and not in_order.is_empty()
-  puts = if is_bare {
+  is_all_comments = printout.code is "" | "\n" | "\r\n" and not in_order.is_empty()
+  puts = if is_all_comments {
     in_order.map(placed => Put { placed, row: 0 })
   } else {
     printout.puts(lines, in_order)
@@ -219,7 +219,7 @@ fn plain_put_back(sketch: Sketch, homes: Homes<Text>, printout: Printout) -> Tex
   for at in 0..=lines.size {
     for put in puts.filter(each => each.row == at * 3) { rows.push(sketch.row(put, rows, ending)) }
 
-    if is_bare { break }
+    if is_all_comments { break }
     line = lines.get(at) else break
     var text = with_comments(line.text, start, puts.filter(put => put.row == at * 3 + 1))
     at_end = puts.filter(each => each.row == at * 3 + 2)
@@ -252,7 +252,9 @@ fn plain_put_back(sketch: Sketch, homes: Homes<Text>, printout: Printout) -> Tex
     }
 
     result.add(row.text)
-    if at < rows.size - 1 or printout.code.ends_with("\n") or is_bare { result.add(row.ending) }
+    if at < rows.size - 1 or printout.code.ends_with("\n") or is_all_comments {
+      result.add(row.ending)
+    }
   }
 
   result

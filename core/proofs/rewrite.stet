@@ -360,6 +360,7 @@ spec fn are_uncrossed(kept: [Home?]) -> Bool {
   }
 }
 
+// The side that `new_home` gives a comment whose node became this one.
 spec fn Rewrite.settled(self, node: Size, side: Side, comment: Comment) -> Side {
   if side is :leading | :trailing or node >= @new_links.size {
     side
@@ -368,7 +369,7 @@ spec fn Rewrite.settled(self, node: Size, side: Side, comment: Comment) -> Side 
   }
 }
 
-// Only a comment at a keyword is kept, on the side that it had. Any other goes where `settle` says.
+// Only a comment at a keyword is kept, on the side that it had. Any other is left to `new_home`.
 spec fn Rewrite.may_keep(self, comment: Comment, old_home: Home, kept: Home?) -> Bool {
   image = (@images.get(old_home.node) else none) else return kept is none
   side = @side_on(image, comment, old_home)

@@ -104,7 +104,7 @@ fn extents_of<Id: Key + Copy + Owned>(
   found[file] = Extent { start: 0, end: code.size, inside: code.size }
   for at, range in ranges {
     invariant found.size == tree.ids.size and found[file] is not none
-    invariant are_separate(ranges[..at], tree, code)
+    invariant are_valid_ranges(ranges[..at], tree, code)
     invariant every node in 1..found.size {
       (found[node] is not none) == any done in ranges[..at] { done.id == tree.ids[node] }
     }
@@ -174,12 +174,13 @@ pub spec fn are_ranges_of<Id: Key + Copy + Owned>(
   tree: Tree<Id>,
   code: Str,
 ) -> Bool {
-  are_separate(ranges, tree, code) and every node in 1..tree.ids.size {
+  are_valid_ranges(ranges, tree, code) and every node in 1..tree.ids.size {
     any range in ranges { range.id == tree.ids[node] }
   }
 }
 
-spec fn are_separate<Id: Key + Copy + Owned>(
+// Each range has a node to itself, is in the code and holds its inside. A node may have none.
+spec fn are_valid_ranges<Id: Key + Copy + Owned>(
   ranges: [NodeRange<Id>],
   tree: Tree<Id>,
   code: Str,
