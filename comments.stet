@@ -187,6 +187,8 @@ pub fn Attachment.rehome<Id: Key + Copy + Owned, NewId: Key + Copy + Owned>(
 
   // A comment goes where its node went, and doesn't jump from behind the node to before it. Only
   // one that stood between two children may be an orphan instead, if the second one has left.
+  // This follows from `keeps_side` and `stays_between`. It stays because it uses none of their
+  // terms, so it would catch a slip in `image`, `side_after` or `is_on_side` that the code shared.
   claim if succeeds {
     every at, placed in @homes.all {
       if mapping.find_where(pair => pair.0 == placed.owner) is some(first)
@@ -230,6 +232,8 @@ pub fn Attachment.rehome<Id: Key + Copy + Owned, NewId: Key + Copy + Owned>(
 
   // Unless it's marked as an orphan, it only lands behind a node's children if that node ended
   // before it on its line. So it's never carried off to the end of a long statement.
+  // This follows from `stays_on_line`. It stays because it names the harm with no exception for
+  // order, so it would catch one in `is_on_side` or `stays_on_line` that let too much through.
   claim if succeeds {
     every at, placed in result.all {
       if @image(file, mapping, @homes.all[at].owner) is none
