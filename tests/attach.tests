@@ -1,7 +1,5 @@
 import comments { Position, attach }
-import ./sketch { Sketch, describe, parse }
-
-fn homes(sketch: Str) -> Text { describe(parse(sketch).attached().homes) }
+import ./sketch { Sketch, describe, homes, parse }
 
 test "a comment on its own line leads the next node, or else trails the last" {
   expect homes("a\n#x\n#y\nb") == "x leading b; y leading b"

@@ -3,13 +3,7 @@ import comments { attach }
 import random
 import ./draw { draw_attached, draw_rewrite }
 import ./print { print }
-import ./sketch { describe, parse }
-
-fn homes(source: Str) -> Text { describe(parse(source).attached().homes) }
-
-fn rewritten(before: Str, after: Str, moves: [(Str, Str)] = []) -> Text {
-  describe(parse(before).rewritten_as(parse(after), moves))
-}
+import ./sketch { homes, homes_after, parse }
 
 fn continuations(source: Str) -> List<Text> {
   all = parse(source).attached().homes.all
@@ -87,22 +81,22 @@ test "a comment that isn't one still leads the next node" {
 }
 
 test "it goes with its first comment when the node is moved or replaced" {
-  expect rewritten(three_lines, "b a") == "one trailing a; +more trailing a; +still trailing a"
-  expect rewritten(three_lines, "c", [("a", "c")])
+  expect homes_after(three_lines, "b a") == "one trailing a; +more trailing a; +still trailing a"
+  expect homes_after(three_lines, "c", [("a", "c")])
     == "one trailing c; +more trailing c; +still trailing c"
 }
 
 test "it's an orphan just when its first comment is" {
-  expect rewritten(three_lines, "b") == "one leading b?; +more leading b?; +still leading b?"
-  expect rewritten("a b #x\n    #y\nc", "a c") == "x trailing a; +y trailing a"
-  expect rewritten("class(object, #noqa\n              #more\n  pass)", "class(pass)")
+  expect homes_after(three_lines, "b") == "one leading b?; +more leading b?; +still leading b?"
+  expect homes_after("a b #x\n    #y\nc", "a c") == "x trailing a; +y trailing a"
+  expect homes_after("class(object, #noqa\n              #more\n  pass)", "class(pass)")
     == "noqa opening class; +more opening class"
-  expect rewritten("if<,a\n, #x\n  #y\nb>", "if<a>") == "x trailing a?; +y trailing a?"
+  expect homes_after("if<,a\n, #x\n  #y\nb>", "if<a>") == "x trailing a?; +y trailing a?"
 }
 
 test "it doesn't lead a node with no room, as another comment that starts a line would" {
   expect homes("f( #x\n   #y\n)") == "x trailing f; +y trailing f"
-  expect rewritten("f[ #x\n   #y\n]", "f") == "x trailing f; +y trailing f"
+  expect homes_after("f[ #x\n   #y\n]", "f") == "x trailing f; +y trailing f"
 }
 
 test "a continuation is always printed straight after the comment before it" (seed: u32) {

@@ -1,7 +1,7 @@
 // Random sources and random rewrites of them.
 import comments { Attachment, NewNode, Node, attach }
 import random { Rng }
-import ./sketch { Sketch, parse }
+import ./sketch { Sketch, has_width, parse }
 
 // Returns a random sketch, in source order, and what `attach` makes of it when its nodes and
 // comments are listed in a random order.
@@ -137,8 +137,7 @@ pub fn draw_ordered_rewrite(sketch: Sketch, edit rng: Rng) -> (Rewrite, List<Nod
   for node in sketch.nodes {
     parent = place_of_children[node.parent]
     place_of_children[node.id] = parent
-    is_leaf =
-      node.span.start < node.span.end and not sketch.nodes.any(each => each.parent == node.id)
+    is_leaf = has_width(node) and not sketch.nodes.any(each => each.parent == node.id)
     if is_leaf and rng.chance(0.4) { sent_away.push(node) }
     if rng.chance(0.4) { continue }
     if not is_leaf and containers.has(parent) and rng.chance(0.3) {
@@ -184,4 +183,10 @@ pub fn Rewrite.image(self, id: Str) -> Text? {
   }
 
   pair.1
+}
+
+// Whether just one old node gives its comments to this new one, so that none is merged with it.
+pub fn Rewrite.has_one_source(self, sketch: Sketch, image: Text) -> Bool {
+  ids = sketch.nodes.map(node => node.id) + ["file"]
+  ids.count(id => @image(id) == image) == 1
 }

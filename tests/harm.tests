@@ -4,7 +4,7 @@ import random
 import scan
 import unicode
 import ./draw { Rewrite, draw_attached, draw_rewrite }
-import ./print { print }
+import ./print { comments_in_print }
 import ./printout { draw_printed }
 
 // Returns the text without what a lexer would take for comments.
@@ -167,8 +167,7 @@ test "with no code, the result is the comments in printing order, a line each" (
     ending = if code == "" { "\n" } else { code }
     result = homes.put_back(code, ranges, "    ")
     var expected = ""
-    for piece in print(homes, nodes) {
-      :comment(placed) = piece else continue
+    for placed in comments_in_print(homes, nodes) {
       if expected != "" and result[expected.size..].starts_with(ending) { expected.add(ending) }
       expected.add(placed.comment.text + ending)
       expect result.starts_with(expected)

@@ -1,22 +1,10 @@
 // Comments that end a line after a node's own keyword, bracket or punctuation. In a sketch, a ","
 // stands for a keyword such as "else:".
-import comments { Comment, Node }
+import comments { Comment }
 import random
 import ./draw { draw_attached }
-import ./print { Piece, print, show }
-import ./sketch { Sketch, describe, first_comment, parse }
-
-fn homes(source: Str) -> Text { describe(parse(source).attached().homes) }
-
-fn printed(source: Str) -> Text {
-  sketch = parse(source)
-  show(print(sketch.attached().homes, sketch.new_nodes()))
-}
-
-fn rewritten(before: Str, after: Str, moves: [(Str, Str)] = []) -> Text {
-  new_tree = parse(after)
-  show(print(parse(before).rewritten_as(new_tree, moves), new_tree.new_nodes()))
-}
+import ./print { Piece, comments_in_print, print, printed, printed_after, show }
+import ./sketch { Sketch, first_comment, has_width, homes, homes_after, parse }
 
 const branches = ", old, #traditional\nyes\{a}\n, #modular\nno\{b\nc}"
 const if_else = "if<{branches}>"
@@ -36,18 +24,18 @@ test "a comment after a comma stays between the same items" {
 }
 
 test "it stays on its line when a statement below is moved or deleted" {
-  expect rewritten(if_else, "if<old yes\{a} no\{c}> b")
+  expect printed_after(if_else, "if<old yes\{a} no\{c}> b")
     == "if( old #traditional , yes( a ) , #modular no( c ) ) , b"
-  expect rewritten(if_else, "if<old yes\{a} no\{}>")
+  expect printed_after(if_else, "if<old yes\{a} no\{}>")
     == "if( old #traditional , yes( a ) , #modular no )"
 }
 
 test "it stays on its line when the child that follows is replaced" {
-  expect rewritten("if<,x,\na\n, #why\nb>", "if<x a d>", [("b", "d")]) == "if( x , a , #why d )"
+  expect printed_after("if<,x,\na\n, #why\nb>", "if<x a d>", [("b", "d")]) == "if( x , a , #why d )"
 }
 
 test "it's an orphan when its node is deleted" {
-  expect rewritten("{if_else}\nz", "z") == "^#traditional? ^#modular? z"
+  expect printed_after("{if_else}\nz", "z") == "^#traditional? ^#modular? z"
 }
 
 test "it goes to the copy that's listed first" {
@@ -62,13 +50,13 @@ test "it goes to the copy that's listed first" {
     ("c", "c2"),
   ]
 
-  expect rewritten(if_else, copies, moves)
+  expect printed_after(if_else, copies, moves)
     == "if( old , yes( a ) , no( b , c ) ) , "
       + "if2( old2 #traditional , yes2( a2 ) , #modular no2( b2 , c2 ) )"
 }
 
 test "it doesn't follow a copy of the child to another parent" {
-  expect rewritten("if<,a\n, #why\nb>", "if<a b> c", [("b", "c")]) == "if( a , #why b ) , c"
+  expect printed_after("if<,a\n, #why\nb>", "if<a b> c", [("b", "c")]) == "if( a , #why b ) , c"
 }
 
 test "comments on their own lines don't push it off the keyword's" {
@@ -101,8 +89,7 @@ test "if no child follows, a comment below it shares its place" {
   source = "list[ a\n, #more\n#later\n]"
   expect homes(source) == "more closing list; later closing list"
   expect printed(source) == "list( a #more ^#later )"
-  expect describe(parse(source).rewritten_as(parse("list[]"), []))
-    == "more inside list; later inside list"
+  expect homes_after(source, "list[]") == "more inside list; later inside list"
   expect homes("f(a\n, #x\n\n#y\n, #z\n)") == "x closing f; y closing f; z closing f"
 }
 
@@ -132,7 +119,7 @@ test "so does one below a keyword whose comment doesn't end the line" {
 test "a body of no width parts two keywords like any other" {
   expect printed("try<, #x\nempty\{}\n, #y\nb>") == "try( #x empty , #y b )"
   expect printed("try<,a\n, #x\nempty\{}\n, #y\nb>") == "try( a , #x empty , #y b )"
-  expect rewritten("if(a\n, #x\nmissing<>)", "if(a b)", [("missing", "b")]) == "if( a , #x b )"
+  expect printed_after("if(a\n, #x\nmissing<>)", "if(a b)", [("missing", "b")]) == "if( a , #x b )"
 }
 
 test "an earlier comment doesn't drag it past a child of no width" {
@@ -152,25 +139,23 @@ test "a last child of no width doesn't take the comment from a body's last state
 }
 
 test "it stays before the same child when others are added or deleted" {
-  expect rewritten("if<,a\n, #why\nb>", "if<a new b>") == "if( a , new , #why b )"
-  expect rewritten("if<,a\nb\n, #why\nc>", "if<a c>") == "if( a , #why c )"
-  expect rewritten("f( #x\na\n, #y\n)", "f(new other)") == "f( #x new , other #y )"
+  expect printed_after("if<,a\n, #why\nb>", "if<a new b>") == "if( a , new , #why b )"
+  expect printed_after("if<,a\nb\n, #why\nc>", "if<a c>") == "if( a , #why c )"
+  expect printed_after("f( #x\na\n, #y\n)", "f(new other)") == "f( #x new , other #y )"
 }
 
 test "between two children, it's an orphan if the second is deleted or moved" {
   source = "try<,a\n, #x\nb\n, #y\nc>"
-  expect rewritten(source, "try<a c>") == "try( a , #y ^#x? c )"
-  expect rewritten(source, "try<a b> c") == "try( a , #x b ^#y? ) , c"
-  expect rewritten(source, "try<a c b>") == "try( a , ^#y? c , #x b )"
-  expect rewritten(source, "try") == "^#x? ^#y? try"
+  expect printed_after(source, "try<a c>") == "try( a , #y ^#x? c )"
+  expect printed_after(source, "try<a b> c") == "try( a , #x b ^#y? ) , c"
+  expect printed_after(source, "try<a c b>") == "try( a , ^#y? c , #x b )"
+  expect printed_after(source, "try") == "^#x? ^#y? try"
 }
 
 test "a comment whose own node is deleted doesn't drag it out of the statement" {
-  expect rewritten(if_else, "if<yes\{a} no\{b c}>")
+  expect printed_after(if_else, "if<yes\{a} no\{b c}>")
     == "if( #traditional yes( a ) , #modular no( b , c ) )"
 }
-
-fn has_width(node: Node<Text>) -> Bool { node.span.start < node.span.end }
 
 // Returns the innermost node that holds the comment.
 fn Sketch.around(self, comment: Comment) -> Text {
@@ -185,9 +170,8 @@ test "a comment that ends a line never passes a child of the node that it's in" 
   var rng = random.new(seed)
   for _ in 0..10 {
     (sketch, attached) = draw_attached(edit rng)
-    homes = attached.homes
-    pieces = print(homes, sketch.new_nodes())
-    for placed in homes.all {
+    pieces = print(attached.homes, sketch.new_nodes())
+    for placed in attached.homes.all {
       if not placed.comment.ends_line() { continue }
       around = sketch.around(placed.comment)
       at = place_of(pieces, :comment(placed))
@@ -222,9 +206,9 @@ test "a comment stays at its keyword, whatever else is deleted" (seed: u32) {
     }
 
     nodes = sketch.new_nodes().filter(node => kept.has(node.id))
-    homes = attached.rehome("file", nodes, nodes.map(node => (node.id, node.id)))
-    pieces = print(homes, nodes)
-    for placed in homes.all {
+    rehomed = attached.rehome("file", nodes, nodes.map(node => (node.id, node.id)))
+    pieces = print(rehomed, nodes)
+    for placed in rehomed.all {
       start = placed.comment.span.start
       around = sketch.around(placed.comment)
       children = sketch.nodes.filter(node => node.parent == around and has_width(node))
@@ -315,9 +299,7 @@ test "no comment changes places with a lone keyword's comment that's after a chi
   var rng = random.new(seed)
   for _ in 0..50 {
     (sketch, attached) = draw_attached(edit rng)
-    in_print = print(attached.homes, sketch.new_nodes())
-      .filter_map(piece => if piece is :comment(placed) { placed.comment } else { none })
-
+    in_print = comments_in_print(attached.homes, sketch.new_nodes()).map(placed => placed.comment)
     slots = sketch.comments.map(comment => sketch.keyword_slot(comment))
     for at, slot in slots {
       if slot is none or slots.count(each => each == slot) > 1 { continue }

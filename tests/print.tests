@@ -1,11 +1,17 @@
 // A printer that asks for comments as README.md says. It puts a "," between two children, which
 // stands for any keyword or punctuation.
 import comments { Homes, NewNode, Placed, Side }
+import ./sketch { parse }
 
 pub type Piece = start(Text) | end(Text) | keyword | comment(Placed<Text>)
 
 pub fn print(homes: Homes<Text>, nodes: [NewNode<Text>]) -> List<Piece> {
   print_node(homes, nodes, NewNode<Text> { id: "file", parent: "", is_container: true })
+}
+
+// Returns just the comments, in the order that they're printed.
+pub fn comments_in_print(homes: Homes<Text>, nodes: [NewNode<Text>]) -> List<Placed<Text>> {
+  print(homes, nodes).filter_map(piece => if piece is :comment(placed) { placed } else { none })
 }
 
 fn print_node(homes: Homes<Text>, nodes: [NewNode<Text>], node: NewNode<Text>) -> List<Piece> {
@@ -46,4 +52,16 @@ pub fn show(pieces: [Piece]) -> Text {
   }
 
   text.trim()
+}
+
+// Shows a sketch as it's printed with its comments.
+pub fn printed(source: Str) -> Text {
+  sketch = parse(source)
+  show(print(sketch.attached().homes, sketch.new_nodes()))
+}
+
+// The same, once it's rewritten as another sketch.
+pub fn printed_after(before: Str, after: Str, moves: [(Str, Str)] = []) -> Text {
+  new_tree = parse(after)
+  show(print(parse(before).rewritten_as(new_tree, moves), new_tree.new_nodes()))
 }

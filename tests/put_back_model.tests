@@ -2,7 +2,7 @@
 import comments { Comment, Homes, NodeRange, Placed, Span }
 import random
 import unicode
-import ./print { print }
+import ./print { comments_in_print }
 import ./printout { Printout, draw_printed }
 import ./sketch { Sketch }
 
@@ -202,11 +202,7 @@ fn Sketch.row(self, put: Put, rows: [Row], ending: Str) -> Row {
 
 fn plain_put_back(sketch: Sketch, homes: Homes<Text>, printout: Printout) -> Text {
   lines = printout.lines()
-  var in_order = List<Placed<Text>>()
-  for piece in print(homes, printout.nodes) {
-    if piece is :comment(placed) { in_order.push(placed) }
-  }
-
+  in_order = comments_in_print(homes, printout.nodes)
   is_all_comments = printout.code is "" | "\n" | "\r\n" and not in_order.is_empty()
   puts = if is_all_comments {
     in_order.map(placed => Put { placed, row: 0 })

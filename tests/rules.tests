@@ -2,18 +2,17 @@
 import comments { Comment, Homes, NewNode, Node, Placed, Position, Span, attach }
 import random
 import ./draw { draw_attached, draw_ordered_rewrite, draw_rewrite }
-import ./print { Piece, print }
-import ./sketch { Sketch, first_comment }
+import ./print { Piece, comments_in_print, print }
+import ./sketch { Sketch, first_comment, has_width }
 
 // Returns the comments as a printer would get them, owner by owner.
-fn printed(homes: Homes<Text>, nodes: [NewNode<Text>]) -> List<List<Comment>> {
-  all = print(homes, nodes)
-    .filter_map(piece => if piece is :comment(placed) { placed } else { none })
+fn printed_by_owner(homes: Homes<Text>, nodes: [NewNode<Text>]) -> List<List<Comment>> {
+  all = comments_in_print(homes, nodes)
   all.group_by(placed => placed.owner).values().map(owned => owned.map(placed => placed.comment))
 }
 
 fn expect_printed_once_in_order(homes: Homes<Text>, nodes: [NewNode<Text>], given: [Comment]) {
-  by_owner = printed(homes, nodes)
+  by_owner = printed_by_owner(homes, nodes)
   expect by_owner.flat_map(each => each).sorted_by(comment => comment.span.start) == given
   for owned in by_owner { expect owned.map(comment => comment.span.start).is_sorted() }
 }
@@ -87,8 +86,6 @@ fn Sketch.is_from_later_line(self, piece: Piece, kept: [Node<Text>], comment: Co
   (has_code_below or not starts_with_child) and node.span.start.line > comment.span.start.line
 }
 
-fn has_width(node: Node<Text>) -> Bool { node.span.start < node.span.end }
-
 test "deleting nodes never puts a line's comment after code from a later line" (seed: u32) {
   var rng = random.new(seed)
   for _ in 0..10 {
@@ -143,13 +140,12 @@ test "a comment from within a node only trails it if there's no room, or by a me
     (sketch, attached) = draw_attached(edit rng)
     rewrite = draw_rewrite(sketch, edit rng)
     homes = attached.rehome("file", rewrite.nodes, rewrite.mapping)
-    ids = sketch.nodes.map(node => node.id) + ["file"]
     for node in sketch.nodes {
       if not has_room(sketch.new_nodes(), node.id) { continue }
       var trailing = copy attached.homes.at(node.id, :trailing)
       if rewrite.image(node.id) is some(image)
           and has_room(rewrite.nodes, image)
-          and ids.count(id => rewrite.image(id) == image) == 1 {
+          and rewrite.has_one_source(sketch, image) {
         trailing.extend(homes.at(image, :trailing))
       }
 
@@ -180,11 +176,9 @@ test "a comment that starts a line doesn't part another from its code, but by a 
     (sketch, attached) = draw_attached(edit rng)
     rewrite = draw_rewrite(sketch, edit rng)
     homes = attached.rehome("file", rewrite.nodes, rewrite.mapping)
-    ids = sketch.nodes.map(node => node.id) + ["file"]
     for node in sketch.nodes {
       expect pushed_off_their_lines(attached.homes, node.id, node.span.end) == []
-      if rewrite.image(node.id) is some(image)
-          and ids.count(id => rewrite.image(id) == image) == 1 {
+      if rewrite.image(node.id) is some(image) and rewrite.has_one_source(sketch, image) {
         expect pushed_off_their_lines(homes, image, node.span.end) == []
       }
     }
@@ -198,10 +192,9 @@ test "a leading comment still leads, unless its node is merged with another" (se
     (sketch, attached) = draw_attached(edit rng)
     rewrite = draw_rewrite(sketch, edit rng)
     homes = attached.rehome("file", rewrite.nodes, rewrite.mapping)
-    ids = sketch.nodes.map(node => node.id) + ["file"]
     for at, before in attached.homes.all {
       image = rewrite.image(before.owner) else continue
-      if before.side == :leading and ids.count(id => rewrite.image(id) == image) == 1 {
+      if before.side == :leading and rewrite.has_one_source(sketch, image) {
         expect homes.all[at] == Placed<Text> { ..before, owner: image }
       }
     }
@@ -215,10 +208,9 @@ test "only a merge keeps a deleted node's comment from the opening" (seed: u32) 
     (sketch, attached) = draw_attached(edit rng)
     rewrite = draw_rewrite(sketch, edit rng)
     homes = attached.rehome("file", rewrite.nodes, rewrite.mapping)
-    ids = sketch.nodes.map(node => node.id) + ["file"]
     for at, after in homes.all {
       if after.is_orphan or rewrite.image(attached.homes.all[at].owner) is not none { continue }
-      if ids.count(id => rewrite.image(id) == after.owner) == 1 {
+      if rewrite.has_one_source(sketch, after.owner) {
         expect after.side is not :between | :closing
       }
     }

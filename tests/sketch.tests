@@ -79,9 +79,11 @@ pub fn Sketch.rewritten_as(self, after: Sketch, moves: [(Str, Str)]) -> Homes<Te
   @attached().rehome("file", after.new_nodes(), mapping)
 }
 
+pub fn has_width(node: Node<Text>) -> Bool { node.span.start < node.span.end }
+
 // Returns the comment whose position decides a place: its own, or a continuation's first comment.
-pub fn first_comment(homes: Homes<Text>, placed: Placed<Text>) -> Comment {
-  first = homes.all.last_where(each => {
+pub fn first_comment(found: Homes<Text>, placed: Placed<Text>) -> Comment {
+  first = found.all.last_where(each => {
     not each.is_continuation and each.comment.span.start <= placed.comment.span.start
   })
 
@@ -90,8 +92,8 @@ pub fn first_comment(homes: Homes<Text>, placed: Placed<Text>) -> Comment {
 
 // Lists the homes as in "x leading a; y trailing b", with a "?" after each orphan, and a "+"
 // before each continuation.
-pub fn describe(homes: Homes<Text>) -> Text {
-  homes.all
+pub fn describe(found: Homes<Text>) -> Text {
+  found.all
     .map(placed => {
       mark = if placed.is_continuation { "+" } else { "" }
       name = "{mark}{placed.comment.text.trim_chars(ascii_set("#/\n"))}"
@@ -99,4 +101,12 @@ pub fn describe(homes: Homes<Text>) -> Text {
       "{name} {placed.side.name} {placed.owner}{child}{if placed.is_orphan { "?" } else { "" }}"
     })
     .join("; ")
+}
+
+// Describes the homes that `attach` gives a sketch's comments.
+pub fn homes(sketch: Str) -> Text { describe(parse(sketch).attached().homes) }
+
+// The same, once it's rewritten as another sketch.
+pub fn homes_after(before: Str, after: Str, moves: [(Str, Str)] = []) -> Text {
+  describe(parse(before).rewritten_as(parse(after), moves))
 }
