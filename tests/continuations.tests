@@ -110,11 +110,11 @@ test "a continuation is always printed straight after the comment before it" (se
       (attached.rehome("file", rewrite.nodes, rewrite.mapping), rewrite.nodes)
     }
 
-    pieces = print(found, nodes)
+    symbols = print(found, nodes)
     for at, placed in found.all {
       if not placed.is_continuation { continue }
-      expect pieces.find(:comment(placed))
-        == pieces.find(:comment(found.all[at - 1])).map(n => n + 1)
+      expect symbols.find(:comment(placed))
+        == symbols.find(:comment(found.all[at - 1])).map(n => n + 1)
       expect placed.is_orphan == found.all[at - 1].is_orphan and placed.starts_line()
     }
   }

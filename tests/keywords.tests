@@ -3,7 +3,7 @@
 import comments { Comment }
 import random
 import ./draw { draw_attached }
-import ./print { Piece, comments_in_print, print, printed, printed_after, show }
+import ./print { Symbol, comments_in_print, print, printed, printed_after, show }
 import ./sketch { Sketch, first_comment, has_width, homes, homes_after, parse }
 
 const branches = ", old, #traditional\nyes\{a}\n, #modular\nno\{b\nc}"
@@ -162,19 +162,19 @@ fn Sketch.around(self, comment: Comment) -> Text {
   @nodes.last_where(node => node.span.covers(comment.span))?.id else "file"
 }
 
-fn place_of(pieces: [Piece], wanted: Piece) -> Int {
-  pieces.find(wanted) else panic("{wanted} isn't printed")
+fn place_of(symbols: [Symbol], wanted: Symbol) -> Int {
+  symbols.find(wanted) else panic("{wanted} isn't printed")
 }
 
 test "a comment that ends a line never passes a child of the node that it's in" (seed: u32) {
   var rng = random.new(seed)
   for _ in 0..10 {
     (sketch, attached) = draw_attached(edit rng)
-    pieces = print(attached.homes, sketch.new_nodes())
+    symbols = print(attached.homes, sketch.new_nodes())
     for placed in attached.homes.all {
       if not placed.comment.ends_line() { continue }
       around = sketch.around(placed.comment)
-      at = place_of(pieces, :comment(placed))
+      at = place_of(symbols, :comment(placed))
       for child in sketch.nodes {
         if child.parent != around { continue }
 
@@ -182,13 +182,13 @@ test "a comment that ends a line never passes a child of the node that it's in" 
         is_on_line = child.span.start.line == placed.comment.span.start.line
         if not has_width(child) and is_on_line { continue }
         if child.span.start > placed.comment.span.start {
-          expect at < place_of(pieces, :start(child.id))
+          expect at < place_of(symbols, :start(child.id))
         } else {
           // It may trail the child's last statement, so no node with code may start after it.
-          expect at > place_of(pieces, :start(child.id))
-          end = max(at, place_of(pieces, :end(child.id)))
+          expect at > place_of(symbols, :start(child.id))
+          end = max(at, place_of(symbols, :end(child.id)))
           expect not sketch.nodes.any(
-            node => has_width(node) and pieces[at..end].has(:start(node.id))
+            node => has_width(node) and symbols[at..end].has(:start(node.id))
           )
         }
       }
@@ -207,7 +207,7 @@ test "a comment stays at its keyword, whatever else is deleted" (seed: u32) {
 
     nodes = sketch.new_nodes().filter(node => kept.has(node.id))
     rehomed = attached.rehome("file", nodes, nodes.map(node => (node.id, node.id)))
-    pieces = print(rehomed, nodes)
+    symbols = print(rehomed, nodes)
     for placed in rehomed.all {
       start = placed.comment.span.start
       around = sketch.around(placed.comment)
@@ -219,18 +219,18 @@ test "a comment stays at its keyword, whatever else is deleted" (seed: u32) {
       if not is_after_keyword or not kept.has(beside.id) { continue }
 
       // Only other comments stand between it and the code on either side.
-      at = place_of(pieces, :comment(placed))
-      code_before = pieces[..at].last_where(piece => piece is not :comment(_))
-      code_after = pieces[at..].first_where(piece => piece is not :comment(_))
+      at = place_of(symbols, :comment(placed))
+      code_before = symbols[..at].last_where(symbol => symbol is not :comment(_))
+      code_after = symbols[at..].first_where(symbol => symbol is not :comment(_))
       expect not placed.starts_line()
       if next is none {
-        expect code_after == Piece.end(around) or (around == "file" and code_after is none)
+        expect code_after == Symbol.end(around) or (around == "file" and code_after is none)
       } else {
-        expect code_before == Piece.keyword or code_before == Piece.start(around)
-        expect at < place_of(pieces, :start(beside.id))
+        expect code_before == Symbol.keyword or code_before == Symbol.start(around)
+        expect at < place_of(symbols, :start(beside.id))
         for child in children {
           if child.span.end <= start and kept.has(child.id) {
-            expect at > place_of(pieces, :end(child.id))
+            expect at > place_of(symbols, :end(child.id))
           }
         }
       }
@@ -242,7 +242,7 @@ test "no comment goes back over a keyword that's on a line of its own" (seed: u3
   var rng = random.new(seed)
   for _ in 0..50 {
     (sketch, attached) = draw_attached(edit rng)
-    pieces = print(attached.homes, sketch.new_nodes())
+    symbols = print(attached.homes, sketch.new_nodes())
     for placed in attached.homes.all {
       comment = first_comment(attached.homes, placed)
       start = comment.span.start
@@ -271,8 +271,8 @@ test "no comment goes back over a keyword that's on a line of its own" (seed: u3
       })
 
       if is_after_keyword {
-        at = place_of(pieces, :comment(placed))
-        expect pieces[place_of(pieces, :end(previous.id))..at].has(:keyword)
+        at = place_of(symbols, :comment(placed))
+        expect symbols[place_of(symbols, :end(previous.id))..at].has(:keyword)
       }
     }
   }

@@ -3,43 +3,44 @@
 import comments { Homes, NewNode, Placed, Side }
 import ./sketch { parse }
 
-pub type Piece = start(Text) | end(Text) | keyword | comment(Placed<Text>)
+// One thing that the printer writes.
+pub type Symbol = start(Text) | end(Text) | keyword | comment(Placed<Text>)
 
-pub fn print(homes: Homes<Text>, nodes: [NewNode<Text>]) -> List<Piece> {
+pub fn print(homes: Homes<Text>, nodes: [NewNode<Text>]) -> List<Symbol> {
   print_node(homes, nodes, NewNode<Text> { id: "file", parent: "", is_container: true })
 }
 
 // Returns just the comments, in the order that they're printed.
 pub fn comments_in_print(homes: Homes<Text>, nodes: [NewNode<Text>]) -> List<Placed<Text>> {
-  print(homes, nodes).filter_map(piece => if piece is :comment(placed) { placed } else { none })
+  print(homes, nodes).filter_map(symbol => if symbol is :comment(placed) { placed } else { none })
 }
 
-fn print_node(homes: Homes<Text>, nodes: [NewNode<Text>], node: NewNode<Text>) -> List<Piece> {
+fn print_node(homes: Homes<Text>, nodes: [NewNode<Text>], node: NewNode<Text>) -> List<Symbol> {
   children = nodes.filter(each => each.parent == node.id)
-  var pieces = side(homes, node.id, :leading)
-  pieces.push(:start(node.id))
-  if node.is_container and children.is_empty() { pieces += side(homes, node.id, :inside) }
+  var symbols = side(homes, node.id, :leading)
+  symbols.push(:start(node.id))
+  if node.is_container and children.is_empty() { symbols += side(homes, node.id, :inside) }
   for at, child in children {
-    if at == 0 { pieces += side(homes, node.id, :opening) } else { pieces.push(:keyword) }
-    pieces += homes.before_child(child.id).map(placed => Piece.comment(placed))
-    pieces += print_node(homes, nodes, child)
-    if at == children.size - 1 { pieces += side(homes, node.id, :closing) }
+    if at == 0 { symbols += side(homes, node.id, :opening) } else { symbols.push(:keyword) }
+    symbols += homes.before_child(child.id).map(placed => Symbol.comment(placed))
+    symbols += print_node(homes, nodes, child)
+    if at == children.size - 1 { symbols += side(homes, node.id, :closing) }
   }
 
-  pieces.push(:end(node.id))
-  pieces + side(homes, node.id, :trailing)
+  symbols.push(:end(node.id))
+  symbols + side(homes, node.id, :trailing)
 }
 
-fn side(homes: Homes<Text>, id: Text, which: Side) -> List<Piece> {
-  homes.at(id, which).map(placed => Piece.comment(placed))
+fn side(homes: Homes<Text>, id: Text, which: Side) -> List<Symbol> {
+  homes.at(id, which).map(placed => Symbol.comment(placed))
 }
 
-// Shows the pieces as in "f( a #x , b )". A comment that starts a line has a "^" before it, and an
+// Shows the symbols as in "f( a #x , b )". A comment that starts a line has a "^" before it, and an
 // orphan has a "?" after it.
-pub fn show(pieces: [Piece]) -> Text {
+pub fn show(symbols: [Symbol]) -> Text {
   var text = ""
-  for piece in pieces {
-    match piece {
+  for symbol in symbols {
+    match symbol {
       :start("file") | :end("file") => {}
       :start(id) => text.add(" {id}(")
       :end(_) => if text.ends_with("(") { _ = text.pop() } else { text.add(" )") }

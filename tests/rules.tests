@@ -2,7 +2,7 @@
 import comments { Comment, Homes, NewNode, Node, Placed, Position, Span, attach }
 import random
 import ./draw { draw_attached, draw_ordered_rewrite, draw_rewrite }
-import ./print { Piece, comments_in_print, print }
+import ./print { Symbol, comments_in_print, print }
 import ./sketch { Sketch, first_comment, has_width }
 
 // Returns the comments as a printer would get them, owner by owner.
@@ -69,13 +69,13 @@ test "a comment that ends a line stays with code from that line, while any is le
 
 // A node that has no code left below it may have no room for a comment, so its end is let off. Nor
 // is its start any code, if that was a deleted child's, as in a body without brackets.
-fn Sketch.is_from_later_line(self, piece: Piece, kept: [Node<Text>], comment: Comment) -> Bool {
+fn Sketch.is_from_later_line(self, symbol: Symbol, kept: [Node<Text>], comment: Comment) -> Bool {
   node =
-    kept.first_where(each => piece == :start(each.id) or piece == :end(each.id)) else return false
+    kept.first_where(each => symbol == :start(each.id) or symbol == :end(each.id)) else return false
 
   if not has_width(node) { return false }
   has_code_below = kept.any(each => each.parent == node.id and has_width(each))
-  if piece is :end(_) {
+  if symbol is :end(_) {
     return has_code_below and node.span.end.line > comment.span.start.line
   }
 
@@ -101,10 +101,10 @@ test "deleting nodes never puts a line's comment after code from a later line" (
     homes = attached.rehome("file", nodes, nodes.map(node => (node.id, node.id)))
     expect_printed_once_in_order(homes, nodes, sketch.comments)
 
-    pieces = print(homes, nodes)
-    for at, piece in pieces {
-      if piece is :comment(placed) and placed.comment.ends_line() {
-        passed = pieces[..at].filter(each => sketch.is_from_later_line(each, kept, placed.comment))
+    symbols = print(homes, nodes)
+    for at, symbol in symbols {
+      if symbol is :comment(placed) and placed.comment.ends_line() {
+        passed = symbols[..at].filter(each => sketch.is_from_later_line(each, kept, placed.comment))
         expect passed == []
       }
     }
@@ -117,10 +117,10 @@ test "an orphan is printed between the same leaves, of those that stayed in plac
     (sketch, attached) = draw_attached(edit rng)
     (rewrite, in_place) = draw_ordered_rewrite(sketch, edit rng)
     homes = attached.rehome("file", rewrite.nodes, rewrite.mapping)
-    pieces = print(homes, rewrite.nodes)
-    for at, piece in pieces {
-      if piece is :comment(placed) and placed.is_orphan {
-        printed_before = in_place.filter(leaf => pieces[..at].has(:start(leaf.id)))
+    symbols = print(homes, rewrite.nodes)
+    for at, symbol in symbols {
+      if symbol is :comment(placed) and placed.is_orphan {
+        printed_before = in_place.filter(leaf => symbols[..at].has(:start(leaf.id)))
         start = first_comment(homes, placed).span.start
         stood_before = in_place.filter(leaf => leaf.span.start < start)
         expect printed_before.map(leaf => leaf.id) == stood_before.map(leaf => leaf.id)
