@@ -1,10 +1,10 @@
-// Real code with its nodes marked in it, for the tests that put comments back.
+// Real code with its nodes marked in it. Use this for a test of the text that `put_back` returns.
+// For a test of which owner and side a comment gets, use sketch.tests.
 //
-//   <a>          a node whose id and code are both "a"
-//   <s|code>     a node with the id "s"
-//   <f*|code>    the same, but a container
+//   «a»          a node whose id and code are both "a"
+//   «s|code»     a node with the id "s"
+//   «f*|code»    the same, but a container
 //   ^            the inside of the node around it
-//   <?           just that code, as in "<?php"
 //
 // A comment is between "/*" and "*/", or runs from "#" or "//" to the end of its line or its node.
 import comments { Homes, NewNode, Node, NodeRange, Source, attach }
@@ -23,16 +23,14 @@ pub fn unmark(marked: Str) -> Marked {
   var input = scan.new(marked), found = Marked {}, open = List<Int>()
   while not input.is_at_end() {
     start = found.text.size
-    if input.eat("<?") {
-      found.text.add("<?")
-    } else if input.eat("<") {
+    if input.eat("«") {
       id = input.eat_while(name_bytes)
       parent = open.last().map(at => found.nodes[at].id) else "file"
       open.push(found.nodes.size)
       found.nodes.push(NewNode<Text> { id, parent, is_container: input.eat("*") })
       found.ranges.push(NodeRange<Text> { id, start, end: start })
       if not input.eat("|") { found.text.add(id) }
-    } else if input.eat(">") {
+    } else if input.eat("»") {
       found.ranges[open.pop() else panic("nothing is open")].end = start
     } else if input.eat("^") {
       found.ranges[open[open.size - 1]].inside = start
@@ -55,7 +53,8 @@ fn eat_comment(edit input: scan.Scanner) -> Text? {
   }
 
   opener = try ["#", "//"].first_where(each => input.eat(each))
-  "{opener}{input.eat_until_one_of(ascii_set("\n>"))}"
+  body = input.eat_chars_while(char => char is not '\n' | '»')
+  "{opener}{body}"
 }
 
 // Returns the homes in the code's tree. A node maps to those in `moves`, and then to the one with

@@ -1,4 +1,7 @@
-// A tiny language in which tests draw their trees. A node's id is its name.
+// A tiny language in which tests draw their trees. Use this for a test of which owner and side a
+// comment gets. For a test of the text that `put_back` returns, use marked.tests.
+//
+// A node's id is its name.
 //
 //   a          a leaf
 //   f[a b]     a container, whose own code is "f[" and "]"
