@@ -1,31 +1,10 @@
-// What must never happen when comments are put back, tried by reading the result as a lexer would.
+// What must never happen when comments are put back: that code is hidden or changed, or a comment
+// is lost, repeated or out of order. put_back_rules.tests checks where the comments go.
 import comments { Node, NodeRange, Source, attach }
 import random
-import scan
 import unicode
-import ./draw { Rewrite, draw_attached, draw_rewrite }
-import ./print { comments_in_print }
+import ./lexer { places_of, without_comments }
 import ./printout { draw_printed }
-
-// Returns the text without what a lexer would take for comments.
-fn without_comments(text: Str) -> Text {
-  var input = scan.new(text), code = ""
-  while not input.is_at_end() {
-    if input.eat("#") {
-      if input.eat_until('\n').ends_with("\r") { code.add("\r") }
-    } else if input.eat("/") {
-      _ = input.eat_until('/')
-      expect input.eat("/")
-    } else if input.eat("'") {
-      code.add("'{input.eat_until('\'')}'")
-      expect input.eat("'")
-    } else {
-      code.push_char(input.next() else panic("a byte is left"))
-    }
-  }
-
-  code
-}
 
 fn only_adds_space(code: Str, longer: Str) -> Bool {
   var rest = code
@@ -94,17 +73,6 @@ test "whatever ends a source's lines, it's refused or no code is commented out" 
   }
 }
 
-// Returns each place where the text is, other than as the start of a longer name.
-fn places_of(comment: Str, result: Str) -> List<Int> {
-  var places = List<Int>()
-  for at in 0..result.size {
-    is_cut_short = comment.starts_with("#") and result.get(at + comment.size) is some('0'..='9')
-    if result.bytes[at..].starts_with(comment) and not is_cut_short { places.push(at) }
-  }
-
-  places
-}
-
 test "every comment is in the result once, and each owner's are in order" (seed: u32) {
   var rng = random.new(seed)
   for round in 0..10 {
@@ -114,66 +82,6 @@ test "every comment is in the result once, and each owner's are in order" (seed:
     for _, owned in homes.all.group_by(placed => placed.owner) {
       expect owned.map(placed => places_of(placed.comment.text, result)[0]).is_sorted()
     }
-  }
-}
-
-fn is_alone_on_its_lines(comment: Str, result: Str) -> Bool {
-  start = places_of(comment, result)[0]
-  (whole, last_line) = result[..start].cut_last('\n')
-  (last_line else whole).is_blank() and result[start + comment.size..].cut('\n').0.is_blank()
-}
-
-// Only the order can take a comment off a line of its own, and only for one that's still with its
-// code. So this looks at each owner's comments up to the first of those.
-test "no orphan costs another comment its own line" (seed: u32) {
-  var rng = random.new(seed)
-  for round in 0..10 {
-    (_, homes, printout) = draw_printed(edit rng, reorders: round % 2 == 0)
-    result = homes.put_back(printout.code, printout.ranges, "    ")
-    for _, owned in homes.all.group_by(placed => placed.owner) {
-      for placed in owned {
-        if not placed.is_orphan and not placed.comment.stands_alone() { break }
-        expect placed.comment.has_code_after or is_alone_on_its_lines(placed.comment.text, result)
-      }
-    }
-  }
-}
-
-// This leaves out the comments after one that shared a line with code, which the order may move.
-test "no code gets ahead of the comments that the file has before its first node" (seed: u32) {
-  var rng = random.new(seed)
-  for round in 0..10 {
-    (_, homes, printout) = draw_printed(edit rng, reorders: round % 2 == 0)
-    result = homes.put_back(printout.code, printout.ranges, "    ")
-    first_node = printout.ranges.map(range => range.start).min() else printout.code.size
-    if not printout.code[..first_node].is_blank() { continue }
-    for placed in homes.all.filter(each => each.owner == "file") {
-      if placed.side is not :leading | :opening | :inside { break }
-      if placed.comment.has_code_after or not placed.starts_line() { break }
-      expect without_comments(result[..places_of(placed.comment.text, result)[0]]).is_blank()
-    }
-  }
-}
-
-// Any nodes that are left are printed as nothing, so only the rewrite's list gives their order.
-test "with no code, the result is the comments in printing order, a line each" (seed: u32) {
-  var rng = random.new(seed)
-  for _ in 0..10 {
-    (sketch, attached) = draw_attached(edit rng)
-    Rewrite { nodes, mapping } = draw_rewrite(sketch, edit rng)
-    homes = attached.rehome("file", nodes, mapping)
-    code = ["", "\n", "\r\n"][rng.below(3)]
-    ranges = nodes.map(node => NodeRange<Text> { id: node.id, start: 0, end: 0 })
-    ending = if code == "" { "\n" } else { code }
-    result = homes.put_back(code, ranges, "    ")
-    var expected = ""
-    for placed in comments_in_print(homes, nodes) {
-      if expected != "" and result[expected.size..].starts_with(ending) { expected.add(ending) }
-      expected.add(placed.comment.text + ending)
-      expect result.starts_with(expected)
-    }
-
-    expect result == if homes.all.is_empty() { code } else { expected }
   }
 }
 
@@ -194,32 +102,4 @@ test "a byte-order mark starts the result, and changes nothing else" (seed: u32)
     expect homes.put_back(mark + printout.code, ranges, "    ")
       == mark + homes.put_back(printout.code, printout.ranges, "    ")
   }
-}
-
-test "only white space comes between a comment and its continuation" (seed: u32) {
-  var rng = random.new(seed)
-  for round in 0..10 {
-    (_, homes, printout) = draw_printed(edit rng, reorders: round % 2 == 0)
-    result = homes.put_back(printout.code, printout.ranges, "    ")
-    for at, placed in homes.all {
-      if not placed.is_continuation { continue }
-      (first, second) = (homes.all[at - 1].comment.text, placed.comment.text)
-      (start, next) = (places_of(first, result)[0], places_of(second, result)[0])
-      between = result[start + first.size..next]
-      rest_of_line = result[next + second.size..].cut('\n').0
-      expect between.is_blank()
-
-      // It's directly beneath, unless the line goes on to another comment.
-      if rest_of_line.is_blank() {
-        expect between.count("\n") == 1 and column(result, next) == column(result, start)
-      } else {
-        expect between == "  "
-      }
-    }
-  }
-}
-
-fn column(text: Str, offset: Int) -> Int {
-  (whole, last_line) = text[..offset].cut_last('\n')
-  (last_line else whole).char_count()
 }
