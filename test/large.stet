@@ -1,65 +1,46 @@
 // Runs large trees of awkward shapes through the package. Work that grew with the square of their
 // size would take hours, and recursion would run out of stack.
 import comments { Comment, NewNode, Node, Position, Side, Source, Span, attach }
+import ./offsets { ranges_of }
 
 const count = 300_000
 
 fn main() {
-  check("a line each", statements("a # x\n"))
-  check("one line", statements("a # x "))
+  check("a line each", statements("a # x\n".repeat(count)))
+  check("one line", statements("a # x ".repeat(count)))
   check("after commas", after_commas())
-  check("one gap", ([], Source("# x\n".repeat(count)).comments(ranges(4, 0))))
-  check("keywords in one gap", keywords_in_one_gap())
-  check("one long continued comment", continued())
+  check("one gap", statements("# x\n".repeat(count)))
+
+  // Below the only node, keywords' comments take turns with ones that start a line.
+  check("keywords in one gap", statements("a\n" + ", # x\n  # x\n".repeat(count / 2)))
+  check("one long continued comment", statements("a # x\n" + "  # x\n".repeat(count - 1)))
   check("nested", nested())
   check_openings()
 }
 
 type Input = (List<Node<Int>>, List<Comment>)
 
-fn ranges(step: Int, offset: Int) -> List<(Int, Int)> {
-  List.filled_by(count, at => (at * step + offset, at * step + offset + 3))
-}
+fn comments_of(text: Str) -> List<Comment> { Source(text).comments(ranges_of("# x", text)) }
 
-fn statements(statement: Str) -> Input {
-  text = statement.repeat(count)
+// Each "a" is a node at the top level.
+fn statements(text: Str) -> Input {
   source = Source(text)
   var nodes = List<Node<Int>>()
-  for at in 0..count {
-    span = source.span(at * 6, at * 6 + 1)
-    nodes.push(Node { id: at + 1, parent: 0, span, is_container: false })
+  for at, (start, end) in ranges_of("a", text) {
+    nodes.push(Node { id: at + 1, parent: 0, span: source.span(start, end), is_container: false })
   }
 
-  (nodes, source.comments(ranges(6, 2)))
+  (nodes, comments_of(text))
 }
 
 // Every other node has no width, and a comment follows the comma on the line below each.
 fn after_commas() -> Input {
-  text = "a\n, # x\n".repeat(count)
-  source = Source(text)
-  var nodes = List<Node<Int>>()
-  for at in 0..count {
-    span = source.span(at * 8, at * 8 + at % 2)
-    nodes.push(Node { id: at + 1, parent: 0, span, is_container: false })
+  var input = statements("a\n, # x\n".repeat(count))
+  for at, edit node in input.0 {
+    if at % 2 == 0 { node.span.end = node.span.start }
   }
 
-  (nodes, source.comments(ranges(8, 4)))
-}
-
-// Below the only node, keywords' comments take turns with ones that start a line.
-fn keywords_in_one_gap() -> Input {
-  text = "a\n" + ", # x\n  # x\n".repeat(count / 2)
-  source = Source(text)
-  node = Node<Int> { id: 1, parent: 0, span: source.span(0, 1), is_container: false }
-  ([node], source.comments(ranges(6, 4)))
-}
-
-// Every comment but the first continues the one above it.
-fn continued() -> Input {
-  text = "a # x\n" + "  # x\n".repeat(count - 1)
-  source = Source(text)
-  node = Node<Int> { id: 1, parent: 0, span: source.span(0, 1), is_container: false }
-  ([node], source.comments(ranges(6, 2)))
+  input
 }
 
 // Each node starts a line that ends with a comment, and holds all the later ones.
@@ -70,7 +51,7 @@ fn nested() -> Input {
     Node { id: at + 1, parent: at, span, is_container: true }
   })
 
-  (nodes, Source("[ # x\n".repeat(count)).comments(ranges(6, 2)))
+  (nodes, comments_of("[ # x\n".repeat(count)))
 }
 
 // Keeps every thousandth node, and deletes the rest.
@@ -86,18 +67,21 @@ fn check(name: Str, input: Input) {
 
 // Each statement loses the part that its first line's comment trails, and keeps the one below.
 fn check_openings() {
-  text = "(a # x\nb)\n".repeat(count)
+  statement = "(a # x\nb)"
+  text = "{statement}\n".repeat(count)
   source = Source(text)
+  parts = [ranges_of(statement, text), ranges_of("a", text), ranges_of("b", text)]
   var nodes = List<Node<Int>>()
   for at in 0..count {
     id = at * 3 + 1
-    for (offset, parent, start, end) in [(0, 0, 0, 9), (1, id, 1, 2), (2, id, 7, 8)] {
-      span = source.span(at * 10 + start, at * 10 + end)
-      nodes.push(Node { id: id + offset, parent, span, is_container: false })
+    for index, ranges in parts {
+      span = source.span(ranges[at].0, ranges[at].1)
+      parent = if index == 0 { 0 } else { id }
+      nodes.push(Node { id: id + index, parent, span, is_container: false })
     }
   }
 
-  given = source.comments(ranges(10, 3))
+  given = comments_of(text)
   started = Clock.monotonic()
   kept = nodes.filter(node => node.id % 3 != 2)
   new_nodes = kept.map(node => NewNode { id: node.id, parent: node.parent, is_container: false })

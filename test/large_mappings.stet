@@ -1,6 +1,7 @@
 // Rehomes many lines of "{a} #c" under different mappings, and compares the times. Work that grew
 // with the square of their number would take a hundred times as long.
 import comments { Attachment, NewNode, Node, Source, attach }
+import ./offsets { ranges_of }
 
 const file = 0
 const shared_block = 1
@@ -21,15 +22,16 @@ fn main() {
 fn attached_lines(count: Int) -> Attachment<Int> {
   text = "\{a} #c\n".repeat(count)
   source = Source(text)
+  (blocks, children) = (ranges_of("\{a}", text), ranges_of("a", text))
   var nodes = List<Node<Int>>()
   for line in 0..count {
-    outer = source.span(line * 7, line * 7 + 3)
-    inner = source.span(line * 7 + 1, line * 7 + 2)
+    outer = source.span(blocks[line].0, blocks[line].1)
+    inner = source.span(children[line].0, children[line].1)
     nodes.push(Node { id: block(line), parent: file, span: outer, is_container: true })
     nodes.push(Node { id: child(line), parent: block(line), span: inner, is_container: false })
   }
 
-  attach(file, nodes, source.comments(List.filled_by(count, at => (at * 7 + 4, at * 7 + 6))))
+  attach(file, nodes, source.comments(ranges_of("#c", text)))
 }
 
 fn Rewrite.time(self, attached: Attachment<Int>) -> Duration {
