@@ -104,3 +104,9 @@ test "a line with only else: counts as blank, unless the body starts there" {
   expect put_back("«i|«a»\n«e*|else:\n    # x\n    «b»»»\n", "«i|«a»\n«e*|else:\n    «b»»»\n")
     == "a\nelse:\n    # x\n    b\n"
 }
+
+test "an earlier comment pushes a later one off its line, unless their node is a container" {
+  rest = "return (  # first\n    # why\n    «x»\n)»  # noqa\n"
+  expect put_back("«r|{rest}", "«r|return»\n") == "return  # first\n# why\n# noqa\n"
+  expect put_back("«r*|{rest}", "«r*|return»\n") == "return  # first  # why  # noqa\n"
+}
