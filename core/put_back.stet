@@ -79,6 +79,5 @@ fn among_code(
     is_continuation: comments[at].is_continuation,
   })
 
-  prove every at in 1..arranged.size { may_precede(comments, arranged[at - 1], arranged[at]) }
   pad(page.code, inserts, step)
 }

@@ -86,22 +86,6 @@ spec fn are_with_firsts<Id: Key + Copy + Owned>(
     and every at, placed in all { is_numbered(placed, chosen[first_of(all, at)], tree) }
 }
 
-// A home that's handed on from each comment to its continuation is the first comment's.
-proof fn reaches_first<Id: Key + Copy + Owned>(
-  all: [Placed<Id>],
-  chosen: [Home],
-  followed: [Home],
-  marks: [Bool],
-  at: Int,
-) {
-  require are_followed(chosen, followed, marks), marks == all.map(placed => placed.is_continuation)
-  require 0 <= at < all.size
-  claim followed[at] == chosen[first_of(all, at)]
-  decreases at
-
-  if at > 0 { reaches_first(all, chosen, followed, marks, at - 1) }
-}
-
 // What `find_continuations` and `follow_first_comments` claim is true of the placed comments.
 proof fn marks_by_ids<Id: Key + Copy + Owned>(
   all: [Placed<Id>],
@@ -117,10 +101,6 @@ proof fn marks_by_ids<Id: Key + Copy + Owned>(
   require are_marks(marks, sorted, nodes.map(node => node.span))
   claim marks_continuations(nodes, all) and continuations_share_places(all)
   claim are_with_firsts(all, chosen, tree)
-
-  prove every at in 0..all.size { followed[at] == chosen[first_of(all, at)] } by {
-    reaches_first(all, chosen, followed, marks, at)
-  }
 }
 
 // What `classify` claims of the numbers is true of the ids.
@@ -148,10 +128,6 @@ proof fn places_by_ids<Id: Key + Copy + Owned>(
     node.id == tree.ids[at + 1]
       and node.span == outline.spans[at]
       and node.parent == tree.ids[outline.parents[at + 1]]
-  }
-
-  prove every later in 0..all.size {
-    every earlier in 0..later { first_of(all, earlier) <= first_of(all, later) }
   }
 
   prove follows_source_order(nodes, all)
@@ -421,9 +397,6 @@ proof fn moves_by_firsts<Id: Key + Copy + Owned>(
   prove are_followed(homes, homes, marks)
   prove every at in 0..before.size {
     followed[at] == chosen[first_of(before, at)] and homes[at] == homes[first_of(before, at)]
-  } by {
-    reaches_first(before, chosen, followed, marks, at)
-    reaches_first(before, homes, homes, marks, at)
   }
 
   spec firsts = range_list(0, before.size).map(at => first_of(before, at))

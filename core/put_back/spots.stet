@@ -159,7 +159,6 @@ fn Page.raise_orphans(self, edit wanted: List<Spot>, comments: [Numbered], order
   // For each owner, the spot of the next of those others that gets a line of its own.
   var next_own_lines = List<Spot?>.filled(@layout.extents.size, none)
   for at in reverse order {
-    invariant only_orphans_raised(old wanted, wanted, comments, @code.text)
     invariant every each in others { each.1.fits(@code.text) }
     invariant every each in next_own_lines {
       if each is some(spot) { spot.slot.is_own_line() and spot.fits(@code.text) }

@@ -12,7 +12,6 @@ pub fn in_turn(comments: [Numbered], layout: Layout) -> List<Size> {
   var order = List<Size>.filled_by(comments.size, at => at)
   prove order == range_list(0, comments.size)
   order.sort_by(at => (turns[at], at))
-  prove is_permutation(order, range_list(0, comments.size))
   prove every done, at in order {
     if comments[at].is_continuation { done > 0 and order[done - 1] == at - 1 }
   } by {

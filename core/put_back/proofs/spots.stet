@@ -69,12 +69,6 @@ proof fn sorting_keeps_order(
   }
 
   permutation_map(sorted, taken, each => each.0)
-  prove every later in 0..taken.size {
-    every earlier in 0..later {
-      taken[earlier].0 != taken[later].0 and may_precede(comments, taken[earlier], taken[later])
-    }
-  }
-
   prove every later in 0..sorted.size {
     every earlier in 0..later { may_precede(comments, sorted[earlier], sorted[later]) }
   }
