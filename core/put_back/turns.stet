@@ -8,7 +8,7 @@ pub fn in_turn(comments: [Numbered], layout: Layout) -> List<Size> {
   proved require share_their_homes(comments)
   claim may_be_printed(result, comments)
 
-  turns = turns_of(comments, layout)
+  turns = find_turns(comments, layout)
   var order = List<Size>.filled_by(comments.size, at => at)
   prove order == range_list(0, comments.size)
   order.sort_by(at => (turns[at], at))
@@ -23,7 +23,7 @@ pub fn in_turn(comments: [Numbered], layout: Layout) -> List<Size> {
 
 // No comment has its turn before an earlier one of its owner, even if the printer has reordered the
 // children that they're between.
-fn turns_of(comments: [Numbered], layout: Layout) -> List<Int> {
+fn find_turns(comments: [Numbered], layout: Layout) -> List<Int> {
   proved require share_their_homes(comments)
   claim result.size == comments.size and every later in 0..result.size {
     every earlier in 0..later {
